@@ -1,0 +1,45 @@
+# Notes
+
+## Open questions
+The brief leaves these open. Each says what the app does until the owner decides otherwise.
+
+- **Which date does "two days left" on Monday imply?** Wednesday: the work takes Monday and Tuesday, and is ready by Wednesday's stand-up. So 0 means done.
+- **What about a post on a weekend?** It counts as Monday's, so it can be corrected until Monday ends. Friday's posts close when Friday does.
+- **Are holidays working days?** Yes, since the brief counts weekdays. A day off shows as missing.
+- **How short is the agenda?** Five tasks. When one is ticked off, the next moves up.
+- **Does a task slip while its owner says nothing?** No, since only a post implies a finish date. So that silence can't hide a task, the agenda lists the quiet ones separately.
+- **Can a task change owner?** Yes, or a leaver's tasks would stay open for good. A lead can take one over too, and then posts in their own name.
+
+## Rules that always hold
+One server is one team, and people get in only by invitation.
+
+| Who | May see | May do |
+|-|-|-|
+| A visitor, or someone who's been disabled | Nothing of the team's | Nothing to the team's work |
+| A member | Every task, post and chart, and when a task was discussed | Add tasks of their own, post on them, rename them and hand them over |
+| A lead | That, the agenda, every discussion's note and everyone's email address | That, tick tasks off, hand over anyone's task, set the time zone, and invite or disable members |
+| An admin | What a lead sees | What a lead does, and give out roles |
+
+1. Only a task's owner can post its estimate, and only in their own name.
+2. An earlier day's post can't be rewritten or removed, and a skipped day can't be filled in.
+3. Nobody can replace someone else's post, even after taking over the task.
+4. Changing the time zone never reopens a day that has closed.
+5. Slip is counted in whole weekdays, from the finish date that was implied at the last discussion, or else by the first post.
+6. A weekday on which an open task got no post shows as missing. A weekend never does.
+7. The agenda has the open tasks that have slipped most. None is left off for one that has slipped less.
+8. Only a lead can tick a task off, and only at the finish date that they were shown.
+9. An earlier day's discussion can't be changed or undone.
+10. A discussion's note is only for the leads and whoever owned the task then.
+11. A task is never deleted. Only its owner can change it, except that a lead can hand it over.
+
+## Other rules that a user would notice
+- A day ends at midnight in the team's time zone, which is UTC until a lead sets it.
+- A task starts with its first post, and has at most one post a day. Today's can be corrected, and isn't missing until the day has ended.
+- A title has up to 80 characters, a sentence or a note up to 280, and an estimate is 0 to 250 days.
+- Posting 0 closes a task as done, and its owner can also close it as dropped. A new estimate reopens it, and the days in between aren't missing.
+- Correcting today's post after a discussion doesn't move the date that was discussed, so it can put the task back on the agenda.
+- Of two tasks that have slipped equally, the one that has waited longer for a discussion comes first.
+- A lead can undo a tick on the day that it was made.
+- A task is marked "almost done" once its posts have said one or two days left over three or more weekdays. A discussion doesn't clear that.
+- A task is quiet if it got no post on the last weekday, and has none yet today.
+- The list of closed tasks has the latest 500. Older ones keep their addresses.
