@@ -1,17 +1,40 @@
 // A user's own account.
-import ../../src/account
+import editing { Draft }
+import widgets/toasts
+import ../../src/account { UserName }
 import ./layout { Field, Shell }
 
 view AccountScreen() at "/account" in Shell {
-  live is_staff = await Server.account.is_staff()
-  var is_changed = false
+  live name = await Server.account.my_name()
 
   <title>"Your account"</title>
-  <nav class="row">
-    <a href="/">"Back"</a>
-    if @is_staff { <a href="/people">"People"</a> }
-  </nav>
   <h1>"Your account"</h1>
+  <div class="columns">
+    <NameForm name={@name}/>
+    <PasswordForm/>
+  </div>
+}
+
+view NameForm(name: UserName) {
+  var draft = Draft.of(name)
+
+  <form
+    class="card"
+    edits={edit @draft}
+    key={1}
+    on.submit={
+      await Server.account.rename(form)
+      toasts.show("Your name has been saved.", kind: :success)
+    }
+  >
+    <Field label="Your name" value={edit @draft} required autocomplete="name"/>
+    <footer><button>"Save name"</button></footer>
+  </form>
+}
+
+view PasswordForm() {
+  var is_changed = false
+
   <form
     class="card"
     on.submit={
@@ -35,7 +58,7 @@ view AccountScreen() at "/account" in Shell {
       required
       autocomplete="new-password"
     />
-    <button class="primary">"Change password"</button>
+    <footer><button>"Change password"</button></footer>
     <p role="status">
       if @is_changed { "Your password has been changed." }
     </p>

@@ -2,6 +2,7 @@
 import avatar { Avatar }
 import icons { Icon }
 import router
+import widgets/toasts
 import ../../src/account
 import ./sign_in { SignInAgain }
 
@@ -20,6 +21,7 @@ pub view Layout(children: view()) {
 // Goes around the screens that need an account.
 pub view Shell(children: view()) in Layout {
   live name = await Server.account.my_name()
+  live is_lead = await Server.account.is_lead()
 
   task live { await Server.follow_changes() }
 
@@ -30,6 +32,11 @@ pub view Shell(children: view()) in Layout {
         <a href="/" aria-current={if is_at("") { "page" }}>
           <Icon name={icons.layout_grid}/>"Team"
         </a>
+        if @is_lead {
+          <a href="/people" aria-current={if is_at("people") { "page" }}>
+            <Icon name={icons.users}/>"People"
+          </a>
+        }
       </nav>
       <div class="row">
         <a class="me" href="/account" aria-label="Your account">
@@ -43,6 +50,7 @@ pub view Shell(children: view()) in Layout {
     </header>
     <main class="flow">children()</main>
   </div>
+  <toasts.ToastList/>
 }
 
 fn is_at(section: Str) -> Bool { (router.segments().first() else "") == section }
