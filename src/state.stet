@@ -3,6 +3,7 @@
 import server/members
 import server/saved_state
 import server/store
+import ./calendar { Calendar }
 import ./roles { Role }
 
 // A form shows the message that follows each `where`.
@@ -18,6 +19,7 @@ pub type State {
   // By user id. Show these to others, and not email addresses.
   pub names: store.Table<Text, UserName> = store.Table(),
   pub tasks: store.Table<Text, Task> = store.Table(),  // by id
+  pub calendar: Calendar = Calendar {},
 }
 
 pub State is store.Tables
@@ -44,13 +46,24 @@ pub State is saved_state.Stored {
   // nothing is saved. To add a rule, copy one of these, and test it in state.tests.
   fn rules(before: State, after: State, edit tx: saved_state.Tx) {
     // A new table won't compile until it's listed here. Give it a rule, or write `name: _`.
-    State { names, tasks } = after
+    State { names, tasks, calendar: _ } = after
+    is_lead = tx.role >= Role.lead.rank()
+    today = before.calendar.today(tx.now)
 
     only_own_name = names.all_changes(before.names, (member_id, _, _) => member_id == tx.user_id)
-    tx.guard_rule(
-      "only a lead can set someone else's name",
-      only_own_name or tx.role >= Role.lead.rank(),
+    tx.guard_rule("only a lead can set someone else's name", only_own_name or is_lead)
+
+    kept_zone = tx.keeps_rule(
+      "only a lead can change the time zone",
+      is_lead or after.calendar == before.calendar,
     )
+    proved require kept_zone
+
+    kept_today = tx.keeps_rule(
+      "a day that has closed is never reopened",
+      after.calendar.today(tx.now) >= today,
+    )
+    proved require kept_today
 
     tasks_stay = tasks.all_changes(before.tasks, (_, _, new_task) => new_task is not none)
     kept_tasks_stay = tx.keeps_rule("a task is never deleted", tasks_stay)
