@@ -1,24 +1,34 @@
 // What the server saves, and the rules that it follows. Rows are held in memory, and each change is
 // synced to a log on disk before the reply is sent.
 import server/members
+import server/private_rows { Private }
 import server/saved_state
 import server/store
+import ../share/workdays { Workday }
 import ./calendar { Calendar }
 import ./roles { Role }
+import ./rows { Post, Task }
 
 // A form shows the message that follows each `where`.
 pub type UserName = Text
   where not it.is_blank() and it.char_count() <= 100, "Enter a name of up to 100 characters."
 
-pub type Title = Text
-  where not it.is_blank() and it.char_count() <= 80, "Name the task, in up to 80 characters."
+// Open tasks are found by their owner, and closed ones by the day that they were closed.
+pub data TaskIndexes { open: store.Index<Text>, closed: store.Index<Workday> }
 
-pub data Task { title: Title, owner_id: Text }
+pub TaskIndexes is store.Indexes<Text, Task> {
+  fn add_keys(edit self, _id: Text, task: Task) {
+    if task.is_open { @open.add(task.owner_id) } else { @closed.add(task.last_posted) }
+  }
+}
 
 pub type State {
   // By user id. Show these to others, and not email addresses.
   pub names: store.Table<Text, UserName> = store.Table(),
-  pub tasks: store.Table<Text, Task> = store.Table(),  // by id
+  pub tasks: store.Table<Text, Task, store.InMemory, TaskIndexes> = store.Table(),
+
+  // By task and day. A post's owner is whoever wrote it.
+  pub posts: store.Table<(Text, Workday), Private<Post>> = store.Table(),
   pub calendar: Calendar = Calendar {},
 }
 
@@ -46,7 +56,7 @@ pub State is saved_state.Stored {
   // nothing is saved. To add a rule, copy one of these, and test it in state.tests.
   fn rules(before: State, after: State, edit tx: saved_state.Tx) {
     // A new table won't compile until it's listed here. Give it a rule, or write `name: _`.
-    State { names, tasks, calendar: _ } = after
+    State { names, tasks, posts, calendar: _ } = after
     is_lead = tx.role >= Role.lead.rank()
     today = before.calendar.today(tx.now)
 
@@ -68,5 +78,34 @@ pub State is saved_state.Stored {
     tasks_stay = tasks.all_changes(before.tasks, (_, _, new_task) => new_task is not none)
     kept_tasks_stay = tx.keeps_rule("a task is never deleted", tasks_stay)
     proved require kept_tasks_stay
+
+    own_tasks = tasks.all_changes(before.tasks, (_, old_task, new_task) => {
+      previous = old_task else return new_task?.owner_id == tx.user_id
+      previous.owner_id == tx.user_id
+    })
+
+    kept_own_tasks = tx.keeps_rule("only its owner can add or change a task", own_tasks)
+    proved require kept_own_tasks
+
+    by_owner = posts.all_changes(before.posts, ((id, _), _, post) => {
+      owner_id = if before.tasks.has(id) {
+        before.tasks.get(id)?.owner_id
+      } else {
+        tasks.get(id)?.owner_id
+      }
+
+      owner_id == tx.user_id and post?.owner == tx.user_id
+    })
+
+    kept_by_owner = tx.keeps_rule("only a task's owner can post, in their own name", by_owner)
+    proved require kept_by_owner
+
+    only_today = posts.all_changes(before.posts, ((_, day), _, _) => day == today)
+    kept_only_today = tx.keeps_rule("only today's posts can be written", only_today)
+    proved require kept_only_today
+
+    own_posts = posts.all_old_rows(before.posts, post => post.owner == tx.user_id)
+    kept_own_posts = tx.keeps_rule("nobody can replace someone else's post", own_posts)
+    proved require kept_own_posts
   }
 }

@@ -4,11 +4,20 @@ import ../share/workdays { march }
 
 const today = march(3)
 
-// Returns whether the rules let `user_id` make this edit, starting from a State in which Ann has
-// one task.
+const search = Task { title: "Search", owner_id: "ann", is_open: true, last_posted: march(1) }
+
+fn post_by(author_id: Str, sentence: rows.Sentence = "Nearly there.") -> Private<Post> {
+  Private(author_id, Post { sentence, days_left: 2 })
+}
+
+// Returns whether the rules let `user_id` make this edit on Wednesday. Ann posted on task 1 on
+// Monday, and Bo handed her task 2 after posting on it today.
 fn is_allowed(user_id: Str, role: Int = 0, make_edit: fn(edit State)) -> Bool {
   var before = State {}
-  before.tasks.insert("1", Task { title: "Search", owner_id: "ann" })
+  before.tasks.insert("1", search)
+  before.tasks.insert("2", Task { ..search, last_posted: today })
+  before.posts.insert(("1", march(1)), post_by("ann", "Just begun."))
+  before.posts.insert(("2", today), post_by("bo", "Just begun."))
   now = workdays.date_of(today).start_of_day()
   var after = copy before, tx = saved_state.fake_tx(user_id, now, role)
   make_edit(edit after)
@@ -35,4 +44,31 @@ test "a day that has closed is never reopened" {
   expect not is_allowed("lea", Role.lead.rank(), current => {
     current.calendar.zone = "America/Lima"
   })
+}
+
+test "only its owner can add or change a task" {
+  id = each("1", "new")
+  renamed = Task { ..search, title: "Filters" }
+  expect is_allowed("ann", current => current.tasks.put(id, renamed))
+  expect not is_allowed("bo", each(0, Role.admin.rank()), current => current.tasks.put(id, renamed))
+}
+
+test "only a task's owner can post, in their own name" {
+  expect is_allowed("ann", current => current.posts.put(("1", today), post_by("ann")))
+  (caller, author) = each(("bo", "bo"), ("bo", "ann"), ("ann", "bo"))
+  expect not is_allowed(
+    caller,
+    Role.admin.rank(),
+    current => current.posts.put(("1", today), post_by(author)),
+  )
+}
+
+test "only today's posts can be written" {
+  day = march(each(1, 2, 4))
+  expect not is_allowed("ann", current => current.posts.put(("1", day), post_by("ann")))
+  expect not is_allowed("ann", current => current.posts.remove(("1", march(1))))
+}
+
+test "nobody can replace someone else's post" {
+  expect not is_allowed("ann", current => current.posts.put(("2", today), post_by("ann")))
 }

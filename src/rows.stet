@@ -1,0 +1,19 @@
+// The rows that the server saves. A form shows the message that follows each `where`.
+import ../share/workdays { Workday }
+
+pub type Title = Text
+  where not it.is_blank() and it.char_count() <= 80, "Name the task, in up to 80 characters."
+
+pub type Sentence = Text
+  where not it.is_blank() and it.char_count() <= 280, "Write a sentence of up to 280 characters."
+
+// The most is about a working year, which catches a slip of the finger.
+pub type DaysLeft = Int where 0 <= it <= 250, "Enter whole days, from 0 to 250."
+
+// `is_open` and `last_posted` repeat what the latest post says, so that tasks can be indexed by
+// them.
+pub data Task { title: Title, owner_id: Text, is_open: Bool, last_posted: Workday }
+
+// A post with no days left closes its task, which is then either done or dropped.
+pub data Post { sentence: Sentence, days_left: DaysLeft, is_dropped: Bool = false }
+  where days_left == 0 or not is_dropped

@@ -1,0 +1,83 @@
+// What a member posts each morning. Each mutation takes the day that its form was for, so that a
+// screen left open overnight can't post yesterday's estimate as today's.
+import calls { Edit }
+import server/backend { Tx, User }
+import server/private_rows { Private }
+import ../share/workdays { Workday }
+import ./access
+import ./rows { DaysLeft, Post, Sentence, Task, Title }
+import ./state { State }
+
+pub data Entry { sentence: Sentence, days_left: DaysLeft }
+
+export mutation add_task(
+  user: User,
+  edit db: State,
+  edit tx: Tx,
+  day: Workday,
+  title: Title,
+  entry: Entry,
+) -> Text {
+  id = tx.new_id()
+  db.tasks.insert(id, Task { title, owner_id: user.id, is_open: true, last_posted: day })
+  post_first_today(user, edit db, tx.now, id, day, entry)
+  id
+}
+
+export mutation post(
+  user: User,
+  edit db: State,
+  edit tx: Tx,
+  id: Text,
+  day: Workday,
+  entry: Entry,
+) {
+  post_first_today(user, edit db, tx.now, id, day, entry)
+}
+
+export mutation correct(
+  user: User,
+  edit db: State,
+  edit tx: Tx,
+  id: Text,
+  day: Workday,
+  change: Edit<Entry>,
+) -> Entry {
+  task = task_to_post_on(user, db, tx.now, id, day)
+  posted = access.post_to_replace(db, user, id, day)
+    else fail calls.not_found("You haven't posted on this task today.")
+  entry = change.over(Entry { sentence: posted.sentence, days_left: posted.days_left })
+  save(edit db, id, task, day, to_post(entry))
+  entry
+}
+
+fn post_first_today(user: User, edit db: State, now: Moment, id: Str, day: Workday, entry: Entry) {
+  task = task_to_post_on(user, db, now, id, day)
+  if access.post_to_replace(db, user, id, day) is not none {
+    fail calls.invalid("You've already posted on this task today. You can correct that post.")
+  }
+
+  save(edit db, id, task, day, to_post(entry))
+}
+
+fn task_to_post_on(user: User, db: State, now: Moment, id: Str, day: Workday) -> Task {
+  task = access.task_to(db, user, :post, id)
+  today = db.calendar.today(now)
+
+  // A task only has a later post than today's if the server's clock has been set back.
+  if day < max(today, task.last_posted) {
+    fail calls.invalid("That day's stand-up has closed, so its posts can't be changed.")
+  }
+
+  if day > today { fail calls.invalid("That day's stand-up hasn't opened yet.") }
+  task
+}
+
+fn to_post(entry: Entry) -> Post {
+  Post { sentence: entry.sentence, days_left: entry.days_left }
+}
+
+fn save(edit db: State, id: Str, task: Task, day: Workday, new_post: Post) {
+  db.tasks.put(id, Task { ..task, is_open: new_post.days_left > 0, last_posted: day })
+  db.posts.put((id, day), Private(task.owner_id, new_post))
+}

@@ -1,0 +1,122 @@
+import tasks
+import server/scenarios { TestClient, anonymous, kill, move_clock, start, stored_rows, wait }
+import ../share/workdays { march }
+import ./account { joined, signed_in }
+import ./main { play }
+import ./time_zone
+
+with scenarios
+
+pub fn entry(days_left: DaysLeft, sentence: Str = "Working on it.") -> Entry {
+  Entry { sentence: Sentence.of(sentence) else panic("that isn't a sentence"), days_left }
+}
+
+// Adds a task on that day of March, and returns its id.
+pub fn added(owner: TestClient, title: Title, date: Int, days_left: DaysLeft) -> Text {
+  owner.send(Server.standup.add_task(march(date), title, entry(days_left)))
+}
+
+pub fn say(owner: TestClient, id: Str, date: Int, days_left: DaysLeft) {
+  owner.send(Server.standup.post(id, march(date), entry(days_left)))
+}
+
+pub fn amend(owner: TestClient, id: Str, date: Int, was: DaysLeft, days_left: DaysLeft) {
+  _ = owner.send(Server.standup.correct(id, march(date), Edit.of(entry(was), entry(days_left))))
+}
+
+const closed = "That day's stand-up has closed, so its posts can't be changed."
+
+test "nobody but its owner can post on a task, not even an admin" {
+  play(() => {
+    id = added(joined("ann"), "Search", 1, 2)
+    others = [joined("bo"), signed_in("admin")]
+    for other in others {
+      expect amend(other, id, 1, 2, 9) fails e and e.kind is :forbidden
+    }
+
+    wait(24h)
+    for other in others {
+      expect say(other, id, 2, 9) fails e and e.message == "Only this task's owner can post on it."
+    }
+
+    expect say(anonymous(), id, 2, 9) fails e and e.kind is :signed_out
+    expect stored_rows("posts").size == 1
+  })
+}
+
+test "a post can be corrected until midnight, and not after" {
+  play(() => {
+    ann = joined("ann")
+    id = added(ann, "Search", 1, 2)
+    wait(14h + 55m)
+    amend(ann, id, 1, 2, 3)
+    wait(10m)
+    expect amend(ann, id, 1, 3, 9) fails e and e.message == closed
+    expect amend(ann, id, 2, 3, 9) fails e and e.message == "You haven't posted on this task today."
+  })
+}
+
+test "a skipped day can't be filled in, and tomorrow's can't be posted early" {
+  play(() => {
+    ann = joined("ann")
+    id = added(ann, "Search", 1, 2)
+    wait(48h)
+    expect say(ann, id, 2, 1) fails e and e.message == closed
+    expect added(ann, "Backdated", 2, 1) fails e and e.message == closed
+    expect say(ann, id, 4, 1) fails e and e.message == "That day's stand-up hasn't opened yet."
+    expect stored_rows("tasks").size == 1
+    say(ann, id, 3, 1)
+  })
+}
+
+test "moving the team west doesn't let anyone rewrite yesterday" {
+  play(() => {
+    lead = signed_in("admin")
+    id = added(lead, "Search", 1, 2)
+    wait(16h)
+    _ = lead.send(Server.time_zone.change(Edit.of("UTC", "America/Los_Angeles")))
+    expect amend(lead, id, 1, 2, 9) fails e and e.message == closed
+    say(lead, id, 2, 2)
+  })
+}
+
+test "a post that has a later one stays fixed, even if the clock is set back" {
+  play(() => {
+    ann = joined("ann")
+    id = added(ann, "Search", 1, 2)
+    wait(25h)
+    say(ann, id, 2, 2)
+    move_clock(-24h)
+    expect amend(ann, id, 1, 2, 9) fails e and e.message == closed
+  })
+}
+
+test "of several devices that post or correct at once, only one is saved" {
+  play(() => {
+    simulate(only: [], () => {
+      ann = joined("ann")
+      id = added(ann, "Search", 1, 2)
+      corrections = tasks.map_index(3, i => {
+        ann.post_call(Server.standup.correct(id, march(1), Edit.of(entry(2), entry(3, "Try {i}"))))
+      })
+
+      expect corrections.count(reply => reply.status() == 200) == 1
+
+      wait(24h)
+      posts = tasks.map_index(3, _ => ann.post_call(Server.standup.post(id, march(2), entry(2))))
+      expect posts.count(reply => reply.status() == 200) == 1
+      expect posts.count(reply => reply.contains("already posted on this task today")) == 2
+    })
+  })
+}
+
+test "a task is added once, even if it's sent again after the server is killed" {
+  play(() => {
+    same_call = joined("ann").with_header("idempotency-key", "k1")
+    id = added(same_call, "Search", 1, 2)
+    kill()
+    start([])
+    expect added(same_call, "Search", 1, 2) == id
+    expect stored_rows("tasks").size == 1
+  })
+}
