@@ -13,6 +13,9 @@ pub fn on_or_after(date: time.Date) -> Workday { from_day_number(date.day_number
 
 pub fn date_of(day: Workday) -> time.Date { time.Date.from_day_number(to_day_number(day)) }
 
+// The finish date that an estimate implies. Two days left on Monday means Wednesday.
+pub fn finish(posted: Workday, days_left: Int) -> Workday { posted + days_left }
+
 pub fn is_monday(day: Workday) -> Bool { day.floor_mod(5) == 0 }
 
 fn from_day_number(number: time.DayNumber) -> Workday {

@@ -17,3 +17,7 @@ pub data Task { title: Title, owner_id: Text, is_open: Bool, last_posted: Workda
 // A post with no days left closes its task, which is then either done or dropped.
 pub data Post { sentence: Sentence, days_left: DaysLeft, is_dropped: Bool = false }
   where days_left == 0 or not is_dropped
+
+// `finish` is the date that the lead was shown. It's saved because the post that implied it may
+// still be corrected that day.
+pub data Discussion { day: Workday, finish: Workday, lead_id: Text }

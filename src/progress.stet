@@ -1,0 +1,104 @@
+// How a task is going, worked out from its posts and discussions. Those are always oldest first,
+// and a task always has a post.
+import ../share/workdays { Workday }
+import ./rows { DaysLeft, Discussion }
+
+pub data DatedPost {
+  key day: Workday,
+  days_left: DaysLeft,
+  is_dropped: Bool = false,
+  sentence: Text = "",
+  author: Text = "",
+}
+
+pub type Status = open | done | dropped
+
+// The finish date that slip is counted from, and the day on which it was set.
+pub data Baseline { day: Workday, finish: Workday, was_discussed: Bool }
+
+// Each number is in weekdays. A slip is negative if the finish date has come closer.
+pub data Progress {
+  status: Status,
+  finish: Workday,
+  baseline: Baseline,
+  slip: Int,
+  total_slip: Int,  // since the first post, whatever has been discussed
+  missing: List<Workday>,
+  quiet_days: Int,
+  almost_done_days: Int,
+}
+
+// A task with no more than this many days left sounds almost done.
+const almost_done = 2
+
+pub fn measure(posts: [DatedPost], discussions: [Discussion], today: Workday) -> Progress {
+  require posts.size > 0
+  claim result.finish == posts[posts.size - 1].day + posts[posts.size - 1].days_left
+  claim result.total_slip == result.finish - (posts[0].day + posts[0].days_left)
+  claim if discussions.is_empty() {
+    result.slip == result.total_slip
+  } else {
+    result.slip == result.finish - discussions[discussions.size - 1].finish
+  }
+
+  // Nobody who counts down as fast as the days go by is told that their task is late, however many
+  // posts they skip.
+  claim if (every post in posts {
+    posts[0].days_left - post.days_left >= post.day - posts[0].day
+  }) {
+    result.total_slip <= 0
+  }
+
+  (first, latest) = (posts[0], posts[posts.size - 1])
+  finish = finish_of(latest)
+  baseline = baseline_of(first, discussions)
+  Progress {
+    status: status_after(latest),
+    finish,
+    baseline,
+    slip: finish - baseline.finish,
+    total_slip: finish - finish_of(first),
+    missing: missing_days(posts, today),
+    quiet_days: days_missed_after(latest, today).size,
+    almost_done_days: almost_done_days(posts),
+  }
+}
+
+fn finish_of(post: DatedPost) -> Workday { workdays.finish(post.day, post.days_left) }
+
+fn status_after(post: DatedPost) -> Status {
+  if post.is_dropped { :dropped } else if post.days_left == 0 { :done } else { :open }
+}
+
+fn baseline_of(first: DatedPost, discussions: [Discussion]) -> Baseline {
+  match discussions.last() {
+    some(last) => Baseline { day: last.day, finish: last.finish, was_discussed: true }
+    none => Baseline { day: first.day, finish: finish_of(first), was_discussed: false }
+  }
+}
+
+fn missing_days(posts: [DatedPost], today: Workday) -> List<Workday> {
+  var missing = List<Workday>()
+  for i, post in posts {
+    missing.append(days_missed_after(post, posts.get(i + 1)?.day else today))
+  }
+
+  missing
+}
+
+// No post is due while a task is closed.
+fn days_missed_after(post: DatedPost, until: Workday) -> List<Workday> {
+  var missed = List<Workday>()
+  if status_after(post) is not :open { return missed }
+  for day in post.day + 1..until { missed.push(day) }
+  missed
+}
+
+// Returns how many weekdays the latest posts have been saying "almost done" over. It's 0 until
+// that's longer than an honest countdown could take.
+fn almost_done_days(posts: [DatedPost]) -> Int {
+  last_other = posts.find_last_where(post => not 1 <= post.days_left <= almost_done)
+  run_start = posts.get(last_other.map(at => at + 1) else 0) else return 0
+  days = posts[posts.size - 1].day - run_start.day + 1
+  if days > almost_done { days } else { 0 }
+}
