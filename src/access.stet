@@ -35,19 +35,40 @@ pub fn open_tasks(db: State, _user: User) -> List<(Text, Task)> {
   db.tasks.all_by(it => it.open).to_list()
 }
 
+// The user's open tasks and those that they closed today, oldest first.
+pub fn own_tasks(db: State, user: User, today: Workday) -> List<(Text, Task)> {
+  open = db.tasks.all_with_key(it => it.open, user.id).to_list()
+  closed = closed_on(db, user, today).filter(((_, task)) => task.owner_id == user.id)
+  (open + closed).sorted_by(((id, _)) => copy id)
+}
+
+pub fn closed_on(db: State, _user: User, day: Workday) -> List<(Text, Task)> {
+  db.tasks.all_with_key(it => it.closed, day).to_list()
+}
+
 // ## Posts
 
-// Returns the post that the user's next one would replace, if there is one. It can only be someone
-// else's if the task has been handed over since.
+// Each has its day and its author's id, and the oldest is first.
+pub fn posts(db: State, user: User, task_id: Str) -> List<(Workday, Text, Post)> {
+  rows = db.posts.all().under(task_id).to_list()
+  rows.map((((_, day), stored)) => (day, copy stored.owner, read_post(user, stored)))
+}
+
+pub fn may_post(db: State, user: User, id: Str, task: Task, today: Workday) -> Bool {
+  refusal(user, task, :post) is none and not has_anothers_post(db, user, id, today)
+}
+
+// Returns the post that the user's next one would replace, if there is one.
 pub fn post_to_replace(db: State, user: User, task_id: Str, day: Workday) -> Post? {
-  stored = try db.posts.get((task_id, day))
-  if stored.owner != user.id {
-    fail calls.forbidden(
-      "The previous owner has posted today. Your turn starts at the next stand-up."
-    )
+  if has_anothers_post(db, user, task_id, day) {
+    fail calls.forbidden("The previous owner has posted today, so you start at the next stand-up.")
   }
 
-  read_post(user, stored)
+  read_post(user, try db.posts.get((task_id, day)))
+}
+
+fn has_anothers_post(db: State, user: User, task_id: Str, day: Workday) -> Bool {
+  db.posts.get((task_id, day)) is some(stored) and stored.owner != user.id
 }
 
 // The whole team may read every post. This takes a User so that a visitor's query can't call it.

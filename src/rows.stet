@@ -14,9 +14,12 @@ pub type DaysLeft = Int where 0 <= it <= 250, "Enter whole days, from 0 to 250."
 // them.
 pub data Task { title: Title, owner_id: Text, is_open: Bool, last_posted: Workday }
 
+// What a person types each morning.
+pub data Entry { sentence: Sentence, days_left: DaysLeft }
+
 // A post with no days left closes its task, which is then either done or dropped.
-pub data Post { sentence: Sentence, days_left: DaysLeft, is_dropped: Bool = false }
-  where days_left == 0 or not is_dropped
+pub data Post { entry: Entry, is_dropped: Bool = false }
+  where entry.days_left == 0 or not is_dropped
 
 // `finish` is the date that the lead was shown. It's saved because the post that implied it may
 // still be corrected that day.

@@ -1,14 +1,21 @@
 // What a member posts each morning. Each mutation takes the day that its form was for, so that a
 // screen left open overnight can't post yesterday's estimate as today's.
 import calls { Edit }
-import server/backend { Tx, User }
+import server/backend { Now, Tx, User }
 import server/private_rows { Private }
 import ../share/workdays { Workday }
 import ./access
-import ./rows { DaysLeft, Post, Sentence, Task, Title }
+import ./cards { Card, cards_of }
+import ./rows { Entry, Post, Task, Title }
 import ./state { State }
 
-pub data Entry { sentence: Sentence, days_left: DaysLeft }
+pub data OwnStandup { today: Workday, zone: Text, cards: List<Card> }
+
+export query mine(user: User, db: State, now: Now) -> OwnStandup {
+  today = db.calendar.today(now)
+  tasks = access.own_tasks(db, user, today)
+  OwnStandup { today, zone: db.calendar.zone, cards: cards_of(db, user, today, tasks) }
+}
 
 export mutation add_task(
   user: User,
@@ -46,8 +53,8 @@ export mutation correct(
   task = task_to_post_on(user, db, tx.now, id, day)
   posted = access.post_to_replace(db, user, id, day)
     else fail calls.not_found("You haven't posted on this task today.")
-  entry = change.over(Entry { sentence: posted.sentence, days_left: posted.days_left })
-  save(edit db, id, task, day, to_post(entry))
+  entry = change.over(posted.entry)
+  save(edit db, id, task, day, Post { entry })
   entry
 }
 
@@ -57,7 +64,7 @@ fn post_first_today(user: User, edit db: State, now: Moment, id: Str, day: Workd
     fail calls.invalid("You've already posted on this task today. You can correct that post.")
   }
 
-  save(edit db, id, task, day, to_post(entry))
+  save(edit db, id, task, day, Post { entry })
 }
 
 fn task_to_post_on(user: User, db: State, now: Moment, id: Str, day: Workday) -> Task {
@@ -73,11 +80,7 @@ fn task_to_post_on(user: User, db: State, now: Moment, id: Str, day: Workday) ->
   task
 }
 
-fn to_post(entry: Entry) -> Post {
-  Post { sentence: entry.sentence, days_left: entry.days_left }
-}
-
 fn save(edit db: State, id: Str, task: Task, day: Workday, new_post: Post) {
-  db.tasks.put(id, Task { ..task, is_open: new_post.days_left > 0, last_posted: day })
+  db.tasks.put(id, Task { ..task, is_open: new_post.entry.days_left > 0, last_posted: day })
   db.posts.put((id, day), Private(task.owner_id, new_post))
 }

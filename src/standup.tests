@@ -1,8 +1,10 @@
 import tasks
+import test_tabs { BrowserTab, css }
 import server/scenarios { TestClient, anonymous, kill, move_clock, start, stored_rows, wait }
 import ../share/workdays { march }
 import ./account { joined, signed_in }
 import ./main { play }
+import ./rows { DaysLeft, Sentence }
 import ./time_zone
 
 with scenarios
@@ -118,5 +120,103 @@ test "a task is added once, even if it's sent again after the server is killed" 
     start([])
     expect added(same_call, "Search", 1, 2) == id
     expect stored_rows("tasks").size == 1
+  })
+}
+
+// ## Through the page
+
+pub fn in_card(title: Str, selector: Str) -> Text {
+  css("article[aria-label='{title}'] {selector}")
+}
+
+fn fill_in(tab: BrowserTab, title: Str, sentence: Str, days_left: Str) {
+  tab.type(in_card(title, "input:not([type=number])"), sentence)
+  tab.type(in_card(title, "input[type=number]"), days_left)
+}
+
+test "a member adds a task, and is told what's wrong with a bad estimate" with test_tabs {
+  play(() => {
+    _ = added(joined("bo"), "Someone else's", 1, 2)
+    tab = joined("ann").open_tab("/")
+    expect tab.has_text(css(".empty"), "You have no open tasks.")
+    tab.type("Task", "Search")
+    tab.type("Where does it stand?", "The index is built.")
+    tab.type("Days left", "-1")
+    tab.click("Add task")
+    expect tab.is_visible("Enter whole days, from 0 to 250.")
+
+    tab.type("Days left", "6")
+    expect tab.is_visible("Finishes Tue, Mar 9.")
+    tab.click("Add task")
+    expect tab.texts(css(".task-title")) == ["Search"] and tab.value("Task") == ""
+    expect tab.texts(css(".post small")) == ["Today · 6 days left · finishes Tue, Mar 9"]
+    expect tab.texts(css(".badge")) == ["Level"] and tab.is_visible("All posted")
+  })
+}
+
+test "a member sees what an estimate implies, posts it, and corrects it" with test_tabs {
+  play(() => {
+    ann = joined("ann")
+    _ = (added(ann, "Search", 1, 3), added(ann, "Billing", 1, 5))
+    wait(24h)
+    tab = ann.open_tab("/")
+    expect tab.is_visible("2 of 2 still to post")
+    fill_in(tab, "Search", "Ranking is off.", "2")
+    expect tab.is_visible("Finishes Thu, Mar 4, as last posted.")
+    fill_in(tab, "Search", "Ranking is off.", "4")
+    expect tab.is_visible("Finishes Mon, Mar 8, 2 days later than last posted.")
+    tab.click(in_card("Search", "button"))
+    expect tab.texts(css(".badge")) == ["Slipped 2 days", "Level"]
+    expect tab.is_visible("1 of 2 still to post")
+
+    tab.click("Correct today's post")
+    fill_in(tab, "Search", "It was a typo.", "1")
+    expect tab.is_visible("Finishes Wed, Mar 3, 1 day earlier than last posted.")
+    tab.click("Save")
+    expect tab.texts(css(".badge")) == ["Gained 1 day", "Level"]
+      and tab.is_visible("It was a typo.")
+  })
+}
+
+test "a task that's done stays for the day, and has gone the next morning" with test_tabs {
+  play(() => {
+    ann = joined("ann")
+    _ = added(ann, "Search", 1, 1)
+    wait(38h + 59m)
+    tab = ann.open_tab("/")
+    fill_in(tab, "Search", "Shipped.", "0")
+    tab.click("Post")
+    expect tab.texts(css(".badge")) == ["Done"]
+    wait(70s)
+    expect tab.has_text(css("hgroup"), "Wednesday, March 3") and tab.count(css(".task")) == 0
+  })
+}
+
+test "a post that's made on a weekend is Monday's" with test_tabs {
+  play(() => {
+    ann = joined("ann")
+    _ = added(ann, "Search", 1, 2)
+    wait(5 * 24h)
+    tab = ann.open_tab("/")
+    expect tab.has_text(css("hgroup"), "Monday, March 8")
+    expect tab.texts(css(".badge")) == ["No post for 4 days"]
+    fill_in(tab, "Search", "Nearly there.", "2")
+    tab.click("Post")
+    expect tab.texts(css(".badge")) == ["Slipped 5 days", "Almost done for 6 days"]
+  })
+}
+
+test "a post is saved once, with no complaint, whatever the network does" with test_tabs {
+  play(() => {
+    ann = joined("ann")
+    _ = added(ann, "Search", 1, 2)
+    wait(24h)
+    tab = ann.open_tab("/")
+    fill_in(tab, "Search", "Nearly there.", "2")
+    tab.set_network(each(:lost_request(1), :lost_reply(1), :repeat(5s)))
+    tab.click("Post")
+    wait(45s)
+    expect stored_rows("posts").size == 2
+    expect tab.is_visible("All posted") and not tab.screen().contains("already posted")
   })
 }

@@ -7,7 +7,7 @@ const today = march(3)
 const search = Task { title: "Search", owner_id: "ann", is_open: true, last_posted: march(1) }
 
 fn post_by(author_id: Str, sentence: rows.Sentence = "Nearly there.") -> Private<Post> {
-  Private(author_id, Post { sentence, days_left: 2 })
+  Private(author_id, Post { entry: rows.Entry { sentence, days_left: 2 } })
 }
 
 // Returns whether the rules let `user_id` make this edit on Wednesday. Ann posted on task 1 on

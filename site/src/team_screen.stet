@@ -2,7 +2,7 @@
 import ../../src/team
 import ./layout { Shell }
 
-view TeamScreen() at "/" in Shell {
+view TeamScreen() at "/team" in Shell {
   live titles = await Server.team.board()
 
   <h1>"Team"</h1>

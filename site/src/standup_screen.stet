@@ -1,0 +1,51 @@
+// The first screen, where each person posts on their own tasks.
+import ../../share/workdays { Workday }
+import ../../src/cards { Card }
+import ../../src/standup
+import ./layout { Shell }
+import ./post_forms { NewTaskForm, TodaysForm }
+import ./task_parts { Badges, LatestPost, TaskTitle }
+import ./wording
+
+view StandupScreen() at "/" in Shell {
+  live mine = await Server.standup.mine()
+
+  <title>"My stand-up"</title>
+  <header>
+    <hgroup>
+      <h1>"How many days are left?"</h1>
+      <p>"Stand-up for {wording.long_date(@mine.today)} · closes at midnight, {@mine.zone}"</p>
+    </hgroup>
+    if not @mine.cards.is_empty() { <Tally cards={@mine.cards}/> }
+  </header>
+  if @mine.cards.is_empty() {
+    <p class="empty">
+      "You have no open tasks. Add what you're working on, with your first estimate."
+    </p>
+  }
+  <div class="stack">
+    for card in @mine.cards { <OwnTask card={card} today={@mine.today}/> }
+    <article class="card stack adding">
+      <h2>"Start a task"</h2>
+      <NewTaskForm today={@mine.today}/>
+    </article>
+  </div>
+}
+
+view Tally(cards: List<Card>) {
+  due = cards.count(card => card.todays_entry is none)
+
+  <p class="status" class.success={due == 0} class.warning={due > 0} role="status">
+    if due == 0 { "All posted" } else { "{due} of {cards.size} still to post" }
+  </p>
+}
+
+view OwnTask(card: Card, today: Workday) {
+  <article class="card task with-chart" aria-label={card.title}>
+    <div class="stack">
+      <div><TaskTitle card={card}/><Badges progress={card.progress}/></div>
+      <LatestPost card={card} today={today}/>
+      <TodaysForm card={card} today={today} key={today}/>
+    </div>
+  </article>
+}

@@ -1,0 +1,60 @@
+// The pieces that each screen builds a task's card from.
+import icons { Icon }
+import ../../share/workdays { Workday }
+import ../../src/cards { Card }
+import ../../src/progress { Progress }
+import ./wording { days, short_date }
+
+pub view TaskTitle(card: Card) {
+  <h3 class="task-title"><a href="/tasks/{card.id}">{card.title}</a></h3>
+}
+
+pub view Badges(progress: Progress) {
+  <p class="badges">
+    match progress.status {
+      :open => <SlipBadge progress={progress}/>
+      :done => <span class="badge success"><Icon name={icons.check}/>"Done"</span>
+      :dropped => <span class="badge">"Dropped"</span>
+    }
+    if progress.almost_done_days > 0 {
+      <span class="badge warning">
+        <Icon name={icons.repeat}/>
+        "Almost done for {days(progress.almost_done_days)}"
+      </span>
+    }
+    if progress.quiet_days > 0 {
+      <span class="badge">"No post for {days(progress.quiet_days)}"</span>
+    }
+  </p>
+}
+
+view SlipBadge(progress: Progress) {
+  since = if progress.baseline.was_discussed { " since discussed" } else { "" }
+
+  if progress.slip > 0 {
+    <span class="badge danger">
+      <Icon name={icons.trending_up}/>"Slipped {days(progress.slip)}{since}"
+    </span>
+  } else if progress.quiet_days > 0 {
+    return  // An old estimate is no reason to call a task healthy.
+  } else if progress.slip < 0 {
+    <span class="badge success">
+      <Icon name={icons.trending_down}/>"Gained {days(-progress.slip)}{since}"
+    </span>
+  } else {
+    <span class="badge success"><Icon name={icons.move_right}/>"Level{since}"</span>
+  }
+}
+
+pub view LatestPost(card: Card, today: Workday) {
+  post = card.posts.last() else return
+
+  <blockquote class="post">
+    <p>{post.sentence}</p>
+    <small>
+      "{if post.day == today { "Today" } else { short_date(post.day) }} · {wording.estimate(post)}"
+      if post.days_left > 0 { " · finishes {short_date(card.progress.finish)}" }
+      if post.author != card.owner { " · by {post.author}" }
+    </small>
+  </blockquote>
+}

@@ -1,0 +1,24 @@
+// How the screens put days and estimates into words.
+import locale
+import ../../share/workdays { Workday }
+import ../../src/progress { DatedPost }
+
+// As in "Wed, Mar 3".
+pub fn short_date(day: Workday) -> Text {
+  date = workdays.date_of(day)
+  "{locale.date(date, :short_weekday)}, {locale.date(date, :month_and_day)}"
+}
+
+pub fn long_date(day: Workday) -> Text { locale.date(workdays.date_of(day), :full) }
+
+pub fn days(count: Int) -> Text { count.with_noun("day", "days") }
+
+pub fn estimate(post: DatedPost) -> Text {
+  if post.is_dropped { return "Dropped" }
+  if post.days_left == 0 { "Done" } else { "{days(post.days_left)} left" }
+}
+
+// How far a finish date has moved, as in "2 days later".
+pub fn shift(weekdays: Int) -> Text {
+  "{days(weekdays.abs())} {if weekdays > 0 { "later" } else { "earlier" }}"
+}
