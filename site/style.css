@@ -3,6 +3,11 @@
 /* The build works out the page's colors from this one. `stet doc PAGE-PARTS.look` has the other settings, and the classes. */
 @palette { color: #3b4cca; gray: warm }
 
+:root {
+  --held: light-dark(#0f7b6c, #4cc9b4);
+  --slipped: light-dark(#cf3a1d, #ff8a6b);
+}
+
 .me { display: flex; align-items: center; gap: 0.5rem; color: inherit; text-decoration: none }
 .me .wide-only { max-width: 10rem; overflow: hidden; text-overflow: ellipsis; white-space: nowrap }
 
@@ -19,18 +24,32 @@ fieldset[name=code] { display: contents }
 .task-title { font-size: 1.1rem }
 .task-title a { color: inherit; text-decoration: none }
 .task-title a:hover { text-decoration: underline }
+.owner { display: flex; align-items: center; gap: 0.4rem; margin-top: 0.25rem; font-size: 0.875rem; color: var(--muted-foreground) }
+.owner .avatar { width: 1.35rem; height: 1.35rem; font-size: 0.65rem }
 .badges { display: flex; flex-wrap: wrap; gap: 0.375rem; margin-top: 0.5rem }
-.post { margin: 0; padding-inline-start: 0.75rem; border-inline-start: 3px solid var(--border); color: inherit }
-.post small { color: var(--muted-foreground) }
+.post { display: block; margin: 0; padding-inline-start: 0.75rem; border-inline-start: 3px solid var(--border); color: inherit }
+.post p { margin: 0 }
+.post small { display: block; margin-top: 0.125rem; color: var(--muted-foreground) }
+.with-chart { display: grid; gap: 1rem; align-items: center }
 .adding { border-style: dashed; background: none; box-shadow: none }
 
 /* The forms that post */
+.task form, .new-task { max-width: none }
 .entry-fields { display: grid; grid-template-columns: minmax(0, 1fr) 5.5rem; gap: 0.75rem }
 .entry-footer { display: flex; align-items: center; gap: 0.5rem }
 .entry-footer output { flex: 1; font-size: 0.85rem; color: var(--muted-foreground) }
 .entry-footer button { flex: none }
 
+/* The team's board */
+.filters { display: grid; grid-template-columns: repeat(auto-fit, minmax(9rem, 1fr)); gap: 0.75rem }
+.filters button { display: grid; justify-content: start; gap: 0; padding: 0.75rem 1rem; border: 1px solid var(--border); border-radius: var(--radius); color: var(--muted-foreground); text-align: start }
+.filters button[aria-pressed=true] { border-color: var(--primary); background: color-mix(in srgb, var(--primary) 7%, transparent) }
+.filters strong { font-size: 1.75rem; line-height: 1.2; color: var(--foreground) }
+.board { display: grid; grid-template-columns: repeat(auto-fill, minmax(min(22rem, 100%), 1fr)); gap: 1rem }
+.board .task { display: grid; grid-template-rows: subgrid; grid-row: span 3; gap: 0.875rem }
+
 @media (width >= 52rem) {
+  .with-chart { grid-template-columns: minmax(0, 1fr) 44%; gap: 2rem }
   .new-task { display: grid; grid-template-columns: 1fr 2fr; column-gap: 0.75rem; align-items: start }
   .new-task > :is(.entry-footer, .form-error) { grid-column: 1 / -1 }
 }

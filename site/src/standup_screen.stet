@@ -2,6 +2,7 @@
 import ../../share/workdays { Workday }
 import ../../src/cards { Card }
 import ../../src/standup
+import ./chart { RecentChart }
 import ./layout { Shell }
 import ./post_forms { NewTaskForm, TodaysForm }
 import ./task_parts { Badges, LatestPost, TaskTitle }
@@ -14,7 +15,7 @@ view StandupScreen() at "/" in Shell {
   <header>
     <hgroup>
       <h1>"How many days are left?"</h1>
-      <p>"Stand-up for {wording.long_date(@mine.today)} · closes at midnight, {@mine.zone}"</p>
+      <p>"Stand-up for {wording.long_date(@mine.today)} ({@mine.zone})"</p>
     </hgroup>
     if not @mine.cards.is_empty() { <Tally cards={@mine.cards}/> }
   </header>
@@ -47,5 +48,6 @@ view OwnTask(card: Card, today: Workday) {
       <LatestPost card={card} today={today}/>
       <TodaysForm card={card} today={today} key={today}/>
     </div>
+    <RecentChart card={card} today={today}/>
   </article>
 }

@@ -1,4 +1,5 @@
 // The pieces that each screen builds a task's card from.
+import avatar { Avatar }
 import icons { Icon }
 import ../../share/workdays { Workday }
 import ../../src/cards { Card }
@@ -7,6 +8,10 @@ import ./wording { days, short_date }
 
 pub view TaskTitle(card: Card) {
   <h3 class="task-title"><a href="/tasks/{card.id}">{card.title}</a></h3>
+}
+
+pub view Owner(name: Str) {
+  <p class="owner"><Avatar name={name} aria-hidden="true"/>{name}</p>
 }
 
 pub view Badges(progress: Progress) {
@@ -53,7 +58,9 @@ pub view LatestPost(card: Card, today: Workday) {
     <p>{post.sentence}</p>
     <small>
       "{if post.day == today { "Today" } else { short_date(post.day) }} · {wording.estimate(post)}"
-      if post.days_left > 0 { " · finishes {short_date(card.progress.finish)}" }
+      if post.days_left > 0 {
+        " · {if card.progress.finish < today { "was due" } else { "finishes" }} {short_date(card.progress.finish)}"
+      }
       if post.author != card.owner { " · by {post.author}" }
     </small>
   </blockquote>

@@ -1,11 +1,63 @@
-// Everyone's open tasks.
+// Everyone's tasks side by side, so that the ones that climb stand out.
+import ../../share/workdays { Workday }
+import ../../src/cards { Card }
 import ../../src/team
+import ./chart { ChartKey, RecentChart }
 import ./layout { Shell }
+import ./task_parts { Badges, LatestPost, Owner, TaskTitle }
+import ./wording
 
-view TeamScreen() at "/team" in Shell {
-  live titles = await Server.team.board()
+table Filter  | label: Str             | if_none: Str {
+  everything  | "All tasks"            | "Nobody has an open task."
+  slipping    | "Slipping"             | "Nothing has slipped since it was last discussed."
+  almost_done | "Stuck at almost done" | "Nothing is stuck at almost done."
+  not_posted  | "No post yet today"    | "Everyone has posted."
+}
 
-  <h1>"Team"</h1>
-  if @titles.is_empty() { <p class="empty">"Nobody has an open task."</p> }
-  for i, title in @titles key i { <p>{title}</p> }
+fn Filter.shows(self, card: Card) -> Bool {
+  match self {
+    :everything => true
+    :slipping => card.progress.status is :open and card.progress.slip > 0
+    :almost_done => card.progress.almost_done_days > 0
+    :not_posted => card.todays_entry is none
+  }
+}
+
+view TeamScreen(edit show: Filter = :everything) at "/team" in Shell {
+  live board = await Server.team.board()
+  live shown = @board.cards.filter(card => @show.shows(card))
+
+  <title>"Team"</title>
+  <header>
+    <hgroup>
+      <h1>"What's climbing?"</h1>
+      <p>"The team's stand-up for {wording.long_date(@board.today)}"</p>
+    </hgroup>
+  </header>
+  <div class="filters">
+    for filter in Filter.all {
+      <button
+        class="plain"
+        aria-label={filter.label}
+        aria-describedby="count-{filter.name}"
+        aria-pressed={filter == @show}
+        on.click={@show = filter}
+      >
+        <strong id="count-{filter.name}">{@board.cards.count(card => filter.shows(card))}</strong>
+        {filter.label}
+      </button>
+    }
+  </div>
+  if @shown.is_empty() { <p class="empty">{@show.if_none}</p> } else { <ChartKey/> }
+  <div class="board">
+    for card in @shown { <TeamTask card={card} today={@board.today}/> }
+  </div>
+}
+
+view TeamTask(card: Card, today: Workday) {
+  <article class="card task" aria-label={card.title}>
+    <div><TaskTitle card={card}/><Owner name={card.owner}/><Badges progress={card.progress}/></div>
+    <RecentChart card={card} today={today}/>
+    <LatestPost card={card} today={today}/>
+  </article>
 }

@@ -1,0 +1,28 @@
+.chart { display: flex; gap: 8px; min-width: 0; direction: ltr; font-size: 11px }
+text { fill: var(--muted-foreground); text-anchor: middle; dominant-baseline: central }
+.finish-dates { flex: none; width: 68px; overflow: visible }
+.finish-dates text { text-anchor: end }
+
+/* Reversing the row makes a long chart start scrolled to its latest days. */
+.plot { flex: 1; display: flex; flex-direction: row-reverse; overflow-x: auto }
+.plot svg { flex: 1; width: 100% }
+
+.day line { stroke: var(--border) }
+.today text { fill: var(--primary-text); font-weight: 700 }
+.missing rect { fill: var(--muted); stroke: var(--card); stroke-width: 2 }
+.missing text { writing-mode: vertical-rl; text-anchor: end; font-size: 10px }
+.baseline { stroke: var(--muted-foreground); stroke-dasharray: 4 4; opacity: 0.7 }
+
+.dot, .step, .swatch { --ink: var(--held) }
+.later { --ink: var(--slipped) }
+.dropped { --ink: var(--muted-foreground) }
+.step { stroke: var(--ink); stroke-width: 2.5; stroke-linecap: round }
+.across-gap { stroke-dasharray: 0.1 6 }
+.dot { cursor: default }
+.dot circle { fill: var(--ink); stroke: var(--card); stroke-width: 1.5 }
+.dot text { fill: var(--card); font-weight: 700; font-size: 10.5px }
+
+.chart-key { display: flex; max-width: none; flex-wrap: wrap; gap: 0.25rem 1.25rem; font-size: 0.8rem; color: var(--muted-foreground) }
+.chart-key i { display: inline-block; margin-inline-end: 0.4rem; vertical-align: middle }
+.swatch { width: 0.7rem; height: 0.7rem; border-radius: 50%; background: var(--ink) }
+.dashes { width: 1.2rem; border-top: 1px dashed }

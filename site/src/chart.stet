@@ -1,0 +1,141 @@
+// Draws the finish date that each of a task's posts implies.
+import locale
+import ../../share/workdays { Workday }
+import ../../src/cards { Card }
+import ./chart_layout { Dot, Frame, Scale }
+import ./wording { short_date }
+
+const recent_days = 10
+const least_column_width = 23
+const day_labels_height = 32
+
+// The last two weeks, which line up from one task to the next.
+pub view RecentChart(card: Card, today: Workday) {
+  <Chart
+    card={card}
+    today={today}
+    frame={Frame { first_day: today - recent_days + 1, last_day: today, height: 136 }}
+  />
+}
+
+pub view Chart(card: Card, today: Workday, frame: Frame) {
+  live baseline = card.progress.baseline
+  live dots = chart_layout.dots_of(card.posts).filter(dot => frame.has(dot.post.day))
+  live finishes = dates_to_show(@dots, @baseline.finish)
+  live scale = Scale(@finishes, frame.height)
+
+  height = frame.height + day_labels_height
+
+  <div class="chart">
+    <svg class="finish-dates" height={height} aria-hidden="true">
+      for finish in @scale.labels(@finishes) {
+        <text x="100%" y={@scale.y(finish)}>{short_date(finish)}</text>
+      }
+    </svg>
+    <div class="plot">
+      <svg
+        height={height}
+        style.min-width="{frame.day_count() * least_column_width}px"
+        role="img"
+        aria-label={summary(card)}
+      >
+        for day in frame.first_day..=frame.last_day {
+          <DayColumn frame={frame} day={day} is_today={day == today}/>
+        }
+        for day in card.progress.missing if frame.has(day) { <MissingDay frame={frame} day={day}/> }
+        <line
+          class="baseline"
+          x1="0"
+          x2="100%"
+          y1={@scale.y(@baseline.finish)}
+          y2={@scale.y(@baseline.finish)}
+        />
+        for i in 1..@dots.size {
+          <Step frame={frame} scale={@scale} start={@dots[i - 1]} end={@dots[i]}/>
+        }
+        for dot in @dots key dot.post.day { <PostDot frame={frame} scale={@scale} dot={dot}/> }
+      </svg>
+    </div>
+  </div>
+}
+
+// The most important are first: the latest post's, and then the one that slip is counted from.
+fn dates_to_show(dots: [Dot], baseline: Workday) -> List<Workday> {
+  var finishes = dots.reversed().map(dot => dot.finish)
+  finishes.insert(min(1, finishes.size), baseline)
+  finishes
+}
+
+fn summary(card: Card) -> Text {
+  if card.progress.status is :dropped { return "Finish dates, until the task was dropped." }
+  moved = card.progress.total_slip
+  change = if moved == 0 { "as" } else { "{wording.shift(moved)} than" }
+  "The finish date is {short_date(card.progress.finish)}, {change} first posted."
+}
+
+view DayColumn(frame: Frame, day: Workday, is_today: Bool) {
+  date = workdays.date_of(day)
+
+  <g class="day" class.today={is_today}>
+    if workdays.is_monday(day) {
+      <line x1="{frame.left(day)}%" x2="{frame.left(day)}%" y1="0" y2="100%"/>
+    }
+    <text x="{frame.x(day)}%" y={frame.height + 10}>
+      {initial(locale.date(date, :short_weekday))}
+    </text>
+    <text x="{frame.x(day)}%" y={frame.height + 24}>{date.day}</text>
+  </g>
+}
+
+fn initial(word: Str) -> Text {
+  for letter in word.chars { return "{letter}" }
+  ""
+}
+
+view MissingDay(frame: Frame, day: Workday) {
+  <g class="missing" data-tip="{short_date(day)}: missing">
+    <rect x="{frame.left(day)}%" width="{frame.column_width()}%" height={frame.height} rx="5"/>
+    <text x="{frame.x(day)}%" y={frame.height - 8}>"missing"</text>
+  </g>
+}
+
+view Step(frame: Frame, scale: Scale, start: Dot, end: Dot) {
+  <line
+    class="step"
+    class.later={end.finish > start.finish}
+    class.across-gap={end.post.day > start.post.day + 1}
+    x1="{frame.x(start.post.day)}%"
+    y1={scale.y(start.finish)}
+    x2="{frame.x(end.post.day)}%"
+    y2={scale.y(end.finish)}
+  />
+}
+
+view PostDot(frame: Frame, scale: Scale, dot: Dot) {
+  (x, y) = (frame.x(dot.post.day), scale.y(dot.finish))
+
+  <g class="dot {dot.trend.name}" data-tip={tip(dot)}>
+    <circle cx="{x}%" cy={y} r="10"/>
+    <text x="{x}%" y={y}>
+      match dot.trend {
+        :done => "✓"
+        :dropped => "×"
+        else => "{dot.post.days_left}"
+      }
+    </text>
+  </g>
+}
+
+fn tip(dot: Dot) -> Text {
+  finishes = if dot.post.days_left > 0 { ", finishes {short_date(dot.finish)}" } else { "" }
+  "{short_date(dot.post.day)}: {wording.estimate(dot.post)}{finishes}. “{dot.post.sentence}”"
+}
+
+pub view ChartKey() {
+  <p class="chart-key">
+    <span>"Each dot is a post, with its days left. The higher it is, the later the finish."</span>
+    <span><i class="swatch"></i>"Held or gained"</span>
+    <span><i class="swatch later"></i>"Slipped"</span>
+    <span><i class="dashes"></i>"Slip counts from here"</span>
+  </p>
+}

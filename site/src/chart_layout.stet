@@ -1,0 +1,66 @@
+// Where the parts of a task's chart go. Weekdays run across it and finish dates run up it, so a
+// task that slips climbs. An `x` is a percentage of the width, and a `y` is in pixels from the top.
+import ../../share/workdays { Workday }
+import ../../src/progress { DatedPost }
+
+pub data Frame { first_day: Workday, last_day: Workday, height: Int }
+
+pub type Trend = level | later | earlier | done | dropped
+
+pub data Dot { post: DatedPost, finish: Workday, trend: Trend }
+
+// The finish dates at the bottom and the top of a chart.
+pub data Scale { low: Int, high: Int, height: Int }
+
+// Most charts span exactly this many days, so the same slip has the same slope on all of them.
+const least_span = 6
+const margin = 18
+const label_height = 20
+
+pub fn Frame.day_count(self) -> Int { @last_day - @first_day + 1 }
+pub fn Frame.has(self, day: Workday) -> Bool { @first_day <= day <= @last_day }
+pub fn Frame.column_width(self) -> F64 { 100.0 / F64(@day_count()) }
+pub fn Frame.left(self, day: Workday) -> F64 { F64(day - @first_day) * @column_width() }
+pub fn Frame.x(self, day: Workday) -> F64 { @left(day) + @column_width() / 2.0 }
+
+pub fn dots_of(posts: [DatedPost]) -> List<Dot> {
+  var dots = List<Dot>()
+  for post in posts {
+    implied = workdays.finish(post.day, post.days_left)
+    previous = dots.last()?.finish else implied
+
+    // Dropping a task implies no finish date, so its mark stays level with the one before.
+    finish = if post.is_dropped { previous } else { implied }
+    dots.push(Dot { post, finish, trend: trend_of(post, finish - previous) })
+  }
+
+  dots
+}
+
+fn trend_of(post: DatedPost, moved: Int) -> Trend {
+  if post.is_dropped { return :dropped }
+  if post.days_left == 0 { return :done }
+  if moved > 0 { :later } else if moved < 0 { :earlier } else { :level }
+}
+
+pub fn Scale.new(finishes: [Workday], height: Int) -> Scale {
+  require finishes.size > 0
+
+  (earliest, latest) = (finishes.min() else never, finishes.max() else never)
+  low = earliest - max(0, least_span - (latest - earliest)) / 2
+  Scale { low, high: max(latest, low + least_span), height }
+}
+
+pub fn Scale.y(self, finish: Workday) -> Int {
+  margin + (@high - finish) * (@height - 2 * margin) / (@high - @low)
+}
+
+// Returns the dates that there's room to label, preferring those that come first in `wanted`.
+pub fn Scale.labels(self, wanted: [Workday]) -> List<Workday> {
+  var labels = List<Workday>()
+  for finish in wanted {
+    if labels.all(other => (@y(other) - @y(finish)).abs() >= label_height) { labels.push(finish) }
+  }
+
+  labels.sorted()
+}
