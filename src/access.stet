@@ -4,8 +4,11 @@ import calls
 import server/backend { User }
 import server/private_rows { Private }
 import ../share/workdays { Workday }
-import ./rows { Post, Task }
+import ./roles { Role }
+import ./rows { Discussion, Note, Post, Task }
 import ./state { State }
+
+fn is_lead(user: User) -> Bool { user.role >= Role.lead.rank() }
 
 // ## Tasks
 
@@ -74,4 +77,31 @@ fn has_anothers_post(db: State, user: User, task_id: Str, day: Workday) -> Bool 
 // The whole team may read every post. This takes a User so that a visitor's query can't call it.
 pub fn read_post(_user: User, stored: Private<Post>) -> Post {
   stored.read(private_rows.read_as(stored.owner)) else never
+}
+
+// ## Discussions
+
+// Each has its id, and the oldest is first.
+pub fn discussions(db: State, _user: User, task_id: Str) -> List<(Text, Discussion)> {
+  db.discussions.all().under(task_id).map(row => (copy row.key().1, row.value()))
+}
+
+pub fn discussed_on(db: State, _user: User, day: Workday) -> List<(Text, Task)> {
+  var ids = List<Text>()
+  for (id, _) in db.discussions.all_with_key(it => it.day, day).keys() {
+    if not ids.has(id) { ids.push(id) }
+  }
+
+  db.tasks.get_all(ids)
+}
+
+// Someone who may not read a note can't tell that there is one.
+pub fn note(db: State, user: User, task_id: Str, discussion_id: Str) -> Note? {
+  read_note(user, try db.notes.get((task_id, discussion_id)))
+}
+
+pub fn read_note(user: User, stored: Private<Note>) -> Note? {
+  claim (result is not none) == (user.id == stored.owner or user.role >= Role.lead.rank())
+
+  stored.read(private_rows.read_as(if is_lead(user) { stored.owner } else { user.id }))
 }

@@ -4,8 +4,11 @@ import ../share/workdays { Workday }
 import ./access
 import ./account
 import ./progress { DatedPost, Progress }
-import ./rows { Entry, Task, Title }
+import ./rows { Entry, Note, Task, Title }
 import ./state { State }
+
+// A discussion. It has no note for someone who may not read that.
+pub data Talk { key id: Text, day: Workday, finish: Workday, lead: Text, note: Note? }
 
 pub data Card {
   key id: Text,
@@ -13,6 +16,7 @@ pub data Card {
   owner_id: Text,
   owner: Text,
   posts: List<DatedPost>,  // oldest first
+  talks: List<Talk>,       // oldest first
   progress: Progress,
   todays_entry: Entry?,
   may_post: Bool,
@@ -28,13 +32,23 @@ pub fn card_of(db: State, user: User, today: Workday, id: Str, task: Task) -> Ca
     author: account.name_of(db, author_id),
   })
 
+  discussions = access.discussions(db, user, id)
+  talks = discussions.map(((talk_id, discussion)) => Talk {
+    id: talk_id,
+    day: discussion.day,
+    finish: discussion.finish,
+    lead: account.name_of(db, discussion.lead_id),
+    note: access.note(db, user, id, talk_id),
+  })
+
   Card {
     id,
     title: task.title,
     owner_id: task.owner_id,
     owner: account.name_of(db, task.owner_id),
-    progress: progress.measure(posts, [], today),
+    progress: progress.measure(posts, discussions.map(row => copy row.1), today),
     posts,
+    talks,
     todays_entry: saved
       .last_where(((day, _, _)) => day == today)
       .map(((_, _, post)) => copy post.entry),

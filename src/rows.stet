@@ -7,6 +7,8 @@ pub type Title = Text
 pub type Sentence = Text
   where not it.is_blank() and it.char_count() <= 280, "Write a sentence of up to 280 characters."
 
+pub type Note = Text where it.char_count() <= 280, "Keep the note to 280 characters."
+
 // The most is about a working year, which catches a slip of the finger.
 pub type DaysLeft = Int where 0 <= it <= 250, "Enter whole days, from 0 to 250."
 

@@ -7,7 +7,8 @@ import server/store
 import ../share/workdays { Workday }
 import ./calendar { Calendar }
 import ./roles { Role }
-import ./rows { Post, Task }
+import ./rows { Discussion, Note, Post, Task }
+import ./rules
 
 // A form shows the message that follows each `where`.
 pub type UserName = Text
@@ -22,6 +23,12 @@ pub TaskIndexes is store.Indexes<Text, Task> {
   }
 }
 
+pub data DiscussionIndexes { day: store.Index<Workday> }
+
+pub DiscussionIndexes is store.Indexes<(Text, Text), Discussion> {
+  fn add_keys(edit self, _key: (Text, Text), discussion: Discussion) { @day.add(discussion.day) }
+}
+
 pub type State {
   // By user id. Show these to others, and not email addresses.
   pub names: store.Table<Text, UserName> = store.Table(),
@@ -29,6 +36,11 @@ pub type State {
 
   // By task and day. A post's owner is whoever wrote it.
   pub posts: store.Table<(Text, Workday), Private<Post>> = store.Table(),
+
+  // These two are by task and discussion id. A note's owner is whoever owned the task then.
+  pub discussions: store.Table<(Text, Text), Discussion, store.InMemory, DiscussionIndexes> =
+    store.Table(),
+  pub notes: store.Table<(Text, Text), Private<Note>> = store.Table(),
   pub calendar: Calendar = Calendar {},
 }
 
@@ -53,59 +65,61 @@ pub State is saved_state.Stored {
   staff_role = Role.lead.rank()  // The lowest rank for an export that takes `Staff`.
 
   // This runs after every change, whichever mutation, job or sign-up made it. If a rule is broken,
-  // nothing is saved. To add a rule, copy one of these, and test it in state.tests.
+  // nothing is saved. Each `proved require` has `stet prove` show that no change breaks that rule.
   fn rules(before: State, after: State, edit tx: saved_state.Tx) {
-    // A new table won't compile until it's listed here. Give it a rule, or write `name: _`.
-    State { names, tasks, posts, calendar: _ } = after
-    is_lead = tx.role >= Role.lead.rank()
+    // A new table won't compile until it's listed here, which is the time to give it a rule.
+    State { names, tasks: _, posts: _, discussions: _, notes: _, calendar } = after
+    (user_id, is_lead) = (copy tx.user_id, tx.role >= Role.lead.rank())
     today = before.calendar.today(tx.now)
 
-    only_own_name = names.all_changes(before.names, (member_id, _, _) => member_id == tx.user_id)
+    only_own_name = names.all_changes(before.names, (member_id, _, _) => member_id == user_id)
     tx.guard_rule("only a lead can set someone else's name", only_own_name or is_lead)
 
-    kept_zone = tx.keeps_rule(
-      "only a lead can change the time zone",
-      is_lead or after.calendar == before.calendar,
-    )
+    kept_zone =
+      tx.keeps_rule("only a lead can change the time zone", is_lead or calendar == before.calendar)
     proved require kept_zone
 
-    kept_today = tx.keeps_rule(
-      "a day that has closed is never reopened",
-      after.calendar.today(tx.now) >= today,
-    )
+    kept_today =
+      tx.keeps_rule("a day that has closed is never reopened", calendar.today(tx.now) >= today)
     proved require kept_today
 
-    tasks_stay = tasks.all_changes(before.tasks, (_, _, new_task) => new_task is not none)
-    kept_tasks_stay = tx.keeps_rule("a task is never deleted", tasks_stay)
-    proved require kept_tasks_stay
+    kept_tasks = tx.keeps_rule("a task is never deleted", rules.tasks_stay(before, after))
+    proved require kept_tasks
 
-    own_tasks = tasks.all_changes(before.tasks, (_, old_task, new_task) => {
-      previous = old_task else return new_task?.owner_id == tx.user_id
-      previous.owner_id == tx.user_id
-    })
+    kept_owners = tx.keeps_rule(
+      "only its owner can add or change a task",
+      rules.tasks_are_own(before, after, user_id),
+    )
+    proved require kept_owners
 
-    kept_own_tasks = tx.keeps_rule("only its owner can add or change a task", own_tasks)
-    proved require kept_own_tasks
+    kept_authors = tx.keeps_rule(
+      "only a task's owner can post, in their own name",
+      rules.posts_are_by_owner(before, after, user_id),
+    )
+    proved require kept_authors
 
-    by_owner = posts.all_changes(before.posts, ((id, _), _, post) => {
-      owner_id = if before.tasks.has(id) {
-        before.tasks.get(id)?.owner_id
-      } else {
-        tasks.get(id)?.owner_id
-      }
+    kept_history = tx.keeps_rule(
+      "only today's posts can be written",
+      rules.posts_are_todays(before, after, today),
+    )
+    proved require kept_history
 
-      owner_id == tx.user_id and post?.owner == tx.user_id
-    })
+    kept_words = tx.keeps_rule(
+      "nobody can replace someone else's post",
+      rules.replaced_posts_are_own(before, after, user_id),
+    )
+    proved require kept_words
 
-    kept_by_owner = tx.keeps_rule("only a task's owner can post, in their own name", by_owner)
-    proved require kept_by_owner
+    kept_ticks = tx.keeps_rule(
+      "only a lead can tick a task off, in their own name",
+      rules.discussions_are_by_lead(before, after, user_id, is_lead),
+    )
+    proved require kept_ticks
 
-    only_today = posts.all_changes(before.posts, ((_, day), _, _) => day == today)
-    kept_only_today = tx.keeps_rule("only today's posts can be written", only_today)
-    proved require kept_only_today
-
-    own_posts = posts.all_old_rows(before.posts, post => post.owner == tx.user_id)
-    kept_own_posts = tx.keeps_rule("nobody can replace someone else's post", own_posts)
-    proved require kept_own_posts
+    kept_discussions = tx.keeps_rule(
+      "only today's discussions can be written",
+      rules.discussions_are_todays(before, after, today),
+    )
+    proved require kept_discussions
   }
 }

@@ -10,14 +10,19 @@ fn post_by(author_id: Str, sentence: rows.Sentence = "Nearly there.") -> Private
   Private(author_id, Post { entry: rows.Entry { sentence, days_left: 2 } })
 }
 
+fn discussion_on(day: Workday) -> Discussion {
+  Discussion { day, finish: march(9), lead_id: "lea" }
+}
+
 // Returns whether the rules let `user_id` make this edit on Wednesday. Ann posted on task 1 on
-// Monday, and Bo handed her task 2 after posting on it today.
+// Monday, Lea discussed it on Tuesday, and Bo handed Ann task 2 after posting on it today.
 fn is_allowed(user_id: Str, role: Int = 0, make_edit: fn(edit State)) -> Bool {
   var before = State {}
   before.tasks.insert("1", search)
   before.tasks.insert("2", Task { ..search, last_posted: today })
   before.posts.insert(("1", march(1)), post_by("ann", "Just begun."))
   before.posts.insert(("2", today), post_by("bo", "Just begun."))
+  before.discussions.insert(("1", "old"), discussion_on(march(2)))
   now = workdays.date_of(today).start_of_day()
   var after = copy before, tx = saved_state.fake_tx(user_id, now, role)
   make_edit(edit after)
@@ -71,4 +76,29 @@ test "only today's posts can be written" {
 
 test "nobody can replace someone else's post" {
   expect not is_allowed("ann", current => current.posts.put(("2", today), post_by("ann")))
+}
+
+test "only a lead can tick a task off, in their own name" {
+  (user_id, role) = (each("lea", "bo"), each(Role.member, Role.lead))
+  expect is_allowed(
+    user_id,
+    role.rank(),
+    it => it.discussions.put(("1", "new"), discussion_on(today)),
+  ) == (user_id == "lea" and role is :lead)
+}
+
+test "only today's discussions can be written" {
+  lead = Role.lead.rank()
+  expect not is_allowed("lea", lead, it => it.discussions.remove(("1", "old")))
+  expect not is_allowed("lea", lead, it => it.discussions.put(("1", "old"), discussion_on(today)))
+  expect not is_allowed(
+    "lea",
+    lead,
+    it => it.discussions.put(("1", "new"), discussion_on(march(2))),
+  )
+  expect not is_allowed(
+    "lea",
+    lead,
+    it => it.notes.put(("1", "old"), Private("ann", Note("Told you so."))),
+  )
 }

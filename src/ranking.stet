@@ -1,0 +1,29 @@
+// Chooses the tasks for the lead's agenda.
+import ./cards { Card }
+
+pub const agenda_size = 5
+
+pub fn has_slipped(card: Card) -> Bool {
+  claim result == (card.progress.status is :open and card.progress.slip >= 1)
+
+  card.progress.status is :open and card.progress.slip > 0
+}
+
+// Of two tasks that have slipped equally, the one that has waited longer for a talk is first.
+pub fn most_slipped(cards: [Card]) -> List<Card> {
+  claim result.size == min(5, cards.count(has_slipped))
+  claim every chosen in result { cards.has(chosen) and has_slipped(chosen) }
+  claim every i in 1..result.size { result[i - 1].progress.slip >= result[i].progress.slip }
+
+  // No task is left off for one that has slipped less.
+  claim every card in cards {
+    if has_slipped(card) and not result.has(card) {
+      every chosen in result { chosen.progress.slip >= card.progress.slip }
+    }
+  }
+
+  var ranked = cards.filter(has_slipped)
+  ranked.sort_by(card => (-i128(card.progress.slip), card.progress.baseline.day))
+  ranked.truncate(agenda_size)
+  ranked
+}

@@ -1,0 +1,45 @@
+// What each rule in `State.rules` asks of a change.
+import ../share/workdays { Workday }
+import ./state { State }
+
+pub fn tasks_stay(before: State, after: State) -> Bool {
+  after.tasks.all_changes(before.tasks, (_, _, new_task) => new_task is not none)
+}
+
+pub fn tasks_are_own(before: State, after: State, user_id: Str) -> Bool {
+  after.tasks.all_changes(before.tasks, (_, old_task, new_task) => {
+    previous = old_task else return new_task?.owner_id == user_id
+    previous.owner_id == user_id
+  })
+}
+
+// A task's first post is saved along with the task, so that one has no owner before the change.
+pub fn posts_are_by_owner(before: State, after: State, user_id: Str) -> Bool {
+  after.posts.all_changes(before.posts, ((id, _), _, post) => {
+    task = if before.tasks.has(id) { before.tasks.get(id) } else { after.tasks.get(id) }
+    task?.owner_id == user_id and post?.owner == user_id
+  })
+}
+
+pub fn posts_are_todays(before: State, after: State, today: Workday) -> Bool {
+  after.posts.all_changes(before.posts, ((_, day), _, _) => day == today)
+}
+
+pub fn replaced_posts_are_own(before: State, after: State, user_id: Str) -> Bool {
+  after.posts.all_old_rows(before.posts, post => post.owner == user_id)
+}
+
+pub fn discussions_are_by_lead(before: State, after: State, user_id: Str, is_lead: Bool) -> Bool {
+  after.notes.all_changes(before.notes, (_, _, _) => is_lead)
+    and after.discussions.all_changes(before.discussions, (_, _, discussion) => {
+      is_lead and (discussion is none or discussion?.lead_id == user_id)
+    })
+}
+
+pub fn discussions_are_todays(before: State, after: State, today: Workday) -> Bool {
+  after.discussions.all_old_rows(before.discussions, discussion => discussion.day == today)
+    and after.discussions.all_new_values(before.discussions, it => it.day, day => day == today)
+    and after.notes.all_changes(before.notes, (key, _, _) => {
+      before.discussions.get(key)?.day == today or after.discussions.get(key)?.day == today
+    })
+}
