@@ -30,6 +30,7 @@ fieldset[name=code] { display: contents }
 .post { display: block; margin: 0; padding-inline-start: 0.75rem; border-inline-start: 3px solid var(--border); color: inherit }
 .post p { margin: 0 }
 .post small { display: block; margin-top: 0.125rem; color: var(--muted-foreground) }
+.note { border-color: var(--primary) }
 .with-chart { display: grid; gap: 1rem; align-items: center }
 .adding { border-style: dashed; background: none; box-shadow: none }
 
@@ -47,6 +48,16 @@ fieldset[name=code] { display: contents }
 .filters strong { font-size: 1.75rem; line-height: 1.2; color: var(--foreground) }
 .board { display: grid; grid-template-columns: repeat(auto-fill, minmax(min(22rem, 100%), 1fr)); gap: 1rem }
 .board .task { display: grid; grid-template-rows: subgrid; grid-row: span 3; gap: 0.875rem }
+
+/* The agenda */
+.topic { display: flex; align-items: center; gap: 0.875rem }
+.slip { display: grid; flex: none; min-width: 3.75rem; padding: 0.5rem; border-radius: var(--radius); background: color-mix(in srgb, var(--slipped) 9%, transparent); color: var(--slipped); font-size: 0.75rem; line-height: 1.1; text-align: center }
+.slip strong { font-size: 1.6rem }
+.list { overflow-wrap: anywhere }
+
+/* A field with its button beside it. */
+.one-line { display: grid; grid-template-columns: minmax(0, 1fr) auto; gap: 0.5rem; align-items: end }
+.one-line .form-error { grid-column: 1 / -1 }
 
 @media (width >= 52rem) {
   .with-chart { grid-template-columns: minmax(0, 1fr) 44%; gap: 2rem }

@@ -1,9 +1,11 @@
 import tasks
-import server/scenarios { TestClient, anonymous, kill, start, stored_rows, wait }
+import test_tabs { css }
+import server/scenarios { TestClient, anonymous, becomes_true, kill, start, stored_rows, wait }
 import ./account { joined, signed_in }
 import ./main { play }
 import ./people { invited }
-import ./standup { added, amend, say }
+import ./standup { added, amend, in_card, say }
+import ./team { busy_team, dot_on, drawn }
 
 with scenarios
 
@@ -102,5 +104,73 @@ test "of two equal slips, the one that has waited longer comes first" {
     say(ann, older, 3, 2)
     say(ann, newer, 3, 2)
     expect on_agenda(lead) == ["Waiting +1", "Discussed +1"]
+  })
+}
+
+// ## Through the page
+
+test "a lead works through the agenda, and the owner sees what was agreed" with test_tabs {
+  play(() => {
+    team = busy_team()
+    tab = team.lead.open_tab("/")
+    tab.click("Agenda")
+    expect tab.texts(css(".task-title")) == ["Database upgrade", "Search ranking"]
+    expect tab.texts(css(".slip strong")) == ["+7", "+6"]
+    expect tab.is_visible(
+      "Moved from Mon, Mar 8 to Wed, Mar 17 since it was first posted, on Tue, Mar 2."
+    )
+    expect tab.texts(css(".quiet :is(a, small, .badge)"))
+      == ["Welcome emails", "Cy · last expected Mon, Mar 8", "No post for 2 days"]
+
+    tab.type("Note for Ann and the leads", "Ship without synonyms.")
+    tab.click("Tick off Search ranking")
+    expect tab.texts(css(".task-title")) == ["Database upgrade"]
+    expect tab.is_visible("Ann with Lea · slip now counts from Thu, Mar 11")
+
+    (ann, search) = (team.member("Ann").open_tab("/"), "Search ranking")
+    expect ann.is_visible("Ship without synonyms.") and not ann.is_visible("Agenda")
+    expect ann.texts(in_card(search, ".badge"))
+      == ["Level since discussed", "Almost done for 7 days"]
+    expect drawn(ann, search, ".baseline", "y1") == drawn(ann, search, dot_on(9), "cy")
+    expect drawn(ann, search, ".talk line", "x1") == 95.0
+
+    tab.click("Undo Search ranking")
+    tab.click("Undo it")
+    expect tab.texts(css(".slip strong")) == ["+7", "+6"] and stored_rows("notes").is_empty()
+  })
+}
+
+test "the agenda has five tasks, and the next moves up when one is ticked off" with test_tabs {
+  play(() => {
+    ann = joined("ann")
+    slips = [3, 1, 6, 0, 2, 5, 4]
+    ids = slips.map(slip => added(ann, "Task {slip}", 1, 2))
+    wait(24h)
+    for i, id in ids { say(ann, id, 2, 1 + slips[i]) }
+
+    tab = signed_in("admin").open_tab("/agenda")
+    expect tab.texts(css(".task-title")) == ["Task 6", "Task 5", "Task 4", "Task 3", "Task 2"]
+    expect tab.screen().contains("1 more task has slipped")
+    tab.set_network(:lost_reply(1))
+    tab.click("Tick off Task 5")
+    wait(10s)
+    expect tab.texts(css(".slip strong")) == ["+6", "+4", "+3", "+2", "+1"]
+    expect tab.texts(css(".discussed a")) == ["Task 5"] and stored_rows("discussions").size == 1
+    expect not tab.screen().contains("more task")
+  })
+}
+
+test "a tick is stopped once if the estimate changed while the agenda was open" with test_tabs {
+  play(() => {
+    ann = joined("ann")
+    id = slipped_task(ann)
+    tab = signed_in("admin").open_tab("/agenda")
+    amend(ann, id, 2, 3, 9)
+    expect becomes_true(3s, () => tab.texts(css(".slip strong")) == ["+8"])
+    wait(1s)
+    tab.click("Tick off Search")
+    expect tab.screen().contains("changed since") and stored_rows("discussions").is_empty()
+    tab.click("Tick off Search")
+    expect tab.has_text(css(".empty"), "Nothing to talk over.")
   })
 }

@@ -8,6 +8,9 @@ text { fill: var(--muted-foreground); text-anchor: middle; dominant-baseline: ce
 .plot svg { flex: 1; width: 100% }
 
 .day line { stroke: var(--border) }
+.grid-line { stroke: var(--border); opacity: 0.6 }
+.talk { stroke: var(--primary-text); fill: var(--primary-text); stroke-width: 1.5 }
+.talk circle { stroke: none }
 .today text { fill: var(--primary-text); font-weight: 700 }
 .missing rect { fill: var(--muted); stroke: var(--card); stroke-width: 2 }
 .missing text { writing-mode: vertical-rl; text-anchor: end; font-size: 10px }
@@ -26,3 +29,4 @@ text { fill: var(--muted-foreground); text-anchor: middle; dominant-baseline: ce
 .chart-key i { display: inline-block; margin-inline-end: 0.4rem; vertical-align: middle }
 .swatch { width: 0.7rem; height: 0.7rem; border-radius: 50%; background: var(--ink) }
 .dashes { width: 1.2rem; border-top: 1px dashed }
+.pin { height: 0.9rem; border-inline-start: 2px solid var(--primary-text) }

@@ -1,7 +1,7 @@
 // Draws the finish date that each of a task's posts implies.
 import locale
 import ../../share/workdays { Workday }
-import ../../src/cards { Card }
+import ../../src/cards { Card, Talk }
 import ./chart_layout { Dot, Frame, Scale }
 import ./wording { short_date }
 
@@ -42,10 +42,14 @@ pub view Chart(card: Card, today: Workday, frame: Frame) {
         for day in frame.first_day..=frame.last_day {
           <DayColumn frame={frame} day={day} is_today={day == today}/>
         }
+        for finish in @scale.labels(@finishes) {
+          <line class="grid-line" x1="0" x2="100%" y1={@scale.y(finish)} y2={@scale.y(finish)}/>
+        }
         for day in card.progress.missing if frame.has(day) { <MissingDay frame={frame} day={day}/> }
+        for talk in card.talks if frame.has(talk.day) { <TalkMark frame={frame} talk={talk}/> }
         <line
           class="baseline"
-          x1="0"
+          x1="{frame.left(max(@baseline.day, frame.first_day))}%"
           x2="100%"
           y1={@scale.y(@baseline.finish)}
           y2={@scale.y(@baseline.finish)}
@@ -99,6 +103,15 @@ view MissingDay(frame: Frame, day: Workday) {
   </g>
 }
 
+view TalkMark(frame: Frame, talk: Talk) {
+  x = frame.x(talk.day)
+
+  <g class="talk" data-tip="{short_date(talk.day)}: discussed with {talk.lead}">
+    <line x1="{x}%" x2="{x}%" y1="3" y2={frame.height}/>
+    <circle cx="{x}%" cy="3" r="3"/>
+  </g>
+}
+
 view Step(frame: Frame, scale: Scale, start: Dot, end: Dot) {
   <line
     class="step"
@@ -136,6 +149,7 @@ pub view ChartKey() {
     <span>"Each dot is a post, with its days left. The higher it is, the later the finish."</span>
     <span><i class="swatch"></i>"Held or gained"</span>
     <span><i class="swatch later"></i>"Slipped"</span>
+    <span><i class="pin"></i>"Discussed"</span>
     <span><i class="dashes"></i>"Slip counts from here"</span>
   </p>
 }

@@ -2,6 +2,7 @@
 import avatar { Avatar }
 import icons { Icon }
 import router
+import widgets/dialog
 import widgets/toasts
 import widgets/tooltips
 import ../../src/account
@@ -33,6 +34,7 @@ pub view Shell(children: view()) in Layout {
         <NavLink section=""><Icon name={icons.sunrise}/>"My stand-up"</NavLink>
         <NavLink section="team"><Icon name={icons.layout_grid}/>"Team"</NavLink>
         if @is_lead {
+          <NavLink section="agenda"><Icon name={icons.list_checks}/>"Agenda"</NavLink>
           <NavLink section="people"><Icon name={icons.users}/>"People"</NavLink>
         }
       </nav>
@@ -48,6 +50,7 @@ pub view Shell(children: view()) in Layout {
     </header>
     <main class="flow">children()</main>
   </div>
+  <dialog.ConfirmDialog/>
   <toasts.ToastList/>
   <tooltips.Tooltips/>
 }

@@ -5,7 +5,7 @@ import ../../src/standup
 import ./chart { RecentChart }
 import ./layout { Shell }
 import ./post_forms { NewTaskForm, TodaysForm }
-import ./task_parts { Badges, LatestPost, TaskTitle }
+import ./task_parts { Badges, LatestNote, LatestPost, TaskTitle }
 import ./wording
 
 view StandupScreen() at "/" in Shell {
@@ -46,6 +46,7 @@ view OwnTask(card: Card, today: Workday) {
     <div class="stack">
       <div><TaskTitle card={card}/><Badges progress={card.progress}/></div>
       <LatestPost card={card} today={today}/>
+      <LatestNote card={card}/>
       <TodaysForm card={card} today={today} key={today}/>
     </div>
     <RecentChart card={card} today={today}/>

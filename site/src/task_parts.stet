@@ -21,16 +21,20 @@ pub view Badges(progress: Progress) {
       :done => <span class="badge success"><Icon name={icons.check}/>"Done"</span>
       :dropped => <span class="badge">"Dropped"</span>
     }
-    if progress.almost_done_days > 0 {
-      <span class="badge warning">
-        <Icon name={icons.repeat}/>
-        "Almost done for {days(progress.almost_done_days)}"
-      </span>
-    }
-    if progress.quiet_days > 0 {
-      <span class="badge">"No post for {days(progress.quiet_days)}"</span>
-    }
+    <Warnings progress={progress}/>
   </p>
+}
+
+pub view Warnings(progress: Progress) {
+  if progress.almost_done_days > 0 {
+    <span class="badge warning">
+      <Icon name={icons.repeat}/>
+      "Almost done for {days(progress.almost_done_days)}"
+    </span>
+  }
+  if progress.quiet_days > 0 {
+    <span class="badge">"No post for {days(progress.quiet_days)}"</span>
+  }
 }
 
 view SlipBadge(progress: Progress) {
@@ -63,5 +67,15 @@ pub view LatestPost(card: Card, today: Workday) {
       }
       if post.author != card.owner { " · by {post.author}" }
     </small>
+  </blockquote>
+}
+
+pub view LatestNote(card: Card) {
+  talk = card.talks.last() else return
+  note = talk.note else return
+
+  <blockquote class="post note">
+    <p>{note}</p>
+    <small>"{talk.lead}'s note from {short_date(talk.day)}"</small>
   </blockquote>
 }

@@ -1,0 +1,158 @@
+// The lead's agenda. For anyone else the query is refused, and they get the error page.
+import calls
+import icons { Icon }
+import widgets/dialog
+import ../../share/workdays { Workday }
+import ../../src/agenda { Topic }
+import ../../src/cards { Card, Talk }
+import ./chart { ChartKey, RecentChart }
+import ./layout { Field, Shell }
+import ./task_parts { LatestNote, LatestPost, Owner, TaskTitle, Warnings }
+import ./wording { days, short_date }
+
+view AgendaScreen() at "/agenda" in Shell {
+  live current = await Server.agenda.current()
+
+  <title>"Agenda"</title>
+  <header>
+    <hgroup>
+      <h1>"What needs a talk?"</h1>
+      <p>"The tasks that have slipped most since they were last discussed"</p>
+    </hgroup>
+  </header>
+  if @current.to_discuss.is_empty() {
+    <p class="empty">
+      "Nothing to talk over. No open task has slipped since it was last discussed."
+    </p>
+  } else {
+    <ChartKey/>
+    <div class="stack">
+      for card in @current.to_discuss { <AgendaItem card={card} today={@current.today}/> }
+    </div>
+  }
+  if @current.left_off > 0 {
+    <p class="muted">
+      "{@current.left_off.with_noun("more task has", "more tasks have")} slipped, and will move up as you tick these off."
+    </p>
+  }
+  <div class="columns">
+    <DiscussedToday cards={@current.discussed}/>
+    <GoneQuiet cards={@current.quiet}/>
+  </div>
+}
+
+view AgendaItem(card: Card, today: Workday) {
+  <article class="card task with-chart" aria-label={card.title}>
+    <div class="stack">
+      <div class="topic">
+        <p class="slip">
+          <strong>"+{card.progress.slip}"</strong>
+          if card.progress.slip == 1 { "day" } else { "days" }
+        </p>
+        <div>
+          <TaskTitle card={card}/>
+          <div class="row"><Owner name={card.owner}/><Warnings progress={card.progress}/></div>
+        </div>
+      </div>
+      <p class="movement">{movement(card)}</p>
+      <LatestPost card={card} today={today}/>
+      <LatestNote card={card}/>
+      <TickForm card={card}/>
+    </div>
+    <RecentChart card={card} today={today}/>
+  </article>
+}
+
+fn movement(card: Card) -> Text {
+  baseline = card.progress.baseline
+  occasion = if baseline.was_discussed { "last discussed" } else { "first posted" }
+  "Moved from {short_date(baseline.finish)} to {short_date(card.progress.finish)} since it was {occasion}, on {short_date(baseline.day)}."
+}
+
+view TickForm(card: Card) {
+  live decision =
+    calls.deciding_on(Topic { id: card.id, finish: card.progress.finish, slip: card.progress.slip })
+
+  <form
+    class="one-line"
+    key={card.id}
+    on.submit={await Server.agenda.tick_off(@decision.seen, form)}
+  >
+    <Field
+      label="Note for {card.owner} and the leads"
+      name="note"
+      placeholder="What did you agree? (optional)"
+      autocomplete="off"
+    />
+    <button class="primary" aria-label="Tick off {card.title}">
+      <Icon name={icons.check}/>"Tick off"
+    </button>
+  </form>
+}
+
+view DiscussedToday(cards: List<Card>) {
+  <section class="discussed">
+    <h2>"Talked over today"</h2>
+    if cards.is_empty() {
+      <p class="muted">"The tasks that you tick off are listed here."</p>
+    }
+    <ul class="list">
+      for card in cards {
+        talk = card.talks.last() else continue
+        <li>
+          <div>
+            <a href="/tasks/{card.id}">{card.title}</a>
+            <small>
+              "{card.owner} with {talk.lead} · slip now counts from {short_date(talk.finish)}"
+            </small>
+            if talk.note is some(note) { <small>"“{note}”"</small> }
+          </div>
+          <button
+            class="ghost small"
+            aria-label="Undo {card.title}"
+            on.click={await undo(card.id, talk)}
+          >
+            "Undo"
+          </button>
+        </li>
+      }
+    </ul>
+  </section>
+}
+
+fn undo(task_id: Text, talk: Talk) {
+  if talk.note is not none {
+    is_sure = await dialog.confirm(
+      "Undo this tick?",
+      detail: "Its note will be deleted.",
+      accept: "Undo it",
+    )
+    if not is_sure { return }
+  }
+
+  await Server.agenda.undo(task_id, talk.id)
+}
+
+view GoneQuiet(cards: List<Card>) {
+  <section class="quiet">
+    <h2>"Gone quiet"</h2>
+    <p class="muted">
+      if cards.is_empty() {
+        "Every open task has a recent post."
+      } else {
+        "Without a post, a task can't show that it's slipping."
+      }
+    </p>
+    <ul class="list">
+      for card in cards {
+        <li>
+          <div>
+            <a href="/tasks/{card.id}">{card.title}</a>
+            <small>"{card.owner} · last expected {short_date(card.progress.finish)}"</small>
+          </div>
+          <span class="badge">"No post for {days(card.progress.quiet_days)}"</span>
+        </li>
+      }
+    </ul>
+  </section>
+}
