@@ -27,7 +27,8 @@ fieldset[name=code] { display: contents }
 .owner { display: flex; align-items: center; gap: 0.4rem; margin-top: 0.25rem; font-size: 0.875rem; color: var(--muted-foreground) }
 .owner .avatar { width: 1.35rem; height: 1.35rem; font-size: 0.65rem }
 .badges { display: flex; flex-wrap: wrap; gap: 0.375rem; margin-top: 0.5rem }
-.post { display: block; margin: 0; padding-inline-start: 0.75rem; border-inline-start: 3px solid var(--border); color: inherit }
+.row > :is(.owner, .badges) { margin: 0 }
+.post { display: block; padding-inline-start: 0.75rem; border-inline-start: 3px solid var(--border); color: inherit }
 .post p { margin: 0 }
 .post small { display: block; margin-top: 0.125rem; color: var(--muted-foreground) }
 .note { border-color: var(--primary) }
@@ -55,8 +56,13 @@ fieldset[name=code] { display: contents }
 .slip strong { font-size: 1.6rem }
 .list { overflow-wrap: anywhere }
 
+/* A task's own page */
+.timeline li { align-items: baseline; flex-wrap: nowrap }
+.when { flex: none; width: 6rem; color: var(--muted-foreground) }
+
 /* A field with its button beside it. */
 .one-line { display: grid; grid-template-columns: minmax(0, 1fr) auto; gap: 0.5rem; align-items: end }
+.one-line > button { align-self: end }
 .one-line .form-error { grid-column: 1 / -1 }
 
 @media (width >= 52rem) {

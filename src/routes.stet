@@ -8,6 +8,7 @@ import ./people
 import ./reset
 import ./standup
 import ./state { database }
+import ./task_details
 import ./team
 import ./time_zone
 
@@ -25,6 +26,7 @@ pub fn add(edit router: backend.Router) {
   people.add_routes(edit router)
   reset.add_routes(edit router)
   standup.add_routes(edit router)
+  task_details.add_routes(edit router)
   team.add_routes(edit router)
   time_zone.add_routes(edit router)
   backend.add_sign_out(edit router, database)

@@ -9,6 +9,7 @@ import ./people_screen
 import ./reset_screens
 import ./sign_in { SignInForm }
 import ./standup_screen
+import ./task_screen
 import ./team_screen
 
 // The page's settings, which an ordinary app leaves as they are.

@@ -18,7 +18,15 @@ pub view RecentChart(card: Card, today: Workday) {
   />
 }
 
-pub view Chart(card: Card, today: Workday, frame: Frame) {
+// Every day of a task's life. It scrolls sideways if that's long.
+pub view WholeChart(card: Card, today: Workday) {
+  last_day = if card.progress.status is :open { today } else { card.posts[card.posts.size - 1].day }
+  first_day = min(card.posts[0].day, last_day - recent_days + 1)
+
+  <Chart card={card} today={today} frame={Frame { first_day, last_day, height: 220 }}/>
+}
+
+view Chart(card: Card, today: Workday, frame: Frame) {
   live baseline = card.progress.baseline
   live dots = chart_layout.dots_of(card.posts).filter(dot => frame.has(dot.post.day))
   live finishes = dates_to_show(@dots, @baseline.finish)

@@ -1,0 +1,71 @@
+// One task's whole story.
+import ../../share/workdays { Workday }
+import ../../src/cards { Card }
+import ../../src/task_details
+import ./chart { ChartKey, WholeChart }
+import ./layout { Shell }
+import ./post_forms { TodaysForm }
+import ./task_parts { Badges, LatestPost, Owner }
+import ./timeline { Timeline }
+import ./wording { days, short_date }
+
+view TaskScreen(id: Text) at "/tasks/{id}" in Shell {
+  live details = await Server.task_details.get(id)
+  live card = @details.card
+  live today = @details.today
+
+  <title>{@card.title}</title>
+  <header class="task">
+    <div>
+      <h1>{@card.title}</h1>
+      <div class="row"><Owner name={@card.owner}/><Badges progress={@card.progress}/></div>
+    </div>
+  </header>
+  <Figures card={@card}/>
+  <div class="card stack"><WholeChart card={@card} today={@today}/><ChartKey/></div>
+  <div class="columns">
+    if @card.may_post { <TodaysPost card={@card} today={@today}/> }
+    <section><h2>"Day by day"</h2><Timeline card={@card}/></section>
+  </div>
+}
+
+view Figures(card: Card) {
+  (progress, first) = (card.progress, card.posts[0])
+
+  <dl class="stats">
+    <div>
+      <dt>"First expected"</dt>
+      <dd>{short_date(workdays.finish(first.day, first.days_left))}</dd>
+      <dd>"{days(first.days_left)}, from {short_date(first.day)}"</dd>
+    </div>
+    if progress.status is not :dropped {
+      <div>
+        <dt>
+          if progress.status is :done { "Finished" } else { "Now expected" }
+        </dt>
+        <dd>{short_date(progress.finish)}</dd>
+        <dd class.danger={progress.total_slip > 0}>
+          if progress.total_slip == 0 {
+            "As first expected"
+          } else {
+            {wording.shift(progress.total_slip)}
+          }
+        </dd>
+      </div>
+    }
+    <div><dt>"Days missing"</dt><dd>{progress.missing.size}</dd></div>
+    <div><dt>"Discussions"</dt><dd>{card.talks.size}</dd></div>
+  </dl>
+}
+
+view TodaysPost(card: Card, today: Workday) {
+  is_reopening = card.progress.status is not :open and card.todays_entry is none
+
+  <section class="task">
+    <h2>
+      if is_reopening { "Reopen it with a new estimate" } else { "Today's post" }
+    </h2>
+    if card.todays_entry is not none { <LatestPost card={card} today={today}/> }
+    <TodaysForm card={card} today={today} key={today}/>
+  </section>
+}

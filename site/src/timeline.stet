@@ -1,0 +1,51 @@
+// A task's posts, missing days and discussions, newest first.
+import icons { Icon }
+import ../../share/workdays { Workday }
+import ../../src/cards { Card, Talk }
+import ../../src/progress { DatedPost }
+import ./wording { short_date }
+
+type Happening = posted(DatedPost) | missed | discussed(Talk)
+
+pub view Timeline(card: Card) {
+  <ol class="list timeline">
+    for i, (day, happening) in happenings(card) key i {
+      <li>
+        <span class="when">{short_date(day)}</span>
+        match happening {
+          :posted(post) => <PostLine post={post}/>
+          :missed => <div class="muted"><p>"Missing"</p></div>
+          :discussed(talk) => <TalkLine talk={talk}/>
+        }
+      </li>
+    }
+  </ol>
+}
+
+fn happenings(card: Card) -> List<(Workday, Happening)> {
+  var all = List<(Workday, Happening)>()
+  for post in card.posts { all.push((post.day, :posted(post))) }
+  for day in card.progress.missing { all.push((day, :missed)) }
+  for talk in card.talks { all.push((talk.day, :discussed(talk))) }
+  all.sorted_by(((day, _)) => day).reversed()
+}
+
+view PostLine(post: DatedPost) {
+  <div>
+    <p>{post.sentence}</p>
+    <small>
+      "{post.author} · {wording.estimate(post)}"
+      if post.days_left > 0 {
+        " · implied {short_date(workdays.finish(post.day, post.days_left))}"
+      }
+    </small>
+  </div>
+}
+
+view TalkLine(talk: Talk) {
+  <div>
+    <p class="primary"><Icon name={icons.messages_square}/>" Discussed with {talk.lead}"</p>
+    if talk.note is some(note) { <p>{note}</p> }
+    <small>"The finish date then was {short_date(talk.finish)}"</small>
+  </div>
+}
