@@ -12,20 +12,23 @@ fn is_lead(user: User) -> Bool { user.role >= Role.lead.rank() }
 
 // ## Tasks
 
-pub type TaskAction = read | post
+pub type TaskAction = read | post | rename | hand_over
 
 // Returns why `user` may not do this, or none if they may. Screens ask too, so that they offer only
 // what the server would allow.
 pub fn refusal(user: User, task: Task, action: TaskAction) -> Str? {
   claim if action is :post { (result is none) == (task.owner_id == user.id) }
 
-  task_rules(action, is_owner: task.owner_id == user.id)
+  task_rules(action, is_owner: task.owner_id == user.id, leads: is_lead(user))
 }
 
-table task_rules(action: TaskAction, is_owner: Bool) -> Str? {
-  :read | _     => none
-  _     | true  => none
-  :post | false => "Only this task's owner can post on it."
+table task_rules(action: TaskAction, is_owner: Bool, leads: Bool) -> Str? {
+  :read      | _     | _     => none
+  _          | true  | _     => none
+  :post      | false | _     => "Only this task's owner can post on it."
+  :rename    | false | _     => "Only this task's owner can rename it."
+  :hand_over | false | true  => none
+  :hand_over | false | false => "Only this task's owner or a lead can hand it over."
 }
 
 pub fn task_to(db: State, user: User, action: TaskAction, id: Str) -> Task {

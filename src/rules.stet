@@ -1,15 +1,17 @@
 // What each rule in `State.rules` asks of a change.
 import ../share/workdays { Workday }
+import ./rows { Task }
 import ./state { State }
 
 pub fn tasks_stay(before: State, after: State) -> Bool {
   after.tasks.all_changes(before.tasks, (_, _, new_task) => new_task is not none)
 }
 
-pub fn tasks_are_own(before: State, after: State, user_id: Str) -> Bool {
+pub fn tasks_are_own(before: State, after: State, user_id: Str, is_lead: Bool) -> Bool {
   after.tasks.all_changes(before.tasks, (_, old_task, new_task) => {
     previous = old_task else return new_task?.owner_id == user_id
-    previous.owner_id == user_id
+    is_handed_over = new_task is some(task) and task == Task { ..previous, owner_id: task.owner_id }
+    previous.owner_id == user_id or (is_lead and is_handed_over)
   })
 }
 

@@ -6,7 +6,7 @@ import server/private_rows { Private }
 import ../share/workdays { Workday }
 import ./access
 import ./cards { Card, cards_of }
-import ./rows { Entry, Post, Task, Title }
+import ./rows { Entry, Post, Sentence, Task, Title }
 import ./state { State }
 
 pub data OwnStandup { today: Workday, zone: Text, cards: List<Card> }
@@ -56,6 +56,22 @@ export mutation correct(
   entry = change.over(posted.entry)
   save(edit db, id, task, day, Post { entry })
   entry
+}
+
+// Closes a task that won't be finished. The reason takes the place of today's post.
+export mutation drop_task(
+  user: User,
+  edit db: State,
+  edit tx: Tx,
+  id: Text,
+  day: Workday,
+  reason: Sentence,
+) {
+  task = task_to_post_on(user, db, tx.now, id, day)
+  if not task.is_open { fail calls.invalid("That task is already closed.") }
+  _ = access.post_to_replace(db, user, id, day)
+  entry = Entry { sentence: reason, days_left: 0 }
+  save(edit db, id, task, day, Post { entry, is_dropped: true })
 }
 
 fn post_first_today(user: User, edit db: State, now: Moment, id: Str, day: Workday, entry: Entry) {

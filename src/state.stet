@@ -87,8 +87,8 @@ pub State is saved_state.Stored {
     proved require kept_tasks
 
     kept_owners = tx.keeps_rule(
-      "only its owner can add or change a task",
-      rules.tasks_are_own(before, after, user_id),
+      "only its owner can add or change a task, but a lead can hand it over",
+      rules.tasks_are_own(before, after, user_id, is_lead),
     )
     proved require kept_owners
 

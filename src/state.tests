@@ -58,6 +58,16 @@ test "only its owner can add or change a task" {
   expect not is_allowed("bo", each(0, Role.admin.rank()), current => current.tasks.put(id, renamed))
 }
 
+test "a lead can hand over someone else's task, but can't post on it in the same change" {
+  taken = Task { ..search, owner_id: "bo" }
+  expect not is_allowed("bo", current => current.tasks.put("1", taken))
+  expect is_allowed("bo", Role.lead.rank(), current => current.tasks.put("1", taken))
+  expect not is_allowed("bo", Role.lead.rank(), current => {
+    current.tasks.put("1", taken)
+    current.posts.put(("1", today), post_by("bo"))
+  })
+}
+
 test "only a task's owner can post, in their own name" {
   expect is_allowed("ann", current => current.posts.put(("1", today), post_by("ann")))
   (caller, author) = each(("bo", "bo"), ("bo", "ann"), ("ann", "bo"))

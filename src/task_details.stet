@@ -1,13 +1,45 @@
 // One task, and the changes to it that aren't posts.
-import server/backend { Now, User }
+import calls { Edit }
+import server/backend { Now, Tx, User }
 import ../share/workdays { Workday }
 import ./access
 import ./cards { Card, card_of }
+import ./rows { Task, Title }
 import ./state { State }
+import ./team
 
-pub data Details { today: Workday, card: Card }
+pub data Details { today: Workday, card: Card, may_rename: Bool, may_hand_over: Bool }
 
 export query get(user: User, db: State, now: Now, id: Text) -> Details {
   (today, task) = (db.calendar.today(now), access.task_to(db, user, :read, id))
-  Details { today, card: card_of(db, user, today, id, task) }
+  Details {
+    today,
+    card: card_of(db, user, today, id, task),
+    may_rename: access.refusal(user, task, :rename) is none,
+    may_hand_over: access.refusal(user, task, :hand_over) is none,
+  }
+}
+
+export mutation rename(user: User, edit db: State, id: Text, change: Edit<Title>) -> Title {
+  task = access.task_to(db, user, :rename, id)
+  title = change.over(task.title)
+  db.tasks.put(id, Task { ..task, title })
+  title
+}
+
+export mutation hand_over(
+  user: User,
+  edit db: State,
+  edit tx: Tx,
+  id: Text,
+  owner: Edit<Text>,
+) -> Text {
+  task = access.task_to(db, user, :hand_over, id)
+  owner_id = owner.over(task.owner_id)
+  if not (tx.members.get(owner_id) is some(member) and team.is_active(member)) {
+    fail calls.invalid("That person isn't on the team.")
+  }
+
+  db.tasks.put(id, Task { ..task, owner_id })
+  owner_id
 }

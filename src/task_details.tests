@@ -1,9 +1,11 @@
 import test_tabs { css }
 import server/scenarios { wait }
+import ../share/workdays { march }
 import ./account { joined, signed_in }
 import ./agenda { first_topic, slipped_task }
 import ./main { play }
-import ./standup { added, say }
+import ./people { invited }
+import ./standup { added, amend, say }
 
 with scenarios
 
@@ -52,5 +54,78 @@ test "a task's own chart has the posts that are too old for its card" with test_
     expect tab.texts(css(".dot")) == ["2", "3"] and tab.count(css(".missing")) == 14
     tab.visit("/tasks/nothing")
     expect tab.is_visible("There's no such task.")
+  })
+}
+
+test "an owner renames a task, drops it, and reopens it later" with test_tabs {
+  play(() => {
+    ann = joined("ann")
+    tab = ann.open_tab("/tasks/{slipped_task(ann)}")
+    tab.click("Rename")
+    tab.type("Task", "Filters")
+    tab.click("Save the name")
+    expect tab.texts(css("h1")) == ["Filters"]
+
+    tab.click("Drop")
+    tab.type("Why is it being dropped?", "Nobody needs it.")
+    tab.click("Drop it")
+    expect tab.texts(css(".badge")) == ["Dropped"] and tab.texts(css(".dot")) == ["2", "×"]
+    expect not tab.is_visible("Drop") and not tab.is_visible("Now expected")
+
+    tab.hide()
+    wait(48h)
+    tab.show()
+    expect tab.is_visible("Reopen it with a new estimate")
+    tab.type("Where does it stand?", "They need it after all.")
+    tab.type("Days left", "3")
+    tab.click("Post")
+    expect tab.texts(css(".badge")) == ["Slipped 4 days"] and tab.count(css(".missing")) == 0
+  })
+}
+
+test "a lead hands over a leaver's task, and the new owner starts the next day" with test_tabs {
+  play(() => {
+    ((ann, ann_id), bo, lead) = (invited("ann"), joined("bo"), signed_in("admin"))
+    id = added(ann, "Search", 1, 2)
+    lead.send(Server.people.set_disabled(ann_id, true))
+    expect lead.send(Server.team.teammates()).map(it => copy it.name) == ["Admin", "bo"]
+    tab = lead.open_tab("/tasks/{id}")
+    expect not tab.is_visible("Rename") and not tab.is_visible("Drop")
+    tab.click("Hand over")
+    tab.type("Owner", "bo")
+    tab.click("Hand it over")
+    tab.close()
+
+    own = bo.open_tab("/")
+    expect own.screen().contains("by ann") and not own.is_visible("Correct today's post")
+    own.close()
+    expect amend(bo, id, 1, 2, 9) fails e and e.message.contains("previous owner has posted today")
+    expect bo.send(Server.standup.drop_task(id, march(1), "No.")) fails e and e.kind is :forbidden
+    wait(24h)
+    say(bo, id, 2, 4)
+  })
+}
+
+test "a member can't change another's task, or their own once they've handed it over" {
+  play(() => {
+    ((ann, ann_id), (bo, bo_id)) = (invited("ann"), invited("bo"))
+    id = added(ann, "Search", 1, 2)
+    wait(24h)
+    to_bo = Server.task_details.hand_over(id, Edit.of(ann_id, bo_id))
+    expect bo.send(to_bo) fails e and e.kind is :forbidden
+    for other in [copy bo, signed_in("admin")] {
+      expect other.send(Server.task_details.rename(id, Edit.of("Search", "Mine"))) fails e
+        and e.kind is :forbidden
+      expect other.send(Server.standup.drop_task(id, march(2), "No.")) fails e
+        and e.kind is :forbidden
+    }
+
+    expect ann.send(Server.task_details.hand_over(id, Edit.of(ann_id, "nobody"))) fails e
+      and e.message == "That person isn't on the team."
+    _ = ann.send(to_bo)
+    expect say(ann, id, 2, 1) fails e and e.kind is :forbidden
+    say(bo, id, 2, 0)
+    expect bo.send(Server.standup.drop_task(id, march(2), "No.")) fails e
+      and e.message == "That task is already closed."
   })
 }

@@ -1,10 +1,12 @@
 // The whole team's work.
 import unicode
 import server/backend { Now, User }
+import server/members { Member }
 import ../share/workdays { Workday }
 import ./access
+import ./account
 import ./cards { Card, cards_of }
-import ./state { State }
+import ./state { database, State }
 
 pub data Board { today: Workday, cards: List<Card> }
 
@@ -16,3 +18,15 @@ export query board(user: User, db: State, now: Now) -> Board {
   cards.sort_by(card => (unicode.lower(card.owner), copy card.owner_id, copy card.id))
   Board { today, cards }
 }
+
+pub data Teammate { key id: Text, name: Text }
+
+// The people who can take over a task.
+export query teammates(_user: User) -> List<Teammate> {
+  active = database.members().list().items.filter(is_active)
+  everyone =
+    active.map(it => Teammate { id: it.id, name: account.name_of(database.state(), it.id) })
+  everyone.sorted_by(teammate => unicode.lower(teammate.name))
+}
+
+pub fn is_active(member: Member) -> Bool { not member.disabled and not member.invited }

@@ -5,6 +5,7 @@ import ../../src/task_details
 import ./chart { ChartKey, WholeChart }
 import ./layout { Shell }
 import ./post_forms { TodaysForm }
+import ./task_actions { TaskActions }
 import ./task_parts { Badges, LatestPost, Owner }
 import ./timeline { Timeline }
 import ./wording { days, short_date }
@@ -20,6 +21,7 @@ view TaskScreen(id: Text) at "/tasks/{id}" in Shell {
       <h1>{@card.title}</h1>
       <div class="row"><Owner name={@card.owner}/><Badges progress={@card.progress}/></div>
     </div>
+    <TaskActions details={@details}/>
   </header>
   <Figures card={@card}/>
   <div class="card stack"><WholeChart card={@card} today={@today}/><ChartKey/></div>
