@@ -52,6 +52,10 @@ pub fn closed_on(db: State, _user: User, day: Workday) -> List<(Text, Task)> {
   db.tasks.all_with_key(it => it.closed, day).to_list()
 }
 
+pub fn latest_closed(db: State, _user: User, limit: Int) -> List<(Text, Task)> {
+  db.tasks.all_by(it => it.closed).reversed().limit(limit).to_list()
+}
+
 // ## Posts
 
 // Each has its day and its author's id, and the oldest is first.

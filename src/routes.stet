@@ -4,6 +4,7 @@ import server/http
 import ./account
 import ./account_mail
 import ./agenda
+import ./closed_tasks
 import ./people
 import ./reset
 import ./standup
@@ -23,6 +24,7 @@ pub fn config() -> http.Config {
 pub fn add(edit router: backend.Router) {
   account.add_routes(edit router)
   agenda.add_routes(edit router)
+  closed_tasks.add_routes(edit router)
   people.add_routes(edit router)
   reset.add_routes(edit router)
   standup.add_routes(edit router)

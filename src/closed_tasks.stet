@@ -1,0 +1,46 @@
+// How closed tasks turned out, beside their first estimates.
+import fields
+import time
+import server/backend { User }
+import ../share/workdays
+import ./access
+import ./cards { card_of }
+import ./progress { Status }
+import ./rows { Task }
+import ./state { State }
+
+// The numbers are in weekdays. A dropped task has no finish date, so it has no `took` or `slip`.
+pub data ClosedTask {
+  id: Text,
+  title: Text,
+  owner: Text,
+  status: Status,
+  closed_on: time.Date,
+  first_estimate: Int,
+  took: Int?,
+  slip: Int?,
+}
+
+pub ClosedTask is fields.Fields
+
+// This keeps the query's work from growing with the team's history.
+const max_listed = 500
+
+export query latest(user: User, db: State) -> List<ClosedTask> {
+  access.latest_closed(db, user, max_listed).map(((id, task)) => outcome_of(db, user, id, task))
+}
+
+fn outcome_of(db: State, user: User, id: Str, task: Task) -> ClosedTask {
+  card = card_of(db, user, task.last_posted, id, task)
+  (first, is_done) = (card.posts[0], card.progress.status is :done)
+  ClosedTask {
+    id,
+    title: card.title,
+    owner: card.owner,
+    status: card.progress.status,
+    closed_on: workdays.date_of(task.last_posted),
+    first_estimate: first.days_left,
+    took: if is_done { task.last_posted - first.day } else { none },
+    slip: if is_done { card.progress.total_slip } else { none },
+  }
+}
