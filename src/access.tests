@@ -1,34 +1,68 @@
+import calls { Edit, Seen }
 import server/access_test { Customer }
-import server/scenarios { anonymous }
+import server/request_search
+import server/scenarios { TestClient, anonymous, wait }
 import server/two_worlds
+import ../share/workdays { march }
 import ./account { joined, signed_in }
+import ./agenda { Topic, first_topic, slipped_task }
 import ./main { play }
 import ./people { invited }
+import ./standup { added, amend, entry, say }
+import ./time_zone
 
-// This fails if a user can see or change what's another's, or use what's only for staff. It finds
-// each export by itself, so keep it when you replace the example. If the app is meant to share
-// something, list that here.
+// This finds each export by itself, and fails if one lets a member change what's another's or use
+// what's only for leads. The exceptions are what the whole team is meant to see.
 test "each route keeps users apart" with scenarios {
   set_time_limit(5m)
   access_test.run(play, set_up_users, [
     :shared("/_calls/reset/*"),
+    :shared_input("/_calls/standup/*", "day"),
     :shared("/_calls/team/*"),
+    :shared("/_calls/closed_tasks/latest"),
+    :shared("/_calls/task_details/get"),
   ])
 }
 
-// The test above lets a `:shared` route send anything. This one plays a scene twice, changing only
-// a secret, and fails if any route then sends an outsider something different. Copy it for each
-// thing that your app hides, such as a private title or a bid.
+test "no request breaks a rule or panics" (seed: request_search.Seed) with scenarios {
+  set_time_limit(5m)
+  request_search.run(play, seed, set_up_users)
+}
+
+// The first test lets a `:shared` route send anything. These play a scene twice, changing only a
+// secret, and fail if any route then sends an outsider something different.
+test "another member can't tell whether a discussion has a note" with scenarios {
+  set_time_limit(5m)
+  two_worlds.run(play, worlds => {
+    (lead, bo) = (signed_in("admin"), joined("bo"))
+    own_id = added(bo, "Billing", 1, 5)
+    _ = slipped_task(joined("ann"))
+    topic = first_topic(lead)
+    _ = worlds.secretly_either(
+      owner: lead,
+      outsiders: [bo, anonymous()],
+      () => lead.post_call(Server.agenda.tick_off(topic, "Ann has been unwell.")),
+      () => lead.post_call(Server.agenda.tick_off(topic, none)),
+    )
+    say(bo, own_id, 2, 4)
+    amend(bo, own_id, 2, 4, 5)
+    _ = added(bo, "Exports", 2, 1)
+  })
+}
+
 test "only a lead can tell what a member's email address is" with scenarios {
   set_time_limit(5m)
   two_worlds.run(play, worlds => {
     (admin, (bo, _)) = (signed_in("admin"), invited("bo"))
+    own_id = added(bo, "Billing", 1, 5)
+    wait(24h)
     _ = worlds.secretly_either(
       owner: admin,
       outsiders: [bo, anonymous()],
       () => admin.post_call(Server.people.invite("Ann", "ann@example.com", :member)),
       () => admin.post_call(Server.people.invite("Ann", "amy@example.com", :member)),
     )
+    say(bo, own_id, 2, 4)
   })
 }
 
@@ -38,21 +72,45 @@ const only_for_admins = """
   /_calls/people/set_disabled
   """
 
+const only_for_the_team = """
+  /_calls/* except /_calls/account/sign_in /_calls/reset/* /_calls/session /_calls/sign_out
+  """
+
 // This is called for each of two users, on one server. If the test can't make an export work, it
 // prints a line to add here, and a release waits for that.
 fn set_up_users(name: Str) -> Customer {
   (user, signed_out, admin) = (joined(name), joined("old-{name}"), signed_in("admin"))
   expect signed_out.post("/_calls/sign_out", "").status() == 204
-  ((clerk, _), (leaver, leaver_id)) =
-    (invited("clerk-{name}", :lead), invited("left-{name}", :lead))
+  ((lead, _), (leaver, leaver_id)) = (invited("lead-{name}", :lead), invited("left-{name}", :lead))
+  do_some_work(name, user, admin)
+  _ = leaver.send(Server.standup.add_task(today_for(leaver), "Left by {name}", entry(2)))
   Customer {
     people: [user],
-    staff: [copy admin, copy clerk],  // They may see every user's data.
+    staff: [copy admin, copy lead],
     staff_only: [
       "/_calls/agenda/*", "/_calls/people/*", "/_calls/time_zone/change",
       "/_calls/time_zone/choices",
     ],
-    refused: [(signed_out, "/_calls/account/my_name"), (clerk, only_for_admins)],
+    refused: [(signed_out, only_for_the_team), (lead, only_for_admins)],
     leavers: [(leaver, admin.new_call(Server.people.set_disabled(leaver_id, true)))],
   }
 }
+
+// Sends the requests that the tests couldn't make up, since they need today's date or a slip.
+fn do_some_work(name: Str, member: TestClient, lead: TestClient) {
+  said = entry(2, "{name} is nearly there.")
+  ids = [1, 2, 3].map(
+    n => member.send(Server.standup.add_task(today_for(member), "{name} {n}", said))
+  )
+  wait(24h)
+  for id in ids[..2] {
+    member.send(Server.standup.post(id, today_for(member), said))
+  }
+
+  _ = member.send(Server.standup.add_task(today_for(member), "{name} 4", said))
+  topic = Topic { id: ids[0], finish: today_for(member) + 2, slip: 1 }
+  lead.send(Server.agenda.tick_off(Seen.of(topic), "Keep going."))
+  _ = lead.send(Server.time_zone.change(Edit.of("UTC", "UTC")))
+}
+
+fn today_for(member: TestClient) -> Workday { member.send(Server.standup.mine()).today }

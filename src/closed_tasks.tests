@@ -6,21 +6,19 @@ import ./main { play }
 import ./standup { added, say }
 
 test "closed tasks are listed with how they turned out, latest first" with scenarios, test_tabs {
+  set_time_limit(120s)
   play(() => {
     ann = joined("ann")
     (late, early) = (added(ann, "Late", 1, 2), added(ann, "Early", 1, 4))
     (dropped, _) = (added(ann, "Unwanted", 1, 3), added(ann, "Still open", 1, 9))
-    tab = ann.open_tab("/closed")
-    expect tab.is_visible("A task is listed here once it's done or dropped.")
-    tab.hide()
     wait(24h)
     say(ann, early, 2, 0)
     wait(24h)
     ann.send(Server.standup.drop_task(dropped, march(3), "Nobody needs it."))
     wait(6 * 24h)
     say(ann, late, 9, 0)
-    tab.show()
 
+    tab = ann.open_tab("/closed")
     column = [1, 3, 4, 5, 6, 7].map(number => tab.texts(css("tbody tr > :nth-child({number})")))
     expect column[0] == ["Late", "Unwanted", "Early"]
     expect column[1] == ["Done", "Dropped", "Done"]
@@ -30,5 +28,12 @@ test "closed tasks are listed with how they turned out, latest first" with scena
     expect column[5] == ["4 days late", "–", "3 days early"]
     tab.click("Late")
     expect tab.texts(css("dd"))[2] == "Tue, Mar 9" and tab.is_visible("Finished")
+  })
+}
+
+test "a new team has no closed tasks" with scenarios, test_tabs {
+  play(() => {
+    tab = joined("ann").open_tab("/closed")
+    expect tab.is_visible("A task is listed here once it's done or dropped.")
   })
 }

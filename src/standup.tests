@@ -123,6 +123,20 @@ test "a task is added once, even if it's sent again after the server is killed" 
   })
 }
 
+test "whatever crashes, an acknowledged task is kept, and none is saved without its first post" {
+  set_time_limit(120s)
+  play(() => {
+    ann = joined("ann")
+    is_acknowledged = simulate(() => {
+      _ = added(ann, "Search", 1, 2) catch _ { return false }
+      true
+    })
+
+    expect stored_rows("tasks").size == stored_rows("posts").size
+    if is_acknowledged { expect stored_rows("tasks").size == 1 }
+  })
+}
+
 // ## Through the page
 
 pub fn in_card(title: Str, selector: Str) -> Text {
