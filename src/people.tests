@@ -59,3 +59,14 @@ test "an admin can disable another, even the first, but not themselves" with sce
     expect ann.send(Server.people.set_disabled(ann_id, true)) fails e and e.kind is :forbidden
   })
 }
+
+test "the first admin is shown where to invite people, until they have" with scenarios, test_tabs {
+  play(() => {
+    tab = signed_in("admin").open_tab("/")
+    tab.click("Invite your team and set its time zone.")
+    expect tab.address() == "/people"
+    _ = invited("ann")
+    tab.visit("/")
+    expect not tab.screen().contains("only one here")
+  })
+}

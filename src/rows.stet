@@ -10,7 +10,7 @@ pub type Sentence = Text
 pub type Note = Text where it.char_count() <= 280, "Keep the note to 280 characters."
 
 // The most is about a working year, which catches a slip of the finger.
-pub type DaysLeft = Int where 0 <= it <= 250, "Enter whole days, from 0 to 250."
+pub type DaysLeft = Int where 0 <= it <= 250, "Enter 0 to 250."
 
 // `is_open` and `last_posted` repeat what the latest post says, so that tasks can be indexed by
 // them.

@@ -9,12 +9,17 @@ import ./cards { Card, cards_of }
 import ./rows { Entry, Post, Sentence, Task, Title }
 import ./state { State }
 
-pub data OwnStandup { today: Workday, zone: Text, cards: List<Card> }
+pub data OwnStandup { today: Workday, zone: Text, cards: List<Card>, is_alone: Bool }
 
 export query mine(user: User, db: State, now: Now) -> OwnStandup {
   today = db.calendar.today(now)
   tasks = access.own_tasks(db, user, today)
-  OwnStandup { today, zone: db.calendar.zone, cards: cards_of(db, user, today, tasks) }
+  OwnStandup {
+    today,
+    zone: db.calendar.zone,
+    cards: cards_of(db, user, today, tasks),
+    is_alone: db.names.size() == 1,
+  }
 }
 
 export mutation add_task(

@@ -157,7 +157,7 @@ test "a member adds a task, and is told what's wrong with a bad estimate" with t
     tab.type("Where does it stand?", "The index is built.")
     tab.type("Days left", "-1")
     tab.click("Add task")
-    expect tab.is_visible("Enter whole days, from 0 to 250.")
+    expect tab.is_visible("Enter 0 to 250.")
 
     tab.type("Days left", "6")
     expect tab.is_visible("Finishes Tue, Mar 9.")

@@ -13,7 +13,7 @@ text { fill: var(--muted-foreground); text-anchor: middle; dominant-baseline: ce
 .talk circle { stroke: none }
 .today text { fill: var(--primary-text); font-weight: 700 }
 .missing rect { fill: var(--muted); stroke: var(--card); stroke-width: 2 }
-.missing text { writing-mode: vertical-rl; text-anchor: end; font-size: 10px }
+.missing text { writing-mode: vertical-rl; text-anchor: start; font-size: 10px }
 .baseline { stroke: var(--muted-foreground); stroke-dasharray: 4 4; opacity: 0.7 }
 
 .dot, .step, .swatch { --ink: var(--held) }
@@ -24,8 +24,16 @@ text { fill: var(--muted-foreground); text-anchor: middle; dominant-baseline: ce
 .dot { cursor: default }
 .dot circle { fill: var(--ink); stroke: var(--card); stroke-width: 1.5 }
 .dot text { fill: var(--card); font-weight: 700; font-size: 10.5px }
+.dot .long { font-size: 8.5px }
 
-.chart-key { display: flex; max-width: none; flex-wrap: wrap; gap: 0.25rem 1.25rem; font-size: 0.8rem; color: var(--muted-foreground) }
+.chart-key {
+  display: flex;
+  max-width: none;
+  flex-wrap: wrap;
+  gap: 0.25rem 1.25rem;
+  font-size: 0.8rem;
+  color: var(--muted-foreground);
+}
 .chart-key i { display: inline-block; margin-inline-end: 0.4rem; vertical-align: middle }
 .swatch { width: 0.7rem; height: 0.7rem; border-radius: 50%; background: var(--ink) }
 .dashes { width: 1.2rem; border-top: 1px dashed }

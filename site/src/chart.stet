@@ -2,6 +2,7 @@
 import locale
 import ../../share/workdays { Workday }
 import ../../src/cards { Card, Talk }
+import ../../src/progress { Progress }
 import ./chart_layout { Dot, Frame, Scale }
 import ./wording { short_date }
 
@@ -29,7 +30,7 @@ pub view WholeChart(card: Card, today: Workday) {
 view Chart(card: Card, today: Workday, frame: Frame) {
   live baseline = card.progress.baseline
   live dots = chart_layout.dots_of(card.posts).filter(dot => frame.has(dot.post.day))
-  live finishes = dates_to_show(@dots, @baseline.finish)
+  live finishes = dates_to_show(@dots, card.progress)
   live scale = Scale(@finishes, frame.height)
 
   height = frame.height + day_labels_height
@@ -72,10 +73,9 @@ view Chart(card: Card, today: Workday, frame: Frame) {
 }
 
 // The most important are first: the latest post's, and then the one that slip is counted from.
-fn dates_to_show(dots: [Dot], baseline: Workday) -> List<Workday> {
-  var finishes = dots.reversed().map(dot => dot.finish)
-  finishes.insert(min(1, finishes.size), baseline)
-  finishes
+fn dates_to_show(dots: [Dot], progress: Progress) -> List<Workday> {
+  latest = dots.last()?.finish else progress.finish
+  [latest, progress.baseline.finish] + dots.reversed().map(dot => dot.finish)
 }
 
 fn summary(card: Card) -> Text {
@@ -107,7 +107,7 @@ fn initial(word: Str) -> Text {
 view MissingDay(frame: Frame, day: Workday) {
   <g class="missing" data-tip="{short_date(day)}: missing">
     <rect x="{frame.left(day)}%" width="{frame.column_width()}%" height={frame.height} rx="5"/>
-    <text x="{frame.x(day)}%" y={frame.height - 8}>"missing"</text>
+    <text x="{frame.x(day)}%" y="8">"missing"</text>
   </g>
 }
 
@@ -137,7 +137,7 @@ view PostDot(frame: Frame, scale: Scale, dot: Dot) {
 
   <g class="dot {dot.trend.name}" data-tip={tip(dot)}>
     <circle cx="{x}%" cy={y} r="10"/>
-    <text x="{x}%" y={y}>
+    <text x="{x}%" y={y} class.long={dot.post.days_left > 99}>
       match dot.trend {
         :done => "✓"
         :dropped => "×"

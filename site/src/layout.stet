@@ -29,7 +29,9 @@ pub view Shell(children: view()) in Layout {
 
   <div class="shell">
     <header>
-      <a class="brand" href="/"><Icon name={icons.trending_up}/>"Still Two Days Left"</a>
+      <a class="brand" href="/" aria-label="Still Two Days Left">
+        <Icon name={icons.trending_up}/><span>"Still Two Days Left"</span>
+      </a>
       <nav>
         <NavLink section=""><Icon name={icons.sunrise}/>"My stand-up"</NavLink>
         <NavLink section="team"><Icon name={icons.layout_grid}/>"Team"</NavLink>

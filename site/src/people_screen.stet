@@ -44,7 +44,7 @@ view InviteForm(is_admin: Bool) {
     if is_admin {
       <p class="muted">"An admin can demote or disable any other admin, including you."</p>
     }
-    <button class="primary">"Invite"</button>
+    <footer><button class="primary">"Invite"</button></footer>
   </form>
 }
 
@@ -56,6 +56,7 @@ view PersonRow(person: Person, is_admin: Bool) {
       <small>
         {person.role.name}
         if person.is_invited { ", invited" }
+        if person.is_disabled { ", disabled" }
       </small>
     </div>
     if person.may_change {

@@ -19,6 +19,14 @@ view StandupScreen() at "/" in Shell {
     </hgroup>
     if not @mine.cards.is_empty() { <Tally cards={@mine.cards}/> }
   </header>
+  if @mine.is_alone {
+    <p class="alert primary">
+      <span>
+        "You're the only one here so far. "
+        <a href="/people">"Invite your team and set its time zone."</a>
+      </span>
+    </p>
+  }
   if @mine.cards.is_empty() {
     <p class="empty">
       "You have no open tasks. Add what you're working on, with your first estimate."
