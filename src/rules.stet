@@ -1,6 +1,7 @@
 // What each rule in `State.rules` asks of a change.
+import server/private_rows
 import ../share/workdays { Workday }
-import ./rows { Task }
+import ./rows { DaysLeft, Task }
 import ./state { State }
 
 pub fn tasks_stay(before: State, after: State) -> Bool {
@@ -44,4 +45,30 @@ pub fn discussions_are_todays(before: State, after: State, today: Workday) -> Bo
     and after.notes.all_changes(before.notes, (key, _, _) => {
       before.discussions.get(key)?.day == today or after.discussions.get(key)?.day == today
     })
+}
+
+pub fn ticks_match_posts(before: State, after: State) -> Bool {
+  after.discussions.all_changes(before.discussions, ((id, _), _, saved) => {
+    discussion = saved else return true
+    (day, days_left) = latest_estimate(after, id) else return false
+    discussion.finish == day + days_left
+  })
+}
+
+pub fn tasks_match_posts(before: State, after: State) -> Bool {
+  after.tasks.all_changes(before.tasks, (id, _, _) => task_matches_posts(after, id))
+    and after.posts.all_changes(before.posts, ((id, _), _, _) => task_matches_posts(after, id))
+}
+
+fn task_matches_posts(db: State, id: Str) -> Bool {
+  task = db.tasks.get(id) else return false
+  (day, days_left) = latest_estimate(db, id) else return false
+  task.last_posted == day and task.is_open == (days_left > 0)
+}
+
+fn latest_estimate(db: State, task_id: Str) -> (Workday, DaysLeft)? {
+  newest = db.posts.all().under(task_id).reversed().limit(1).to_list()
+  ((_, day), stored) = try newest.first()
+  post = try stored.read(private_rows.read_as(stored.owner))
+  (day, post.entry.days_left)
 }

@@ -121,5 +121,15 @@ pub State is saved_state.Stored {
       rules.discussions_are_todays(before, after, today),
     )
     proved require kept_discussions
+
+    // These two are checked at every change, but aren't proved.
+    tx.guard_rule(
+      "a tick records the finish date that was last posted",
+      rules.ticks_match_posts(before, after),
+    )
+    tx.guard_rule(
+      "a task is open just while its latest post has days left",
+      rules.tasks_match_posts(before, after),
+    )
   }
 }

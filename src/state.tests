@@ -10,8 +10,13 @@ fn post_by(author_id: Str, sentence: rows.Sentence = "Nearly there.") -> Private
   Private(author_id, Post { entry: rows.Entry { sentence, days_left: 2 } })
 }
 
+fn post_on(edit db: State, id: Str, day: Workday, author_id: Str) {
+  db.posts.put((id, day), post_by(author_id))
+  _ = db.tasks.update(id, task => { task.last_posted = day })
+}
+
 fn discussion_on(day: Workday) -> Discussion {
-  Discussion { day, finish: march(9), lead_id: "lea" }
+  Discussion { day, finish: march(3), lead_id: "lea" }
 }
 
 // Returns whether the rules let `user_id` make this edit on Wednesday. Ann posted on task 1 on
@@ -52,10 +57,17 @@ test "a day that has closed is never reopened" {
 }
 
 test "only its owner can add or change a task" {
-  id = each("1", "new")
   renamed = Task { ..search, title: "Filters" }
-  expect is_allowed("ann", current => current.tasks.put(id, renamed))
-  expect not is_allowed("bo", each(0, Role.admin.rank()), current => current.tasks.put(id, renamed))
+  expect is_allowed("ann", current => current.tasks.put("1", renamed))
+  expect not is_allowed("bo", each(0, Role.admin.rank()), it => it.tasks.put("1", renamed))
+
+  user_id = each("ann", "bo")
+  may_add = is_allowed(user_id, each(0, Role.admin.rank()), current => {
+    current.tasks.put("new", search)
+    post_on(edit current, "new", today, user_id)
+  })
+
+  expect may_add == (user_id == "ann")
 }
 
 test "a lead can hand over someone else's task, but can't post on it in the same change" {
@@ -64,28 +76,28 @@ test "a lead can hand over someone else's task, but can't post on it in the same
   expect is_allowed("bo", Role.lead.rank(), current => current.tasks.put("1", taken))
   expect not is_allowed("bo", Role.lead.rank(), current => {
     current.tasks.put("1", taken)
-    current.posts.put(("1", today), post_by("bo"))
+    post_on(edit current, "1", today, "bo")
   })
 }
 
 test "only a task's owner can post, in their own name" {
-  expect is_allowed("ann", current => current.posts.put(("1", today), post_by("ann")))
+  expect is_allowed("ann", current => post_on(edit current, "1", today, "ann"))
   (caller, author) = each(("bo", "bo"), ("bo", "ann"), ("ann", "bo"))
   expect not is_allowed(
     caller,
     Role.admin.rank(),
-    current => current.posts.put(("1", today), post_by(author)),
+    current => post_on(edit current, "1", today, author),
   )
 }
 
 test "only today's posts can be written" {
   day = march(each(1, 2, 4))
-  expect not is_allowed("ann", current => current.posts.put(("1", day), post_by("ann")))
+  expect not is_allowed("ann", current => post_on(edit current, "1", day, "ann"))
   expect not is_allowed("ann", current => current.posts.remove(("1", march(1))))
 }
 
 test "nobody can replace someone else's post" {
-  expect not is_allowed("ann", current => current.posts.put(("2", today), post_by("ann")))
+  expect not is_allowed("ann", current => post_on(edit current, "2", today, "ann"))
 }
 
 test "only a lead can tick a task off, in their own name" {
@@ -111,4 +123,15 @@ test "only today's discussions can be written" {
     lead,
     it => it.notes.put(("1", "old"), Private("ann", Note("Told you so."))),
   )
+}
+
+test "a tick records the finish date that was last posted" {
+  generous = Discussion { ..discussion_on(today), finish: march(9) }
+  expect not is_allowed("lea", Role.lead.rank(), it => it.discussions.put(("1", "new"), generous))
+}
+
+test "a task is open just while its latest post has days left" {
+  expect not is_allowed("ann", it => it.tasks.put("1", Task { ..search, is_open: false }))
+  expect not is_allowed("ann", it => it.tasks.put("new", search))
+  expect not is_allowed("ann", it => it.posts.put(("1", today), post_by("ann")))
 }
