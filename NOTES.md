@@ -36,10 +36,12 @@ One server is one team, and people get in only by invitation.
 - A day ends at midnight in the team's time zone, which is UTC until a lead sets it.
 - A task starts with its first post, and has at most one post a day. Today's can be corrected, and isn't missing until the day has ended.
 - A title has up to 80 characters, a sentence or a note up to 280, and an estimate is 0 to 250 days.
-- Posting 0 closes a task as done, and its owner can also close it as dropped. A new estimate reopens it, and the days in between aren't missing.
+- Posting 0 closes a task as done, and its owner can also close it as dropped. A new estimate reopens it, and the days in between aren't missing. Its slip is still counted from its last discussion or first post.
+- Correcting a task's first post isn't a slip, and dropping a task takes the place of that day's post.
 - Correcting today's post after a discussion doesn't move the date that was discussed, so it can put the task back on the agenda.
 - Of two tasks that have slipped equally, the one that has waited longer for a discussion comes first.
-- A lead can undo a tick on the day that it was made.
+- Only a task that has slipped can be ticked off. Any lead can undo a tick on the day that it was made, which deletes its note.
+- A task can only be handed to someone who has accepted their invitation and isn't disabled. If it already has today's post, they start at the next stand-up.
 - A task is marked "almost done" once its posts have said one or two days left over three or more weekdays. A discussion doesn't clear that.
 - A task is quiet if it got no post on the last weekday, and has none yet today.
 - The list of closed tasks has the latest 500. Older ones keep their addresses.

@@ -74,7 +74,7 @@ export mutation drop_task(
 ) {
   task = task_to_post_on(user, db, tx.now, id, day)
   if not task.is_open { fail calls.invalid("That task is already closed.") }
-  _ = access.post_to_replace(db, user, id, day)
+  _ = access.post_to_replace(db, user, id, day)  // This refuses if that's someone else's.
   entry = Entry { sentence: reason, days_left: 0 }
   save(edit db, id, task, day, Post { entry, is_dropped: true })
 }
