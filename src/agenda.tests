@@ -4,7 +4,7 @@ import server/scenarios { TestClient, anonymous, becomes_true, kill, start, stor
 import ./account { joined, signed_in }
 import ./main { play }
 import ./people { invited }
-import ./standup { added, amend, in_card, say }
+import ./standup { added, amend, fill_in, in_card, say }
 import ./team { busy_team, dot_on, drawn }
 
 with scenarios
@@ -137,6 +137,30 @@ test "a lead works through the agenda, and the owner sees what was agreed" with 
     tab.click("Undo Search ranking")
     tab.click("Undo it")
     expect tab.texts(css(".slip strong")) == ["+7", "+6"] and stored_rows("notes").is_empty()
+  })
+}
+
+test "the day after a discussion, each screen counts from what was discussed" with test_tabs {
+  play(() => {
+    team = busy_team()
+    for _ in 0..2 {
+      team.lead.send(Server.agenda.tick_off(first_topic(team.lead), none))
+    }
+
+    wait(24h)
+    (ann, search) = (team.member("Ann").open_tab("/"), "Search ranking")
+    fill_in(ann, search, "Another edge case.", "2")
+    expect ann.is_visible("Finishes Fri, Mar 12, 1 day later than last posted.")
+    ann.click(in_card(search, "button"))
+
+    tab = team.lead.open_tab("/agenda")
+    expect tab.texts(css(".slip strong")) == ["+1"]
+    expect tab.is_visible(
+      "Moved from Thu, Mar 11 to Fri, Mar 12 since it was last discussed, on Tue, Mar 9."
+    )
+    expect tab.texts(css(".quiet a")) == ["Welcome emails", "Dark mode"]
+    tab.visit("/team?show=slipping")
+    expect tab.texts(css(".task-title")) == [search]
   })
 }
 

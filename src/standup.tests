@@ -143,7 +143,7 @@ pub fn in_card(title: Str, selector: Str) -> Text {
   css("article[aria-label='{title}'] {selector}")
 }
 
-fn fill_in(tab: BrowserTab, title: Str, sentence: Str, days_left: Str) {
+pub fn fill_in(tab: BrowserTab, title: Str, sentence: Str, days_left: Str) {
   tab.type(in_card(title, "input:not([type=number])"), sentence)
   tab.type(in_card(title, "input[type=number]"), days_left)
 }

@@ -145,6 +145,7 @@ test "a slipping task climbs, a healthy one is level, and a skipped day is missi
     expect drawn(tab, "Search ranking", ".baseline", "y1") == 118.0
     expect dates.all(date => drawn(tab, "Invoice export", dot_on(date), "cy") == 68.0)
     expect tab.count(in_card("Invoice export", ".later")) == 0
+    expect tab.count(in_card("Search ranking", ".step.later")) == 6
 
     upgrade = "Database upgrade"
     expect tab.texts(in_card(upgrade, ".dot")) == ["4", "3", "5", "4", "6"]
