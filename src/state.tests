@@ -19,9 +19,14 @@ fn discussion_on(day: Workday) -> Discussion {
   Discussion { day, finish: march(3), lead_id: "lea" }
 }
 
-// Returns whether the rules let `user_id` make this edit on Wednesday. Ann posted on task 1 on
-// Monday, Lea discussed it on Tuesday, and Bo handed Ann task 2 after posting on it today.
-fn is_allowed(user_id: Str, role: Int = 0, make_edit: fn(edit State)) -> Bool {
+fn tick(edit db: State, discussion: Discussion) { db.discussions.put(("1", "recent"), discussion) }
+
+fn note_for(owner_id: Str) -> Private<Note> { Private(owner_id, Note("Told you so.")) }
+
+// Returns the first rule that `user_id` would break by making this edit on Wednesday. Tests name
+// that rule, since a bad edit often breaks several. Ann posted on task 1 on Monday, Lea discussed
+// it on Tuesday, and Bo handed Ann task 2 after posting on it today.
+fn broken_by(user_id: Str, role: Role = :member, make_edit: fn(edit State)) -> Text? {
   var before = State {}
   before.tasks.insert("1", search)
   before.tasks.insert("2", Task { ..search, last_posted: today })
@@ -29,109 +34,109 @@ fn is_allowed(user_id: Str, role: Int = 0, make_edit: fn(edit State)) -> Bool {
   before.posts.insert(("2", today), post_by("bo", "Just begun."))
   before.discussions.insert(("1", "old"), discussion_on(march(2)))
   now = workdays.date_of(today).start_of_day()
-  var after = copy before, tx = saved_state.fake_tx(user_id, now, role)
+  var after = copy before, tx = saved_state.fake_tx(user_id, now, role.rank())
   make_edit(edit after)
   saved_state.run_rules(before, after, edit tx)
-  tx.broken_rule is none  // It's an Error, whose text() is the rule's message, or else its name.
+  tx.broken_rule.map(rule => Text(rule.text()))
 }
 
 test "only a lead can set someone else's name" {
-  expect is_allowed("ann", current => current.names.put("ann", "Ann"))
-  expect not is_allowed("bo", current => current.names.put("ann", "Ann"))
-  expect is_allowed("bo", Role.lead.rank(), current => current.names.put("ann", "Ann"))
+  expect broken_by("ann", it => it.names.put("ann", "Ann")) is none
+  expect broken_by("bo", :lead, it => it.names.put("ann", "Ann")) is none
+  expect broken_by("bo", it => it.names.put("ann", "Ann"))
+    == "only a lead can set someone else's name"
 }
 
 test "a task is never deleted" {
-  expect not is_allowed("ann", Role.admin.rank(), current => current.tasks.remove("1"))
+  expect broken_by("ann", :admin, it => it.tasks.remove("1")) == "a task is never deleted"
 }
 
 test "only a lead can change the time zone" {
-  expect is_allowed("lea", Role.lead.rank(), current => { current.calendar.zone = "Asia/Tokyo" })
-  expect not is_allowed("ann", current => { current.calendar.zone = "Asia/Tokyo" })
+  expect broken_by("lea", :lead, it => { it.calendar.zone = "Asia/Tokyo" }) is none
+  expect broken_by("ann", it => { it.calendar.zone = "Asia/Tokyo" })
+    == "only a lead can change the time zone"
 }
 
 test "a day that has closed is never reopened" {
-  expect not is_allowed("lea", Role.lead.rank(), current => {
-    current.calendar.zone = "America/Lima"
-  })
+  rule = "a day that has closed is never reopened"
+  expect broken_by("lea", :lead, it => { it.calendar.zone = "America/Lima" }) == rule
 }
 
+const owners_rule = "only its owner can add or change a task, but a lead can hand it over"
+const authors_rule = "only a task's owner can post, in their own name"
+
 test "only its owner can add or change a task" {
-  renamed = Task { ..search, title: "Filters" }
-  expect is_allowed("ann", current => current.tasks.put("1", renamed))
-  expect not is_allowed("bo", each(0, Role.admin.rank()), it => it.tasks.put("1", renamed))
+  (renamed, role) = (Task { ..search, title: "Filters" }, each(Role.member, Role.admin))
+  expect broken_by("ann", role, it => it.tasks.put("1", renamed)) is none
+  expect broken_by("bo", role, it => it.tasks.put("1", renamed)) == owners_rule
 
   user_id = each("ann", "bo")
-  may_add = is_allowed(user_id, each(0, Role.admin.rank()), current => {
-    current.tasks.put("new", search)
-    post_on(edit current, "new", today, user_id)
+  adding = broken_by(user_id, role, it => {
+    it.tasks.put("new", search)
+    post_on(edit it, "new", today, user_id)
   })
 
-  expect may_add == (user_id == "ann")
+  expect if user_id == "ann" { adding is none } else { adding == owners_rule }
 }
 
 test "a lead can hand over someone else's task, but can't post on it in the same change" {
   taken = Task { ..search, owner_id: "bo" }
-  expect not is_allowed("bo", current => current.tasks.put("1", taken))
-  expect is_allowed("bo", Role.lead.rank(), current => current.tasks.put("1", taken))
-  expect not is_allowed("bo", Role.lead.rank(), current => {
-    current.tasks.put("1", taken)
-    post_on(edit current, "1", today, "bo")
-  })
+  expect broken_by("bo", it => it.tasks.put("1", taken)) == owners_rule
+  expect broken_by("bo", :lead, it => it.tasks.put("1", taken)) is none
+  expect broken_by("bo", :lead, it => {
+    it.tasks.put("1", taken)
+    post_on(edit it, "1", today, "bo")
+  }) == owners_rule
 }
 
 test "only a task's owner can post, in their own name" {
-  expect is_allowed("ann", current => post_on(edit current, "1", today, "ann"))
+  expect broken_by("ann", it => post_on(edit it, "1", today, "ann")) is none
   (caller, author) = each(("bo", "bo"), ("bo", "ann"), ("ann", "bo"))
-  expect not is_allowed(
-    caller,
-    Role.admin.rank(),
-    current => post_on(edit current, "1", today, author),
-  )
+  expect broken_by(caller, :admin, it => it.posts.put(("1", today), post_by(author)))
+    == authors_rule
 }
 
 test "only today's posts can be written" {
   day = march(each(1, 2, 4))
-  expect not is_allowed("ann", current => post_on(edit current, "1", day, "ann"))
-  expect not is_allowed("ann", current => current.posts.remove(("1", march(1))))
+  expect broken_by("ann", it => post_on(edit it, "1", day, "ann"))
+    == "only today's posts can be written"
+}
+
+// A post that has gone isn't in anyone's name.
+test "a post is never removed" {
+  expect broken_by("ann", it => it.posts.remove(("1", march(1)))) == authors_rule
 }
 
 test "nobody can replace someone else's post" {
-  expect not is_allowed("ann", current => post_on(edit current, "2", today, "ann"))
+  expect broken_by("ann", it => post_on(edit it, "2", today, "ann"))
+    == "nobody can replace someone else's post"
 }
 
 test "only a lead can tick a task off, in their own name" {
-  (user_id, role) = (each("lea", "bo"), each(Role.member, Role.lead))
-  expect is_allowed(
-    user_id,
-    role.rank(),
-    it => it.discussions.put(("1", "new"), discussion_on(today)),
-  ) == (user_id == "lea" and role is :lead)
+  expect broken_by("lea", :lead, it => tick(edit it, discussion_on(today))) is none
+  (user_id, role) = each(("lea", Role.member), ("bo", Role.member), ("bo", Role.lead))
+  expect broken_by(user_id, role, it => tick(edit it, discussion_on(today)))
+    == "only a lead can tick a task off, in their own name"
 }
 
 test "only today's discussions can be written" {
-  lead = Role.lead.rank()
-  expect not is_allowed("lea", lead, it => it.discussions.remove(("1", "old")))
-  expect not is_allowed("lea", lead, it => it.discussions.put(("1", "old"), discussion_on(today)))
-  expect not is_allowed(
-    "lea",
-    lead,
-    it => it.discussions.put(("1", "new"), discussion_on(march(2))),
-  )
-  expect not is_allowed(
-    "lea",
-    lead,
-    it => it.notes.put(("1", "old"), Private("ann", Note("Told you so."))),
-  )
+  rule = "only today's discussions can be written"
+  expect broken_by("lea", :lead, it => it.discussions.remove(("1", "old"))) == rule
+  expect broken_by("lea", :lead, it => it.discussions.put(("1", "old"), discussion_on(today)))
+    == rule
+  expect broken_by("lea", :lead, it => tick(edit it, discussion_on(march(2)))) == rule
+  expect broken_by("lea", :lead, it => it.notes.put(("1", "old"), note_for("ann"))) == rule
 }
 
 test "a tick records the finish date that was last posted" {
   generous = Discussion { ..discussion_on(today), finish: march(9) }
-  expect not is_allowed("lea", Role.lead.rank(), it => it.discussions.put(("1", "new"), generous))
+  expect broken_by("lea", :lead, it => tick(edit it, generous))
+    == "a tick records the finish date that was last posted"
 }
 
 test "a task is open just while its latest post has days left" {
-  expect not is_allowed("ann", it => it.tasks.put("1", Task { ..search, is_open: false }))
-  expect not is_allowed("ann", it => it.tasks.put("new", search))
-  expect not is_allowed("ann", it => it.posts.put(("1", today), post_by("ann")))
+  rule = "a task is open just while its latest post has days left"
+  expect broken_by("ann", it => it.tasks.put("1", Task { ..search, is_open: false })) == rule
+  expect broken_by("ann", it => it.tasks.put("new", search)) == rule
+  expect broken_by("ann", it => it.posts.put(("1", today), post_by("ann"))) == rule
 }
