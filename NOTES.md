@@ -5,6 +5,7 @@ The brief leaves these open. Each says what the app does until the owner decides
 
 - **Which date does "two days left" on Monday imply?** Wednesday: the work takes Monday and Tuesday, and is ready by Wednesday's stand-up. So 0 means done.
 - **What about a post on a weekend?** It counts as Monday's, so it can be corrected until Monday ends. Friday's posts close when Friday does.
+- **What if the server's clock is wrong?** Today never goes back before the day of the team's latest post, tick or change of time zone. So if one of those is saved while the clock is days fast, the team stays on that day until the real date catches up, or a backup is restored. Nobody can undo that in the app, since they could then rewrite earlier days too. If none was saved, putting the clock right brings back the right day.
 - **Are holidays working days?** Yes, since the brief counts weekdays. A day off shows as missing.
 - **How short is the agenda?** Five tasks. When one is ticked off, the next moves up.
 - **Does a task slip while its owner says nothing?** No, since only a post implies a finish date. So that silence can't hide a task, the agenda lists the quiet ones separately.
@@ -21,7 +22,7 @@ One server is one team, and people get in only by invitation.
 | An admin | What a lead sees | What a lead does, and give out roles |
 
 1. Only a task's owner can post its estimate, and only in their own name.
-2. An earlier day's post can't be rewritten or removed, and a skipped day can't be filled in.
+2. An earlier day's post can't be rewritten or removed, and a skipped day can't be filled in. Once anyone has posted or ticked on a later day, setting the clock back doesn't change that.
 3. Nobody can replace someone else's post, even after taking over the task.
 4. Changing the time zone never reopens a day that has closed.
 5. Slip is counted in whole weekdays, from the finish date that was implied at the last discussion, or else by the first post.

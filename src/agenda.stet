@@ -50,6 +50,7 @@ export mutation tick_off(lead: Staff, edit db: State, edit tx: Tx, seen: Seen<To
 
   key = (copy card.id, tx.new_id())
   db.discussions.insert(key, Discussion { day: today, finish: topic.finish, lead_id: tx.user_id })
+  db.calendar.close_days_before(today)
   if note is some(text) and not text.is_blank() { db.notes.put(key, Private(card.owner_id, text)) }
 }
 

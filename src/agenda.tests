@@ -1,6 +1,8 @@
 import tasks
 import test_tabs { css }
-import server/scenarios { TestClient, anonymous, becomes_true, kill, start, stored_rows, wait }
+import server/scenarios {
+  TestClient, anonymous, becomes_true, kill, move_clock, start, stored_rows, wait,
+}
 import ./account { joined, signed_in }
 import ./main { play }
 import ./people { invited }
@@ -90,6 +92,22 @@ test "only a lead can see the agenda, tick a task off or undo that, and only on 
     expect ann.send(undoing) fails e and e.kind is :forbidden
     wait(24h)
     expect lead.send(undoing) fails e and e.message.contains("only be undone on the day")
+  })
+}
+
+test "a tick closes the days before it, even if the clock is then set back" {
+  play(() => {
+    (ann, lead) = (joined("ann"), signed_in("admin"))
+    id = slipped_task(ann)
+    lead.send(Server.agenda.tick_off(first_topic(lead), none))
+    tuesdays = copy lead.send(Server.agenda.current()).discussed[0].talks[0]
+    amend(ann, id, 2, 3, 4)
+    wait(24h)
+    lead.send(Server.agenda.tick_off(first_topic(lead), none))
+    move_clock(-24h)
+    expect amend(ann, id, 2, 4, 9) fails e and e.message.contains("has closed")
+    expect lead.send(Server.agenda.undo(id, tuesdays.id)) fails e
+      and e.message.contains("only be undone on the day")
   })
 }
 

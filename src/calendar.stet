@@ -2,8 +2,9 @@
 import tzdata
 import ../share/workdays { Workday }
 
-// `earliest` is the day that was open when the zone was last changed. Without it, moving the team
-// west would bring back yesterday, whose posts could then be rewritten.
+// `earliest` is the day of the latest post, tick or change of zone. Without it, setting the clock
+// back or moving the team west would bring back yesterday, whose posts could then be rewritten.
+// Other changes leave it alone, so that a sign-in under a fast clock can't strand the team there.
 pub data Calendar { zone: Text = "UTC", earliest: Workday = 0 }
 
 pub fn Calendar.today(self, now: Moment) -> Workday {
@@ -11,6 +12,8 @@ pub fn Calendar.today(self, now: Moment) -> Workday {
 
   max(@earliest, local_day(@zone, now))
 }
+
+pub fn Calendar.close_days_before(edit self, day: Workday) { @earliest = max(@earliest, day) }
 
 pub fn Calendar.moved_to(self, zone: Str, now: Moment) -> Calendar {
   Calendar { zone, earliest: @today(now) }

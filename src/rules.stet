@@ -47,6 +47,12 @@ pub fn discussions_are_todays(before: State, after: State, today: Workday) -> Bo
     })
 }
 
+pub fn earlier_days_are_closed(before: State, after: State) -> Bool {
+  earliest = after.calendar.earliest
+  after.posts.all_changes(before.posts, ((_, day), _, _) => day <= earliest)
+    and after.discussions.all_new_values(before.discussions, it => it.day, day => day <= earliest)
+}
+
 pub fn ticks_match_posts(before: State, after: State) -> Bool {
   after.discussions.all_changes(before.discussions, ((id, _), _, saved) => {
     discussion = saved else return true

@@ -92,7 +92,8 @@ fn task_to_post_on(user: User, db: State, now: Moment, id: Str, day: Workday) ->
   task = access.task_to(db, user, :post, id)
   today = db.calendar.today(now)
 
-  // A task only has a later post than today's if the server's clock has been set back.
+  // The first release saved posts without closing the days before them. So if the clock has been
+  // set back, one of those can be later than today.
   if day < max(today, task.last_posted) {
     fail calls.invalid("That day's stand-up has closed, so its posts can't be changed.")
   }
@@ -104,4 +105,5 @@ fn task_to_post_on(user: User, db: State, now: Moment, id: Str, day: Workday) ->
 fn save(edit db: State, id: Str, task: Task, day: Workday, new_post: Post) {
   db.tasks.put(id, Task { ..task, is_open: new_post.entry.days_left > 0, last_posted: day })
   db.posts.put((id, day), Private(task.owner_id, new_post))
+  db.calendar.close_days_before(day)
 }

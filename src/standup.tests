@@ -93,6 +93,54 @@ test "a post that has a later one stays fixed, even if the clock is set back" {
   })
 }
 
+test "a post on any task closes the days before it, even if the clock is then set back" {
+  play(() => {
+    ann = joined("ann")
+    id = added(ann, "Search", 1, 2)
+    wait(25h)
+    _ = added(joined("bo"), "Billing", 2, 5)
+    move_clock(-24h)
+    if each(false, true) {
+      kill()
+      start([])
+    }
+
+    expect amend(ann, id, 1, 2, 9) fails e and e.message == closed
+    expect ann.send(Server.standup.drop_task(id, march(1), "No.")) fails e and e.message == closed
+    expect added(ann, "Backdated", 1, 1) fails e and e.message == closed
+    expect ann.send(Server.standup.mine()).today == march(2)
+    say(ann, id, 2, 1)
+    wait(48h)
+    say(ann, id, 3, 0)
+  })
+}
+
+test "the first release's posts, which closed no days, still fix their own task's earlier ones" {
+  var db = State {}
+  db.tasks.insert("1", Task {
+    title: "Search",
+    owner_id: "ann",
+    is_open: true,
+    last_posted: march(2),
+  })
+
+  monday = workdays.date_of(march(1)).start_of_day()
+  expect task_to_post_on(backend.fake_user("ann"), db, monday, "1", march(1)) fails e
+    and e.message == closed
+}
+
+test "a clock that was weeks fast can be put right, if nobody posted meanwhile" {
+  play(() => {
+    id = added(joined("ann"), "Search", 1, 2)
+    move_clock(21 * 24h)
+    ann = signed_in("ann")
+    expect ann.send(Server.standup.mine()).today == march(22)
+    _ = ann.send(Server.account.rename(Edit.of("ann", "Ann")))
+    move_clock(-21 * 24h)
+    amend(signed_in("ann"), id, 1, 2, 3)
+  })
+}
+
 test "of several devices that post or correct at once, only one is saved" {
   play(() => {
     simulate(only: [], () => {

@@ -75,13 +75,21 @@ pub State is saved_state.Stored {
     only_own_name = names.all_changes(before.names, (member_id, _, _) => member_id == user_id)
     tx.guard_rule("only a lead can set someone else's name", only_own_name or is_lead)
 
-    kept_zone =
-      tx.keeps_rule("only a lead can change the time zone", is_lead or calendar == before.calendar)
+    kept_zone = tx.keeps_rule(
+      "only a lead can change the time zone",
+      is_lead or calendar.zone == before.calendar.zone,
+    )
     proved require kept_zone
 
-    kept_today =
-      tx.keeps_rule("a day that has closed is never reopened", calendar.today(tx.now) >= today)
+    kept_today = tx.keeps_rule(
+      "a day that has closed is never reopened",
+      calendar.today(tx.now) >= today and calendar.earliest >= before.calendar.earliest,
+    )
     proved require kept_today
+
+    kept_open =
+      tx.keeps_rule("a day isn't closed while it's still today", calendar.earliest <= today)
+    proved require kept_open
 
     kept_tasks = tx.keeps_rule("a task is never deleted", rules.tasks_stay(before, after))
     proved require kept_tasks
@@ -121,6 +129,12 @@ pub State is saved_state.Stored {
       rules.discussions_are_todays(before, after, today),
     )
     proved require kept_discussions
+
+    kept_closing = tx.keeps_rule(
+      "a post or a tick closes the days before it",
+      rules.earlier_days_are_closed(before, after),
+    )
+    proved require kept_closing
 
     // These two are checked at every change, but aren't proved.
     tx.guard_rule(

@@ -13,13 +13,17 @@ fn post_by(author_id: Str, sentence: rows.Sentence = "Nearly there.") -> Private
 fn post_on(edit db: State, id: Str, day: Workday, author_id: Str) {
   db.posts.put((id, day), post_by(author_id))
   _ = db.tasks.update(id, task => { task.last_posted = day })
+  db.calendar.earliest = today
 }
 
 fn discussion_on(day: Workday) -> Discussion {
   Discussion { day, finish: march(3), lead_id: "lea" }
 }
 
-fn tick(edit db: State, discussion: Discussion) { db.discussions.put(("1", "recent"), discussion) }
+fn tick(edit db: State, discussion: Discussion) {
+  db.discussions.put(("1", "recent"), discussion)
+  db.calendar.earliest = today
+}
 
 fn note_for(owner_id: Str) -> Private<Note> { Private(owner_id, Note("Told you so.")) }
 
@@ -27,7 +31,7 @@ fn note_for(owner_id: Str) -> Private<Note> { Private(owner_id, Note("Told you s
 // that rule, since a bad edit often breaks several. Ann posted on task 1 on Monday, Lea discussed
 // it on Tuesday, and Bo handed Ann task 2 after posting on it today.
 fn broken_by(user_id: Str, role: Role = :member, make_edit: fn(edit State)) -> Text? {
-  var before = State {}
+  var before = State { calendar: Calendar { earliest: march(2) } }
   before.tasks.insert("1", search)
   before.tasks.insert("2", Task { ..search, last_posted: today })
   before.posts.insert(("1", march(1)), post_by("ann", "Just begun."))
@@ -60,6 +64,19 @@ test "only a lead can change the time zone" {
 test "a day that has closed is never reopened" {
   rule = "a day that has closed is never reopened"
   expect broken_by("lea", :lead, it => { it.calendar.zone = "America/Lima" }) == rule
+  expect broken_by("lea", :lead, it => { it.calendar.earliest = march(1) }) == rule
+}
+
+test "a day isn't closed while it's still today" {
+  expect broken_by("lea", :admin, it => { it.calendar.earliest = today + 1 })
+    == "a day isn't closed while it's still today"
+}
+
+test "a post or a tick closes the days before it" {
+  rule = "a post or a tick closes the days before it"
+  expect broken_by("ann", it => it.posts.put(("1", today), post_by("ann"))) == rule
+  expect broken_by("lea", :lead, it => it.discussions.put(("1", "recent"), discussion_on(today)))
+    == rule
 }
 
 const owners_rule = "only its owner can add or change a task, but a lead can hand it over"
@@ -138,5 +155,8 @@ test "a task is open just while its latest post has days left" {
   rule = "a task is open just while its latest post has days left"
   expect broken_by("ann", it => it.tasks.put("1", Task { ..search, is_open: false })) == rule
   expect broken_by("ann", it => it.tasks.put("new", search)) == rule
-  expect broken_by("ann", it => it.posts.put(("1", today), post_by("ann"))) == rule
+  expect broken_by("ann", it => {
+    post_on(edit it, "1", today, "ann")
+    it.tasks.put("1", search)
+  }) == rule
 }
