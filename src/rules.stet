@@ -47,6 +47,21 @@ pub fn discussions_are_todays(before: State, after: State, today: Workday) -> Bo
     })
 }
 
+// A note's owner can read it. It's only saved along with its tick, so handing the task
+// over later can't pass the note on.
+pub fn notes_are_for_owner(before: State, after: State) -> Bool {
+  after.notes.all_changes(before.notes, (key, _, saved) => {
+    note = saved else return true
+    before.tasks.get(key.0)?.owner_id == note.owner and not before.discussions.has(key)
+  })
+}
+
+pub fn notes_go_with_ticks(before: State, after: State) -> Bool {
+  after.discussions.all_changes(before.discussions, (key, _, discussion) => {
+    discussion is not none or not after.notes.has(key)
+  })
+}
+
 pub fn earlier_days_are_closed(before: State, after: State) -> Bool {
   earliest = after.calendar.earliest
   after.posts.all_changes(before.posts, ((_, day), _, _) => day <= earliest)

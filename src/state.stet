@@ -130,6 +130,16 @@ pub State is saved_state.Stored {
     )
     proved require kept_discussions
 
+    kept_readers = tx.keeps_rule(
+      "a note is saved with its tick, for the task's owner",
+      rules.notes_are_for_owner(before, after),
+    )
+    proved require kept_readers
+
+    kept_undoing =
+      tx.keeps_rule("undoing a tick deletes its note", rules.notes_go_with_ticks(before, after))
+    proved require kept_undoing
+
     kept_closing = tx.keeps_rule(
       "a post or a tick closes the days before it",
       rules.earlier_days_are_closed(before, after),

@@ -28,8 +28,8 @@ fn tick(edit db: State, discussion: Discussion) {
 fn note_for(owner_id: Str) -> Private<Note> { Private(owner_id, Note("Told you so.")) }
 
 // Returns the first rule that `user_id` would break by making this edit on Wednesday. Tests name
-// that rule, since a bad edit often breaks several. Ann posted on task 1 on Monday, Lea discussed
-// it on Tuesday, and Bo handed Ann task 2 after posting on it today.
+// that rule, since a bad edit often breaks several. Ann posted on task 1 on Monday, and Lea
+// discussed it on Tuesday. Today Bo posted on task 2, got a note from Lea, and handed it to Ann.
 fn broken_by(user_id: Str, role: Role = :member, make_edit: fn(edit State)) -> Text? {
   var before = State { calendar: Calendar { earliest: march(2) } }
   before.tasks.insert("1", search)
@@ -37,6 +37,8 @@ fn broken_by(user_id: Str, role: Role = :member, make_edit: fn(edit State)) -> T
   before.posts.insert(("1", march(1)), post_by("ann", "Just begun."))
   before.posts.insert(("2", today), post_by("bo", "Just begun."))
   before.discussions.insert(("1", "old"), discussion_on(march(2)))
+  before.discussions.insert(("2", "bos"), Discussion { ..discussion_on(today), finish: march(5) })
+  before.notes.insert(("2", "bos"), note_for("bo"))
   now = workdays.date_of(today).start_of_day()
   var after = copy before, tx = saved_state.fake_tx(user_id, now, role.rank())
   make_edit(edit after)
@@ -143,6 +145,32 @@ test "only today's discussions can be written" {
     == rule
   expect broken_by("lea", :lead, it => tick(edit it, discussion_on(march(2)))) == rule
   expect broken_by("lea", :lead, it => it.notes.put(("1", "old"), note_for("ann"))) == rule
+}
+
+test "a note is saved with its tick, for the task's owner" {
+  rule = "a note is saved with its tick, for the task's owner"
+  reader = each("ann", "bo", "lea")
+  ticking = broken_by("lea", :lead, it => {
+    tick(edit it, discussion_on(today))
+    it.notes.put(("1", "recent"), note_for(reader))
+  })
+
+  expect if reader == "ann" { ticking is none } else { ticking == rule }
+  expect broken_by("lea", :lead, it => it.notes.put(("2", "bos"), note_for("ann"))) == rule
+}
+
+test "a member can't delete a note, even one that's for them" {
+  expect broken_by("bo", it => it.notes.remove(("2", "bos")))
+    == "only a lead can tick a task off, in their own name"
+}
+
+test "undoing a tick deletes its note" {
+  expect broken_by("lea", :lead, it => it.discussions.remove(("2", "bos")))
+    == "undoing a tick deletes its note"
+  expect broken_by("lea", :lead, it => {
+    it.discussions.remove(("2", "bos"))
+    it.notes.remove(("2", "bos"))
+  }) is none
 }
 
 test "a tick records the finish date that was last posted" {

@@ -1,10 +1,11 @@
 import test_tabs { css }
-import server/scenarios { wait }
+import server/scenarios { TestClient, wait }
 import ../share/workdays { march }
 import ./account { joined, signed_in }
 import ./agenda { first_topic, slipped_task }
 import ./main { play }
 import ./people { invited }
+import ./rows { Note }
 import ./standup { added, amend, say }
 
 with scenarios
@@ -128,4 +129,22 @@ test "a member can't change another's task, or their own once they've handed it 
     expect bo.send(Server.standup.drop_task(id, march(2), "No.")) fails e
       and e.message == "That task is already closed."
   })
+}
+
+test "a note stays with whoever owned the task when it was discussed" {
+  play(() => {
+    ((ann, ann_id), (bo, bo_id), lead) = (invited("ann"), invited("bo"), signed_in("admin"))
+    id = slipped_task(ann)
+    lead.send(Server.agenda.tick_off(first_topic(lead), "For Ann."))
+    _ = ann.send(Server.task_details.hand_over(id, Edit.of(ann_id, bo_id)))
+    wait(24h)
+    say(bo, id, 3, 5)
+    lead.send(Server.agenda.tick_off(first_topic(lead), "For Bo."))
+    expect notes_shown(ann, id) == ["For Ann."] and notes_shown(bo, id) == ["For Bo."]
+    expect notes_shown(invited("lea", :lead).0, id) == ["For Ann.", "For Bo."]
+  })
+}
+
+fn notes_shown(reader: TestClient, id: Str) -> List<Note> {
+  reader.send(Server.task_details.get(id)).card.talks.filter_map(talk => copy talk.note)
 }
