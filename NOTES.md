@@ -42,6 +42,7 @@ One server is one team, and people get in only by invitation.
 - Correcting today's post after a discussion doesn't move the date that was discussed, so it can put the task back on the agenda.
 - Of two tasks that have slipped equally, the one that has waited longer for a discussion comes first.
 - Only a task that has slipped can be ticked off. Any lead can undo a tick on the day that it was made, which deletes its note.
+- A tick is refused if the task was handed over after the lead saw it, so that a note doesn't go to someone it wasn't written for. They can then tick again.
 - A task can only be handed to someone who has accepted their invitation and isn't disabled. If it already has today's post, they start at the next stand-up.
 - A task is marked "almost done" once its posts have said one or two days left over three or more weekdays. A discussion doesn't clear that.
 - A task is quiet if it got no post on the last weekday, and has none yet today.

@@ -9,6 +9,7 @@ import ./agenda { Topic, first_topic, slipped_task }
 import ./main { play }
 import ./people { invited }
 import ./standup { added, amend, entry, say }
+import ./task_details
 import ./time_zone
 
 // This finds each export by itself, and fails if one lets a member change what's another's or use
@@ -108,7 +109,8 @@ fn do_some_work(name: Str, member: TestClient, lead: TestClient) {
   }
 
   _ = member.send(Server.standup.add_task(today_for(member), "{name} 4", said))
-  topic = Topic { id: ids[0], finish: today_for(member) + 2, slip: 1 }
+  owner_id = member.send(Server.task_details.get(ids[0])).card.owner_id
+  topic = Topic { id: ids[0], owner_id, finish: today_for(member) + 2, slip: 1 }
   lead.send(Server.agenda.tick_off(Seen.of(topic), "Keep going."))
   _ = lead.send(Server.time_zone.change(Edit.of("UTC", "UTC")))
 }

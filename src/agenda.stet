@@ -18,7 +18,7 @@ pub data Agenda {
 }
 
 // What a lead was shown of a task when they ticked it off.
-pub data Topic { id: Text, finish: Workday, slip: Int }
+pub data Topic { id: Text, owner_id: Text, finish: Workday, slip: Int }
 
 export query current(lead: Staff, db: State, now: Now) -> Agenda {
   (user, today) = (User.of_staff(lead), db.calendar.today(now))
@@ -35,7 +35,7 @@ export query current(lead: Staff, db: State, now: Now) -> Agenda {
 }
 
 // If the estimate has changed since the lead saw it, a tick would forgive a slip that nobody has
-// talked about.
+// talked about. If the owner has, a note would go to someone that it wasn't written for.
 export mutation tick_off(lead: Staff, edit db: State, edit tx: Tx, seen: Seen<Topic>, note: Note?) {
   (user, today, id) = (User.of_staff(lead), db.calendar.today(tx.now), seen.value.id)
   card = card_of(db, user, today, id, access.task_to(db, user, :read, id))
@@ -45,8 +45,16 @@ export mutation tick_off(lead: Staff, edit db: State, edit tx: Tx, seen: Seen<To
     )
   }
 
-  topic = Topic { id, finish: card.progress.finish, slip: card.progress.slip }
-  seen.check_unchanged(topic, message: "Its estimate has changed since you saw it. Look again.")
+  topic = Topic {
+    id,
+    owner_id: card.owner_id,
+    finish: card.progress.finish,
+    slip: card.progress.slip,
+  }
+
+  is_same_owner = topic.owner_id == seen.value.owner_id
+  news = if is_same_owner { "Its estimate has changed" } else { "It's been handed over" }
+  seen.check_unchanged(topic, message: "{news} since you saw it. Look again.")
 
   key = (copy card.id, tx.new_id())
   db.discussions.insert(key, Discussion { day: today, finish: topic.finish, lead_id: tx.user_id })

@@ -7,6 +7,7 @@ import ./account { joined, signed_in }
 import ./main { play }
 import ./people { invited }
 import ./standup { added, amend, fill_in, in_card, say }
+import ./task_details
 import ./team { busy_team, dot_on, drawn }
 
 with scenarios
@@ -17,7 +18,12 @@ fn on_agenda(lead: TestClient) -> List<Text> {
 
 pub fn first_topic(lead: TestClient) -> Seen<Topic> {
   card = copy lead.send(Server.agenda.current()).to_discuss[0]
-  Seen.of(Topic { id: card.id, finish: card.progress.finish, slip: card.progress.slip })
+  Seen.of(Topic {
+    id: card.id,
+    owner_id: card.owner_id,
+    finish: card.progress.finish,
+    slip: card.progress.slip,
+  })
 }
 
 // Ends on Tuesday, when the task's finish date has moved from Wednesday to Friday.
@@ -214,5 +220,25 @@ test "a tick is stopped once if the estimate changed while the agenda was open" 
     expect tab.screen().contains("changed since") and stored_rows("discussions").is_empty()
     tab.click("Tick off Search")
     expect tab.has_text(css(".empty"), "Nothing to talk over.")
+  })
+}
+
+test "a note that was typed for one owner isn't sent to the next without warning" with test_tabs {
+  play(() => {
+    ((ann, ann_id), (_, bo_id), lead) = (invited("ann"), invited("bo"), signed_in("admin"))
+    id = slipped_task(ann)
+    (stale, tab) = (first_topic(lead), lead.open_tab("/agenda"))
+    tab.type("Note for ann and the leads", "Ann has been unwell.")
+    _ = ann.send(Server.task_details.hand_over(id, calls.Edit.of(ann_id, bo_id)))
+    expect becomes_true(3s, () => tab.is_visible("Note for bo and the leads"))
+    wait(1s)
+    tab.click("Tick off Search")
+    expect stored_rows("notes").is_empty() and tab.screen().contains("changed since")
+    expect lead.send(Server.agenda.tick_off(stale, "Ann has been unwell.")) fails e
+      and e.message == "It's been handed over since you saw it. Look again."
+
+    tab.type("Note for bo and the leads", "Start with the index.")
+    tab.click("Tick off Search")
+    expect tab.is_visible("“Start with the index.”")
   })
 }

@@ -70,8 +70,12 @@ fn movement(card: Card) -> Text {
 }
 
 view TickForm(card: Card) {
-  live decision =
-    calls.deciding_on(Topic { id: card.id, finish: card.progress.finish, slip: card.progress.slip })
+  live decision = calls.deciding_on(Topic {
+    id: card.id,
+    owner_id: card.owner_id,
+    finish: card.progress.finish,
+    slip: card.progress.slip,
+  })
 
   <form
     class="one-line"
