@@ -4,6 +4,7 @@ import calls
 import server/backend { User }
 import server/private_rows { Private }
 import ../share/workdays { Workday }
+import ./history
 import ./roles { Role }
 import ./rows { Discussion, Note, Post, Task }
 import ./state { State }
@@ -60,6 +61,17 @@ pub fn latest_closed(db: State, _user: User, limit: Int) -> List<(Text, Task)> {
 
 // Each has its day and its author's id, and the oldest is first.
 pub fn posts(db: State, user: User, task_id: Str) -> List<(Workday, Text, Post)> {
+  claim every (day, _, post) in result { history.post_on(db, task_id, day) == post }
+  claim every day: Workday {
+    if history.has_post(db, task_id, day) {
+      any row in result { row.0 == day }
+    }
+  }
+
+  claim every later in 0..result.size {
+    every earlier in 0..later { result[earlier].0 < result[later].0 }
+  }
+
   rows = db.posts.all().under(task_id).to_list()
   rows.map((((_, day), stored)) => (day, copy stored.owner, read_post(user, stored)))
 }

@@ -3,6 +3,7 @@ import server/backend { User }
 import ../share/workdays { Workday }
 import ./access
 import ./account
+import ./history
 import ./progress { DatedPost, Progress }
 import ./rows { Entry, Note, Task, Title }
 import ./state { State }
@@ -23,6 +24,10 @@ pub data Card {
 } where posts.size > 0
 
 pub fn card_of(db: State, user: User, today: Workday, id: Str, task: Task) -> Card {
+  claim every day: Workday {
+    result.progress.missing.has(day) == (day < today and history.was_skipped(db, id, day))
+  }
+
   saved = access.posts(db, user, id)
   posts = saved.map(((day, author_id, post)) => DatedPost {
     day,

@@ -33,6 +33,7 @@ const almost_done = 2
 
 pub fn measure(posts: [DatedPost], discussions: [Discussion], today: Workday) -> Progress {
   require posts.size > 0
+  proved require are_in_order(posts)
   claim result.finish == posts[posts.size - 1].day + posts[posts.size - 1].days_left
   claim result.total_slip == result.finish - (posts[0].day + posts[0].days_left)
   claim if discussions.is_empty() {
@@ -49,6 +50,17 @@ pub fn measure(posts: [DatedPost], discussions: [Discussion], today: Workday) ->
     result.total_slip <= 0
   }
 
+  // Each skipped day is missing, and is counted once.
+  claim every day: Workday {
+    if day < today { result.missing.has(day) == was_skipped(posts, day) }
+  }
+
+  claim every i in 1..result.missing.size { result.missing[i - 1] < result.missing[i] }
+
+  // Nobody is blamed for a day on which they posted, or for one that hasn't ended.
+  claim every post in posts { not result.missing.has(post.day) }
+  claim every day in result.missing { posts[0].day < day < today }
+
   (first, latest) = (posts[0], posts[posts.size - 1])
   finish = finish_of(latest)
   baseline = baseline_of(first, discussions)
@@ -61,6 +73,23 @@ pub fn measure(posts: [DatedPost], discussions: [Discussion], today: Workday) ->
     missing: missing_days(posts, today),
     quiet_days: days_missed_after(latest, today).size,
     almost_done_days: almost_done_days(posts),
+  }
+}
+
+// The oldest is first, and no two are from one day.
+spec fn are_in_order(posts: [DatedPost]) -> Bool {
+  every later in 0..posts.size {
+    every earlier in 0..later { posts[earlier].day < posts[later].day }
+  }
+}
+
+// An earlier post left the task open, and there's been none since, up to the end of `day`.
+spec fn was_skipped(posts: [DatedPost], day: Int) -> Bool {
+  any last in posts {
+    last.day < day
+      and last.days_left > 0
+      and not last.is_dropped
+      and every other in posts { not last.day < other.day <= day }
   }
 }
 
@@ -80,7 +109,7 @@ fn baseline_of(first: DatedPost, discussions: [Discussion]) -> Baseline {
 fn missing_days(posts: [DatedPost], today: Workday) -> List<Workday> {
   var missing = List<Workday>()
   for i, post in posts {
-    missing.append(days_missed_after(post, posts.get(i + 1)?.day else today))
+    missing.append(days_missed_after(post, min(posts.get(i + 1)?.day else today, today)))
   }
 
   missing

@@ -40,6 +40,10 @@ test "skipped days are missing, and don't move the finish date" {
   expect skipped.quiet_days == 3 and skipped.slip == 0
 }
 
+test "today isn't missing, even if a fast clock has left a later post" {
+  expect after([(1, 5), (22, 3)], today: 3).missing == [march(2)]
+}
+
 test "no day is missing while a task is closed" {
   done = after([(1, 1), (2, 0)], today: 9)
   expect done.status is :done and done.missing.is_empty() and done.quiet_days == 0
