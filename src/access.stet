@@ -100,9 +100,21 @@ pub fn read_post(_user: User, stored: Private<Post>) -> Post {
 
 // ## Discussions
 
-// Each has its id, and the oldest is first.
+// Each has its id, and they're in that order. `State.rules` makes sure that it's oldest first.
 pub fn discussions(db: State, _user: User, task_id: Str) -> List<(Text, Discussion)> {
-  db.discussions.all().under(task_id).map(row => (copy row.key().1, row.value()))
+  claim every (id, discussion) in result { db.discussions.row((task_id, id)) == discussion }
+  claim every id: Text {
+    if db.discussions.row((task_id, id)) is not none {
+      any row in result { row.0 == id }
+    }
+  }
+
+  claim every later in 0..result.size {
+    every earlier in 0..later { result[earlier].0 < result[later].0 }
+  }
+
+  rows = db.discussions.all().under(task_id).to_list()
+  rows.map((((_, id), discussion)) => (copy id, copy discussion))
 }
 
 pub fn discussed_on(db: State, _user: User, day: Workday) -> List<(Text, Task)> {

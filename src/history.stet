@@ -14,6 +14,30 @@ pub spec fn has_post(db: State, id: Str, day: Workday) -> Bool {
   db.posts.row((id, day)) is not none
 }
 
+pub spec fn is_first_post(db: State, id: Str, day: Workday) -> Bool {
+  has_post(db, id, day) and every other: Workday {
+    if other < day { not has_post(db, id, other) }
+  }
+}
+
+pub spec fn is_latest_post(db: State, id: Str, day: Workday) -> Bool {
+  has_post(db, id, day) and every other: Workday {
+    if other > day { not has_post(db, id, other) }
+  }
+}
+
+pub spec fn finish_posted_on(db: State, id: Str, day: Workday) -> Int? {
+  post = try post_on(db, id, day)
+  day + post.entry.days_left
+}
+
+// `State.rules` only lets a tick be saved if its id is the task's greatest.
+pub spec fn is_last_discussion(db: State, id: Str, talk_id: Text) -> Bool {
+  db.discussions.row((id, talk_id)) is not none and every other: Text {
+    if other > talk_id { db.discussions.row((id, other)) is none }
+  }
+}
+
 // An earlier post had days left, and there's been none since, up to the end of `day`.
 pub spec fn was_skipped(db: State, id: Str, day: Workday) -> Bool {
   any last: Workday {

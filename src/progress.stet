@@ -1,5 +1,5 @@
-// How a task is going, worked out from its posts and discussions. Those are always oldest first,
-// and a task always has a post.
+// How a task is going, worked out from its posts and discussions. Those have to be oldest
+// first, and the claims on `cards.card_of` show that they are.
 import ../share/workdays { Workday }
 import ./rows { DaysLeft, Discussion }
 
@@ -40,6 +40,15 @@ pub fn measure(posts: [DatedPost], discussions: [Discussion], today: Workday) ->
     result.slip == result.total_slip
   } else {
     result.slip == result.finish - discussions[discussions.size - 1].finish
+  }
+
+  claim result.slip == result.finish - result.baseline.finish
+  claim result.baseline.was_discussed == (discussions.size > 0)
+  claim if discussions.last() is some(last) {
+    result.baseline.day == last.day and result.baseline.finish == last.finish
+  } else {
+    result.baseline.day == posts[0].day
+      and result.baseline.finish == posts[0].day + posts[0].days_left
   }
 
   // Nobody who counts down as fast as the days go by is told that their task is late, however many

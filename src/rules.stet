@@ -68,6 +68,13 @@ pub fn earlier_days_are_closed(before: State, after: State) -> Bool {
     and after.discussions.all_new_values(before.discussions, it => it.day, day => day <= earliest)
 }
 
+// Slip is counted from the discussion that has the task's greatest id.
+pub fn new_ticks_are_last(before: State, after: State) -> Bool {
+  after.discussions.all_changes(before.discussions, (key, _, discussion) => {
+    discussion is none or after.discussions.all().under(key.0).after(key).count() == 0
+  })
+}
+
 pub fn ticks_match_posts(before: State, after: State) -> Bool {
   after.discussions.all_changes(before.discussions, ((id, _), _, saved) => {
     discussion = saved else return true

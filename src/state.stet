@@ -146,7 +146,11 @@ pub State is saved_state.Stored {
     )
     proved require kept_closing
 
-    // These two are checked at every change, but aren't proved.
+    // These are checked at every change, but aren't proved.
+    tx.guard_rule(
+      "a new tick comes after the task's others",
+      rules.new_ticks_are_last(before, after),
+    )
     tx.guard_rule(
       "a tick records the finish date that was last posted",
       rules.ticks_match_posts(before, after),

@@ -173,6 +173,20 @@ test "undoing a tick deletes its note" {
   }) is none
 }
 
+test "a new tick comes after the task's others" {
+  talk_id = each("early", "recent")  // These sort on either side of "old".
+  ticking = broken_by("lea", :lead, it => {
+    it.discussions.put(("1", talk_id), discussion_on(today))
+    it.calendar.earliest = today
+  })
+
+  expect if talk_id == "recent" {
+    ticking is none
+  } else {
+    ticking == "a new tick comes after the task's others"
+  }
+}
+
 test "a tick records the finish date that was last posted" {
   generous = Discussion { ..discussion_on(today), finish: march(9) }
   expect broken_by("lea", :lead, it => tick(edit it, generous))
