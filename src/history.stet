@@ -31,6 +31,20 @@ pub spec fn finish_posted_on(db: State, id: Str, day: Workday) -> Int? {
   day + post.entry.days_left
 }
 
+// Each post has a task, and each task's row says what its latest post does.
+pub spec fn tasks_match_posts(db: State) -> Bool {
+  (every id: Text {
+    if db.tasks.row(id) is some(task) {
+      post_on(db, id, task.last_posted) is some(post) and task.is_open == (post.entry.days_left > 0)
+    }
+  })
+    and every id: Text {
+      every day: Workday {
+        if has_post(db, id, day) { db.tasks.row(id) is some(task) and day <= task.last_posted }
+      }
+    }
+}
+
 // `State.rules` only lets a tick be saved if its id is the task's greatest.
 pub spec fn is_last_discussion(db: State, id: Str, talk_id: Text) -> Bool {
   db.discussions.row((id, talk_id)) is not none and every other: Text {

@@ -18,7 +18,12 @@ import ./routes
 import ./state { database }
 
 // No other function can look inside a saved post or note.
-claim never uses private_rows.read_as except [access.read_post, access.read_note, state.State.rules]
+claim never uses private_rows.read_as except [
+  access.read_post,
+  access.read_note,
+  state.State.rules,
+  state.State.invariants,
+]
 
 fn main() {
   system.private_file_modes()  // so that this machine's other users can't read what it saves

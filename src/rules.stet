@@ -1,8 +1,9 @@
-// What each rule in `State.rules` asks of a change.
+// What each rule in `State.rules` and `State.invariants` asks of a change.
 import server/private_rows
 import ../share/workdays { Workday }
 import ./rows { DaysLeft, Task }
 import ./state { State }
+import ./history
 
 pub fn tasks_stay(before: State, after: State) -> Bool {
   after.tasks.all_changes(before.tasks, (_, _, new_task) => new_task is not none)
@@ -78,25 +79,40 @@ pub fn new_ticks_are_last(before: State, after: State) -> Bool {
 pub fn ticks_match_posts(before: State, after: State) -> Bool {
   after.discussions.all_changes(before.discussions, ((id, _), _, saved) => {
     discussion = saved else return true
-    (day, days_left) = latest_estimate(after, id) else return false
-    discussion.finish == day + days_left
+    task = after.tasks.get(id) else return false
+    days_left = days_left_on(after, id, task.last_posted) else return false
+    discussion.finish == task.last_posted + days_left
   })
 }
 
 pub fn tasks_match_posts(before: State, after: State) -> Bool {
-  after.tasks.all_changes(before.tasks, (id, _, _) => task_matches_posts(after, id))
-    and after.posts.all_changes(before.posts, ((id, _), _, _) => task_matches_posts(after, id))
+  tasks_match = after.tasks.all_changes(before.tasks, (id, old_task, new_task) => {
+    task = new_task else return false
+    if old_task is some(previous) and task.last_posted < previous.last_posted { return false }
+    matches_its_post(after, id, task)
+  })
+
+  tasks_match
+    and after.posts.all_changes(before.posts, ((id, day), _, _) => matches_its_task(after, id, day))
 }
 
-fn task_matches_posts(db: State, id: Str) -> Bool {
-  task = db.tasks.get(id) else return false
-  (day, days_left) = latest_estimate(db, id) else return false
-  task.last_posted == day and task.is_open == (days_left > 0)
+// The same for a start, where every row is new. It walks the tables so that a proof can follow it.
+pub fn all_tasks_match_posts(db: State) -> Bool {
+  claim if result { history.tasks_match_posts(db) }
+
+  db.tasks.all().to_list().all(((id, task)) => matches_its_post(db, id, task))
+    and db.posts.all().keys().all(((id, day)) => matches_its_task(db, id, day))
 }
 
-fn latest_estimate(db: State, task_id: Str) -> (Workday, DaysLeft)? {
-  newest = db.posts.all().under(task_id).reversed().limit(1).to_list()
-  ((_, day), stored) = try newest.first()
-  post = try stored.read(private_rows.read_as(stored.owner))
-  (day, post.entry.days_left)
+fn matches_its_task(db: State, id: Str, day: Workday) -> Bool {
+  db.tasks.get(id) is some(task) and day <= task.last_posted and matches_its_post(db, id, task)
+}
+
+fn matches_its_post(db: State, id: Str, task: Task) -> Bool {
+  days_left_on(db, id, task.last_posted) is some(days_left) and task.is_open == (days_left > 0)
+}
+
+fn days_left_on(db: State, id: Str, day: Workday) -> DaysLeft? {
+  stored = try db.posts.get((id, day))
+  stored.read(private_rows.read_as(stored.owner))?.entry.days_left
 }

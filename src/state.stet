@@ -6,6 +6,7 @@ import server/saved_state
 import server/store
 import ../share/workdays { Workday }
 import ./calendar { Calendar }
+import ./history
 import ./roles { Role }
 import ./rows { Discussion, Note, Post, Task }
 import ./rules
@@ -146,18 +147,35 @@ pub State is saved_state.Stored {
     )
     proved require kept_closing
 
-    // These are checked at every change, but aren't proved.
+    is_as_posted = rules.ticks_match_posts(before, after)
+    tx.guard_rule("a tick records the finish date that was last posted", is_as_posted)
+
+    // The proof of that needs each task to agree with its posts, which every change keeps true.
+    if not tx.skips_proof {
+      proved require if history.tasks_match_posts(before) { is_as_posted }
+      proved require if history.tasks_match_posts(before) { history.tasks_match_posts(after) }
+    }
+
+    // This is only checked, since a proof doesn't know that `new_id` goes up.
     tx.guard_rule(
       "a new tick comes after the task's others",
       rules.new_ticks_are_last(before, after),
     )
-    tx.guard_rule(
-      "a tick records the finish date that was last posted",
-      rules.ticks_match_posts(before, after),
-    )
-    tx.guard_rule(
-      "a task is open just while its latest post has days left",
-      rules.tasks_match_posts(before, after),
-    )
+  }
+
+  // This also runs on all the rows when a new release starts, so that proofs can rest on it.
+  fn invariants(before: State, after: State, edit checks: saved_state.Checks) {
+    do_match = if before.tasks.size() == 0 {
+      rules.all_tasks_match_posts(after)
+    } else {
+      rules.tasks_match_posts(before, after)
+    }
+
+    checks.guard_rule("a task is open just while its latest post has days left", do_match)
+    proved require if history.tasks_match_posts(before) and do_match and checks.have_passed() {
+      history.tasks_match_posts(after)
+    }
   }
 }
+
+pub proof fn new_state_is_valid() { claim history.tasks_match_posts(State {}) }

@@ -202,3 +202,28 @@ test "a task is open just while its latest post has days left" {
     it.tasks.put("1", search)
   }) == rule
 }
+
+test "a task's row can't go back to an earlier post" {
+  var before = State {}
+  before.tasks.insert("1", search)
+  for day in [march(1), today] { post_on(edit before, "1", day, "ann") }
+  var after = copy before
+  after.tasks.put("1", search)
+  expect not rules.tasks_match_posts(before, after)
+}
+
+test "a release doesn't start on tasks that disagree with their posts" {
+  var saved = State {}
+  saved.tasks.insert("1", search)
+  post_on(edit saved, "1", march(1), "ann")
+  expect rules.all_tasks_match_posts(saved)
+
+  match each("closed", "no post", "later post", "no task") {
+    "closed" => saved.tasks.put("1", Task { ..search, is_open: false })
+    "no post" => saved.tasks.put("2", search)
+    "later post" => saved.posts.put(("1", today), post_by("ann"))
+    else => saved.posts.put(("2", today), post_by("ann"))
+  }
+
+  expect not rules.all_tasks_match_posts(saved)
+}
