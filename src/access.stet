@@ -39,6 +39,12 @@ pub fn task_to(db: State, user: User, action: TaskAction, id: Str) -> Task {
 }
 
 pub fn open_tasks(db: State, _user: User) -> List<(Text, Task)> {
+  claim every id: Text {
+    if db.tasks.row(id)?.is_open == true {
+      any row in result { row.0 == id }
+    }
+  }
+
   db.tasks.all_by(it => it.open).to_list()
 }
 

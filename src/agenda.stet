@@ -5,6 +5,8 @@ import server/private_rows { Private }
 import ../share/workdays { Workday }
 import ./access
 import ./cards { Card, card_of, cards_of }
+import ./history
+import ./progress { Progress }
 import ./ranking
 import ./rows { Discussion, Note }
 import ./state { State }
@@ -21,8 +23,32 @@ pub data Agenda {
 pub data Topic { id: Text, owner_id: Text, finish: Workday, slip: Int }
 
 export query current(lead: Staff, db: State, now: Now) -> Agenda {
+  claim succeeds and are_slipping_worst_first(db, result.to_discuss)
+  claim if succeeds and history.tasks_match_posts(db) {
+    leaves_off_none_worse(db, result.to_discuss)
+  }
+
   (user, today) = (User.of_staff(lead), db.calendar.today(now))
   open = cards_of(db, user, today, access.open_tasks(db, user))
+  prove if history.tasks_match_posts(db) {
+    every id: Text {
+      every actual: Progress {
+        if is_slipping(db, id, actual) {
+          any card in open { card.id == id }
+        }
+      }
+    }
+  }
+
+  prove every card in open { history.has_right_slip(db, card.id, card.progress) }
+  prove every card in open {
+    every actual: Progress {
+      if is_slipping(db, card.id, actual) {
+        card.progress.slip == actual.slip and card.progress.status is :open
+      }
+    }
+  }
+
   to_discuss = ranking.most_slipped(open)
   quiet = open.filter(card => card.progress.quiet_days > 0)
   Agenda {
@@ -32,6 +58,27 @@ export query current(lead: Staff, db: State, now: Now) -> Agenda {
     discussed: cards_of(db, user, today, access.discussed_on(db, user, today)),
     quiet: quiet.sorted_by(card => -card.progress.quiet_days),
   }
+}
+
+spec fn are_slipping_worst_first(db: State, chosen: [Card]) -> Bool {
+  chosen.size <= 5
+    and (every card in chosen { is_slipping(db, card.id, card.progress) })
+    and every i in 1..chosen.size { chosen[i - 1].progress.slip >= chosen[i].progress.slip }
+}
+
+// A saved task that's slipping is only left off for five that have slipped at least as much.
+spec fn leaves_off_none_worse(db: State, chosen: [Card]) -> Bool {
+  every id: Text {
+    every actual: Progress {
+      if is_slipping(db, id, actual) and (every card in chosen { card.id != id }) {
+        chosen.size == 5 and every card in chosen { card.progress.slip >= actual.slip }
+      }
+    }
+  }
+}
+
+spec fn is_slipping(db: State, id: Str, actual: Progress) -> Bool {
+  history.has_right_slip(db, id, actual) and actual.status is :open and actual.slip > 0
 }
 
 // If the estimate has changed since the lead saw it, a tick would forgive a slip that nobody has

@@ -4,7 +4,7 @@ import ../share/workdays { Workday }
 import ./access
 import ./account
 import ./history
-import ./progress { Baseline, DatedPost, Progress }
+import ./progress { DatedPost, Progress }
 import ./rows { Entry, Note, Task, Title }
 import ./state { State }
 
@@ -25,9 +25,7 @@ pub data Card {
 
 pub fn card_of(db: State, user: User, today: Workday, id: Str, task: Task) -> Card {
   claim result.id == id and result.owner_id == task.owner_id
-  claim follows_latest_post(db, id, result.progress)
-  claim is_baseline(db, id, result.progress.baseline)
-  claim result.progress.slip == result.progress.finish - result.progress.baseline.finish
+  claim history.has_right_slip(db, id, result.progress)
   claim every day: Workday {
     result.progress.missing.has(day) == (day < today and history.was_skipped(db, id, day))
   }
@@ -67,31 +65,4 @@ pub fn card_of(db: State, user: User, today: Workday, id: Str, task: Task) -> Ca
 
 pub fn cards_of(db: State, user: User, today: Workday, tasks: [(Text, Task)]) -> List<Card> {
   tasks.map(((id, task)) => card_of(db, user, today, id, task))
-}
-
-// The finish date and the status are those of the task's latest saved post.
-spec fn follows_latest_post(db: State, id: Str, shown: Progress) -> Bool {
-  any day: Workday {
-    history.is_latest_post(db, id, day)
-      and history.post_on(db, id, day) is some(post)
-      and shown.finish == day + post.entry.days_left
-      and (shown.status is :open) == (post.entry.days_left > 0)
-      and (shown.status is :dropped) == post.is_dropped
-  }
-}
-
-// Slip is counted from the task's last saved discussion, or its first post if it has had none.
-spec fn is_baseline(db: State, id: Str, shown: Baseline) -> Bool {
-  if shown.was_discussed {
-    any talk_id: Text {
-      history.is_last_discussion(db, id, talk_id)
-        and db.discussions.row((id, talk_id)) is some(last)
-        and shown.day == last.day
-        and shown.finish == last.finish
-    }
-  } else {
-    (every talk_id: Text { db.discussions.row((id, talk_id)) is none })
-      and history.is_first_post(db, id, shown.day)
-      and history.finish_posted_on(db, id, shown.day) == shown.finish
-  }
 }

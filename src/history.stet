@@ -2,6 +2,7 @@
 // code with the queries that they check.
 import server/private_rows
 import ../share/workdays { Workday }
+import ./progress { Baseline, Progress }
 import ./rows { Post }
 import ./state { State }
 
@@ -14,19 +15,19 @@ pub spec fn has_post(db: State, id: Str, day: Workday) -> Bool {
   db.posts.row((id, day)) is not none
 }
 
-pub spec fn is_first_post(db: State, id: Str, day: Workday) -> Bool {
+spec fn is_first_post(db: State, id: Str, day: Workday) -> Bool {
   has_post(db, id, day) and every other: Workday {
     if other < day { not has_post(db, id, other) }
   }
 }
 
-pub spec fn is_latest_post(db: State, id: Str, day: Workday) -> Bool {
+spec fn is_latest_post(db: State, id: Str, day: Workday) -> Bool {
   has_post(db, id, day) and every other: Workday {
     if other > day { not has_post(db, id, other) }
   }
 }
 
-pub spec fn finish_posted_on(db: State, id: Str, day: Workday) -> Int? {
+spec fn finish_posted_on(db: State, id: Str, day: Workday) -> Int? {
   post = try post_on(db, id, day)
   day + post.entry.days_left
 }
@@ -46,7 +47,7 @@ pub spec fn tasks_match_posts(db: State) -> Bool {
 }
 
 // `State.rules` only lets a tick be saved if its id is the task's greatest.
-pub spec fn is_last_discussion(db: State, id: Str, talk_id: Text) -> Bool {
+spec fn is_last_discussion(db: State, id: Str, talk_id: Text) -> Bool {
   db.discussions.row((id, talk_id)) is not none and every other: Text {
     if other > talk_id { db.discussions.row((id, other)) is none }
   }
@@ -61,5 +62,38 @@ pub spec fn was_skipped(db: State, id: Str, day: Workday) -> Bool {
       and every other: Workday {
         if last < other <= day { not has_post(db, id, other) }
       }
+  }
+}
+
+pub spec fn has_right_slip(db: State, id: Str, shown: Progress) -> Bool {
+  follows_latest_post(db, id, shown)
+    and is_baseline(db, id, shown.baseline)
+    and shown.slip == shown.finish - shown.baseline.finish
+}
+
+// The finish date and the status are those of the task's latest saved post.
+spec fn follows_latest_post(db: State, id: Str, shown: Progress) -> Bool {
+  any day: Workday {
+    is_latest_post(db, id, day)
+      and post_on(db, id, day) is some(post)
+      and shown.finish == day + post.entry.days_left
+      and (shown.status is :open) == (post.entry.days_left > 0)
+      and (shown.status is :dropped) == post.is_dropped
+  }
+}
+
+// Slip is counted from the task's last saved discussion, or its first post if it has had none.
+spec fn is_baseline(db: State, id: Str, shown: Baseline) -> Bool {
+  if shown.was_discussed {
+    any talk_id: Text {
+      is_last_discussion(db, id, talk_id)
+        and db.discussions.row((id, talk_id)) is some(last)
+        and shown.day == last.day
+        and shown.finish == last.finish
+    }
+  } else {
+    (every talk_id: Text { db.discussions.row((id, talk_id)) is none })
+      and is_first_post(db, id, shown.day)
+      and finish_posted_on(db, id, shown.day) == shown.finish
   }
 }

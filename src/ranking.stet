@@ -13,7 +13,12 @@ pub fn has_slipped(card: Card) -> Bool {
 pub fn most_slipped(cards: [Card]) -> List<Card> {
   claim result.size == min(5, cards.count(has_slipped))
   claim every chosen in result { cards.has(chosen) and has_slipped(chosen) }
+  claim if cards.all_distinct(card => card.id) { result.all_distinct(card => card.id) }
   claim every i in 1..result.size { result[i - 1].progress.slip >= result[i].progress.slip }
+  claim every i in 1..result.size {
+    (above, below) = (result[i - 1].progress, result[i].progress)
+    above.slip > below.slip or above.baseline.day <= below.baseline.day
+  }
 
   // No task is left off for one that has slipped less.
   claim every card in cards {
