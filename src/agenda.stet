@@ -84,6 +84,28 @@ spec fn is_slipping(db: State, id: Str, actual: Progress) -> Bool {
 // If the estimate has changed since the lead saw it, a tick would forgive a slip that nobody has
 // talked about. If the owner has, a note would go to someone that it wasn't written for.
 export mutation tick_off(lead: Staff, edit db: State, edit tx: Tx, seen: Seen<Topic>, note: Note?) {
+  // What's saved is the finish date that the lead saw, and a note for the owner that they saw.
+  claim if succeeds {
+    any talk_id: Text {
+      saved_at = (seen.value.id, talk_id)
+      (old db).discussions.row(saved_at) is none
+        and db.discussions.row(saved_at)?.finish == seen.value.finish
+        and db.discussions.differs_only_at(old db.discussions, saved_at)
+    }
+  }
+
+  claim if succeeds { db.tasks.row(seen.value.id)?.owner_id == seen.value.owner_id }
+
+  // A lead whose screen is up to date is never refused.
+  claim every actual: Progress {
+    if is_slipping(old db, seen.value.id, actual)
+        and seen.value.finish == actual.finish
+        and seen.value.slip == actual.slip
+        and (old db).tasks.row(seen.value.id)?.owner_id == seen.value.owner_id {
+      succeeds
+    }
+  }
+
   (user, today, id) = (User.of_staff(lead), db.calendar.today(tx.now), seen.value.id)
   card = card_of(db, user, today, id, access.task_to(db, user, :read, id))
   if not ranking.has_slipped(card) {
@@ -110,6 +132,10 @@ export mutation tick_off(lead: Staff, edit db: State, edit tx: Tx, seen: Seen<To
 }
 
 export mutation undo(_lead: Staff, edit db: State, edit tx: Tx, id: Text, discussion_id: Text) {
+  claim succeeds
+    == ((old db).discussions.row((id, discussion_id))?.day == (old db).calendar.today(tx.now))
+  claim if succeeds { db.discussions.row((id, discussion_id)) is none }
+
   key = (id, discussion_id)
   discussion =
     db.discussions.get(key) else fail calls.not_found("That tick has already been undone.")

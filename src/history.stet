@@ -46,6 +46,34 @@ pub spec fn tasks_match_posts(db: State) -> Bool {
     }
 }
 
+// No post or tick is dated after the calendar's earliest day.
+pub spec fn has_closed_earlier_days(db: State) -> Bool {
+  every day: Workday {
+    if has_reached(db, day) { day <= db.calendar.earliest }
+  }
+}
+
+// Once any task has a post or a tick, nothing from an earlier day is added, changed or removed.
+// This asks neither the clock nor the calendar.
+pub spec fn keeps_the_past(before: State, after: State) -> Bool {
+  every day: Workday {
+    if has_reached(before, day) {
+      (every key: (Text, Workday) {
+        if key.1 < day { identical(after.posts.row(key), before.posts.row(key)) }
+      })
+        and every key: (Text, Text) {
+          (was, now) = (before.discussions.row(key), after.discussions.row(key))
+          if (was?.day else day) < day or (now?.day else day) < day { was == now }
+        }
+    }
+  }
+}
+
+spec fn has_reached(db: State, day: Workday) -> Bool {
+  (any id: Text { has_post(db, id, day) })
+    or any key: (Text, Text) { db.discussions.row(key)?.day == day }
+}
+
 // `State.rules` only lets a tick be saved if its id is the task's greatest.
 spec fn is_last_discussion(db: State, id: Str, talk_id: Text) -> Bool {
   db.discussions.row((id, talk_id)) is not none and every other: Text {

@@ -6,6 +6,7 @@ import server/private_rows { Private }
 import ../share/workdays { Workday }
 import ./access
 import ./cards { Card, cards_of }
+import ./history
 import ./rows { Entry, Post, Sentence, Task, Title }
 import ./state { State }
 
@@ -44,6 +45,15 @@ export mutation post(
   day: Workday,
   entry: Entry,
 ) {
+  // The rules only say what's refused. This says that the owner's first post of the day never is.
+  claim succeeds
+    == ((old db).tasks.row(id)?.owner_id == user.id
+      and day == (old db).calendar.today(tx.now)
+      and (old db).tasks.row(id) is some(task)
+      and task.last_posted <= day
+      and not history.has_post(old db, id, day))
+  claim if succeeds { history.post_on(db, id, day) == Post { entry } }
+
   post_first_today(user, edit db, tx.now, id, day, entry)
 }
 

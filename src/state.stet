@@ -147,6 +147,13 @@ pub State is saved_state.Stored {
     )
     proved require kept_closing
 
+    // This is what those rules about days are for, whatever the clock does.
+    if not tx.skips_proof {
+      proved require if history.has_closed_earlier_days(before) {
+        history.keeps_the_past(before, after) and history.has_closed_earlier_days(after)
+      }
+    }
+
     is_as_posted = rules.ticks_match_posts(before, after)
     tx.guard_rule("a tick records the finish date that was last posted", is_as_posted)
 
@@ -178,4 +185,6 @@ pub State is saved_state.Stored {
   }
 }
 
-pub proof fn new_state_is_valid() { claim history.tasks_match_posts(State {}) }
+pub proof fn new_state_is_valid() {
+  claim history.tasks_match_posts(State {}) and history.has_closed_earlier_days(State {})
+}
