@@ -50,6 +50,12 @@ export query current(lead: Staff, db: State, now: Now) -> Agenda {
   }
 
   to_discuss = ranking.most_slipped(open)
+  prove every card in open {
+    if card.progress.status is :open and card.progress.slip > 0 and not to_discuss.has(card) {
+      to_discuss.size == 5
+    }
+  }
+
   quiet = open.filter(card => card.progress.quiet_days > 0)
   Agenda {
     today,

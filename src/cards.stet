@@ -26,9 +26,22 @@ pub data Card {
 pub fn card_of(db: State, user: User, today: Workday, id: Str, task: Task) -> Card {
   claim result.id == id and result.owner_id == task.owner_id
   claim history.has_right_slip(db, id, result.progress)
-  claim every day: Workday {
-    result.progress.missing.has(day) == (day < today and history.was_skipped(db, id, day))
-  }
+  claim history.has_right_missing_days(db, id, today, result.progress)
+
+  with_notes(db, user, card_without_notes(db, user, today, id, task))
+}
+
+// The notes are added last, so that the proofs in privacy.stet needn't look at the rest.
+fn with_notes(db: State, user: User, take card: Card) -> Card {
+  card.talks =
+    card.talks.map(talk => Talk { ..talk, note: access.note(db, user, card.id, talk.id) })
+  card
+}
+
+fn card_without_notes(db: State, user: User, today: Workday, id: Str, task: Task) -> Card {
+  claim result.id == id and result.owner_id == task.owner_id
+  claim history.has_right_slip(db, id, result.progress)
+  claim history.has_right_missing_days(db, id, today, result.progress)
 
   saved = access.posts(db, user, id)
   posts = saved.map(((day, author_id, post)) => DatedPost {
@@ -45,7 +58,7 @@ pub fn card_of(db: State, user: User, today: Workday, id: Str, task: Task) -> Ca
     day: discussion.day,
     finish: discussion.finish,
     lead: account.name_of(db, discussion.lead_id),
-    note: access.note(db, user, id, talk_id),
+    note: none,
   })
 
   Card {
@@ -64,5 +77,27 @@ pub fn card_of(db: State, user: User, today: Workday, id: Str, task: Task) -> Ca
 }
 
 pub fn cards_of(db: State, user: User, today: Workday, tasks: [(Text, Task)]) -> List<Card> {
-  tasks.map(((id, task)) => card_of(db, user, today, id, task))
+  cards_without_notes(db, user, today, tasks).map(card => with_notes(db, user, card))
+}
+
+fn cards_without_notes(db: State, user: User, today: Workday, tasks: [(Text, Task)]) -> List<Card> {
+  tasks.map(((id, task)) => card_without_notes(db, user, today, id, task))
+}
+
+// Nothing calls this. As a claim on `cards_of`, it would get in the way of privacy.stet's proofs.
+pub fn listed_cards_are_right(
+  db: State,
+  user: User,
+  today: Workday,
+  tasks: [(Text, Task)],
+) -> ProofOnly<Bool> {
+  claim result
+
+  cards = cards_of(db, user, today, tasks)
+  proof_only(
+    every card in cards {
+      history.has_right_slip(db, card.id, card.progress)
+        and history.has_right_missing_days(db, card.id, today, card.progress)
+    }
+  )
 }

@@ -81,8 +81,14 @@ spec fn is_last_discussion(db: State, id: Str, talk_id: Text) -> Bool {
   }
 }
 
+pub spec fn has_right_missing_days(db: State, id: Str, today: Workday, shown: Progress) -> Bool {
+  every day: Workday {
+    shown.missing.has(day) == (day < today and was_skipped(db, id, day))
+  }
+}
+
 // An earlier post had days left, and there's been none since, up to the end of `day`.
-pub spec fn was_skipped(db: State, id: Str, day: Workday) -> Bool {
+spec fn was_skipped(db: State, id: Str, day: Workday) -> Bool {
   any last: Workday {
     last < day
       and post_on(db, id, last) is some(post)

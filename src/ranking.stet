@@ -23,7 +23,7 @@ pub fn most_slipped(cards: [Card]) -> List<Card> {
   // No task is left off for one that has slipped less.
   claim every card in cards {
     if has_slipped(card) and not result.has(card) {
-      every chosen in result { chosen.progress.slip >= card.progress.slip }
+      result.size == 5 and every chosen in result { chosen.progress.slip >= card.progress.slip }
     }
   }
 

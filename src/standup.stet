@@ -113,6 +113,12 @@ fn task_to_post_on(user: User, db: State, now: Moment, id: Str, day: Workday) ->
 }
 
 fn save(edit db: State, id: Str, task: Task, day: Workday, new_post: Post) {
+  claim if history.tasks_match_posts(old db)
+      and (old db).tasks.row(id) == task
+      and task.last_posted <= day {
+    history.tasks_match_posts(db)
+  }
+
   db.tasks.put(id, Task { ..task, is_open: new_post.entry.days_left > 0, last_posted: day })
   db.posts.put((id, day), Private(task.owner_id, new_post))
   db.calendar.close_days_before(day)

@@ -6,6 +6,7 @@ import ../share/workdays { Workday }
 import ./access
 import ./account
 import ./cards { Card, cards_of }
+import ./rows { Task }
 import ./state { database, State }
 
 pub data Board { today: Workday, cards: List<Card> }
@@ -13,10 +14,17 @@ pub data Board { today: Workday, cards: List<Card> }
 // Has every open task, and those that were closed today. Each person's are together.
 export query board(user: User, db: State, now: Now) -> Board {
   today = db.calendar.today(now)
-  tasks = access.open_tasks(db, user) + access.closed_on(db, user, today)
-  var cards = cards_of(db, user, today, tasks)
+  tasks = tasks_on_board(db, user, today)
+  Board { today, cards: sorted_by_owner(cards_of(db, user, today, tasks)) }
+}
+
+fn tasks_on_board(db: State, user: User, today: Workday) -> List<(Text, Task)> {
+  access.open_tasks(db, user) + access.closed_on(db, user, today)
+}
+
+fn sorted_by_owner(take cards: List<Card>) -> List<Card> {
   cards.sort_by(card => (unicode.lower(card.owner), copy card.owner_id, copy card.id))
-  Board { today, cards }
+  cards
 }
 
 pub data Teammate { key id: Text, name: Text }
