@@ -7,7 +7,7 @@ import ../share/workdays { march }
 import ./account { joined, signed_in }
 import ./agenda { Topic, first_topic, slipped_task }
 import ./main { play }
-import ./people { invited }
+import ./people { invitation, invited }
 import ./standup { added, amend, entry, say }
 import ./task_details
 import ./time_zone
@@ -27,7 +27,7 @@ test "each route keeps users apart" with scenarios {
 
 test "no request breaks a rule or panics" (seed: request_search.Seed) with scenarios {
   set_time_limit(5m)
-  request_search.run(play, seed, set_up_users)
+  request_search.run(play, seed, set_up_search)
 }
 
 // The first test lets a `:shared` route send anything. These play a scene twice, changing only a
@@ -51,6 +51,26 @@ test "another member can't tell whether a discussion has a note" with scenarios 
   })
 }
 
+test "a task's new owner can't tell whether its last owner got a note" with scenarios {
+  set_time_limit(5m)
+  two_worlds.run(play, worlds => {
+    (lead, (ann, ann_id), (bo, bo_id)) = (signed_in("admin"), invited("ann"), invited("bo"))
+    id = slipped_task(ann)
+    topic = first_topic(lead)
+    _ = worlds.secretly_either(
+      owner: ann,
+      outsiders: [bo],
+      () => lead.post_call(Server.agenda.tick_off(topic, "Ann has been unwell.")),
+      () => lead.post_call(Server.agenda.tick_off(topic, none)),
+    )
+    _ = lead.send(Server.task_details.hand_over(id, Edit.of(ann_id, bo_id)))
+    wait(24h)
+    say(bo, id, 3, 4)
+    amend(bo, id, 3, 4, 5)
+    _ = added(bo, "Exports", 3, 1)
+  })
+}
+
 test "only a lead can tell what a member's email address is" with scenarios {
   set_time_limit(5m)
   two_worlds.run(play, worlds => {
@@ -63,7 +83,10 @@ test "only a lead can tell what a member's email address is" with scenarios {
       () => admin.post_call(Server.people.invite("Ann", "ann@example.com", :member)),
       () => admin.post_call(Server.people.invite("Ann", "amy@example.com", :member)),
     )
-    say(bo, own_id, 2, 4)
+    say(bo, own_id, 2, 5)
+    for outsider in [copy bo, anonymous()] {
+      _ = outsider.post_call(Server.agenda.tick_off(first_topic(admin), none))
+    }
   })
 }
 
@@ -97,6 +120,16 @@ fn set_up_users(name: Str) -> Customer {
   }
 }
 
+// With a withdrawal in its set-up, the access test no longer tries all that a leaver could do.
+fn set_up_search(name: Str) -> Customer {
+  (customer, admin) = (set_up_users(name), signed_in("admin"))
+  ((_, withdrawn_id), (_, waiting_id)) =
+    (invitation("gone-{name}"), invitation("new-{name}", :lead))
+  admin.send(Server.people.withdraw(withdrawn_id))
+  admin.send(Server.people.set_role(waiting_id, :member))
+  customer
+}
+
 // Sends the requests that the tests couldn't make up, since they need today's date or a slip.
 fn do_some_work(name: Str, member: TestClient, lead: TestClient) {
   said = entry(2, "{name} is nearly there.")
@@ -110,9 +143,14 @@ fn do_some_work(name: Str, member: TestClient, lead: TestClient) {
 
   _ = member.send(Server.standup.add_task(today_for(member), "{name} 4", said))
   owner_id = member.send(Server.task_details.get(ids[0])).card.owner_id
-  topic = Topic { id: ids[0], owner_id, finish: today_for(member) + 2, slip: 1 }
-  lead.send(Server.agenda.tick_off(Seen.of(topic), "Keep going."))
   _ = lead.send(Server.time_zone.change(Edit.of("UTC", "UTC")))
+  for id in ids[..2] {
+    topic = Topic { id, owner_id, finish: today_for(member) + 2, slip: 1 }
+    lead.send(Server.agenda.tick_off(Seen.of(topic), "Keep going."))
+  }
+
+  talk = copy member.send(Server.task_details.get(ids[1])).card.talks[0]
+  lead.send(Server.agenda.undo(ids[1], talk.id))
 }
 
 fn today_for(member: TestClient) -> Workday { member.send(Server.standup.mine()).today }

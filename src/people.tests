@@ -1,17 +1,27 @@
+import calls { Edit }
+import tasks
 import test_tabs { open_tab }
-import server/scenarios { TestClient, anonymous, checkpoint }
+import server/scenarios { TestClient, anonymous, checkpoint, stored_rows }
 import ./account { mailed_code, signed_in }
 import ./main { play }
 import ./people
 import ./reset
 import ./roles { Role }
+import ./standup { added }
+import ./task_details
 
 // Returns someone whom the admin has invited, and their account's id.
 pub fn invited(name: Str, role: Role = :member) -> (TestClient, Text) {
+  (code, id) = invitation(name, role)
+  anonymous().send(Server.reset.set_password(code, "a-password"))
+  (signed_in(name), id)
+}
+
+// Returns the code of an invitation that hasn't been accepted, and its account's id.
+pub fn invitation(name: Str, role: Role = :member) -> (Text, Text) {
   (admin, since) = (signed_in("admin"), checkpoint())
   admin.send(Server.people.invite(name, "{name.lower_ascii()}@example.com", role))
-  anonymous().send(Server.reset.set_password(mailed_code(name, since), "a-password"))
-  (signed_in(name), id_of(admin, name))
+  (mailed_code(name, since), id_of(admin, name))
 }
 
 fn id_of(staff: TestClient, name: Str) -> Text {
@@ -68,5 +78,73 @@ test "the first admin is shown where to invite people, until they have" with sce
     _ = invited("ann")
     tab.visit("/")
     expect not tab.screen().contains("only one here")
+  })
+}
+
+// ## Withdrawing an invitation
+
+test "a lead withdraws an invitation, which ends its link and frees its address"
+    with scenarios, test_tabs {
+  play(() => {
+    ((lead, _), (code, _)) = (invited("lea", :lead), invitation("ann"))
+    tab = lead.open_tab("/people")
+    tab.click("Delete ann@example.com")
+    expect not tab.screen().contains("ann@example.com") and stored_rows("names").size == 2
+    expect anonymous().send(Server.reset.set_password(code, "a-password")) fails _
+
+    (new_code, _) = invitation("ann")
+    expect anonymous().send(Server.reset.set_password(code, "a-password")) fails _
+    anonymous().send(Server.reset.set_password(new_code, "a-password"))
+    expect signed_in("ann").send(Server.account.my_name()) == "ann"
+  })
+}
+
+test "someone who has accepted can't be withdrawn, even once they've been disabled" with scenarios {
+  play(() => {
+    ((ann, id), admin) = (invited("ann"), signed_in("admin"))
+    task_id = added(ann, "Search", 1, 2)
+    admin.send(Server.people.set_disabled(id, each(false, true)))
+    expect admin.post_call(Server.people.withdraw(id)).status() == 409
+    expect admin.send(Server.task_details.get(task_id)).card.owner == "ann"
+  })
+}
+
+test "a member can't withdraw an invitation, and a lead can only withdraw a member's"
+    with scenarios {
+  play(() => {
+    ((member, _), (lead, _)) = (invited("bo"), invited("lea", :lead))
+    ((_, ann_id), (_, cy_id)) = (invitation("ann"), invitation("cy", each(Role.lead, Role.admin)))
+    expect anonymous().send(Server.people.withdraw(ann_id)) fails e and e.kind is :signed_out
+    expect member.send(Server.people.withdraw(ann_id)) fails e and e.kind is :forbidden
+    expect lead.send(Server.people.withdraw(cy_id)) fails e and e.kind is :forbidden
+    signed_in("admin").send(Server.people.withdraw(cy_id))
+    waiting = lead.send(Server.people.list()).filter(person => person.is_invited)
+    expect waiting.map(person => copy person.name) == ["ann"]
+  })
+}
+
+// Otherwise, withdrawing their invitation would leave the task with no owner.
+test "a task can't be handed to someone who hasn't accepted" with scenarios {
+  play(() => {
+    ((bo, bo_id), (_, ann_id)) = (invited("bo"), invitation("ann"))
+    handing = Server.task_details.hand_over(added(bo, "Search", 1, 2), Edit.of(bo_id, ann_id))
+    expect bo.send(handing) fails e and e.message == "That person isn't on the team."
+  })
+}
+
+test "if an invitation is accepted as it's withdrawn, just one of those happens" with scenarios {
+  play(() => {
+    ((code, id), admin) = (invitation("ann"), signed_in("admin"))
+    replies = simulate(only: [], () => tasks.map_index(2, i => {
+      if i == 0 {
+        anonymous().post_call(Server.reset.set_password(code, "a-password"))
+      } else {
+        admin.post_call(Server.people.withdraw(id))
+      }
+    }))
+
+    (is_accepted, is_withdrawn) = (replies[0].status() == 200, replies[1].status() == 200)
+    expect is_accepted != is_withdrawn
+    expect admin.send(Server.people.list()).any(person => person.name == "ann") == is_accepted
   })
 }
