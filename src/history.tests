@@ -1,0 +1,187 @@
+// Plays generated weeks on the real server and in a plain diary, and compares them after each step.
+// The diary is written from NOTES.md, and uses none of the server's code.
+import calls { Edit, Seen }
+import server/scenarios { TestClient, kill, move_clock, start }
+import ../share/workdays { march }
+import ./account { signed_in }
+import ./agenda { Topic }
+import ./main { play }
+import ./people { invited }
+import ./rows { DaysLeft }
+import ./standup { added, entry }
+import ./task_details
+
+type Person = ann | bo | lea
+type Job = search | billing
+type Estimate = Int where 0 <= it <= 6
+type Days = Int where -2 <= it <= 4
+
+type Step =
+  | post(Job, Estimate)
+  | post_tomorrow(Job, Estimate)
+  | post_for_yesterday(Job)
+  | hand_over(Job, Person)
+  | tick(Job)
+  | undo(Job)
+  | move_clock(Days)
+  | restart
+
+type Steps = List<Step> where 12 <= it.size <= 30
+
+// The diary's days are weekdays since Monday, March 1.
+data Said { day: Int, days_left: DaysLeft, author: Person }
+data Talked { day: Int, finish: Int, owner: Person }
+data Page { id: Text, owner: Person, posts: List<Said>, talks: List<Talked> = [] }
+
+fn Page.latest(self) -> Said { @posts[@posts.size - 1] }
+fn Page.finish(self) -> Int { @latest().day + @latest().days_left }
+fn Page.is_slipping(self) -> Bool { @latest().days_left > 0 and @slip() > 0 }
+
+fn Page.slip(self) -> Int {
+  @finish() - (@talks.last()?.finish else (@posts[0].day + @posts[0].days_left))
+}
+
+fn Page.missing(self, today: Int) -> List<Int> {
+  var missing = List<Int>(), is_open = false
+  for day in 0..today {
+    match @posts.first_where(post => post.day == day) {
+      some(post) => is_open = post.days_left > 0
+      none => if is_open { missing.push(day) }
+    }
+  }
+
+  missing
+}
+
+data Diary {
+  people: List<(TestClient, Text)>,
+  pages: List<Page>,
+  clock: Int = 0,  // in days of the calendar
+  last_written: Int = 0,
+  last_signed_in: Int = 0,
+}
+
+fn Diary.today(self) -> Int {
+  max(@last_written, List.filled_by(@clock, date => date % 7).count(weekday => weekday < 5))
+}
+
+fn Diary.client(self, person: Person) -> TestClient { @people[Int(person)].0 }
+fn Diary.id_of(self, person: Person) -> Text { @people[Int(person)].1 }
+
+test "the server agrees with a plain diary" (steps: Steps) with scenarios {
+  set_time_limit(120s)
+  play(() => {
+    var diary = Diary { people: [invited("ann"), invited("bo"), invited("lea", :lead)], pages: [] }
+    for owner in [Person.ann, :bo] {
+      id = added(diary.client(owner), "A task", 1, 1)
+      diary.pages.push(Page { id, owner, posts: [Said { day: 0, days_left: 1, author: owner }] })
+    }
+
+    for step in steps {
+      diary.follow(step)
+      diary.compare()
+    }
+  })
+}
+
+fn Diary.follow(edit self, step: Step) {
+  match step {
+    :post(job, days_left) => @post(job, @today(), days_left)
+    :post_tomorrow(job, days_left) => {
+      @pass_days(1)
+      @post(job, @today(), days_left)
+    }
+    :post_for_yesterday(job) => @post(job, @today() - 1, 9)
+    :hand_over(job, person) => {
+      page = copy @pages[Int(job)]
+      owners = Edit.of(@id_of(page.owner), @id_of(person))
+      _ = @client(:lea).send(Server.task_details.hand_over(page.id, owners))
+      @pages[Int(job)].owner = person
+    }
+    :tick(job) => @tick(job)
+    :undo(job) => @undo(job)
+    :move_clock(days) => @pass_days(max(days, -@clock))
+    :restart => {
+      kill()
+      start([])
+    }
+  }
+}
+
+fn Diary.pass_days(edit self, days: Int) {
+  move_clock(24h * days)
+  @clock += days
+
+  // A session ends after 30 days.
+  if @clock - @last_signed_in > 20 {
+    for person in Person.all { @people[Int(person)].0 = signed_in(person.name) }
+    @last_signed_in = @clock
+  }
+}
+
+// The owner posts, or corrects the post that the day already has.
+fn Diary.post(edit self, job: Job, day: Int, days_left: DaysLeft) {
+  page = copy @pages[Int(job)]
+  (owner, date) = (@client(page.owner), march(1) + day)
+  replaced = page.posts.first_where(post => post.day == day)
+  reply = match replaced {
+    some(was) => owner.post_call(
+      Server.standup.correct(page.id, date, Edit.of(entry(was.days_left), entry(days_left)))
+    )
+    none => owner.post_call(Server.standup.post(page.id, date, entry(days_left)))
+  }
+
+  is_allowed = day == @today() and (replaced is none or replaced?.author == page.owner)
+  expect reply.status() < 500 and (reply.status() == 200) == is_allowed
+  if not is_allowed { return }
+  @pages[Int(job)].posts.retain(post => post.day != day)
+  @pages[Int(job)].posts.push(Said { day, days_left, author: page.owner })
+  @last_written = day
+}
+
+fn Diary.tick(edit self, job: Job) {
+  (page, today) = (copy @pages[Int(job)], @today())
+  topic = Topic {
+    id: page.id,
+    owner_id: @id_of(page.owner),
+    finish: march(1) + page.finish(),
+    slip: page.slip(),
+  }
+
+  reply = @client(:lea).post_call(Server.agenda.tick_off(Seen.of(topic), "Keep going."))
+  expect reply.status() < 500 and (reply.status() == 200) == page.is_slipping()
+  if not page.is_slipping() { return }
+  @pages[Int(job)].talks.push(Talked { day: today, finish: page.finish(), owner: page.owner })
+  @last_written = today
+}
+
+fn Diary.undo(edit self, job: Job) {
+  (page, lead) = (copy @pages[Int(job)], @client(:lea))
+  talked = page.talks.last() else return
+  talks = lead.send(Server.task_details.get(page.id)).card.talks
+  reply = lead.post_call(Server.agenda.undo(page.id, talks[talks.size - 1].id))
+  expect reply.status() < 500 and (reply.status() == 200) == (talked.day == @today())
+  if talked.day == @today() { _ = @pages[Int(job)].talks.pop() }
+}
+
+fn Diary.compare(self) {
+  for page in @pages {
+    for person in Person.all {
+      shown = @client(person).send(Server.task_details.get(page.id))
+      card = shown.card
+      expect shown.today - march(1) == @today()
+      expect card.posts.map(it => (it.day - march(1), it.days_left, copy it.author))
+        == page.posts.map(it => (it.day, it.days_left, Text(it.author.name)))
+      expect card.progress.slip == page.slip()
+      expect card.progress.missing.map(day => day - march(1)) == page.missing(@today())
+      expect card.talks.map(talk => talk.note is not none)
+        == page.talks.map(talk => person is :lea or person == talk.owner)
+    }
+  }
+
+  current = @client(:lea).send(Server.agenda.current())
+  slipping = @pages.filter(page => page.is_slipping())
+  quiet = @pages.filter(page => page.latest().days_left > 0 and page.latest().day < @today() - 1)
+  expect current.to_discuss.map(it => copy it.id).sorted() == slipping.map(it => copy it.id)
+  expect current.quiet.map(it => copy it.id).sorted() == quiet.map(it => copy it.id)
+}
