@@ -74,7 +74,8 @@ pub State is saved_state.Stored {
     today = before.calendar.today(tx.now)
 
     only_own_name = names.all_changes(before.names, (member_id, _, _) => member_id == user_id)
-    tx.guard_rule("only a lead can set someone else's name", only_own_name or is_lead)
+    kept_names = tx.keeps_rule("only a lead can set someone else's name", only_own_name or is_lead)
+    proved require kept_names
 
     kept_zone = tx.keeps_rule(
       "only a lead can change the time zone",
