@@ -32,6 +32,7 @@ One server is one team, and people get in only by invitation.
 9. An earlier day's discussion can't be changed or undone.
 10. A discussion's note is only for the leads and whoever owned the task then.
 11. A task is never deleted. Only its owner can change it, except that a lead can hand it over.
+12. A task is open just while its latest post has days left.
 
 ## Other rules that a user would notice
 - A day ends at midnight in the team's time zone, which is UTC until a lead sets it.

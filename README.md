@@ -14,25 +14,36 @@ Open http://127.0.0.1:8080 and sign in with those. Give your name on your accoun
 
 ## What's proved
 
-These are proved for every mutation, and checked again at each change (src/state.stet):
+These are proved for every change that the server can save, and all but the one about the clock are checked again as it's saved (src/state.stet):
 
-- Only a task's owner can post on it, in their own name, and nobody can replace someone else's post.
-- Only today's posts, ticks and notes can be written or removed, and changing the time zone never moves today back. Working out which day it is is only tested, and trusts the server's clock.
-- Only a lead or an admin can tick a task off or change the time zone.
+- Only a task's owner can post on it, in their own name. No post is removed, and nobody can replace someone else's.
+- Only today's posts, ticks and notes can be written, and only today's ticks and notes removed. No change, including one of time zone, moves today back.
+- Whatever the clock does, no post or tick from before the day of the team's latest one is added, changed or removed. On data that the first release saved, that starts with the next post or tick that's dated no earlier than those.
+- Only a lead or an admin can tick a task off, change the time zone or set someone else's name.
+- A tick records the finish date that was last posted. Its note is saved for whoever owns the task then, never passes to anyone else, and is deleted if the tick is undone.
 - A task is never deleted. Only its owner can change it, except that a lead or an admin can hand it over.
+- A task is open just while its latest post has days left. A new release also checks that of all the rows before it starts.
 
-These are proved for the function that decides. Giving it the right rows, and showing its answer, are only tested.
+These are proved of what the server works out from its saved rows. src/history.stet has the definitions.
 
-- Slip is the latest post's finish date, less the last discussion's or else the first post's. Someone who counts down as fast as the days go by never ends up later than their first post (src/progress.stet).
-- Each weekday counts as one day, and a weekend as none (share/workdays.stet).
-- The agenda has five of the open tasks that have slipped, or all of them if there are fewer, with the worst first. None is left off for one that has slipped less (src/ranking.stet).
-- A note can be read by leads, admins and the person it's saved for, and by nobody else (src/access.stet). That it's saved for the task's owner is only tested.
+- A task's finish date and status are its latest post's. Its slip is counted from its last discussion's finish date, or else its first post's, and those are the date and the day that the agenda is given to print (src/cards.stet).
+- A task's missing days are just the weekdays before today on which it was open and got no post, each listed once (src/cards.stet, src/progress.stet).
+- The agenda has up to five open tasks that have slipped, with the worst first. One is only left off for five that have slipped at least as much (src/agenda.stet). Of two on it that tie, the one that has waited longer is first (src/ranking.stet).
+- An owner's first post of the day is accepted and saved as it was sent, unless the task already has a later one (src/standup.stet). A lead whose screen is up to date can tick off any open task that has slipped. A tick is only saved with the finish date and the owner that they sent, and can be undone on that day and no other (src/agenda.stet).
+- Someone who counts down as fast as the days go by never ends up later than their first post (src/progress.stet). Each weekday counts as one day, and a weekend as none (share/workdays.stet).
+- A note can be read by leads, admins and the person it's saved for, and by nobody else (src/access.stet). Adding, changing or removing one makes no difference to the stand-up, board, task page or closed list that another member is sent, or to a refusal of those (src/privacy.stet). Other routes are only tested for that, and timing isn't covered.
 
-Two rules are checked at every change, but not proved: a tick records the finish date that was last posted, and a task is open just while its latest post has days left.
+The proofs stop at the server's replies, and take Stet's store and sign-in on trust. Nothing is proved about panics. Which day it is comes from the server's clock, and working it out is only tested. So if that's set back before anyone has posted or ticked on a new day, the day before opens again. NOTES.md says what a fast clock does.
+
+## What's checked as it runs
+
+The proofs take a task's last discussion to be the one with the greatest id. That each new tick gets such an id is checked at every change, but not proved.
 
 ## What's only tested
 
-Missing days, "almost done", quiet tasks, ties on the agenda, accounts, that only leads see the agenda and visitors see nothing, and everything on the page, including where each chart's dots go. Scenes also try stale screens, people acting at once, lost replies, midnight, weekends and crashes. Nothing is proved about panics.
+"Almost done", quiet tasks, that the agenda lists no task twice, which of two tied tasks is left off it, and which tasks the other screens list. So are accounts and invitations, that only leads see the agenda and visitors see nothing, and that valid requests are accepted, apart from those above. So is everything on the page, including where each chart's dots and missing days go.
+
+src/history.tests compares the server with a plain diary over generated weeks, with hand-overs, restarts and a clock that goes both ways. Scenes also try stale screens, people acting at once, lost replies, midnight, weekends and crashes. Those with people acting at once try only a few orders. The search for requests that break a rule never gets as far as setting a password from a mailed link, so only scenes try that.
 
 ## The code
 
