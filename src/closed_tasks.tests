@@ -3,7 +3,7 @@ import server/scenarios { wait }
 import ../share/workdays { march }
 import ./account { joined }
 import ./main { play }
-import ./standup { added, say }
+import ./standup { added, in_card, say }
 
 test "closed tasks are listed with how they turned out, latest first" with scenarios, test_tabs {
   set_time_limit(120s)
@@ -35,5 +35,23 @@ test "a new team has no closed tasks" with scenarios, test_tabs {
   play(() => {
     tab = joined("ann").open_tab("/closed")
     expect tab.is_visible("A task is listed here once it's done or dropped.")
+  })
+}
+
+test "correcting why a task was dropped doesn't make it done" with scenarios, test_tabs {
+  play(() => {
+    ann = joined("ann")
+    id = added(ann, "Search", 1, 5)
+    wait(24h)
+    ann.send(Server.standup.drop_task(id, march(2), "Nobdy needs it."))
+    tab = ann.open_tab("/")
+    tab.click("Correct today's post")
+    tab.type(in_card("Search", "input:not([type=number])"), "Nobody needs it.")
+    preview = tab.texts(in_card("Search", "output"))
+    tab.click("Save")
+    expect tab.is_visible("Nobody needs it.") and tab.texts(css(".badge")) == ["Dropped"]
+    expect ann.send(Server.closed_tasks.latest()).map(it => (it.status, it.slip))
+      == [(:dropped, none)]
+    expect preview == ["It stays dropped. An estimate would reopen it."]
   })
 }
