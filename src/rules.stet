@@ -1,7 +1,7 @@
 // What each rule in `State.rules` and `State.invariants` asks of a change.
-import server/private_rows
+import server/private_rows { Private }
 import ../share/workdays { Workday }
-import ./rows { DaysLeft, Task }
+import ./rows { DaysLeft, Post, Task }
 import ./state { State }
 import ./history
 
@@ -31,6 +31,14 @@ pub fn posts_are_todays(before: State, after: State, today: Workday) -> Bool {
 
 pub fn replaced_posts_are_own(before: State, after: State, user_id: Str) -> Bool {
   after.posts.all_old_rows(before.posts, post => post.owner == user_id)
+}
+
+pub fn rewording_keeps_outcomes(before: State, after: State) -> Bool {
+  after.posts.all_changes(before.posts, (_, old_row, new_row) => {
+    was = post_in(old_row else return true)
+    now = post_in(new_row else return true)
+    was.entry.days_left != now.entry.days_left or was.is_dropped == now.is_dropped
+  })
 }
 
 pub fn discussions_are_by_lead(before: State, after: State, user_id: Str, is_lead: Bool) -> Bool {
@@ -113,6 +121,9 @@ fn matches_its_post(db: State, id: Str, task: Task) -> Bool {
 }
 
 fn days_left_on(db: State, id: Str, day: Workday) -> DaysLeft? {
-  stored = try db.posts.get((id, day))
-  stored.read(private_rows.read_as(stored.owner))?.entry.days_left
+  post_in(try db.posts.get((id, day))).entry.days_left
+}
+
+fn post_in(stored: Private<Post>) -> Post {
+  stored.read(private_rows.read_as(stored.owner)) else never
 }

@@ -158,9 +158,13 @@ pub State is saved_state.Stored {
     is_as_posted = rules.ticks_match_posts(before, after)
     tx.guard_rule("a tick records the finish date that was last posted", is_as_posted)
 
-    // The proof of that needs each task to agree with its posts, which every change keeps true.
+    keeps_outcomes = rules.rewording_keeps_outcomes(before, after)
+    tx.guard_rule("rewording a post doesn't change what became of its task", keeps_outcomes)
+
+    // Proving those two needs each task to agree with its posts, which every change keeps true.
     if not tx.skips_proof {
       proved require if history.tasks_match_posts(before) { is_as_posted }
+      proved require if history.tasks_match_posts(before) { keeps_outcomes }
       proved require if history.tasks_match_posts(before) { history.tasks_match_posts(after) }
     }
 

@@ -39,9 +39,13 @@ fn broken_by(user_id: Str, role: Role = :member, make_edit: fn(edit State)) -> T
   before.discussions.insert(("1", "old"), discussion_on(march(2)))
   before.discussions.insert(("2", "bos"), Discussion { ..discussion_on(today), finish: march(5) })
   before.notes.insert(("2", "bos"), note_for("bo"))
-  now = workdays.date_of(today).start_of_day()
-  var after = copy before, tx = saved_state.fake_tx(user_id, now, role.rank())
+  var after = copy before
   make_edit(edit after)
+  first_broken(before, after, user_id, role)
+}
+
+fn first_broken(before: State, after: State, user_id: Str, role: Role) -> Text? {
+  var tx = saved_state.fake_tx(user_id, workdays.date_of(today).start_of_day(), role.rank())
   saved_state.run_rules(before, after, edit tx)
   tx.broken_rule.map(rule => Text(rule.text()))
 }
@@ -129,6 +133,25 @@ test "a post is never removed" {
 test "nobody can replace someone else's post" {
   expect broken_by("ann", it => post_on(edit it, "2", today, "ann"))
     == "nobody can replace someone else's post"
+}
+
+test "rewording a post doesn't change what became of its task" {
+  (was_dropped, is_dropped) = (each(false, true), each(false, true))
+  var before = State { calendar: Calendar { earliest: today } }
+  before.tasks.insert("1", Task { ..search, is_open: false, last_posted: today })
+  before.posts.insert(("1", today), closing_post("Nobdy needs it.", was_dropped))
+  var after = copy before
+  after.posts.put(("1", today), closing_post("Nobody needs it.", is_dropped))
+  broken = first_broken(before, after, "ann", :member)
+  expect if was_dropped == is_dropped {
+    broken is none
+  } else {
+    broken == "rewording a post doesn't change what became of its task"
+  }
+}
+
+fn closing_post(sentence: rows.Sentence, is_dropped: Bool) -> Private<Post> {
+  Private("ann", Post { entry: rows.Entry { sentence, days_left: 0 }, is_dropped })
 }
 
 test "only a lead can tick a task off, in their own name" {
