@@ -33,6 +33,7 @@ One server is one team, and people get in only by invitation.
 10. A discussion's note is only for the leads and whoever owned the task then.
 11. A task is never deleted. Only its owner can change it, except that a lead can hand it over.
 12. A task is open just while its latest post has days left.
+13. Rewording a post doesn't change what became of its task. So to mark as done a task that was dropped today, its owner corrects the post to an estimate, and then to 0.
 
 ## Other rules that a user would notice
 - A day ends at midnight in the team's time zone, which is UTC until a lead sets it.

@@ -88,6 +88,8 @@ pub fn may_post(db: State, user: User, id: Str, task: Task, today: Workday) -> B
 
 // Returns the post that the user's next one would replace, if there is one.
 pub fn post_to_replace(db: State, user: User, task_id: Str, day: Workday) -> Post? {
+  claim if succeeds { result == history.post_on(db, task_id, day) }
+
   if has_anothers_post(db, user, task_id, day) {
     fail calls.forbidden("The previous owner has posted today, so you start at the next stand-up.")
   }

@@ -69,7 +69,8 @@ export mutation correct(
   posted = access.post_to_replace(db, user, id, day)
     else fail calls.not_found("You haven't posted on this task today.")
   entry = change.over(posted.entry)
-  save(edit db, id, task, day, Post { entry })
+  is_dropped = posted.is_dropped and entry.days_left == 0
+  save(edit db, id, task, day, Post { entry, is_dropped })
   entry
 }
 
@@ -113,6 +114,7 @@ fn task_to_post_on(user: User, db: State, now: Moment, id: Str, day: Workday) ->
 }
 
 fn save(edit db: State, id: Str, task: Task, day: Workday, new_post: Post) {
+  claim history.post_on(db, id, day) == new_post
   claim if history.tasks_match_posts(old db)
       and (old db).tasks.row(id) == task
       and task.last_posted <= day {

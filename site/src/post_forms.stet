@@ -72,7 +72,12 @@ view CorrectionForm(card: Card, today: Workday, posted: Entry, on.close) {
       on.close()
     }
   >
-    <EntryFields entry={edit @draft} today={today} last_finish={finish_before(card, today)}>
+    <EntryFields
+      entry={edit @draft}
+      today={today}
+      last_finish={finish_before(card, today)}
+      corrects_drop={card.progress.status is :dropped}
+    >
       <button type="button" class="ghost" on.click={on.close()}>"Cancel"</button>
       <button class="primary">"Save"</button>
     </EntryFields>
@@ -84,6 +89,7 @@ view EntryFields(
   edit entry: Draft<Entry>,
   today: Workday,
   last_finish: Workday?,
+  corrects_drop: Bool = false,
   children: view(),
 ) {
   <div class="entry-fields">
@@ -91,13 +97,14 @@ view EntryFields(
     <Field label="Days left" type="number" value={edit @entry.days_left} required/>
   </div>
   <div class="entry-footer">
-    <output>{preview(today, @entry.days_left.value(), last_finish)}</output>
+    <output>{preview(today, @entry.days_left.value(), last_finish, corrects_drop)}</output>
     children()
   </div>
 }
 
-fn preview(today: Workday, typed: DaysLeft?, last_finish: Workday?) -> Text {
+fn preview(today: Workday, typed: DaysLeft?, last_finish: Workday?, corrects_drop: Bool) -> Text {
   days_left = typed else return "Count working days, including today. 0 means done."
+  if days_left == 0 and corrects_drop { return "It stays dropped. An estimate would reopen it." }
   if days_left == 0 { return "That marks it done." }
 
   finish = workdays.finish(today, days_left)
