@@ -148,3 +148,29 @@ test "a note stays with whoever owned the task when it was discussed" {
 fn notes_shown(reader: TestClient, id: Str) -> List<Note> {
   reader.send(Server.task_details.get(id)).card.talks.filter_map(talk => copy talk.note)
 }
+
+test "a task that was dropped on its first day hasn't slipped when it's reopened" with test_tabs {
+  play(() => {
+    ann = joined("ann")
+    id = added(ann, "Search", 1, 10)
+    ann.send(Server.standup.drop_task(id, march(1), "Not this month."))
+    tab = ann.open_tab("/closed")
+    first_estimates = tab.texts(css("tbody tr > :nth-child(5)"))
+    tab.close()
+
+    wait(24h)
+    say(ann, id, 2, 9)
+    page = ann.open_tab("/tasks/{id}")
+    expect page.texts(css(".badge")) == ["Level"] and page.count(css(".plot .later")) == 0
+    expect page.texts(css("dd"))
+      == ["Mon, Mar 15", "9 days, from Tue, Mar 2", "Mon, Mar 15", "As first expected", "0", "0"]
+    expect signed_in("admin").send(Server.agenda.current()).to_discuss.is_empty()
+    expect first_estimates == ["–"]
+    page.close()
+
+    wait(24h)
+    say(ann, id, 3, 0)
+    expect ann.open_tab("/closed").texts(css("tbody tr > *"))[4..]
+      == ["9 days", "1 day", "8 days early"]
+  })
+}
