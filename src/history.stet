@@ -15,10 +15,9 @@ pub spec fn has_post(db: State, id: Str, day: Workday) -> Bool {
   db.posts.row((id, day)) is not none
 }
 
-spec fn is_first_post(db: State, id: Str, day: Workday) -> Bool {
-  has_post(db, id, day) and every other: Workday {
-    if other < day { not has_post(db, id, other) }
-  }
+// A drop implies no finish date, and every other post does.
+spec fn has_estimate(db: State, id: Str, day: Workday) -> Bool {
+  post_on(db, id, day) is some(post) and not post.is_dropped
 }
 
 spec fn is_latest_post(db: State, id: Str, day: Workday) -> Bool {
@@ -116,7 +115,7 @@ spec fn follows_latest_post(db: State, id: Str, shown: Progress) -> Bool {
   }
 }
 
-// Slip is counted from the task's last saved discussion, or its first post if it has had none.
+// Slip is counted from the task's last saved discussion, or else from its first estimate.
 spec fn is_baseline(db: State, id: Str, shown: Baseline) -> Bool {
   if shown.was_discussed {
     any talk_id: Text {
@@ -127,7 +126,9 @@ spec fn is_baseline(db: State, id: Str, shown: Baseline) -> Bool {
     }
   } else {
     (every talk_id: Text { db.discussions.row((id, talk_id)) is none })
-      and is_first_post(db, id, shown.day)
       and finish_posted_on(db, id, shown.day) == shown.finish
+      and every day: Workday {
+        if has_estimate(db, id, day) { has_estimate(db, id, shown.day) and shown.day <= day }
+      }
   }
 }

@@ -20,6 +20,7 @@ type Step =
   | post(Job, Estimate)
   | post_tomorrow(Job, Estimate)
   | post_for_yesterday(Job)
+  | drop_task(Job)
   | hand_over(Job, Person)
   | tick(Job)
   | undo(Job)
@@ -29,7 +30,7 @@ type Step =
 type Steps = List<Step> where 12 <= it.size <= 30
 
 // The diary's days are weekdays since Monday, March 1.
-data Said { day: Int, days_left: DaysLeft, author: Person }
+data Said { day: Int, days_left: DaysLeft, author: Person, is_dropped: Bool = false }
 data Talked { day: Int, finish: Int, owner: Person }
 data Page { id: Text, owner: Person, posts: List<Said>, talks: List<Talked> = [] }
 
@@ -38,7 +39,8 @@ fn Page.finish(self) -> Int { @latest().day + @latest().days_left }
 fn Page.is_slipping(self) -> Bool { @latest().days_left > 0 and @slip() > 0 }
 
 fn Page.slip(self) -> Int {
-  @finish() - (@talks.last()?.finish else (@posts[0].day + @posts[0].days_left))
+  first = @posts[@posts.find_where(post => not post.is_dropped) else 0]
+  @finish() - (@talks.last()?.finish else (first.day + first.days_left))
 }
 
 fn Page.missing(self, today: Int) -> List<Int> {
@@ -92,6 +94,7 @@ fn Diary.follow(edit self, step: Step) {
       @post(job, @today(), days_left)
     }
     :post_for_yesterday(job) => @post(job, @today() - 1, 9)
+    :drop_task(job) => @drop_task(job)
     :hand_over(job, person) => {
       page = copy @pages[Int(job)]
       owners = Edit.of(@id_of(page.owner), @id_of(person))
@@ -133,10 +136,27 @@ fn Diary.post(edit self, job: Job, day: Int, days_left: DaysLeft) {
 
   is_allowed = day == @today() and (replaced is none or replaced?.author == page.owner)
   expect reply.status() < 500 and (reply.status() == 200) == is_allowed
-  if not is_allowed { return }
-  @pages[Int(job)].posts.retain(post => post.day != day)
-  @pages[Int(job)].posts.push(Said { day, days_left, author: page.owner })
-  @last_written = day
+  is_dropped = days_left == 0 and replaced?.is_dropped == true
+  if is_allowed {
+    @write(job, Said { day, days_left, author: page.owner, is_dropped })
+  }
+}
+
+fn Diary.drop_task(edit self, job: Job) {
+  (page, day) = (copy @pages[Int(job)], @today())
+  dropping = Server.standup.drop_task(page.id, march(1) + day, entry(0).sentence)
+  (reply, latest) = (@client(page.owner).post_call(dropping), page.latest())
+  is_allowed = latest.days_left > 0 and (latest.day < day or latest.author == page.owner)
+  expect reply.status() < 500 and (reply.status() == 200) == is_allowed
+  if is_allowed {
+    @write(job, Said { day, days_left: 0, author: page.owner, is_dropped: true })
+  }
+}
+
+fn Diary.write(edit self, job: Job, said: Said) {
+  @pages[Int(job)].posts.retain(post => post.day != said.day)
+  @pages[Int(job)].posts.push(said)
+  @last_written = said.day
 }
 
 fn Diary.tick(edit self, job: Job) {
@@ -170,8 +190,8 @@ fn Diary.compare(self) {
       shown = @client(person).send(Server.task_details.get(page.id))
       card = shown.card
       expect shown.today - march(1) == @today()
-      expect card.posts.map(it => (it.day - march(1), it.days_left, copy it.author))
-        == page.posts.map(it => (it.day, it.days_left, Text(it.author.name)))
+      expect card.posts.map(it => (it.day - march(1), it.days_left, it.is_dropped, copy it.author))
+        == page.posts.map(it => (it.day, it.days_left, it.is_dropped, Text(it.author.name)))
       expect card.progress.slip == page.slip()
       expect card.progress.missing.map(day => day - march(1)) == page.missing(@today())
       expect card.talks.map(talk => talk.note is not none)
