@@ -25,7 +25,7 @@ One server is one team, and people get in only by invitation.
 2. An earlier day's post can't be rewritten or removed, and a skipped day can't be filled in. Once anyone has posted or ticked on a later day, setting the clock back doesn't change that.
 3. Nobody can replace someone else's post, even after taking over the task.
 4. Changing the time zone never reopens a day that has closed.
-5. Slip is counted in whole weekdays, from the finish date that was implied at the last discussion, or else by the first post.
+5. Slip is counted in whole weekdays, from the finish date that was implied at the last discussion, or else by the first post. A drop implies no finish date, so it never counts as that post.
 6. A weekday on which an open task got no post shows as missing. A weekend never does.
 7. The agenda has the open tasks that have slipped most. None is left off for one that has slipped less.
 8. Only a lead can tick a task off, and only at the finish date that they were shown.
@@ -40,7 +40,7 @@ One server is one team, and people get in only by invitation.
 - A task starts with its first post, and has at most one post a day. Today's can be corrected, and isn't missing until the day has ended.
 - A title has up to 80 characters, a sentence or a note up to 280, and an estimate is 0 to 250 days.
 - Posting 0 closes a task as done, and its owner can also close it as dropped. A new estimate reopens it, and the days in between aren't missing. Its slip is still counted from its last discussion or first post.
-- Correcting a task's first post isn't a slip, and dropping a task takes the place of that day's post.
+- Correcting a task's first post isn't a slip, and dropping a task takes the place of that day's post. If that was its first, slip is counted from the estimate that reopens it.
 - Correcting today's post after a discussion doesn't move the date that was discussed, so it can put the task back on the agenda.
 - Of two tasks that have slipped equally, the one that has waited longer for a discussion comes first.
 - Only a task that has slipped can be ticked off. Any lead can undo a tick on the day that it was made, which deletes its note.

@@ -26,11 +26,11 @@ These are proved for every change that the server can save, and all but the one 
 
 These are proved of what the server works out from its saved rows. src/history.stet has the definitions.
 
-- A task's finish date and status are its latest post's. Its slip is counted from its last discussion's finish date, or else its first post's, and those are the date and the day that the agenda is given to print (src/cards.stet).
+- A task's finish date and status are its latest post's. Its slip is counted from its last discussion's finish date, or else that of its first post that isn't a drop, and those are the date and the day that the agenda is given to print (src/cards.stet).
 - A task's missing days are just the weekdays before today on which it was open and got no post, each listed once (src/cards.stet, src/progress.stet).
 - The agenda has up to five open tasks that have slipped, with the worst first. One is only left off for five that have slipped at least as much (src/agenda.stet). Of two on it that tie, the one that has waited longer is first (src/ranking.stet).
 - An owner's first post of the day is accepted and saved as it was sent, unless the task already has a later one (src/standup.stet). A lead whose screen is up to date can tick off any open task that has slipped. A tick is only saved with the finish date and the owner that they sent, and can be undone on that day and no other (src/agenda.stet).
-- Someone who counts down as fast as the days go by never ends up later than their first post (src/progress.stet). Each weekday counts as one day, and a weekend as none (share/workdays.stet).
+- Someone who counts down as fast as the days go by never ends up later than their first estimate (src/progress.stet). Each weekday counts as one day, and a weekend as none (share/workdays.stet).
 - A note can be read by leads, admins and the person it's saved for, and by nobody else (src/access.stet). Adding, changing or removing one makes no difference to the stand-up, board, task page or closed list that another member is sent, or to a refusal of those (src/privacy.stet). Other routes are only tested for that, and timing isn't covered.
 
 The proofs stop at the server's replies, and take Stet's store and sign-in on trust. Nothing is proved about panics. Which day it is comes from the server's clock, and working it out is only tested. So if that's set back before anyone has posted or ticked on a new day, the day before opens again. NOTES.md says what a fast clock does.

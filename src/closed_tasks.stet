@@ -16,7 +16,7 @@ pub data ClosedTask {
   owner: Text,
   status: Status,
   closed_on: time.Date,
-  first_estimate: Int,
+  first_estimate: Int?,  // none if a drop took its place
   took: Int?,
   slip: Int?,
 }
@@ -32,14 +32,14 @@ export query latest(user: User, db: State) -> List<ClosedTask> {
 
 fn outcome_of(db: State, user: User, id: Str, task: Task) -> ClosedTask {
   card = card_of(db, user, task.last_posted, id, task)
-  (first, is_done) = (card.posts[0], card.progress.status is :done)
+  (first, is_done) = (card.progress.first, card.progress.status is :done)
   ClosedTask {
     id,
     title: card.title,
     owner: card.owner,
     status: card.progress.status,
     closed_on: workdays.date_of(task.last_posted),
-    first_estimate: first.days_left,
+    first_estimate: if first.is_dropped { none } else { first.days_left },
     took: if is_done { task.last_posted - first.day } else { none },
     slip: if is_done { card.progress.total_slip } else { none },
   }

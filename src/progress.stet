@@ -20,9 +20,10 @@ pub data Baseline { day: Workday, finish: Workday, was_discussed: Bool }
 pub data Progress {
   status: Status,
   finish: Workday,
+  first: DatedPost,  // the first estimate, or a drop if there have only been those
   baseline: Baseline,
   slip: Int,
-  total_slip: Int,  // since the first post, whatever has been discussed
+  total_slip: Int,  // since the first estimate, whatever has been discussed
   missing: List<Workday>,
   quiet_days: Int,
   almost_done_days: Int,
@@ -35,7 +36,12 @@ pub fn measure(posts: [DatedPost], discussions: [Discussion], today: Workday) ->
   require posts.size > 0
   proved require are_in_order(posts)
   claim result.finish == posts[posts.size - 1].day + posts[posts.size - 1].days_left
-  claim result.total_slip == result.finish - (posts[0].day + posts[0].days_left)
+  claim posts.has(result.first)
+  claim every post in posts {
+    post.is_dropped or (not result.first.is_dropped and result.first.day <= post.day)
+  }
+
+  claim result.total_slip == result.finish - (result.first.day + result.first.days_left)
   claim if discussions.is_empty() {
     result.slip == result.total_slip
   } else {
@@ -47,14 +53,14 @@ pub fn measure(posts: [DatedPost], discussions: [Discussion], today: Workday) ->
   claim if discussions.last() is some(last) {
     result.baseline.day == last.day and result.baseline.finish == last.finish
   } else {
-    result.baseline.day == posts[0].day
-      and result.baseline.finish == posts[0].day + posts[0].days_left
+    result.baseline.day == result.first.day
+      and result.baseline.finish == result.first.day + result.first.days_left
   }
 
   // Nobody who counts down as fast as the days go by is told that their task is late, however many
   // posts they skip.
   claim if (every post in posts {
-    posts[0].days_left - post.days_left >= post.day - posts[0].day
+    result.first.days_left - post.days_left >= post.day - result.first.day
   }) {
     result.total_slip <= 0
   }
@@ -70,12 +76,15 @@ pub fn measure(posts: [DatedPost], discussions: [Discussion], today: Workday) ->
   claim every post in posts { not result.missing.has(post.day) }
   claim every day in result.missing { posts[0].day < day < today }
 
-  (first, latest) = (posts[0], posts[posts.size - 1])
+  // A task that's dropped on its first day loses that day's estimate.
+  first = posts[posts.find_where(post => not post.is_dropped) else 0]
+  latest = posts[posts.size - 1]
   finish = finish_of(latest)
   baseline = baseline_of(first, discussions)
   Progress {
     status: status_after(latest),
     finish,
+    first,
     baseline,
     slip: finish - baseline.finish,
     total_slip: finish - finish_of(first),
@@ -116,8 +125,17 @@ fn baseline_of(first: DatedPost, discussions: [Discussion]) -> Baseline {
 }
 
 fn missing_days(posts: [DatedPost], today: Workday) -> List<Workday> {
+  proved require are_in_order(posts)
+  claim every day: Workday { result.has(day) == (day < today and was_skipped(posts, day)) }
+  claim every i in 1..result.size { result[i - 1] < result[i] }
+
   var missing = List<Workday>()
   for i, post in posts {
+    invariant every day: Workday {
+      missing.has(day)
+        == (day < today and (i == posts.size or day < posts[i].day) and was_skipped(posts, day))
+    }
+
     missing.append(days_missed_after(post, min(posts.get(i + 1)?.day else today, today)))
   }
 
@@ -126,6 +144,10 @@ fn missing_days(posts: [DatedPost], today: Workday) -> List<Workday> {
 
 // No post is due while a task is closed.
 fn days_missed_after(post: DatedPost, until: Workday) -> List<Workday> {
+  claim every day: Workday {
+    result.has(day) == (post.days_left > 0 and not post.is_dropped and post.day < day < until)
+  }
+
   var missed = List<Workday>()
   if status_after(post) is not :open { return missed }
   for day in post.day + 1..until { missed.push(day) }

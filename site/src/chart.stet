@@ -29,7 +29,8 @@ pub view WholeChart(card: Card, today: Workday) {
 
 view Chart(card: Card, today: Workday, frame: Frame) {
   live baseline = card.progress.baseline
-  live dots = chart_layout.dots_of(card.posts).filter(dot => frame.has(dot.post.day))
+  live dots =
+    chart_layout.dots_of(card.posts, card.progress.first).filter(dot => frame.has(dot.post.day))
   live finishes = dates_to_show(@dots, card.progress)
   live scale = Scale(@finishes, frame.height)
 

@@ -23,13 +23,14 @@ pub fn Frame.column_width(self) -> F64 { 100.0 / F64(@day_count()) }
 pub fn Frame.left(self, day: Workday) -> F64 { F64(day - @first_day) * @column_width() }
 pub fn Frame.x(self, day: Workday) -> F64 { @left(day) + @column_width() / 2.0 }
 
-pub fn dots_of(posts: [DatedPost]) -> List<Dot> {
+pub fn dots_of(posts: [DatedPost], first_estimate: DatedPost) -> List<Dot> {
   var dots = List<Dot>()
   for post in posts {
     implied = workdays.finish(post.day, post.days_left)
-    previous = dots.last()?.finish else implied
+    previous =
+      dots.last()?.finish else workdays.finish(first_estimate.day, first_estimate.days_left)
 
-    // Dropping a task implies no finish date, so its mark stays level with the one before.
+    // Dropping a task implies no finish date, so its mark stays level with its neighbor.
     finish = if post.is_dropped { previous } else { implied }
     dots.push(Dot { post, finish, trend: trend_of(post, finish - previous) })
   }

@@ -42,7 +42,7 @@ view ClosedTable(closed: List<ClosedTask>) {
           if row.status is :done { "Done" } else { "Dropped" }
         </span>
         "closed_on" => "{locale.date(row.closed_on)}"
-        "first_estimate" => "{days(row.first_estimate)}"
+        "first_estimate" => "{row.first_estimate.map(days) else "–"}"
         "took" => "{row.took.map(days) else "–"}"
         "slip" => <Lateness slip={row.slip}/>
         else => "{@table.cell_text(row, field)}"

@@ -32,14 +32,16 @@ view TaskScreen(id: Text) at "/tasks/{id}" in Shell {
 }
 
 view Figures(card: Card) {
-  (progress, first) = (card.progress, card.posts[0])
+  (progress, first) = (card.progress, card.progress.first)
 
   <dl class="stats">
-    <div>
-      <dt>"First expected"</dt>
-      <dd>{short_date(workdays.finish(first.day, first.days_left))}</dd>
-      <dd>"{days(first.days_left)}, from {short_date(first.day)}"</dd>
-    </div>
+    if not first.is_dropped {
+      <div>
+        <dt>"First expected"</dt>
+        <dd>{short_date(workdays.finish(first.day, first.days_left))}</dd>
+        <dd>"{days(first.days_left)}, from {short_date(first.day)}"</dd>
+      </div>
+    }
     if progress.status is not :dropped {
       <div>
         <dt>
