@@ -89,8 +89,11 @@ pub State is saved_state.Stored {
     )
     proved require kept_today
 
-    kept_open =
-      tx.keeps_rule("a day isn't closed while it's still today", calendar.earliest <= today)
+    // A new team has no stand-up to miss, so it may pick a zone where it's already tomorrow.
+    kept_open = tx.keeps_rule(
+      "a day isn't closed while it's still today",
+      calendar.earliest <= today and (calendar.today(tx.now) <= today or after.tasks.size() == 0),
+    )
     proved require kept_open
 
     kept_tasks = tx.keeps_rule("a task is never deleted", rules.tasks_stay(before, after))

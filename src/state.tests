@@ -74,8 +74,15 @@ test "a day that has closed is never reopened" {
 }
 
 test "a day isn't closed while it's still today" {
-  expect broken_by("lea", :admin, it => { it.calendar.earliest = today + 1 })
-    == "a day isn't closed while it's still today"
+  rule = "a day isn't closed while it's still today"
+  expect broken_by("lea", :admin, it => { it.calendar.earliest = today + 1 }) == rule
+
+  var before = State { calendar: Calendar { zone: "America/Lima" } }  // It's still Tuesday there.
+  before.tasks.insert("1", search)
+  before.posts.insert(("1", march(1)), post_by("ann"))
+  var after = copy before
+  after.calendar.zone = "UTC"
+  expect first_broken(before, after, "lea", :admin) == rule
 }
 
 test "a post or a tick closes the days before it" {
