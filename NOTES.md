@@ -24,7 +24,7 @@ One server is one team, and people get in only by invitation.
 1. Only a task's owner can post its estimate, and only in their own name.
 2. An earlier day's post can't be rewritten or removed, and a skipped day can't be filled in. Once anyone has posted or ticked on a later day, setting the clock back doesn't change that.
 3. Nobody can replace someone else's post, even after taking over the task.
-4. Changing the time zone never reopens a day that has closed.
+4. Changing the time zone never reopens a day that has closed. Once the team has a task, it can't move to a zone where today's stand-up has already closed. Moving east still brings midnight closer.
 5. Slip is counted in whole weekdays, from the finish date that was implied at the last discussion, or else by the first post. A drop implies no finish date, so it never counts as that post.
 6. A weekday on which an open task got no post shows as missing. A weekend never does.
 7. The agenda has the open tasks that have slipped most. None is left off for one that has slipped less.

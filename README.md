@@ -17,7 +17,7 @@ Open http://127.0.0.1:8080 and sign in with those. Give your name on your accoun
 These are proved for every change that the server can save, and all but the one about the clock are checked again as it's saved (src/state.stet):
 
 - Only a task's owner can post on it, in their own name. No post is removed, and nobody can replace someone else's.
-- Only today's posts, ticks and notes can be written, and only today's ticks and notes removed. No change, including one of time zone, moves today back.
+- Only today's posts, ticks and notes can be written, and only today's ticks and notes removed. No change, including one of time zone, moves today back, or on once the team has a task.
 - Whatever the clock does, no post or tick from before the day of the team's latest one is added, changed or removed. On data that the first release saved, that starts with the next post or tick that's dated no earlier than those.
 - Only a lead or an admin can tick a task off, change the time zone or set someone else's name.
 - A tick records the finish date that was last posted. Its note is saved for whoever owns the task then, never passes to anyone else, and is deleted if the tick is undone.

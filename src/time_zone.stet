@@ -14,6 +14,13 @@ export mutation change(_lead: Staff, edit db: State, edit tx: Tx, zone: Edit<Tex
     fail calls.invalid("Pick a time zone from the list, such as Europe/Berlin.")
   }
 
-  db.calendar = db.calendar.moved_to(new_zone, tx.now)
+  moved = db.calendar.moved_to(new_zone, tx.now)
+  if moved.today(tx.now) > db.calendar.today(tx.now) and db.tasks.size() > 0 {
+    fail calls.invalid(
+      "It's already tomorrow there, so that would close today's stand-up early. Change it when it's the same day in both places, or on a weekend."
+    )
+  }
+
+  db.calendar = moved
   new_zone
 }
