@@ -4,7 +4,9 @@ import server/scenarios { TestClient, anonymous, kill, move_clock, start, stored
 import ../share/workdays { march }
 import ./account { joined, signed_in }
 import ./main { play }
+import ./people { invited }
 import ./rows { DaysLeft, Sentence }
+import ./task_details
 import ./time_zone
 
 with scenarios
@@ -182,6 +184,31 @@ test "whatever crashes, an acknowledged task is kept, and none is saved without 
 
     expect stored_rows("tasks").size == stored_rows("posts").size
     if is_acknowledged { expect stored_rows("tasks").size == 1 }
+  })
+}
+
+test "one person can start 200 tasks in a day, and no more however they get rid of them" {
+  set_time_limit(120s)
+  play(() => {
+    ((ann, ann_id), (bo, bo_id)) = (invited("ann"), invited("bo"))
+    yesterdays = added(ann, "Search", 1, 2)
+    wait(24h)
+    ids = List.filled_by(199, _ => added(ann, "Junk", 2, 2))
+    one_more = Server.standup.add_task(march(2), "Junk", entry(2))
+    replies = tasks.map_index(3, _ => ann.post_call(one_more))
+    expect replies.count(reply => reply.status() == 200) == 1
+
+    amend(ann, ids[0], 2, 2, 0)
+    _ = ann.send(Server.task_details.hand_over(ids[1], Edit.of(ann_id, bo_id)))
+    kill()
+    start([])
+    expect ann.send(one_more) fails e and e.message.contains("posted on 200 tasks today")
+
+    // Nothing else is held up.
+    say(ann, yesterdays, 2, 1)
+    _ = bo.send(one_more)
+    wait(24h)
+    _ = added(ann, "Billing", 3, 2)
   })
 }
 
