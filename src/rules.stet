@@ -9,6 +9,12 @@ pub fn tasks_stay(before: State, after: State) -> Bool {
   after.tasks.all_changes(before.tasks, (_, _, new_task) => new_task is not none)
 }
 
+// This counts posts, since closing a task or handing it over doesn't take one of those away.
+pub fn new_tasks_are_within_limit(before: State, after: State, user_id: Str, today: Workday) -> Bool {
+  after.tasks.all_changes(before.tasks, (_, old_task, _) => old_task is not none)
+    or after.posts.count_by(it => it.author_and_day, (user_id, today)) <= 200
+}
+
 pub fn tasks_are_own(before: State, after: State, user_id: Str, is_lead: Bool) -> Bool {
   after.tasks.all_changes(before.tasks, (_, old_task, new_task) => {
     previous = old_task else return new_task?.owner_id == user_id

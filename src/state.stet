@@ -24,6 +24,14 @@ pub TaskIndexes is store.Indexes<Text, Task> {
   }
 }
 
+pub data PostIndexes { author_and_day: store.Index<(Text, Workday)> }
+
+pub PostIndexes is store.Indexes<(Text, Workday), Private<Post>> {
+  fn add_keys(edit self, key: (Text, Workday), post: Private<Post>) {
+    @author_and_day.add((copy post.owner, key.1))
+  }
+}
+
 pub data DiscussionIndexes { day: store.Index<Workday> }
 
 pub DiscussionIndexes is store.Indexes<(Text, Text), Discussion> {
@@ -36,7 +44,8 @@ pub type State {
   pub tasks: store.Table<Text, Task, store.InMemory, TaskIndexes> = store.Table(),
 
   // By task and day. A post's owner is whoever wrote it.
-  pub posts: store.Table<(Text, Workday), Private<Post>> = store.Table(),
+  pub posts: store.Table<(Text, Workday), Private<Post>, store.InMemory, PostIndexes> =
+    store.Table(),
 
   // These two are by task and discussion id. A note's owner is whoever owned the task then.
   pub discussions: store.Table<(Text, Text), Discussion, store.InMemory, DiscussionIndexes> =
@@ -98,6 +107,12 @@ pub State is saved_state.Stored {
 
     kept_tasks = tx.keeps_rule("a task is never deleted", rules.tasks_stay(before, after))
     proved require kept_tasks
+
+    kept_limit = tx.keeps_rule(
+      "nobody starts a task after posting on 200 that day",
+      rules.new_tasks_are_within_limit(before, after, user_id, today),
+    )
+    proved require kept_limit
 
     kept_owners = tx.keeps_rule(
       "only its owner can add or change a task, but a lead can hand it over",

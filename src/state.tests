@@ -61,6 +61,22 @@ test "a task is never deleted" {
   expect broken_by("ann", :admin, it => it.tasks.remove("1")) == "a task is never deleted"
 }
 
+test "nobody starts a task after posting on 200 that day" {
+  count = each(200, 201)
+  adding = broken_by("ann", it => {
+    for i in 0..count {
+      it.tasks.put("new {i}", search)
+      post_on(edit it, "new {i}", today, "ann")
+    }
+  })
+
+  expect if count == 200 {
+    adding is none
+  } else {
+    adding == "nobody starts a task after posting on 200 that day"
+  }
+}
+
 test "only a lead can change the time zone" {
   expect broken_by("lea", :lead, it => { it.calendar.zone = "Asia/Tokyo" }) is none
   expect broken_by("ann", it => { it.calendar.zone = "Asia/Tokyo" })
