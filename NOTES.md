@@ -34,6 +34,7 @@ One server is one team, and people get in only by invitation.
 11. A task is never deleted. Only its owner can change it, except that a lead can hand it over.
 12. A task is open just while its latest post has days left.
 13. Rewording a post doesn't change what became of its task. So to mark as done a task that was dropped today, its owner corrects the post to an estimate, and then to 0.
+14. Nobody can start a task once they've posted on 200 that day. That never stops a post on a task that they already have.
 
 ## Other rules that a user would notice
 - A day ends at midnight in the team's time zone, which is UTC until a lead sets it.

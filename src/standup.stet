@@ -23,6 +23,9 @@ export query mine(user: User, db: State, now: Now) -> OwnStandup {
   }
 }
 
+// Tasks are never deleted, so one account could otherwise make the board too large to send.
+const daily_limit = 200
+
 export mutation add_task(
   user: User,
   edit db: State,
@@ -31,6 +34,12 @@ export mutation add_task(
   title: Title,
   entry: Entry,
 ) -> Text {
+  if db.posts.count_by(it => it.author_and_day, (user.id, day)) >= daily_limit {
+    fail calls.invalid(
+      "You've posted on {daily_limit} tasks today, so start this one at the next stand-up."
+    )
+  }
+
   id = tx.new_id()
   db.tasks.insert(id, Task { title, owner_id: user.id, is_open: true, last_posted: day })
   post_first_today(user, edit db, tx.now, id, day, entry)
