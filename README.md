@@ -28,8 +28,8 @@ These are proved of what the server works out from its saved rows. src/history.s
 
 - A task's finish date and status are its latest post's. Its slip is counted from its last discussion's finish date, or else that of its first post that isn't a drop, and those are the date and the day that the agenda is given to print (src/cards.stet).
 - A task's missing days are just the weekdays before today on which it was open and got no post, each listed once (src/cards.stet, src/progress.stet).
-- The agenda has up to five open tasks that have slipped, with the worst first. One is only left off for five that have slipped at least as much (src/agenda.stet). Of two on it that tie, the one that has waited longer is first (src/ranking.stet).
-- An owner's first post of the day is accepted and saved as it was sent, unless the task already has a later one (src/standup.stet). A lead whose screen is up to date can tick off any open task that has slipped. A tick is only saved with the finish date and the owner that they sent, and can be undone on that day and no other (src/agenda.stet).
+- The agenda has up to five open tasks that have slipped, with the worst first. One is only left off for five that have slipped at least as much. None is on it twice, as long as the store lists each open task once, which is only tested (src/agenda.stet). Of two on it that tie, the one that has waited longer is first (src/ranking.stet).
+- An owner's first post of the day is accepted and saved as it was sent, unless the task already has a later one. A new task and a drop are saved as they were sent too, and a correction as its reply says (src/standup.stet). A lead whose screen is up to date can tick off any open task that has slipped. A tick is only saved with the finish date, the owner and the note that they sent, and can be undone on that day and no other (src/agenda.stet).
 - Someone who counts down as fast as the days go by never ends up later than their first estimate (src/progress.stet). Each weekday counts as one day, and a weekend as none (share/workdays.stet).
 - A note can be read by leads, admins and the person it's saved for, and by nobody else (src/access.stet). Adding, changing or removing one makes no difference to the stand-up, board, task page or closed list that another member is sent, or to a refusal of those (src/privacy.stet). Other routes are only tested for that, and timing isn't covered.
 
@@ -41,7 +41,7 @@ The proofs take a task's last discussion to be the one with the greatest id. Tha
 
 ## What's only tested
 
-"Almost done", quiet tasks, that the agenda lists no task twice, which of two tied tasks is left off it, and which tasks the other screens list. So are accounts and invitations, that only leads see the agenda and visitors see nothing, and that valid requests are accepted, apart from those above. So is everything on the page, including where each chart's dots and missing days go.
+"Almost done", quiet tasks, which of two tied tasks is left off the agenda, and which tasks the other screens list. So are accounts and invitations, that only leads see the agenda and visitors see nothing, and that valid requests are accepted, apart from those above. So is everything on the page, including where each chart's dots and missing days go.
 
 src/history.tests compares the server with a plain diary over generated weeks, with hand-overs, restarts and a clock that goes both ways. Scenes also try stale screens, people acting at once, lost replies, midnight, weekends and crashes. Those with people acting at once try only a few orders. The search for requests that break a rule never gets as far as setting a password from a mailed link, so only scenes try that.
 

@@ -39,6 +39,8 @@ pub fn task_to(db: State, user: User, action: TaskAction, id: Str) -> Task {
 }
 
 pub fn open_tasks(db: State, _user: User) -> List<(Text, Task)> {
+  // The prover doesn't find that a walk of this index gives each row once.
+  tested claim result.all_distinct(row => row.0)
   claim every id: Text {
     if db.tasks.row(id)?.is_open == true {
       any row in result { row.0 == id }

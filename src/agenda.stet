@@ -24,6 +24,10 @@ pub data Topic { id: Text, owner_id: Text, finish: Workday, slip: Int }
 
 export query current(lead: Staff, db: State, now: Now) -> Agenda {
   claim succeeds and are_slipping_worst_first(db, result.to_discuss)
+  claim if succeeds and access.open_tasks(db, User.of_staff(lead)).all_distinct(row => row.0) {
+    result.to_discuss.all_distinct(card => card.id)
+  }
+
   claim if succeeds and history.tasks_match_posts(db) {
     leaves_off_none_worse(db, result.to_discuss)
   }
@@ -97,6 +101,7 @@ export mutation tick_off(lead: Staff, edit db: State, edit tx: Tx, seen: Seen<To
       (old db).discussions.row(saved_at) is none
         and db.discussions.row(saved_at)?.finish == seen.value.finish
         and db.discussions.differs_only_at(old db.discussions, saved_at)
+        and if note is some(text) and not text.is_blank() { history.note_at(db, saved_at) == text }
     }
   }
 

@@ -3,11 +3,16 @@
 import server/private_rows
 import ../share/workdays { Workday }
 import ./progress { Baseline, Progress }
-import ./rows { Post }
+import ./rows { Note, Post }
 import ./state { State }
 
 pub spec fn post_on(db: State, id: Str, day: Workday) -> Post? {
   stored = try db.posts.row((id, day))
+  stored.read(private_rows.read_as(stored.owner))
+}
+
+pub spec fn note_at(db: State, key: (Text, Text)) -> Note? {
+  stored = try db.notes.row(key)
   stored.read(private_rows.read_as(stored.owner))
 }
 

@@ -10,7 +10,12 @@ pub fn tasks_stay(before: State, after: State) -> Bool {
 }
 
 // This counts posts, since closing a task or handing it over doesn't take one of those away.
-pub fn new_tasks_are_within_limit(before: State, after: State, user_id: Str, today: Workday) -> Bool {
+pub fn new_tasks_are_within_limit(
+  before: State,
+  after: State,
+  user_id: Str,
+  today: Workday,
+) -> Bool {
   after.tasks.all_changes(before.tasks, (_, old_task, _) => old_task is not none)
     or after.posts.count_by(it => it.author_and_day, (user_id, today)) <= 200
 }

@@ -34,6 +34,10 @@ export mutation add_task(
   title: Title,
   entry: Entry,
 ) -> Text {
+  claim if succeeds {
+    db.tasks.row(result)?.title == title and history.post_on(db, result, day) == Post { entry }
+  }
+
   if db.posts.count_by(it => it.author_and_day, (user.id, day)) >= daily_limit {
     fail calls.invalid(
       "You've posted on {daily_limit} tasks today, so start this one at the next stand-up."
@@ -74,6 +78,8 @@ export mutation correct(
   day: Workday,
   change: Edit<Entry>,
 ) -> Entry {
+  claim if succeeds { history.post_on(db, id, day)?.entry == result }
+
   task = task_to_post_on(user, db, tx.now, id, day)
   posted = access.post_to_replace(db, user, id, day)
     else fail calls.not_found("You haven't posted on this task today.")
@@ -92,6 +98,12 @@ export mutation drop_task(
   day: Workday,
   reason: Sentence,
 ) {
+  claim if succeeds {
+    history.post_on(db, id, day) is some(saved)
+      and saved.is_dropped
+      and saved.entry.sentence == reason
+  }
+
   task = task_to_post_on(user, db, tx.now, id, day)
   if not task.is_open { fail calls.invalid("That task is already closed.") }
   _ = access.post_to_replace(db, user, id, day)  // This refuses if that's someone else's.
