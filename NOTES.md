@@ -3,13 +3,25 @@
 ## Open questions
 The brief leaves these open. Each says what the app does until the owner decides otherwise.
 
+### To decide before a release
+Each of these can do harm that no rule or proof stops.
+
+- **Should a correction undo the date that was discussed?** It doesn't. If Ann types 22 for 2, is ticked off and then corrects it, her task can say "two days left" for four weeks and stay off the agenda, unless a lead undoes the tick that day. The board still marks it "almost done". Slip could count from the corrected date when that's earlier, but the brief says the date at the discussion.
+- **Should a task that stays almost done be on the agenda without slipping?** It isn't. After a first estimate of 20 days, "two days left" counts as a gain for over three weeks. The agenda could list those separately, as it does the quiet ones.
+- **May a lead take over anyone's task?** Yes, since a leaver's would otherwise stay open for good. So a lead can take Ann's task, post on it in their own name and hand it back, and she can't post on it that day. Hand-overs aren't recorded, and need no consent. Leads could be limited to the tasks of people who are disabled.
+- **Whose is a closed task?** Its present owner's. So Ann can finish late and then hand it to Bo, and the closed list shows it as his. That could name whoever closed it instead.
+- **May two people have the same name?** Yes, and anyone can change theirs. Posts show only the present name, so one person's can pass for another's. Names could be unique, or only set by leads.
+- **What if the server's clock is wrong?** Today never goes back before the day of the team's latest post, tick or change of time zone.
+  - If the clock is set back before any of those is saved on a new day, the day before reopens, and its posts can be rewritten. Closing each day at midnight would stop that, but then any fast clock would strand the team, as below.
+  - If one is saved while the clock is days fast, the team stays on that day until the real date catches up or a backup is restored, and the days in between are missing. An admin could be given a reset, but could then rewrite earlier days too.
+- **What about a post on a weekend?** It counts as Monday's, so Saturday's words can be rewritten until Monday ends. Friday's posts close when Friday does. Weekend posts could be refused instead.
+
+### Others
 - **Which date does "two days left" on Monday imply?** Wednesday: the work takes Monday and Tuesday, and is ready by Wednesday's stand-up. So 0 means done.
-- **What about a post on a weekend?** It counts as Monday's, so it can be corrected until Monday ends. Friday's posts close when Friday does.
-- **What if the server's clock is wrong?** Today never goes back before the day of the team's latest post, tick or change of time zone. So if one of those is saved while the clock is days fast, the team stays on that day until the real date catches up, or a backup is restored. Nobody can undo that in the app, since they could then rewrite earlier days too. If none was saved, putting the clock right brings back the right day.
 - **Are holidays working days?** Yes, since the brief counts weekdays. A day off shows as missing.
 - **How short is the agenda?** Five tasks. When one is ticked off, the next moves up.
 - **Does a task slip while its owner says nothing?** No, since only a post implies a finish date. So that silence can't hide a task, the agenda lists the quiet ones separately.
-- **Can a task change owner?** Yes, or a leaver's tasks would stay open for good. A lead can take one over too, and then posts in their own name.
+- **How many tasks may one person start?** 200 a day (rule 14). There's no limit on the total, and a lead can only clear junk by taking over and dropping each task. The board and the agenda stop loading at some tens of thousands of open tasks.
 
 ## Rules that always hold
 One server is one team, and people get in only by invitation.

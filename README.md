@@ -16,12 +16,13 @@ Open http://127.0.0.1:8080 and sign in with those. Give your name on your accoun
 
 These are proved for every change that the server can save, and all but the one about the clock are checked again as it's saved (src/state.stet):
 
-- Only a task's owner can post on it, in their own name. No post is removed, and nobody can replace someone else's.
+- Only a task's owner can post on it, in their own name. No post is removed, and nobody can replace someone else's. A lead can make themselves the owner first (NOTES.md).
 - Only today's posts, ticks and notes can be written, and only today's ticks and notes removed. No change, including one of time zone, moves today back, or on once the team has a task.
 - Whatever the clock does, no post or tick from before the day of the team's latest one is added, changed or removed. On data that the first release saved, that starts with the next post or tick that's dated no earlier than those.
 - Only a lead or an admin can tick a task off, change the time zone or set someone else's name.
 - A tick records the finish date that was last posted. Its note is saved for whoever owns the task then, never passes to anyone else, and is deleted if the tick is undone.
-- A task is never deleted. Only its owner can change it, except that a lead or an admin can hand it over.
+- A task is never deleted. Only its owner can change it, except that a lead or an admin can hand it over. Nobody starts one after posting on 200 that day.
+- Rewording a post never turns a dropped task into a done one, or the reverse.
 - A task is open just while its latest post has days left. A new release also checks that of all the rows before it starts.
 
 These are proved of what the server works out from its saved rows. src/history.stet has the definitions.
@@ -33,7 +34,7 @@ These are proved of what the server works out from its saved rows. src/history.s
 - Someone who counts down as fast as the days go by never ends up later than their first estimate (src/progress.stet). Each weekday counts as one day, and a weekend as none (share/workdays.stet).
 - A note can be read by leads, admins and the person it's saved for, and by nobody else (src/access.stet). Adding, changing or removing one makes no difference to the stand-up, board, task page or closed list that another member is sent, or to a refusal of those (src/privacy.stet). Other routes are only tested for that, and timing isn't covered.
 
-The proofs stop at the server's replies, and take Stet's store and sign-in on trust. Nothing is proved about panics. Which day it is comes from the server's clock, and working it out is only tested. So if that's set back before anyone has posted or ticked on a new day, the day before opens again. NOTES.md says what a fast clock does.
+The first two of those are proved of the functions that make a task's card. That a query sends those cards unchanged, and makes them for the right day, is only tested, apart from the agenda's dates and slips. The proofs take Stet's store and sign-in on trust. Nothing is proved about panics. Which day it is comes from the server's clock, and working it out is only tested. So if that's set back before anyone has posted or ticked on a new day, the day before opens again. NOTES.md says what a fast clock does.
 
 ## What's checked as it runs
 
@@ -41,9 +42,9 @@ The proofs take a task's last discussion to be the one with the greatest id. Tha
 
 ## What's only tested
 
-"Almost done", quiet tasks, which of two tied tasks is left off the agenda, and which tasks the other screens list. So are accounts and invitations, that only leads see the agenda and visitors see nothing, and that valid requests are accepted, apart from those above. So is everything on the page, including where each chart's dots and missing days go.
+"Almost done", quiet tasks, which of two tied tasks is left off the agenda, which tasks the other screens list, the posts that a chart is sent, and the closed list's figures. So are accounts and invitations, that only leads see the agenda and visitors see nothing, and that valid requests are accepted, apart from those above. So is everything on the page, including where each chart's dots and missing days go.
 
-src/history.tests compares the server with a plain diary over generated weeks, with hand-overs, restarts and a clock that goes both ways. Scenes also try stale screens, people acting at once, lost replies, midnight, weekends and crashes. Those with people acting at once try only a few orders. The search for requests that break a rule never gets as far as setting a password from a mailed link, so only scenes try that.
+src/history.tests compares the server with a plain diary over generated weeks, with drops, hand-overs, restarts and a clock that goes both ways. Scenes also try stale screens, people acting at once, lost replies, midnight, weekends and crashes. Those with people acting at once try only a few orders. The search for requests that break a rule never gets as far as setting a password from a mailed link, so only scenes try that.
 
 ## The code
 
