@@ -242,3 +242,53 @@ test "a note that was typed for one owner isn't sent to the next without warning
     expect tab.is_visible("“Start with the index.”")
   })
 }
+
+// ## Stuck at almost done
+
+// Ends on Friday, when the task has said 20 days once and then 2 days four times.
+fn padded_task(owner: TestClient) -> Text {
+  id = added(owner, "Search", 1, 20)
+  for date in 2..=5 {
+    wait(24h)
+    say(owner, id, date, 2)
+  }
+
+  id
+}
+
+test "a padded first estimate doesn't hide a task that stays almost done" with test_tabs {
+  play(() => {
+    _ = padded_task(joined("Ann"))
+    tab = signed_in("admin").open_tab("/agenda")
+    expect not tab.screen().contains("Nothing to talk over")
+    expect tab.texts(css(".stuck :is(.task-title, .badge, .post p, .post small)")) == [
+      "Search",
+      "Almost done for 4 days",
+      "Working on it.",
+      "Today · 2 days left · finishes Tue, Mar 9",
+    ]
+    expect tab.has_text(css(".stuck .owner"), "Ann") and tab.count(css(".slip")) == 0
+  })
+}
+
+test "a typo that was ticked off doesn't hide a task that stays almost done" with test_tabs {
+  play(() => {
+    (ann, (lea, _)) = (joined("Ann"), invited("Lea", :lead))
+    id = added(ann, "Search", 1, 2)
+    wait(24h)
+    say(ann, id, 2, 22)
+    tab = lea.open_tab("/agenda")
+    tab.click("Tick off Search")
+    expect tab.is_visible("Ann with Lea · slip now counts from Thu, Apr 1")
+    amend(ann, id, 2, 22, 2)
+    tab.close()
+    wait(24h)
+    say(ann, id, 3, 2)
+
+    next_day = lea.open_tab("/agenda")
+    expect next_day.texts(css(".stuck :is(.task-title, .badge, .post small)"))
+      == ["Search", "Almost done for 3 days", "Today · 2 days left · finishes Fri, Mar 5"]
+    next_day.click("Team")
+    expect next_day.is_visible("Gained 19 days since discussed")
+  })
+}
