@@ -32,6 +32,10 @@ export query current(lead: Staff, db: State, now: Now) -> Agenda {
     leaves_off_none_worse(db, result.to_discuss)
   }
 
+  claim if succeeds and history.tasks_match_posts(db) {
+    hides_none_almost_done(db, result.to_discuss)
+  }
+
   (user, today) = (User.of_staff(lead), db.calendar.today(now))
   open = cards_of(db, user, today, access.open_tasks(db, user))
   prove if history.tasks_match_posts(db) {
@@ -82,6 +86,20 @@ spec fn leaves_off_none_worse(db: State, chosen: [Card]) -> Bool {
     every actual: Progress {
       if is_slipping(db, id, actual) and (every card in chosen { card.id != id }) {
         chosen.size == 5 and every card in chosen { card.progress.slip >= actual.slip }
+      }
+    }
+  }
+}
+
+// Whatever was posted or ticked before, a task that stays almost done comes to a lead's attention,
+// unless it still has the very finish date that they last talked over.
+spec fn hides_none_almost_done(db: State, listed: [Card]) -> Bool {
+  every id: Text {
+    every actual: Progress {
+      if history.is_almost_done(db, id) and history.has_right_slip(db, id, actual) {
+        actual.slip > 0
+          or (any card in listed { card.id == id })
+          or (actual.baseline.was_discussed and actual.finish == actual.baseline.finish)
       }
     }
   }

@@ -103,6 +103,21 @@ spec fn was_skipped(db: State, id: Str, day: Workday) -> Bool {
   }
 }
 
+// The task's latest posts have all said one or two days left, over three or more weekdays.
+pub spec fn is_almost_done(db: State, id: Str) -> Bool {
+  any days: Int { is_almost_done_for(db, id, days) }
+}
+
+spec fn is_almost_done_for(db: State, id: Str, days: Int) -> Bool {
+  days >= 3 and any first: Workday {
+    has_post(db, id, first)
+      and (any last: Workday { is_latest_post(db, id, last) and days == last - first + 1 })
+      and every day: Workday {
+        if day >= first and post_on(db, id, day) is some(post) { post.entry.days_left is 1 | 2 }
+      }
+  }
+}
+
 pub spec fn has_right_slip(db: State, id: Str, shown: Progress) -> Bool {
   follows_latest_post(db, id, shown)
     and is_baseline(db, id, shown.baseline)
