@@ -7,7 +7,6 @@ The brief leaves these open. Each says what the app does until the owner decides
 Each of these can do harm that no rule or proof stops.
 
 - **Should a correction undo the date that was discussed?** It doesn't. If Ann types 22 for 2, is ticked off and then corrects it, her task can say "two days left" for four weeks and stay off the agenda, unless a lead undoes the tick that day. The board still marks it "almost done". Slip could count from the corrected date when that's earlier, but the brief says the date at the discussion.
-- **Should a task that stays almost done be on the agenda without slipping?** It isn't. After a first estimate of 20 days, "two days left" counts as a gain for over three weeks. The agenda could list those separately, as it does the quiet ones.
 - **May a lead take over anyone's task?** Yes, since a leaver's would otherwise stay open for good. So a lead can take Ann's task, post on it in their own name and hand it back, and she can't post on it that day. Hand-overs aren't recorded, and need no consent. Leads could be limited to the tasks of people who are disabled.
 - **Whose is a closed task?** Its present owner's. So Ann can finish late and then hand it to Bo, and the closed list shows it as his. That could name whoever closed it instead.
 - **May two people have the same name?** Yes, and anyone can change theirs. Posts show only the present name, so one person's can pass for another's. Names could be unique, or only set by leads.
@@ -47,6 +46,7 @@ One server is one team, and people get in only by invitation.
 12. A task is open just while its latest post has days left.
 13. Rewording a post doesn't change what became of its task. So to mark as done a task that was dropped today, its owner corrects the post to an estimate, and then to 0.
 14. Nobody can start a task once they've posted on 200 that day. That never stops a post on a task that they already have.
+15. An open task that's marked almost done has slipped, or is on the agenda under "Stuck at almost done", or still has exactly the finish date that was last discussed.
 
 ## Other rules that a user would notice
 - A day ends at midnight in the team's time zone, which is UTC until a lead sets it.
@@ -56,9 +56,11 @@ One server is one team, and people get in only by invitation.
 - Correcting a task's first post isn't a slip, and dropping a task takes the place of that day's post. If that was its first, slip is counted from the estimate that reopens it.
 - Correcting today's post after a discussion doesn't move the date that was discussed, so it can put the task back on the agenda.
 - Of two tasks that have slipped equally, the one that has waited longer for a discussion comes first.
-- Only a task that has slipped can be ticked off. Any lead can undo a tick on the day that it was made, which deletes its note.
+- Only a task that has slipped, or is on the agenda's "Stuck at almost done", can be ticked off. Either tick is a discussion. Any lead can undo a tick on the day that it was made, which deletes its note.
 - A tick is refused if the task was handed over after the lead saw it, so that a note doesn't go to someone it wasn't written for. They can then tick again.
 - A task can only be handed to someone who has accepted their invitation and isn't disabled. If it already has today's post, they start at the next stand-up.
 - A task is marked "almost done" once its posts have said one or two days left over three or more weekdays. A discussion doesn't clear that.
+- The agenda's "Stuck at almost done" has every such task that hasn't slipped, except one whose finish date is the one last discussed. The one that's been almost done longest is first, and of two that tie, the older task. A quiet one is under "Gone quiet" too. The board's filter of that name has all the tasks that are marked.
+- The agenda says "Nothing to talk over" only when no task has slipped and that list is empty.
 - A task is quiet if it got no post on the last weekday, and has none yet today.
 - The list of closed tasks has the latest 500. Older ones keep their addresses.

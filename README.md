@@ -1,6 +1,6 @@
 # Still Two Days Left
 
-A daily stand-up for one team. Each morning, people post a sentence about each of their open tasks and the working days that it still needs. The app draws the finish date that every post implies, so a healthy task stays level and one that's always "two days left" climbs. The lead gets an agenda of the five tasks that have slipped most since they were last discussed, and ticks them off. [NOTES.md](NOTES.md) has the rules, and the questions that the brief left open.
+A daily stand-up for one team. Each morning, people post a sentence about each of their open tasks and the working days that it still needs. The app draws the finish date that every post implies, so a healthy task stays level and one that's always "two days left" climbs. The lead gets an agenda of the five tasks that have slipped most since they were last discussed, and of those that are stuck at almost done without slipping, and ticks them off. [NOTES.md](NOTES.md) has the rules, and the questions that the brief left open.
 
 ## Starting it
 
@@ -29,12 +29,14 @@ These are proved of what the server works out from its saved rows. src/history.s
 
 - A task's finish date and status are its latest post's. Its slip is counted from its last discussion's finish date, or else that of its first post that isn't a drop, and those are the date and the day that the agenda is given to print (src/cards.stet).
 - A task's missing days are just the weekdays before today on which it was open and got no post, each listed once (src/cards.stet, src/progress.stet).
+- A task is marked almost done just when its latest posts have all said one or two days left over three or more weekdays, and the count is the length of that stretch (src/cards.stet).
 - The agenda has up to five open tasks that have slipped, with the worst first. One is only left off for five that have slipped at least as much. None is on it twice, as long as the store lists each open task once, which is only tested (src/agenda.stet). Of two on it that tie, the one that has waited longer is first (src/ranking.stet).
-- An owner's first post of the day is accepted and saved as it was sent, unless the task already has a later one. A new task and a drop are saved as they were sent too, and a correction as its reply says (src/standup.stet). A lead whose screen is up to date can tick off any open task that has slipped. A tick is only saved with the finish date, the owner and the note that they sent, and can be undone on that day and no other (src/agenda.stet).
+- The agenda's "Stuck at almost done" has just the open tasks that are almost done, haven't slipped and don't have the finish date that was last discussed. The longest is first, and ties go by id. None is there twice, on the same condition as above (src/agenda.stet). That an older task has a lesser id is only tested.
+- An owner's first post of the day is accepted and saved as it was sent, unless the task already has a later one. A new task and a drop are saved as they were sent too, and a correction as its reply says (src/standup.stet). A lead whose screen is up to date can tick off any open task that has slipped or is on that list, and no other task can be ticked off. A tick is only saved with the finish date, the owner and the note that they sent, and can be undone on that day and no other (src/agenda.stet).
 - Someone who counts down as fast as the days go by never ends up later than their first estimate (src/progress.stet). Each weekday counts as one day, and a weekend as none (share/workdays.stet).
 - A note can be read by leads, admins and the person it's saved for, and by nobody else (src/access.stet). Adding, changing or removing one makes no difference to the stand-up, board, task page or closed list that another member is sent, or to a refusal of those (src/privacy.stet). Other routes are only tested for that, and timing isn't covered.
 
-The first two of those are proved of the functions that make a task's card. That a query sends those cards unchanged, and makes them for the right day, is only tested, apart from the agenda's dates and slips. The proofs take Stet's store and sign-in on trust. Nothing is proved about panics. Which day it is comes from the server's clock, and working it out is only tested. So if that's set back before anyone has posted or ticked on a new day, the day before opens again. NOTES.md says what a fast clock does.
+The first three of those are proved of the functions that make a task's card. That a query sends those cards unchanged, and makes them for the right day, is only tested, apart from the agenda's dates and slips, and how long its stuck tasks have been almost done. The proofs take Stet's store and sign-in on trust. Nothing is proved about panics. Which day it is comes from the server's clock, and working it out is only tested. So if that's set back before anyone has posted or ticked on a new day, the day before opens again. NOTES.md says what a fast clock does.
 
 ## What's checked as it runs
 
@@ -42,7 +44,7 @@ The proofs take a task's last discussion to be the one with the greatest id. Tha
 
 ## What's only tested
 
-"Almost done", quiet tasks, which of two tied tasks is left off the agenda, which tasks the other screens list, the posts that a chart is sent, and the closed list's figures. So are accounts and invitations, that only leads see the agenda and visitors see nothing, and that valid requests are accepted, apart from those above. So is everything on the page, including where each chart's dots and missing days go.
+Quiet tasks, which of two tied tasks is left off the agenda, which tasks the other screens list, the posts that a chart is sent, and the closed list's figures. So are accounts and invitations, that only leads see the agenda and visitors see nothing, and that valid requests are accepted, apart from those above. So is everything on the page, including where each chart's dots and missing days go.
 
 src/history.tests compares the server with a plain diary over generated weeks, with drops, hand-overs, restarts and a clock that goes both ways. Scenes also try stale screens, people acting at once, lost replies, midnight, weekends and crashes. Those with people acting at once try only a few orders. The search for requests that break a rule never gets as far as setting a password from a mailed link, so only scenes try that.
 

@@ -15,6 +15,7 @@ pub data Agenda {
   today: Workday,
   to_discuss: List<Card>,
   left_off: Int,  // how many more have slipped
+  stuck: List<Card>,
   discussed: List<Card>,
   quiet: List<Card>,
 }
@@ -25,16 +26,15 @@ pub data Topic { id: Text, owner_id: Text, finish: Workday, slip: Int }
 export query current(lead: Staff, db: State, now: Now) -> Agenda {
   claim succeeds and are_slipping_worst_first(db, result.to_discuss)
   claim if succeeds and access.open_tasks(db, User.of_staff(lead)).all_distinct(row => row.0) {
-    result.to_discuss.all_distinct(card => card.id)
+    result.to_discuss.all_distinct(card => card.id) and result.stuck.all_distinct(card => card.id)
   }
 
   claim if succeeds and history.tasks_match_posts(db) {
     leaves_off_none_worse(db, result.to_discuss)
   }
 
-  claim if succeeds and history.tasks_match_posts(db) {
-    hides_none_almost_done(db, result.to_discuss)
-  }
+  claim succeeds and are_stuck_longest_first(db, result.stuck)
+  claim if succeeds and history.tasks_match_posts(db) { hides_none_almost_done(db, result.stuck) }
 
   (user, today) = (User.of_staff(lead), db.calendar.today(now))
   open = cards_of(db, user, today, access.open_tasks(db, user))
@@ -64,11 +64,31 @@ export query current(lead: Staff, db: State, now: Now) -> Agenda {
     }
   }
 
+  prove if history.tasks_match_posts(db) {
+    every id: Text {
+      if history.is_almost_done(db, id) {
+        any card in open { card.id == id }
+      }
+    }
+  }
+
+  prove every card in open {
+    history.has_right_almost_done_days(db, card.id, card.progress)
+  }
+
+  prove every card in open {
+    every actual: Progress {
+      if is_stuck(db, card.id, actual) { ranking.is_stuck(card) }
+    }
+  }
+
+  stuck = ranking.longest_stuck(open)
   quiet = open.filter(card => card.progress.quiet_days > 0)
   Agenda {
     today,
     left_off: open.count(ranking.has_slipped) - to_discuss.size,
     to_discuss,
+    stuck,
     discussed: cards_of(db, user, today, access.discussed_on(db, user, today)),
     quiet: quiet.sorted_by(card => -card.progress.quiet_days),
   }
@@ -91,6 +111,18 @@ spec fn leaves_off_none_worse(db: State, chosen: [Card]) -> Bool {
   }
 }
 
+spec fn are_stuck_longest_first(db: State, listed: [Card]) -> Bool {
+  (every card in listed {
+    is_stuck(db, card.id, card.progress)
+      and history.has_right_almost_done_days(db, card.id, card.progress)
+  })
+    and every i in 1..listed.size {
+      (above, below) =
+        (listed[i - 1].progress.almost_done_days, listed[i].progress.almost_done_days)
+      above > below or (above == below and listed[i - 1].id <= listed[i].id)
+    }
+}
+
 // Whatever was posted or ticked before, a task that stays almost done comes to a lead's attention,
 // unless it still has the very finish date that they last talked over.
 spec fn hides_none_almost_done(db: State, listed: [Card]) -> Bool {
@@ -109,6 +141,16 @@ spec fn is_slipping(db: State, id: Str, actual: Progress) -> Bool {
   history.has_right_slip(db, id, actual) and actual.status is :open and actual.slip > 0
 }
 
+spec fn is_stuck(db: State, id: Str, actual: Progress) -> Bool {
+  history.has_right_slip(db, id, actual)
+    and history.is_almost_done(db, id)
+    and (actual.slip < 0 or (actual.slip == 0 and not actual.baseline.was_discussed))
+}
+
+spec fn needs_a_talk(db: State, id: Str, actual: Progress) -> Bool {
+  is_slipping(db, id, actual) or is_stuck(db, id, actual)
+}
+
 // If the estimate has changed since the lead saw it, a tick would forgive a slip that nobody has
 // talked about. If the owner has, a note would go to someone that it wasn't written for.
 export mutation tick_off(lead: Staff, edit db: State, edit tx: Tx, seen: Seen<Topic>, note: Note?) {
@@ -124,10 +166,13 @@ export mutation tick_off(lead: Staff, edit db: State, edit tx: Tx, seen: Seen<To
   }
 
   claim if succeeds { db.tasks.row(seen.value.id)?.owner_id == seen.value.owner_id }
+  claim if succeeds {
+    any actual: Progress { needs_a_talk(old db, seen.value.id, actual) }
+  }
 
   // A lead whose screen is up to date is never refused.
   claim every actual: Progress {
-    if is_slipping(old db, seen.value.id, actual)
+    if needs_a_talk(old db, seen.value.id, actual)
         and seen.value.finish == actual.finish
         and seen.value.slip == actual.slip
         and (old db).tasks.row(seen.value.id)?.owner_id == seen.value.owner_id {
@@ -137,7 +182,7 @@ export mutation tick_off(lead: Staff, edit db: State, edit tx: Tx, seen: Seen<To
 
   (user, today, id) = (User.of_staff(lead), db.calendar.today(tx.now), seen.value.id)
   card = card_of(db, user, today, id, access.task_to(db, user, :read, id))
-  if not ranking.has_slipped(card) {
+  if not (ranking.has_slipped(card) or ranking.is_stuck(card)) {
     fail calls.invalid(
       "That task is off the agenda now. It's been ticked off, closed or caught up."
     )

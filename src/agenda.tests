@@ -6,6 +6,7 @@ import server/scenarios {
 import ./account { joined, signed_in }
 import ./main { play }
 import ./people { invited }
+import ./rows { DaysLeft, Title }
 import ./standup { added, amend, fill_in, in_card, say }
 import ./task_details
 import ./team { busy_team, dot_on, drawn }
@@ -17,7 +18,10 @@ fn on_agenda(lead: TestClient) -> List<Text> {
 }
 
 pub fn first_topic(lead: TestClient) -> Seen<Topic> {
-  card = copy lead.send(Server.agenda.current()).to_discuss[0]
+  topic_of(lead.send(Server.agenda.current()).to_discuss[0])
+}
+
+fn topic_of(card: Card) -> Seen<Topic> {
   Seen.of(Topic {
     id: card.id,
     owner_id: card.owner_id,
@@ -245,6 +249,11 @@ test "a note that was typed for one owner isn't sent to the next without warning
 
 // ## Stuck at almost done
 
+fn stuck_list(lead: TestClient) -> List<Text> {
+  stuck = lead.send(Server.agenda.current()).stuck
+  stuck.map(card => "{card.title} for {card.progress.almost_done_days}")
+}
+
 // Ends on Friday, when the task has said 20 days once and then 2 days four times.
 fn padded_task(owner: TestClient) -> Text {
   id = added(owner, "Search", 1, 20)
@@ -290,5 +299,114 @@ test "a typo that was ticked off doesn't hide a task that stays almost done" wit
       == ["Search", "Almost done for 3 days", "Today · 2 days left · finishes Fri, Mar 5"]
     next_day.click("Team")
     expect next_day.is_visible("Gained 19 days since discussed")
+  })
+}
+
+test "a task is listed from its third day at almost done until it closes or gets more days" {
+  play(() => {
+    (ann, lead) = (joined("ann"), signed_in("admin"))
+    id = added(ann, "Search", 1, 20)
+    for date in 2..=4 {
+      expect stuck_list(lead).is_empty()
+      wait(24h)
+      say(ann, id, date, 2)
+    }
+
+    expect stuck_list(lead) == ["Search for 3"]
+    amend(ann, id, 4, 2, each(0, 3))
+    expect stuck_list(lead).is_empty()
+  })
+}
+
+test "ticking off a stuck task is a discussion like any other" with test_tabs {
+  play(() => {
+    (ann, (lea, _), (other_lead, _)) = (joined("Ann"), invited("Lea", :lead), invited("Max", :lead))
+    id = padded_task(ann)
+    stale = topic_of(other_lead.send(Server.agenda.current()).stuck[0])
+    tab = lea.open_tab("/agenda")
+    tab.type("Note for Ann and the leads", "Ship without synonyms.")
+    tab.click("Tick off Search")
+    expect tab.texts(css(".discussed :is(a, small)"))
+      == ["Search", "Ann with Lea · slip now counts from Tue, Mar 9", "“Ship without synonyms.”"]
+    expect tab.count(css(".stuck")) == 0 and tab.has_text(css(".empty"), "Nothing to talk over.")
+    expect other_lead.send(Server.agenda.tick_off(stale, none)) fails e
+      and e.message.contains("off the agenda now")
+
+    tab.click("Undo Search")
+    tab.click("Undo it")
+    expect tab.texts(css(".stuck .task-title")) == ["Search"] and stored_rows("notes").is_empty()
+    tab.click("Tick off Search")
+    tab.close()
+
+    wait(72h)
+    say(ann, id, 8, 2)
+    expect on_agenda(lea) == ["Search +1"] and stuck_list(lea).is_empty()
+    amend(ann, id, 8, 2, 1)
+    expect on_agenda(lea).is_empty() and stuck_list(lea).is_empty()
+  })
+}
+
+test "a stuck task can only be ticked off by a lead, at the date that they saw" {
+  play(() => {
+    (ann, lead) = (joined("ann"), signed_in("admin"))
+    id = padded_task(ann)
+    tick = Server.agenda.tick_off(topic_of(lead.send(Server.agenda.current()).stuck[0]), none)
+    expect ann.send(tick) fails e and e.kind is :forbidden
+    amend(ann, id, 5, 2, 1)
+    expect lead.send(tick) fails e and e.message.contains("Its estimate has changed")
+  })
+}
+
+test "the longest stuck is first, and one that has slipped or counts down isn't listed" {
+  play(() => {
+    (ann, lead) = (joined("ann"), signed_in("admin"))
+    weeks: [(Title, List<DaysLeft>)] = [
+      ("A", [20, 19, 2, 2, 2]),
+      ("B", [20, 2, 2, 2, 2]),
+      ("C", [2, 2, 2, 2, 2]),
+      ("D", [5, 4, 3, 2, 1]),
+    ]
+
+    ids = weeks.map(((title, said)) => added(ann, title, 1, said[0]))
+    for date in 2..=5 {
+      wait(24h)
+      for i, (_, said) in weeks { say(ann, ids[i], date, said[date - 1]) }
+    }
+
+    expect on_agenda(lead) == ["C +4"] and stuck_list(lead) == ["B for 4", "A for 3"]
+    healthy = topic_of(lead.send(Server.task_details.get(ids[3])).card)
+    expect lead.send(Server.agenda.tick_off(healthy, none)) fails e
+      and e.message.contains("off the agenda")
+  })
+}
+
+test "every stuck task is listed, and of those that tie the older is first, whoever owns it" {
+  play(() => {
+    owners = [joined("ann"), joined("bo")]
+
+    // These end level with their first estimate, which isn't a date that anyone has discussed.
+    ids = List.filled_by(7, i => added(owners[i % 2], "Task {i}", 1, 5))
+    for date in 2..=4 {
+      wait(24h)
+      for i, id in reverse ids { say(owners[i % 2], id, date, 2) }
+    }
+
+    expect stuck_list(signed_in("admin")) == List.filled_by(7, i => "Task {i} for 3")
+  })
+}
+
+test "a stuck task that goes quiet is on both lists" with test_tabs {
+  play(() => {
+    _ = padded_task(joined("ann"))
+    wait(5 * 24h)
+    tab = signed_in("admin").open_tab("/agenda")
+    expect tab.texts(css(".stuck :is(.badge, .post small)")) == [
+      "Almost done for 4 days",
+      "No post for 2 days",
+      "Fri, Mar 5 · 2 days left · was due Tue, Mar 9",
+    ]
+    expect tab.texts(css(".quiet a")) == ["Search"]
+    tab.click("Tick off Search")
+    expect tab.count(css(".stuck")) == 0 and tab.texts(css(".quiet a")) == ["Search"]
   })
 }

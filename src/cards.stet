@@ -27,6 +27,7 @@ pub fn card_of(db: State, user: User, today: Workday, id: Str, task: Task) -> Ca
   claim result.id == id and result.owner_id == task.owner_id
   claim history.has_right_slip(db, id, result.progress)
   claim history.has_right_missing_days(db, id, today, result.progress)
+  claim history.has_right_almost_done_days(db, id, result.progress)
 
   with_notes(db, user, card_without_notes(db, user, today, id, task))
 }
@@ -42,6 +43,7 @@ fn card_without_notes(db: State, user: User, today: Workday, id: Str, task: Task
   claim result.id == id and result.owner_id == task.owner_id
   claim history.has_right_slip(db, id, result.progress)
   claim history.has_right_missing_days(db, id, today, result.progress)
+  claim history.has_right_almost_done_days(db, id, result.progress)
 
   saved = access.posts(db, user, id)
   posts = saved.map(((day, author_id, post)) => DatedPost {
@@ -98,6 +100,7 @@ pub fn listed_cards_are_right(
     every card in cards {
       history.has_right_slip(db, card.id, card.progress)
         and history.has_right_missing_days(db, card.id, today, card.progress)
+        and history.has_right_almost_done_days(db, card.id, card.progress)
     }
   )
 }

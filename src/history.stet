@@ -108,6 +108,14 @@ pub spec fn is_almost_done(db: State, id: Str) -> Bool {
   any days: Int { is_almost_done_for(db, id, days) }
 }
 
+// It's the longest such stretch, or 0 if there's none.
+pub spec fn has_right_almost_done_days(db: State, id: Str, shown: Progress) -> Bool {
+  (shown.almost_done_days == 0 or is_almost_done_for(db, id, shown.almost_done_days))
+    and every days: Int {
+      if is_almost_done_for(db, id, days) { days <= shown.almost_done_days }
+    }
+}
+
 spec fn is_almost_done_for(db: State, id: Str, days: Int) -> Bool {
   days >= 3 and any first: Workday {
     has_post(db, id, first)

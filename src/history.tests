@@ -20,6 +20,7 @@ type Step =
   | post(Job, Estimate)
   | post_tomorrow(Job, Estimate)
   | post_for_yesterday(Job)
+  | both_almost_done_tomorrow
   | drop_task(Job)
   | hand_over(Job, Person)
   | tick(Job)
@@ -41,6 +42,20 @@ fn Page.is_slipping(self) -> Bool { @latest().days_left > 0 and @slip() > 0 }
 fn Page.slip(self) -> Int {
   first = @posts[@posts.find_where(post => not post.is_dropped) else 0]
   @finish() - (@talks.last()?.finish else (first.day + first.days_left))
+}
+
+fn Page.almost_done_days(self) -> Int {
+  var days = 0
+  for post in reverse @posts {
+    if post.days_left is not (1 | 2) { break }
+    days = @latest().day - post.day + 1
+  }
+
+  if days >= 3 { days } else { 0 }
+}
+
+fn Page.is_stuck(self) -> Bool {
+  @almost_done_days() > 0 and not @is_slipping() and @talks.last()?.finish != @finish()
 }
 
 fn Page.missing(self, today: Int) -> List<Int> {
@@ -70,13 +85,14 @@ fn Diary.today(self) -> Int {
 fn Diary.client(self, person: Person) -> TestClient { @people[Int(person)].0 }
 fn Diary.id_of(self, person: Person) -> Text { @people[Int(person)].1 }
 
-test "the server agrees with a plain diary" (steps: Steps) with scenarios {
+test "the server agrees with a plain diary" (steps: Steps, is_padded: Bool) with scenarios {
   set_time_limit(120s)
   play(() => {
     var diary = Diary { people: [invited("ann"), invited("bo"), invited("lea", :lead)], pages: [] }
+    days_left: DaysLeft = if is_padded { 20 } else { 1 }
     for owner in [Person.ann, :bo] {
-      id = added(diary.client(owner), "A task", 1, 1)
-      diary.pages.push(Page { id, owner, posts: [Said { day: 0, days_left: 1, author: owner }] })
+      id = added(diary.client(owner), "A task", 1, days_left)
+      diary.pages.push(Page { id, owner, posts: [Said { day: 0, days_left, author: owner }] })
     }
 
     for step in steps {
@@ -94,6 +110,10 @@ fn Diary.follow(edit self, step: Step) {
       @post(job, @today(), days_left)
     }
     :post_for_yesterday(job) => @post(job, @today() - 1, 9)
+    :both_almost_done_tomorrow => {
+      @pass_days(1)
+      for job in Job.all { @post(job, @today(), 2) }
+    }
     :drop_task(job) => @drop_task(job)
     :hand_over(job, person) => {
       page = copy @pages[Int(job)]
@@ -169,8 +189,9 @@ fn Diary.tick(edit self, job: Job) {
   }
 
   reply = @client(:lea).post_call(Server.agenda.tick_off(Seen.of(topic), "Keep going."))
-  expect reply.status() < 500 and (reply.status() == 200) == page.is_slipping()
-  if not page.is_slipping() { return }
+  is_allowed = page.is_slipping() or page.is_stuck()
+  expect reply.status() < 500 and (reply.status() == 200) == is_allowed
+  if not is_allowed { return }
   @pages[Int(job)].talks.push(Talked { day: today, finish: page.finish(), owner: page.owner })
   @last_written = today
 }
@@ -204,4 +225,8 @@ fn Diary.compare(self) {
   quiet = @pages.filter(page => page.latest().days_left > 0 and page.latest().day < @today() - 1)
   expect current.to_discuss.map(it => copy it.id).sorted() == slipping.map(it => copy it.id)
   expect current.quiet.map(it => copy it.id).sorted() == quiet.map(it => copy it.id)
+
+  stuck = @pages.filter(page => page.is_stuck()).sorted_by(page => -page.almost_done_days())
+  expect current.stuck.map(it => (copy it.id, it.progress.almost_done_days))
+    == stuck.map(it => (copy it.id, it.almost_done_days()))
 }

@@ -32,3 +32,21 @@ pub fn most_slipped(cards: [Card]) -> List<Card> {
   ranked.truncate(agenda_size)
   ranked
 }
+
+// A padded estimate, or a typo that was ticked off, leaves a task weeks in hand before it slips.
+pub fn is_stuck(card: Card) -> Bool {
+  (progress, baseline) = (card.progress, card.progress.baseline)
+  is_as_discussed = baseline.was_discussed and progress.finish == baseline.finish
+  progress.status is :open
+    and progress.almost_done_days > 0
+    and not has_slipped(card)
+    and not is_as_discussed
+}
+
+// Of two tasks that have been almost done equally long, the older is first. It has the lesser id.
+pub fn longest_stuck(cards: [Card]) -> List<Card> {
+  claim every card in cards { result.has(card) == is_stuck(card) }
+  claim if cards.all_distinct(card => card.id) { result.all_distinct(card => card.id) }
+
+  cards.filter(is_stuck).sorted_by(card => (-i128(card.progress.almost_done_days), copy card.id))
+}

@@ -20,10 +20,12 @@ view AgendaScreen() at "/agenda" in Shell {
       <p>"The tasks that have slipped most since they were last discussed"</p>
     </hgroup>
   </header>
-  if @current.to_discuss.is_empty() {
+  if @current.to_discuss.is_empty() and @current.stuck.is_empty() {
     <p class="empty">
       "Nothing to talk over. No open task has slipped since it was last discussed."
     </p>
+  } else if @current.to_discuss.is_empty() {
+    <p class="muted">"No open task has slipped since it was last discussed."</p>
   } else {
     <ChartKey/>
     <div class="stack">
@@ -34,6 +36,9 @@ view AgendaScreen() at "/agenda" in Shell {
     <p class="muted">
       "{@current.left_off.with_noun("more task has", "more tasks have")} slipped, and will move up as you tick these off."
     </p>
+  }
+  if not @current.stuck.is_empty() {
+    <StuckTasks cards={@current.stuck} today={@current.today}/>
   }
   <div class="columns">
     <DiscussedToday cards={@current.discussed}/>
@@ -49,10 +54,7 @@ view AgendaItem(card: Card, today: Workday) {
           <strong>"+{card.progress.slip}"</strong>
           if card.progress.slip == 1 { "day" } else { "days" }
         </p>
-        <div>
-          <TaskTitle card={card}/>
-          <div class="row"><Owner name={card.owner}/><Warnings progress={card.progress}/></div>
-        </div>
+        <Heading card={card}/>
       </div>
       <p class="movement">{movement(card)}</p>
       <LatestPost card={card} today={today}/>
@@ -67,6 +69,30 @@ fn movement(card: Card) -> Text {
   baseline = card.progress.baseline
   occasion = if baseline.was_discussed { "last discussed" } else { "first posted" }
   "Moved from {short_date(baseline.finish)} to {short_date(card.progress.finish)} since it was {occasion}, on {short_date(baseline.day)}."
+}
+
+view StuckTasks(cards: List<Card>, today: Workday) {
+  <section class="stuck">
+    <h2>"Stuck at almost done"</h2>
+    <p class="muted">"These haven't slipped, but they keep saying one or two days left."</p>
+    <div class="columns">
+      for card in cards {
+        <article class="card task stack" aria-label={card.title}>
+          <Heading card={card}/>
+          <LatestPost card={card} today={today}/>
+          <LatestNote card={card}/>
+          <TickForm card={card}/>
+        </article>
+      }
+    </div>
+  </section>
+}
+
+view Heading(card: Card) {
+  <div>
+    <TaskTitle card={card}/>
+    <div class="row"><Owner name={card.owner}/><Warnings progress={card.progress}/></div>
+  </div>
 }
 
 view TickForm(card: Card) {
