@@ -1,9 +1,12 @@
+import calls { Edit }
 import test_tabs { css }
 import server/scenarios { wait }
 import ../share/workdays { march }
 import ./account { joined }
 import ./main { play }
+import ./people { invited }
 import ./standup { added, in_card, say }
+import ./task_details
 
 test "closed tasks are listed with how they turned out, latest first" with scenarios, test_tabs {
   set_time_limit(120s)
@@ -53,5 +56,26 @@ test "correcting why a task was dropped doesn't make it done" with scenarios, te
     expect ann.send(Server.closed_tasks.latest()).map(it => (it.status, it.slip))
       == [(:dropped, none)]
     expect preview == ["It stays dropped. An estimate would reopen it."]
+  })
+}
+
+test "a task is listed under whoever closed it, and not its new owner" with scenarios, test_tabs {
+  set_time_limit(120s)
+  play(() => {
+    ((ann, ann_id), (bo, bo_id)) = (invited("Ann"), invited("Bo"))
+    id = added(ann, "Search", 1, 1)
+    wait(4 * 24h)
+    say(ann, id, 5, 0)
+    _ = ann.send(Server.task_details.hand_over(id, Edit.of(ann_id, bo_id)))
+    (tab, cells) = (ann.open_tab("/closed"), css("tbody tr > :is(:nth-child(2), :nth-child(7))"))
+    expect tab.texts(cells) == ["Ann", "3 days late"]
+    expect tab.has_text(css("thead th:nth-child(2)"), "Closed by")
+    tab.close()
+
+    wait(72h)
+    say(bo, id, 8, 1)
+    wait(24h)
+    say(bo, id, 9, 0)
+    expect ann.open_tab("/closed").texts(cells) == ["Bo", "5 days late"]
   })
 }
