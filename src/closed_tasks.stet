@@ -5,6 +5,7 @@ import server/backend { User }
 import ../share/workdays
 import ./access
 import ./cards { card_of }
+import ./history
 import ./progress { Status }
 import ./rows { Task }
 import ./state { State }
@@ -27,6 +28,10 @@ pub ClosedTask is fields.Fields
 const max_listed = 500
 
 export query latest(user: User, db: State) -> List<ClosedTask> {
+  claim if succeeds and history.tasks_match_posts(db) {
+    every row in result { history.was_closed_by(db, row.id, row.owner) }
+  }
+
   access.latest_closed(db, user, max_listed).map(((id, task)) => outcome_of(db, user, id, task))
 }
 

@@ -31,6 +31,16 @@ spec fn is_latest_post(db: State, id: Str, day: Workday) -> Bool {
   }
 }
 
+// The task's latest post has no days left, and `name` is its author's.
+pub spec fn was_closed_by(db: State, id: Str, name: Str) -> Bool {
+  any day: Workday {
+    is_latest_post(db, id, day)
+      and post_on(db, id, day)?.entry.days_left == 0
+      and db.posts.row((id, day)) is some(stored)
+      and name == (db.names.row(stored.owner) else "")
+  }
+}
+
 spec fn finish_posted_on(db: State, id: Str, day: Workday) -> Int? {
   post = try post_on(db, id, day)
   day + post.entry.days_left

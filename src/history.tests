@@ -5,6 +5,7 @@ import server/scenarios { TestClient, kill, move_clock, start }
 import ../share/workdays { march }
 import ./account { signed_in }
 import ./agenda { Topic }
+import ./closed_tasks
 import ./main { play }
 import ./people { invited }
 import ./rows { DaysLeft }
@@ -115,12 +116,7 @@ fn Diary.follow(edit self, step: Step) {
       for job in Job.all { @post(job, @today(), 2) }
     }
     :drop_task(job) => @drop_task(job)
-    :hand_over(job, person) => {
-      page = copy @pages[Int(job)]
-      owners = Edit.of(@id_of(page.owner), @id_of(person))
-      _ = @client(:lea).send(Server.task_details.hand_over(page.id, owners))
-      @pages[Int(job)].owner = person
-    }
+    :hand_over(job, person) => @hand_over(job, person)
     :tick(job) => @tick(job)
     :undo(job) => @undo(job)
     :move_clock(days) => @pass_days(max(days, -@clock))
@@ -179,6 +175,14 @@ fn Diary.write(edit self, job: Job, said: Said) {
   @last_written = said.day
 }
 
+fn Diary.hand_over(edit self, job: Job, person: Person) {
+  (page, lead) = (copy @pages[Int(job)], @client(:lea))
+  closed = lead.send(Server.closed_tasks.latest())
+  _ = lead.send(Server.task_details.hand_over(page.id, Edit.of(@id_of(page.owner), @id_of(person))))
+  @pages[Int(job)].owner = person
+  expect lead.send(Server.closed_tasks.latest()) == closed
+}
+
 fn Diary.tick(edit self, job: Job) {
   (page, today) = (copy @pages[Int(job)], @today())
   topic = Topic {
@@ -229,4 +233,9 @@ fn Diary.compare(self) {
   stuck = @pages.filter(page => page.is_stuck()).sorted_by(page => -page.almost_done_days())
   expect current.stuck.map(it => (copy it.id, it.progress.almost_done_days))
     == stuck.map(it => (copy it.id, it.almost_done_days()))
+
+  listed = @client(:ann).send(Server.closed_tasks.latest())
+  closed = @pages.filter(page => page.latest().days_left == 0)
+  expect listed.map(it => (copy it.id, copy it.owner)).sorted()
+    == closed.map(it => (copy it.id, Text(it.latest().author.name)))
 }
