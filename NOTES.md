@@ -8,7 +8,6 @@ Each of these can do harm that no rule or proof stops.
 
 - **Should a correction undo the date that was discussed?** It doesn't. If Ann types 22 for 2, is ticked off and then corrects it, her task can say "two days left" for four weeks and stay off the agenda, unless a lead undoes the tick that day. The board still marks it "almost done". Slip could count from the corrected date when that's earlier, but the brief says the date at the discussion.
 - **May a lead take over anyone's task?** Yes, since a leaver's would otherwise stay open for good. So a lead can take Ann's task, post on it in their own name and hand it back, and she can't post on it that day. Hand-overs aren't recorded, and need no consent. Leads could be limited to the tasks of people who are disabled.
-- **Whose is a closed task?** Its present owner's. So Ann can finish late and then hand it to Bo, and the closed list shows it as his. That could name whoever closed it instead.
 - **May two people have the same name?** Yes, and anyone can change theirs. Posts show only the present name, so one person's can pass for another's. Names could be unique, or only set by leads.
 - **What if the server's clock is wrong?** Today never goes back before the day of the team's latest post, tick or change of time zone.
   - If the clock is set back before any of those is saved on a new day, the day before reopens, and its posts can be rewritten. Closing each day at midnight would stop that, but then any fast clock would strand the team, as below.
@@ -47,6 +46,7 @@ One server is one team, and people get in only by invitation.
 13. Rewording a post doesn't change what became of its task. So to mark as done a task that was dropped today, its owner corrects the post to an estimate, and then to 0.
 14. Nobody can start a task once they've posted on 200 that day. That never stops a post on a task that they already have.
 15. An open task that's marked almost done has slipped, or is on the agenda under "Stuck at almost done", or still has exactly the finish date that was last discussed.
+16. Handing over a closed task never changes what the closed list says of it.
 
 ## Other rules that a user would notice
 - A day ends at midnight in the team's time zone, which is UTC until a lead sets it.
@@ -64,3 +64,4 @@ One server is one team, and people get in only by invitation.
 - The agenda says "Nothing to talk over" only when no task has slipped and that list is empty.
 - A task is quiet if it got no post on the last weekday, and has none yet today.
 - The list of closed tasks has the latest 500. Older ones keep their addresses.
+- That list and its filter name whoever made the post that closed the task, done or dropped. A closed task can be handed over, so that someone else can reopen it. The other screens name its present owner.

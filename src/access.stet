@@ -70,6 +70,7 @@ pub fn latest_closed(db: State, _user: User, limit: Int) -> List<(Text, Task)> {
 // Each has its day and its author's id, and the oldest is first.
 pub fn posts(db: State, user: User, task_id: Str) -> List<(Workday, Text, Post)> {
   claim every (day, _, post) in result { history.post_on(db, task_id, day) == post }
+  claim every (day, author_id, _) in result { db.posts.row((task_id, day))?.owner == author_id }
   claim every day: Workday {
     if history.has_post(db, task_id, day) {
       any row in result { row.0 == day }

@@ -79,3 +79,31 @@ test "a task is listed under whoever closed it, and not its new owner" with scen
     expect ann.open_tab("/closed").texts(cells) == ["Bo", "5 days late"]
   })
 }
+
+test "the filter finds a dropped task by whoever dropped it" with scenarios, test_tabs {
+  set_time_limit(120s)
+  play(() => {
+    ((ann, ann_id), (bo, bo_id)) = (invited("Ann"), invited("Bo"))
+    (id, _) = (added(ann, "Unwanted", 1, 3), added(bo, "Quick", 1, 0))
+    ann.send(Server.standup.drop_task(id, march(1), "Nobody needs it."))
+    _ = ann.send(Server.task_details.hand_over(id, Edit.of(ann_id, bo_id)))
+    tab = bo.open_tab("/closed")
+    tab.click(css("button:not(th *)", text: "Closed by"))
+    tab.click("Ann")
+    expect tab.texts(css("tbody a")) == ["Unwanted"]
+  })
+}
+
+test "someone who posts 0 on a closed task can't add days to another's record" with scenarios {
+  play(() => {
+    ((ann, ann_id), (bo, bo_id)) = (invited("Ann"), invited("Bo"))
+    id = added(ann, "Search", 1, 1)
+    wait(24h)
+    say(ann, id, 2, 0)
+    _ = ann.send(Server.task_details.hand_over(id, Edit.of(ann_id, bo_id)))
+    wait(24h)
+    say(bo, id, 3, 0)
+    row = copy ann.send(Server.closed_tasks.latest())[0]
+    expect row.closed_by == "Bo" and row.slip == 1
+  })
+}

@@ -236,6 +236,6 @@ fn Diary.compare(self) {
 
   listed = @client(:ann).send(Server.closed_tasks.latest())
   closed = @pages.filter(page => page.latest().days_left == 0)
-  expect listed.map(it => (copy it.id, copy it.owner)).sorted()
+  expect listed.map(it => (copy it.id, copy it.closed_by)).sorted()
     == closed.map(it => (copy it.id, Text(it.latest().author.name)))
 }

@@ -25,7 +25,7 @@ view ClosedScreen() at "/closed" in Shell {
 view ClosedTable(closed: List<ClosedTask>) {
   live columns = [
     data_table.column("title", "Task"),
-    data_table.column("owner", "Owner", filter: true),
+    data_table.column("closed_by", "Closed by", filter: true),
     data_table.column("status", "Outcome"),
     data_table.column("closed_on", "Closed on"),
     data_table.column("first_estimate", "First estimate", numeric: true),
