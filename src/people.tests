@@ -1,8 +1,8 @@
 import calls { Edit }
 import tasks
 import test_tabs { open_tab }
-import server/scenarios { TestClient, anonymous, checkpoint, stored_rows }
-import ./account { mailed_code, signed_in }
+import server/scenarios { TestClient, anonymous, checkpoint, consistently, stored_rows }
+import ./account { UserName, mailed_code, signed_in }
 import ./main { play }
 import ./people
 import ./reset
@@ -146,5 +146,50 @@ test "if an invitation is accepted as it's withdrawn, just one of those happens"
     (is_accepted, is_withdrawn) = (replies[0].status() == 200, replies[1].status() == 200)
     expect is_accepted != is_withdrawn
     expect admin.send(Server.people.list()).any(person => person.name == "ann") == is_accepted
+  })
+}
+
+// ## Names
+
+fn rename(person: TestClient, name: UserName) {
+  _ = person.send(Server.account.rename(Edit.of(person.send(Server.account.my_name()), name)))
+}
+
+fn names_seen_by(staff: TestClient) -> List<Text> {
+  staff.send(Server.people.list()).map(person => copy person.name).sorted()
+}
+
+const taken = "That name is taken."
+
+test "nobody can change to another's name, even once they're disabled" with scenarios, test_tabs {
+  play(() => {
+    ((ann, ann_id), (bo, _), admin) = (invited("Ann"), invited("Bo"), signed_in("admin"))
+    rename(ann, "Ann Lee")
+    admin.send(Server.people.set_disabled(ann_id, each(false, true)))
+    tab = bo.open_tab("/account")
+    tab.type("Your name", " ann  lee ")
+    tab.click("Save name")
+    expect names_seen_by(admin) == ["Admin", "Ann Lee", "Bo"]
+    expect tab.is_visible(taken) and tab.value("Your name") == " ann  lee "
+
+    tab.type("Your name", "BO")
+    tab.click("Save name")
+    expect names_seen_by(admin) == ["Admin", "Ann Lee", "BO"] and not tab.is_visible(taken)
+  })
+}
+
+test "an invitation in another's name makes no account and sends no mail"
+    with scenarios, test_tabs {
+  play(() => {
+    rename(invited("Ann").0, "Ann Lee")
+    (admin, since) = (signed_in("admin"), checkpoint())
+    tab = admin.open_tab("/people")
+    tab.type("Their name", "ANN LEE")
+    tab.type("Their email", "mal@example.com")
+    tab.click("Invite")
+    expect names_seen_by(admin) == ["Admin", "Ann Lee"]
+    expect tab.is_visible(taken) and tab.value("Their name") == "ANN LEE"
+    expect tab.value("Their email") == "mal@example.com"
+    expect consistently(20s, () => since.outgoing_calls("MAIL mal@example.com").is_empty())
   })
 }
