@@ -4,6 +4,23 @@ import ../share/workdays { Workday }
 import ./rows { DaysLeft, Post, Task }
 import ./state { State }
 import ./history
+import ./names
+
+// Only an admin who's added from the settings gets their first name in a change of their own. A name
+// mustn't stop that, since it's the way back in when no admin can sign in.
+pub fn no_name_is_newly_shared(before: State, after: State, user_id: Str, is_admin: Bool) -> Bool {
+  after.names.all_changes(before.names, (id, old_name, _) => {
+    if is_admin and id == user_id and old_name is none { return true }
+    after.names.all().keys().all(other_id => {
+      other_id == id or not share_a_name(after, id, other_id) or share_a_name(before, id, other_id)
+    })
+  })
+}
+
+fn share_a_name(db: State, id: Str, other_id: Str) -> Bool {
+  name = db.names.get(id) else return false
+  db.names.get(other_id) is some(other) and names.key_of(name) == names.key_of(other)
+}
 
 pub fn tasks_stay(before: State, after: State) -> Bool {
   after.tasks.all_changes(before.tasks, (_, _, new_task) => new_task is not none)

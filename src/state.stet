@@ -86,6 +86,12 @@ pub State is saved_state.Stored {
     kept_names = tx.keeps_rule("only a lead can set someone else's name", only_own_name or is_lead)
     proved require kept_names
 
+    kept_apart = tx.keeps_rule(
+      "two accounts don't come to share a name",
+      rules.no_name_is_newly_shared(before, after, user_id, tx.role >= Role.admin.rank()),
+    )
+    proved require kept_apart
+
     kept_zone = tx.keeps_rule(
       "only a lead can change the time zone",
       is_lead or calendar.zone == before.calendar.zone,

@@ -57,6 +57,29 @@ test "only a lead can set someone else's name" {
     == "only a lead can set someone else's name"
 }
 
+// Ann and Amy are both called Ann already.
+fn broken_by_naming(user_id: Str, role: Role, id: Str, name: UserName) -> Text? {
+  var before = State {}
+  before.names.insert("ann", "Ann")
+  before.names.insert("amy", "Ann")
+  before.names.insert("bo", "Bo")
+  var after = copy before
+  after.names.put(id, name)
+  first_broken(before, after, user_id, role)
+}
+
+test "two accounts don't come to share a name" {
+  rule = "two accounts don't come to share a name"
+  expect broken_by_naming("bo", each(Role.member, Role.admin), "bo", " ANN") == rule
+  expect broken_by_naming("amy", :member, "amy", "bo") == rule
+  expect broken_by_naming("bo", :admin, "new", "Ann") == rule
+  expect broken_by_naming("new", :lead, "new", "Ann") == rule
+
+  expect broken_by_naming("bo", :member, "bo", "BO") is none
+  expect broken_by_naming("amy", :member, "amy", "ANN") is none
+  expect broken_by_naming("new", :admin, "new", "Ann") is none
+}
+
 test "a task is never deleted" {
   expect broken_by("ann", :admin, it => it.tasks.remove("1")) == "a task is never deleted"
 }
