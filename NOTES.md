@@ -8,7 +8,6 @@ Each of these can do harm that no rule or proof stops.
 
 - **Should a correction undo the date that was discussed?** It doesn't. If Ann types 22 for 2, is ticked off and then corrects it, her task can say "two days left" for four weeks and stay off the agenda, unless a lead undoes the tick that day. The board still marks it "almost done". Slip could count from the corrected date when that's earlier, but the brief says the date at the discussion.
 - **May a lead take over anyone's task?** Yes, since a leaver's would otherwise stay open for good. So a lead can take Ann's task, post on it in their own name and hand it back, and she can't post on it that day. Hand-overs aren't recorded, and need no consent. Leads could be limited to the tasks of people who are disabled.
-- **May two people have the same name?** Yes, and anyone can change theirs. Posts show only the present name, so one person's can pass for another's. Names could be unique, or only set by leads.
 - **What if the server's clock is wrong?** Today never goes back before the day of the team's latest post, tick or change of time zone.
   - If the clock is set back before any of those is saved on a new day, the day before reopens, and its posts can be rewritten. Closing each day at midnight would stop that, but then any fast clock would strand the team, as below.
   - If one is saved while the clock is days fast, the team stays on that day until the real date catches up or a backup is restored, and the days in between are missing. An admin could be given a reset, but could then rewrite earlier days too.
@@ -47,9 +46,11 @@ One server is one team, and people get in only by invitation.
 14. Nobody can start a task once they've posted on 200 that day. That never stops a post on a task that they already have.
 15. An open task that's marked almost done has slipped, or is on the agenda under "Stuck at almost done", or still has exactly the finish date that was last discussed.
 16. Handing over a closed task never changes what the closed list says of it.
+17. No change of name and no invitation makes two accounts share a name that they didn't share before. README.md has the limits of that.
 
 ## Other rules that a user would notice
 - A day ends at midnight in the team's time zone, which is UTC until a lead sets it.
+- A form that's given a taken name says so, and keeps what was typed. A refused invitation makes no account, sends no mail and leaves any earlier link working.
 - A task starts with its first post, and has at most one post a day. Today's can be corrected, and isn't missing until the day has ended.
 - A title has up to 80 characters, a sentence or a note up to 280, and an estimate is 0 to 250 days.
 - Posting 0 closes a task as done, and its owner can also close it as dropped. A new estimate reopens it, and the days in between aren't missing. Its slip is still counted from its last discussion or first post.

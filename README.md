@@ -12,6 +12,15 @@ Open http://127.0.0.1:8080 and sign in with those. Give your name on your accoun
     stet test --thorough --scripts    # runs the tests, which need Node 22.15 or later and Chromium
     stet accept                       # records the saved types, after they change
 
+## Names
+
+A change of name or an invitation is refused if it would give someone the name of another account, even an invited or disabled one. Capitals, spaces at the ends and repeated spaces are ignored. That has limits:
+
+- Names that are already shared stay. Either person can keep theirs, or change to a free one.
+- A name never stops an admin being added from the server's settings, so several can be called "Admin".
+- Letters that merely look alike count as different, such as a Latin and a Cyrillic A. So does a name with an accent or an invisible character added.
+- A name is free once its holder changes it, or their invitation is withdrawn. Posts always show their author's present name.
+
 ## What's proved
 
 These are proved for every change that the server can save, and all but the one about the clock are checked again as it's saved (src/state.stet):
@@ -20,6 +29,7 @@ These are proved for every change that the server can save, and all but the one 
 - Only today's posts, ticks and notes can be written, and only today's ticks and notes removed. No change, including one of time zone, moves today back, or on once the team has a task.
 - Whatever the clock does, no post or tick from before the day of the team's latest one is added, changed or removed. On data that the first release saved, that starts with the next post or tick that's dated no earlier than those.
 - Only a lead or an admin can tick a task off, change the time zone or set someone else's name.
+- No two accounts come to share a name, except when an admin is added from the settings. Which spellings count as one name is only tested.
 - A tick records the finish date that was last posted. Its note is saved for whoever owns the task then, never passes to anyone else, and is deleted if the tick is undone.
 - A task is never deleted. Only its owner can change it, except that a lead or an admin can hand it over. Nobody starts one after posting on 200 that day.
 - Rewording a post never turns a dropped task into a done one, or the reverse.
@@ -34,6 +44,7 @@ These are proved of what the server works out from its saved rows. src/history.s
 - The agenda's "Stuck at almost done" has just the open tasks that are almost done, haven't slipped and don't have the finish date that was last discussed. The longest is first, and ties go by id. None is there twice, on the same condition as above (src/agenda.stet). That an older task has a lesser id is only tested.
 - An owner's first post of the day is accepted and saved as it was sent, unless the task already has a later one. A new task and a drop are saved as they were sent too, and a correction as its reply says (src/standup.stet). A lead whose screen is up to date can tick off any open task that has slipped or is on that list, and no other task can be ticked off. A tick is only saved with the finish date, the owner and the note that they sent, and can be undone on that day and no other (src/agenda.stet).
 - Each task on the closed list has no days left in its latest post, and is listed under that post's author. Handing a task over doesn't change its row there (src/closed_tasks.stet). That the list then has the same tasks in the same order is only tested.
+- A name is only refused as taken if another account has it (src/names.stet).
 - Someone who counts down as fast as the days go by never ends up later than their first estimate (src/progress.stet). Each weekday counts as one day, and a weekend as none (share/workdays.stet).
 - A note can be read by leads, admins and the person it's saved for, and by nobody else (src/access.stet). Adding, changing or removing one makes no difference to the stand-up, board, task page or closed list that another member is sent, or to a refusal of those (src/privacy.stet). Other routes are only tested for that, and timing isn't covered.
 
@@ -41,7 +52,7 @@ The first three of those are proved of the functions that make a task's card. Th
 
 ## What's checked as it runs
 
-The proofs take a task's last discussion to be the one with the greatest id. That each new tick gets such an id is checked at every change, but not proved.
+The proofs take a task's last discussion to be the one with the greatest id. That each new tick gets such an id is checked at every change, but not proved. That an admin from the settings is added in an admin's own change, which the rule about names relies on, is checked as they're added.
 
 ## What's only tested
 

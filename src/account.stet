@@ -1,6 +1,7 @@
 // Signing in, and a user's own account.
 import calls { Edit }
 import server/backend { Password, Session, User }
+import ./names
 import ./roles { Role }
 import ./state { database, State }
 
@@ -19,7 +20,7 @@ export query is_admin(user: User) -> Bool { user.role >= Role.admin.rank() }
 
 export mutation rename(user: User, edit db: State, name: Edit<UserName>) -> UserName {
   new_name = name.over(own_name(db, user))
-  db.names.put(user.id, new_name)
+  names.set(edit db, user.id, new_name)
   new_name
 }
 

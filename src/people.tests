@@ -1,7 +1,7 @@
 import calls { Edit }
 import tasks
 import test_tabs { open_tab }
-import server/scenarios { TestClient, anonymous, checkpoint, consistently, stored_rows }
+import server/scenarios { TestClient, anonymous, checkpoint, consistently, start, stored_rows }
 import ./account { UserName, mailed_code, signed_in }
 import ./main { play }
 import ./people
@@ -191,5 +191,59 @@ test "an invitation in another's name makes no account and sends no mail"
     expect tab.is_visible(taken) and tab.value("Their name") == "ANN LEE"
     expect tab.value("Their email") == "mal@example.com"
     expect consistently(20s, () => since.outgoing_calls("MAIL mal@example.com").is_empty())
+  })
+}
+
+test "an invitation holds its name, can be sent again, and frees the name if it's withdrawn"
+    with scenarios {
+  play(() => {
+    ((bo, _), (_, cy_id), admin) = (invited("Bo"), invitation("Cy"), signed_in("admin"))
+    expect invitation("Cy").1 == cy_id
+    expect rename(bo, "Cy") fails e and e.message == taken
+    admin.send(Server.people.withdraw(cy_id))
+    rename(bo, "Cy")
+    expect names_seen_by(admin) == ["Admin", "Cy"]
+  })
+}
+
+test "inviting someone again in another's name leaves their first link working" with scenarios {
+  play(() => {
+    ((code, _), admin) = (invitation("Cy"), signed_in("admin"))
+    expect admin.send(Server.people.invite("admin", "cy@example.com", :lead)) fails e
+      and e.message == taken
+    anonymous().send(Server.reset.set_password(code, "a-password"))
+    cy = signed_in("Cy")
+    expect cy.send(Server.account.my_name()) == "Cy" and not cy.send(Server.account.is_lead())
+  })
+}
+
+test "of two changes and an invitation that want a name at once, one gets it" with scenarios {
+  play(() => {
+    ((ann, _), (bo, _), admin) = (invited("Ann"), invited("Bo"), signed_in("admin"))
+    replies = simulate(only: [], () => tasks.map_index(3, i => match i {
+      0 => ann.post_call(Server.account.rename(Edit.of(UserName("Ann"), "Cy")))
+      1 => bo.post_call(Server.account.rename(Edit.of(UserName("Bo"), "CY")))
+      else => admin.post_call(Server.people.invite("cy", "cy@example.com", :member))
+    }))
+
+    expect replies.count(reply => reply.contains(taken)) == 2
+    expect names_seen_by(admin).count(name => name.lower_ascii() == "cy") == 1
+  })
+}
+
+test "a name never stops an admin from the settings, and those who share one can go on"
+    with scenarios {
+  play(() => {
+    start(["ADMIN_EMAIL=rescue@example.com"])
+    (first, second) = (signed_in("admin"), signed_in("rescue"))
+    expect second.send(Server.account.is_admin()) and names_seen_by(second) == ["Admin", "Admin"]
+
+    start([])
+    for admin in [copy first, copy second] { _ = added(admin, "Search", 1, 2) }
+    (keeper, changer) = if each(false, true) { (first, second) } else { (second, first) }
+    rename(keeper, "ADMIN")
+    rename(changer, "Ines")
+    expect rename(changer, "Admin") fails e and e.message == taken
+    expect names_seen_by(keeper) == ["ADMIN", "Ines"]
   })
 }

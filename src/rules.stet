@@ -6,8 +6,8 @@ import ./state { State }
 import ./history
 import ./names
 
-// Only an admin who's added from the settings gets their first name in a change of their own. A name
-// mustn't stop that, since it's the way back in when no admin can sign in.
+// Only an admin who's added from the settings gets their first name in a change of their own. A
+// name mustn't stop that, since it's the way back in when no admin can sign in.
 pub fn no_name_is_newly_shared(before: State, after: State, user_id: Str, is_admin: Bool) -> Bool {
   after.names.all_changes(before.names, (id, old_name, _) => {
     if is_admin and id == user_id and old_name is none { return true }
