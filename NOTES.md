@@ -1,24 +1,7 @@
 # Notes
 
 ## Open questions
-The brief leaves these open. Each says what the app does until the owner decides otherwise.
-
-### To decide before a release
-Each of these can do harm that no rule or proof stops.
-
-- **Should a correction undo the date that was discussed?** It doesn't. If Ann types 22 for 2, is ticked off and then corrects it, her task can say "two days left" for four weeks and stay off the agenda, unless a lead undoes the tick that day. The board still marks it "almost done". Slip could count from the corrected date when that's earlier, but the brief says the date at the discussion.
-- **May a lead take over anyone's task?** Yes, since a leaver's would otherwise stay open for good. So a lead can take Ann's task, post on it in their own name and hand it back, and she can't post on it that day. Hand-overs aren't recorded, and need no consent. Leads could be limited to the tasks of people who are disabled.
-- **What if the server's clock is wrong?** Today never goes back before the day of the team's latest post, tick or change of time zone.
-  - If the clock is set back before any of those is saved on a new day, the day before reopens, and its posts can be rewritten. Closing each day at midnight would stop that, but then any fast clock would strand the team, as below.
-  - If one is saved while the clock is days fast, the team stays on that day until the real date catches up or a backup is restored, and the days in between are missing. An admin could be given a reset, but could then rewrite earlier days too.
-- **What about a post on a weekend?** It counts as Monday's, so Saturday's words can be rewritten until Monday ends. Friday's posts close when Friday does. Weekend posts could be refused instead.
-
-### Others
-- **Which date does "two days left" on Monday imply?** Wednesday: the work takes Monday and Tuesday, and is ready by Wednesday's stand-up. So 0 means done.
-- **Are holidays working days?** Yes, since the brief counts weekdays. A day off shows as missing.
-- **How short is the agenda?** Five tasks. When one is ticked off, the next moves up.
-- **Does a task slip while its owner says nothing?** No, since only a post implies a finish date. So that silence can't hide a task, the agenda lists the quiet ones separately.
-- **How many tasks may one person start?** 200 a day (rule 14). There's no limit on the total, and a lead can only clear junk by taking over and dropping each task. The board and the agenda stop loading at some tens of thousands of open tasks.
+- **Who closed a task that gets a second 0?** The owner of a closed task can post 0 on it again on a later day, which moves the day that it closed and how late it was. The closed list then names that post's author, so that Bo can't add days to Ann's record. Such a post could be refused instead.
 
 ## Rules that always hold
 One server is one team, and people get in only by invitation.
@@ -55,7 +38,6 @@ One server is one team, and people get in only by invitation.
 - A title has up to 80 characters, a sentence or a note up to 280, and an estimate is 0 to 250 days.
 - Posting 0 closes a task as done, and its owner can also close it as dropped. A new estimate reopens it, and the days in between aren't missing. Its slip is still counted from its last discussion or first post.
 - Correcting a task's first post isn't a slip, and dropping a task takes the place of that day's post. If that was its first, slip is counted from the estimate that reopens it.
-- Correcting today's post after a discussion doesn't move the date that was discussed, so it can put the task back on the agenda.
 - Of two tasks that have slipped equally, the one that has waited longer for a discussion comes first.
 - Only a task that has slipped, or is on the agenda's "Stuck at almost done", can be ticked off. Either tick is a discussion. Any lead can undo a tick on the day that it was made, which deletes its note.
 - A tick is refused if the task was handed over after the lead saw it, so that a note doesn't go to someone it wasn't written for. They can then tick again.
@@ -66,3 +48,16 @@ One server is one team, and people get in only by invitation.
 - A task is quiet if it got no post on the last weekday, and has none yet today.
 - The list of closed tasks has the latest 500. Older ones keep their addresses.
 - That list and its filter name whoever made the post that closed the task, done or dropped. A closed task can be handed over, so that someone else can reopen it. The other screens name its present owner.
+
+### The owner's decisions, and their limits
+- **A correction doesn't move the date that was discussed.** So it can put a task back on the agenda, or show it as having gained. If Ann types 22 for 2, is ticked off and corrects it, her task won't slip for four weeks, unless a lead undoes that tick on the day or ticks it off again from "Stuck at almost done". That list only catches one or two days left, so a task that keeps saying three stays off the agenda until it slips.
+- **A lead may take over anyone's task,** since a leaver's would otherwise stay open for good. So a lead can take Ann's task, post on it in their own name and hand it back, and she can't post on it that day. Hand-overs aren't recorded, and need no consent.
+- **A weekend's post is Monday's,** so Saturday's words can be rewritten until Monday ends. Friday's posts close when Friday does.
+- **If the server's clock is wrong,** today never goes back before the day of the team's latest post, tick or change of time zone.
+  - If the clock is set back before any of those is saved on a new day, the day before reopens, and its posts can be rewritten.
+  - If one is saved while the clock is days fast, the team stays on that day until the real date catches up or a backup is restored, and the days in between are missing.
+- **One person may start 200 tasks a day** (rule 14). There's no limit on the total, and a lead can only clear junk by taking over and dropping each task. The board and the agenda stop loading at some tens of thousands of open tasks.
+- **"Two days left" on Monday means Wednesday.** The work takes Monday and Tuesday, and is ready by Wednesday's stand-up. So 0 means done.
+- **Holidays are working days,** so a day off shows as missing.
+- **The agenda has five slipped tasks.** When one is ticked off, the next moves up.
+- **A task doesn't slip while its owner says nothing,** since only a post implies a finish date. The agenda lists the quiet ones separately.

@@ -1,6 +1,6 @@
 # Still Two Days Left
 
-A daily stand-up for one team. Each morning, people post a sentence about each of their open tasks and the working days that it still needs. The app draws the finish date that every post implies, so a healthy task stays level and one that's always "two days left" climbs. The lead gets an agenda of the five tasks that have slipped most since they were last discussed, and of those that are stuck at almost done without slipping, and ticks them off. [NOTES.md](NOTES.md) has the rules, and the questions that the brief left open.
+A daily stand-up for one team. Each morning, people post a sentence about each of their open tasks and the working days that it still needs. The app draws the finish date that every post implies, so a healthy task stays level and one that's always "two days left" climbs. The lead gets an agenda of the five tasks that have slipped most since they were last discussed, and of those that are stuck at almost done without slipping, and ticks them off. [NOTES.md](NOTES.md) has the rules, and the owner's decisions with their limits.
 
 ## Starting it
 
