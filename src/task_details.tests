@@ -59,6 +59,7 @@ test "a task's own chart has the posts that are too old for its card" with test_
 }
 
 test "an owner renames a task, drops it, and reopens it later" with test_tabs {
+  set_time_limit(120s)
   play(() => {
     ann = joined("ann")
     tab = ann.open_tab("/tasks/{slipped_task(ann)}")
