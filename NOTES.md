@@ -1,7 +1,8 @@
 # Notes
 
 ## Open questions
-- **Who closed a task that gets a second 0?** The owner of a closed task can post 0 on it again on a later day, which moves the day that it closed and how late it was. The closed list then names that post's author, so that Bo can't add days to Ann's record. Such a post could be refused instead.
+- **May a lead cancel the leave of someone who's been disabled?** The ticket lets a lead book and cancel for anyone who could be handed a task. For now a lead can't book for a leaver, but can cancel what they left, since nobody else could take it off the list.
+- **Should a booking, a cancellation or a hand-over close the days before it?** For now each does, as a post does, or setting the clock back would let one change what a closed day shows. So one that's saved under a fast clock also keeps the team on that day.
 
 ## Rules that always hold
 One server is one team, and people get in only by invitation.
@@ -9,8 +10,8 @@ One server is one team, and people get in only by invitation.
 | Who | May see | May do |
 |-|-|-|
 | A visitor, or someone who's been disabled | Nothing of the team's | Nothing to the team's work |
-| A member | Every task, post and chart, and when a task was discussed | Add tasks of their own, post on them, rename them and hand them over |
-| A lead | That, the agenda, every discussion's note and everyone's email address | That, tick tasks off, hand over anyone's task, set the time zone, and invite or disable members |
+| A member | Every task, post and chart, when a task was discussed, and everyone's time off | Add tasks of their own, post on them, rename them and hand them over, and book or cancel their own leave |
+| A lead | That, the agenda, every discussion's note and everyone's email address | That, tick tasks off, hand over anyone's task, book or cancel holidays and others' leave, set the time zone, and invite or disable members |
 | An admin | What a lead sees | What a lead does, and give out roles |
 
 1. Only a task's owner can post its estimate, and only in their own name.
@@ -18,7 +19,7 @@ One server is one team, and people get in only by invitation.
 3. Nobody can replace someone else's post, even after taking over the task.
 4. Changing the time zone never reopens a day that has closed. Once the team has a task, it can't move to a zone where today's stand-up has already closed. Moving east still brings midnight closer.
 5. Slip is counted in whole weekdays, from the finish date that was implied at the last discussion, or else by the first post. A drop implies no finish date, so it never counts as that post.
-6. A weekday on which an open task got no post shows as missing. A weekend never does.
+6. A closed weekday on which an open task got no post shows as off if it was a day off for whoever owned the task when it ended, and otherwise as missing. A weekend never shows as either.
 7. The agenda has the open tasks that have slipped most. None is left off for one that has slipped less.
 8. Only a lead can tick a task off, and only at the finish date that they were shown.
 9. An earlier day's discussion can't be changed or undone.
@@ -30,6 +31,9 @@ One server is one team, and people get in only by invitation.
 15. An open task that's marked almost done has slipped, or is on the agenda under "Stuck at almost done", or still has exactly the finish date that was last discussed.
 16. Handing over a closed task never changes what the closed list says of it.
 17. No change of name and no invitation makes two accounts share a name that they didn't share before. README.md has the limits of that.
+18. Booking, cancelling or handing over never moves a saved post's finish date, or changes whether a closed day shows as missing or off.
+19. Only a lead can book or cancel a holiday, or someone else's leave.
+20. Someone who counts down by one each working day, posts on no day off and keeps their task never slips, so long as their days off haven't changed since its first post.
 
 ## Other rules that a user would notice
 - A day ends at midnight in the team's time zone, which is UTC until a lead sets it.
@@ -42,22 +46,33 @@ One server is one team, and people get in only by invitation.
 - Only a task that has slipped, or is on the agenda's "Stuck at almost done", can be ticked off. Either tick is a discussion. Any lead can undo a tick on the day that it was made, which deletes its note.
 - A tick is refused if the task was handed over after the lead saw it, so that a note doesn't go to someone it wasn't written for. They can then tick again.
 - A task can only be handed to someone who has accepted their invitation and isn't disabled. If it already has today's post, they start at the next stand-up.
-- A task is marked "almost done" once its posts have said one or two days left over three or more weekdays. A discussion doesn't clear that.
+- A task is marked "almost done" once its posts have said one or two days left over three or more weekdays, not counting those that show as off. A discussion doesn't clear that.
 - The agenda's "Stuck at almost done" has every such task that hasn't slipped, except one whose finish date is the one last discussed. The one that's been almost done longest is first, and of two that tie, the older task. A quiet one is under "Gone quiet" too. The board's filter of that name has all the tasks that are marked.
 - The agenda says "Nothing to talk over" only when no task has slipped and that list is empty.
-- A task is quiet if it got no post on the last weekday, and has none yet today.
+- A task is quiet while it has missing days since its latest post, and the count is of those. So one that was quiet before its owner's leave stays quiet through it.
 - The list of closed tasks has the latest 500. Older ones keep their addresses.
 - That list and its filter name whoever made the post that closed the task, done or dropped. A closed task can be handed over, so that someone else can reopen it. The other screens name its present owner.
+- A date outside the year of today's stand-up shows its year. A chart's day axis names the months.
+
+### Time off
+- A person's days off are their leave and the team's holidays, and their other weekdays are working days. They may still post on a day off.
+- "Time off" lists every booking that hasn't ended, soonest first, by its first and last weekday. Leave has no reason, and a holiday has a name of up to 80 characters. A lead can book leave for anyone who could be handed a task.
+- A booking includes its first and last date, and weekends in it are ignored. It's refused whole if it has no weekday, includes a closed day, or has a last date more than 365 days after today's stand-up, even if that date is on a weekend. So is leave that shares a weekday with that person's other leave, and a holiday that shares one with another holiday. The form says why, and keeps what was typed.
+- Cancelling frees a booking's days from today on. Its closed days stay.
+- An estimate uses up its author's working days from the post's day on, and finishes on their next working day after those. A 0 or a drop keeps its own day. A post and its preview say how many days off they allow for.
+- That date is fixed when the post is saved, and worked out again only if it's corrected. Slip and lateness stay in weekdays, so leave that's booked mid-task is a slip at the next post.
+- A day that shows as off doesn't count towards "Days missing", "almost done" or the closed list's "Took". A day off that has a post does count towards the last two. The history says "Away", or the holiday's name if it was one, even during leave.
+- While its owner is off today, an open task says when they're back, which is their next working day. It's left out of "still to post" and "No post yet today".
 
 ### The owner's decisions, and their limits
 - **A correction doesn't move the date that was discussed.** So it can put a task back on the agenda, or show it as having gained. If Ann types 22 for 2, is ticked off and corrects it, her task won't slip for four weeks, unless a lead undoes that tick on the day or ticks it off again from "Stuck at almost done". That list only catches one or two days left, so a task that keeps saying three stays off the agenda until it slips.
-- **A lead may take over anyone's task,** since a leaver's would otherwise stay open for good. So a lead can take Ann's task, post on it in their own name and hand it back, and she can't post on it that day. Hand-overs aren't recorded, and need no consent.
+- **A lead may take over anyone's task,** since a leaver's would otherwise stay open for good. So a lead can take Ann's task, post on it in their own name and hand it back, and she can't post on it that day. Hand-overs aren't shown, and need no consent.
 - **A weekend's post is Monday's,** so Saturday's words can be rewritten until Monday ends. Friday's posts close when Friday does.
-- **If the server's clock is wrong,** today never goes back before the day of the team's latest post, tick or change of time zone.
+- **If the server's clock is wrong,** today never goes back before the day of the team's latest post, tick, booking, cancellation, hand-over or change of time zone.
   - If the clock is set back before any of those is saved on a new day, the day before reopens, and its posts can be rewritten.
   - If one is saved while the clock is days fast, the team stays on that day until the real date catches up or a backup is restored, and the days in between are missing.
 - **One person may start 200 tasks a day** (rule 14). There's no limit on the total, and a lead can only clear junk by taking over and dropping each task. The board and the agenda stop loading at some tens of thousands of open tasks.
 - **"Two days left" on Monday means Wednesday.** The work takes Monday and Tuesday, and is ready by Wednesday's stand-up. So 0 means done.
-- **Holidays are working days,** so a day off shows as missing.
+- **A closed task can get a second 0.** Its owner can post 0 on it again on a later day, which moves the day that it closed and how late it was. The closed list then names that post's author, so that Bo can't add days to Ann's record.
 - **The agenda has five slipped tasks.** When one is ticked off, the next moves up.
 - **A task doesn't slip while its owner says nothing,** since only a post implies a finish date. The agenda lists the quiet ones separately.
