@@ -1,5 +1,5 @@
 import test_tabs { css }
-import server/scenarios { TestClient, wait }
+import server/scenarios { TestClient, move_clock, wait }
 import ../share/workdays { march }
 import ./account { joined, signed_in }
 import ./agenda { first_topic, slipped_task }
@@ -173,5 +173,25 @@ test "a task that was dropped on its first day hasn't slipped when it's reopened
     say(ann, id, 3, 0)
     expect ann.open_tab("/closed").texts(css("tbody tr > *"))[4..]
       == ["9 days", "1 day", "8 days early"]
+  })
+}
+
+test "a date outside this year shows its year" with test_tabs {
+  play(() => {
+    ann = joined("ann")
+    tab = ann.open_tab("/")
+    tab.type("Days left", "250")
+    expect tab.is_visible("Finishes Mon, Feb 14, 2028.")
+    id = added(ann, "Rewrite", 1, 250)
+    tab.visit("/tasks/{id}")
+    expect tab.texts(css("dd"))[..2] == ["Mon, Feb 14, 2028", "250 days, from Mon, Mar 1"]
+    expect tab.texts(css(".post small")) == ["Today · 250 days left · finishes Mon, Feb 14, 2028"]
+    expect tab.texts(css(".finish-dates text")) == ["Mon, Feb 14, 2028"]
+    tab.close()
+
+    // On Saturday, January 1, 2028, the stand-up is Monday's.
+    move_clock(306 * 24h)
+    expect signed_in("ann").open_tab("/tasks/{id}").texts(css("dd"))[..2]
+      == ["Mon, Feb 14", "250 days, from Mon, Mar 1, 2027"]
   })
 }

@@ -41,8 +41,8 @@ view AgendaScreen() at "/agenda" in Shell {
     <StuckTasks cards={@current.stuck} today={@current.today}/>
   }
   <div class="columns">
-    <DiscussedToday cards={@current.discussed}/>
-    <GoneQuiet cards={@current.quiet}/>
+    <DiscussedToday cards={@current.discussed} today={@current.today}/>
+    <GoneQuiet cards={@current.quiet} today={@current.today}/>
   </div>
 }
 
@@ -56,19 +56,19 @@ view AgendaItem(card: Card, today: Workday) {
         </p>
         <Heading card={card}/>
       </div>
-      <p class="movement">{movement(card)}</p>
+      <p class="movement">{movement(card, today)}</p>
       <LatestPost card={card} today={today}/>
-      <LatestNote card={card}/>
+      <LatestNote card={card} today={today}/>
       <TickForm card={card}/>
     </div>
     <RecentChart card={card} today={today}/>
   </article>
 }
 
-fn movement(card: Card) -> Text {
+fn movement(card: Card, today: Workday) -> Text {
   baseline = card.progress.baseline
   occasion = if baseline.was_discussed { "last discussed" } else { "first posted" }
-  "Moved from {short_date(baseline.finish)} to {short_date(card.progress.finish)} since it was {occasion}, on {short_date(baseline.day)}."
+  "Moved from {short_date(baseline.finish, today)} to {short_date(card.progress.finish, today)} since it was {occasion}, on {short_date(baseline.day, today)}."
 }
 
 view StuckTasks(cards: List<Card>, today: Workday) {
@@ -80,7 +80,7 @@ view StuckTasks(cards: List<Card>, today: Workday) {
         <article class="card task stack" aria-label={card.title}>
           <Heading card={card}/>
           <LatestPost card={card} today={today}/>
-          <LatestNote card={card}/>
+          <LatestNote card={card} today={today}/>
           <TickForm card={card}/>
         </article>
       }
@@ -120,7 +120,7 @@ view TickForm(card: Card) {
   </form>
 }
 
-view DiscussedToday(cards: List<Card>) {
+view DiscussedToday(cards: List<Card>, today: Workday) {
   <section class="discussed">
     <h2>"Talked over today"</h2>
     if cards.is_empty() {
@@ -133,7 +133,7 @@ view DiscussedToday(cards: List<Card>) {
           <div>
             <a href="/tasks/{card.id}">{card.title}</a>
             <small>
-              "{card.owner} with {talk.lead} · slip now counts from {short_date(talk.finish)}"
+              "{card.owner} with {talk.lead} · slip now counts from {short_date(talk.finish, today)}"
             </small>
             if talk.note is some(note) { <small>"“{note}”"</small> }
           </div>
@@ -163,7 +163,7 @@ fn undo(task_id: Text, talk: Talk) {
   await Server.agenda.undo(task_id, talk.id)
 }
 
-view GoneQuiet(cards: List<Card>) {
+view GoneQuiet(cards: List<Card>, today: Workday) {
   <section class="quiet">
     <h2>"Gone quiet"</h2>
     <p class="muted">
@@ -178,7 +178,7 @@ view GoneQuiet(cards: List<Card>) {
         <li>
           <div>
             <a href="/tasks/{card.id}">{card.title}</a>
-            <small>"{card.owner} · last expected {short_date(card.progress.finish)}"</small>
+            <small>"{card.owner} · last expected {short_date(card.progress.finish, today)}"</small>
           </div>
           <span class="badge">"No post for {days(card.progress.quiet_days)}"</span>
         </li>

@@ -1,6 +1,7 @@
 .chart { display: flex; gap: 8px; min-width: 0; direction: ltr; font-size: 11px }
 text { fill: var(--muted-foreground); text-anchor: middle; dominant-baseline: central }
 .finish-dates { flex: none; width: 68px; overflow: visible }
+.with-years { width: 100px }
 .finish-dates text { text-anchor: end }
 
 /* Reversing the row makes a long chart start scrolled to its latest days. */

@@ -35,11 +35,12 @@ view Chart(card: Card, today: Workday, frame: Frame) {
   live scale = Scale(@finishes, frame.height)
 
   height = frame.height + day_labels_height
+  has_years = @scale.labels(@finishes).any(finish => not wording.is_this_year(finish, today))
 
   <div class="chart">
-    <svg class="finish-dates" height={height} aria-hidden="true">
+    <svg class="finish-dates" class.with-years={has_years} height={height} aria-hidden="true">
       for finish in @scale.labels(@finishes) {
-        <text x="100%" y={@scale.y(finish)}>{short_date(finish)}</text>
+        <text x="100%" y={@scale.y(finish)}>{short_date(finish, today)}</text>
       }
     </svg>
     <div class="plot">
@@ -47,7 +48,7 @@ view Chart(card: Card, today: Workday, frame: Frame) {
         height={height}
         style.min-width="{frame.day_count() * least_column_width}px"
         role="img"
-        aria-label={summary(card)}
+        aria-label={summary(card, today)}
       >
         for day in frame.first_day..=frame.last_day {
           <DayColumn frame={frame} day={day} is_today={day == today}/>
@@ -55,8 +56,8 @@ view Chart(card: Card, today: Workday, frame: Frame) {
         for finish in @scale.labels(@finishes) {
           <line class="grid-line" x1="0" x2="100%" y1={@scale.y(finish)} y2={@scale.y(finish)}/>
         }
-        for day in card.progress.missing if frame.has(day) { <MissingDay frame={frame} day={day}/> }
-        for talk in card.talks if frame.has(talk.day) { <TalkMark frame={frame} talk={talk}/> }
+        for day in card.progress.missing if frame.has(day) { <MissingDay frame={frame} day={day} today={today}/> }
+        for talk in card.talks if frame.has(talk.day) { <TalkMark frame={frame} talk={talk} today={today}/> }
         <line
           class="baseline"
           x1="{frame.left(max(@baseline.day, frame.first_day))}%"
@@ -67,7 +68,7 @@ view Chart(card: Card, today: Workday, frame: Frame) {
         for i in 1..@dots.size {
           <Step frame={frame} scale={@scale} start={@dots[i - 1]} end={@dots[i]}/>
         }
-        for dot in @dots key dot.post.day { <PostDot frame={frame} scale={@scale} dot={dot}/> }
+        for dot in @dots key dot.post.day { <PostDot frame={frame} scale={@scale} dot={dot} today={today}/> }
       </svg>
     </div>
   </div>
@@ -79,11 +80,11 @@ fn dates_to_show(dots: [Dot], progress: Progress) -> List<Workday> {
   [latest, progress.baseline.finish] + dots.reversed().map(dot => dot.finish)
 }
 
-fn summary(card: Card) -> Text {
+fn summary(card: Card, today: Workday) -> Text {
   if card.progress.status is :dropped { return "Finish dates, until the task was dropped." }
   moved = card.progress.total_slip
   change = if moved == 0 { "as" } else { "{wording.shift(moved)} than" }
-  "The finish date is {short_date(card.progress.finish)}, {change} first posted."
+  "The finish date is {short_date(card.progress.finish, today)}, {change} first posted."
 }
 
 view DayColumn(frame: Frame, day: Workday, is_today: Bool) {
@@ -105,17 +106,17 @@ fn initial(word: Str) -> Text {
   ""
 }
 
-view MissingDay(frame: Frame, day: Workday) {
-  <g class="missing" data-tip="{short_date(day)}: missing">
+view MissingDay(frame: Frame, day: Workday, today: Workday) {
+  <g class="missing" data-tip="{short_date(day, today)}: missing">
     <rect x="{frame.left(day)}%" width="{frame.column_width()}%" height={frame.height} rx="5"/>
     <text x="{frame.x(day)}%" y="8">"missing"</text>
   </g>
 }
 
-view TalkMark(frame: Frame, talk: Talk) {
+view TalkMark(frame: Frame, talk: Talk, today: Workday) {
   x = frame.x(talk.day)
 
-  <g class="talk" data-tip="{short_date(talk.day)}: discussed with {talk.lead}">
+  <g class="talk" data-tip="{short_date(talk.day, today)}: discussed with {talk.lead}">
     <line x1="{x}%" x2="{x}%" y1="3" y2={frame.height}/>
     <circle cx="{x}%" cy="3" r="3"/>
   </g>
@@ -133,10 +134,10 @@ view Step(frame: Frame, scale: Scale, start: Dot, end: Dot) {
   />
 }
 
-view PostDot(frame: Frame, scale: Scale, dot: Dot) {
+view PostDot(frame: Frame, scale: Scale, dot: Dot, today: Workday) {
   (x, y) = (frame.x(dot.post.day), scale.y(dot.finish))
 
-  <g class="dot {dot.trend.name}" data-tip={tip(dot)}>
+  <g class="dot {dot.trend.name}" data-tip={tip(dot, today)}>
     <circle cx="{x}%" cy={y} r="10"/>
     <text x="{x}%" y={y} class.long={dot.post.days_left > 99}>
       match dot.trend {
@@ -148,9 +149,9 @@ view PostDot(frame: Frame, scale: Scale, dot: Dot) {
   </g>
 }
 
-fn tip(dot: Dot) -> Text {
-  finishes = if dot.post.days_left > 0 { ", finishes {short_date(dot.finish)}" } else { "" }
-  "{short_date(dot.post.day)}: {wording.estimate(dot.post)}{finishes}. “{dot.post.sentence}”"
+fn tip(dot: Dot, today: Workday) -> Text {
+  finishes = if dot.post.days_left > 0 { ", finishes {short_date(dot.finish, today)}" } else { "" }
+  "{short_date(dot.post.day, today)}: {wording.estimate(dot.post)}{finishes}. “{dot.post.sentence}”"
 }
 
 pub view ChartKey() {

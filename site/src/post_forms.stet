@@ -108,7 +108,7 @@ fn preview(today: Workday, typed: DaysLeft?, last_finish: Workday?, corrects_dro
   if days_left == 0 { return "That marks it done." }
 
   finish = workdays.finish(today, days_left)
-  finishes = "Finishes {wording.short_date(finish)}"
+  finishes = "Finishes {wording.short_date(finish, today)}"
   moved = finish - (last_finish else return "{finishes}.")
   if moved == 0 {
     "{finishes}, as last posted."

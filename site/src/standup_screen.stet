@@ -54,7 +54,7 @@ view OwnTask(card: Card, today: Workday) {
     <div class="stack">
       <div><TaskTitle card={card}/><Badges progress={card.progress}/></div>
       <LatestPost card={card} today={today}/>
-      <LatestNote card={card}/>
+      <LatestNote card={card} today={today}/>
       <TodaysForm card={card} today={today} key={today}/>
     </div>
     <RecentChart card={card} today={today}/>

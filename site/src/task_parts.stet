@@ -61,21 +61,21 @@ pub view LatestPost(card: Card, today: Workday) {
   <blockquote class="post">
     <p>{post.sentence}</p>
     <small>
-      "{if post.day == today { "Today" } else { short_date(post.day) }} · {wording.estimate(post)}"
+      "{if post.day == today { "Today" } else { short_date(post.day, today) }} · {wording.estimate(post)}"
       if post.days_left > 0 {
-        " · {if card.progress.finish < today { "was due" } else { "finishes" }} {short_date(card.progress.finish)}"
+        " · {if card.progress.finish < today { "was due" } else { "finishes" }} {short_date(card.progress.finish, today)}"
       }
       if post.author != card.owner { " · by {post.author}" }
     </small>
   </blockquote>
 }
 
-pub view LatestNote(card: Card) {
+pub view LatestNote(card: Card, today: Workday) {
   talk = card.talks.last() else return
   note = talk.note else return
 
   <blockquote class="post note">
     <p>{note}</p>
-    <small>"{talk.lead}'s note from {short_date(talk.day)}"</small>
+    <small>"{talk.lead}'s note from {short_date(talk.day, today)}"</small>
   </blockquote>
 }

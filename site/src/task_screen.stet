@@ -23,23 +23,23 @@ view TaskScreen(id: Text) at "/tasks/{id}" in Shell {
     </div>
     <TaskActions details={@details}/>
   </header>
-  <Figures card={@card}/>
+  <Figures card={@card} today={@today}/>
   <div class="card stack"><WholeChart card={@card} today={@today}/><ChartKey/></div>
   <div class="columns">
     if @card.may_post { <TodaysPost card={@card} today={@today}/> }
-    <section><h2>"Day by day"</h2><Timeline card={@card}/></section>
+    <section><h2>"Day by day"</h2><Timeline card={@card} today={@today}/></section>
   </div>
 }
 
-view Figures(card: Card) {
+view Figures(card: Card, today: Workday) {
   (progress, first) = (card.progress, card.progress.first)
 
   <dl class="stats">
     if not first.is_dropped {
       <div>
         <dt>"First expected"</dt>
-        <dd>{short_date(workdays.finish(first.day, first.days_left))}</dd>
-        <dd>"{days(first.days_left)}, from {short_date(first.day)}"</dd>
+        <dd>{short_date(workdays.finish(first.day, first.days_left), today)}</dd>
+        <dd>"{days(first.days_left)}, from {short_date(first.day, today)}"</dd>
       </div>
     }
     if progress.status is not :dropped {
@@ -47,7 +47,7 @@ view Figures(card: Card) {
         <dt>
           if progress.status is :done { "Finished" } else { "Now expected" }
         </dt>
-        <dd>{short_date(progress.finish)}</dd>
+        <dd>{short_date(progress.finish, today)}</dd>
         <dd class.danger={progress.total_slip > 0}>
           if progress.total_slip == 0 {
             "As first expected"

@@ -7,15 +7,15 @@ import ./wording { short_date }
 
 type Happening = posted(DatedPost) | missed | discussed(Talk)
 
-pub view Timeline(card: Card) {
+pub view Timeline(card: Card, today: Workday) {
   <ol class="list timeline">
     for i, (day, happening) in happenings(card) key i {
       <li>
-        <span class="when">{short_date(day)}</span>
+        <span class="when">{short_date(day, today)}</span>
         match happening {
-          :posted(post) => <PostLine post={post}/>
+          :posted(post) => <PostLine post={post} today={today}/>
           :missed => <div class="muted"><p>"Missing"</p></div>
-          :discussed(talk) => <TalkLine talk={talk}/>
+          :discussed(talk) => <TalkLine talk={talk} today={today}/>
         }
       </li>
     }
@@ -30,22 +30,22 @@ fn happenings(card: Card) -> List<(Workday, Happening)> {
   all.sorted_by(((day, _)) => day).reversed()
 }
 
-view PostLine(post: DatedPost) {
+view PostLine(post: DatedPost, today: Workday) {
   <div>
     <p>{post.sentence}</p>
     <small>
       "{post.author} · {wording.estimate(post)}"
       if post.days_left > 0 {
-        " · implied {short_date(workdays.finish(post.day, post.days_left))}"
+        " · implied {short_date(workdays.finish(post.day, post.days_left), today)}"
       }
     </small>
   </div>
 }
 
-view TalkLine(talk: Talk) {
+view TalkLine(talk: Talk, today: Workday) {
   <div>
     <p class="primary"><Icon name={icons.messages_square}/>" Discussed with {talk.lead}"</p>
     if talk.note is some(note) { <p>{note}</p> }
-    <small>"The finish date then was {short_date(talk.finish)}"</small>
+    <small>"The finish date then was {short_date(talk.finish, today)}"</small>
   </div>
 }

@@ -3,10 +3,15 @@ import locale
 import ../../share/workdays { Workday }
 import ../../src/progress { DatedPost }
 
-// As in "Wed, Mar 3".
-pub fn short_date(day: Workday) -> Text {
+// As in "Wed, Mar 3", or "Mon, Feb 14, 2028" in another year than today's.
+pub fn short_date(day: Workday, today: Workday) -> Text {
   date = workdays.date_of(day)
-  "{locale.date(date, :short_weekday)}, {locale.date(date, :month_and_day)}"
+  rest = locale.date(date, if is_this_year(day, today) { :month_and_day } else { :medium })
+  "{locale.date(date, :short_weekday)}, {rest}"
+}
+
+pub fn is_this_year(day: Workday, today: Workday) -> Bool {
+  workdays.date_of(day).year == workdays.date_of(today).year
 }
 
 pub fn long_date(day: Workday) -> Text { locale.date(workdays.date_of(day), :full) }
