@@ -191,7 +191,9 @@ test "a date outside this year shows its year" with test_tabs {
 
     // On Saturday, January 1, 2028, the stand-up is Monday's.
     move_clock(306 * 24h)
-    expect signed_in("ann").open_tab("/tasks/{id}").texts(css("dd"))[..2]
-      == ["Mon, Feb 14", "250 days, from Mon, Mar 1, 2027"]
+    later = signed_in("ann").open_tab("/tasks/{id}")
+    expect later.texts(css("dd"))[..2] == ["Mon, Feb 14", "250 days, from Mon, Mar 1, 2027"]
+    later.visit("/")
+    expect later.texts(css(".month text")) == ["Dec", "2027", "Jan"]
   })
 }

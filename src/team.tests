@@ -164,3 +164,14 @@ test "a slipping task climbs, a healthy one is level, and a skipped day is missi
     expect tab.count(in_card("Dark mode", ".missing")) == 0
   })
 }
+
+test "a chart names its months, and no line is drawn over a word" with test_tabs {
+  play(() => {
+    (tab, upgrade) = (busy_team().lead.open_tab("/team"), "Database upgrade")
+    expect tab.texts(in_card(upgrade, ".month")) == ["Feb", "Mar"]
+    expect drawn(tab, upgrade, ".month + .month text", "x") == 35.0
+    expect tab.texts(in_card(upgrade, ".word")) == ["missing"]
+    expect drawn(tab, upgrade, ".word text", "x") == 65.0
+    expect tab.count(css(".word ~ :not(.word, .dot)")) == 0
+  })
+}

@@ -12,9 +12,13 @@ text { fill: var(--muted-foreground); text-anchor: middle; dominant-baseline: ce
 .grid-line { stroke: var(--border); opacity: 0.6 }
 .talk { stroke: var(--primary-text); fill: var(--primary-text); stroke-width: 1.5 }
 .talk circle { stroke: none }
+.month text { font-weight: 600; font-size: 10px }
+.month .year { font-weight: 400; font-size: 9px }
 .today text { fill: var(--primary-text); font-weight: 700 }
 .missing rect { fill: var(--muted); stroke: var(--card); stroke-width: 2 }
-.missing text { writing-mode: vertical-rl; text-anchor: start; font-size: 10px }
+.word { pointer-events: none }
+.word line { stroke: var(--muted); stroke-width: 14 }
+.word text { writing-mode: vertical-rl; text-anchor: start; font-size: 10px }
 .baseline { stroke: var(--muted-foreground); stroke-dasharray: 4 4; opacity: 0.7 }
 
 .dot, .step, .swatch { --ink: var(--held) }

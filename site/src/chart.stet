@@ -8,7 +8,8 @@ import ./wording { short_date }
 
 const recent_days = 10
 const least_column_width = 23
-const day_labels_height = 32
+const day_labels_height = 46
+const year_label_height = 12
 
 // The last two weeks, which line up from one task to the next.
 pub view RecentChart(card: Card, today: Workday) {
@@ -34,7 +35,8 @@ view Chart(card: Card, today: Workday, frame: Frame) {
   live finishes = dates_to_show(@dots, card.progress)
   live scale = Scale(@finishes, frame.height)
 
-  height = frame.height + day_labels_height
+  is_this_year = [frame.first_day, frame.last_day].all(day => wording.is_this_year(day, today))
+  height = frame.height + day_labels_height + if is_this_year { 0 } else { year_label_height }
   has_years = @scale.labels(@finishes).any(finish => not wording.is_this_year(finish, today))
 
   <div class="chart">
@@ -51,8 +53,9 @@ view Chart(card: Card, today: Workday, frame: Frame) {
         aria-label={summary(card, today)}
       >
         for day in frame.first_day..=frame.last_day {
-          <DayColumn frame={frame} day={day} is_today={day == today}/>
+          <DayColumn frame={frame} day={day} today={today}/>
         }
+        for day in frame.month_marks() { <MonthName frame={frame} day={day} today={today}/> }
         for finish in @scale.labels(@finishes) {
           <line class="grid-line" x1="0" x2="100%" y1={@scale.y(finish)} y2={@scale.y(finish)}/>
         }
@@ -67,6 +70,9 @@ view Chart(card: Card, today: Workday, frame: Frame) {
         />
         for i in 1..@dots.size {
           <Step frame={frame} scale={@scale} start={@dots[i - 1]} end={@dots[i]}/>
+        }
+        for day in card.progress.missing if frame.has(day) {
+          <ColumnWord frame={frame} day={day} word="missing"/>
         }
         for dot in @dots key dot.post.day { <PostDot frame={frame} scale={@scale} dot={dot} today={today}/> }
       </svg>
@@ -87,17 +93,28 @@ fn summary(card: Card, today: Workday) -> Text {
   "The finish date is {short_date(card.progress.finish, today)}, {change} first posted."
 }
 
-view DayColumn(frame: Frame, day: Workday, is_today: Bool) {
+view DayColumn(frame: Frame, day: Workday, today: Workday) {
   date = workdays.date_of(day)
 
-  <g class="day" class.today={is_today}>
+  <g class="day" class.today={day == today}>
     if workdays.is_monday(day) {
-      <line x1="{frame.left(day)}%" x2="{frame.left(day)}%" y1="0" y2="100%"/>
+      <line x1="{frame.left(day)}%" x2="{frame.left(day)}%" y1="0" y2={frame.height + 30}/>
     }
     <text x="{frame.x(day)}%" y={frame.height + 10}>
       {initial(locale.date(date, :short_weekday))}
     </text>
     <text x="{frame.x(day)}%" y={frame.height + 24}>{date.day}</text>
+  </g>
+}
+
+view MonthName(frame: Frame, day: Workday, today: Workday) {
+  (date, x) = (workdays.date_of(day), frame.x(day))
+
+  <g class="month">
+    <text x="{x}%" y={frame.height + 38}>{locale.date(date, :short_month)}</text>
+    if not wording.is_this_year(day, today) {
+      <text class="year" x="{x}%" y={frame.height + 50}>"{date.year}"</text>
+    }
   </g>
 }
 
@@ -109,7 +126,16 @@ fn initial(word: Str) -> Text {
 view MissingDay(frame: Frame, day: Workday, today: Workday) {
   <g class="missing" data-tip="{short_date(day, today)}: missing">
     <rect x="{frame.left(day)}%" width="{frame.column_width()}%" height={frame.height} rx="5"/>
-    <text x="{frame.x(day)}%" y="8">"missing"</text>
+  </g>
+}
+
+// This is drawn after the lines, on a patch of its column's color, so that they pass behind it.
+view ColumnWord(frame: Frame, day: Workday, word: Str) {
+  x = frame.x(day)
+
+  <g class="word">
+    <line x1="{x}%" x2="{x}%" y1="7" y2={14 + 6 * word.size}/>
+    <text x="{x}%" y="10">{word}</text>
   </g>
 }
 

@@ -23,6 +23,15 @@ pub fn Frame.column_width(self) -> F64 { 100.0 / F64(@day_count()) }
 pub fn Frame.left(self, day: Workday) -> F64 { F64(day - @first_day) * @column_width() }
 pub fn Frame.x(self, day: Workday) -> F64 { @left(day) + @column_width() / 2.0 }
 
+// The days to name a month under. A chart of over two weeks may scroll, so it names one each week.
+pub fn Frame.month_marks(self) -> List<Workday> {
+  List.filled_by(@day_count(), i => Workday(@first_day + i)).filter(day => {
+    day == @first_day
+      or workdays.date_of(day).month != workdays.date_of(day - 1).month
+      or (@day_count() > 10 and workdays.is_monday(day))
+  })
+}
+
 pub fn dots_of(posts: [DatedPost], first_estimate: DatedPost) -> List<Dot> {
   var dots = List<Dot>()
   for post in posts {
