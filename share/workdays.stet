@@ -11,6 +11,11 @@ const thursday = 3
 // Saturday and Sunday belong to the Monday that follows them.
 pub fn on_or_after(date: time.Date) -> Workday { from_day_number(date.day_number()) }
 
+// This is an Int, since the calendar's first two dates have no weekday before them.
+pub fn on_or_before(date: time.Date) -> Int {
+  on_or_after(date) - if date.weekday() <= 5 { 0 } else { 1 }
+}
+
 pub fn date_of(day: Workday) -> time.Date { time.Date.from_day_number(to_day_number(day)) }
 
 // The finish date that an estimate implies. Two days left on Monday means Wednesday.

@@ -19,3 +19,9 @@ test "a subtraction counts the weekdays that a walk through the calendar does" (
 }
 
 test "Mondays are known" (day: Workday) { expect is_monday(day) == (date_of(day).weekday() == 1) }
+
+test "a weekend's last weekday is the Friday before it" {
+  last_days =
+    [5, 6, 7, 8].map(day => on_or_before(time.Date.of(2027, 3, day) else panic("no such day")))
+  expect last_days == [5, 5, 5, 8].map(day => Int(march(day)))
+}

@@ -6,7 +6,7 @@ import server/private_rows { Private }
 import ../share/workdays { Workday }
 import ./history
 import ./roles { Role }
-import ./rows { Discussion, Note, Post, Task }
+import ./rows { Booking, Discussion, Note, Post, Task, TimeOff }
 import ./state { State }
 
 fn is_lead(user: User) -> Bool { user.role >= Role.lead.rank() }
@@ -146,4 +146,25 @@ pub fn read_note(user: User, stored: Private<Note>) -> Note? {
   claim (result is not none) == (user.id == stored.owner or user.role >= Role.lead.rank())
 
   stored.read(private_rows.read_as(if is_lead(user) { stored.owner } else { user.id }))
+}
+
+// ## Time off
+
+// Whoever may book something may also cancel it.
+pub fn may_book(user: User, kind: TimeOff) -> Bool { is_lead(user) or kind == :leave(user.id) }
+
+pub fn check_may_book(user: User, kind: TimeOff) {
+  if not may_book(user, kind) {
+    fail calls.forbidden("Only a lead can book or cancel a holiday, or someone else's leave.")
+  }
+}
+
+pub fn booking_to_cancel(db: State, user: User, id: Str) -> Booking {
+  saved = db.bookings.get(id) else fail calls.not_found("That booking has already been cancelled.")
+  check_may_book(user, saved.kind)
+  saved
+}
+
+pub fn unended_bookings(db: State, _user: User, today: Workday) -> List<(Text, Booking)> {
+  db.bookings.all_by(it => it.last).from(today).to_list()
 }

@@ -10,6 +10,7 @@ import ./main { play }
 import ./people { invitation, invited }
 import ./standup { added, amend, entry, say }
 import ./task_details
+import ./time_off { away }
 import ./time_zone
 
 // This finds each export by itself, and fails if one lets a member change what's another's or use
@@ -22,6 +23,7 @@ test "each route keeps users apart" with scenarios {
     :shared("/_calls/team/*"),
     :shared("/_calls/closed_tasks/latest"),
     :shared("/_calls/task_details/get"),
+    :shared("/_calls/time_off/upcoming"),
   ])
 }
 
@@ -48,6 +50,7 @@ test "another member can't tell whether a discussion has a note" with scenarios 
     say(bo, own_id, 2, 4)
     amend(bo, own_id, 2, 4, 5)
     _ = added(bo, "Exports", 2, 1)
+    _ = away(bo, 8, 9)
   })
 }
 
@@ -68,6 +71,7 @@ test "a task's new owner can't tell whether its last owner got a note" with scen
     say(bo, id, 3, 4)
     amend(bo, id, 3, 4, 5)
     _ = added(bo, "Exports", 3, 1)
+    _ = away(bo, 8, 9)
   })
 }
 
@@ -84,6 +88,7 @@ test "only a lead can tell what a member's email address is" with scenarios {
       () => admin.post_call(Server.people.invite("Ann", "amy@example.com", :member)),
     )
     say(bo, own_id, 2, 5)
+    _ = away(bo, 8, 9)
     for outsider in [copy bo, anonymous()] {
       _ = outsider.post_call(Server.agenda.tick_off(first_topic(admin), none))
     }
@@ -113,7 +118,7 @@ fn set_up_users(name: Str) -> Customer {
     staff: [copy admin, copy lead],
     staff_only: [
       "/_calls/agenda/*", "/_calls/people/*", "/_calls/time_zone/change",
-      "/_calls/time_zone/choices",
+      "/_calls/time_zone/choices", "/_calls/time_off/book_holiday",
     ],
     refused: [(signed_out, only_for_the_team), (lead, only_for_admins)],
     leavers: [(leaver, admin.new_call(Server.people.set_disabled(leaver_id, true)))],
@@ -148,6 +153,12 @@ fn do_some_work(name: Str, member: TestClient, lead: TestClient) {
     topic = Topic { id, owner_id, finish: today_for(member) + 2, slip: 1 }
     lead.send(Server.agenda.tick_off(Seen.of(topic), "Keep going."))
   }
+
+  today = today_for(member)
+  (soon, later) = (workdays.date_of(today + 3), workdays.date_of(today + 9))
+  bookings = [soon, later].map(day => member.send(Server.time_off.book_leave(owner_id, day, day)))
+  member.send(Server.time_off.cancel(bookings[0]))
+  _ = lead.send(Server.time_off.book_holiday("A holiday", later, later))
 
   talk = copy member.send(Server.task_details.get(ids[1])).card.talks[0]
   lead.send(Server.agenda.undo(ids[1], talk.id))

@@ -4,7 +4,7 @@ import server/private_rows
 import ../share/workdays { Workday }
 import ./progress { Baseline, Progress }
 import ./rows { Note, Post }
-import ./state { State }
+import ./state { Bookings, State }
 
 pub spec fn post_on(db: State, id: Str, day: Workday) -> Post? {
   stored = try db.posts.row((id, day))
@@ -168,5 +168,24 @@ spec fn is_baseline(db: State, id: Str, shown: Baseline) -> Bool {
       and every day: Workday {
         if has_estimate(db, id, day) { has_estimate(db, id, shown.day) and shown.day <= day }
       }
+  }
+}
+
+// ## Time off
+
+pub spec fn is_on_leave(bookings: Bookings, person_id: Str, day: Int) -> Bool {
+  any id: Text {
+    bookings.row(id) is some(booking)
+      and booking.kind is :leave(whose)
+      and whose == person_id
+      and booking.first <= day <= booking.last
+  }
+}
+
+pub spec fn is_holiday(bookings: Bookings, day: Int) -> Bool {
+  any id: Text {
+    bookings.row(id) is some(booking)
+      and booking.kind is :holiday(_)
+      and booking.first <= day <= booking.last
   }
 }

@@ -11,6 +11,7 @@ import ./standup
 import ./state { database }
 import ./task_details
 import ./team
+import ./time_off
 import ./time_zone
 
 // To keep one user from filling the server, add `calls_per_tenant` (`stet doc OVERLOAD`).
@@ -30,6 +31,7 @@ pub fn add(edit router: backend.Router) {
   standup.add_routes(edit router)
   task_details.add_routes(edit router)
   team.add_routes(edit router)
+  time_off.add_routes(edit router)
   time_zone.add_routes(edit router)
   backend.add_sign_out(edit router, database)
   router.background(() => account_mail.send_links(database))

@@ -26,3 +26,11 @@ pub data Post { entry: Entry, is_dropped: Bool = false }
 // `finish` is the date that the lead was shown. It's saved because the post that implied it may
 // still be corrected that day.
 pub data Discussion { day: Workday, finish: Workday, lead_id: Text }
+
+pub type HolidayName = Text
+  where not it.is_blank() and it.char_count() <= 80, "Name the holiday, in up to 80 characters."
+
+pub type TimeOff = leave(person_id: Text) | holiday(name: HolidayName)
+
+// Both days are included. Cancelling one that has begun cuts it down to its closed days.
+pub data Booking { kind: TimeOff, first: Workday, last: Workday } where first <= last

@@ -1,7 +1,7 @@
 // What each rule in `State.rules` and `State.invariants` asks of a change.
 import server/private_rows { Private }
 import ../share/workdays { Workday }
-import ./rows { DaysLeft, Post, Task }
+import ./rows { Booking, DaysLeft, Post, Task }
 import ./state { State }
 import ./history
 import ./names
@@ -103,6 +103,31 @@ pub fn earlier_days_are_closed(before: State, after: State) -> Bool {
   earliest = after.calendar.earliest
   after.posts.all_changes(before.posts, ((_, day), _, _) => day <= earliest)
     and after.discussions.all_new_values(before.discussions, it => it.day, day => day <= earliest)
+}
+
+pub fn bookings_are_own(before: State, after: State, user_id: Str) -> Bool {
+  after.bookings.all_old_rows(before.bookings, booking => booking.kind == :leave(user_id))
+    and after.bookings.all_new_values(
+      before.bookings,
+      it => copy it.kind,
+      kind => kind == :leave(user_id),
+    )
+}
+
+pub fn closed_days_stay_booked(before: State, after: State, today: Workday) -> Bool {
+  after.bookings.all_changes(before.bookings, (_, old_booking, new_booking) => {
+    closed_part(old_booking, today) == closed_part(new_booking, today)
+  })
+}
+
+fn closed_part(saved: Booking?, today: Workday) -> Booking? {
+  booking = try saved
+  if booking.first >= today { return none }
+  Booking { ..booking, last: min(booking.last, today - 1) }
+}
+
+pub fn changes_who_is_off(before: State, after: State) -> Bool {
+  not after.bookings.all_changes(before.bookings, (_, _, _) => false)
 }
 
 // Slip is counted from the discussion that has the task's greatest id.

@@ -8,7 +8,7 @@ import ../share/workdays { Workday }
 import ./calendar { Calendar }
 import ./history
 import ./roles { Role }
-import ./rows { Discussion, Note, Post, Task }
+import ./rows { Booking, Discussion, Note, Post, Task }
 import ./rules
 
 // A form shows the message that follows each `where`.
@@ -38,6 +38,39 @@ pub DiscussionIndexes is store.Indexes<(Text, Text), Discussion> {
   fn add_keys(edit self, _key: (Text, Text), discussion: Discussion) { @day.add(discussion.day) }
 }
 
+// A booking is found by each of its days, which no other of the same kind and person may have.
+pub data BookingIndexes {
+  leave: store.Index<(Text, Workday)>,
+  holiday: store.Index<Workday>,
+  last: store.Index<Workday>,
+}
+
+pub BookingIndexes is store.Indexes<Text, Booking> {
+  fn add_keys(edit self, _id: Text, booking: Booking) {
+    claim every key: (Text, Workday) {
+      @leave.has(key)
+        == ((old @leave).has(key)
+          or (booking.kind == :leave(key.0) and booking.first <= key.1 <= booking.last))
+    }
+
+    claim every day: Workday {
+      @holiday.has(day)
+        == ((old @holiday).has(day)
+          or (booking.kind is :holiday(_) and booking.first <= day <= booking.last))
+    }
+
+    @last.add(booking.last)
+    for day in booking.first..=booking.last {
+      match booking.kind {
+        :leave(person_id) => @leave.add_unique((copy person_id, day))
+        :holiday(_) => @holiday.add_unique(day)
+      }
+    }
+  }
+}
+
+pub type Bookings = store.Table<Text, Booking, store.InMemory, BookingIndexes>
+
 pub type State {
   // By user id. Show these to others, and not email addresses.
   pub names: store.Table<Text, UserName> = store.Table(),
@@ -51,6 +84,7 @@ pub type State {
   pub discussions: store.Table<(Text, Text), Discussion, store.InMemory, DiscussionIndexes> =
     store.Table(),
   pub notes: store.Table<(Text, Text), Private<Note>> = store.Table(),
+  pub bookings: Bookings = store.Table(),
   pub calendar: Calendar = Calendar {},
 }
 
@@ -78,7 +112,7 @@ pub State is saved_state.Stored {
   // nothing is saved. Each `proved require` has `stet prove` show that no change breaks that rule.
   fn rules(before: State, after: State, edit tx: saved_state.Tx) {
     // A new table won't compile until it's listed here, which is the time to give it a rule.
-    State { names, tasks: _, posts: _, discussions: _, notes: _, calendar } = after
+    State { names, tasks: _, posts: _, discussions: _, notes: _, bookings: _, calendar } = after
     (user_id, is_lead) = (copy tx.user_id, tx.role >= Role.lead.rank())
     today = before.calendar.today(tx.now)
 
@@ -171,6 +205,24 @@ pub State is saved_state.Stored {
       rules.earlier_days_are_closed(before, after),
     )
     proved require kept_closing
+
+    kept_bookers = tx.keeps_rule(
+      "only a lead can book or cancel a holiday, or someone else's leave",
+      is_lead or rules.bookings_are_own(before, after, user_id),
+    )
+    proved require kept_bookers
+
+    kept_days_off = tx.keeps_rule(
+      "a closed day can't be booked or freed",
+      rules.closed_days_stay_booked(before, after, today),
+    )
+    proved require kept_days_off
+
+    kept_booking_day = tx.keeps_rule(
+      "a change to who's off closes the days before it",
+      calendar.earliest >= today or not rules.changes_who_is_off(before, after),
+    )
+    proved require kept_booking_day
 
     // This is what those rules about days are for, whatever the clock does.
     if not tx.skips_proof {

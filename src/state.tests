@@ -27,9 +27,19 @@ fn tick(edit db: State, discussion: Discussion) {
 
 fn note_for(owner_id: Str) -> Private<Note> { Private(owner_id, Note("Told you so.")) }
 
+fn leave_for(person_id: Str, first: Int, last: Int) -> Booking {
+  Booking { kind: :leave(person_id), first: march(first), last: march(last) }
+}
+
+fn book(edit db: State, id: Str, booking: Booking) {
+  db.bookings.put(id, booking)
+  db.calendar.earliest = today
+}
+
 // Returns the first rule that `user_id` would break by making this edit on Wednesday. Tests name
 // that rule, since a bad edit often breaks several. Ann posted on task 1 on Monday, and Lea
 // discussed it on Tuesday. Today Bo posted on task 2, got a note from Lea, and handed it to Ann.
+// She has leave from Tuesday to Friday.
 fn broken_by(user_id: Str, role: Role = :member, make_edit: fn(edit State)) -> Text? {
   var before = State { calendar: Calendar { earliest: march(2) } }
   before.tasks.insert("1", search)
@@ -39,6 +49,7 @@ fn broken_by(user_id: Str, role: Role = :member, make_edit: fn(edit State)) -> T
   before.discussions.insert(("1", "old"), discussion_on(march(2)))
   before.discussions.insert(("2", "bos"), Discussion { ..discussion_on(today), finish: march(5) })
   before.notes.insert(("2", "bos"), note_for("bo"))
+  before.bookings.insert("anns", leave_for("ann", 2, 5))
   var after = copy before
   make_edit(edit after)
   first_broken(before, after, user_id, role)
@@ -240,6 +251,32 @@ test "undoing a tick deletes its note" {
     it.discussions.remove(("2", "bos"))
     it.notes.remove(("2", "bos"))
   }) is none
+}
+
+test "only a lead can book or cancel a holiday, or someone else's leave" {
+  (id, booking, is_anns) = each(
+    ("new", leave_for("ann", 8, 9), true),
+    ("anns", leave_for("ann", 2, 2), true),
+    ("new", Booking { kind: :holiday("Fair"), first: today, last: today }, false),
+  )
+  rule = "only a lead can book or cancel a holiday, or someone else's leave"
+  expect broken_by("lea", :lead, it => book(edit it, id, booking)) is none
+  expect broken_by("bo", it => book(edit it, id, booking)) == rule
+  expect (broken_by("ann", it => book(edit it, id, booking)) is none) == is_anns
+  expect broken_by("bo", it => it.bookings.remove("anns")) == rule
+}
+
+test "a closed day can't be booked or freed" {
+  rule = "a closed day can't be booked or freed"
+  expect broken_by("lea", :lead, it => book(edit it, "new", leave_for("bo", 2, 4))) == rule
+  expect broken_by("lea", :lead, it => book(edit it, "anns", leave_for("bo", 2, 5))) == rule
+  expect broken_by("ann", it => book(edit it, "anns", leave_for("ann", 3, 5))) == rule
+  expect broken_by("ann", it => it.bookings.remove("anns")) == rule
+}
+
+test "a change to who's off closes the days before it" {
+  expect broken_by("ann", it => it.bookings.put("new", leave_for("ann", 8, 9)))
+    == "a change to who's off closes the days before it"
 }
 
 test "a new tick comes after the task's others" {

@@ -36,10 +36,7 @@ export mutation hand_over(
 ) -> Text {
   task = access.task_to(db, user, :hand_over, id)
   owner_id = owner.over(task.owner_id)
-  if not (tx.members.get(owner_id) is some(member) and team.is_active(member)) {
-    fail calls.invalid("That person isn't on the team.")
-  }
-
+  team.check_is_active(tx.members.get(owner_id))
   db.tasks.put(id, Task { ..task, owner_id })
   owner_id
 }

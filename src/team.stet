@@ -1,4 +1,5 @@
 // The whole team's work.
+import calls
 import unicode
 import server/backend { Now, User }
 import server/members { Member }
@@ -37,4 +38,10 @@ export query teammates(_user: User) -> List<Teammate> {
   everyone.sorted_by(teammate => unicode.lower(teammate.name))
 }
 
-pub fn is_active(member: Member) -> Bool { not member.disabled and not member.invited }
+pub fn check_is_active(member: Member?) {
+  if not (member is some(it) and is_active(it)) {
+    fail calls.invalid("That person isn't on the team.")
+  }
+}
+
+fn is_active(member: Member) -> Bool { not member.disabled and not member.invited }

@@ -59,8 +59,12 @@ view Chart(card: Card, today: Workday, frame: Frame) {
         for finish in @scale.labels(@finishes) {
           <line class="grid-line" x1="0" x2="100%" y1={@scale.y(finish)} y2={@scale.y(finish)}/>
         }
-        for day in card.progress.missing if frame.has(day) { <MissingDay frame={frame} day={day} today={today}/> }
-        for talk in card.talks if frame.has(talk.day) { <TalkMark frame={frame} talk={talk} today={today}/> }
+        for day in card.progress.missing if frame.has(day) {
+          <MissingDay frame={frame} day={day} today={today}/>
+        }
+        for talk in card.talks if frame.has(talk.day) {
+          <TalkMark frame={frame} talk={talk} today={today}/>
+        }
         <line
           class="baseline"
           x1="{frame.left(max(@baseline.day, frame.first_day))}%"
@@ -74,7 +78,9 @@ view Chart(card: Card, today: Workday, frame: Frame) {
         for day in card.progress.missing if frame.has(day) {
           <ColumnWord frame={frame} day={day} word="missing"/>
         }
-        for dot in @dots key dot.post.day { <PostDot frame={frame} scale={@scale} dot={dot} today={today}/> }
+        for dot in @dots key dot.post.day {
+          <PostDot frame={frame} scale={@scale} dot={dot} today={today}/>
+        }
       </svg>
     </div>
   </div>

@@ -1,0 +1,153 @@
+import tasks
+import server/scenarios { TestClient, anonymous, kill, move_clock, start, stored_rows, wait }
+import ../share/workdays { march }
+import ./account { signed_in }
+import ./main { play }
+import ./people { invitation, invited }
+
+with scenarios
+
+pub fn in_march(day: Int, year: Int = 2027) -> time.Date {
+  time.Date.of(year, 3, day) else panic("March has no such day")
+}
+
+// Books the person's own leave between those days of March, and returns its id.
+pub fn away(person: TestClient, first: Int, last: Int) -> Text {
+  own_id = person.send(Server.time_off.upcoming()).own_id
+  person.send(Server.time_off.book_leave(own_id, in_march(first), in_march(last)))
+}
+
+pub fn holiday(lead: TestClient, name: HolidayName, first: Int, last: Int) -> Text {
+  lead.send(Server.time_off.book_holiday(name, in_march(first), in_march(last)))
+}
+
+fn listed(reader: TestClient) -> List<Text> {
+  reader.send(Server.time_off.upcoming()).bookings.map(it => {
+    "{it.name} {workdays.date_of(it.first)} {workdays.date_of(it.last)}"
+  })
+}
+
+const has_closed_day = "That includes a day whose stand-up has closed."
+const overlaps_leave = "That overlaps leave that's already booked."
+const too_far = "That ends more than 365 days after today's stand-up."
+
+test "a bad booking is refused whole, and only a lead can book for others" {
+  play(() => {
+    ((ann, ann_id), (bo, _), (lea, _)) = (invited("Ann"), invited("Bo"), invited("Lea", :lead))
+    wait(24h)
+    expect lea.send(Server.time_off.book_leave(ann_id, in_march(1), in_march(3))) fails e
+      and e.message == has_closed_day
+    expect stored_rows("bookings").is_empty()
+    _ = lea.send(Server.time_off.book_leave(ann_id, in_march(2), in_march(3)))
+
+    expect away(ann, 3, 4) fails e and e.message == overlaps_leave
+    expect away(ann, 6, 7) fails e and e.message == "There's no weekday in those dates."
+    expect away(ann, 10, 9) fails e and e.message == "The last day is before the first."
+    next_year = in_march(1, year: 2028)
+    expect ann.send(Server.time_off.book_leave(ann_id, next_year, in_march(2, year: 2028))) fails e
+      and e.message == too_far
+    _ = ann.send(Server.time_off.book_leave(ann_id, next_year, next_year))
+
+    for booking in bo.send(Server.time_off.upcoming()).bookings {
+      expect not booking.may_cancel
+      expect bo.send(Server.time_off.cancel(booking.id)) fails e and e.kind is :forbidden
+    }
+
+    expect bo.send(Server.time_off.book_leave(ann_id, in_march(9), in_march(9))) fails e
+      and e.kind is :forbidden
+    expect holiday(bo, "Bo Day", 9, 9) fails e and e.kind is :forbidden
+    expect listed(bo) == ["Ann 2027-03-02 2027-03-03", "Ann 2028-03-01 2028-03-01"]
+    expect listed(anonymous()) fails e and e.kind is :signed_out
+  })
+}
+
+test "only bookings of the same kind and person clash, and only on a weekday" {
+  play(() => {
+    ((ann, _), (bo, _), lead) = (invited("Ann"), invited("Bo"), signed_in("admin"))
+    _ = (away(ann, 6, 12), away(ann, 4, 7), away(bo, 1, 31))
+    id = holiday(lead, "Founders' Day", 5, 5)
+    expect holiday(lead, "Spring", 1, 12) fails e and e.message == "That overlaps another holiday."
+    expect away(ann, 1, 31) fails e and e.message == overlaps_leave
+    expect ann.send(Server.time_off.cancel(id)) fails e and e.kind is :forbidden
+    expect listed(ann) == [
+      "Bo 2027-03-01 2027-03-31", "Ann 2027-03-04 2027-03-05",
+      "Founders' Day 2027-03-05 2027-03-05", "Ann 2027-03-08 2027-03-12",
+    ]
+  })
+}
+
+test "the calendar's first and last dates are refused like any others" {
+  play(() => {
+    (ann, ann_id) = invited("Ann")
+    ends = ["0000-01-01", "9999-12-31"].filter_map(text => time.Date.parse(text))
+    for (first, last) in [(ends[0], ends[0]), (ends[0], ends[1]), (ends[1], ends[1])] {
+      expect ann.send(Server.time_off.book_leave(ann_id, first, last)) fails e
+        and e.kind is :invalid
+    }
+  })
+}
+
+test "cancelling frees the days from today on, and an ended booking leaves the list" {
+  play(() => {
+    (ann, _) = invited("Ann")
+    (ended, begun, later) = (away(ann, 1, 1), away(ann, 2, 5), away(ann, 8, 9))
+    wait(72h)
+    expect listed(ann) == ["Ann 2027-03-02 2027-03-05", "Ann 2027-03-08 2027-03-09"]
+    for id in [begun, later] { ann.send(Server.time_off.cancel(id)) }
+    for id in [ended, begun] {
+      expect ann.send(Server.time_off.cancel(id)) fails e and e.message.contains("has ended")
+    }
+
+    expect ann.send(Server.time_off.cancel(later)) fails e and e.kind is :not_found
+    expect listed(ann).is_empty() and stored_rows("bookings").size == 2
+    _ = away(ann, 4, 9)
+    kill()
+    start([])
+    expect listed(ann) == ["Ann 2027-03-04 2027-03-09"]
+  })
+}
+
+test "a lead can't book for someone who isn't on the team, but can cancel a leaver's leave" {
+  play(() => {
+    ((ann, ann_id), (_, waiting_id), lead) = (invited("Ann"), invitation("Bo"), signed_in("admin"))
+    id = away(ann, 2, 3)
+    lead.send(Server.people.set_disabled(ann_id, true))
+    for person_id in [ann_id, waiting_id, ""] {
+      expect lead.send(Server.time_off.book_leave(person_id, in_march(9), in_march(9))) fails e
+        and e.message == "That person isn't on the team."
+    }
+
+    lead.send(Server.time_off.cancel(id))
+    expect listed(lead).is_empty()
+  })
+}
+
+test "setting the clock back doesn't reopen the days before a booking or a cancellation" {
+  play(() => {
+    (ann, _) = invited("Ann")
+    id = away(ann, 15, 15)
+    wait(24h)
+    if each(false, true) { ann.send(Server.time_off.cancel(id)) } else { _ = away(ann, 9, 9) }
+    move_clock(-24h)
+    expect away(ann, 1, 1) fails e and e.message == has_closed_day
+  })
+}
+
+test "of several people who book or cancel the same days at once, only one is saved" {
+  play(() => {
+    simulate(only: [], () => {
+      (ann, ann_id) = invited("Ann")
+      callers = [copy ann, signed_in("admin")]
+      bookings = tasks.map_index(2, i => {
+        callers[i].post_call(Server.time_off.book_leave(ann_id, in_march(2 + i), in_march(3 + i)))
+      })
+
+      expect bookings.count(reply => reply.status() == 200) == 1
+      expect bookings.count(reply => reply.contains("overlaps leave")) == 1
+
+      id = copy ann.send(Server.time_off.upcoming()).bookings[0].id
+      cancellations = tasks.map_index(2, i => callers[i].post_call(Server.time_off.cancel(id)))
+      expect cancellations.map(reply => reply.status()).sorted() == [200, 404]
+    })
+  })
+}
