@@ -16,7 +16,7 @@
 .me .wide-only { max-width: 10rem; overflow: hidden; text-overflow: ellipsis; white-space: nowrap }
 
 /* Between a phone and a laptop, the bar only has room for its links. */
-@media (48rem <= width < 62rem) {
+@media (48rem <= width < 68rem) {
   .brand span, .me .wide-only { display: none }
 }
 
@@ -108,6 +108,9 @@ header.task { justify-content: space-between }
 .stats dd:first-of-type { font-size: clamp(1.25rem, 5vw, 1.75rem) }
 .timeline li { align-items: baseline; flex-wrap: nowrap }
 .when { flex: none; width: 6rem; color: var(--muted-foreground) }
+
+/* Time off */
+.date-fields { display: grid; grid-template-columns: repeat(auto-fit, minmax(8rem, 1fr)); gap: 0.75rem }
 
 /* A field with its button beside it. */
 .one-line {

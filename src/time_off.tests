@@ -1,4 +1,5 @@
 import tasks
+import test_tabs { BrowserTab, css }
 import server/scenarios { TestClient, anonymous, kill, move_clock, start, stored_rows, wait }
 import ../share/workdays { march }
 import ./account { signed_in }
@@ -149,5 +150,67 @@ test "of several people who book or cancel the same days at once, only one is sa
       cancellations = tasks.map_index(2, i => callers[i].post_call(Server.time_off.cancel(id)))
       expect cancellations.map(reply => reply.status()).sorted() == [200, 404]
     })
+  })
+}
+
+// ## Through the page
+
+fn book_in(tab: BrowserTab, form: Str, first: Str, last: Str) {
+  tab.type(css("form[name=book-{form}] [name=first]"), first)
+  tab.type(css("form[name=book-{form}] [name=last]"), last)
+  tab.click(css("form[name=book-{form}] button"))
+}
+
+fn rows_in(tab: BrowserTab) -> List<Text> { tab.texts(css("tbody tr > :nth-child(-n + 3)")) }
+
+test "a member is told why leave is refused, books it, and cancels it" with test_tabs {
+  set_time_limit(120s)
+  play(() => {
+    tab = invited("Ann").0.open_tab("/")
+    tab.click("Time off")
+    expect tab.is_visible("No leave or holiday is coming up.")
+    expect not tab.is_visible("Book holiday") and tab.count(css("form select")) == 0
+    book_in(tab, "leave", "2027-03-06", "2027-03-07")
+    expect tab.is_visible("There's no weekday in those dates.")
+    expect tab.value("First day") == "2027-03-06" and tab.value("Last day") == "2027-03-07"
+
+    book_in(tab, "leave", "2028-01-03", "2028-01-04")
+    expect tab.value("First day") == ""
+    book_in(tab, "leave", "2027-03-03", "2027-03-09")
+    next_year: List<Text> = ["Ann", "Mon, Jan 3, 2028", "Tue, Jan 4, 2028"]
+    expect rows_in(tab) == ["Ann", "Wed, Mar 3", "Tue, Mar 9"] + next_year
+
+    for answer in ["Keep it", "Cancel it"] {
+      tab.click("Cancel Ann's leave from Wed, Mar 3")
+      tab.click(answer)
+    }
+
+    expect rows_in(tab) == next_year
+  })
+}
+
+test "a lead books a holiday and another's leave, which a member can only see" with test_tabs {
+  set_time_limit(120s)
+  play(() => {
+    (_, (bo, _), (lea, _)) = (invited("Ann"), invited("Bo"), invited("Lea", :lead))
+    tab = lea.open_tab("/time-off")
+    tab.type("Who's away?", "Ann")
+    book_in(tab, "leave", "2027-03-03", "2027-03-04")
+    book_in(tab, "leave", "2027-03-04", "2027-03-04")
+    tab.type("Its name", "é".repeat(81))
+    book_in(tab, "holiday", "2027-03-02", "2027-03-02")
+    expect tab.is_visible("Name the holiday, in up to 80 characters.")
+    tab.type("Its name", "Founders' Day")
+    tab.click("Book holiday")
+    expect tab.count(css("tbody button")) == 3
+
+    other = bo.open_tab("/time-off")
+    expect rows_in(other) == [
+      "Founders' Day Holiday", "Tue, Mar 2", "Tue, Mar 2",
+      "Ann", "Wed, Mar 3", "Thu, Mar 4",
+      "Lea", "Thu, Mar 4", "Thu, Mar 4",
+    ]
+    expect other.count(css("tbody button")) == 0
+    expect not anonymous().open_tab("/time-off").screen().contains("Founders")
   })
 }

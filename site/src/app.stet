@@ -11,6 +11,7 @@ import ./reset_screens
 import ./standup_screen
 import ./task_screen
 import ./team_screen
+import ./time_off_screen
 import ./welcome { Welcome }
 
 // The page's settings, which an ordinary app leaves as they are.

@@ -36,6 +36,7 @@ pub view Shell(children: view()) in Layout {
         <NavLink section=""><Icon name={icons.sunrise}/>"My stand-up"</NavLink>
         <NavLink section="team"><Icon name={icons.layout_grid}/>"Team"</NavLink>
         <NavLink section="closed"><Icon name={icons.archive}/>"Closed"</NavLink>
+        <NavLink section="time-off"><Icon name={icons.calendar_off}/>"Time off"</NavLink>
         if @is_lead {
           <NavLink section="agenda"><Icon name={icons.list_checks}/>"Agenda"</NavLink>
           <NavLink section="people"><Icon name={icons.users}/>"People"</NavLink>

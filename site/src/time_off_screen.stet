@@ -1,0 +1,136 @@
+// Everyone's leave and the team's holidays, and the forms that book them.
+import extra/data_table
+import widgets/dialog
+import ../../share/workdays { Workday }
+import ../../src/account
+import ../../src/team
+import ../../src/time_off { ListedBooking }
+import ./layout { Field, Shell }
+import ./wording { short_date }
+
+view TimeOffScreen() at "/time-off" in Shell {
+  live upcoming = await Server.time_off.upcoming()
+  live is_lead = await Server.account.is_lead()
+
+  <title>"Time off"</title>
+  <header>
+    <hgroup>
+      <h1>"Time off"</h1>
+      <p>"New estimates allow for these days, and no post is due on them"</p>
+    </hgroup>
+  </header>
+  if @upcoming.bookings.is_empty() {
+    <p class="empty">"No leave or holiday is coming up."</p>
+  } else {
+    <BookingTable bookings={@upcoming.bookings} today={@upcoming.today}/>
+  }
+  <div class="columns">
+    <section><h2>"Book leave"</h2><LeaveForm own_id={@upcoming.own_id} is_lead={@is_lead}/></section>
+    if @is_lead { <section><h2>"Book a team holiday"</h2><HolidayForm/></section> }
+  </div>
+}
+
+view BookingTable(bookings: List<ListedBooking>, today: Workday) {
+  live columns = [
+    data_table.column("name", "Who or what"),
+    data_table.column("first", "From", searchable: false),
+    data_table.column("last", "To", searchable: false),
+    data_table.actions_column("Actions", width: 104),
+  ]
+  live table = data_table.table(bookings, row => row.id, @columns)
+
+  <data_table.DataTable table={@table} label="Bookings">
+    view cell(row, field) {
+      match field {
+        "name" => <span class="row">
+          {row.name}
+          if row.is_holiday { <span class="badge primary">"Holiday"</span> }
+        </span>
+        "first" => "{short_date(row.first, today)}"
+        "last" => "{short_date(row.last, today)}"
+        else => if row.may_cancel {
+          <button
+            class="ghost small"
+            aria-label="Cancel {described(row, today)}"
+            on.click={await cancel(row, today)}
+          >
+            "Cancel"
+          </button>
+        }
+      }
+    }
+  </data_table.DataTable>
+}
+
+fn described(booking: ListedBooking, today: Workday) -> Text {
+  what = if booking.is_holiday { "{booking.name}" } else { "{booking.name}'s leave" }
+  "{what} from {short_date(booking.first, today)}"
+}
+
+fn cancel(booking: ListedBooking, today: Workday) {
+  is_sure = await dialog.confirm(
+    "Cancel {described(booking, today)}?",
+    detail: "That frees its days from today on. Closed days and posted finish dates stay as they are.",
+    accept: "Cancel it",
+    decline: "Keep it",
+    is_destructive: true,
+  )
+
+  if is_sure { await Server.time_off.cancel(booking.id) }
+}
+
+view LeaveForm(own_id: Text, is_lead: Bool) {
+  <form
+    class="card"
+    name="book-leave"
+    on.submit={
+      _ = await Server.time_off.book_leave(form)
+      form.reset()
+    }
+  >
+    if is_lead {
+      <PersonField own_id={own_id}/>
+    } else {
+      <input type="hidden" name="person_id" value={own_id}/>
+    }
+    <DateFields/>
+    <footer><button class="primary">"Book leave"</button></footer>
+  </form>
+}
+
+view PersonField(own_id: Text) {
+  live own_name = Server.account.my_name()
+  live teammates = Server.team.teammates()
+
+  <label>
+    "Who's away?"
+    <select name="person_id">
+      <option value={own_id}>"{@own_name else ""}"</option>
+      for teammate in (@teammates else []) if teammate.id != own_id {
+        <option value={teammate.id}>{teammate.name}</option>
+      }
+    </select>
+  </label>
+}
+
+view HolidayForm() {
+  <form
+    class="card"
+    name="book-holiday"
+    on.submit={
+      _ = await Server.time_off.book_holiday(form)
+      form.reset()
+    }
+  >
+    <Field label="Its name" name="name" required autocomplete="off"/>
+    <DateFields/>
+    <footer><button>"Book holiday"</button></footer>
+  </form>
+}
+
+view DateFields() {
+  <div class="date-fields">
+    <Field label="First day" name="first" type="date" required/>
+    <Field label="Last day" name="last" type="date" required/>
+  </div>
+}
