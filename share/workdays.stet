@@ -18,8 +18,28 @@ pub fn on_or_before(date: time.Date) -> Int {
 
 pub fn date_of(day: Workday) -> time.Date { time.Date.from_day_number(to_day_number(day)) }
 
-// The finish date that an estimate implies. Two days left on Monday means Wednesday.
-pub fn finish(posted: Workday, days_left: Int) -> Workday { posted + days_left }
+// The finish date that an estimate implies. Two days left on Monday means Wednesday, or later by
+// the days off that it skips.
+pub fn finish(posted: Workday, days_left: Int, days_off: Int) -> Workday {
+  posted + days_left + days_off
+}
+
+// An estimate uses up working days from the day that it's posted, and finishes on the next one
+// after those. A 0 keeps its own day.
+pub fn days_off_skipped(
+  posted: Workday,
+  days_left: Size,
+  is_off: pure fn(Workday) -> Bool,
+) -> Size {
+  if days_left == 0 { return 0 }
+  var day = posted, to_work = days_left
+  while to_work > 0 or is_off(day) {
+    if not is_off(day) { to_work -= 1 }
+    day += 1
+  }
+
+  day - posted - days_left
+}
 
 pub fn is_monday(day: Workday) -> Bool { day.floor_mod(5) == 0 }
 

@@ -25,3 +25,13 @@ test "a weekend's last weekday is the Friday before it" {
     [5, 6, 7, 8].map(day => on_or_before(time.Date.of(2027, 3, day) else panic("no such day")))
   expect last_days == [5, 5, 5, 8].map(day => Int(march(day)))
 }
+
+test "an estimate finishes on the working day after those that it uses up" (
+  days_left: u8,
+  off: List<u8>,
+) {
+  is_off = List.filled_by(600, day => off.any(it => Int(it) % 40 == day))
+  working = List.filled_by(600, day => day).filter(day => not is_off[day])
+  skipped = days_off_skipped(0, days_left, day => is_off[day])
+  expect finish(0, days_left, skipped) == if days_left == 0 { 0 } else { working[days_left] }
+}

@@ -49,6 +49,7 @@ fn card_without_notes(db: State, user: User, today: Workday, id: Str, task: Task
   posts = saved.map(((day, author_id, post)) => DatedPost {
     day,
     days_left: post.entry.days_left,
+    days_off: post.days_off,
     is_dropped: post.is_dropped,
     sentence: post.entry.sentence,
     author: account.name_of(db, author_id),

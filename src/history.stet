@@ -3,12 +3,16 @@
 import server/private_rows
 import ../share/workdays { Workday }
 import ./progress { Baseline, Progress }
-import ./rows { Note, Post }
+import ./rows { Entry, Note, Post }
 import ./state { Bookings, State }
 
 pub spec fn post_on(db: State, id: Str, day: Workday) -> Post? {
   stored = try db.posts.row((id, day))
   stored.read(private_rows.read_as(stored.owner))
+}
+
+pub spec fn has_entry(db: State, id: Str, day: Workday, entry: Entry) -> Bool {
+  post_on(db, id, day) is some(post) and post.entry == entry and not post.is_dropped
 }
 
 pub spec fn note_at(db: State, key: (Text, Text)) -> Note? {
@@ -43,7 +47,7 @@ pub spec fn was_closed_by(db: State, id: Str, name: Str) -> Bool {
 
 spec fn finish_posted_on(db: State, id: Str, day: Workday) -> Int? {
   post = try post_on(db, id, day)
-  day + post.entry.days_left
+  day + post.entry.days_left + post.days_off
 }
 
 // Each post has a task, and each task's row says what its latest post does.
@@ -147,7 +151,7 @@ spec fn follows_latest_post(db: State, id: Str, shown: Progress) -> Bool {
   any day: Workday {
     is_latest_post(db, id, day)
       and post_on(db, id, day) is some(post)
-      and shown.finish == day + post.entry.days_left
+      and shown.finish == day + post.entry.days_left + post.days_off
       and (shown.status is :open) == (post.entry.days_left > 0)
       and (shown.status is :dropped) == post.is_dropped
   }

@@ -6,6 +6,7 @@ import ./rows { DaysLeft, Discussion }
 pub data DatedPost {
   key day: Workday,
   days_left: DaysLeft,
+  days_off: Size = 0,  // how many its finish date skips
   is_dropped: Bool = false,
   sentence: Text = "",
   author: Text = "",
@@ -35,13 +36,13 @@ const almost_done = 2
 pub fn measure(posts: [DatedPost], discussions: [Discussion], today: Workday) -> Progress {
   require posts.size > 0
   proved require are_in_order(posts)
-  claim result.finish == posts[posts.size - 1].day + posts[posts.size - 1].days_left
+  claim result.finish == implied_by(posts[posts.size - 1])
   claim posts.has(result.first)
   claim every post in posts {
     post.is_dropped or (not result.first.is_dropped and result.first.day <= post.day)
   }
 
-  claim result.total_slip == result.finish - (result.first.day + result.first.days_left)
+  claim result.total_slip == result.finish - implied_by(result.first)
   claim if discussions.is_empty() {
     result.slip == result.total_slip
   } else {
@@ -54,13 +55,13 @@ pub fn measure(posts: [DatedPost], discussions: [Discussion], today: Workday) ->
     result.baseline.day == last.day and result.baseline.finish == last.finish
   } else {
     result.baseline.day == result.first.day
-      and result.baseline.finish == result.first.day + result.first.days_left
+      and result.baseline.finish == implied_by(result.first)
   }
 
   // Nobody who counts down as fast as the days go by is told that their task is late, however many
-  // posts they skip.
+  // posts they skip, unless a post allows for more days off than the first did.
   claim if (every post in posts {
-    result.first.days_left - post.days_left >= post.day - result.first.day
+    result.first.days_left - post.days_left >= post.day - result.first.day and post.days_off <= result.first.days_off
   }) {
     result.total_slip <= 0
   }
@@ -94,6 +95,8 @@ pub fn measure(posts: [DatedPost], discussions: [Discussion], today: Workday) ->
   }
 }
 
+spec fn implied_by(post: DatedPost) -> Int { post.day + post.days_left + post.days_off }
+
 // The oldest is first, and no two are from one day.
 spec fn are_in_order(posts: [DatedPost]) -> Bool {
   every later in 0..posts.size {
@@ -111,7 +114,7 @@ spec fn was_skipped(posts: [DatedPost], day: Int) -> Bool {
   }
 }
 
-fn finish_of(post: DatedPost) -> Workday { workdays.finish(post.day, post.days_left) }
+fn finish_of(post: DatedPost) -> Workday { workdays.finish(post.day, post.days_left, post.days_off) }
 
 fn status_after(post: DatedPost) -> Status {
   if post.is_dropped { :dropped } else if post.days_left == 0 { :done } else { :open }

@@ -141,8 +141,8 @@ pub fn ticks_match_posts(before: State, after: State) -> Bool {
   after.discussions.all_changes(before.discussions, ((id, _), _, saved) => {
     discussion = saved else return true
     task = after.tasks.get(id) else return false
-    days_left = days_left_on(after, id, task.last_posted) else return false
-    discussion.finish == task.last_posted + days_left
+    post = post_in(after.posts.get((id, task.last_posted)) else return false)
+    discussion.finish == task.last_posted + post.entry.days_left + post.days_off
   })
 }
 

@@ -6,11 +6,18 @@ import server/private_rows { Private }
 import ../share/workdays { Workday }
 import ./access
 import ./cards { Card, cards_of }
+import ./days_off
 import ./history
 import ./rows { Entry, Post, Sentence, Task, Title }
 import ./state { State }
 
-pub data OwnStandup { today: Workday, zone: Text, cards: List<Card>, is_alone: Bool }
+pub data OwnStandup {
+  today: Workday,
+  zone: Text,
+  cards: List<Card>,
+  own_days_off: Set<Workday>,
+  is_alone: Bool,
+}
 
 export query mine(user: User, db: State, now: Now) -> OwnStandup {
   today = db.calendar.today(now)
@@ -19,6 +26,7 @@ export query mine(user: User, db: State, now: Now) -> OwnStandup {
     today,
     zone: db.calendar.zone,
     cards: cards_of(db, user, today, tasks),
+    own_days_off: days_off.ahead(db.bookings, user.id, today),
     is_alone: db.names.size() == 1,
   }
 }
@@ -35,7 +43,7 @@ export mutation add_task(
   entry: Entry,
 ) -> Text {
   claim if succeeds {
-    db.tasks.row(result)?.title == title and history.post_on(db, result, day) == Post { entry }
+    db.tasks.row(result)?.title == title and history.has_entry(db, result, day, entry)
   }
 
   if db.posts.count_by(it => it.author_and_day, (user.id, day)) >= daily_limit {
@@ -65,7 +73,7 @@ export mutation post(
       and (old db).tasks.row(id) is some(task)
       and task.last_posted <= day
       and not history.has_post(old db, id, day))
-  claim if succeeds { history.post_on(db, id, day) == Post { entry } }
+  claim if succeeds { history.has_entry(db, id, day, entry) }
 
   post_first_today(user, edit db, tx.now, id, day, entry)
 }
@@ -85,7 +93,7 @@ export mutation correct(
     else fail calls.not_found("You haven't posted on this task today.")
   entry = change.over(posted.entry)
   is_dropped = posted.is_dropped and entry.days_left == 0
-  save(edit db, id, task, day, Post { entry, is_dropped })
+  save(edit db, id, task, day, entry, is_dropped)
   entry
 }
 
@@ -108,7 +116,7 @@ export mutation drop_task(
   if not task.is_open { fail calls.invalid("That task is already closed.") }
   _ = access.post_to_replace(db, user, id, day)  // This refuses if that's someone else's.
   entry = Entry { sentence: reason, days_left: 0 }
-  save(edit db, id, task, day, Post { entry, is_dropped: true })
+  save(edit db, id, task, day, entry, is_dropped: true)
 }
 
 fn post_first_today(user: User, edit db: State, now: Moment, id: Str, day: Workday, entry: Entry) {
@@ -117,7 +125,7 @@ fn post_first_today(user: User, edit db: State, now: Moment, id: Str, day: Workd
     fail calls.invalid("You've already posted on this task today. You can correct that post.")
   }
 
-  save(edit db, id, task, day, Post { entry })
+  save(edit db, id, task, day, entry, is_dropped: false)
 }
 
 fn task_to_post_on(user: User, db: State, now: Moment, id: Str, day: Workday) -> Task {
@@ -134,15 +142,23 @@ fn task_to_post_on(user: User, db: State, now: Moment, id: Str, day: Workday) ->
   task
 }
 
-fn save(edit db: State, id: Str, task: Task, day: Workday, new_post: Post) {
-  claim history.post_on(db, id, day) == new_post
+fn save(edit db: State, id: Str, task: Task, day: Workday, entry: Entry, is_dropped: Bool) {
+  require entry.days_left == 0 or not is_dropped
+  claim history.post_on(db, id, day) is some(saved)
+    and saved.entry == entry
+    and saved.is_dropped == is_dropped
   claim if history.tasks_match_posts(old db)
       and (old db).tasks.row(id) == task
       and task.last_posted <= day {
     history.tasks_match_posts(db)
   }
 
-  db.tasks.put(id, Task { ..task, is_open: new_post.entry.days_left > 0, last_posted: day })
-  db.posts.put((id, day), Private(task.owner_id, new_post))
+  skipped = workdays.days_off_skipped(
+    day,
+    entry.days_left,
+    it => days_off.is_off(db.bookings, task.owner_id, it),
+  )
+  db.tasks.put(id, Task { ..task, is_open: entry.days_left > 0, last_posted: day })
+  db.posts.put((id, day), Private(task.owner_id, Post { entry, is_dropped, days_off: skipped }))
   db.calendar.close_days_before(day)
 }

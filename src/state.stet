@@ -224,6 +224,13 @@ pub State is saved_state.Stored {
     )
     proved require kept_booking_day
 
+    kept_finishes = tx.keeps_rule(
+      "a change to who's off changes no post",
+      after.posts.all_changes(before.posts, (_, _, _) => false)
+        or not rules.changes_who_is_off(before, after),
+    )
+    proved require kept_finishes
+
     // This is what those rules about days are for, whatever the clock does.
     if not tx.skips_proof {
       proved require if history.has_closed_earlier_days(before) {

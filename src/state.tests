@@ -279,6 +279,13 @@ test "a change to who's off closes the days before it" {
     == "a change to who's off closes the days before it"
 }
 
+test "a change to who's off changes no post" {
+  expect broken_by("ann", it => {
+    book(edit it, "new", leave_for("ann", 8, 9))
+    post_on(edit it, "1", today, "ann")
+  }) == "a change to who's off changes no post"
+}
+
 test "a new tick comes after the task's others" {
   talk_id = each("early", "recent")  // These sort on either side of "old".
   ticking = broken_by("lea", :lead, it => {

@@ -182,7 +182,7 @@ view PostDot(frame: Frame, scale: Scale, dot: Dot, today: Workday) {
 }
 
 fn tip(dot: Dot, today: Workday) -> Text {
-  finishes = if dot.post.days_left > 0 { ", finishes {short_date(dot.finish, today)}" } else { "" }
+  finishes = if dot.post.days_left > 0 { ", finishes {wording.finish_date(dot.post, today)}" } else { "" }
   "{short_date(dot.post.day, today)}: {wording.estimate(dot.post)}{finishes}. “{dot.post.sentence}”"
 }
 

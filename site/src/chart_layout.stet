@@ -2,6 +2,7 @@
 // task that slips climbs. An `x` is a percentage of the width, and a `y` is in pixels from the top.
 import ../../share/workdays { Workday }
 import ../../src/progress { DatedPost }
+import ./wording { finish_of }
 
 pub data Frame { first_day: Workday, last_day: Workday, height: Int }
 
@@ -35,12 +36,10 @@ pub fn Frame.month_marks(self) -> List<Workday> {
 pub fn dots_of(posts: [DatedPost], first_estimate: DatedPost) -> List<Dot> {
   var dots = List<Dot>()
   for post in posts {
-    implied = workdays.finish(post.day, post.days_left)
-    previous =
-      dots.last()?.finish else workdays.finish(first_estimate.day, first_estimate.days_left)
+    previous = dots.last()?.finish else finish_of(first_estimate)
 
     // Dropping a task implies no finish date, so its mark stays level with its neighbor.
-    finish = if post.is_dropped { previous } else { implied }
+    finish = if post.is_dropped { previous } else { finish_of(post) }
     dots.push(Dot { post, finish, trend: trend_of(post, finish - previous) })
   }
 

@@ -2,12 +2,13 @@
 import editing { Draft }
 import ../../share/workdays { Workday }
 import ../../src/cards { Card }
+import ../../src/progress { DatedPost }
 import ../../src/rows { DaysLeft, Entry }
 import ../../src/standup
 import ./layout { Field }
 import ./wording
 
-pub view NewTaskForm(today: Workday) {
+pub view NewTaskForm(today: Workday, days_off: Set<Workday>) {
   var draft = Draft<Entry>.blank()
 
   <form
@@ -26,22 +27,22 @@ pub view NewTaskForm(today: Workday) {
       required
       autocomplete="off"
     />
-    <EntryFields entry={edit @draft} today={today} last_finish={none}>
+    <EntryFields entry={edit @draft} today={today} days_off={days_off} last_finish={none}>
       <button>"Add task"</button>
     </EntryFields>
   </form>
 }
 
 // Draws whichever form the task needs today, if the user may post on it.
-pub view TodaysForm(card: Card, today: Workday) {
+pub view TodaysForm(card: Card, today: Workday, days_off: Set<Workday>) {
   var is_correcting = false
 
   if not card.may_post { return }
   match card.todays_entry {
-    none => <PostForm card={card} today={today}/>
+    none => <PostForm card={card} today={today} days_off={days_off}/>
     some(posted) if @is_correcting => <CorrectionForm
       card={card}
-      today={today}
+      today={today} days_off={days_off}
       posted={posted}
       on.close={@is_correcting = false}
     />
@@ -51,17 +52,17 @@ pub view TodaysForm(card: Card, today: Workday) {
   }
 }
 
-view PostForm(card: Card, today: Workday) {
+view PostForm(card: Card, today: Workday, days_off: Set<Workday>) {
   var draft = Draft<Entry>.blank()
 
   <form edits={edit @draft} key={today} on.submit={await Server.standup.post(card.id, today, form)}>
-    <EntryFields entry={edit @draft} today={today} last_finish={finish_before(card, today)}>
+    <EntryFields entry={edit @draft} today={today} days_off={days_off} last_finish={finish_before(card, today)}>
       <button class="primary">"Post"</button>
     </EntryFields>
   </form>
 }
 
-view CorrectionForm(card: Card, today: Workday, posted: Entry, on.close) {
+view CorrectionForm(card: Card, today: Workday, days_off: Set<Workday>, posted: Entry, on.close) {
   var draft = Draft.of(posted)
 
   <form
@@ -74,7 +75,7 @@ view CorrectionForm(card: Card, today: Workday, posted: Entry, on.close) {
   >
     <EntryFields
       entry={edit @draft}
-      today={today}
+      today={today} days_off={days_off}
       last_finish={finish_before(card, today)}
       corrects_drop={card.progress.status is :dropped}
     >
@@ -87,7 +88,7 @@ view CorrectionForm(card: Card, today: Workday, posted: Entry, on.close) {
 // The number starts blank on purpose, so that nobody repeats yesterday's without thinking.
 view EntryFields(
   edit entry: Draft<Entry>,
-  today: Workday,
+  today: Workday, days_off: Set<Workday>,
   last_finish: Workday?,
   corrects_drop: Bool = false,
   children: view(),
@@ -97,19 +98,20 @@ view EntryFields(
     <Field label="Days left" type="number" value={edit @entry.days_left} required/>
   </div>
   <div class="entry-footer">
-    <output>{preview(today, @entry.days_left.value(), last_finish, corrects_drop)}</output>
+    <output>{preview(today, days_off, @entry.days_left.value(), last_finish, corrects_drop)}</output>
     children()
   </div>
 }
 
-fn preview(today: Workday, typed: DaysLeft?, last_finish: Workday?, corrects_drop: Bool) -> Text {
+fn preview(today: Workday, days_off: Set<Workday>, typed: DaysLeft?, last_finish: Workday?, corrects_drop: Bool) -> Text {
   days_left = typed else return "Count working days, including today. 0 means done."
   if days_left == 0 and corrects_drop { return "It stays dropped. An estimate would reopen it." }
   if days_left == 0 { return "That marks it done." }
 
-  finish = workdays.finish(today, days_left)
-  finishes = "Finishes {wording.short_date(finish, today)}"
-  moved = finish - (last_finish else return "{finishes}.")
+  skipped = workdays.days_off_skipped(today, days_left, day => days_off.has(day))
+  post = DatedPost { day: today, days_left, days_off: skipped }
+  finishes = "Finishes {wording.finish_date(post, today)}"
+  moved = wording.finish_of(post) - (last_finish else return "{finishes}.")
   if moved == 0 {
     "{finishes}, as last posted."
   } else {
@@ -119,5 +121,5 @@ fn preview(today: Workday, typed: DaysLeft?, last_finish: Workday?, corrects_dro
 
 fn finish_before(card: Card, today: Workday) -> Workday? {
   post = try card.posts.last_where(it => it.day < today and it.days_left > 0)
-  workdays.finish(post.day, post.days_left)
+  wording.finish_of(post)
 }

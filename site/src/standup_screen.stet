@@ -33,10 +33,10 @@ view StandupScreen() at "/" in Shell {
     </p>
   }
   <div class="stack">
-    for card in @mine.cards { <OwnTask card={card} today={@mine.today}/> }
+    for card in @mine.cards { <OwnTask card={card} today={@mine.today} days_off={@mine.own_days_off}/> }
     <article class="card stack adding">
       <h2>"Start a task"</h2>
-      <NewTaskForm today={@mine.today}/>
+      <NewTaskForm today={@mine.today} days_off={@mine.own_days_off}/>
     </article>
   </div>
 }
@@ -49,13 +49,13 @@ view Tally(cards: List<Card>) {
   </p>
 }
 
-view OwnTask(card: Card, today: Workday) {
+view OwnTask(card: Card, today: Workday, days_off: Set<Workday>) {
   <article class="card task with-chart" aria-label={card.title}>
     <div class="stack">
       <div><TaskTitle card={card}/><Badges progress={card.progress}/></div>
       <LatestPost card={card} today={today}/>
       <LatestNote card={card} today={today}/>
-      <TodaysForm card={card} today={today} key={today}/>
+      <TodaysForm card={card} today={today} days_off={days_off} key={today}/>
     </div>
     <RecentChart card={card} today={today}/>
   </article>

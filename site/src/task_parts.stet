@@ -63,7 +63,7 @@ pub view LatestPost(card: Card, today: Workday) {
     <small>
       "{if post.day == today { "Today" } else { short_date(post.day, today) }} · {wording.estimate(post)}"
       if post.days_left > 0 {
-        " · {if card.progress.finish < today { "was due" } else { "finishes" }} {short_date(card.progress.finish, today)}"
+        " · {if card.progress.finish < today { "was due" } else { "finishes" }} {wording.finish_date(post, today)}"
       }
       if post.author != card.owner { " · by {post.author}" }
     </small>

@@ -26,7 +26,7 @@ view TaskScreen(id: Text) at "/tasks/{id}" in Shell {
   <Figures card={@card} today={@today}/>
   <div class="card stack"><WholeChart card={@card} today={@today}/><ChartKey/></div>
   <div class="columns">
-    if @card.may_post { <TodaysPost card={@card} today={@today}/> }
+    if @card.may_post { <TodaysPost card={@card} today={@today} days_off={@details.own_days_off}/> }
     <section><h2>"Day by day"</h2><Timeline card={@card} today={@today}/></section>
   </div>
 }
@@ -38,7 +38,7 @@ view Figures(card: Card, today: Workday) {
     if not first.is_dropped {
       <div>
         <dt>"First expected"</dt>
-        <dd>{short_date(workdays.finish(first.day, first.days_left), today)}</dd>
+        <dd>{short_date(wording.finish_of(first), today)}</dd>
         <dd>"{days(first.days_left)}, from {short_date(first.day, today)}"</dd>
       </div>
     }
@@ -62,7 +62,7 @@ view Figures(card: Card, today: Workday) {
   </dl>
 }
 
-view TodaysPost(card: Card, today: Workday) {
+view TodaysPost(card: Card, today: Workday, days_off: Set<Workday>) {
   is_reopening = card.progress.status is not :open and card.todays_entry is none
 
   <section class="task">
@@ -70,6 +70,6 @@ view TodaysPost(card: Card, today: Workday) {
       if is_reopening { "Reopen it with a new estimate" } else { "Today's post" }
     </h2>
     if card.todays_entry is not none { <LatestPost card={card} today={today}/> }
-    <TodaysForm card={card} today={today} key={today}/>
+    <TodaysForm card={card} today={today} days_off={days_off} key={today}/>
   </section>
 }

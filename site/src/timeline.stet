@@ -36,7 +36,7 @@ view PostLine(post: DatedPost, today: Workday) {
     <small>
       "{post.author} · {wording.estimate(post)}"
       if post.days_left > 0 {
-        " · implied {short_date(workdays.finish(post.day, post.days_left), today)}"
+        " · implied {wording.finish_date(post, today)}"
       }
     </small>
   </div>

@@ -1,0 +1,120 @@
+// What leave and holidays do to tasks.
+import calls { Edit }
+import test_tabs { BrowserTab, css }
+import server/scenarios { TestClient, wait }
+import ../share/workdays { march }
+import ./agenda { first_topic }
+import ./main { play }
+import ./people { invited }
+import ./rows { DaysLeft }
+import ./standup { added, amend, fill_in, say }
+import ./task_details
+import ./time_off { away, holiday }
+import ./closed_tasks
+
+with scenarios, test_tabs
+
+// What the task's page has for this selector.
+fn shown(reader: TestClient, id: Str, selector: Str) -> List<Text> {
+  tab = reader.open_tab("/tasks/{id}")
+  texts = tab.texts(css(selector))
+  tab.close()
+  texts
+}
+
+fn finish_of(reader: TestClient, id: Str) -> Workday {
+  reader.send(Server.task_details.get(id)).card.progress.finish
+}
+
+test "an estimate allows for leave, as its preview said, and a countdown stays level" {
+  play(() => {
+    (ann, _) = invited("Ann")
+    _ = away(ann, 3, 9)
+    tab = ann.open_tab("/")
+    tab.type("Task", "Search")
+    tab.type("Where does it stand?", "Just begun.")
+    tab.type("Days left", "5")
+    expect tab.is_visible("Finishes Mon, Mar 15, allowing for 5 days off.")
+    tab.click("Add task")
+    expect tab.texts(css(".post small"))
+      == ["Today · 5 days left · finishes Mon, Mar 15, allowing for 5 days off"]
+    tab.close()
+
+    id = copy ann.send(Server.standup.mine()).cards[0].id
+    wait(24h)
+    say(ann, id, 2, 4)
+    wait(72h)
+    for (date, days_left, days_later) in [(10, 3, 5), (11, 2, 1), (12, 1, 1), (15, 0, 3)] {
+      wait(24h * days_later)
+      say(ann, id, date, DaysLeft(days_left))
+      expect finish_of(ann, id) == march(15)
+    }
+
+    expect shown(ann, id, ".dot.level") == ["5", "4", "3", "2", "1"]
+  })
+}
+
+test "leave that's booked mid-task moves no finish date until a post is made or corrected" {
+  play(() => {
+    ((ann, _), (lea, _)) = (invited("Ann"), invited("Lea", :lead))
+    id = added(ann, "Search", 1, 5)
+    wait(24h)
+    say(ann, id, 2, 4)
+    _ = away(ann, 3, 9)
+    tab = ann.open_tab("/tasks/{id}")
+    expect tab.texts(css(".post small")) == ["Today · 4 days left · finishes Mon, Mar 8"]
+    tab.click("Correct today's post")
+    tab.type("Where does it stand?", "Off tomorrow.")
+    expect tab.is_visible(
+      "Finishes Mon, Mar 15, allowing for 5 days off, 5 days later than last posted."
+    )
+    tab.click("Save")
+    expect tab.texts(css(".timeline small")) == [
+      "Ann · 4 days left · implied Mon, Mar 15, allowing for 5 days off",
+      "Ann · 5 days left · implied Mon, Mar 8",
+    ]
+    expect tab.attribute(css(".dot.later"), "data-tip")
+      == "Tue, Mar 2: 4 days left, finishes Mon, Mar 15, allowing for 5 days off. “Off tomorrow.”"
+    tab.close()
+
+    expect first_topic(lea).value.slip == 5
+    lea.send(Server.agenda.tick_off(first_topic(lea), none))
+    wait(8 * 24h)
+    say(ann, id, 10, 3)
+    expect shown(ann, id, ".badge") == ["Level since discussed"]
+  })
+}
+
+test "a holiday counts for everyone, and once for someone who's also on leave" {
+  play(() => {
+    ((ann, _), (bo, _), (lea, _)) = (invited("Ann"), invited("Bo"), invited("Lea", :lead))
+    _ = (holiday(lea, "Founders' Day", 2, 2), away(ann, 2, 3))
+    (hers, his) = (added(ann, "Search", 1, 2), added(bo, "Billing", 1, 2))
+    expect finish_of(lea, his) == march(4) and finish_of(lea, hers) == march(5)
+    for (person, title, preview) in [
+      (copy ann, "Search", "Finishes Fri, Mar 5, allowing for 2 days off."),
+      (copy bo, "Billing", "Finishes Thu, Mar 4, allowing for 1 day off."),
+    ] {
+      tab = person.open_tab("/")
+      tab.click("Correct today's post")
+      fill_in(tab, title, "Just begun.", "2")
+      expect tab.is_visible(preview)
+      tab.close()
+    }
+  })
+}
+
+test "a weekend's post on a day off is Monday's, and a 0 keeps its own day" {
+  play(() => {
+    (ann, _) = invited("Ann")
+    wait(5 * 24h)
+    expect away(ann, 5, 8) fails e and e.kind is :invalid
+    _ = away(ann, 6, 8)
+    id = added(ann, "Search", 8, 1)
+    expect shown(ann, id, ".post small")
+      == ["Today · 1 day left · finishes Wed, Mar 10, allowing for 1 day off"]
+    amend(ann, id, 8, 1, 0)
+    expect finish_of(ann, id) == march(8)
+    expect "{ann.send(Server.closed_tasks.latest())[0].closed_on}" == "2027-03-08"
+  })
+}
