@@ -3,6 +3,7 @@ import server/backend { User }
 import ../share/workdays { Workday }
 import ./access
 import ./account
+import ./days_off
 import ./history
 import ./progress { DatedPost, Progress }
 import ./rows { Entry, Note, Task, Title }
@@ -19,6 +20,7 @@ pub data Card {
   posts: List<DatedPost>,  // oldest first
   talks: List<Talk>,       // oldest first
   progress: Progress,
+  holidays: Map<Workday, Text>,  // the names of those that it shows as off
   todays_entry: Entry?,
   may_post: Bool,
 } where posts.size > 0
@@ -64,12 +66,15 @@ fn card_without_notes(db: State, user: User, today: Workday, id: Str, task: Task
     note: none,
   })
 
+  skipped = progress.skipped_days(posts, today)
+  off = days_off.of_task(db.bookings, db.past_owners, id, task.owner_id, skipped)
   Card {
     id,
     title: task.title,
     owner_id: task.owner_id,
     owner: account.name_of(db, task.owner_id),
-    progress: progress.measure(posts, discussions.map(row => copy row.1), today),
+    progress: progress.measure(posts, discussions.map(row => copy row.1), today, off),
+    holidays: days_off.holiday_names(db.bookings, off),
     posts,
     talks,
     todays_entry: saved

@@ -12,7 +12,8 @@ import ./rows { Task }
 import ./state { State }
 import ./task_details
 
-// The numbers are in weekdays. A dropped task has no finish date, so it has no `took` or `slip`.
+// The numbers are in weekdays, and `took` leaves out those that show as off. A dropped task has no
+// finish date, so it has no `took` or `slip`.
 pub data ClosedTask {
   id: Text,
   title: Text,
@@ -47,7 +48,11 @@ fn outcome_of(db: State, user: User, id: Str, task: Task) -> ClosedTask {
     status: card.progress.status,
     closed_on: workdays.date_of(task.last_posted),
     first_estimate: if first.is_dropped { none } else { first.days_left },
-    took: if is_done { task.last_posted - first.day } else { none },
+    took: if is_done {
+      progress.days_not_off(first.day, task.last_posted, card.progress.off)
+    } else {
+      none
+    },
     slip: if is_done { card.progress.total_slip } else { none },
   }
 }

@@ -3,7 +3,7 @@
 import ../share/workdays { Workday }
 import ./history
 import ./rows { Booking }
-import ./state { Bookings }
+import ./state { Bookings, PastOwners }
 
 pub fn leave_on(bookings: Bookings, person_id: Str, day: Workday) -> Booking? {
   claim (result is not none) == history.is_on_leave(bookings, person_id, day)
@@ -19,6 +19,31 @@ pub fn holiday_on(bookings: Bookings, day: Workday) -> Booking? {
 
 pub fn is_off(bookings: Bookings, person_id: Str, day: Workday) -> Bool {
   holiday_on(bookings, day) is not none or leave_on(bookings, person_id, day) is not none
+}
+
+// Returns whoever owned the task when the day ended. `owner_id` is its present owner's.
+pub fn owner_on(past_owners: PastOwners, id: Str, owner_id: Str, day: Workday) -> Text {
+  past_owners.all().under(id).from((id, day)).values().first() else owner_id
+}
+
+// Returns those of the days that were days off for whoever owned the task when they ended.
+pub fn of_task(
+  bookings: Bookings,
+  past_owners: PastOwners,
+  id: Str,
+  owner_id: Str,
+  days: [Workday],
+) -> List<Workday> {
+  days.filter(day => is_off(bookings, owner_on(past_owners, id, owner_id, day), day))
+}
+
+pub fn holiday_names(bookings: Bookings, days: [Workday]) -> Map<Workday, Text> {
+  var names = Map<Workday, Text>()
+  for day in days {
+    if holiday_on(bookings, day)?.kind is some(:holiday(name)) { names[day] = name }
+  }
+
+  names
 }
 
 // The person's days off from today on, for a form's preview.

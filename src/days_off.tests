@@ -1,7 +1,7 @@
 // What leave and holidays do to tasks.
 import calls { Edit }
 import test_tabs { BrowserTab, css }
-import server/scenarios { TestClient, wait }
+import server/scenarios { TestClient, kill, move_clock, start, wait }
 import ../share/workdays { march }
 import ./agenda { first_topic }
 import ./main { play }
@@ -20,6 +20,15 @@ fn shown(reader: TestClient, id: Str, selector: Str) -> List<Text> {
   texts = tab.texts(css(selector))
   tab.close()
   texts
+}
+
+fn figures(reader: TestClient, id: Str) -> List<Text> {
+  shown(reader, id, ".stats > div").filter(text => text.starts_with("Days"))
+}
+
+// What its history says of the days that have no post, oldest first.
+fn skipped(reader: TestClient, id: Str) -> List<Text> {
+  shown(reader, id, ".timeline li:has(.muted)").reversed()
 }
 
 fn finish_of(reader: TestClient, id: Str) -> Workday {
@@ -51,6 +60,8 @@ test "an estimate allows for leave, as its preview said, and a countdown stays l
     }
 
     expect shown(ann, id, ".dot.level") == ["5", "4", "3", "2", "1"]
+    expect figures(ann, id) == ["Days missing 0", "Days off 5"]
+    expect ann.send(Server.closed_tasks.latest()).map(it => (it.took, it.slip)) == [(5, 0)]
   })
 }
 
@@ -101,6 +112,15 @@ test "a holiday counts for everyone, and once for someone who's also on leave" {
       expect tab.is_visible(preview)
       tab.close()
     }
+
+    wait(72h)
+    say(ann, hers, 4, 1)
+    expect shown(lea, hers, ".badge") == ["Level"]
+    expect skipped(lea, hers) == ["Tue, Mar 2 Founders' Day", "Wed, Mar 3 Away"]
+    expect skipped(lea, his) == ["Tue, Mar 2 Founders' Day", "Wed, Mar 3 Missing"]
+    wait(24h)
+    say(ann, hers, 5, 1)
+    expect shown(lea, hers, ".badge") == ["Slipped 1 day", "Almost done for 3 days"]
   })
 }
 
@@ -116,5 +136,68 @@ test "a weekend's post on a day off is Monday's, and a 0 keeps its own day" {
     amend(ann, id, 8, 1, 0)
     expect finish_of(ann, id) == march(8)
     expect "{ann.send(Server.closed_tasks.latest())[0].closed_on}" == "2027-03-08"
+  })
+}
+
+test "cancelled leave keeps its closed days, and the finish date that allowed for it" {
+  play(() => {
+    (ann, _) = invited("Ann")
+    booking = away(ann, 2, 5)
+    id = added(ann, "Search", 1, 3)
+    expect finish_of(ann, id) == march(10)
+    wait(72h)
+    ann.send(Server.time_off.cancel(booking))
+    wait(24h)
+    expect skipped(ann, id) == ["Tue, Mar 2 Away", "Wed, Mar 3 Away", "Thu, Mar 4 Missing"]
+    expect shown(ann, id, ".badge") == ["No post for 1 day"] and finish_of(ann, id) == march(10)
+
+    tab = ann.open_tab("/tasks/{id}")
+    expect tab.texts(css(".word")) == ["missing", "off", "off"]
+    expect tab.attribute(css(".off:has(rect[x^='60'])"), "data-tip") == "Tue, Mar 2: away"
+    expect tab.is_visible("Missing day") and tab.is_visible("Day off")
+    say(ann, id, 5, 2)
+    expect shown(ann, id, ".badge") == ["Gained 1 day"] and finish_of(ann, id) == march(9)
+  })
+}
+
+test "a day is off if it was for whoever owned the task when it ended" {
+  play(() => {
+    ((ann, ann_id), (_, bo_id), (lea, lea_id)) =
+      (invited("Ann"), invited("Bo"), invited("Lea", :lead))
+    _ = away(ann, 2, 5)
+    id = added(ann, "Search", 1, 3)
+    wait(48h)
+    _ = lea.send(Server.task_details.hand_over(id, Edit.of(ann_id, lea_id)))
+    _ = lea.send(Server.task_details.hand_over(id, Edit.of(lea_id, bo_id)))
+    wait(48h)
+    _ = lea.send(Server.task_details.hand_over(id, Edit.of(bo_id, ann_id)))
+
+    // That has closed Thursday, so this doesn't give it to Lea or Ann.
+    move_clock(-24h)
+    _ = lea.send(Server.task_details.hand_over(id, Edit.of(ann_id, lea_id)))
+    _ = lea.send(Server.task_details.hand_over(id, Edit.of(lea_id, ann_id)))
+    wait(96h)
+    if each(false, true) {
+      kill()
+      start([])
+    }
+
+    expect skipped(ann, id)
+      == ["Tue, Mar 2 Away", "Wed, Mar 3 Missing", "Thu, Mar 4 Missing", "Fri, Mar 5 Away"]
+    expect shown(ann, id, ".badge") == ["No post for 2 days"] and finish_of(ann, id) == march(10)
+  })
+}
+
+test "a day off that has a post counts towards what a task took, and lateness is in weekdays" {
+  play(() => {
+    (ann, _) = invited("Ann")
+    id = added(ann, "Search", 1, 1)
+    _ = away(ann, 2, 4)
+    wait(48h)
+    say(ann, id, 3, 1)
+    wait(48h)
+    say(ann, id, 5, 0)
+    expect skipped(ann, id) == ["Tue, Mar 2 Away", "Thu, Mar 4 Away"]
+    expect ann.send(Server.closed_tasks.latest()).map(it => (it.took, it.slip)) == [(2, 3)]
   })
 }

@@ -180,6 +180,7 @@ fn Diary.hand_over(edit self, job: Job, person: Person) {
   closed = lead.send(Server.closed_tasks.latest())
   _ = lead.send(Server.task_details.hand_over(page.id, Edit.of(@id_of(page.owner), @id_of(person))))
   @pages[Int(job)].owner = person
+  @last_written = @today()
   expect lead.send(Server.closed_tasks.latest()) == closed
 }
 

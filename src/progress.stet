@@ -26,14 +26,21 @@ pub data Progress {
   slip: Int,
   total_slip: Int,  // since the first estimate, whatever has been discussed
   missing: List<Workday>,
-  quiet_days: Int,
+  off: List<Workday>,  // the skipped days that aren't missing
+  quiet_days: Int,     // how many are missing since the latest post
   almost_done_days: Int,
 }
 
 // A task with no more than this many days left sounds almost done.
 const almost_done = 2
 
-pub fn measure(posts: [DatedPost], discussions: [Discussion], today: Workday) -> Progress {
+// `off` has those of the `skipped_days` that were days off.
+pub fn measure(
+  posts: [DatedPost],
+  discussions: [Discussion],
+  today: Workday,
+  off: [Workday],
+) -> Progress {
   require posts.size > 0
   proved require are_in_order(posts)
   claim result.finish == implied_by(posts[posts.size - 1])
@@ -54,21 +61,23 @@ pub fn measure(posts: [DatedPost], discussions: [Discussion], today: Workday) ->
   claim if discussions.last() is some(last) {
     result.baseline.day == last.day and result.baseline.finish == last.finish
   } else {
-    result.baseline.day == result.first.day
-      and result.baseline.finish == implied_by(result.first)
+    result.baseline.day == result.first.day and result.baseline.finish == implied_by(result.first)
   }
 
   // Nobody who counts down as fast as the days go by is told that their task is late, however many
   // posts they skip, unless a post allows for more days off than the first did.
   claim if (every post in posts {
-    result.first.days_left - post.days_left >= post.day - result.first.day and post.days_off <= result.first.days_off
+    result.first.days_left - post.days_left >= post.day - result.first.day
+      and post.days_off <= result.first.days_off
   }) {
     result.total_slip <= 0
   }
 
-  // Each skipped day is missing, and is counted once.
+  // Each skipped day that isn't off is missing, and is counted once.
   claim every day: Workday {
-    if day < today { result.missing.has(day) == was_skipped(posts, day) }
+    if day < today {
+      result.missing.has(day) == (was_skipped(posts, day) and not off.has(day))
+    }
   }
 
   claim every i in 1..result.missing.size { result.missing[i - 1] < result.missing[i] }
@@ -82,6 +91,7 @@ pub fn measure(posts: [DatedPost], discussions: [Discussion], today: Workday) ->
   latest = posts[posts.size - 1]
   finish = finish_of(latest)
   baseline = baseline_of(first, discussions)
+  missing = skipped_days(posts, today).filter(day => not off.has(day))
   Progress {
     status: status_after(latest),
     finish,
@@ -89,9 +99,10 @@ pub fn measure(posts: [DatedPost], discussions: [Discussion], today: Workday) ->
     baseline,
     slip: finish - baseline.finish,
     total_slip: finish - finish_of(first),
-    missing: missing_days(posts, today),
-    quiet_days: days_missed_after(latest, today).size,
-    almost_done_days: almost_done_days(posts),
+    quiet_days: missing.count(day => day > latest.day),
+    missing,
+    off,
+    almost_done_days: almost_done_days(posts, off),
   }
 }
 
@@ -114,7 +125,9 @@ spec fn was_skipped(posts: [DatedPost], day: Int) -> Bool {
   }
 }
 
-fn finish_of(post: DatedPost) -> Workday { workdays.finish(post.day, post.days_left, post.days_off) }
+fn finish_of(post: DatedPost) -> Workday {
+  workdays.finish(post.day, post.days_left, post.days_off)
+}
 
 fn status_after(post: DatedPost) -> Status {
   if post.is_dropped { :dropped } else if post.days_left == 0 { :done } else { :open }
@@ -127,41 +140,52 @@ fn baseline_of(first: DatedPost, discussions: [Discussion]) -> Baseline {
   }
 }
 
-fn missing_days(posts: [DatedPost], today: Workday) -> List<Workday> {
+// The closed days on which the task was open and got no post.
+pub fn skipped_days(posts: [DatedPost], today: Workday) -> List<Workday> {
   proved require are_in_order(posts)
   claim every day: Workday { result.has(day) == (day < today and was_skipped(posts, day)) }
   claim every i in 1..result.size { result[i - 1] < result[i] }
 
-  var missing = List<Workday>()
+  var skipped = List<Workday>()
   for i, post in posts {
     invariant every day: Workday {
-      missing.has(day)
+      skipped.has(day)
         == (day < today and (i == posts.size or day < posts[i].day) and was_skipped(posts, day))
     }
 
-    missing.append(days_missed_after(post, min(posts.get(i + 1)?.day else today, today)))
+    skipped.append(days_skipped_after(post, min(posts.get(i + 1)?.day else today, today)))
   }
 
-  missing
+  skipped
 }
 
 // No post is due while a task is closed.
-fn days_missed_after(post: DatedPost, until: Workday) -> List<Workday> {
+fn days_skipped_after(post: DatedPost, until: Workday) -> List<Workday> {
   claim every day: Workday {
     result.has(day) == (post.days_left > 0 and not post.is_dropped and post.day < day < until)
   }
 
-  var missed = List<Workday>()
-  if status_after(post) is not :open { return missed }
-  for day in post.day + 1..until { missed.push(day) }
-  missed
+  var skipped = List<Workday>()
+  if status_after(post) is not :open { return skipped }
+  for day in post.day + 1..until { skipped.push(day) }
+  skipped
 }
 
-// Returns how many weekdays the latest posts have been saying "almost done" over. It's 0 until
-// that's longer than an honest countdown could take.
-fn almost_done_days(posts: [DatedPost]) -> Int {
+// Counts from `first`, and stops before `until`.
+pub fn days_not_off(first: Workday, until: Workday, off: [Workday]) -> Int {
+  var count = 0
+  for day in first..until {
+    if not off.has(day) { count += 1 }
+  }
+
+  count
+}
+
+// Returns how many weekdays the latest posts have been saying "almost done" over, apart from those
+// that show as off. It's 0 until that's longer than an honest countdown could take.
+fn almost_done_days(posts: [DatedPost], off: [Workday]) -> Int {
   last_other = posts.find_last_where(post => not 1 <= post.days_left <= almost_done)
   run_start = posts.get(last_other.map(at => at + 1) else 0) else return 0
-  days = posts[posts.size - 1].day - run_start.day + 1
+  days = days_not_off(run_start.day, posts[posts.size - 1].day, off) + 1
   if days > almost_done { days } else { 0 }
 }

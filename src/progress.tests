@@ -1,7 +1,12 @@
 import ../share/workdays { march }
 
 // Each post is a day of March and the days left. Each discussion is a day and the finish date.
-fn after(posts: [(Int, DaysLeft)], today: Int, discussions: [(Int, Int)] = []) -> Progress {
+fn after(
+  posts: [(Int, DaysLeft)],
+  today: Int,
+  discussions: [(Int, Int)] = [],
+  off: [Int] = [],
+) -> Progress {
   measure(
     posts.map(((date, days_left)) => DatedPost { day: march(date), days_left }),
     discussions.map(((date, finish)) => Discussion {
@@ -10,6 +15,7 @@ fn after(posts: [(Int, DaysLeft)], today: Int, discussions: [(Int, Int)] = []) -
       lead_id: "lea",
     }),
     march(today),
+    off.map(march),
   )
 }
 
@@ -55,6 +61,12 @@ test "being almost done is counted through skipped days, and ends with any other
   expect after([(1, 2), (2, 2), (3, 2), (4, each(0, 3))], today: 4).almost_done_days == 0
 }
 
+test "a day that shows as off isn't missing, quiet or almost done" {
+  away = after([(1, 2), (4, 1)], today: 10, off: [2, 3, 8])
+  expect away.missing == [5, 9].map(march) and away.quiet_days == 2 and away.almost_done_days == 0
+  expect after([(1, 2), (4, 1)], today: 10, off: [3, 8]).almost_done_days == 3
+}
+
 // Each item is one weekday's post, or none if it was skipped.
 test "the missing days are those that a day-by-day diary finds" (diary: List<DaysLeft?>) {
   var posts: List<DatedPost> = [DatedPost { day: 0, days_left: 1 }]
@@ -68,5 +80,5 @@ test "the missing days are those that a day-by-day diary finds" (diary: List<Day
     }
   }
 
-  expect measure(posts, [], diary.size + 1).missing == missing
+  expect measure(posts, [], diary.size + 1, []).missing == missing
 }

@@ -3,6 +3,7 @@ import server/private_rows { Private }
 import ../share/workdays { Workday }
 import ./rows { Booking, DaysLeft, Post, Task }
 import ./state { State }
+import ./days_off
 import ./history
 import ./names
 
@@ -126,8 +127,24 @@ fn closed_part(saved: Booking?, today: Workday) -> Booking? {
   Booking { ..booking, last: min(booking.last, today - 1) }
 }
 
+// A hand-over saves a row that covers the closed days, and says of them what was already so.
+pub fn past_owners_stay(before: State, after: State, today: Workday) -> Bool {
+  are_saved = after.tasks.all_changes(before.tasks, (id, old_task, new_task) => {
+    task = old_task else return true
+    new_task?.owner_id == task.owner_id
+      or after.past_owners.has((id, max(today, task.last_posted) - 1))
+  })
+
+  are_saved and after.past_owners.all_changes(before.past_owners, ((id, day), _, owner_id) => {
+    before.tasks.get(id) is some(task)
+      and owner_id == days_off.owner_on(before.past_owners, id, task.owner_id, day)
+  })
+}
+
+// A hand-over counts, since it changes whose leave applies to the task.
 pub fn changes_who_is_off(before: State, after: State) -> Bool {
   not after.bookings.all_changes(before.bookings, (_, _, _) => false)
+    or not after.tasks.all_changes(before.tasks, (_, old_task, new_task) => old_task is none or old_task?.owner_id == new_task?.owner_id)
 }
 
 // Slip is counted from the discussion that has the task's greatest id.

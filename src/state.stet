@@ -71,6 +71,10 @@ pub BookingIndexes is store.Indexes<Text, Booking> {
 
 pub type Bookings = store.Table<Text, Booking, store.InMemory, BookingIndexes>
 
+// By task and day, whoever still owned the task when that day ended, before a hand-over. They also
+// owned it on the days back to its previous row.
+pub type PastOwners = store.Table<(Text, Workday), Text>
+
 pub type State {
   // By user id. Show these to others, and not email addresses.
   pub names: store.Table<Text, UserName> = store.Table(),
@@ -85,6 +89,7 @@ pub type State {
     store.Table(),
   pub notes: store.Table<(Text, Text), Private<Note>> = store.Table(),
   pub bookings: Bookings = store.Table(),
+  pub past_owners: PastOwners = store.Table(),
   pub calendar: Calendar = Calendar {},
 }
 
@@ -112,7 +117,17 @@ pub State is saved_state.Stored {
   // nothing is saved. Each `proved require` has `stet prove` show that no change breaks that rule.
   fn rules(before: State, after: State, edit tx: saved_state.Tx) {
     // A new table won't compile until it's listed here, which is the time to give it a rule.
-    State { names, tasks: _, posts: _, discussions: _, notes: _, bookings: _, calendar } = after
+    State {
+      names,
+      tasks: _,
+      posts: _,
+      discussions: _,
+      notes: _,
+      bookings: _,
+      past_owners: _,
+      calendar,
+    } = after
+
     (user_id, is_lead) = (copy tx.user_id, tx.role >= Role.lead.rank())
     today = before.calendar.today(tx.now)
 
@@ -217,6 +232,12 @@ pub State is saved_state.Stored {
       rules.closed_days_stay_booked(before, after, today),
     )
     proved require kept_days_off
+
+    kept_past_owners = tx.keeps_rule(
+      "a hand-over doesn't change who owned a task on a closed day",
+      rules.past_owners_stay(before, after, today),
+    )
+    proved require kept_past_owners
 
     kept_booking_day = tx.keeps_rule(
       "a change to who's off closes the days before it",

@@ -159,10 +159,23 @@ test "only its owner can add or change a task" {
   expect if user_id == "ann" { adding is none } else { adding == owners_rule }
 }
 
+fn hand_to_bo(edit db: State, past_owner: Str) {
+  db.tasks.put("1", Task { ..search, owner_id: "bo" })
+  db.past_owners.put(("1", march(2)), past_owner)
+  db.calendar.earliest = today
+}
+
+test "a hand-over doesn't change who owned a task on a closed day" {
+  rule = "a hand-over doesn't change who owned a task on a closed day"
+  expect broken_by("ann", it => it.tasks.put("1", Task { ..search, owner_id: "bo" })) == rule
+  expect broken_by("ann", it => hand_to_bo(edit it, past_owner: "bo")) == rule
+  expect broken_by("bo", it => it.past_owners.put(("1", march(1)), "bo")) == rule
+}
+
 test "a lead can hand over someone else's task, but can't post on it in the same change" {
   taken = Task { ..search, owner_id: "bo" }
   expect broken_by("bo", it => it.tasks.put("1", taken)) == owners_rule
-  expect broken_by("bo", :lead, it => it.tasks.put("1", taken)) is none
+  expect broken_by("bo", :lead, it => hand_to_bo(edit it, past_owner: "ann")) is none
   expect broken_by("bo", :lead, it => {
     it.tasks.put("1", taken)
     post_on(edit it, "1", today, "bo")
@@ -275,8 +288,12 @@ test "a closed day can't be booked or freed" {
 }
 
 test "a change to who's off closes the days before it" {
-  expect broken_by("ann", it => it.bookings.put("new", leave_for("ann", 8, 9)))
-    == "a change to who's off closes the days before it"
+  rule = "a change to who's off closes the days before it"
+  expect broken_by("ann", it => it.bookings.put("new", leave_for("ann", 8, 9))) == rule
+  expect broken_by("ann", it => {
+    hand_to_bo(edit it, past_owner: "ann")
+    it.calendar.earliest = march(2)
+  }) == rule
 }
 
 test "a change to who's off changes no post" {

@@ -39,6 +39,12 @@ export mutation hand_over(
   task = access.task_to(db, user, :hand_over, id)
   owner_id = owner.over(task.owner_id)
   team.check_is_active(tx.members.get(owner_id))
+
+  // The days so far stay with whoever had them. As in standup.stet, a post may be later than today.
+  today = db.calendar.today(tx.now)
+  yesterday = max(today, task.last_posted) - 1
+  db.past_owners.put((id, yesterday), days_off.owner_on(db.past_owners, id, task.owner_id, yesterday))
   db.tasks.put(id, Task { ..task, owner_id })
+  db.calendar.close_days_before(today)
   owner_id
 }

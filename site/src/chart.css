@@ -15,9 +15,12 @@ text { fill: var(--muted-foreground); text-anchor: middle; dominant-baseline: ce
 .month text { font-weight: 600; font-size: 10px }
 .month .year { font-weight: 400; font-size: 9px }
 .today text { fill: var(--primary-text); font-weight: 700 }
-.missing rect { fill: var(--muted); stroke: var(--card); stroke-width: 2 }
+.missing, .word, .column { --shade: var(--muted) }
+.off, .on-off { --shade: color-mix(in srgb, var(--primary) 16%, var(--card)) }
+.on-off text { fill: var(--primary-text) }
+.missing rect, .off rect { fill: var(--shade); stroke: var(--card); stroke-width: 2 }
 .word { pointer-events: none }
-.word line { stroke: var(--muted); stroke-width: 14 }
+.word line { stroke: var(--shade); stroke-width: 14 }
 .word text { writing-mode: vertical-rl; text-anchor: start; font-size: 10px }
 .baseline { stroke: var(--muted-foreground); stroke-dasharray: 4 4; opacity: 0.7 }
 
@@ -41,5 +44,12 @@ text { fill: var(--muted-foreground); text-anchor: middle; dominant-baseline: ce
 }
 .chart-key i { display: inline-block; margin-inline-end: 0.4rem; vertical-align: middle }
 .swatch { width: 0.7rem; height: 0.7rem; border-radius: 50%; background: var(--ink) }
+.column {
+  width: 0.7rem;
+  height: 1rem;
+  border: 1px solid var(--border);
+  border-radius: 3px;
+  background: var(--shade);
+}
 .dashes { width: 1.2rem; border-top: 1px dashed }
 .pin { height: 0.9rem; border-inline-start: 2px solid var(--primary-text) }

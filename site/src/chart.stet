@@ -60,7 +60,10 @@ view Chart(card: Card, today: Workday, frame: Frame) {
           <line class="grid-line" x1="0" x2="100%" y1={@scale.y(finish)} y2={@scale.y(finish)}/>
         }
         for day in card.progress.missing if frame.has(day) {
-          <MissingDay frame={frame} day={day} today={today}/>
+          <SkippedDay frame={frame} day={day} class="missing" data-tip="{short_date(day, today)}: missing"/>
+        }
+        for day in card.progress.off if frame.has(day) {
+          <SkippedDay frame={frame} day={day} class="off" data-tip="{short_date(day, today)}: {card.holidays.get(day) else "away"}"/>
         }
         for talk in card.talks if frame.has(talk.day) {
           <TalkMark frame={frame} talk={talk} today={today}/>
@@ -77,6 +80,9 @@ view Chart(card: Card, today: Workday, frame: Frame) {
         }
         for day in card.progress.missing if frame.has(day) {
           <ColumnWord frame={frame} day={day} word="missing"/>
+        }
+        for day in card.progress.off if frame.has(day) {
+          <ColumnWord frame={frame} day={day} word="off" class="on-off"/>
         }
         for dot in @dots key dot.post.day {
           <PostDot frame={frame} scale={@scale} dot={dot} today={today}/>
@@ -129,17 +135,17 @@ fn initial(word: Str) -> Text {
   ""
 }
 
-view MissingDay(frame: Frame, day: Workday, today: Workday) {
-  <g class="missing" data-tip="{short_date(day, today)}: missing">
+view SkippedDay(frame: Frame, day: Workday, ...g) {
+  <g ...>
     <rect x="{frame.left(day)}%" width="{frame.column_width()}%" height={frame.height} rx="5"/>
   </g>
 }
 
 // This is drawn after the lines, on a patch of its column's color, so that they pass behind it.
-view ColumnWord(frame: Frame, day: Workday, word: Str) {
+view ColumnWord(frame: Frame, day: Workday, word: Str, ...g) {
   x = frame.x(day)
 
-  <g class="word">
+  <g class="word" ...>
     <line x1="{x}%" x2="{x}%" y1="7" y2={14 + 6 * word.size}/>
     <text x="{x}%" y="10">{word}</text>
   </g>
@@ -191,6 +197,8 @@ pub view ChartKey() {
     <span>"Each dot is a post, with its days left. The higher it is, the later the finish."</span>
     <span><i class="swatch"></i>"Held or gained"</span>
     <span><i class="swatch later"></i>"Slipped"</span>
+    <span><i class="column"></i>"Missing day"</span>
+    <span><i class="column on-off"></i>"Day off"</span>
     <span><i class="pin"></i>"Discussed"</span>
     <span><i class="dashes"></i>"Slip counts from here"</span>
   </p>

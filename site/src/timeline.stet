@@ -1,11 +1,11 @@
-// A task's posts, missing days and discussions, newest first.
+// A task's posts, skipped days and discussions, newest first.
 import icons { Icon }
 import ../../share/workdays { Workday }
 import ../../src/cards { Card, Talk }
 import ../../src/progress { DatedPost }
 import ./wording { short_date }
 
-type Happening = posted(DatedPost) | missed | discussed(Talk)
+type Happening = posted(DatedPost) | missed | off(holiday: Text?) | discussed(Talk)
 
 pub view Timeline(card: Card, today: Workday) {
   <ol class="list timeline">
@@ -15,6 +15,7 @@ pub view Timeline(card: Card, today: Workday) {
         match happening {
           :posted(post) => <PostLine post={post} today={today}/>
           :missed => <div class="muted"><p>"Missing"</p></div>
+          :off(holiday) => <div class="muted"><p>"{holiday else "Away"}"</p></div>
           :discussed(talk) => <TalkLine talk={talk} today={today}/>
         }
       </li>
@@ -26,6 +27,7 @@ fn happenings(card: Card) -> List<(Workday, Happening)> {
   var all = List<(Workday, Happening)>()
   for post in card.posts { all.push((post.day, :posted(post))) }
   for day in card.progress.missing { all.push((day, :missed)) }
+  for day in card.progress.off { all.push((day, :off(card.holidays.get(day)))) }
   for talk in card.talks { all.push((talk.day, :discussed(talk))) }
   all.sorted_by(((day, _)) => day).reversed()
 }
