@@ -21,6 +21,7 @@ pub data Card {
   talks: List<Talk>,       // oldest first
   progress: Progress,
   holidays: Map<Workday, Text>,  // the names of those that it shows as off
+  back_on: Workday?,  // if it's open, and its owner is off today
   todays_entry: Entry?,
   may_post: Bool,
 } where posts.size > 0
@@ -77,6 +78,7 @@ fn card_without_notes(db: State, user: User, today: Workday, id: Str, task: Task
     holidays: days_off.holiday_names(db.bookings, off),
     posts,
     talks,
+    back_on: if task.is_open { days_off.back_on(db.bookings, task.owner_id, today) } else { none },
     todays_entry: saved
       .last_where(((day, _, _)) => day == today)
       .map(((_, _, post)) => copy post.entry),

@@ -21,6 +21,16 @@ pub fn is_off(bookings: Bookings, person_id: Str, day: Workday) -> Bool {
   holiday_on(bookings, day) is not none or leave_on(bookings, person_id, day) is not none
 }
 
+// Returns the person's next working day, or none if today is one.
+pub fn back_on(bookings: Bookings, person_id: Str, today: Workday) -> Workday? {
+  var day = today
+  while (leave_on(bookings, person_id, day) else holiday_on(bookings, day)) is some(booking) {
+    day = booking.last + 1
+  }
+
+  if day > today { day } else { none }
+}
+
 // Returns whoever owned the task when the day ended. `owner_id` is its present owner's.
 pub fn owner_on(past_owners: PastOwners, id: Str, owner_id: Str, day: Workday) -> Text {
   past_owners.all().under(id).from((id, day)).values().first() else owner_id

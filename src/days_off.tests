@@ -3,6 +3,7 @@ import calls { Edit }
 import test_tabs { BrowserTab, css }
 import server/scenarios { TestClient, kill, move_clock, start, wait }
 import ../share/workdays { march }
+import ./account { signed_in }
 import ./agenda { first_topic }
 import ./main { play }
 import ./people { invited }
@@ -14,9 +15,12 @@ import ./closed_tasks
 
 with scenarios, test_tabs
 
-// What the task's page has for this selector.
 fn shown(reader: TestClient, id: Str, selector: Str) -> List<Text> {
-  tab = reader.open_tab("/tasks/{id}")
+  on_screen(reader, "/tasks/{id}", selector)
+}
+
+fn on_screen(reader: TestClient, address: Str, selector: Str) -> List<Text> {
+  tab = reader.open_tab(address)
   texts = tab.texts(css(selector))
   tab.close()
   texts
@@ -53,6 +57,11 @@ test "an estimate allows for leave, as its preview said, and a countdown stays l
     wait(24h)
     say(ann, id, 2, 4)
     wait(72h)
+    expect shown(ann, id, ".badge") == ["Level", "Back Wed, Mar 10"]
+    expect on_screen(ann, "/", ".status") == ["You're off today"]
+    expect on_screen(ann, "/team?show=not_posted", ".empty")
+      == ["Everyone has posted, or is off today."]
+    expect signed_in("admin").send(Server.agenda.current()).quiet.is_empty()
     for (date, days_left, days_later) in [(10, 3, 5), (11, 2, 1), (12, 1, 1), (15, 0, 3)] {
       wait(24h * days_later)
       say(ann, id, date, DaysLeft(days_left))
@@ -199,5 +208,24 @@ test "a day off that has a post counts towards what a task took, and lateness is
     say(ann, id, 5, 0)
     expect skipped(ann, id) == ["Tue, Mar 2 Away", "Thu, Mar 4 Away"]
     expect ann.send(Server.closed_tasks.latest()).map(it => (it.took, it.slip)) == [(2, 3)]
+  })
+}
+
+test "an open task says when its owner is back, after any leave and holidays in a row" {
+  play(() => {
+    ((ann, _), (bo, _), (lea, _)) = (invited("Ann"), invited("Bo"), invited("Lea", :lead))
+    _ = (added(ann, "Search", 1, 9), added(bo, "Billing", 1, 9))
+    wait(48h)
+    _ = (away(ann, 3, 5), holiday(lea, "Fair", 5, 8), away(ann, 9, 9), away(ann, 11, 11))
+    _ = added(ann, "Typo", 3, 0)
+    expect on_screen(bo, "/team", ".badges")
+      == ["No post for 1 day Back Wed, Mar 10", "Done", "No post for 1 day"]
+    expect on_screen(bo, "/team?show=not_posted", ".task-title") == ["Billing"]
+    expect on_screen(bo, "/", ".status") == ["1 of 1 still to post"]
+    expect on_screen(lea, "/agenda", ".quiet small")
+      == ["Ann · last expected Fri, Mar 12 · back Wed, Mar 10", "Bo · last expected Fri, Mar 12"]
+
+    wait(7 * 24h)
+    expect on_screen(ann, "/", ".status, .badge") == ["1 of 1 still to post", "No post for 1 day"]
   })
 }

@@ -54,7 +54,7 @@ view AgendaItem(card: Card, today: Workday) {
           <strong>"+{card.progress.slip}"</strong>
           if card.progress.slip == 1 { "day" } else { "days" }
         </p>
-        <Heading card={card}/>
+        <Heading card={card} today={today}/>
       </div>
       <p class="movement">{movement(card, today)}</p>
       <LatestPost card={card} today={today}/>
@@ -78,7 +78,7 @@ view StuckTasks(cards: List<Card>, today: Workday) {
     <div class="columns">
       for card in cards {
         <article class="card task stack" aria-label={card.title}>
-          <Heading card={card}/>
+          <Heading card={card} today={today}/>
           <LatestPost card={card} today={today}/>
           <LatestNote card={card} today={today}/>
           <TickForm card={card}/>
@@ -88,10 +88,10 @@ view StuckTasks(cards: List<Card>, today: Workday) {
   </section>
 }
 
-view Heading(card: Card) {
+view Heading(card: Card, today: Workday) {
   <div>
     <TaskTitle card={card}/>
-    <div class="row"><Owner name={card.owner}/><Warnings progress={card.progress}/></div>
+    <div class="row"><Owner name={card.owner}/><Warnings card={card} today={today}/></div>
   </div>
 }
 
@@ -178,7 +178,10 @@ view GoneQuiet(cards: List<Card>, today: Workday) {
         <li>
           <div>
             <a href="/tasks/{card.id}">{card.title}</a>
-            <small>"{card.owner} · last expected {short_date(card.progress.finish, today)}"</small>
+            <small>
+              "{card.owner} · last expected {short_date(card.progress.finish, today)}"
+              if card.back_on is some(day) { " · back {short_date(day, today)}" }
+            </small>
           </div>
           <span class="badge">"No post for {days(card.progress.quiet_days)}"</span>
         </li>

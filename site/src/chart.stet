@@ -7,7 +7,6 @@ import ./chart_layout { Dot, Frame, Scale }
 import ./wording { short_date }
 
 const recent_days = 10
-const least_column_width = 23
 const day_labels_height = 46
 const year_label_height = 12
 
@@ -38,6 +37,7 @@ view Chart(card: Card, today: Workday, frame: Frame) {
   is_this_year = [frame.first_day, frame.last_day].all(day => wording.is_this_year(day, today))
   height = frame.height + day_labels_height + if is_this_year { 0 } else { year_label_height }
   has_years = @scale.labels(@finishes).any(finish => not wording.is_this_year(finish, today))
+  least_column_width = if has_years { 20 } else { 23 }  // so that two weeks still fit on a card
 
   <div class="chart">
     <svg class="finish-dates" class.with-years={has_years} height={height} aria-hidden="true">

@@ -42,17 +42,18 @@ view StandupScreen() at "/" in Shell {
 }
 
 view Tally(cards: List<Card>) {
-  due = cards.count(card => card.todays_entry is none)
+  unposted = cards.filter(card => card.todays_entry is none)
+  due = unposted.count(card => card.back_on is none)
 
   <p class="status" class.success={due == 0} class.warning={due > 0} role="status">
-    if due == 0 { "All posted" } else { "{due} of {cards.size} still to post" }
+    if unposted.is_empty() { "All posted" } else if due == 0 { "You're off today" } else { "{due} of {cards.size} still to post" }
   </p>
 }
 
 view OwnTask(card: Card, today: Workday, days_off: Set<Workday>) {
   <article class="card task with-chart" aria-label={card.title}>
     <div class="stack">
-      <div><TaskTitle card={card}/><Badges progress={card.progress}/></div>
+      <div><TaskTitle card={card}/><Badges card={card} today={today}/></div>
       <LatestPost card={card} today={today}/>
       <LatestNote card={card} today={today}/>
       <TodaysForm card={card} today={today} days_off={days_off} key={today}/>

@@ -14,18 +14,22 @@ pub view Owner(name: Str) {
   <p class="owner"><Avatar name={name} aria-hidden="true"/>{name}</p>
 }
 
-pub view Badges(progress: Progress) {
+pub view Badges(card: Card, today: Workday) {
+  progress = card.progress
+
   <p class="badges">
     match progress.status {
       :open => <SlipBadge progress={progress}/>
       :done => <span class="badge success"><Icon name={icons.check}/>"Done"</span>
       :dropped => <span class="badge">"Dropped"</span>
     }
-    <Warnings progress={progress}/>
+    <Warnings card={card} today={today}/>
   </p>
 }
 
-pub view Warnings(progress: Progress) {
+pub view Warnings(card: Card, today: Workday) {
+  progress = card.progress
+
   if progress.almost_done_days > 0 {
     <span class="badge warning">
       <Icon name={icons.repeat}/>
@@ -34,6 +38,9 @@ pub view Warnings(progress: Progress) {
   }
   if progress.quiet_days > 0 {
     <span class="badge">"No post for {days(progress.quiet_days)}"</span>
+  }
+  if card.back_on is some(day) {
+    <span class="badge primary"><Icon name={icons.calendar_off}/>"Back {short_date(day, today)}"</span>
   }
 }
 

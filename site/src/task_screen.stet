@@ -19,7 +19,7 @@ view TaskScreen(id: Text) at "/tasks/{id}" in Shell {
   <header class="task">
     <div>
       <h1>{@card.title}</h1>
-      <div class="row"><Owner name={@card.owner}/><Badges progress={@card.progress}/></div>
+      <div class="row"><Owner name={@card.owner}/><Badges card={@card} today={@today}/></div>
     </div>
     <TaskActions details={@details}/>
   </header>

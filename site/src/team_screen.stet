@@ -19,7 +19,7 @@ fn Filter.shows(self, card: Card) -> Bool {
     :everything => true
     :slipping => card.progress.status is :open and card.progress.slip > 0
     :almost_done => card.progress.almost_done_days > 0
-    :not_posted => card.todays_entry is none
+    :not_posted => card.todays_entry is none and card.back_on is none
   }
 }
 
@@ -48,7 +48,13 @@ view TeamScreen(edit show: Filter = :everything) at "/team" in Shell {
       </button>
     }
   </div>
-  if @shown.is_empty() { <p class="empty">{@show.if_none}</p> } else { <ChartKey/> }
+  if not @shown.is_empty() {
+    <ChartKey/>
+  } else if @show is :not_posted and @board.cards.any(card => card.todays_entry is none) {
+    <p class="empty">"Everyone has posted, or is off today."</p>
+  } else {
+    <p class="empty">{@show.if_none}</p>
+  }
   <div class="board">
     for card in @shown { <TeamTask card={card} today={@board.today}/> }
   </div>
@@ -56,7 +62,7 @@ view TeamScreen(edit show: Filter = :everything) at "/team" in Shell {
 
 view TeamTask(card: Card, today: Workday) {
   <article class="card task" aria-label={card.title}>
-    <div><TaskTitle card={card}/><Owner name={card.owner}/><Badges progress={card.progress}/></div>
+    <div><TaskTitle card={card}/><Owner name={card.owner}/><Badges card={card} today={today}/></div>
     <RecentChart card={card} today={today}/>
     <LatestPost card={card} today={today}/>
   </article>
