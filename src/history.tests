@@ -11,11 +11,16 @@ import ./people { invited }
 import ./rows { DaysLeft }
 import ./standup { added, entry }
 import ./task_details
+import ./time_off
 
 type Person = ann | bo | lea
 type Job = search | billing
 type Estimate = Int where 0 <= it <= 6
 type Days = Int where -2 <= it <= 4
+
+type Whose = everyones | anns | bos
+type Start = Int where -1 <= it <= 3
+type Length = Int where 1 <= it <= 4
 
 type Step =
   | post(Job, Estimate)
@@ -26,30 +31,47 @@ type Step =
   | hand_over(Job, Person)
   | tick(Job)
   | undo(Job)
+  | book(Whose, Start, Length)
+  | cancel(Whose)
   | move_clock(Days)
   | restart
 
 type Steps = List<Step> where 12 <= it.size <= 30
 
 // The diary's days are weekdays since Monday, March 1.
-data Said { day: Int, days_left: DaysLeft, author: Person, is_dropped: Bool = false }
+data Said { day: Int, days_left: DaysLeft, finish: Int, author: Person, is_dropped: Bool = false }
 data Talked { day: Int, finish: Int, owner: Person }
-data Page { id: Text, owner: Person, posts: List<Said>, talks: List<Talked> = [] }
+data Booked { id: Text, whose: Whose, days: List<Int> }
+
+// `missing` and `off` are written down as each day ends.
+data Page {
+  id: Text,
+  owner: Person,
+  posts: List<Said>,
+  talks: List<Talked> = [],
+  missing: List<Int> = [],
+  off: List<Int> = [],
+}
 
 fn Page.latest(self) -> Said { @posts[@posts.size - 1] }
-fn Page.finish(self) -> Int { @latest().day + @latest().days_left }
+fn Page.finish(self) -> Int { @latest().finish }
 fn Page.is_slipping(self) -> Bool { @latest().days_left > 0 and @slip() > 0 }
 
-fn Page.slip(self) -> Int {
-  first = @posts[@posts.find_where(post => not post.is_dropped) else 0]
-  @finish() - (@talks.last()?.finish else (first.day + first.days_left))
+fn Page.first(self) -> Said {
+  @posts[@posts.find_where(post => not post.is_dropped) else 0]
+}
+
+fn Page.slip(self) -> Int { @finish() - (@talks.last()?.finish else @first().finish) }
+
+fn Page.days_since(self, post: Said) -> Int {
+  @latest().day - post.day - @off.count(day => post.day < day < @latest().day)
 }
 
 fn Page.almost_done_days(self) -> Int {
   var days = 0
   for post in reverse @posts {
     if post.days_left is not (1 | 2) { break }
-    days = @latest().day - post.day + 1
+    days = @days_since(post) + 1
   }
 
   if days >= 3 { days } else { 0 }
@@ -59,21 +81,12 @@ fn Page.is_stuck(self) -> Bool {
   @almost_done_days() > 0 and not @is_slipping() and @talks.last()?.finish != @finish()
 }
 
-fn Page.missing(self, today: Int) -> List<Int> {
-  var missing = List<Int>(), is_open = false
-  for day in 0..today {
-    match @posts.first_where(post => post.day == day) {
-      some(post) => is_open = post.days_left > 0
-      none => if is_open { missing.push(day) }
-    }
-  }
-
-  missing
-}
+fn Page.quiet_days(self) -> Int { @missing.count(day => day > @latest().day) }
 
 data Diary {
   people: List<(TestClient, Text)>,
   pages: List<Page>,
+  bookings: List<Booked> = [],
   clock: Int = 0,  // in days of the calendar
   last_written: Int = 0,
   last_signed_in: Int = 0,
@@ -83,17 +96,51 @@ fn Diary.today(self) -> Int {
   max(@last_written, List.filled_by(@clock, date => date % 7).count(weekday => weekday < 5))
 }
 
+fn Diary.is_off(self, person: Person, day: Int) -> Bool {
+  @bookings.any(
+    it => it.days.has(day) and (it.whose is :everyones or it.whose.name == "{person.name}s")
+  )
+}
+
+// More than any estimate here could use up.
+fn Diary.working_days(self, person: Person) -> List<Int> {
+  List.filled_by(40, i => @today() + i).filter(day => not @is_off(person, day))
+}
+
 fn Diary.client(self, person: Person) -> TestClient { @people[Int(person)].0 }
 fn Diary.id_of(self, person: Person) -> Text { @people[Int(person)].1 }
 
 test "the server agrees with a plain diary" (steps: Steps, is_padded: Bool) with scenarios {
   set_time_limit(120s)
+  compare_after_each(steps, is_padded)
+}
+
+test "the server agrees with the diary through weeks that are full of time off" with scenarios {
+  set_time_limit(120s)
+  compare_after_each(
+    [
+      :book(:anns, 1, 4), :book(:everyones, 2, 1), :book(:bos, 0, 2), :post(:search, 2),
+      :move_clock(2), :hand_over(:search, :bo), :move_clock(-1), :book(:bos, -1, 1),
+      :post_tomorrow(:billing, 0), :hand_over(:billing, :ann), :cancel(:anns), :book(:bos, 1, 3),
+      :both_almost_done_tomorrow, :move_clock(4), :tick(:billing), :hand_over(:search, :lea),
+      :restart, :both_almost_done_tomorrow, :book(:everyones, 1, 2), :move_clock(3),
+      :cancel(:everyones), :post(:search, 0), :drop_task(:billing),
+    ],
+    is_padded: each(false, true),
+  )
+}
+
+fn compare_after_each(steps: [Step], is_padded: Bool) {
   play(() => {
     var diary = Diary { people: [invited("ann"), invited("bo"), invited("lea", :lead)], pages: [] }
     days_left: DaysLeft = if is_padded { 20 } else { 1 }
     for owner in [Person.ann, :bo] {
       id = added(diary.client(owner), "A task", 1, days_left)
-      diary.pages.push(Page { id, owner, posts: [Said { day: 0, days_left, author: owner }] })
+      diary.pages.push(Page {
+        id,
+        owner,
+        posts: [Said { day: 0, days_left, finish: days_left, author: owner }],
+      })
     }
 
     for step in steps {
@@ -119,6 +166,8 @@ fn Diary.follow(edit self, step: Step) {
     :hand_over(job, person) => @hand_over(job, person)
     :tick(job) => @tick(job)
     :undo(job) => @undo(job)
+    :book(whose, start, length) => @book(whose, List.filled_by(length, i => @today() + start + i))
+    :cancel(whose) => @cancel(whose)
     :move_clock(days) => @pass_days(max(days, -@clock))
     :restart => {
       kill()
@@ -128,14 +177,58 @@ fn Diary.follow(edit self, step: Step) {
 }
 
 fn Diary.pass_days(edit self, days: Int) {
+  was_today = @today()
   move_clock(24h * days)
   @clock += days
+  for job in Job.all {
+    @pages[Int(job)] = @with_days_ended(@pages[Int(job)], was_today)
+  }
 
   // A session ends after 30 days.
   if @clock - @last_signed_in > 20 {
     for person in Person.all { @people[Int(person)].0 = signed_in(person.name) }
     @last_signed_in = @clock
   }
+}
+
+// Setting the clock back may have reopened some days instead.
+fn Diary.with_days_ended(self, take page: Page, was_today: Int) -> Page {
+  page.missing.retain(day => day < @today())
+  page.off.retain(day => day < @today())
+  for day in was_today..@today() {
+    if page.latest().day == day or page.latest().days_left == 0 { continue }
+    if @is_off(page.owner, day) { page.off.push(day) } else { page.missing.push(day) }
+  }
+
+  page
+}
+
+fn Diary.book(edit self, whose: Whose, days: List<Int>) {
+  dates = days.map(day => workdays.date_of(march(1) + day))
+  (first, last) = (dates[0], dates[dates.size - 1])
+  reply = match whose {
+    :everyones => @client(:lea).post_call(Server.time_off.book_holiday("Fair", first, last))
+    :anns => @client(:ann).post_call(Server.time_off.book_leave(@id_of(:ann), first, last))
+    :bos => @client(:lea).post_call(Server.time_off.book_leave(@id_of(:bo), first, last))
+  }
+
+  is_taken = @bookings.any(it => it.whose == whose and it.days.any(day => days.has(day)))
+  is_allowed = days[0] >= @today() and not is_taken
+  expect reply.status() < 500 and (reply.status() == 200) == is_allowed
+  if not is_allowed { return }
+  @bookings.push(Booked { id: reply.text_at(""), whose, days })
+  @last_written = @today()
+}
+
+// Cancels the latest such booking.
+fn Diary.cancel(edit self, whose: Whose) {
+  (at, today) = (@bookings.find_last_where(it => it.whose == whose) else return, @today())
+  reply = @client(:lea).post_call(Server.time_off.cancel(@bookings[at].id))
+  is_allowed = @bookings[at].days.any(day => day >= today)
+  expect reply.status() < 500 and (reply.status() == 200) == is_allowed
+  if not is_allowed { return }
+  @bookings[at].days.retain(day => day < today)
+  @last_written = today
 }
 
 // The owner posts, or corrects the post that the day already has.
@@ -154,7 +247,8 @@ fn Diary.post(edit self, job: Job, day: Int, days_left: DaysLeft) {
   expect reply.status() < 500 and (reply.status() == 200) == is_allowed
   is_dropped = days_left == 0 and replaced?.is_dropped == true
   if is_allowed {
-    @write(job, Said { day, days_left, author: page.owner, is_dropped })
+    finish = if days_left == 0 { day } else { @working_days(page.owner)[days_left] }
+    @write(job, Said { day, days_left, finish, author: page.owner, is_dropped })
   }
 }
 
@@ -165,7 +259,7 @@ fn Diary.drop_task(edit self, job: Job) {
   is_allowed = latest.days_left > 0 and (latest.day < day or latest.author == page.owner)
   expect reply.status() < 500 and (reply.status() == 200) == is_allowed
   if is_allowed {
-    @write(job, Said { day, days_left: 0, author: page.owner, is_dropped: true })
+    @write(job, Said { day, days_left: 0, finish: day, author: page.owner, is_dropped: true })
   }
 }
 
@@ -219,7 +313,19 @@ fn Diary.compare(self) {
       expect card.posts.map(it => (it.day - march(1), it.days_left, it.is_dropped, copy it.author))
         == page.posts.map(it => (it.day, it.days_left, it.is_dropped, Text(it.author.name)))
       expect card.progress.slip == page.slip()
-      expect card.progress.missing.map(day => day - march(1)) == page.missing(@today())
+      expect card.progress.missing.map(day => day - march(1)) == page.missing
+      expect card.progress.off.map(day => day - march(1)) == page.off
+      expect card.progress.quiet_days == page.quiet_days()
+      expect card.progress.almost_done_days == page.almost_done_days()
+      expect card.posts.map(it => it.day + it.days_left + it.days_off - march(1))
+        == page.posts.map(it => it.finish)
+      is_away = page.latest().days_left > 0 and @is_off(page.owner, @today())
+      expect card.back_on.map(day => day - march(1))
+        == if is_away { @working_days(page.owner).first() } else { none }
+      expect List
+          .filled_by(40, i => @today() + i)
+          .filter(day => not shown.own_days_off.has(march(1) + day))
+        == @working_days(person)
       expect card.talks.map(talk => talk.note is not none)
         == page.talks.map(talk => person is :lea or person == talk.owner)
     }
@@ -227,7 +333,7 @@ fn Diary.compare(self) {
 
   current = @client(:lea).send(Server.agenda.current())
   slipping = @pages.filter(page => page.is_slipping())
-  quiet = @pages.filter(page => page.latest().days_left > 0 and page.latest().day < @today() - 1)
+  quiet = @pages.filter(page => page.quiet_days() > 0)
   expect current.to_discuss.map(it => copy it.id).sorted() == slipping.map(it => copy it.id)
   expect current.quiet.map(it => copy it.id).sorted() == quiet.map(it => copy it.id)
 
@@ -239,4 +345,8 @@ fn Diary.compare(self) {
   closed = @pages.filter(page => page.latest().days_left == 0)
   expect listed.map(it => (copy it.id, copy it.closed_by)).sorted()
     == closed.map(it => (copy it.id, Text(it.latest().author.name)))
+  for page in closed {
+    took: Int? = if page.latest().is_dropped { none } else { page.days_since(page.first()) }
+    expect listed.any(row => row.id == page.id and row.took == took)
+  }
 }
