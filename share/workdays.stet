@@ -31,14 +31,29 @@ pub fn days_off_skipped(
   days_left: Size,
   is_off: pure fn(Workday) -> Bool,
 ) -> Size {
+  claim if days_left == 0 {
+    result == 0
+  } else {
+    Workday.of(posted + days_left + result) is some(end)
+      and not is_off(end)
+      and range_list(posted, end).count(it => is_working(it, is_off)) == days_left
+  }
+
   if days_left == 0 { return 0 }
   var day = posted, to_work = days_left
   while to_work > 0 or is_off(day) {
+    invariant day >= posted
+      and range_list(posted, day).count(it => is_working(it, is_off)) == days_left - to_work
+
     if not is_off(day) { to_work -= 1 }
     day += 1
   }
 
   day - posted - days_left
+}
+
+pub spec fn is_working(number: Int, is_off: pure fn(Workday) -> Bool) -> Bool {
+  Workday.of(number) is some(day) and not is_off(day)
 }
 
 pub fn is_monday(day: Workday) -> Bool { day.floor_mod(5) == 0 }

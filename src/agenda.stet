@@ -33,8 +33,11 @@ export query current(lead: Staff, db: State, now: Now) -> Agenda {
     leaves_off_none_worse(db, result.to_discuss)
   }
 
-  claim succeeds and are_stuck_longest_first(db, result.stuck)
-  claim if succeeds and history.tasks_match_posts(db) { hides_none_almost_done(db, result.stuck) }
+  claim succeeds and result.today == db.calendar.today(now)
+  claim succeeds and are_stuck_longest_first(db, result.today, result.stuck)
+  claim if succeeds and history.tasks_match_posts(db) {
+    hides_none_almost_done(db, result.today, result.stuck)
+  }
 
   (user, today) = (User.of_staff(lead), db.calendar.today(now))
   open = cards_of(db, user, today, access.open_tasks(db, user))
@@ -66,19 +69,19 @@ export query current(lead: Staff, db: State, now: Now) -> Agenda {
 
   prove if history.tasks_match_posts(db) {
     every id: Text {
-      if history.is_almost_done(db, id) {
+      if history.is_almost_done(db, id, today) {
         any card in open { card.id == id }
       }
     }
   }
 
   prove every card in open {
-    history.has_right_almost_done_days(db, card.id, card.progress)
+    history.has_right_almost_done_days(db, card.id, today, card.progress)
   }
 
   prove every card in open {
     every actual: Progress {
-      if is_stuck(db, card.id, actual) { ranking.is_stuck(card) }
+      if is_stuck(db, card.id, today, actual) { ranking.is_stuck(card) }
     }
   }
 
@@ -111,10 +114,10 @@ spec fn leaves_off_none_worse(db: State, chosen: [Card]) -> Bool {
   }
 }
 
-spec fn are_stuck_longest_first(db: State, listed: [Card]) -> Bool {
+spec fn are_stuck_longest_first(db: State, today: Workday, listed: [Card]) -> Bool {
   (every card in listed {
-    is_stuck(db, card.id, card.progress)
-      and history.has_right_almost_done_days(db, card.id, card.progress)
+    is_stuck(db, card.id, today, card.progress)
+      and history.has_right_almost_done_days(db, card.id, today, card.progress)
   })
     and every i in 1..listed.size {
       (above, below) =
@@ -125,10 +128,10 @@ spec fn are_stuck_longest_first(db: State, listed: [Card]) -> Bool {
 
 // Whatever was posted or ticked before, a task that stays almost done comes to a lead's attention,
 // unless it still has the very finish date that they last talked over.
-spec fn hides_none_almost_done(db: State, listed: [Card]) -> Bool {
+spec fn hides_none_almost_done(db: State, today: Workday, listed: [Card]) -> Bool {
   every id: Text {
     every actual: Progress {
-      if history.is_almost_done(db, id) and history.has_right_slip(db, id, actual) {
+      if history.is_almost_done(db, id, today) and history.has_right_slip(db, id, actual) {
         actual.slip > 0
           or (any card in listed { card.id == id })
           or (actual.baseline.was_discussed and actual.finish == actual.baseline.finish)
@@ -141,14 +144,14 @@ spec fn is_slipping(db: State, id: Str, actual: Progress) -> Bool {
   history.has_right_slip(db, id, actual) and actual.status is :open and actual.slip > 0
 }
 
-spec fn is_stuck(db: State, id: Str, actual: Progress) -> Bool {
+spec fn is_stuck(db: State, id: Str, today: Workday, actual: Progress) -> Bool {
   history.has_right_slip(db, id, actual)
-    and history.is_almost_done(db, id)
+    and history.is_almost_done(db, id, today)
     and (actual.slip < 0 or (actual.slip == 0 and not actual.baseline.was_discussed))
 }
 
-spec fn needs_a_talk(db: State, id: Str, actual: Progress) -> Bool {
-  is_slipping(db, id, actual) or is_stuck(db, id, actual)
+spec fn needs_a_talk(db: State, id: Str, today: Workday, actual: Progress) -> Bool {
+  is_slipping(db, id, actual) or is_stuck(db, id, today, actual)
 }
 
 // If the estimate has changed since the lead saw it, a tick would forgive a slip that nobody has
@@ -167,12 +170,14 @@ export mutation tick_off(lead: Staff, edit db: State, edit tx: Tx, seen: Seen<To
 
   claim if succeeds { db.tasks.row(seen.value.id)?.owner_id == seen.value.owner_id }
   claim if succeeds {
-    any actual: Progress { needs_a_talk(old db, seen.value.id, actual) }
+    any actual: Progress {
+      needs_a_talk(old db, seen.value.id, (old db).calendar.today(tx.now), actual)
+    }
   }
 
   // A lead whose screen is up to date is never refused.
   claim every actual: Progress {
-    if needs_a_talk(old db, seen.value.id, actual)
+    if needs_a_talk(old db, seen.value.id, (old db).calendar.today(tx.now), actual)
         and seen.value.finish == actual.finish
         and seen.value.slip == actual.slip
         and (old db).tasks.row(seen.value.id)?.owner_id == seen.value.owner_id {

@@ -21,16 +21,17 @@ pub data Card {
   talks: List<Talk>,       // oldest first
   progress: Progress,
   holidays: Map<Workday, Text>,  // the names of those that it shows as off
-  back_on: Workday?,  // if it's open, and its owner is off today
+  back_on: Workday?,             // if it's open, and its owner is off today
   todays_entry: Entry?,
   may_post: Bool,
 } where posts.size > 0
 
 pub fn card_of(db: State, user: User, today: Workday, id: Str, task: Task) -> Card {
+  proved require db.tasks.row(id) == task
   claim result.id == id and result.owner_id == task.owner_id
   claim history.has_right_slip(db, id, result.progress)
   claim history.has_right_missing_days(db, id, today, result.progress)
-  claim history.has_right_almost_done_days(db, id, result.progress)
+  claim history.has_right_almost_done_days(db, id, today, result.progress)
 
   with_notes(db, user, card_without_notes(db, user, today, id, task))
 }
@@ -42,11 +43,15 @@ fn with_notes(db: State, user: User, take card: Card) -> Card {
   card
 }
 
-fn card_without_notes(db: State, user: User, today: Workday, id: Str, task: Task) -> Card {
+pub fn card_without_notes(db: State, user: User, today: Workday, id: Str, task: Task) -> Card {
+  proved require db.tasks.row(id) == task
+  claim result.title == task.title
+    and history.posted_last(db, id, result.posts[result.posts.size - 1].author)
+  claim history.has_right_start(db, id, result.progress)
   claim result.id == id and result.owner_id == task.owner_id
   claim history.has_right_slip(db, id, result.progress)
   claim history.has_right_missing_days(db, id, today, result.progress)
-  claim history.has_right_almost_done_days(db, id, result.progress)
+  claim history.has_right_almost_done_days(db, id, today, result.progress)
 
   saved = access.posts(db, user, id)
   posts = saved.map(((day, author_id, post)) => DatedPost {
@@ -69,6 +74,27 @@ fn card_without_notes(db: State, user: User, today: Workday, id: Str, task: Task
 
   skipped = progress.skipped_days(posts, today)
   off = days_off.of_task(db.bookings, db.past_owners, id, task.owner_id, skipped)
+  prove every day: Workday {
+    skipped.has(day) == (day < today and history.was_skipped(db, id, day))
+  }
+
+  prove every day: Workday { off.has(day) == history.shows_as_off(db, id, today, day) }
+  prove every first: Workday {
+    every last: Workday {
+      history.days_counted(db, id, today, first, last) == progress.counted(first, last, off)
+    }
+  }
+
+  prove every last: Workday {
+    if history.is_latest_post(db, id, last) { last == posts[posts.size - 1].day }
+  }
+
+  prove every first: Workday {
+    if history.is_almost_done_from(db, id, first) {
+      any start in posts { start.day == first and progress.starts_stretch(posts, start) }
+    }
+  }
+
   Card {
     id,
     title: task.title,
@@ -87,10 +113,14 @@ fn card_without_notes(db: State, user: User, today: Workday, id: Str, task: Task
 }
 
 pub fn cards_of(db: State, user: User, today: Workday, tasks: [(Text, Task)]) -> List<Card> {
+  proved require every row in tasks { db.tasks.row(row.0) == row.1 }
+
   cards_without_notes(db, user, today, tasks).map(card => with_notes(db, user, card))
 }
 
 fn cards_without_notes(db: State, user: User, today: Workday, tasks: [(Text, Task)]) -> List<Card> {
+  proved require every row in tasks { db.tasks.row(row.0) == row.1 }
+
   tasks.map(((id, task)) => card_without_notes(db, user, today, id, task))
 }
 
@@ -101,14 +131,17 @@ pub fn listed_cards_are_right(
   today: Workday,
   tasks: [(Text, Task)],
 ) -> ProofOnly<Bool> {
+  proved require every row in tasks { db.tasks.row(row.0) == row.1 }
   claim result
 
   cards = cards_of(db, user, today, tasks)
+  spec plain = cards_without_notes(db, user, today, tasks)
+  prove every card in plain { history.has_right_slip(db, card.id, card.progress) }
   proof_only(
     every card in cards {
       history.has_right_slip(db, card.id, card.progress)
         and history.has_right_missing_days(db, card.id, today, card.progress)
-        and history.has_right_almost_done_days(db, card.id, card.progress)
+        and history.has_right_almost_done_days(db, card.id, today, card.progress)
     }
   )
 }

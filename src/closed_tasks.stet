@@ -3,11 +3,11 @@ import calls { Edit }
 import fields
 import time
 import server/backend { Tx, User }
-import ../share/workdays
+import ../share/workdays { Workday }
 import ./access
-import ./cards { card_of }
+import ./cards { card_without_notes }
 import ./history
-import ./progress { Status }
+import ./progress { Progress, Status }
 import ./rows { Task }
 import ./state { State }
 import ./task_details
@@ -31,6 +31,10 @@ pub ClosedTask is fields.Fields
 const max_listed = 500
 
 export query latest(user: User, db: State) -> List<ClosedTask> {
+  claim if succeeds {
+    every row in result { is_outcome(db, row.id, row) }
+  }
+
   claim if succeeds and history.tasks_match_posts(db) {
     every row in result { history.was_closed_by(db, row.id, row.closed_by) }
   }
@@ -39,8 +43,13 @@ export query latest(user: User, db: State) -> List<ClosedTask> {
 }
 
 fn outcome_of(db: State, user: User, id: Str, task: Task) -> ClosedTask {
-  card = card_of(db, user, task.last_posted, id, task)
+  proved require db.tasks.row(id) == task
+  claim is_outcome(db, id, result)
+
+  card = card_without_notes(db, user, task.last_posted, id, task)
   (first, is_done) = (card.progress.first, card.progress.status is :done)
+  prove history.days_counted(db, id, task.last_posted, first.day, task.last_posted)
+    == progress.counted(first.day, task.last_posted, card.progress.off)
   ClosedTask {
     id,
     title: card.title,
@@ -57,6 +66,31 @@ fn outcome_of(db: State, user: User, id: Str, task: Task) -> ClosedTask {
   }
 }
 
+spec fn is_outcome(db: State, id: Str, row: ClosedTask) -> Bool {
+  db.tasks.row(id) is some(task)
+    and row.id == id
+    and row.title == task.title
+    and row.closed_on == workdays.date_of(task.last_posted)
+    and history.posted_last(db, id, row.closed_by)
+    and any actual: Progress {
+      (first, last) = (actual.first, task.last_posted)
+      history.follows_latest_post(db, id, actual)
+        and history.has_right_start(db, id, actual)
+        and row.status == actual.status
+        and (if first.is_dropped {
+          row.first_estimate is none
+        } else {
+          row.first_estimate == first.days_left
+        })
+        and if actual.status is :done {
+          row.slip == actual.total_slip
+            and row.took == history.days_counted(db, id, last, first.day, last)
+        } else {
+          row.slip is none and row.took is none
+        }
+    }
+}
+
 // Nothing calls this. It proves that a hand-over makes no difference to the task's row in the list.
 pub fn ignores_hand_over(
   user: User,
@@ -67,8 +101,19 @@ pub fn ignores_hand_over(
 ) -> ProofOnly<Bool> {
   claim if succeeds { result }
 
+  spec was = db
   before = outcome_of(db, user, id, access.task_to(db, user, :read, id))
   _ = task_details.hand_over(user, edit db, edit tx, id, owner)
   after = outcome_of(db, user, id, access.task_to(db, user, :read, id))
+  spec last = (was.tasks.row(id) else never).last_posted
+  proof history.closed_days_follow_rows(was, db, last)
+  prove every first: Workday {
+    history.days_counted(db, id, last, first, last)
+      == history.days_counted(was, id, last, first, last)
+  }
+
+  prove before.closed_by == after.closed_by and before.status == after.status
+  prove before.first_estimate == after.first_estimate and before.slip == after.slip
+  prove before.took == after.took
   proof_only(identical(before, after))
 }

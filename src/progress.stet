@@ -82,6 +82,8 @@ pub fn measure(
 
   claim every i in 1..result.missing.size { result.missing[i - 1] < result.missing[i] }
 
+  claim result.off == off and is_longest_almost_done(posts, off, result.almost_done_days)
+
   // Nobody is blamed for a day on which they posted, or for one that hasn't ended.
   claim every post in posts { not result.missing.has(post.day) }
   claim every day in result.missing { posts[0].day < day < today }
@@ -173,19 +175,61 @@ fn days_skipped_after(post: DatedPost, until: Workday) -> List<Workday> {
 
 // Counts from `first`, and stops before `until`.
 pub fn days_not_off(first: Workday, until: Workday, off: [Workday]) -> Int {
+  claim result == counted(first, until, off)
+
   var count = 0
   for day in first..until {
+    invariant count == counted(first, day, off)
+
     if not off.has(day) { count += 1 }
   }
 
   count
 }
 
+pub spec fn counted(first: Int, until: Int, off: [Workday]) -> Int {
+  range_list(first, until).count(it => workdays.is_working(it, day => off.has(day)))
+}
+
+pub proof fn later_start_counts_less(first: Int, later: Int, until: Int, off: [Workday]) {
+  require first <= later <= until
+  claim counted(later, until, off) <= counted(first, until, off)
+
+  range_list_join(first, later, until)
+}
+
 // Returns how many weekdays the latest posts have been saying "almost done" over, apart from those
 // that show as off. It's 0 until that's longer than an honest countdown could take.
 fn almost_done_days(posts: [DatedPost], off: [Workday]) -> Int {
+  proved require are_in_order(posts)
+  claim is_longest_almost_done(posts, off, result)
+
   last_other = posts.find_last_where(post => not 1 <= post.days_left <= almost_done)
   run_start = posts.get(last_other.map(at => at + 1) else 0) else return 0
   days = days_not_off(run_start.day, posts[posts.size - 1].day, off) + 1
+  prove every post in posts {
+    if post.day >= run_start.day { counted(post.day, posts[posts.size - 1].day, off) < days }
+  } by {
+    later_start_counts_less(run_start.day, post.day, posts[posts.size - 1].day, off)
+  }
+
   if days > almost_done { days } else { 0 }
+}
+
+spec fn is_longest_almost_done(posts: [DatedPost], off: [Workday], days: Int) -> Bool {
+  (days == 0
+      or days >= 3 and any start in posts {
+        starts_stretch(posts, start)
+          and days == counted(start.day, posts[posts.size - 1].day, off) + 1
+      })
+    and every start in posts {
+      length = counted(start.day, posts[posts.size - 1].day, off) + 1
+      if starts_stretch(posts, start) and length >= 3 { length <= days }
+    }
+}
+
+pub spec fn starts_stretch(posts: [DatedPost], start: DatedPost) -> Bool {
+  every post in posts {
+    if post.day >= start.day { post.days_left is 1 | 2 }
+  }
 }

@@ -19,7 +19,8 @@ pub data Task { title: Title, owner_id: Text, is_open: Bool, last_posted: Workda
 // What a person types each morning.
 pub data Entry { sentence: Sentence, days_left: DaysLeft }
 
-// A post with no days left closes its task, which is then either done or dropped. `days_off` is how many of those its finish date skips. It's saved so that a later booking can't move that date.
+// A post with no days left closes its task, which is then either done or dropped. `days_off` is how
+// many of those its finish date skips. It's saved so that a later booking can't move that date.
 pub data Post { entry: Entry, is_dropped: Bool = false, days_off: Size = 0 }
   where entry.days_left == 0 or not is_dropped
 

@@ -132,7 +132,7 @@ pub fn past_owners_stay(before: State, after: State, today: Workday) -> Bool {
   are_saved = after.tasks.all_changes(before.tasks, (id, old_task, new_task) => {
     task = old_task else return true
     new_task?.owner_id == task.owner_id
-      or after.past_owners.has((id, max(today, task.last_posted) - 1))
+      or after.past_owners.has((id, Workday(max(today, task.last_posted) - 1)))
   })
 
   are_saved and after.past_owners.all_changes(before.past_owners, ((id, day), _, owner_id) => {
@@ -144,7 +144,10 @@ pub fn past_owners_stay(before: State, after: State, today: Workday) -> Bool {
 // A hand-over counts, since it changes whose leave applies to the task.
 pub fn changes_who_is_off(before: State, after: State) -> Bool {
   not after.bookings.all_changes(before.bookings, (_, _, _) => false)
-    or not after.tasks.all_changes(before.tasks, (_, old_task, new_task) => old_task is none or old_task?.owner_id == new_task?.owner_id)
+    or not after.tasks.all_changes(
+      before.tasks,
+      (_, old_task, new_task) => old_task is none or old_task?.owner_id == new_task?.owner_id,
+    )
 }
 
 // Slip is counted from the discussion that has the task's greatest id.

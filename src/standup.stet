@@ -87,6 +87,7 @@ export mutation correct(
   change: Edit<Entry>,
 ) -> Entry {
   claim if succeeds { history.post_on(db, id, day)?.entry == result }
+  claim if succeeds { history.allows_for_days_off(db, id, day) }
 
   task = task_to_post_on(user, db, tx.now, id, day)
   posted = access.post_to_replace(db, user, id, day)
@@ -147,17 +148,14 @@ fn save(edit db: State, id: Str, task: Task, day: Workday, entry: Entry, is_drop
   claim history.post_on(db, id, day) is some(saved)
     and saved.entry == entry
     and saved.is_dropped == is_dropped
+  claim history.allows_for_days_off(db, id, day)
   claim if history.tasks_match_posts(old db)
       and (old db).tasks.row(id) == task
       and task.last_posted <= day {
     history.tasks_match_posts(db)
   }
 
-  skipped = workdays.days_off_skipped(
-    day,
-    entry.days_left,
-    it => days_off.is_off(db.bookings, task.owner_id, it),
-  )
+  skipped = days_off.skipped_by(db.bookings, task.owner_id, day, entry.days_left)
   db.tasks.put(id, Task { ..task, is_open: entry.days_left > 0, last_posted: day })
   db.posts.put((id, day), Private(task.owner_id, Post { entry, is_dropped, days_off: skipped }))
   db.calendar.close_days_before(day)

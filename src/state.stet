@@ -259,6 +259,12 @@ pub State is saved_state.Stored {
       }
     }
 
+    // And this is what the rules about time off are for, by `history.closed_days_follow_rows`.
+    if not tx.skips_proof {
+      proved require history.keeps_closed_rows(before, after, today)
+      proved require history.dates_new_posts(before, after)
+    }
+
     is_as_posted = rules.ticks_match_posts(before, after)
     tx.guard_rule("a tick records the finish date that was last posted", is_as_posted)
 

@@ -5,11 +5,18 @@ import ../share/workdays { Workday }
 import ./access
 import ./cards { Card, card_of }
 import ./days_off
+import ./history
 import ./rows { Task, Title }
 import ./state { State }
 import ./team
 
-pub data Details { today: Workday, card: Card, own_days_off: Set<Workday>, may_rename: Bool, may_hand_over: Bool }
+pub data Details {
+  today: Workday,
+  card: Card,
+  own_days_off: Set<Workday>,
+  may_rename: Bool,
+  may_hand_over: Bool,
+}
 
 export query get(user: User, db: State, now: Now, id: Text) -> Details {
   (today, task) = (db.calendar.today(now), access.task_to(db, user, :read, id))
@@ -36,6 +43,13 @@ export mutation hand_over(
   id: Text,
   owner: Edit<Text>,
 ) -> Text {
+  claim if succeeds and (old db).tasks.row(id) is some(was) {
+    history.keeps_closed_rows(old db, db, was.last_posted)
+      and db.tasks.row(id) == Task { ..was, owner_id: result }
+      and identical(db.posts, old db.posts)
+      and identical(db.names, old db.names)
+  }
+
   task = access.task_to(db, user, :hand_over, id)
   owner_id = owner.over(task.owner_id)
   team.check_is_active(tx.members.get(owner_id))
@@ -43,7 +57,18 @@ export mutation hand_over(
   // The days so far stay with whoever had them. As in standup.stet, a post may be later than today.
   today = db.calendar.today(tx.now)
   yesterday = max(today, task.last_posted) - 1
-  db.past_owners.put((id, yesterday), days_off.owner_on(db.past_owners, id, task.owner_id, yesterday))
+  db.past_owners.put(
+    (id, yesterday),
+    days_off.owner_on(db.past_owners, id, task.owner_id, yesterday),
+  )
+  proof history.saved_owner_stays(
+    old db.past_owners,
+    db.past_owners,
+    id,
+    task.owner_id,
+    owner_id,
+    yesterday,
+  )
   db.tasks.put(id, Task { ..task, owner_id })
   db.calendar.close_days_before(today)
   owner_id

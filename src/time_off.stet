@@ -72,6 +72,15 @@ export mutation book_holiday(
 const max_days_ahead = 365
 
 fn book(edit db: State, edit tx: Tx, kind: TimeOff, from: time.Date, to: time.Date) -> Text {
+  claim succeeds == is_bookable(old db, (old db).calendar.today(tx.now), kind, from, to)
+  claim if succeeds {
+    db.bookings.differs_only_at(old db.bookings, result)
+      and db.bookings.row(result) is some(saved)
+      and saved.kind == kind
+      and saved.first == workdays.on_or_after(from)
+      and saved.last == workdays.on_or_before(to)
+  }
+
   today = db.calendar.today(tx.now)
   if to < from { fail calls.invalid("The last day is before the first.") }
   first = workdays.on_or_after(from)
@@ -92,8 +101,31 @@ fn book(edit db: State, edit tx: Tx, kind: TimeOff, from: time.Date, to: time.Da
   id
 }
 
+spec fn is_bookable(
+  db: State,
+  today: Workday,
+  kind: TimeOff,
+  from: time.Date,
+  to: time.Date,
+) -> Bool {
+  (first, last) = (workdays.on_or_after(from), workdays.on_or_before(to))
+  from <= to
+    and today <= first <= last
+    and to.day_number() <= workdays.date_of(today).day_number() + 365
+    and every day in first..=last { not is_taken(db, kind, day) }
+}
+
+spec fn is_taken(db: State, kind: TimeOff, day: Int) -> Bool {
+  match kind {
+    :leave(person_id) => history.is_on_leave(db.bookings, person_id, day)
+    :holiday(_) => history.is_holiday(db.bookings, day)
+  }
+}
+
 // Leave may fall on a holiday, and on someone else's leave.
 fn check_is_free(db: State, kind: TimeOff, day: Workday) {
+  claim fails == is_taken(db, kind, day)
+
   match kind {
     :leave(person_id) => if days_off.leave_on(db.bookings, person_id, day) is not none {
       fail calls.invalid("That overlaps leave that's already booked.")
@@ -106,6 +138,11 @@ fn check_is_free(db: State, kind: TimeOff, day: Workday) {
 
 // Frees the booking's days from today on.
 export mutation cancel(user: User, edit db: State, edit tx: Tx, id: Text) {
+  claim if succeeds {
+    db.bookings.differs_only_at(old db.bookings, id)
+      and not (db.bookings.row(id) is some(left) and left.last >= db.calendar.today(tx.now))
+  }
+
   today = db.calendar.today(tx.now)
   booking = access.booking_to_cancel(db, user, id)
   if booking.last < today {

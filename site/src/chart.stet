@@ -60,10 +60,20 @@ view Chart(card: Card, today: Workday, frame: Frame) {
           <line class="grid-line" x1="0" x2="100%" y1={@scale.y(finish)} y2={@scale.y(finish)}/>
         }
         for day in card.progress.missing if frame.has(day) {
-          <SkippedDay frame={frame} day={day} class="missing" data-tip="{short_date(day, today)}: missing"/>
+          <SkippedDay
+            frame={frame}
+            day={day}
+            class="missing"
+            data-tip="{short_date(day, today)}: missing"
+          />
         }
         for day in card.progress.off if frame.has(day) {
-          <SkippedDay frame={frame} day={day} class="off" data-tip="{short_date(day, today)}: {card.holidays.get(day) else "away"}"/>
+          <SkippedDay
+            frame={frame}
+            day={day}
+            class="off"
+            data-tip="{short_date(day, today)}: {card.holidays.get(day) else "away"}"
+          />
         }
         for talk in card.talks if frame.has(talk.day) {
           <TalkMark frame={frame} talk={talk} today={today}/>
@@ -188,7 +198,12 @@ view PostDot(frame: Frame, scale: Scale, dot: Dot, today: Workday) {
 }
 
 fn tip(dot: Dot, today: Workday) -> Text {
-  finishes = if dot.post.days_left > 0 { ", finishes {wording.finish_date(dot.post, today)}" } else { "" }
+  finishes = if dot.post.days_left > 0 {
+    ", finishes {wording.finish_date(dot.post, today)}"
+  } else {
+    ""
+  }
+
   "{short_date(dot.post.day, today)}: {wording.estimate(dot.post)}{finishes}. “{dot.post.sentence}”"
 }
 

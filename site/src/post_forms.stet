@@ -42,7 +42,8 @@ pub view TodaysForm(card: Card, today: Workday, days_off: Set<Workday>) {
     none => <PostForm card={card} today={today} days_off={days_off}/>
     some(posted) if @is_correcting => <CorrectionForm
       card={card}
-      today={today} days_off={days_off}
+      today={today}
+      days_off={days_off}
       posted={posted}
       on.close={@is_correcting = false}
     />
@@ -56,7 +57,12 @@ view PostForm(card: Card, today: Workday, days_off: Set<Workday>) {
   var draft = Draft<Entry>.blank()
 
   <form edits={edit @draft} key={today} on.submit={await Server.standup.post(card.id, today, form)}>
-    <EntryFields entry={edit @draft} today={today} days_off={days_off} last_finish={finish_before(card, today)}>
+    <EntryFields
+      entry={edit @draft}
+      today={today}
+      days_off={days_off}
+      last_finish={finish_before(card, today)}
+    >
       <button class="primary">"Post"</button>
     </EntryFields>
   </form>
@@ -75,7 +81,8 @@ view CorrectionForm(card: Card, today: Workday, days_off: Set<Workday>, posted: 
   >
     <EntryFields
       entry={edit @draft}
-      today={today} days_off={days_off}
+      today={today}
+      days_off={days_off}
       last_finish={finish_before(card, today)}
       corrects_drop={card.progress.status is :dropped}
     >
@@ -88,7 +95,8 @@ view CorrectionForm(card: Card, today: Workday, days_off: Set<Workday>, posted: 
 // The number starts blank on purpose, so that nobody repeats yesterday's without thinking.
 view EntryFields(
   edit entry: Draft<Entry>,
-  today: Workday, days_off: Set<Workday>,
+  today: Workday,
+  days_off: Set<Workday>,
   last_finish: Workday?,
   corrects_drop: Bool = false,
   children: view(),
@@ -98,12 +106,20 @@ view EntryFields(
     <Field label="Days left" type="number" value={edit @entry.days_left} required/>
   </div>
   <div class="entry-footer">
-    <output>{preview(today, days_off, @entry.days_left.value(), last_finish, corrects_drop)}</output>
+    <output>
+      {preview(today, days_off, @entry.days_left.value(), last_finish, corrects_drop)}
+    </output>
     children()
   </div>
 }
 
-fn preview(today: Workday, days_off: Set<Workday>, typed: DaysLeft?, last_finish: Workday?, corrects_drop: Bool) -> Text {
+fn preview(
+  today: Workday,
+  days_off: Set<Workday>,
+  typed: DaysLeft?,
+  last_finish: Workday?,
+  corrects_drop: Bool,
+) -> Text {
   days_left = typed else return "Count working days, including today. 0 means done."
   if days_left == 0 and corrects_drop { return "It stays dropped. An estimate would reopen it." }
   if days_left == 0 { return "That marks it done." }

@@ -33,7 +33,9 @@ view StandupScreen() at "/" in Shell {
     </p>
   }
   <div class="stack">
-    for card in @mine.cards { <OwnTask card={card} today={@mine.today} days_off={@mine.own_days_off}/> }
+    for card in @mine.cards {
+      <OwnTask card={card} today={@mine.today} days_off={@mine.own_days_off}/>
+    }
     <article class="card stack adding">
       <h2>"Start a task"</h2>
       <NewTaskForm today={@mine.today} days_off={@mine.own_days_off}/>
@@ -46,7 +48,13 @@ view Tally(cards: List<Card>) {
   due = unposted.count(card => card.back_on is none)
 
   <p class="status" class.success={due == 0} class.warning={due > 0} role="status">
-    if unposted.is_empty() { "All posted" } else if due == 0 { "You're off today" } else { "{due} of {cards.size} still to post" }
+    if unposted.is_empty() {
+      "All posted"
+    } else if due == 0 {
+      "You're off today"
+    } else {
+      "{due} of {cards.size} still to post"
+    }
   </p>
 }
 

@@ -40,7 +40,9 @@ pub view Warnings(card: Card, today: Workday) {
     <span class="badge">"No post for {days(progress.quiet_days)}"</span>
   }
   if card.back_on is some(day) {
-    <span class="badge primary"><Icon name={icons.calendar_off}/>"Back {short_date(day, today)}"</span>
+    <span class="badge primary">
+      <Icon name={icons.calendar_off}/>"Back {short_date(day, today)}"
+    </span>
   }
 }
 

@@ -26,7 +26,9 @@ view TaskScreen(id: Text) at "/tasks/{id}" in Shell {
   <Figures card={@card} today={@today}/>
   <div class="card stack"><WholeChart card={@card} today={@today}/><ChartKey/></div>
   <div class="columns">
-    if @card.may_post { <TodaysPost card={@card} today={@today} days_off={@details.own_days_off}/> }
+    if @card.may_post {
+      <TodaysPost card={@card} today={@today} days_off={@details.own_days_off}/>
+    }
     <section><h2>"Day by day"</h2><Timeline card={@card} today={@today}/></section>
   </div>
 }

@@ -25,8 +25,12 @@ view TimeOffScreen() at "/time-off" in Shell {
     <BookingTable bookings={@upcoming.bookings} today={@upcoming.today}/>
   }
   <div class="columns">
-    <section><h2>"Book leave"</h2><LeaveForm own_id={@upcoming.own_id} is_lead={@is_lead}/></section>
-    if @is_lead { <section><h2>"Book a team holiday"</h2><HolidayForm/></section> }
+    <section>
+      <h2>"Book leave"</h2><LeaveForm own_id={@upcoming.own_id} is_lead={@is_lead}/>
+    </section>
+    if @is_lead {
+      <section><h2>"Book a team holiday"</h2><HolidayForm/></section>
+    }
   </div>
 }
 
@@ -80,6 +84,7 @@ fn cancel(booking: ListedBooking, today: Workday) {
 }
 
 view LeaveForm(own_id: Text, is_lead: Bool) {
+  // allow(unchecked-edit): `own_id` only says whose leave it is, and a booking replaces nothing.
   <form
     class="card"
     name="book-leave"

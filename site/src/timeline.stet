@@ -37,9 +37,7 @@ view PostLine(post: DatedPost, today: Workday) {
     <p>{post.sentence}</p>
     <small>
       "{post.author} · {wording.estimate(post)}"
-      if post.days_left > 0 {
-        " · implied {wording.finish_date(post, today)}"
-      }
+      if post.days_left > 0 { " · implied {wording.finish_date(post, today)}" }
     </small>
   </div>
 }
