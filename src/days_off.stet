@@ -1,33 +1,68 @@
-// Finds out who is off on a day. These take just the tables that they read, so that the proofs in
+// Finds out who is off, and when. These take just the tables that they read, so that the proofs in
 // privacy.stet can see that notes don't matter to them.
 import ../share/workdays { Workday }
 import ./history
 import ./rows { Booking, DaysLeft }
 import ./state { Bookings, PastOwners }
 
-pub fn leave_on(bookings: Bookings, person_id: Str, day: Workday) -> Booking? {
-  claim (result is not none) == history.is_on_leave(bookings, person_id, day)
+// These three return the bookings that end on `first` or later.
+pub fn leave_from(bookings: Bookings, person_id: Str, first: Workday) -> List<Booking> {
+  claim every day: Workday {
+    if day >= first {
+      covers(result, day) == history.is_on_leave(bookings, person_id, day)
+    }
+  }
 
-  (try bookings.find(it => it.leave, (person_id, day))).1
+  found = bookings.all_by(it => it.leave).under(person_id).from((person_id, first)).values()
+  prove every id: Text {
+    if bookings.row(id) is some(booking)
+        and booking.kind == :leave(person_id)
+        and booking.last >= first {
+      found.has(booking)
+    }
+  }
+
+  found
 }
 
-pub fn holiday_on(bookings: Bookings, day: Workday) -> Booking? {
-  claim (result is not none) == history.is_holiday(bookings, day)
+pub fn holidays_from(bookings: Bookings, first: Workday) -> List<Booking> {
+  claim every day: Workday {
+    if day >= first { covers(result, day) == history.is_holiday(bookings, day) }
+  }
 
-  (try bookings.find(it => it.holiday, day)).1
+  bookings.all_by(it => it.holiday).from(first).values()
 }
 
-pub fn is_off(bookings: Bookings, person_id: Str, day: Workday) -> Bool {
-  claim result == history.is_day_off(bookings, person_id, day)
+fn time_off_from(bookings: Bookings, person_id: Str, first: Workday) -> List<Booking> {
+  claim every day: Workday {
+    if day >= first {
+      covers(result, day) == history.is_day_off(bookings, person_id, day)
+    }
+  }
 
-  holiday_on(bookings, day) is not none or leave_on(bookings, person_id, day) is not none
+  leave_from(bookings, person_id, first) + holidays_from(bookings, first)
+}
+
+pub fn covers(booked: [Booking], day: Workday) -> Bool {
+  booked.any(it => it.first <= day <= it.last)
+}
+
+// The person's days off from today on, for a form's preview.
+pub fn ahead(bookings: Bookings, person_id: Str, today: Workday) -> Set<Workday> {
+  var days = Set<Workday>()
+  for booking in time_off_from(bookings, person_id, today) {
+    for day in max(booking.first, today)..=booking.last { days.add(day) }
+  }
+
+  days
 }
 
 // How many days off the person's estimate skips.
 pub fn skipped_by(bookings: Bookings, person_id: Str, day: Workday, days_left: DaysLeft) -> Size {
   claim history.is_finish(bookings, person_id, day, days_left, day + days_left + result)
 
-  workdays.days_off_skipped(day, days_left, it => is_off(bookings, person_id, it))
+  booked = time_off_from(bookings, person_id, day)
+  workdays.days_off_skipped(day, days_left, it => covers(booked, it))
 }
 
 // Returns the person's next working day, or none if today is one.
@@ -39,12 +74,13 @@ pub fn back_on(bookings: Bookings, person_id: Str, today: Workday) -> Workday? {
       and every day in today..back { history.is_day_off(bookings, person_id, day) }
   }
 
+  booked = time_off_from(bookings, person_id, today)
   var day = today
-  while (leave_on(bookings, person_id, day) else holiday_on(bookings, day)) is some(booking) {
+  while covers(booked, day) {
     invariant day >= today
       and every earlier in today..day { history.is_day_off(bookings, person_id, earlier) }
 
-    day = booking.last + 1
+    day += 1
   }
 
   if day > today { day } else { none }
@@ -82,21 +118,40 @@ pub fn of_task(
       == (days.has(day) and history.was_off_for_owner(bookings, past_owners, id, owner_id, day))
   }
 
-  days.filter(day => is_off(bookings, owner_on(past_owners, id, owner_id, day), day))
+  first = days.min() else return []
+  var owner_ids = Set.of(past_owners.all().under(id).values())
+  owner_ids.add(owner_id)
+  var off = List<Workday>()
+  for person_id in owner_ids {
+    invariant every day: Workday {
+      off.has(day)
+        == (days.has(day) and any done_id: Text {
+          owner_ids.has(done_id)
+            and not _rest.has(done_id)
+            and history.is_owner_on(past_owners, id, owner_id, day, done_id)
+            and history.is_day_off(bookings, done_id, day)
+        })
+    }
+
+    booked = time_off_from(bookings, person_id, first)
+    off.append(
+      days.filter(
+        day => covers(booked, day) and owner_on(past_owners, id, owner_id, day) == person_id
+      )
+    )
+  }
+
+  days.filter(day => off.has(day))
 }
 
 pub fn holiday_names(bookings: Bookings, days: [Workday]) -> Map<Workday, Text> {
   var names = Map<Workday, Text>()
-  for day in days {
-    if holiday_on(bookings, day)?.kind is some(:holiday(name)) { names[day] = name }
+  for booking in holidays_from(bookings, days.min() else return names) {
+    :holiday(name) = booking.kind else continue
+    for day in days {
+      if booking.first <= day <= booking.last { names[day] = name }
+    }
   }
 
   names
-}
-
-// The person's days off from today on, for a form's preview.
-pub fn ahead(bookings: Bookings, person_id: Str, today: Workday) -> Set<Workday> {
-  leave = bookings.all_by(it => it.leave).under(person_id).from((person_id, today))
-  holidays = bookings.all_by(it => it.holiday).from(today)
-  Set.of(leave.map(row => row.walk_key().1) + holidays.map(row => row.walk_key()))
 }

@@ -1,7 +1,7 @@
 // What leave and holidays do to tasks.
 import calls { Edit }
 import test_tabs { BrowserTab, css }
-import server/scenarios { TestClient, kill, move_clock, start, wait }
+import server/scenarios { TestClient, becomes_true, kill, move_clock, start, wait }
 import ../share/workdays { march }
 import ./account { signed_in }
 import ./agenda { first_topic }
@@ -227,5 +227,19 @@ test "an open task says when its owner is back, after any leave and holidays in 
 
     wait(7 * 24h)
     expect on_screen(ann, "/", ".status, .badge") == ["1 of 1 still to post", "No post for 1 day"]
+  })
+}
+
+test "an open preview follows new time off, and a correction that's unchanged agrees with it" {
+  play(() => {
+    ((ann, _), (lea, _)) = (invited("Ann"), invited("Lea", :lead))
+    id = added(ann, "Search", 1, 2)
+    tab = ann.open_tab("/tasks/{id}")
+    tab.click("Correct today's post")
+    _ = holiday(lea, "Fair", 3, 3)
+    expect becomes_true(3s, () => tab.is_visible("Finishes Thu, Mar 4, allowing for 1 day off."))
+    expect finish_of(ann, id) == march(3)
+    tab.click("Save")
+    expect finish_of(ann, id) == march(4)
   })
 }

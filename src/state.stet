@@ -38,7 +38,7 @@ pub DiscussionIndexes is store.Indexes<(Text, Text), Discussion> {
   fn add_keys(edit self, _key: (Text, Text), discussion: Discussion) { @day.add(discussion.day) }
 }
 
-// A booking is found by each of its days, which no other of the same kind and person may have.
+// Bookings are found by their last days: one person's leave, the holidays, or all of them.
 pub data BookingIndexes {
   leave: store.Index<(Text, Workday)>,
   holiday: store.Index<Workday>,
@@ -47,24 +47,10 @@ pub data BookingIndexes {
 
 pub BookingIndexes is store.Indexes<Text, Booking> {
   fn add_keys(edit self, _id: Text, booking: Booking) {
-    claim every key: (Text, Workday) {
-      @leave.has(key)
-        == ((old @leave).has(key)
-          or (booking.kind == :leave(key.0) and booking.first <= key.1 <= booking.last))
-    }
-
-    claim every day: Workday {
-      @holiday.has(day)
-        == ((old @holiday).has(day)
-          or (booking.kind is :holiday(_) and booking.first <= day <= booking.last))
-    }
-
     @last.add(booking.last)
-    for day in booking.first..=booking.last {
-      match booking.kind {
-        :leave(person_id) => @leave.add_unique((copy person_id, day))
-        :holiday(_) => @holiday.add_unique(day)
-      }
+    match booking.kind {
+      :leave(person_id) => @leave.add((copy person_id, booking.last))
+      :holiday(_) => @holiday.add(booking.last)
     }
   }
 }

@@ -94,7 +94,7 @@ fn book(edit db: State, edit tx: Tx, kind: TimeOff, from: time.Date, to: time.Da
     fail calls.invalid("That ends more than {max_days_ahead} days after today's stand-up.")
   }
 
-  for day in first..=last { check_is_free(db, kind, day) }
+  check_is_free(db, kind, first, last)
   id = tx.new_id()
   db.bookings.insert(id, Booking { kind, first, last })
   db.calendar.close_days_before(today)
@@ -123,16 +123,17 @@ spec fn is_taken(db: State, kind: TimeOff, day: Int) -> Bool {
 }
 
 // Leave may fall on a holiday, and on someone else's leave.
-fn check_is_free(db: State, kind: TimeOff, day: Workday) {
-  claim fails == is_taken(db, kind, day)
+fn check_is_free(db: State, kind: TimeOff, first: Workday, last: Workday) {
+  claim fails == any day in first..=last { is_taken(db, kind, day) }
 
-  match kind {
-    :leave(person_id) => if days_off.leave_on(db.bookings, person_id, day) is not none {
-      fail calls.invalid("That overlaps leave that's already booked.")
-    }
-    :holiday(_) => if days_off.holiday_on(db.bookings, day) is not none {
-      fail calls.invalid("That overlaps another holiday.")
-    }
+  (booked, clash) = match kind {
+    :leave(person_id) =>
+      (days_off.leave_from(db.bookings, person_id, first), "leave that's already booked")
+    :holiday(_) => (days_off.holidays_from(db.bookings, first), "another holiday")
+  }
+
+  for day in first..=last {
+    if days_off.covers(booked, day) { fail calls.invalid("That overlaps {clash}.") }
   }
 }
 
