@@ -62,7 +62,7 @@ One server is one team, and people get in only by invitation.
 - An estimate uses up its author's working days from the post's day on, and finishes on their next working day after those. A 0 or a drop keeps its own day. A post and its preview say how many days off they allow for.
 - That date is fixed when the post is saved, and worked out again only if it's corrected. Slip and lateness stay in weekdays, so leave that's booked mid-task is a slip at the next post.
 - A day that shows as off doesn't count towards "Days missing", "almost done" or the closed list's "Took". A day off that has a post does count towards the last two. The history says "Away", or the holiday's name if it was one, even during leave.
-- While its owner is off today, an open task says when they're back, which is their next working day. It's left out of "still to post" and "No post yet today".
+- While its owner is off today, an open task says when they're back, which is their next working day. It's left out of "still to post" and "No post yet today". Their own stand-up then says "You're off today".
 
 ### The owner's decisions, and their limits
 - **A correction doesn't move the date that was discussed.** So it can put a task back on the agenda, or show it as having gained. If Ann types 22 for 2, is ticked off and corrects it, her task won't slip for four weeks, unless a lead undoes that tick on the day or ticks it off again from "Stuck at almost done". That list only catches one or two days left, so a task that keeps saying three stays off the agenda until it slips.

@@ -1,6 +1,6 @@
 # Still Two Days Left
 
-A daily stand-up for one team. Each morning, people post a sentence about each of their open tasks and the working days that it still needs. The app draws the finish date that every post implies, so a healthy task stays level and one that's always "two days left" climbs. The lead gets an agenda of the five tasks that have slipped most since they were last discussed, and of those that are stuck at almost done without slipping, and ticks them off. [NOTES.md](NOTES.md) has the rules, and the owner's decisions with their limits.
+A daily stand-up for one team. Each morning, people post a sentence about each of their open tasks and the working days that it still needs. The app draws the finish date that every post implies, so a healthy task stays level and one that's always "two days left" climbs. The lead gets an agenda of the five tasks that have slipped most since they were last discussed, and of those that are stuck at almost done without slipping, and ticks them off. Finish dates allow for leave and holidays. [NOTES.md](NOTES.md) has the rules, and the owner's decisions with their limits.
 
 ## Starting it
 
@@ -21,9 +21,19 @@ A change of name or an invitation is refused if it would give someone the name o
 - Letters that merely look alike count as different, such as a Latin and a Cyrillic A. So does a name with an accent or an invisible character added.
 - A name is free once its holder changes it, or their invitation is withdrawn. Posts always show their author's present name.
 
+## Time off
+
+People book their leave on "Time off", and leads book the team's holidays. An estimate skips its author's days off, and one that has no post shows as off instead of missing. That has limits:
+
+- Nobody approves leave.
+- Booking leave and then cancelling it pads an estimate, since the post keeps the finish date that allowed for it.
+- A sick day must be booked before it closes. After that it stays missing.
+
+Older data opens as it was. Once a booking or a hand-over has been saved, going back to a release from before time off takes a backup.
+
 ## What's proved
 
-These are proved for every change that the server can save, and all but the one about the clock are checked again as it's saved (src/state.stet):
+These are proved for every change that the server can save, and are checked again as it's saved, apart from the one about the clock and the last two (src/state.stet):
 
 - Only a task's owner can post on it, in their own name. No post is removed, and nobody can replace someone else's. A lead can make themselves the owner first (NOTES.md).
 - Only today's posts, ticks and notes can be written, and only today's ticks and notes removed. No change, including one of time zone, moves today back, or on once the team has a task.
@@ -34,21 +44,27 @@ These are proved for every change that the server can save, and all but the one 
 - A task is never deleted. Only its owner can change it, except that a lead or an admin can hand it over. Nobody starts one after posting on 200 that day.
 - Rewording a post never turns a dropped task into a done one, or the reverse.
 - A task is open just while its latest post has days left. A new release also checks that of all the rows before it starts.
+- Only a lead or an admin can book or cancel a holiday, or someone else's leave. No closed day is booked or freed.
+- A booking, a cancellation or a hand-over changes no post, and so moves no post's finish date. It also closes the days before it.
+- No change alters whether a task's closed day shows as missing or as off.
+- A post is saved with the finish date that its author's working days give at that moment. A 0 or a drop keeps its own day.
 
 These are proved of what the server works out from its saved rows. src/history.stet has the definitions.
 
 - A task's finish date and status are its latest post's. Its slip is counted from its last discussion's finish date, or else that of its first post that isn't a drop, and those are the date and the day that the agenda is given to print (src/cards.stet).
-- A task's missing days are just the weekdays before today on which it was open and got no post, each listed once (src/cards.stet, src/progress.stet).
-- A task is marked almost done just when its latest posts have all said one or two days left over three or more weekdays, and the count is the length of that stretch (src/cards.stet).
+- Just the weekdays before today on which a task was open and got no post show as missing or off. Each is off if it was a holiday, or leave of the owner that's saved for that day, and otherwise it's missing and is listed once (src/cards.stet, src/progress.stet). That a new owner's leave counts from the day of the hand-over is only tested.
+- A task is marked almost done just when its latest posts have all said one or two days left over three or more weekdays that don't show as off, and the count is the length of that stretch (src/cards.stet).
 - The agenda has up to five open tasks that have slipped, with the worst first. One is only left off for five that have slipped at least as much. None is on it twice, as long as the store lists each open task once, which is only tested (src/agenda.stet). Of two on it that tie, the one that has waited longer is first (src/ranking.stet).
 - The agenda's "Stuck at almost done" has just the open tasks that are almost done, haven't slipped and don't have the finish date that was last discussed. The longest is first, and ties go by id. None is there twice, on the same condition as above (src/agenda.stet). That an older task has a lesser id is only tested.
-- An owner's first post of the day is accepted and saved as it was sent, unless the task already has a later one. A new task and a drop are saved as they were sent too, and a correction as its reply says (src/standup.stet). A lead whose screen is up to date can tick off any open task that has slipped or is on that list, and no other task can be ticked off. A tick is only saved with the finish date, the owner and the note that they sent, and can be undone on that day and no other (src/agenda.stet).
-- Each task on the closed list has no days left in its latest post, and is listed under that post's author. Handing a task over doesn't change its row there (src/closed_tasks.stet). That the list then has the same tasks in the same order is only tested.
+- An owner's first post of the day is accepted and saved as it was sent, unless the task already has a later one. A new task and a drop are saved as they were sent too, and a correction as its reply says, with its finish date worked out again (src/standup.stet). A lead whose screen is up to date can tick off any open task that has slipped or is on that list, and no other task can be ticked off. A tick is only saved with the finish date, the owner and the note that they sent, and can be undone on that day and no other (src/agenda.stet).
+- Each task on the closed list has no days left in its latest post, and is listed under that post's author. Its first estimate and lateness are those of its posts, and "Took" leaves out the days that show as off. Handing a task over doesn't change its row there (src/closed_tasks.stet). That the list then has the same tasks in the same order is only tested.
 - A name is only refused as taken if another account has it (src/names.stet).
-- Someone who counts down as fast as the days go by never ends up later than their first estimate (src/progress.stet). Each weekday counts as one day, and a weekend as none (share/workdays.stet).
+- Once the caller and the person have been let through, a booking is saved just when it has a weekday, has no closed day, ends within 365 days and overlaps none of its own kind. A cancelled one has no days left from today on, and neither change touches another booking (src/time_off.stet). Finding the last weekday of a booking that ends on a weekend is only tested.
+- The day that's worked out for someone's return is their next working day, and there's none unless they're off today (src/days_off.stet). Which tasks show it is only tested.
+- Someone who counts down by one each working day, and posts on no day off, gets the same finish date every time while their days off stay the same (src/history.stet). Someone who counts down as fast as the weekdays go by never ends up later than their first estimate, unless a later post allows for more days off (src/progress.stet). Each weekday counts as one day, and a weekend as none (share/workdays.stet).
 - A note can be read by leads, admins and the person it's saved for, and by nobody else (src/access.stet). Adding, changing or removing one makes no difference to the stand-up, board, task page or closed list that another member is sent, or to a refusal of those (src/privacy.stet). Other routes are only tested for that, and timing isn't covered.
 
-The first three of those are proved of the functions that make a task's card. That a query sends those cards unchanged, and makes them for the right day, is only tested, apart from the agenda's dates and slips, and how long its stuck tasks have been almost done. The proofs take Stet's store and sign-in on trust. Nothing is proved about panics. Which day it is comes from the server's clock, and working it out is only tested. So if that's set back before anyone has posted or ticked on a new day, the day before opens again. NOTES.md says what a fast clock does.
+The first three of those are proved of the functions that make a task's card. That a query sends those cards unchanged, and makes them for the right day, is only tested, apart from the agenda's dates and slips, and how long its stuck tasks have been almost done. The proofs take Stet's store and sign-in on trust. Nothing is proved about panics. Which day it is comes from the server's clock, and working it out is only tested. So if that's set back before anyone has posted, ticked, booked, cancelled or handed over on a new day, the day before opens again. NOTES.md says what a fast clock does.
 
 ## What's checked as it runs
 
@@ -56,15 +72,15 @@ The proofs take a task's last discussion to be the one with the greatest id. Tha
 
 ## What's only tested
 
-Quiet tasks, which of two tied tasks is left off the agenda, which tasks the other screens list, the posts that a chart is sent, and the closed list's figures. So are accounts and invitations, that only leads see the agenda and visitors see nothing, and that valid requests are accepted, apart from those above. So is everything on the page, including where each chart's dots and missing days go.
+Quiet tasks, which of two tied tasks is left off the agenda, which tasks the other screens list, the posts that a chart is sent, the list of bookings, whom a lead can book for, holidays' names, and the days off that a preview is sent. So are accounts and invitations, that only leads see the agenda and visitors see nothing, and that valid requests are accepted, apart from those above. So is everything on the page, including where each chart's dots and skipped days go.
 
-src/history.tests compares the server with a plain diary over generated weeks, with drops, hand-overs, restarts and a clock that goes both ways. Scenes also try stale screens, people acting at once, lost replies, midnight, weekends and crashes. Those with people acting at once try only a few orders. The search for requests that break a rule never gets as far as setting a password from a mailed link, so only scenes try that.
+src/history.tests compares the server with a plain diary over generated weeks, with drops, hand-overs, leave, holidays, restarts and a clock that goes both ways. Scenes also try stale screens, people acting at once, lost replies, midnight, weekends and crashes. Those with people acting at once try only a few orders. One opens data that the build before time off saved, which is in test/data. The search for requests that break a rule never gets as far as setting a password from a mailed link, so only scenes try that.
 
 ## The code
 
 Start with src/rows.stet and src/state.stet, which have the data and its rules, and src/access.stet, which says who may see and do what. src/routes.stet lists the files that the page calls. The page starts in site/src/app.stet.
 
-The page uses Stet's look, data table, dialogs, toasts, tooltips, combobox, avatars and icons. The chart is drawn by hand, since Stet has no part for one. The board's filters aren't tabs, since each is a count that narrows one list, and a task's three actions fit without a menu. People and a task's history are plain lists, which need none of the data table's sorting or paging.
+The page uses Stet's look, data table, dialogs, toasts, tooltips, combobox, avatars and icons. The chart is drawn by hand, since Stet has no part for one. The board's filters aren't tabs, since each is a count that narrows one list, and a task's three actions fit without a menu. People and a task's history are plain lists, which need none of the data table's sorting or paging. A person is picked from a plain select, for leave as for a hand-over.
 
 ## Putting it online
 Stet's pages are experimental, and `stet doc KNOWN.pages` lists their known bugs.
