@@ -24,6 +24,7 @@ test "each route keeps users apart" with scenarios {
     :shared("/_calls/closed_tasks/latest"),
     :shared("/_calls/task_details/get"),
     :shared("/_calls/time_off/upcoming"),
+    :shared_reply("/_calls/time_off/own_days_off"),  // A holiday is everyone's.
   ])
 }
 

@@ -47,7 +47,7 @@ pub fn covers(booked: [Booking], day: Workday) -> Bool {
   booked.any(it => it.first <= day <= it.last)
 }
 
-// The person's days off from today on, for a form's preview.
+// The person's days off from today on.
 pub fn ahead(bookings: Bookings, person_id: Str, today: Workday) -> Set<Workday> {
   var days = Set<Workday>()
   for booking in time_off_from(bookings, person_id, today) {

@@ -305,6 +305,12 @@ fn Diary.undo(edit self, job: Job) {
 }
 
 fn Diary.compare(self) {
+  for person in Person.all {
+    off = @client(person).send(Server.time_off.own_days_off())
+    coming = List.filled_by(40, i => @today() + i)
+    expect coming.filter(day => not off.has(march(1) + day)) == @working_days(person)
+  }
+
   for page in @pages {
     for person in Person.all {
       shown = @client(person).send(Server.task_details.get(page.id))
@@ -322,10 +328,6 @@ fn Diary.compare(self) {
       is_away = page.latest().days_left > 0 and @is_off(page.owner, @today())
       expect card.back_on.map(day => day - march(1))
         == if is_away { @working_days(page.owner).first() } else { none }
-      expect List
-          .filled_by(40, i => @today() + i)
-          .filter(day => not shown.own_days_off.has(march(1) + day))
-        == @working_days(person)
       expect card.talks.map(talk => talk.note is not none)
         == page.talks.map(talk => person is :lea or person == talk.owner)
     }

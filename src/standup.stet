@@ -11,13 +11,7 @@ import ./history
 import ./rows { Entry, Post, Sentence, Task, Title }
 import ./state { State }
 
-pub data OwnStandup {
-  today: Workday,
-  zone: Text,
-  cards: List<Card>,
-  own_days_off: Set<Workday>,
-  is_alone: Bool,
-}
+pub data OwnStandup { today: Workday, zone: Text, cards: List<Card>, is_alone: Bool }
 
 export query mine(user: User, db: State, now: Now) -> OwnStandup {
   today = db.calendar.today(now)
@@ -26,7 +20,6 @@ export query mine(user: User, db: State, now: Now) -> OwnStandup {
     today,
     zone: db.calendar.zone,
     cards: cards_of(db, user, today, tasks),
-    own_days_off: days_off.ahead(db.bookings, user.id, today),
     is_alone: db.names.size() == 1,
   }
 }

@@ -10,20 +10,13 @@ import ./rows { Task, Title }
 import ./state { State }
 import ./team
 
-pub data Details {
-  today: Workday,
-  card: Card,
-  own_days_off: Set<Workday>,
-  may_rename: Bool,
-  may_hand_over: Bool,
-}
+pub data Details { today: Workday, card: Card, may_rename: Bool, may_hand_over: Bool }
 
 export query get(user: User, db: State, now: Now, id: Text) -> Details {
   (today, task) = (db.calendar.today(now), access.task_to(db, user, :read, id))
   Details {
     today,
     card: card_of(db, user, today, id, task),
-    own_days_off: days_off.ahead(db.bookings, user.id, today),
     may_rename: access.refusal(user, task, :rename) is none,
     may_hand_over: access.refusal(user, task, :hand_over) is none,
   }

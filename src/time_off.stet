@@ -44,6 +44,11 @@ export query upcoming(user: User, db: State, now: Now) -> Upcoming {
   Upcoming { today, own_id: user.id, bookings: bookings.sorted_by(it => (it.first, it.last)) }
 }
 
+// What a form's preview has to allow for.
+export query own_days_off(user: User, db: State, now: Now) -> Set<Workday> {
+  days_off.ahead(db.bookings, user.id, db.calendar.today(now))
+}
+
 export mutation book_leave(
   user: User,
   edit db: State,

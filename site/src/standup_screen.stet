@@ -2,6 +2,7 @@
 import ../../share/workdays { Workday }
 import ../../src/cards { Card }
 import ../../src/standup
+import ../../src/time_off
 import ./chart { RecentChart }
 import ./layout { Shell }
 import ./post_forms { NewTaskForm, TodaysForm }
@@ -10,6 +11,7 @@ import ./wording
 
 view StandupScreen() at "/" in Shell {
   live mine = await Server.standup.mine()
+  live own_days_off = await Server.time_off.own_days_off()
 
   <title>"My stand-up"</title>
   <header>
@@ -34,11 +36,11 @@ view StandupScreen() at "/" in Shell {
   }
   <div class="stack">
     for card in @mine.cards {
-      <OwnTask card={card} today={@mine.today} days_off={@mine.own_days_off}/>
+      <OwnTask card={card} today={@mine.today} days_off={@own_days_off}/>
     }
     <article class="card stack adding">
       <h2>"Start a task"</h2>
-      <NewTaskForm today={@mine.today} days_off={@mine.own_days_off}/>
+      <NewTaskForm today={@mine.today} days_off={@own_days_off}/>
     </article>
   </div>
 }

@@ -2,6 +2,7 @@
 import ../../share/workdays { Workday }
 import ../../src/cards { Card }
 import ../../src/task_details
+import ../../src/time_off
 import ./chart { ChartKey, WholeChart }
 import ./layout { Shell }
 import ./post_forms { TodaysForm }
@@ -12,6 +13,7 @@ import ./wording { days, short_date }
 
 view TaskScreen(id: Text) at "/tasks/{id}" in Shell {
   live details = await Server.task_details.get(id)
+  live own_days_off = await Server.time_off.own_days_off()
   live card = @details.card
   live today = @details.today
 
@@ -27,7 +29,7 @@ view TaskScreen(id: Text) at "/tasks/{id}" in Shell {
   <div class="card stack"><WholeChart card={@card} today={@today}/><ChartKey/></div>
   <div class="columns">
     if @card.may_post {
-      <TodaysPost card={@card} today={@today} days_off={@details.own_days_off}/>
+      <TodaysPost card={@card} today={@today} days_off={@own_days_off}/>
     }
     <section><h2>"Day by day"</h2><Timeline card={@card} today={@today}/></section>
   </div>
