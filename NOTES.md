@@ -1,8 +1,8 @@
 # Notes
 
 ## Open questions
-- **May a lead cancel the leave of someone who's been disabled?** The ticket lets a lead book and cancel for anyone who could be handed a task. For now a lead can't book for a leaver, but can cancel what they left, since nobody else could take it off the list.
-- **Should a booking, a cancellation or a hand-over close the days before it?** For now each does, as a post does, or setting the clock back would let one change what a closed day shows. So one that's saved under a fast clock also keeps the team on that day.
+- **May a change take closed days out of a booking that has begun?** The ticket puts the new dates in the place of the old, but freeing a closed day would turn it from off to missing, against rule 18. For now such a change is refused. So a booking that has begun keeps its first day, and can end no sooner than the last closed day. To move the rest of it, cancel it and book again.
+- **Is a form that's out of date refused if it has just the dates that someone else saved?** The ticket refuses such a form, and also lets the same dates be saved again. For now it's accepted, since it undoes nothing.
 
 ## Rules that always hold
 One server is one team, and people get in only by invitation.
@@ -10,8 +10,8 @@ One server is one team, and people get in only by invitation.
 | Who | May see | May do |
 |-|-|-|
 | A visitor, or someone who's been disabled | Nothing of the team's | Nothing to the team's work |
-| A member | Every task, post and chart, when a task was discussed, and everyone's time off | Add tasks of their own, post on them, rename them and hand them over, and book or cancel their own leave |
-| A lead | That, the agenda, every discussion's note and everyone's email address | That, tick tasks off, hand over anyone's task, book or cancel holidays and others' leave, set the time zone, and invite or disable members |
+| A member | Every task, post and chart, when a task was discussed, and everyone's time off | Add tasks of their own, post on them, rename them and hand them over, and book, change or cancel their own leave |
+| A lead | That, the agenda, every discussion's note and everyone's email address | That, tick tasks off, hand over anyone's task, book, change or cancel holidays and others' leave, set the time zone, and invite or disable members |
 | An admin | What a lead sees | What a lead does, and give out roles |
 
 1. Only a task's owner can post its estimate, and only in their own name.
@@ -31,9 +31,11 @@ One server is one team, and people get in only by invitation.
 15. An open task that's marked almost done has slipped, or is on the agenda under "Stuck at almost done", or still has exactly the finish date that was last discussed.
 16. Handing over a closed task never changes what the closed list says of it.
 17. No change of name and no invitation makes two accounts share a name that they didn't share before. README.md has the limits of that.
-18. Booking, cancelling or handing over never moves a saved post's finish date, or changes whether a closed day shows as missing or off.
-19. Only a lead can book or cancel a holiday, or someone else's leave.
+18. Booking, changing a booking, cancelling or handing over never moves a saved post's finish date, or changes whether a closed day shows as missing or off.
+19. Only a lead can book, change or cancel a holiday, or someone else's leave.
 20. Someone who counts down by one each working day, posts on no day off and keeps their task never slips, so long as their days off haven't changed since its first post.
+21. No weekday is ever in two of one person's leave bookings, or in two holidays.
+22. A refused change leaves the booking just as it was.
 
 ## Other rules that a user would notice
 - A day ends at midnight in the team's time zone, which is UTC until a lead sets it.
@@ -59,16 +61,20 @@ One server is one team, and people get in only by invitation.
 - "Time off" lists every booking that hasn't ended, soonest first, by its first and last weekday. Leave has no reason, and a holiday has a name of up to 80 characters. A lead can book leave for anyone who could be handed a task.
 - A booking includes its first and last date, and weekends in it are ignored. It's refused whole if it has no weekday, includes a closed day, or has a last date more than 365 days after today's stand-up, even if that date is on a weekend. So is leave that shares a weekday with that person's other leave, and a holiday that shares one with another holiday. The form says why, and keeps what was typed.
 - Cancelling frees a booking's days from today on. Its closed days stay.
+- Whoever may cancel a booking may change its dates, unless it has ended or is a disabled person's leave. It stays the same person's, or keeps its name. The new dates are checked as a new booking's are, except for the days that it already has, and have to keep its closed days. The form says why they're refused, and keeps what was typed.
+- A change is refused if the booking has been cancelled since its form was opened, or no longer has the dates that the form opened with. It stays refused until the form is opened afresh. Saving the dates that a booking already has is fine.
 - An estimate uses up its author's working days from the post's day on, and finishes on their next working day after those. A 0 or a drop keeps its own day. A post and its preview say how many days off they allow for.
-- That date is fixed when the post is saved, and worked out again only if it's corrected. Slip and lateness stay in weekdays, so leave that's booked mid-task is a slip at the next post.
+- That date is fixed when the post is saved, and worked out again only if it's corrected. Slip and lateness stay in weekdays, so leave that's booked or lengthened mid-task is a slip at the next post.
 - A day that shows as off doesn't count towards "Days missing", "almost done" or the closed list's "Took". A day off that has a post does count towards the last two. The history says "Away", or the holiday's name if it was one, even during leave.
 - While its owner is off today, an open task says when they're back, which is their next working day. It's left out of "still to post" and "No post yet today". Their own stand-up then says "You're off today".
 
 ### The owner's decisions, and their limits
 - **A correction doesn't move the date that was discussed.** So it can put a task back on the agenda, or show it as having gained. If Ann types 22 for 2, is ticked off and corrects it, her task won't slip for four weeks, unless a lead undoes that tick on the day or ticks it off again from "Stuck at almost done". That list only catches one or two days left, so a task that keeps saying three stays off the agenda until it slips.
 - **A lead may take over anyone's task,** since a leaver's would otherwise stay open for good. So a lead can take Ann's task, post on it in their own name and hand it back, and she can't post on it that day. Hand-overs aren't shown, and need no consent.
+- **A lead can cancel a leaver's leave,** since nobody else could take it off the list. They can't book for a leaver, or change their dates.
+- **A booking, a change of its dates, a cancellation or a hand-over closes the days before it,** as a post does, or setting the clock back would let one change what a closed day shows. So one that's saved under a fast clock also keeps the team on that day.
 - **A weekend's post is Monday's,** so Saturday's words can be rewritten until Monday ends. Friday's posts close when Friday does.
-- **If the server's clock is wrong,** today never goes back before the day of the team's latest post, tick, booking, cancellation, hand-over or change of time zone.
+- **If the server's clock is wrong,** today never goes back before the day of the team's latest post, tick, booking, change of dates, cancellation, hand-over or change of time zone.
   - If the clock is set back before any of those is saved on a new day, the day before reopens, and its posts can be rewritten.
   - If one is saved while the clock is days fast, the team stays on that day until the real date catches up or a backup is restored, and the days in between are missing.
 - **One person may start 200 tasks a day** (rule 14). There's no limit on the total, and a lead can only clear junk by taking over and dropping each task. The board and the agenda stop loading at some tens of thousands of open tasks.
