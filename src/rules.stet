@@ -127,6 +127,22 @@ fn closed_part(saved: Booking?, today: Workday) -> Booking? {
   Booking { ..booking, last: min(booking.last, today - 1) }
 }
 
+pub fn bookings_are_apart(before: State, after: State) -> Bool {
+  after.bookings.all_changes(before.bookings, (id, _, saved) => {
+    overlaps_no_other(after, id, saved else return true)
+  })
+}
+
+fn overlaps_no_other(db: State, id: Str, booking: Booking) -> Bool {
+  unended = match booking.kind {
+    :leave(person_id) =>
+      db.bookings.all_by(it => it.leave).under(person_id).from((person_id, booking.first)).to_list()
+    :holiday(_) => db.bookings.all_by(it => it.holiday).from(booking.first).to_list()
+  }
+
+  unended.all(((other_id, other)) => other_id == id or other.first > booking.last)
+}
+
 // A hand-over saves a row that covers the closed days, and says of them what was already so.
 pub fn past_owners_stay(before: State, after: State, today: Workday) -> Bool {
   are_saved = after.tasks.all_changes(before.tasks, (id, old_task, new_task) => {

@@ -283,6 +283,11 @@ pub State is saved_state.Stored {
     proved require if history.tasks_match_posts(before) and do_match and checks.have_passed() {
       history.tasks_match_posts(after)
     }
+
+    checks.guard_rule(
+      "no weekday is in two of one person's leave bookings, or in two holidays",
+      rules.bookings_are_apart(before, after),
+    )
   }
 }
 

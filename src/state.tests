@@ -287,6 +287,21 @@ test "a closed day can't be booked or freed" {
   expect broken_by("ann", it => it.bookings.remove("anns")) == rule
 }
 
+test "no weekday is in two of one person's leave bookings, or in two holidays" {
+  rule = "no weekday is in two of one person's leave bookings, or in two holidays"
+  expect broken_by("ann", it => book(edit it, "new", leave_for("ann", 5, 8))) == rule
+  expect broken_by("bo", it => book(edit it, "new", leave_for("bo", 5, 8))) is none
+  expect broken_by("ann", it => book(edit it, "anns", leave_for("ann", 2, 8))) is none
+
+  (first, is_apart) = each((3, false), (5, false), (8, true))
+  booking_both = broken_by("lea", :lead, it => {
+    book(edit it, "fair", Booking { kind: :holiday("Fair"), first: march(4), last: march(5) })
+    book(edit it, "feast", Booking { kind: :holiday("Feast"), first: march(first), last: march(9) })
+  })
+
+  expect if is_apart { booking_both is none } else { booking_both == rule }
+}
+
 test "a change to who's off closes the days before it" {
   rule = "a change to who's off closes the days before it"
   expect broken_by("ann", it => it.bookings.put("new", leave_for("ann", 8, 9))) == rule
