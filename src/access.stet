@@ -150,16 +150,18 @@ pub fn read_note(user: User, stored: Private<Note>) -> Note? {
 
 // ## Time off
 
-// Whoever may book something may also cancel it.
+// Whoever may book something may also change or cancel it.
 pub fn may_book(user: User, kind: TimeOff) -> Bool { is_lead(user) or kind == :leave(user.id) }
 
 pub fn check_may_book(user: User, kind: TimeOff) {
   if not may_book(user, kind) {
-    fail calls.forbidden("Only a lead can book or cancel a holiday, or someone else's leave.")
+    fail calls.forbidden(
+      "Only a lead can book, change or cancel a holiday, or someone else's leave."
+    )
   }
 }
 
-pub fn booking_to_cancel(db: State, user: User, id: Str) -> Booking {
+pub fn booking_to_edit(db: State, user: User, id: Str) -> Booking {
   saved = db.bookings.get(id) else fail calls.not_found("That booking has already been cancelled.")
   check_may_book(user, saved.kind)
   saved

@@ -1,16 +1,16 @@
-import calls { Edit, Seen }
+import calls { Edit }
 import server/access_test { Customer }
 import server/request_search
 import server/scenarios { TestClient, anonymous, wait }
 import server/two_worlds
 import ../share/workdays { march }
 import ./account { joined, signed_in }
-import ./agenda { Topic, first_topic, slipped_task }
+import ./agenda { first_topic, slipped_task, topic_of }
 import ./main { play }
 import ./people { invitation, invited }
 import ./standup { added, amend, entry, say }
 import ./task_details
-import ./time_off { away }
+import ./time_off { away, opened }
 import ./time_zone
 
 // This finds each export by itself, and fails if one lets a member change what's another's or use
@@ -151,14 +151,16 @@ fn do_some_work(name: Str, member: TestClient, lead: TestClient) {
   owner_id = member.send(Server.task_details.get(ids[0])).card.owner_id
   _ = lead.send(Server.time_zone.change(Edit.of("UTC", "UTC")))
   for id in ids[..2] {
-    topic = Topic { id, owner_id, finish: today_for(member) + 2, slip: 1 }
-    lead.send(Server.agenda.tick_off(Seen.of(topic), "Keep going."))
+    // By now the test may have had a lead move the first user's holiday onto this estimate.
+    topic = topic_of(member.send(Server.task_details.get(id)).card)
+    lead.send(Server.agenda.tick_off(topic, "Keep going."))
   }
 
   today = today_for(member)
   (soon, later) = (workdays.date_of(today + 3), workdays.date_of(today + 9))
   bookings = [soon, later].map(day => member.send(Server.time_off.book_leave(owner_id, day, day)))
   member.send(Server.time_off.cancel(bookings[0]))
+  member.send(Server.time_off.change(opened(member, bookings[1]), soon, soon))
   _ = lead.send(Server.time_off.book_holiday("A holiday", later, later))
 
   talk = copy member.send(Server.task_details.get(ids[1])).card.talks[0]

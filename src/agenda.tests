@@ -21,7 +21,7 @@ pub fn first_topic(lead: TestClient) -> Seen<Topic> {
   topic_of(lead.send(Server.agenda.current()).to_discuss[0])
 }
 
-fn topic_of(card: Card) -> Seen<Topic> {
+pub fn topic_of(card: Card) -> Seen<Topic> {
   Seen.of(Topic {
     id: card.id,
     owner_id: card.owner_id,

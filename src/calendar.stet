@@ -2,10 +2,10 @@
 import tzdata
 import ../share/workdays { Workday }
 
-// `earliest` is the day of the latest post, tick, booking, cancellation, hand-over or change of
-// zone. Without it, setting the clock back or moving the team west would bring back yesterday,
-// whose posts could then be rewritten. Other changes leave it alone, so that a sign-in under a fast
-// clock can't strand the team there.
+// `earliest` is the day of the latest post, tick, hand-over, or change to the bookings or the zone.
+// Without it, setting the clock back or moving the team west would bring back yesterday, whose
+// posts could then be rewritten. Other changes leave it alone, so that a sign-in under a fast clock
+// can't strand the team there.
 pub data Calendar { zone: Text = "UTC", earliest: Workday = 0 }
 
 pub fn Calendar.today(self, now: Moment) -> Workday {

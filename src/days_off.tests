@@ -10,7 +10,7 @@ import ./people { invited }
 import ./rows { DaysLeft }
 import ./standup { added, amend, fill_in, say }
 import ./task_details
-import ./time_off { away, holiday }
+import ./time_off { away, change_to, holiday }
 import ./closed_tasks
 
 with scenarios, test_tabs
@@ -166,6 +166,59 @@ test "cancelled leave keeps its closed days, and the finish date that allowed fo
     expect tab.is_visible("Missing day") and tab.is_visible("Day off")
     say(ann, id, 5, 2)
     expect shown(ann, id, ".badge") == ["Gained 1 day"] and finish_of(ann, id) == march(9)
+  })
+}
+
+test "a new estimate allows for the dates that leave or a holiday was changed to" {
+  play(() => {
+    ((ann, _), (bo, _), (lea, _)) = (invited("Ann"), invited("Bo"), invited("Lea", :lead))
+    if each(true, false) {
+      change_to(ann, away(ann, 8, 12), 15, 17)
+      expect shown(ann, added(ann, "Search", 1, 12), ".post small")
+        == ["Today · 12 days left · finishes Mon, Mar 22, allowing for 3 days off"]
+    } else {
+      (founders, _) = (holiday(lea, "Founders' Day", 5, 5), away(ann, 8, 9))
+      change_to(lea, founders, 8, 8)
+      expect shown(bo, added(bo, "Billing", 1, 5), ".post small")
+        == ["Today · 5 days left · finishes Tue, Mar 9, allowing for 1 day off"]
+    }
+  })
+}
+
+test "longer leave moves no finish date until the next post, which is then a slip" {
+  play(() => {
+    ((ann, _), (lea, _)) = (invited("Ann"), invited("Lea", :lead))
+    booking = away(ann, 3, 4)
+    id = added(ann, "Search", 1, 5)
+    wait(24h)
+    tab = ann.open_tab("/")
+    change_to(ann, booking, 3, 9)
+    expect finish_of(ann, id) == march(10)
+    fill_in(tab, "Search", "Off for longer.", "4")
+    preview = "Finishes Mon, Mar 15, allowing for 5 days off, 3 days later than last posted."
+    expect becomes_true(3s, () => tab.is_visible(preview))
+    tab.click("Post")
+    expect finish_of(ann, id) == march(15) and on_screen(lea, "/agenda", ".slip strong") == ["+3"]
+  })
+}
+
+test "leave that has begun can be made longer, and its tasks say so at once" {
+  play(() => {
+    ((ann, _), (lea, _)) = (invited("Ann"), invited("Lea", :lead))
+    (id, booking) = (added(ann, "Search", 1, 3), away(ann, 2, 3))
+    wait(48h)
+    tab = ann.open_tab("/tasks/{id}")
+    expect tab.is_visible("Back Thu, Mar 4")
+    change_to(lea, booking, 2, 5)
+    expect becomes_true(3s, () => tab.is_visible("Back Mon, Mar 8"))
+    tab.close()
+    expect on_screen(lea, "/time-off", "tbody tr > :nth-child(-n + 3)")
+      == ["Ann", "Tue, Mar 2", "Fri, Mar 5"]
+
+    wait(5 * 24h)
+    expect figures(ann, id) == ["Days missing 0", "Days off 4"]
+    expect skipped(ann, id)
+      == ["Tue, Mar 2 Away", "Wed, Mar 3 Away", "Thu, Mar 4 Away", "Fri, Mar 5 Away"]
   })
 }
 

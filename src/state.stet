@@ -208,7 +208,7 @@ pub State is saved_state.Stored {
     proved require kept_closing
 
     kept_bookers = tx.keeps_rule(
-      "only a lead can book or cancel a holiday, or someone else's leave",
+      "only a lead can book, change or cancel a holiday, or someone else's leave",
       is_lead or rules.bookings_are_own(before, after, user_id),
     )
     proved require kept_bookers

@@ -266,13 +266,13 @@ test "undoing a tick deletes its note" {
   }) is none
 }
 
-test "only a lead can book or cancel a holiday, or someone else's leave" {
+test "only a lead can book, change or cancel a holiday, or someone else's leave" {
   (id, booking, is_anns) = each(
     ("new", leave_for("ann", 8, 9), true),
     ("anns", leave_for("ann", 2, 2), true),
     ("new", Booking { kind: :holiday("Fair"), first: today, last: today }, false),
   )
-  rule = "only a lead can book or cancel a holiday, or someone else's leave"
+  rule = "only a lead can book, change or cancel a holiday, or someone else's leave"
   expect broken_by("lea", :lead, it => book(edit it, id, booking)) is none
   expect broken_by("bo", it => book(edit it, id, booking)) == rule
   expect (broken_by("ann", it => book(edit it, id, booking)) is none) == is_anns

@@ -1,15 +1,17 @@
-// Booking leave and the team's holidays, and cancelling them.
-import calls
+// Booking leave and the team's holidays, and changing or cancelling them.
+import calls { Seen }
 import fields
 import time
 import server/backend { Now, Staff, Tx, User }
+import server/http
+import server/members { Members }
 import ../share/workdays { Workday }
 import ./access
 import ./account
 import ./days_off
 import ./history
 import ./rows { Booking, HolidayName, TimeOff }
-import ./state { State }
+import ./state { database, State }
 import ./team
 
 // `name` is the holiday's, or that of the person who's on leave.
@@ -19,6 +21,7 @@ pub data ListedBooking {
   is_holiday: Bool,
   first: Workday,
   last: Workday,
+  may_change: Bool,
   may_cancel: Bool,
 }
 
@@ -27,7 +30,12 @@ pub ListedBooking is fields.Fields
 pub data Upcoming { today: Workday, own_id: Text, bookings: List<ListedBooking> }
 
 // Has every booking that hasn't ended, soonest first.
-export query upcoming(user: User, db: State, now: Now) -> Upcoming {
+export query upcoming(request: http.Request, user: User, now: Now) -> Upcoming {
+  members = database.members()
+  database.read(request, db => upcoming_in(db, members, user, now))
+}
+
+fn upcoming_in(db: State, members: Members, user: User, now: Now) -> Upcoming {
   today = db.calendar.today(now)
   bookings = access.unended_bookings(db, user, today).map(((id, booking)) => ListedBooking {
     id,
@@ -38,6 +46,7 @@ export query upcoming(user: User, db: State, now: Now) -> Upcoming {
     is_holiday: booking.kind is :holiday(_),
     first: booking.first,
     last: booking.last,
+    may_change: access.may_book(user, booking.kind) and not is_leavers(members, booking.kind),
     may_cancel: access.may_book(user, booking.kind),
   })
 
@@ -87,11 +96,27 @@ fn book(edit db: State, edit tx: Tx, kind: TimeOff, from: time.Date, to: time.Da
   }
 
   today = db.calendar.today(tx.now)
+  booking = checked_booking(db, today, kind, from, to, held: [])
+  id = tx.new_id()
+  db.bookings.insert(id, booking)
+  db.calendar.close_days_before(today)
+  id
+}
+
+// `held` has the booking that this one replaces, if there is one. Its days aren't checked again.
+fn checked_booking(
+  db: State,
+  today: Workday,
+  kind: TimeOff,
+  from: time.Date,
+  to: time.Date,
+  held: [Booking],
+) -> Booking {
   if to < from { fail calls.invalid("The last day is before the first.") }
   first = workdays.on_or_after(from)
   last = workdays.on_or_before(to)
   if last < first { fail calls.invalid("There's no weekday in those dates.") }
-  if first < today {
+  if first < today and not days_off.covers(held, first) {
     fail calls.invalid("That includes a day whose stand-up has closed.")
   }
 
@@ -99,11 +124,8 @@ fn book(edit db: State, edit tx: Tx, kind: TimeOff, from: time.Date, to: time.Da
     fail calls.invalid("That ends more than {max_days_ahead} days after today's stand-up.")
   }
 
-  check_is_free(db, kind, first, last)
-  id = tx.new_id()
-  db.bookings.insert(id, Booking { kind, first, last })
-  db.calendar.close_days_before(today)
-  id
+  check_is_free(db, kind, first, last, held)
+  Booking { kind, first, last }
 }
 
 spec fn is_bookable(
@@ -128,8 +150,9 @@ spec fn is_taken(db: State, kind: TimeOff, day: Int) -> Bool {
 }
 
 // Leave may fall on a holiday, and on someone else's leave.
-fn check_is_free(db: State, kind: TimeOff, first: Workday, last: Workday) {
-  claim fails == any day in first..=last { is_taken(db, kind, day) }
+fn check_is_free(db: State, kind: TimeOff, first: Workday, last: Workday, held: [Booking]) {
+  claim fails
+    == any day in first..=last { is_taken(db, kind, day) and not days_off.covers(held, day) }
 
   (booked, clash) = match kind {
     :leave(person_id) =>
@@ -138,8 +161,69 @@ fn check_is_free(db: State, kind: TimeOff, first: Workday, last: Workday) {
   }
 
   for day in first..=last {
-    if days_off.covers(booked, day) { fail calls.invalid("That overlaps {clash}.") }
+    if days_off.covers(booked, day) and not days_off.covers(held, day) {
+      fail calls.invalid("That overlaps {clash}.")
+    }
   }
+}
+
+// A booking's dates, as its form opened with them.
+pub data BookedDates { id: Text, first: Workday, last: Workday }
+
+// Puts new dates in the place of a booking's own.
+export mutation change(
+  user: User,
+  edit db: State,
+  edit tx: Tx,
+  seen: Seen<BookedDates>,
+  first: time.Date,
+  last: time.Date,
+) {
+  (id, today) = (copy seen.value.id, db.calendar.today(tx.now))
+  saved = access.booking_to_edit(db, user, id)
+  if is_leavers(tx.members, saved.kind) {
+    fail calls.invalid("That person has been disabled, so their leave can only be cancelled.")
+  }
+
+  // Saving the dates that it already has can't undo anyone's change.
+  if (workdays.on_or_after(first), workdays.on_or_before(last)) != (saved.first, saved.last) {
+    seen.check_unchanged(
+      BookedDates { id, first: saved.first, last: saved.last },
+      message: "That booking has been changed or cancelled since you opened this form. Close it and look again.",
+    )
+  }
+
+  db.bookings.put(id, with_dates(db, today, saved, first, last))
+  db.calendar.close_days_before(today)
+}
+
+fn with_dates(
+  db: State,
+  today: Workday,
+  saved: Booking,
+  from: time.Date,
+  to: time.Date,
+) -> Booking {
+  check_has_not_ended(saved, today)
+  booking = checked_booking(db, today, saved.kind, from, to, held: [saved])
+
+  // Freeing a closed day would turn it from off to missing.
+  if saved.first < today and (booking.first > saved.first or booking.last < today - 1) {
+    fail calls.invalid("That leaves out a day whose stand-up has closed. Those have to stay.")
+  }
+
+  booking
+}
+
+fn check_has_not_ended(booking: Booking, today: Workday) {
+  if booking.last < today {
+    fail calls.invalid("That booking has ended, so its days stay.")
+  }
+}
+
+// A disabled person's leave can only be cancelled.
+fn is_leavers(members: Members, kind: TimeOff) -> Bool {
+  kind is :leave(person_id) and members.get(person_id)?.disabled == true
 }
 
 // Frees the booking's days from today on.
@@ -150,11 +234,8 @@ export mutation cancel(user: User, edit db: State, edit tx: Tx, id: Text) {
   }
 
   today = db.calendar.today(tx.now)
-  booking = access.booking_to_cancel(db, user, id)
-  if booking.last < today {
-    fail calls.invalid("That booking has ended, so its days stay.")
-  }
-
+  booking = access.booking_to_edit(db, user, id)
+  check_has_not_ended(booking, today)
   if booking.first < today {
     db.bookings.put(id, Booking { ..booking, last: today - 1 })
   } else {

@@ -1,3 +1,4 @@
+import calls { Seen }
 import tasks
 import test_tabs { BrowserTab, css }
 import server/scenarios { TestClient, anonymous, kill, move_clock, start, stored_rows, wait }
@@ -150,6 +151,185 @@ test "of several people who book or cancel the same days at once, only one is sa
       id = copy ann.send(Server.time_off.upcoming()).bookings[0].id
       cancellations = tasks.map_index(2, i => callers[i].post_call(Server.time_off.cancel(id)))
       expect cancellations.map(reply => reply.status()).sorted() == [200, 404]
+    })
+  })
+}
+
+// ## Changing a booking
+
+// What the booking's form would open with.
+pub fn opened(reader: TestClient, id: Str) -> Seen<BookedDates> {
+  booking = reader.send(Server.time_off.upcoming()).bookings.first_where(it => it.id == id)
+    else panic("it isn't listed")
+  Seen.of(BookedDates { id, first: booking.first, last: booking.last })
+}
+
+fn save(person: TestClient, seen: Seen<BookedDates>, first: Int, last: Int) {
+  person.send(Server.time_off.change(seen, in_march(first), in_march(last)))
+}
+
+pub fn change_to(person: TestClient, id: Str, first: Int, last: Int) {
+  save(person, opened(person, id), first, last)
+}
+
+fn offers(reader: TestClient) -> List<(Bool, Bool)> {
+  reader.send(Server.time_off.upcoming()).bookings.map(it => (it.may_change, it.may_cancel))
+}
+
+const frees_closed_day = "That leaves out a day whose stand-up has closed. Those have to stay."
+
+const out_of_date =
+  "That booking has been changed or cancelled since you opened this form. Close it and look again."
+
+test "a change puts new dates in the place of the old, and they last through a restart" {
+  play(() => {
+    ((ann, _), (bo, _)) = (invited("Ann"), invited("Bo"))
+    change_to(ann, away(ann, 8, 12), 15, 17)
+    expect listed(bo) == ["Ann 2027-03-15 2027-03-17"]
+    kill()
+    start([])
+    expect listed(bo) == ["Ann 2027-03-15 2027-03-17"] and stored_rows("bookings").size == 1
+  })
+}
+
+test "a bad change is refused and changes nothing, but a booking doesn't overlap itself" {
+  play(() => {
+    (ann, _) = invited("Ann")
+    (id, _) = (away(ann, 3, 5), away(ann, 10, 12))
+    (seen, rows, next_year) = (opened(ann, id), stored_rows("bookings"), in_march(1, year: 2028))
+    expect save(ann, seen, 3, 10) fails e and e.message == overlaps_leave
+    expect save(ann, seen, 6, 7) fails e and e.message == "There's no weekday in those dates."
+    expect save(ann, seen, 5, 4) fails e and e.message == "The last day is before the first."
+    expect ann.send(Server.time_off.change(seen, next_year, next_year)) fails e
+      and e.message == too_far
+    ends = ["0000-01-01", "9999-12-31"].filter_map(text => time.Date.parse(text))
+    for (first, last) in [(ends[0], ends[0]), (ends[0], ends[1]), (ends[1], ends[1])] {
+      expect ann.send(Server.time_off.change(seen, first, last)) fails e and e.kind is :invalid
+    }
+
+    expect stored_rows("bookings") == rows
+    save(ann, seen, 4, 9)
+    expect listed(ann) == ["Ann 2027-03-04 2027-03-09", "Ann 2027-03-10 2027-03-12"]
+
+    wait(24h)
+    expect change_to(ann, id, 1, 9) fails e and e.message == has_closed_day
+    ann.send(Server.time_off.change(opened(ann, id), next_year, next_year))
+    expect listed(ann) == ["Ann 2027-03-10 2027-03-12", "Ann 2028-03-01 2028-03-01"]
+  })
+}
+
+test "a booking that has begun keeps just its closed days, and one that has ended can't change" {
+  play(() => {
+    (ann, _) = invited("Ann")
+    id = away(ann, 2, 5)
+    wait(72h)
+    expect change_to(ann, id, 1, 5) fails e and e.message == has_closed_day
+    for (first, last) in [(3, 5), (4, 5), (8, 9), (2, 2)] {
+      expect change_to(ann, id, first, last) fails e and e.message == frees_closed_day
+    }
+
+    for last in [5, 9, 4] { change_to(ann, id, 2, last) }
+    expect listed(ann) == ["Ann 2027-03-02 2027-03-04"]
+    change_to(ann, id, 2, 3)
+    expect listed(ann).is_empty() and stored_rows("bookings").size == 1
+
+    ended = Seen.of(BookedDates { id, first: march(2), last: march(3) })
+    expect save(ann, ended, 2, each(3, 5)) fails e and e.message.contains("has ended")
+  })
+}
+
+test "only a lead can change a holiday or another's leave, and only its dates change" {
+  play(() => {
+    ((ann, _), (bo, _), (lea, _)) = (invited("Ann"), invited("Bo"), invited("Lea", :lead))
+    (founders, leave) = (holiday(lea, "Founders' Day", 5, 5), away(ann, 8, 9))
+    expect offers(bo) == [(false, false), (false, false)]
+    expect offers(ann) == [(false, false), (true, true)]
+    expect offers(lea) == [(true, true), (true, true)]
+    for id in [copy founders, copy leave] {
+      expect change_to(bo, id, 15, 15) fails e and e.kind is :forbidden
+      expect save(anonymous(), opened(bo, id), 15, 15) fails e and e.kind is :signed_out
+    }
+
+    expect change_to(ann, founders, 15, 15) fails e and e.kind is :forbidden
+    _ = holiday(lea, "Fair", 12, 12)
+    expect change_to(lea, founders, 8, 12) fails e and e.message == "That overlaps another holiday."
+    change_to(lea, founders, 8, 8)
+    change_to(lea, leave, 8, 12)
+    expect listed(bo) == [
+      "Founders' Day 2027-03-08 2027-03-08",
+      "Ann 2027-03-08 2027-03-12",
+      "Fair 2027-03-12 2027-03-12",
+    ]
+  })
+}
+
+test "a disabled person's leave can only be cancelled" {
+  play(() => {
+    ((ann, ann_id), (lea, _)) = (invited("Ann"), invited("Lea", :lead))
+    id = away(ann, 8, 10)
+    lea.send(Server.people.set_disabled(ann_id, true))
+    expect offers(lea) == [(false, true)]
+    for last in [9, 10, 11] {
+      expect change_to(lea, id, 8, last) fails e and e.message.contains("can only be cancelled")
+    }
+
+    expect listed(lea) == ["Ann 2027-03-08 2027-03-10"]
+    lea.send(Server.time_off.cancel(id))
+    expect listed(lea).is_empty()
+  })
+}
+
+test "a change from a form that's out of date is refused, unless it has the saved dates" {
+  play(() => {
+    ((ann, _), (lea, _)) = (invited("Ann"), invited("Lea", :lead))
+    id = away(ann, 8, 10)
+    stale = opened(ann, id)
+    save(lea, stale, 8, 10)
+    save(lea, stale, 8, 12)
+    for last in [10, 11] {
+      expect save(ann, stale, 8, last) fails e and e.message == out_of_date
+    }
+
+    save(ann, stale, 6, 14)
+    expect listed(ann) == ["Ann 2027-03-08 2027-03-12"]
+
+    // Cancelling one that has begun leaves its closed days behind.
+    wait(8 * 24h)
+    fresh = opened(ann, id)
+    lea.send(Server.time_off.cancel(id))
+    expect save(ann, fresh, 8, 12) fails e and e.message == out_of_date
+    expect listed(ann).is_empty()
+  })
+}
+
+test "setting the clock back doesn't reopen the days before a change" {
+  play(() => {
+    (ann, _) = invited("Ann")
+    id = away(ann, 1, 2)
+    wait(24h)
+    change_to(ann, id, 1, 3)
+    move_clock(-24h)
+    expect change_to(ann, id, 2, 3) fails e and e.message == frees_closed_day
+  })
+}
+
+test "of two changes at once to one booking, or onto one day, only one is saved" {
+  is_same_booking = each(true, false)
+  play(() => {
+    simulate(only: [], () => {
+      (ann, _) = invited("Ann")
+      callers = [copy ann, signed_in("admin")]
+      forms = [opened(ann, away(ann, 2, 2)), opened(ann, away(ann, 3, 3))]
+      replies = tasks.map_index(2, i => {
+        seen = forms[if is_same_booking { 0 } else { i }]
+        callers[i].post_call(Server.time_off.change(seen, in_march(8 + i), in_march(9 + i)))
+      })
+
+      refusal = if is_same_booking { out_of_date } else { overlaps_leave }
+      winner = replies.find_where(reply => reply.status() == 200) else panic("neither was saved")
+      expect replies[1 - winner].contains(refusal)
+      expect listed(ann).size == 2
+        and listed(ann)[1] == "Ann {in_march(8 + winner)} {in_march(9 + winner)}"
     })
   })
 }
