@@ -1,7 +1,9 @@
 import calls { Seen }
 import tasks
 import test_tabs { BrowserTab, css }
-import server/scenarios { TestClient, anonymous, kill, move_clock, start, stored_rows, wait }
+import server/scenarios {
+  TestClient, anonymous, becomes_true, kill, move_clock, start, stored_rows, wait,
+}
 import ../share/workdays { march }
 import ./account { signed_in }
 import ./main { play }
@@ -383,7 +385,8 @@ test "a lead books a holiday and another's leave, which a member can only see" w
     expect tab.is_visible("Name the holiday, in up to 80 characters.")
     tab.type("Its name", "Founders' Day")
     tab.click("Book holiday")
-    expect tab.count(css("tbody button")) == 3
+    expect tab.texts(css("tbody button"))
+      == ["Change", "Cancel", "Change", "Cancel", "Change", "Cancel"]
 
     other = bo.open_tab("/time-off")
     expect rows_in(other) == [
@@ -393,6 +396,86 @@ test "a lead books a holiday and another's leave, which a member can only see" w
     ]
     expect other.count(css("tbody button")) == 0
     expect not anonymous().open_tab("/time-off").screen().contains("Founders")
+  })
+}
+
+fn dates_in(tab: BrowserTab) -> List<Text> {
+  ["first", "last"].map(name => tab.value(css("dialog [name={name}]")))
+}
+
+fn save_in(tab: BrowserTab, first: Str, last: Str) {
+  tab.type(css("dialog [name=first]"), first)
+  tab.type(css("dialog [name=last]"), last)
+  tab.click("Save the dates")
+}
+
+fn is_changing(tab: BrowserTab) -> Bool { tab.count(css("form[name=change-booking]")) > 0 }
+
+test "the form opens with a booking's dates, says why it's refused, and saves" with test_tabs {
+  set_time_limit(120s)
+  play(() => {
+    ((ann, _), (bo, _)) = (invited("Ann"), invited("Bo"))
+    _ = (away(ann, 3, 5), away(ann, 10, 12))
+    (tab, other) = (ann.open_tab("/time-off"), bo.open_tab("/time-off"))
+    tab.click("Change Ann's leave from Wed, Mar 3")
+    expect dates_in(tab) == ["2027-03-03", "2027-03-05"]
+    save_in(tab, "2027-03-03", "2027-03-10")
+    expect tab.is_visible(overlaps_leave) and dates_in(tab) == ["2027-03-03", "2027-03-10"]
+    tab.click("Close")
+
+    tab.click("Change Ann's leave from Wed, Mar 10")
+    expect dates_in(tab) == ["2027-03-10", "2027-03-12"]
+    tab.click("Save the dates")
+    expect not is_changing(tab)
+
+    tab.click("Change Ann's leave from Wed, Mar 3")
+    expect dates_in(tab) == ["2027-03-03", "2027-03-05"]
+    tab.set_network(:lost_reply(1))
+    save_in(tab, "2027-03-04", "2027-03-09")
+    wait(10s)
+    expect not is_changing(tab)
+    for reader in [tab, other] {
+      expect rows_in(reader)
+        == ["Ann", "Thu, Mar 4", "Tue, Mar 9", "Ann", "Wed, Mar 10", "Fri, Mar 12"]
+    }
+  })
+}
+
+test "an open form is refused once someone else has changed or cancelled it" with test_tabs {
+  set_time_limit(120s)
+  play(() => {
+    ((ann, _), (lea, _)) = (invited("Ann"), invited("Lea", :lead))
+    (id, label) = (away(ann, 8, 10), "Change Ann's leave from Mon, Mar 8")
+    (tab, leads) = (ann.open_tab("/time-off"), lea.open_tab("/time-off"))
+    for reader in [copy tab, copy leads] { reader.click(label) }
+    if each(false, true) { tab.type(css("dialog [name=last]"), "2027-03-11") }
+    save_in(leads, "2027-03-08", "2027-03-12")
+    wait(3s)
+    for _ in 0..2 {
+      save_in(tab, "2027-03-08", "2027-03-11")
+      expect tab.is_visible(out_of_date) and dates_in(tab) == ["2027-03-08", "2027-03-11"]
+      expect listed(ann) == ["Ann 2027-03-08 2027-03-12"]
+    }
+
+    if each(false, true) { tab.click("Close") } else { tab.reload() }
+    tab.click(label)
+    expect dates_in(tab) == ["2027-03-08", "2027-03-12"]
+    lea.send(Server.time_off.cancel(id))
+    wait(3s)
+    save_in(tab, "2027-03-08", "2027-03-11")
+    expect tab.is_visible("That booking has already been cancelled.")
+    expect dates_in(tab) == ["2027-03-08", "2027-03-11"] and stored_rows("bookings").is_empty()
+  })
+}
+
+test "a leaver's leave stops offering Change" with test_tabs {
+  set_time_limit(120s)
+  play(() => {
+    ((ann, ann_id), (lea, _)) = (invited("Ann"), invited("Lea", :lead))
+    _ = away(ann, 8, 10)
+    tab = lea.open_tab("/time-off")
+    lea.send(Server.people.set_disabled(ann_id, true))
+    expect becomes_true(3s, () => tab.texts(css("tbody button")) == ["Cancel"])
   })
 }
 

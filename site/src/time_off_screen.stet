@@ -1,16 +1,21 @@
-// Everyone's leave and the team's holidays, and the forms that book them.
+// Everyone's leave and the team's holidays, and the forms that book and change them.
+import calls { Seen }
+import time
 import extra/data_table
 import widgets/dialog
 import ../../share/workdays { Workday }
 import ../../src/account
 import ../../src/team
-import ../../src/time_off { ListedBooking }
+import ../../src/time_off { BookedDates, ListedBooking }
 import ./layout { Field, Shell }
 import ./wording { short_date }
 
 view TimeOffScreen() at "/time-off" in Shell {
   live upcoming = await Server.time_off.upcoming()
   live is_lead = await Server.account.is_lead()
+
+  // This is a copy, so that the form stays as it opened if someone else changes or cancels it.
+  var changing: ListedBooking? = none
 
   <title>"Time off"</title>
   <header>
@@ -22,7 +27,10 @@ view TimeOffScreen() at "/time-off" in Shell {
   if @upcoming.bookings.is_empty() {
     <p class="empty">"No leave or holiday is coming up."</p>
   } else {
-    <BookingTable bookings={@upcoming.bookings} today={@upcoming.today}/>
+    <BookingTable bookings={@upcoming.bookings} today={@upcoming.today} on.change={@changing = value}/>
+  }
+  if @changing is some(changing) {
+    <ChangeDialog booking={changing} today={@upcoming.today} on.close={@changing = none}/>
   }
   <div class="columns">
     <section>
@@ -34,12 +42,12 @@ view TimeOffScreen() at "/time-off" in Shell {
   </div>
 }
 
-view BookingTable(bookings: List<ListedBooking>, today: Workday) {
+view BookingTable(bookings: List<ListedBooking>, today: Workday, on.change: ListedBooking) {
   live columns = [
     data_table.column("name", "Who or what"),
     data_table.column("first", "From", searchable: false),
     data_table.column("last", "To", searchable: false),
-    data_table.actions_column("Actions", width: 104),
+    data_table.actions_column("Actions", width: 184),
   ]
   live table = data_table.table(bookings, row => row.id, @columns)
 
@@ -52,14 +60,25 @@ view BookingTable(bookings: List<ListedBooking>, today: Workday) {
         </span>
         "first" => "{short_date(row.first, today)}"
         "last" => "{short_date(row.last, today)}"
-        else => if row.may_cancel {
-          <button
-            class="ghost small"
-            aria-label="Cancel {described(row, today)}"
-            on.click={await cancel(row, today)}
-          >
-            "Cancel"
-          </button>
+        else => {
+          if row.may_change {
+            <button
+              class="ghost small"
+              aria-label="Change {described(row, today)}"
+              on.click={on.change(row)}
+            >
+              "Change"
+            </button>
+          }
+          if row.may_cancel {
+            <button
+              class="ghost small"
+              aria-label="Cancel {described(row, today)}"
+              on.click={await cancel(row, today)}
+            >
+              "Cancel"
+            </button>
+          }
         }
       }
     }
@@ -81,6 +100,32 @@ fn cancel(booking: ListedBooking, today: Workday) {
   )
 
   if is_sure { await Server.time_off.cancel(booking.id) }
+}
+
+// It doesn't edit a Draft, which would take in someone else's change where this has to be refused.
+// Nor is its typing stored, so that it always opens with the booking's own dates.
+view ChangeDialog(booking: ListedBooking, today: Workday, on.close) {
+  live title = "Change {described(booking, today)}"
+  live seen = Seen.of(BookedDates { id: booking.id, first: booking.first, last: booking.last })
+
+  <dialog.Dialog aria-label={@title} on.close={on.close()}>
+    <h2>{@title}</h2>
+    <form
+      name="change-booking"
+      data-never-store=""
+      on.submit={
+        await Server.time_off.change(@seen, form)
+        on.close()
+      }
+    >
+      <DateFields first={workdays.date_of(booking.first)} last={workdays.date_of(booking.last)}/>
+      <p class="muted">"Closed days and posted finish dates stay as they are."</p>
+      <footer>
+        <button type="button" on.click={on.close()}>"Close"</button>
+        <button class="primary">"Save the dates"</button>
+      </footer>
+    </form>
+  </dialog.Dialog>
 }
 
 view LeaveForm(own_id: Text, is_lead: Bool) {
@@ -133,9 +178,9 @@ view HolidayForm() {
   </form>
 }
 
-view DateFields() {
+view DateFields(first: time.Date? = none, last: time.Date? = none) {
   <div class="date-fields">
-    <Field label="First day" name="first" type="date" required/>
-    <Field label="Last day" name="last" type="date" required/>
+    <Field label="First day" name="first" type="date" value={first} required/>
+    <Field label="Last day" name="last" type="date" value={last} required/>
   </div>
 }
