@@ -11,7 +11,7 @@ import ./people { invited }
 import ./rows { DaysLeft }
 import ./standup { added, entry }
 import ./task_details
-import ./time_off
+import ./time_off { BookedDates }
 
 type Person = ann | bo | lea
 type Job = search | billing
@@ -21,6 +21,7 @@ type Days = Int where -2 <= it <= 4
 type Whose = everyones | anns | bos
 type Start = Int where -1 <= it <= 3
 type Length = Int where 1 <= it <= 4
+type Shift = Int where -2 <= it <= 2
 
 type Step =
   | post(Job, Estimate)
@@ -32,6 +33,7 @@ type Step =
   | tick(Job)
   | undo(Job)
   | book(Whose, Start, Length)
+  | change(Whose, Shift, Shift)
   | cancel(Whose)
   | move_clock(Days)
   | restart
@@ -130,6 +132,23 @@ test "the server agrees with the diary through weeks that are full of time off" 
   )
 }
 
+test "the server agrees with the diary however a booking's ends are moved" with scenarios {
+  set_time_limit(120s)
+  compare_after_each(
+    [
+      :move_clock(1),
+      :book(:anns, 3, 1),
+      :book(:anns, 0, 2),
+      :move_clock(each(0, 1, 2)),
+      :change(:anns, each(-1, 0, 1), each(-2, -1, 0, 1, 2)),
+      :move_clock(-1),
+      :move_clock(1),
+      :post_tomorrow(:search, 2),
+    ],
+    is_padded: false,
+  )
+}
+
 fn compare_after_each(steps: [Step], is_padded: Bool) {
   play(() => {
     var diary = Diary { people: [invited("ann"), invited("bo"), invited("lea", :lead)], pages: [] }
@@ -167,6 +186,7 @@ fn Diary.follow(edit self, step: Step) {
     :tick(job) => @tick(job)
     :undo(job) => @undo(job)
     :book(whose, start, length) => @book(whose, List.filled_by(length, i => @today() + start + i))
+    :change(whose, first_by, last_by) => @change(whose, first_by, last_by)
     :cancel(whose) => @cancel(whose)
     :move_clock(days) => @pass_days(max(days, -@clock))
     :restart => {
@@ -218,6 +238,31 @@ fn Diary.book(edit self, whose: Whose, days: List<Int>) {
   if not is_allowed { return }
   @bookings.push(Booked { id: reply.text_at(""), whose, days })
   @last_written = @today()
+}
+
+// Moves each end of the latest such booking by so many weekdays.
+fn Diary.change(edit self, whose: Whose, first_by: Int, last_by: Int) {
+  (at, today) = (@bookings.find_last_where(it => it.whose == whose) else return, @today())
+  Booked { id, days: had, .. } = copy @bookings[at]
+  (old_first, old_last) = (had.first() else return, had.last() else return)
+  (first, last) = (old_first + first_by, old_last + last_by)
+  reply = @client(if whose is :anns { :ann } else { :lea }).post_call(
+    Server.time_off.change(
+      Seen.of(BookedDates { id, first: march(1) + old_first, last: march(1) + old_last }),
+      workdays.date_of(march(1) + first),
+      workdays.date_of(march(1) + last),
+    )
+  )
+
+  days = List.filled_by(max(0, last - first + 1), i => first + i)
+  is_taken =
+    @bookings.any(it => it.id != id and it.whose == whose and it.days.any(day => days.has(day)))
+  keeps_closed_days = days.filter(day => day < today) == had.filter(day => day < today)
+  is_allowed = old_last >= today and not days.is_empty() and keeps_closed_days and not is_taken
+  expect reply.status() < 500 and (reply.status() == 200) == is_allowed
+  if not is_allowed { return }
+  @bookings[at].days = days
+  @last_written = today
 }
 
 // Cancels the latest such booking.
