@@ -3,7 +3,7 @@
 import server/private_rows
 import ../share/workdays { Workday }
 import ./progress { Baseline, Progress }
-import ./rows { Entry, Note, Post, TimeOff }
+import ./rows { Booking, Entry, Note, Post, TimeOff }
 import ./state { Bookings, PastOwners, State }
 
 pub spec fn post_on(db: State, id: Str, day: Workday) -> Post? {
@@ -241,6 +241,28 @@ pub spec fn is_holiday(bookings: Bookings, day: Int) -> Bool {
 
 pub spec fn is_day_off(bookings: Bookings, person_id: Str, day: Int) -> Bool {
   is_holiday(bookings, day) or is_on_leave(bookings, person_id, day)
+}
+
+// No weekday is in two of one person's leave bookings, or in two holidays.
+pub spec fn has_no_day_booked_twice(bookings: Bookings) -> Bool {
+  every id: Text {
+    if bookings.row(id) is some(booking) { overlaps_no_other(bookings, id, booking) }
+  }
+}
+
+pub spec fn overlaps_no_other(bookings: Bookings, id: Str, booking: Booking) -> Bool {
+  every other_id: Text {
+    if other_id != id
+        and bookings.row(other_id) is some(other)
+        and are_alike(booking.kind, other.kind) {
+      booking.last < other.first or other.last < booking.first
+    }
+  }
+}
+
+// They're one person's leave, or both are holidays.
+pub spec fn are_alike(kind: TimeOff, other: TimeOff) -> Bool {
+  kind == other or (kind is :holiday(_) and other is :holiday(_))
 }
 
 // Counts from `first` until just before `until`.

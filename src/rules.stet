@@ -133,14 +133,40 @@ pub fn bookings_are_apart(before: State, after: State) -> Bool {
   })
 }
 
+// The same for a start, where every row is new. It walks the table so that a proof can follow it.
+pub fn all_bookings_are_apart(db: State) -> Bool {
+  claim if result { history.has_no_day_booked_twice(db.bookings) }
+
+  db.bookings.all().to_list().all(((id, booking)) => overlaps_no_other(db, id, booking))
+}
+
 fn overlaps_no_other(db: State, id: Str, booking: Booking) -> Bool {
-  unended = match booking.kind {
-    :leave(person_id) =>
-      db.bookings.all_by(it => it.leave).under(person_id).from((person_id, booking.first)).to_list()
+  claim result == history.overlaps_no_other(db.bookings, id, booking)
+
+  others = match booking.kind {
+    :leave(person_id) => leave_ending_from(db, person_id, booking.first)
     :holiday(_) => db.bookings.all_by(it => it.holiday).from(booking.first).to_list()
   }
 
-  unended.all(((other_id, other)) => other_id == id or other.first > booking.last)
+  others.all(((other_id, other)) => {
+    other_id == id or booking.last < other.first or other.last < booking.first
+  })
+}
+
+fn leave_ending_from(db: State, person_id: Str, first: Workday) -> List<(Text, Booking)> {
+  claim every (id, booking) in result {
+    db.bookings.row(id) == booking and booking.kind == :leave(person_id)
+  }
+
+  claim every id: Text {
+    if db.bookings.row(id) is some(booking)
+        and booking.kind == :leave(person_id)
+        and booking.last >= first {
+      any row in result { row.0 == id }
+    }
+  }
+
+  db.bookings.all_by(it => it.leave).under(person_id).from((person_id, first)).to_list()
 }
 
 // A hand-over saves a row that covers the closed days, and says of them what was already so.

@@ -251,6 +251,13 @@ pub State is saved_state.Stored {
       proved require history.dates_new_posts(before, after)
     }
 
+    // `invariants` checks this of the rows that a release starts with, and again at each change.
+    if not tx.skips_proof {
+      proved require if history.has_no_day_booked_twice(before.bookings) {
+        history.has_no_day_booked_twice(after.bookings)
+      }
+    }
+
     is_as_posted = rules.ticks_match_posts(before, after)
     tx.guard_rule("a tick records the finish date that was last posted", is_as_posted)
 
@@ -284,13 +291,25 @@ pub State is saved_state.Stored {
       history.tasks_match_posts(after)
     }
 
+    are_apart = if before.bookings.size() == 0 {
+      rules.all_bookings_are_apart(after)
+    } else {
+      rules.bookings_are_apart(before, after)
+    }
+
     checks.guard_rule(
       "no weekday is in two of one person's leave bookings, or in two holidays",
-      rules.bookings_are_apart(before, after),
+      are_apart,
     )
+    proved require if history.has_no_day_booked_twice(before.bookings)
+        and are_apart
+        and checks.have_passed() {
+      history.has_no_day_booked_twice(after.bookings)
+    }
   }
 }
 
 pub proof fn new_state_is_valid() {
   claim history.tasks_match_posts(State {}) and history.has_closed_earlier_days(State {})
+  claim history.has_no_day_booked_twice(State {}.bookings)
 }

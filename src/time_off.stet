@@ -153,6 +153,14 @@ spec fn is_taken(db: State, kind: TimeOff, day: Int) -> Bool {
 fn check_is_free(db: State, kind: TimeOff, first: Workday, last: Workday, held: [Booking]) {
   claim fails
     == any day in first..=last { is_taken(db, kind, day) and not days_off.covers(held, day) }
+  claim if succeeds {
+    every id: Text {
+      if db.bookings.row(id) is some(other) and history.are_alike(kind, other.kind) {
+        shared = max(first, other.first)
+        shared > min(last, other.last) or days_off.covers(held, shared)
+      }
+    }
+  }
 
   (booked, clash) = match kind {
     :leave(person_id) =>
@@ -179,6 +187,19 @@ export mutation change(
   first: time.Date,
   last: time.Date,
 ) {
+  claim if fails { identical(db, old db) }
+  claim if succeeds {
+    db.bookings.differs_only_at(old db.bookings, seen.value.id)
+      and (old db).bookings.row(seen.value.id) is some(was)
+      and db.bookings.row(seen.value.id) is some(now)
+      and now.kind == was.kind
+      and now.first == workdays.on_or_after(first)
+      and now.last == workdays.on_or_before(last)
+      and is_changeable(old db, (old db).calendar.today(tx.now), was, first, last)
+      // Nobody overwrites dates that they haven't seen.
+      and (now == was or (was.first == seen.value.first and was.last == seen.value.last))
+  }
+
   (id, today) = (copy seen.value.id, db.calendar.today(tx.now))
   saved = access.booking_to_edit(db, user, id)
   if is_leavers(tx.members, saved.kind) {
@@ -204,6 +225,8 @@ fn with_dates(
   from: time.Date,
   to: time.Date,
 ) -> Booking {
+  claim succeeds == is_changeable(db, today, saved, from, to)
+
   check_has_not_ended(saved, today)
   booking = checked_booking(db, today, saved.kind, from, to, held: [saved])
 
@@ -213,6 +236,27 @@ fn with_dates(
   }
 
   booking
+}
+
+// Only days from today on are added or taken out, and those that are added are free.
+spec fn is_changeable(
+  db: State,
+  today: Workday,
+  was: Booking,
+  from: time.Date,
+  to: time.Date,
+) -> Bool {
+  (first, last) = (workdays.on_or_after(from), workdays.on_or_before(to))
+  was.last >= today
+    and from <= to
+    and first <= last
+    and to.day_number() <= workdays.date_of(today).day_number() + 365
+    and (every day: Int {
+      if day < today { (first <= day <= last) == (was.first <= day <= was.last) }
+    })
+    and every day in first..=last {
+      was.first <= day <= was.last or not is_taken(db, was.kind, day)
+    }
 }
 
 fn check_has_not_ended(booking: Booking, today: Workday) {

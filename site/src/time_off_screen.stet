@@ -1,5 +1,5 @@
 // Everyone's leave and the team's holidays, and the forms that book and change them.
-import calls { Seen }
+import calls
 import time
 import extra/data_table
 import widgets/dialog
@@ -27,7 +27,11 @@ view TimeOffScreen() at "/time-off" in Shell {
   if @upcoming.bookings.is_empty() {
     <p class="empty">"No leave or holiday is coming up."</p>
   } else {
-    <BookingTable bookings={@upcoming.bookings} today={@upcoming.today} on.change={@changing = value}/>
+    <BookingTable
+      bookings={@upcoming.bookings}
+      today={@upcoming.today}
+      on.change={@changing = value}
+    />
   }
   if @changing is some(changing) {
     <ChangeDialog booking={changing} today={@upcoming.today} on.close={@changing = none}/>
@@ -106,7 +110,8 @@ fn cancel(booking: ListedBooking, today: Workday) {
 // Nor is its typing stored, so that it always opens with the booking's own dates.
 view ChangeDialog(booking: ListedBooking, today: Workday, on.close) {
   live title = "Change {described(booking, today)}"
-  live seen = Seen.of(BookedDates { id: booking.id, first: booking.first, last: booking.last })
+  live decision =
+    calls.deciding_on(BookedDates { id: booking.id, first: booking.first, last: booking.last })
 
   <dialog.Dialog aria-label={@title} on.close={on.close()}>
     <h2>{@title}</h2>
@@ -114,7 +119,7 @@ view ChangeDialog(booking: ListedBooking, today: Workday, on.close) {
       name="change-booking"
       data-never-store=""
       on.submit={
-        await Server.time_off.change(@seen, form)
+        await Server.time_off.change(@decision.seen, form)
         on.close()
       }
     >
