@@ -23,11 +23,13 @@ A change of name or an invitation is refused if it would give someone the name o
 
 ## Time off
 
-People book their leave on "Time off", and leads book the team's holidays. An estimate skips its author's days off, and one that has no post shows as off instead of missing. That has limits:
+People book their leave on "Time off", and leads book the team's holidays. Either can be changed or cancelled there until it ends. An estimate skips its author's days off, and one that has no post shows as off instead of missing. That has limits:
 
 - Nobody approves leave.
-- Booking leave and then cancelling it pads an estimate, since the post keeps the finish date that allowed for it.
+- Booking leave and then shortening or cancelling it pads an estimate, since the post keeps the finish date that allowed for it.
 - A sick day must be booked before it closes. After that it stays missing.
+- A booking that has begun keeps its closed days, so only its last day can be changed.
+- A form is out of date if the booking's dates differ from those that it opened with. So it doesn't notice a change that was changed back.
 
 Older data opens as it was. Once a booking or a hand-over has been saved, going back to a release from before time off takes a backup.
 
@@ -44,8 +46,9 @@ These are proved for every change that the server can save, and are checked agai
 - A task is never deleted. Only its owner can change it, except that a lead or an admin can hand it over. Nobody starts one after posting on 200 that day.
 - Rewording a post never turns a dropped task into a done one, or the reverse.
 - A task is open just while its latest post has days left. A new release also checks that of all the rows before it starts.
-- Only a lead or an admin can book or cancel a holiday, or someone else's leave. No closed day is booked or freed.
-- A booking, a cancellation or a hand-over changes no post, and so moves no post's finish date. It also closes the days before it.
+- Only a lead or an admin can book, change or cancel a holiday, or someone else's leave. No closed day is booked or freed.
+- No weekday is in two of one person's leave bookings, or in two holidays. A new release also checks that of all the rows before it starts.
+- A booking, a change of its dates, a cancellation or a hand-over changes no post, and so moves no post's finish date. It also closes the days before it.
 - No change alters whether a task's closed day shows as missing or as off.
 - A post is saved with the finish date that its author's working days give at that moment. A 0 or a drop keeps its own day.
 
@@ -60,11 +63,12 @@ These are proved of what the server works out from its saved rows. src/history.s
 - Each task on the closed list has no days left in its latest post, and is listed under that post's author. Its first estimate and lateness are those of its posts, and "Took" leaves out the days that show as off. Handing a task over doesn't change its row there (src/closed_tasks.stet). That the list then has the same tasks in the same order is only tested.
 - A name is only refused as taken if another account has it (src/names.stet).
 - Once the caller and the person have been let through, a booking is saved just when it has a weekday, has no closed day, ends within 365 days and overlaps none of its own kind. A cancelled one has no days left from today on, and neither change touches another booking (src/time_off.stet). Finding the last weekday of a booking that ends on a weekend is only tested.
+- A refused change of dates alters nothing. One that's saved gives that booking the weekdays that were sent, keeps its person or name, and touches no other. It never replaces dates other than those that the form sent as seen. Once the caller and the form have been let through, new dates are accepted just when the booking hasn't ended, and they have a weekday, end within 365 days, neither add nor free a closed day, and add none that's taken (src/time_off.stet). Who is let through is only tested, apart from the rule about leads above.
 - The day that's worked out for someone's return is their next working day, and there's none unless they're off today (src/days_off.stet). Which tasks show it is only tested.
 - Someone who counts down by one each working day, and posts on no day off, gets the same finish date every time while their days off stay the same (src/history.stet). Someone who counts down as fast as the weekdays go by never ends up later than their first estimate, unless a later post allows for more days off (src/progress.stet). Each weekday counts as one day, and a weekend as none (share/workdays.stet).
 - A note can be read by leads, admins and the person it's saved for, and by nobody else (src/access.stet). Adding, changing or removing one makes no difference to the stand-up, board, task page or closed list that another member is sent, or to a refusal of those (src/privacy.stet). Other routes are only tested for that, and timing isn't covered.
 
-The first three of those are proved of the functions that make a task's card. That a query sends those cards unchanged, and makes them for the right day, is only tested, apart from the agenda's dates and slips, and how long its stuck tasks have been almost done. The proofs take Stet's store and sign-in on trust. Nothing is proved about panics. Which day it is comes from the server's clock, and working it out is only tested. So if that's set back before anyone has posted, ticked, booked, cancelled or handed over on a new day, the day before opens again. NOTES.md says what a fast clock does.
+The first three of those are proved of the functions that make a task's card. That a query sends those cards unchanged, and makes them for the right day, is only tested, apart from the agenda's dates and slips, and how long its stuck tasks have been almost done. The proofs take Stet's store and sign-in on trust. Nothing is proved about panics. Which day it is comes from the server's clock, and working it out is only tested. So if that's set back before anyone has posted, ticked, booked, changed a booking, cancelled or handed over on a new day, the day before opens again. NOTES.md says what a fast clock does.
 
 ## What's checked as it runs
 
@@ -72,15 +76,15 @@ The proofs take a task's last discussion to be the one with the greatest id. Tha
 
 ## What's only tested
 
-Quiet tasks, which of two tied tasks is left off the agenda, which tasks the other screens list, the posts that a chart is sent, the list of bookings, whom a lead can book for, holidays' names, and the days off that a preview is sent. So are accounts and invitations, that only leads see the agenda and visitors see nothing, and that valid requests are accepted, apart from those above. So is everything on the page, including where each chart's dots and skipped days go.
+Quiet tasks, which of two tied tasks is left off the agenda, which tasks the other screens list, the posts that a chart is sent, the list of bookings, whom a lead can book for, that a disabled person's leave can't be changed, holidays' names, and the days off that a preview is sent. So are accounts and invitations, that only leads see the agenda and visitors see nothing, and that valid requests are accepted, apart from those above. So is everything on the page, including where each chart's dots and skipped days go.
 
-src/history.tests compares the server with a plain diary over generated weeks, with drops, hand-overs, leave, holidays, restarts and a clock that goes both ways. Scenes also try stale screens, people acting at once, lost replies, midnight, weekends and crashes. Those with people acting at once try only a few orders. One opens data that the build before time off saved, which is in test/data. The search for requests that break a rule never gets as far as setting a password from a mailed link, so only scenes try that.
+src/history.tests compares the server with a plain diary over generated weeks, with drops, hand-overs, leave, holidays, changes to their dates, restarts and a clock that goes both ways. Scenes also try stale screens, people acting at once, lost replies, midnight, weekends and crashes. Those with people acting at once try only a few orders. One opens data that the build before time off saved, which is in test/data. The search for requests that break a rule never gets as far as setting a password from a mailed link, so only scenes try that.
 
 ## The code
 
 Start with src/rows.stet and src/state.stet, which have the data and its rules, and src/access.stet, which says who may see and do what. src/routes.stet lists the files that the page calls. The page starts in site/src/app.stet.
 
-The page uses Stet's look, data table, dialogs, toasts, tooltips, combobox, avatars and icons. The chart is drawn by hand, since Stet has no part for one. The board's filters aren't tabs, since each is a count that narrows one list, and a task's three actions fit without a menu. People and a task's history are plain lists, which need none of the data table's sorting or paging. A person is picked from a plain select, for leave as for a hand-over.
+The page uses Stet's look, data table, dialogs, toasts, tooltips, combobox, avatars and icons. The chart is drawn by hand, since Stet has no part for one. The board's filters aren't tabs, since each is a count that narrows one list, and a task's three actions fit without a menu, as do a booking's two. People and a task's history are plain lists, which need none of the data table's sorting or paging. A person is picked from a plain select, for leave as for a hand-over.
 
 ## Putting it online
 Stet's pages are experimental, and `stet doc KNOWN.pages` lists their known bugs.
