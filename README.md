@@ -35,40 +35,66 @@ Older data opens as it was. Once a booking or a hand-over has been saved, going 
 
 ## What's proved
 
-These are proved for every change that the server can save, and are checked again as it's saved, apart from the one about the clock and the last two (src/state.stet):
+The proofs are about the server. They take Stet's store and sign-in on trust, and say nothing about panics or the page. "Today" is the day that the server works out from its clock, and working it out is only tested. If the clock is set back before anyone has posted, ticked, booked, changed a booking, cancelled or handed over on a new day, the day before opens again. NOTES.md says what a fast clock does. Below, "a lead" includes an admin.
+
+### Every change that's saved
+
+All of these are proved (src/state.stet). All but those marked † are also checked as each change is saved.
 
 - Only a task's owner can post on it, in their own name. No post is removed, and nobody can replace someone else's. A lead can make themselves the owner first (NOTES.md).
-- Only today's posts, ticks and notes can be written, and only today's ticks and notes removed. No change, including one of time zone, moves today back, or on once the team has a task.
-- Whatever the clock does, no post or tick from before the day of the team's latest one is added, changed or removed. On data that the first release saved, that starts with the next post or tick that's dated no earlier than those.
-- Only a lead or an admin can tick a task off, change the time zone or set someone else's name.
+- Only today's posts, ticks and notes can be written, and only today's ticks and notes removed.
+- No change moves today back, even a change of time zone. Once the team has a task, none moves it forward either.
+- † Once anyone has posted or ticked on a day, no earlier day's post or tick is added, changed or removed, whatever the clock does. What the first release saved is covered once a newer release has saved a post or tick on that data's last day, or later.
+- Only a lead can tick a task off, change the time zone or set someone else's name.
 - No two accounts come to share a name, except when an admin is added from the settings. Which spellings count as one name is only tested.
-- A tick records the finish date that was last posted. Its note is saved for whoever owns the task then, never passes to anyone else, and is deleted if the tick is undone.
-- A task is never deleted. Only its owner can change it, except that a lead or an admin can hand it over. Nobody starts one after posting on 200 that day.
+- A tick records the finish date that was last posted. Its note is saved for whoever owns the task at that moment, never passes to anyone else, and is deleted if the tick is undone.
+- A task is never deleted. Only its owner can change it, except that a lead can hand it over. Nobody starts one after posting on 200 that day.
 - Rewording a post never turns a dropped task into a done one, or the reverse.
-- A task is open just while its latest post has days left. A new release also checks that of all the rows before it starts.
-- Only a lead or an admin can book, change or cancel a holiday, or someone else's leave. No closed day is booked or freed.
-- No weekday is in two of one person's leave bookings, or in two holidays. A new release also checks that of all the rows before it starts.
-- A booking, a change of its dates, a cancellation or a hand-over changes no post, and so moves no post's finish date. It also closes the days before it.
-- No change alters whether a task's closed day shows as missing or as off.
-- A post is saved with the finish date that its author's working days give at that moment. A 0 or a drop keeps its own day.
+- A task is open just while its latest post has days left. A new release also checks this of all the saved data before it starts.
+- Only a lead can book, change or cancel a holiday, or someone else's leave. No closed day is booked or freed.
+- No weekday is in two of one person's leave bookings, or in two holidays. A new release checks this too before it starts.
+- A booking, a change of its dates, a cancellation or a hand-over moves no post's finish date. It closes the days before it, as a post does.
+- † No change alters whether a task's closed day shows as missing or as off.
+- † A post's finish date allows for the days off that its author has when it's saved. A 0 or a drop finishes on its own day.
 
-These are proved of what the server works out from its saved rows. src/history.stet has the definitions.
+### A task's figures
 
-- A task's finish date and status are its latest post's. Its slip is counted from its last discussion's finish date, or else that of its first post that isn't a drop, and those are the date and the day that the agenda is given to print (src/cards.stet).
-- Just the weekdays before today on which a task was open and got no post show as missing or off. Each is off if it was a holiday, or leave of the owner that's saved for that day, and otherwise it's missing and is listed once (src/cards.stet, src/progress.stet). That a new owner's leave counts from the day of the hand-over is only tested.
-- A task is marked almost done just when its latest posts have all said one or two days left over three or more weekdays that don't show as off, and the count is the length of that stretch (src/cards.stet).
-- The agenda has up to five open tasks that have slipped, with the worst first. One is only left off for five that have slipped at least as much. None is on it twice, as long as the store lists each open task once, which is only tested (src/agenda.stet). Of two on it that tie, the one that has waited longer is first (src/ranking.stet).
-- The agenda's "Stuck at almost done" has just the open tasks that are almost done, haven't slipped and don't have the finish date that was last discussed. The longest is first, and ties go by id. None is there twice, on the same condition as above (src/agenda.stet). That an older task has a lesser id is only tested.
-- An owner's first post of the day is accepted and saved as it was sent, unless the task already has a later one. A new task and a drop are saved as they were sent too, and a correction as its reply says, with its finish date worked out again (src/standup.stet). A lead whose screen is up to date can tick off any open task that has slipped or is on that list, and no other task can be ticked off. A tick is only saved with the finish date, the owner and the note that they sent, and can be undone on that day and no other (src/agenda.stet).
-- Each task on the closed list has no days left in its latest post, and is listed under that post's author. Its first estimate and lateness are those of its posts, and "Took" leaves out the days that show as off. Handing a task over doesn't change its row there (src/closed_tasks.stet). That the list then has the same tasks in the same order is only tested.
+These are proved of the code that works them out (src/cards.stet, src/progress.stet, with the definitions in src/history.stet). That each screen is sent them unchanged, and for the right day, is only tested. The exceptions are the agenda's dates, its slips and how long its stuck tasks have been almost done, which are proved as they're sent.
+
+- A task's finish date and status are its latest post's. Its slip is counted from the finish date at its last discussion, or else from that of its first post that isn't a drop.
+- A weekday before today shows as missing or off just when the task was open and got no post. It's off if it was a holiday, or if the owner recorded for that day was on leave, and otherwise it's missing. That a hand-over records the new owner from that very day is only tested.
+- A task is marked almost done just when its latest posts have all said one or two days left over three or more weekdays, not counting those that show as off. The number shown is the length of that stretch.
+- The day that someone is "Back" is their next working day, and there's none unless they're off today (src/days_off.stet). Which tasks show it is only tested.
+- Someone who counts down by one each working day, and posts on no day off, gets the same finish date every time while their days off stay the same.
+- Someone who counts down as fast as the weekdays go by never ends up later than their first estimate, unless a later post allows for more days off.
+- Each weekday counts as one day, and a weekend as none (share/workdays.stet).
+
+### The agenda and the closed list
+
+- The agenda has up to five open tasks that have slipped, with the worst first. One is only left off for five that have slipped at least as much (src/agenda.stet). Of two on it that tie, the one that has waited longer is first (src/ranking.stet).
+- "Stuck at almost done" has just the open tasks that are almost done, haven't slipped and don't have the finish date that was last discussed. The longest stuck is first. That the older of two that tie is first is only tested.
+- No task is on either list twice, so long as the store lists each open task once, which is only tested.
+- Each task on the closed list has no days left in its latest post, and is listed under that post's author. Its first estimate and lateness are those of its posts, and "Took" leaves out the days that show as off. Handing it over doesn't change its row (src/closed_tasks.stet). That the list then has the same tasks in the same order is only tested.
+
+### What a request does
+
+These are proved of a request as it reaches the server. That the page sends what the person really saw is only tested, and [REVIEWS.md](REVIEWS.md) has a case where it doesn't: a note that was typed before a hand-over can go to the new owner.
+
+- An owner's first post of the day is accepted, unless the task already has a later one. That post, a new task and a drop are each saved as they were sent. A correction has its finish date worked out again, but that it saves what was typed is only tested (src/standup.stet).
+- A lead whose screen is up to date can tick off any open task that has slipped or is under "Stuck at almost done", and no other. A tick is only saved if the task still has the finish date and the owner that the request names, and its note is saved as it was sent. It can be undone on that day and no other (src/agenda.stet).
 - A name is only refused as taken if another account has it (src/names.stet).
-- Once the caller and the person have been let through, a booking is saved just when it has a weekday, has no closed day, ends within 365 days and overlaps none of its own kind. A cancelled one has no days left from today on, and neither change touches another booking (src/time_off.stet). Finding the last weekday of a booking that ends on a weekend is only tested.
-- A refused change of dates alters nothing. One that's saved gives that booking the weekdays that were sent, keeps its person or name, and touches no other. It never replaces dates other than those that the form sent as seen. Once the caller and the form have been let through, new dates are accepted just when the booking hasn't ended, and they have a weekday, end within 365 days, neither add nor free a closed day, and add none that's taken (src/time_off.stet). Who is let through is only tested, apart from the rule about leads above.
-- The day that's worked out for someone's return is their next working day, and there's none unless they're off today (src/days_off.stet). Which tasks show it is only tested.
-- Someone who counts down by one each working day, and posts on no day off, gets the same finish date every time while their days off stay the same (src/history.stet). Someone who counts down as fast as the weekdays go by never ends up later than their first estimate, unless a later post allows for more days off (src/progress.stet). Each weekday counts as one day, and a weekend as none (share/workdays.stet).
-- A note can be read by leads, admins and the person it's saved for, and by nobody else (src/access.stet). Adding, changing or removing one makes no difference to the stand-up, board, task page or closed list that another member is sent, or to a refusal of those (src/privacy.stet). Other routes are only tested for that, and timing isn't covered.
 
-The first three of those are proved of the functions that make a task's card. That a query sends those cards unchanged, and makes them for the right day, is only tested, apart from the agenda's dates and slips, and how long its stuck tasks have been almost done. The proofs take Stet's store and sign-in on trust. Nothing is proved about panics. Which day it is comes from the server's clock, and working it out is only tested. So if that's set back before anyone has posted, ticked, booked, changed a booking, cancelled or handed over on a new day, the day before opens again. NOTES.md says what a fast clock does.
+The next four are about time off (src/time_off.stet). That the right people are let through to book or change is only tested, apart from the rule about leads above. So is finding the last weekday of dates that end on a weekend.
+
+- A booking is saved just when it has a weekday, has no closed day, ends within 365 days of today, and doesn't overlap that person's other leave or, for a holiday, another holiday.
+- New dates for a booking are accepted just when it hasn't ended, and they have a weekday, end within 365 days, neither add nor free a closed day, and make no such overlap. They're also refused if the booking no longer has the dates that the form opened with, unless they're the ones that it has now. That no other form is refused as out of date is only tested.
+- A refused change alters nothing. One that's saved gives the booking the weekdays that were sent, and keeps its person or name.
+- A cancelled booking has no days left from today on, even if someone has just changed its dates (REVIEWS.md). Booking, changing and cancelling each touch no other booking.
+
+### Notes
+
+- A note can be read by leads and the person it's saved for, and by nobody else (src/access.stet).
+- Nobody else can tell that there is one from their stand-up, the board, a task's page or the closed list, or from a refusal of those (src/privacy.stet). Other requests are only tested for that, and how long a reply takes isn't covered.
 
 ## What's checked as it runs
 
