@@ -33,3 +33,25 @@ None of this showed a bug.
 - In scenes: forms left open over midnight, a reload and Back; a hand-over, a drop or a disabling behind an open form; changing a booking across a crash or a slow request; inviting taken, disabled and higher-ranked addresses; an ADMIN_EMAIL that a member has; odd names and time zones; browsers in other zones; paging and sorting 46 bookings; and a task that's 400 days old.
 - In pictures, at desktop and phone widths: the longest titles, sentences and holiday names. A holiday named with 80 Ws pushes the list's other columns out of view.
 - On the built server: a visitor's queries, 261 one-day bookings, 210 of the largest tasks from eight callers at once, and a kill and restart. Just 200 tasks were saved, each query took under 40 ms, and the replies were the same after the restart.
+
+## January 8, 2027, a second look, at 4e53580
+
+No new bug was found. The code hasn't changed, so the two above are still open.
+
+### For the owner to decide
+Each of these was seen, and breaks no rule in SPEC.md or NOTES.md, but could hurt someone.
+- **Handing a task over before leave hides its slip for the length of that leave.** Ann books March 3 to 31, starts a task with 3 on March 1, and hands it to Bo on March 2. Bo posts 3 every weekday. On March 26 it says "Gained 2 days", and the agenda says "Nothing to talk over". README.md warns of this for leave that's cancelled, but not for a hand-over, where everyone has acted honestly.
+- **A disabled admin's invitation still works.** Zed invites a second address of his as an admin, and is then disabled. Two days later he uses the link, and is an admin again. So whoever removes him has to find that invitation on People and delete it too.
+- **"Took" counts the days that a task was closed, even those on leave.** Ann starts a task with 2 on March 1, finishes it on March 3, and is on leave from March 8 to 19. She reopens it with 1 on March 22, and finishes it the next day. It was open for three working days, but the closed list, which is "in working days", says that it took 16.
+- **Someone else can retitle Ann's finished work.** A lead takes over a task that Ann closed, and renames it "Broke the build". The closed list shows that title as closed by Ann.
+- **A new team that's west of UTC can start a day ahead.** At 5 pm on Monday in Los Angeles, a lead sets that zone for a team with no tasks. The stand-up stays on Tuesday, so Ann's first post is dated Tuesday, and on Tuesday morning she can only correct it.
+- **The board is slow long before the limit in NOTES.md.** Chromium drew it in 1 second with 200 open tasks, 4 with 1,000, 17 with 5,000 and 41 with 10,000. The server still sent it in 0.4 seconds with 60,000.
+
+### What else was tried
+None of this showed a bug.
+- Long histories on the built server: three years of 30 people with 80,000 posts, leave and ticks, and a year of 200 tasks that never close. A copy with a settable day wrote the data. Each screen's query took under 0.1 seconds, and with the three years, the board drew in under 2.
+- In Chromium, against the built server: typing a note while the agenda reorders; repeated Enter; a rename, a disabling or a hand-over behind an open select; a session that ends behind the Change form; a demotion with a note on the screen; Back after signing out; an invitation from link to sign-in; markup and control characters in posts; nine browser languages; and sorting and searching 500 closed tasks. Search doesn't match the words "late", "On time" or "Holiday", though the tables show them.
+- In scenes: a note that was typed before a hand-over, and then Back, a link, a reload, or a closed or hidden tab; one person in two tabs; odd numbers and addresses; a full disk; a power cut; a mail relay that's down through a restart; and an expired invitation.
+- On the built server: about 3,400 requests that each had one odd field, with no 500; two admins disabling or demoting each other at once, 60 times; data from the first release, with one of its tabs still open; a second server on the same data; and a journal that was cut short, damaged, missing or reached through a link.
+
+Backups weren't tried, since this copy of Stet lacks the tool that `stet deploy docker` needs.
