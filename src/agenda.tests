@@ -1,5 +1,5 @@
 import tasks
-import test_tabs { css }
+import test_tabs { BrowserTab, css }
 import server/scenarios {
   TestClient, anonymous, becomes_true, kill, move_clock, start, stored_rows, wait,
 }
@@ -244,6 +244,72 @@ test "a note that was typed for one owner isn't sent to the next without warning
     tab.type("Note for bo and the leads", "Start with the index.")
     tab.click("Tick off Search")
     expect tab.is_visible("“Start with the index.”")
+  })
+}
+
+// ## Notes and hand-overs
+
+const unwell = "Ann has been unwell."
+
+data Meeting { tab: BrowserTab, lea: TestClient, id: Text, owners: List<(TestClient, Text)> }
+
+// It's Tuesday, Ann's Search and Billing have slipped, and Lea has the agenda open.
+fn meeting() -> Meeting {
+  (owners, (lea, _)) = ([invited("Ann"), invited("Bo")], invited("Lea", :lead))
+  ids = [added(owners[0].0, "Search", 1, 2), added(owners[0].0, "Billing", 1, 2)]
+  wait(24h)
+  for id in ids { say(owners[0].0, id, 2, 2) }
+  Meeting { tab: lea.open_tab("/agenda"), lea, id: ids[0], owners }
+}
+
+fn Meeting.card(self) -> Card { @lea.send(Server.task_details.get(@id)).card }
+fn Meeting.write(self, note: Str) { @tab.type(in_card("Search", "[name=note]"), note) }
+
+// Ann hands Search to Bo, or he hands it back.
+fn Meeting.hand_over(self) {
+  (from, to) = if @card().owner == "Ann" { (0, 1) } else { (1, 0) }
+  handing = Server.task_details.hand_over(@id, calls.Edit.of(@owners[from].1, @owners[to].1))
+  _ = @owners[from].0.send(handing)
+  wait(3s)
+}
+
+fn Meeting.tick_is_refused(self) -> Bool {
+  @tab.click("Tick off Search")
+  @tab.screen().contains("Look again")
+    and @card().talks.is_empty()
+    and stored_rows("notes").is_empty()
+}
+
+test "a note for the last owner is stopped after a long wait and another tick" with test_tabs {
+  set_time_limit(120s)
+  play(() => {
+    it = meeting()
+    it.write(unwell)
+    it.hand_over()
+    wait(11m)
+    it.tab.click("Tick off Billing")
+    expect it.tab.texts(css(".discussed a")) == ["Billing"]
+    expect it.tick_is_refused()
+
+    it.write("Start with the index.")
+    it.tab.click("Tick off Search")
+    expect it.owners[1].0.open_tab("/").is_visible("Start with the index.")
+  })
+}
+
+test "a note for the last owner is stopped if the news came with an undo" with test_tabs {
+  set_time_limit(120s)
+  play(() => {
+    it = meeting()
+    it.write(unwell)
+    it.tab.click("Tick off Billing")
+    it.tab.set_network(:offline)
+    it.hand_over()
+    it.tab.click("Undo Billing")
+    it.tab.set_network(:ok)
+    expect becomes_true(30s, () => it.tab.count(css(".discussed a")) == 0)
+    wait(1s)
+    expect it.tick_is_refused()
   })
 }
 
