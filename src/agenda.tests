@@ -9,6 +9,7 @@ import ./people { invited }
 import ./rows { DaysLeft, Title }
 import ./standup { added, amend, fill_in, in_card, say }
 import ./task_details
+import ./time_off
 import ./team { busy_team, dot_on, drawn }
 
 with scenarios
@@ -286,7 +287,7 @@ test "a note for the last owner is stopped after a long wait and another tick" w
     it = meeting()
     it.write(unwell)
     it.hand_over()
-    wait(11m)
+    wait(11m, jumps: 2)
     it.tab.click("Tick off Billing")
     expect it.tab.texts(css(".discussed a")) == ["Billing"]
     expect it.tick_is_refused()
@@ -311,6 +312,101 @@ test "a note for the last owner is stopped if the news came with an undo" with t
     wait(1s)
     expect it.tick_is_refused()
   })
+}
+
+type Happening =
+  | write
+  | hand_over
+  | hand_over_while_offline
+  | hand_over_while_away
+  | correct
+  | other_press
+  | long_wait
+  | reload
+  | tick
+
+type Happenings = List<Happening> where 2 <= it.size <= 7
+
+test "whatever happens, a note only reaches someone else after a stop" (steps: Happenings)
+    with test_tabs {
+  set_time_limit(5m)
+  check_notes_through(steps)
+}
+
+test "a note isn't misdirected if its task is handed over and back" with test_tabs {
+  set_time_limit(5m)
+  check_notes_through([:hand_over, :write, :hand_over_while_offline, each(:tick, :reload)])
+}
+
+test "a note isn't put back for a new owner who has the same name" with test_tabs {
+  set_time_limit(5m)
+  play(() => {
+    start(["ADMIN_EMAIL=rescue@example.com"])
+    (first, second) = (signed_in("admin"), signed_in("rescue"))
+    ids = [copy first, copy second].map(it => it.send(Server.time_off.upcoming()).own_id)
+    (id, tab) = (slipped_task(first), invited("Lea", :lead).0.open_tab("/agenda"))
+    tab.type("Note for Admin and the leads", unwell)
+    _ = first.send(Server.task_details.hand_over(id, calls.Edit.of(ids[0], ids[1])))
+    tab.reload()
+    tab.click("Tick off Search")
+    expect stored_rows("notes").is_empty()
+  })
+}
+
+// Each note names the owner that the page showed as it was typed. The last two steps are ticks.
+fn check_notes_through(steps: [Happening]) {
+  play(() => {
+    it = meeting()
+    var was_stopped = false, days_left: DaysLeft = 2
+    for step in [Happening.write] + steps + [Happening.tick, :tick] {
+      if step is :write | :hand_over | :hand_over_while_offline | :hand_over_while_away {
+        was_stopped = false
+      }
+
+      match step {
+        :write =>
+          it.write(if it.tab.has_text(in_card("Search", "label"), "Ann") { "Ann" } else { "Bo" })
+        :hand_over => it.hand_over()
+        :hand_over_while_offline => {
+          it.tab.set_network(:offline)
+          it.hand_over()
+          it.press_on_billing()
+          it.tab.set_network(:ok)
+          wait(5s)
+        }
+        :hand_over_while_away => {
+          it.tab.click("Closed")
+          it.hand_over()
+          it.tab.back()
+        }
+        :correct => if it.card().owner == "Ann" {
+          amend(it.owners[0].0, it.id, 2, days_left, days_left + 1)
+          (days_left, was_stopped) = (days_left + 1, false)
+          wait(3s)
+        }
+        :other_press => it.press_on_billing()
+        :long_wait => wait(11m, jumps: 2)
+        :reload => it.tab.reload()
+        :tick => {
+          it.tab.click("Tick off Search")
+          card = it.card()
+          if card.talks.last() is some(talk) {
+            expect talk.note is none or talk.note == card.owner or was_stopped
+            return
+          }
+
+          expect not was_stopped and it.tab.count(in_card("Search", ".form-error")) == 1
+          was_stopped = true
+        }
+      }
+
+      wait(1s)
+    }
+  })
+}
+
+fn Meeting.press_on_billing(self) {
+  @tab.click(if @tab.is_visible("Undo Billing") { "Undo Billing" } else { "Tick off Billing" })
 }
 
 // ## Stuck at almost done
