@@ -36,6 +36,7 @@ One server is one team, and people get in only by invitation.
 20. Someone who counts down by one each working day, posts on no day off and keeps their task never slips, so long as their days off haven't changed since its first post.
 21. No weekday is ever in two of one person's leave bookings, or in two holidays.
 22. A refused change leaves the booking just as it was.
+23. A note that was typed for one owner never reaches another without the lead being stopped first.
 
 ## Other rules that a user would notice
 - A day ends at midnight in the team's time zone, which is UTC until a lead sets it.
@@ -46,7 +47,7 @@ One server is one team, and people get in only by invitation.
 - Correcting a task's first post isn't a slip, and dropping a task takes the place of that day's post. If that was its first, slip is counted from the estimate that reopens it.
 - Of two tasks that have slipped equally, the one that has waited longer for a discussion comes first.
 - Only a task that has slipped, or is on the agenda's "Stuck at almost done", can be ticked off. Either tick is a discussion. Any lead can undo a tick on the day that it was made, which deletes its note.
-- A tick is refused if the task was handed over after the lead saw it, so that a note doesn't go to someone it wasn't written for. They can then tick again.
+- A tick is refused once if the task was handed over after the lead saw it, however long they wait and whatever else they press. The form keeps what was typed, and they can then tick again. After a reload or Back, a note that was typed before a hand-over is only quoted, and isn't put back in the form.
 - A task can only be handed to someone who has accepted their invitation and isn't disabled. If it already has today's post, they start at the next stand-up.
 - A task is marked "almost done" once its posts have said one or two days left over three or more weekdays, not counting those that show as off. A discussion doesn't clear that.
 - The agenda's "Stuck at almost done" has every such task that hasn't slipped, except one whose finish date is the one last discussed. The one that's been almost done longest is first, and of two that tie, the older task. A quiet one is under "Gone quiet" too. The board's filter of that name has all the tasks that are marked.

@@ -78,7 +78,7 @@ These are proved of the code that works them out (src/cards.stet, src/progress.s
 
 ### What a request does
 
-These are proved of a request as it reaches the server. That the page sends what the person really saw is only tested, and [REVIEWS.md](REVIEWS.md) has a case where it doesn't: a note that was typed before a hand-over can go to the new owner.
+These are proved of a request as it reaches the server. That the page sends what the person really saw is only tested. So is that it stops a note that was typed for an earlier owner.
 
 - An owner's first post of the day is accepted, unless the task already has a later one. That post, a new task and a drop are each saved as they were sent. A correction has its finish date worked out again, but that it saves what was typed is only tested (src/standup.stet).
 - A lead whose screen is up to date can tick off any open task that has slipped or is under "Stuck at almost done", and no other. A tick is only saved if the task still has the finish date and the owner that the request names, and its note is saved as it was sent. It can be undone on that day and no other (src/agenda.stet).
@@ -104,7 +104,7 @@ The proofs take a task's last discussion to be the one with the greatest id. Tha
 
 Quiet tasks, which of two tied tasks is left off the agenda, which tasks the other screens list, the posts that a chart is sent, the list of bookings, whom a lead can book for, that a disabled person's leave can't be changed, holidays' names, and the days off that a preview is sent. So are accounts and invitations, that only leads see the agenda and visitors see nothing, and that valid requests are accepted, apart from those above. So is everything on the page, including where each chart's dots and skipped days go.
 
-src/history.tests compares the server with a plain diary over generated weeks, with drops, hand-overs, leave, holidays, changes to their dates, restarts and a clock that goes both ways. Scenes also try stale screens, people acting at once, lost replies, midnight, weekends and crashes. Those with people acting at once try only a few orders. One opens data that the build before time off saved, which is in test/data. The search for requests that break a rule never gets as far as setting a password from a mailed link, so only scenes try that.
+src/history.tests compares the server with a plain diary over generated weeks, with drops, hand-overs, leave, holidays, changes to their dates, restarts and a clock that goes both ways. src/agenda.tests draws what can happen between typing a note and ticking. Scenes also try stale screens, people acting at once, lost replies, midnight, weekends and crashes. Those with people acting at once try only a few orders. One opens data that the build before time off saved, which is in test/data. The search for requests that break a rule never gets as far as setting a password from a mailed link, so only scenes try that.
 
 ## The code
 

@@ -353,6 +353,25 @@ test "a note isn't put back for a new owner who has the same name" with test_tab
   })
 }
 
+test "a hand-over that a tick finds out about, or that has a new estimate, stops it just once"
+    with test_tabs {
+  set_time_limit(5m)
+  play(() => {
+    it = meeting()
+    it.write(unwell)
+    if each(false, true) { amend(it.owners[0].0, it.id, 2, 2, 4) }
+    it.tab.set_network(each(:ok, :offline))
+    it.hand_over()
+    it.tab.click("Tick off Search")
+    it.tab.set_network(:ok)
+    expect becomes_true(30s, () => it.tab.screen().contains("Look again"))
+    expect it.card().talks.is_empty() and it.tab.value("Note for Bo and the leads") == unwell
+    wait(1s)
+    it.tab.click("Tick off Search")
+    expect it.card().talks.size == 1
+  })
+}
+
 // Each note names the owner that the page showed as it was typed. The last two steps are ticks.
 fn check_notes_through(steps: [Happening]) {
   play(() => {

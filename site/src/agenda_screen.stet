@@ -5,6 +5,7 @@ import widgets/dialog
 import ../../share/workdays { Workday }
 import ../../src/agenda { Topic }
 import ../../src/cards { Card, Talk }
+import ../../src/rows { Note }
 import ./chart { ChartKey, RecentChart }
 import ./layout { Field, Shell }
 import ./task_parts { LatestNote, LatestPost, Owner, TaskTitle, Warnings }
@@ -96,23 +97,57 @@ view Heading(card: Card, today: Workday) {
 }
 
 view TickForm(card: Card) {
-  live decision = calls.deciding_on(Topic {
+  live topic = Topic {
     id: card.id,
     owner_id: card.owner_id,
     finish: card.progress.finish,
     slip: card.progress.slip,
-  })
+  }
 
-  <form
-    class="one-line"
-    key={card.id}
-    on.submit={await Server.agenda.tick_off(@decision.seen, form)}
-  >
+  live decision = calls.deciding_on(@topic)
+
+  // `deciding_on` can forget a change, so the form keeps its own list of whom the note was typed
+  // for. Once that has grown, Stet no longer puts the text back after a reload or Back.
+  var typed_for: List<Text> = [card.owner_id]
+
+  // This is in the key, so that text isn't put back for a new owner who has the same name either.
+  var first_owner_id = card.owner_id
+
+  var stops = 0
+  var stopped_at: Topic? = none
+
+  // A refusal can bring a newer card, which a task sees and the handler doesn't.
+  task take_as_seen {
+    run while @stops > 0
+    restart on @stops
+
+    @typed_for = [card.owner_id]
+    @stopped_at = @topic
+  }
+
+  fn tick_off(note: Note?) {
+    if @typed_for != [card.owner_id] {
+      @stops += 1
+      fail calls.invalid(
+        "Its owner has changed since you saw it, so a note would go to {card.owner}. Look again."
+      )
+    }
+
+    // allow(unchecked-edit): the lead has been stopped at this very topic, and once is enough.
+    seen = if @stopped_at == @topic { calls.Seen.of(@topic) } else { @decision.seen }
+    await Server.agenda.tick_off(seen, note) catch refusal {
+      if refusal.code == "changed_elsewhere" { @stops += 1 }
+      fail refusal
+    }
+  }
+
+  <form class="one-line" key="{card.id} {@first_owner_id}" on.submit={await tick_off(form)}>
     <Field
       label="Note for {card.owner} and the leads"
       name="note"
       placeholder="What did you agree? (optional)"
       autocomplete="off"
+      on.input={if not @typed_for.has(card.owner_id) { @typed_for.push(card.owner_id) }}
     />
     <button class="primary" aria-label="Tick off {card.title}">
       <Icon name={icons.check}/>"Tick off"
