@@ -1,7 +1,9 @@
 import calls { Edit }
 import tasks
 import test_tabs { open_tab }
-import server/scenarios { TestClient, anonymous, checkpoint, consistently, start, stored_rows }
+import server/scenarios {
+  TestClient, anonymous, checkpoint, consistently, kill, start, stored_rows,
+}
 import ./account { UserName, mailed_code, signed_in }
 import ./main { play }
 import ./people
@@ -19,9 +21,13 @@ pub fn invited(name: Str, role: Role = :member) -> (TestClient, Text) {
 
 // Returns the code of an invitation that hasn't been accepted, and its account's id.
 pub fn invitation(name: Str, role: Role = :member) -> (Text, Text) {
-  (admin, since) = (signed_in("admin"), checkpoint())
-  admin.send(Server.people.invite(name, "{name.lower_ascii()}@example.com", role))
-  (mailed_code(name, since), id_of(admin, name))
+  invitation_from(signed_in("admin"), name, role)
+}
+
+fn invitation_from(sender: TestClient, name: Str, role: Role = :member) -> (Text, Text) {
+  since = checkpoint()
+  sender.send(Server.people.invite(name, "{name.lower_ascii()}@example.com", role))
+  (mailed_code(name, since), id_of(sender, name))
 }
 
 fn id_of(staff: TestClient, name: Str) -> Text {
@@ -146,6 +152,44 @@ test "if an invitation is accepted as it's withdrawn, just one of those happens"
     (is_accepted, is_withdrawn) = (replies[0].status() == 200, replies[1].status() == 200)
     expect is_accepted != is_withdrawn
     expect admin.send(Server.people.list()).any(person => person.name == "ann") == is_accepted
+  })
+}
+
+// ## Invitations from someone who's disabled or demoted
+
+fn accepts(code: Text) -> Bool {
+  status = anonymous().post_call(Server.reset.set_password(code, "a-password")).status()
+  expect status < 500
+  status == 200
+}
+
+test "disabling or demoting someone deletes the invitations that they sent last"
+    with scenarios, test_tabs {
+  set_time_limit(120s)
+  play(() => {
+    ((zed, zed_id), (lea, _)) = (invited("Zed", :admin), invited("Lea", :lead))
+    (zoes, _) = invitation_from(zed, "Zoe", :admin)
+    ((cys, _), _) = (invitation_from(zed, "Cy"), invitation_from(zed, "Di"))
+    expect accepts(cys)
+    (dis, _) = invitation_from(lea, "Di")
+    kill()
+    start([])
+
+    admin = signed_in("admin")
+    tab = admin.open_tab("/people")
+    tab.click("Make lea@example.com admin")
+    expect tab.screen().contains("zoe@example.com")
+    tab.click(
+      each("Disable zed@example.com", "Make zed@example.com lead", "Make zed@example.com member")
+    )
+    expect not tab.screen().contains("zoe@example.com")
+    expect names_seen_by(admin) == ["Admin", "Cy", "Di", "Lea", "Zed"] and not accepts(zoes)
+    admin.send(Server.people.set_disabled(zed_id, false))
+    admin.send(Server.people.set_role(zed_id, :admin))
+    expect not accepts(zoes)
+
+    expect signed_in("Cy").send(Server.account.my_name()) == "Cy" and accepts(dis)
+    expect accepts(invitation("Zoe").0)
   })
 }
 
