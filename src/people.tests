@@ -193,6 +193,115 @@ test "disabling or demoting someone deletes the invitations that they sent last"
   })
 }
 
+type Who = zed | lea | zoe | cy
+
+type Move =
+  | invite(Who, Who, Role)
+  | accept(Who)
+  | give_role(Who, Role)
+  | disable(Who)
+  | enable(Who)
+  | delete(Who)
+  | restart
+
+type Moves = List<Move> where 4 <= it.size <= 12
+
+// `sender` is none once they've accepted. Only then do they have a `client`.
+data Account {
+  id: Text,
+  role: Role,
+  is_disabled: Bool = false,
+  sender: Who? = none,
+  client: TestClient? = none,
+}
+
+// `codes` has each person's latest link, whether or not it should still work.
+data Roster {
+  admin: TestClient,
+  accounts: Map<Who, Account> = Map(),
+  codes: Map<Who, Text> = Map(),
+}
+
+test "an invitation lasts just until its sender is disabled or demoted" (moves: Moves)
+    with scenarios {
+  set_time_limit(120s)
+  compare_roster_after_each(moves)
+}
+
+test "a promotion keeps someone's invitations, and a demotion after it doesn't" with scenarios {
+  compare_roster_after_each([
+    :give_role(:lea, :lead), :give_role(:lea, :admin), :give_role(:lea, :lead),
+  ])
+}
+
+// Zed has invited Zoe, and Lea has invited Cy. At the end, everyone tries their link.
+fn compare_roster_after_each(moves: [Move]) {
+  play(() => {
+    var roster = Roster { admin: signed_in("admin") }
+    for (who, role) in [(Who.zed, Role.admin), (Who.lea, Role.lead)] {
+      (client, id) = invited(who.name, role)
+      roster.accounts[who] = Account { id, role, client }
+    }
+
+    first: List<Move> = [:invite(:zed, :zoe, :admin), :invite(:lea, :cy, :member)]
+    for move in first + moves + Who.all.map(who => Move.accept(who)) {
+      roster.follow(move)
+      listed = roster.admin.send(Server.people.list()).filter(it => it.name != "Admin")
+      expect listed.map(it => (copy it.name, it.is_invited)).sorted()
+        == roster.accounts.map((who, it) => (Text(who.name), it.sender is not none)).sorted()
+      expect stored_rows("names").size == roster.accounts.size + 1
+    }
+  })
+}
+
+fn Roster.follow(edit self, move: Move) {
+  match move {
+    :invite(sender, who, role) => {
+      (client, since) = (copy (@accounts.get(sender)?.client else return), checkpoint())
+      reply = client.post_call(Server.people.invite(who.name, "{who.name}@example.com", role))
+      expect reply.status() < 500
+      if reply.status() != 200 { return }
+      @accounts[who] = Account { id: id_of(@admin, who.name), role, sender }
+      @codes[who] = mailed_code(who.name, since)
+    }
+    :accept(who) => {
+      is_waiting = @accounts.get(who)?.sender is not none
+      expect accepts(@codes.get(who) else return) == is_waiting
+      _ = @codes.swap_remove(who)
+      if is_waiting and edit @accounts.get(who) is some(account) {
+        (account.sender, account.client) = (none, signed_in(who.name))
+      }
+    }
+    :give_role(who, role) => {
+      edit account = @accounts.get(who) else return
+      @admin.send(Server.people.set_role(account.id, role))
+      was = replace(edit account.role, role)
+      if Int(role) < Int(was) { @accounts.retain((_, it) => it.sender != who) }
+    }
+    :disable(who) => {
+      edit account = @accounts.get(who) else return
+      @admin.send(Server.people.set_disabled(account.id, true))
+      account.is_disabled = true
+      _ = @codes.swap_remove(who)  // That ends their own link too.
+      @accounts.retain((_, it) => it.sender != who)
+    }
+    :enable(who) => {
+      edit account = @accounts.get(who) else return
+      @admin.send(Server.people.set_disabled(account.id, false))
+      if account.is_disabled and account.sender is none { account.client = signed_in(who.name) }
+      account.is_disabled = false
+    }
+    :delete(who) => if @accounts.get(who) is some(account) and account.sender is not none {
+      @admin.send(Server.people.withdraw(account.id))
+      _ = @accounts.swap_remove(who)
+    }
+    :restart => {
+      kill()
+      start([])
+    }
+  }
+}
+
 // ## Names
 
 fn rename(person: TestClient, name: UserName) {
