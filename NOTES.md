@@ -37,6 +37,7 @@ One server is one team, and people get in only by invitation.
 21. No weekday is ever in two of one person's leave bookings, or in two holidays.
 22. A refused change leaves the booking just as it was.
 23. A note that was typed for one owner never reaches another without the lead being stopped first.
+24. No invitation can be accepted once its sender has been disabled or demoted. README.md has the limits of that.
 
 ## Other rules that a user would notice
 - A day ends at midnight in the team's time zone, which is UTC until a lead sets it.

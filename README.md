@@ -12,6 +12,16 @@ Open http://127.0.0.1:8080 and sign in with those. Give your name on your accoun
     stet test --thorough --scripts    # runs the tests, which need Node 22.15 or later and Chromium
     stet accept                       # records the saved types, after they change
 
+## Invitations
+
+Disabling or demoting someone deletes the invitations that they sent and nobody has accepted, as Delete on People does. Enabling or promoting them again doesn't bring those back, but the people can be invited afresh. That has limits:
+
+- An invitation's sender is whoever sent it last. Changing an invited person's role doesn't make you its sender.
+- Accepted invitations stay. So look on People for accounts that the person had already let in.
+- Invitations from before the release that began saving senders stay too, unless they've been sent again since. Delete those by hand.
+
+Older data opens as it was. Once an invitation has been sent, going back to a release from before that takes a backup.
+
 ## Names
 
 A change of name or an invitation is refused if it would give someone the name of another account, even an invited or disabled one. Capitals, spaces at the ends and repeated spaces are ignored. That has limits:
@@ -100,11 +110,13 @@ The next four are about time off (src/time_off.stet). That the right people are 
 
 The proofs take a task's last discussion to be the one with the greatest id. That each new tick gets such an id is checked at every change, but not proved. That an admin from the settings is added in an admin's own change, which the rule about names relies on, is checked as they're added.
 
+These are also checked at every change: that a new invitation records who sent it, and that no recorded sender is disabled or has a lower role than they sent it with. That their unaccepted invitations are really deleted, and no others, is only tested.
+
 ## What's only tested
 
 Quiet tasks, which of two tied tasks is left off the agenda, which tasks the other screens list, the posts that a chart is sent, the list of bookings, whom a lead can book for, that a disabled person's leave can't be changed, holidays' names, and the days off that a preview is sent. So are accounts and invitations, that only leads see the agenda and visitors see nothing, and that valid requests are accepted, apart from those above. So is everything on the page, including where each chart's dots and skipped days go.
 
-src/history.tests compares the server with a plain diary over generated weeks, with drops, hand-overs, leave, holidays, changes to their dates, restarts and a clock that goes both ways. src/agenda.tests draws what can happen between typing a note and ticking. Scenes also try stale screens, people acting at once, lost replies, midnight, weekends and crashes. Those with people acting at once try only a few orders. One opens data that the build before time off saved, which is in test/data. The search for requests that break a rule never gets as far as setting a password from a mailed link, so only scenes try that.
+src/history.tests compares the server with a plain diary over generated weeks, with drops, hand-overs, leave, holidays, changes to their dates, restarts and a clock that goes both ways. src/agenda.tests draws what can happen between typing a note and ticking, and src/people.tests draws invitations, role changes and disablings. Scenes also try stale screens, people acting at once, lost replies, midnight, weekends and crashes. Those with people acting at once try only a few orders. Two open data that earlier builds saved, which is in test/data. The search for requests that break a rule never gets as far as setting a password from a mailed link, so only scenes try that.
 
 ## The code
 

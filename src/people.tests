@@ -193,6 +193,40 @@ test "disabling or demoting someone deletes the invitations that they sent last"
   })
 }
 
+test "an invitation that's sent or accepted as its sender is removed never works afterward"
+    with scenarios {
+  is_demotion = each(false, true)
+  play(() => {
+    simulate(only: [], () => {
+      ((zed, zed_id), admin) = (invited("Zed", :admin), signed_in("admin"))
+      (code, _) = invitation_from(zed, "Zoe", :admin)
+      replies = tasks.map_index(3, i => match i {
+        0 => zed.post_call(Server.people.invite("Cy", "cy@example.com", :admin))
+        1 => anonymous().post_call(Server.reset.set_password(code, "a-password"))
+        _ if is_demotion => admin.post_call(Server.people.set_role(zed_id, :lead))
+        else => admin.post_call(Server.people.set_disabled(zed_id, true))
+      })
+
+      expect replies.all(reply => reply.status() < 500) and replies[2].status() == 200
+      everyone = admin.send(Server.people.list())
+      expect not everyone.any(person => person.is_invited)
+      expect everyone.any(person => person.name == "Zoe") == (replies[1].status() == 200)
+    })
+  })
+}
+
+// In this, the build before senders were saved has the first admin's invitation to Zoe.
+const earlier_journal: [u8] = embed "../test/data/before_senders.journal"
+
+test "an invitation from before senders were saved outlasts its sender" with scenarios {
+  scenarios.run(main.main, autostart: false, files: [("data/state.0", earlier_journal)], () => {
+    start(["ADMIN_EMAIL=rescue@example.com", "ADMIN_PASSWORD=a-password"])
+    rescue = signed_in("rescue")
+    rescue.send(Server.people.set_disabled(id_of(rescue, "admin"), true))
+    expect accepts("7d3eba52a9c47f0d934216e4de6c02bn")
+  })
+}
+
 type Who = zed | lea | zoe | cy
 
 type Move =

@@ -28,6 +28,9 @@ pub data Post { entry: Entry, is_dropped: Bool = false, days_off: Size = 0 }
 // still be corrected that day.
 pub data Discussion { day: Workday, finish: Workday, lead_id: Text }
 
+// Whoever last sent an account's invitation, and the rank that they had then.
+pub data Sender { id: Text, rank: Int }
+
 pub type HolidayName = Text
   where not it.is_blank() and it.char_count() <= 80, "Name the holiday, in up to 80 characters."
 

@@ -1,4 +1,5 @@
 // What each rule in `State.rules` and `State.invariants` asks of a change.
+import server/members { Members }
 import server/private_rows { Private }
 import ../share/workdays { Workday }
 import ./rows { Booking, DaysLeft, Post, Task }
@@ -21,6 +22,24 @@ pub fn no_name_is_newly_shared(before: State, after: State, user_id: Str, is_adm
 fn share_a_name(db: State, id: Str, other_id: Str) -> Bool {
   name = db.names.get(id) else return false
   db.names.get(other_id) is some(other) and names.key_of(name) == names.key_of(other)
+}
+
+pub fn new_invitations_have_senders(
+  before: State,
+  after: State,
+  members: Members,
+  user_id: Str,
+) -> Bool {
+  after.names.all_changes(before.names, (id, old_name, _) => {
+    old_name is not none or members.get(id)?.invited != true or after.senders.get(id)?.id == user_id
+  })
+}
+
+// This reads every row, since disabling or demoting someone needn't change any.
+pub fn senders_keep_their_standing(db: State, members: Members) -> Bool {
+  db.senders.all().values().all(sender => {
+    members.get(sender.id) is some(member) and not member.disabled and member.role >= sender.rank
+  })
 }
 
 pub fn tasks_stay(before: State, after: State) -> Bool {

@@ -8,7 +8,7 @@ import ../share/workdays { Workday }
 import ./calendar { Calendar }
 import ./history
 import ./roles { Role }
-import ./rows { Booking, Discussion, Note, Post, Task }
+import ./rows { Booking, Discussion, Note, Post, Sender, Task }
 import ./rules
 
 // A form shows the message that follows each `where`.
@@ -64,6 +64,9 @@ pub type PastOwners = store.Table<(Text, Workday), Text>
 pub type State {
   // By user id. Show these to others, and not email addresses.
   pub names: store.Table<Text, UserName> = store.Table(),
+
+  // By the id of the account that they invited. Invitations from before this was saved have no row.
+  pub senders: store.Table<Text, Sender> = store.Table(),
   pub tasks: store.Table<Text, Task, store.InMemory, TaskIndexes> = store.Table(),
 
   // By task and day. A post's owner is whoever wrote it.
@@ -105,6 +108,7 @@ pub State is saved_state.Stored {
     // A new table won't compile until it's listed here, which is the time to give it a rule.
     State {
       names,
+      senders: _,
       tasks: _,
       posts: _,
       discussions: _,
@@ -276,6 +280,13 @@ pub State is saved_state.Stored {
       "a new tick comes after the task's others",
       rules.new_ticks_are_last(before, after),
     )
+
+    // These two are only checked, since a proof doesn't know what a change does to the accounts.
+    has_senders = rules.new_invitations_have_senders(before, after, tx.members, user_id)
+    tx.guard_rule("a new invitation records who sent it", has_senders)
+
+    are_standing = rules.senders_keep_their_standing(after, tx.members)
+    tx.guard_rule("no invitation outlasts its sender's account or role", are_standing)
   }
 
   // This also runs on all the rows when a new release starts, so that proofs can rest on it.

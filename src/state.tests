@@ -91,6 +91,47 @@ test "two accounts don't come to share a name" {
   expect broken_by_naming("new", :admin, "new", "Ann") is none
 }
 
+// Zed is an admin, and has invited Zoe. Returns the first rule that he'd break by then making this
+// edit.
+fn broken_by_inviting(make_edit: fn(edit State, edit saved_state.Tx, Text, Text)) -> Text? {
+  var tx = saved_state.fake_tx("zed", workdays.date_of(today).start_of_day(), Role.admin.rank())
+  zed = members.add_account(edit tx, "zed@example.com", members.no_password(), database)
+  zoe = members.add_account(edit tx, "zoe@example.com", members.no_password(), database)
+  members.set_role(edit tx, zed.id, Role.admin.rank(), members.allowed_by_app(), database)
+  var before = State {}
+  before.senders.put(zoe.id, Sender { id: zed.id, rank: Role.admin.rank() })
+  var after = copy before
+  make_edit(edit after, edit tx, zed.id, zoe.id)
+  saved_state.run_rules(before, after, edit tx)
+  tx.broken_rule.map(rule => Text(rule.text()))
+}
+
+test "a new invitation records who sent it" {
+  expect broken_by_inviting((db, _, _, zoe_id) => {
+    db.names.put(zoe_id, "Zoe")
+    if each(false, true) { db.senders.remove(zoe_id) }
+  }) == "a new invitation records who sent it"
+}
+
+test "no invitation outlasts its sender's account or role" {
+  (is_demotion, is_withdrawn) = (each(false, true), each(false, true))
+  broken = broken_by_inviting((db, tx, zed_id, zoe_id) => {
+    if is_demotion {
+      members.set_role(edit tx, zed_id, Role.lead.rank(), members.allowed_by_app(), database)
+    } else {
+      members.disable(edit tx, zed_id, members.allowed_by_app(), database)
+    }
+
+    if is_withdrawn { db.senders.remove(zoe_id) }
+  })
+
+  expect if is_withdrawn {
+    broken is none
+  } else {
+    broken == "no invitation outlasts its sender's account or role"
+  }
+}
+
 test "a task is never deleted" {
   expect broken_by("ann", :admin, it => it.tasks.remove("1")) == "a task is never deleted"
 }
