@@ -468,6 +468,37 @@ test "an open form is refused once someone else has changed or cancelled it" wit
   })
 }
 
+const has_changed = "That booking has changed since you saw it. Look again."
+
+test "a booking that changes while Cancel is asking isn't cancelled" with test_tabs {
+  set_time_limit(120s)
+  play(() => {
+    ((ann, _), (lea, _)) = (invited("Ann"), invited("Lea", :lead))
+    (id, (first, last)) = (away(ann, 8, 10), each((22, 26), (8, 12)))
+    tab = lea.open_tab("/time-off")
+    is_offline = each(false, true)
+    if is_offline {
+      tab.set_network(:offline)
+    } else {
+      tab.click("Cancel Ann's leave from Mon, Mar 8")
+    }
+
+    change_to(ann, id, first, last)
+    wait(3s)
+    if is_offline { tab.click("Cancel Ann's leave from Mon, Mar 8") }
+    tab.click("Cancel it")
+    tab.set_network(:ok)
+    wait(10s)
+    expect listed(ann) == ["Ann {in_march(first)} {in_march(last)}"]
+    expect tab.is_visible(has_changed)
+    expect rows_in(tab) == ["Ann", "Mon, Mar {first}", "Fri, Mar {last}"]
+
+    tab.click("Cancel Ann's leave from Mon, Mar {first}")
+    tab.click("Cancel it")
+    expect stored_rows("bookings").is_empty() and not tab.is_visible(has_changed)
+  })
+}
+
 test "a leaver's leave stops offering Change" with test_tabs {
   set_time_limit(120s)
   play(() => {
