@@ -159,7 +159,7 @@ fn do_some_work(name: Str, member: TestClient, lead: TestClient) {
   today = today_for(member)
   (soon, later) = (workdays.date_of(today + 3), workdays.date_of(today + 9))
   bookings = [soon, later].map(day => member.send(Server.time_off.book_leave(owner_id, day, day)))
-  member.send(Server.time_off.cancel(bookings[0]))
+  member.send(Server.time_off.cancel(opened(member, bookings[0])))
   member.send(Server.time_off.change(opened(member, bookings[1]), soon, soon))
   _ = lead.send(Server.time_off.book_holiday("A holiday", later, later))
 

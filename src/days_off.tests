@@ -10,7 +10,7 @@ import ./people { invited }
 import ./rows { DaysLeft }
 import ./standup { added, amend, fill_in, say }
 import ./task_details
-import ./time_off { away, change_to, holiday }
+import ./time_off { away, change_to, holiday, opened }
 import ./closed_tasks
 
 with scenarios, test_tabs
@@ -155,7 +155,7 @@ test "cancelled leave keeps its closed days, and the finish date that allowed fo
     id = added(ann, "Search", 1, 3)
     expect finish_of(ann, id) == march(10)
     wait(72h)
-    ann.send(Server.time_off.cancel(booking))
+    ann.send(Server.time_off.cancel(opened(ann, booking)))
     wait(24h)
     expect skipped(ann, id) == ["Tue, Mar 2 Away", "Wed, Mar 3 Away", "Thu, Mar 4 Missing"]
     expect shown(ann, id, ".badge") == ["No post for 1 day"] and finish_of(ann, id) == march(10)

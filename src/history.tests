@@ -268,8 +268,15 @@ fn Diary.change(edit self, whose: Whose, first_by: Int, last_by: Int) {
 // Cancels the latest such booking.
 fn Diary.cancel(edit self, whose: Whose) {
   (at, today) = (@bookings.find_last_where(it => it.whose == whose) else return, @today())
-  reply = @client(:lea).post_call(Server.time_off.cancel(@bookings[at].id))
-  is_allowed = @bookings[at].days.any(day => day >= today)
+  Booked { id, days, .. } = copy @bookings[at]
+  seen = BookedDates {
+    id,
+    first: march(1) + (days.first() else 0),
+    last: march(1) + (days.last() else 0),
+  }
+
+  reply = @client(:lea).post_call(Server.time_off.cancel(Seen.of(seen)))
+  is_allowed = days.any(day => day >= today)
   expect reply.status() < 500 and (reply.status() == 200) == is_allowed
   if not is_allowed { return }
   @bookings[at].days.retain(day => day < today)

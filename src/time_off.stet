@@ -175,7 +175,7 @@ fn check_is_free(db: State, kind: TimeOff, first: Workday, last: Workday, held: 
   }
 }
 
-// A booking's dates, as its form opened with them.
+// A booking's dates, as someone was shown them when they pressed Change or Cancel.
 pub data BookedDates { id: Text, first: Workday, last: Workday }
 
 // Puts new dates in the place of a booking's own.
@@ -271,13 +271,23 @@ fn is_leavers(members: Members, kind: TimeOff) -> Bool {
 }
 
 // Frees the booking's days from today on.
-export mutation cancel(user: User, edit db: State, edit tx: Tx, id: Text) {
+export mutation cancel(user: User, edit db: State, edit tx: Tx, seen: Seen<BookedDates>) {
+  claim if fails { identical(db, old db) }
   claim if succeeds {
-    db.bookings.differs_only_at(old db.bookings, id)
-      and not (db.bookings.row(id) is some(left) and left.last >= db.calendar.today(tx.now))
+    db.bookings.differs_only_at(old db.bookings, seen.value.id)
+      and not (db.bookings.row(seen.value.id) is some(left)
+        and left.last >= db.calendar.today(tx.now))
   }
 
-  today = db.calendar.today(tx.now)
+  // Nobody cancels dates that they haven't seen, and nobody is refused those that they have.
+  claim succeeds
+    == ((old db).bookings.row(seen.value.id) is some(was)
+      and was.first == seen.value.first
+      and was.last == seen.value.last
+      and was.last >= (old db).calendar.today(tx.now)
+      and access.may_book(user, was.kind))
+
+  (id, today) = (copy seen.value.id, db.calendar.today(tx.now))
   booking = access.booking_to_edit(db, user, id)
   check_has_not_ended(booking, today)
   if booking.first < today {

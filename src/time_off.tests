@@ -55,7 +55,8 @@ test "a bad booking is refused whole, and only a lead can book for others" {
 
     for booking in bo.send(Server.time_off.upcoming()).bookings {
       expect not booking.may_cancel
-      expect bo.send(Server.time_off.cancel(booking.id)) fails e and e.kind is :forbidden
+      expect bo.send(Server.time_off.cancel(opened(bo, booking.id))) fails e
+        and e.kind is :forbidden
     }
 
     expect bo.send(Server.time_off.book_leave(ann_id, in_march(9), in_march(9))) fails e
@@ -73,7 +74,7 @@ test "only bookings of the same kind and person clash, and only on a weekday" {
     id = holiday(lead, "Founders' Day", 5, 5)
     expect holiday(lead, "Spring", 1, 12) fails e and e.message == "That overlaps another holiday."
     expect away(ann, 1, 31) fails e and e.message == overlaps_leave
-    expect ann.send(Server.time_off.cancel(id)) fails e and e.kind is :forbidden
+    expect ann.send(Server.time_off.cancel(opened(ann, id))) fails e and e.kind is :forbidden
     expect listed(ann) == [
       "Bo 2027-03-01 2027-03-31", "Ann 2027-03-04 2027-03-05",
       "Founders' Day 2027-03-05 2027-03-05", "Ann 2027-03-08 2027-03-12",
@@ -98,12 +99,14 @@ test "cancelling frees the days from today on, and an ended booking leaves the l
     (ended, begun, later) = (away(ann, 1, 1), away(ann, 2, 5), away(ann, 8, 9))
     wait(72h)
     expect listed(ann) == ["Ann 2027-03-02 2027-03-05", "Ann 2027-03-08 2027-03-09"]
-    for id in [begun, later] { ann.send(Server.time_off.cancel(id)) }
-    for id in [ended, begun] {
-      expect ann.send(Server.time_off.cancel(id)) fails e and e.message.contains("has ended")
+    gone = opened(ann, later)
+    for id in [begun, later] { ann.send(Server.time_off.cancel(opened(ann, id))) }
+    for (id, first, last) in [(ended, 1, 1), (begun, 2, 3)] {
+      seen = Seen.of(BookedDates { id, first: march(first), last: march(last) })
+      expect ann.send(Server.time_off.cancel(seen)) fails e and e.message.contains("has ended")
     }
 
-    expect ann.send(Server.time_off.cancel(later)) fails e and e.kind is :not_found
+    expect ann.send(Server.time_off.cancel(gone)) fails e and e.kind is :not_found
     expect listed(ann).is_empty() and stored_rows("bookings").size == 2
     _ = away(ann, 4, 9)
     kill()
@@ -122,7 +125,7 @@ test "a lead can't book for someone who isn't on the team, but can cancel a leav
         and e.message == "That person isn't on the team."
     }
 
-    lead.send(Server.time_off.cancel(id))
+    lead.send(Server.time_off.cancel(opened(lead, id)))
     expect listed(lead).is_empty()
   })
 }
@@ -132,7 +135,12 @@ test "setting the clock back doesn't reopen the days before a booking or a cance
     (ann, _) = invited("Ann")
     id = away(ann, 15, 15)
     wait(24h)
-    if each(false, true) { ann.send(Server.time_off.cancel(id)) } else { _ = away(ann, 9, 9) }
+    if each(false, true) {
+      ann.send(Server.time_off.cancel(opened(ann, id)))
+    } else {
+      _ = away(ann, 9, 9)
+    }
+
     move_clock(-24h)
     expect away(ann, 1, 1) fails e and e.message == has_closed_day
   })
@@ -151,7 +159,8 @@ test "of several people who book or cancel the same days at once, only one is sa
       expect bookings.count(reply => reply.contains("overlaps leave")) == 1
 
       id = copy ann.send(Server.time_off.upcoming()).bookings[0].id
-      cancellations = tasks.map_index(2, i => callers[i].post_call(Server.time_off.cancel(id)))
+      cancelling = Server.time_off.cancel(opened(ann, id))
+      cancellations = tasks.map_index(2, i => callers[i].post_call(cancelling))
       expect cancellations.map(reply => reply.status()).sorted() == [200, 404]
     })
   })
@@ -159,7 +168,7 @@ test "of several people who book or cancel the same days at once, only one is sa
 
 // ## Changing a booking
 
-// What the booking's form would open with.
+// What the page would send back, after a press on the booking's Change or Cancel.
 pub fn opened(reader: TestClient, id: Str) -> Seen<BookedDates> {
   booking = reader.send(Server.time_off.upcoming()).bookings.first_where(it => it.id == id)
     else panic("it isn't listed")
@@ -276,7 +285,7 @@ test "a disabled person's leave can only be cancelled" {
     }
 
     expect listed(lea) == ["Ann 2027-03-08 2027-03-10"]
-    lea.send(Server.time_off.cancel(id))
+    lea.send(Server.time_off.cancel(opened(lea, id)))
     expect listed(lea).is_empty()
   })
 }
@@ -298,7 +307,7 @@ test "a change from a form that's out of date is refused, unless it has the save
     // Cancelling one that has begun leaves its closed days behind.
     wait(8 * 24h)
     fresh = opened(ann, id)
-    lea.send(Server.time_off.cancel(id))
+    lea.send(Server.time_off.cancel(opened(lea, id)))
     expect save(ann, fresh, 8, 12) fails e and e.message == out_of_date
     expect listed(ann).is_empty()
   })
@@ -460,7 +469,7 @@ test "an open form is refused once someone else has changed or cancelled it" wit
     if each(false, true) { tab.click("Close") } else { tab.reload() }
     tab.click(label)
     expect dates_in(tab) == ["2027-03-08", "2027-03-12"]
-    lea.send(Server.time_off.cancel(id))
+    lea.send(Server.time_off.cancel(opened(lea, id)))
     wait(3s)
     save_in(tab, "2027-03-08", "2027-03-11")
     expect tab.is_visible("That booking has already been cancelled.")

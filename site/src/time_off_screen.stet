@@ -94,6 +94,10 @@ fn described(booking: ListedBooking, today: Workday) -> Text {
   "{what} from {short_date(booking.first, today)}"
 }
 
+fn dates_of(booking: ListedBooking) -> BookedDates {
+  BookedDates { id: booking.id, first: booking.first, last: booking.last }
+}
+
 fn cancel(booking: ListedBooking, today: Workday) {
   is_sure = await dialog.confirm(
     "Cancel {described(booking, today)}?",
@@ -103,15 +107,17 @@ fn cancel(booking: ListedBooking, today: Workday) {
     is_destructive: true,
   )
 
-  if is_sure { await Server.time_off.cancel(booking.id) }
+  // allow(unchecked-edit): `booking` is the row as it was at the press, which is what was asked about.
+  if is_sure {
+    await Server.time_off.cancel(calls.Seen.of(dates_of(booking)))
+  }
 }
 
 // It doesn't edit a Draft, which would take in someone else's change where this has to be refused.
 // Nor is its typing stored, so that it always opens with the booking's own dates.
 view ChangeDialog(booking: ListedBooking, today: Workday, on.close) {
   live title = "Change {described(booking, today)}"
-  live decision =
-    calls.deciding_on(BookedDates { id: booking.id, first: booking.first, last: booking.last })
+  live decision = calls.deciding_on(dates_of(booking))
 
   <dialog.Dialog aria-label={@title} on.close={on.close()}>
     <h2>{@title}</h2>
