@@ -38,6 +38,7 @@ One server is one team, and people get in only by invitation.
 22. A refused change leaves the booking just as it was.
 23. A note that was typed for one owner never reaches another without the lead being stopped first.
 24. No invitation can be accepted once its sender has been disabled or demoted. README.md has the limits of that.
+25. Cancel only removes a booking that has the dates that the person was shown.
 
 ## Other rules that a user would notice
 - A day ends at midnight in the team's time zone, which is UTC until a lead sets it.
@@ -62,7 +63,7 @@ One server is one team, and people get in only by invitation.
 - A person's days off are their leave and the team's holidays, and their other weekdays are working days. They may still post on a day off.
 - "Time off" lists every booking that hasn't ended, soonest first, by its first and last weekday. Leave has no reason, and a holiday has a name of up to 80 characters. A lead can book leave for anyone who could be handed a task.
 - A booking includes its first and last date, and weekends in it are ignored. It's refused whole if it has no weekday, includes a closed day, or has a last date more than 365 days after today's stand-up, even if that date is on a weekend. So is leave that shares a weekday with that person's other leave, and a holiday that shares one with another holiday. The form says why, and keeps what was typed.
-- Cancelling frees a booking's days from today on. Its closed days stay.
+- Cancelling frees a booking's days from today on. Its closed days stay. If either date differs from what the list showed when Cancel was pressed, nothing is cancelled, and the person is told that the booking has changed.
 - Whoever may cancel a booking may change its dates, unless it has ended or is a disabled person's leave. It stays the same person's, or keeps its name. The new dates are checked as a new booking's are, except for the days that it already has, and have to keep its closed days. The form says why they're refused, and keeps what was typed.
 - A change is refused if the booking has been cancelled since its form was opened, or no longer has the dates that the form opened with. It stays refused until the form is opened afresh. Saving the dates that a booking already has is fine.
 - An estimate uses up its author's working days from the post's day on, and finishes on their next working day after those. A 0 or a drop keeps its own day. A post and its preview say how many days off they allow for.

@@ -39,7 +39,7 @@ People book their leave on "Time off", and leads book the team's holidays. Eithe
 - Booking leave and then shortening or cancelling it pads an estimate, since the post keeps the finish date that allowed for it.
 - A sick day must be booked before it closes. After that it stays missing.
 - A booking that has begun keeps its closed days, so only its last day can be changed.
-- A form is out of date if the booking's dates differ from those that it opened with. So it doesn't notice a change that was changed back.
+- A form is out of date if the booking's dates differ from those that it opened with. So it doesn't notice a change that was changed back, and nor does Cancel.
 
 Older data opens as it was. Once a booking or a hand-over has been saved, going back to a release from before time off takes a backup.
 
@@ -94,12 +94,12 @@ These are proved of a request as it reaches the server. That the page sends what
 - A lead whose screen is up to date can tick off any open task that has slipped or is under "Stuck at almost done", and no other. A tick is only saved if the task still has the finish date and the owner that the request names, and its note is saved as it was sent. It can be undone on that day and no other (src/agenda.stet).
 - A name is only refused as taken if another account has it (src/names.stet).
 
-The next four are about time off (src/time_off.stet). That the right people are let through to book or change is only tested, apart from the rule about leads above. So is finding the last weekday of dates that end on a weekend.
+The next four are about time off (src/time_off.stet). That the right people are let through to book, change or cancel is only tested, apart from the rule about leads above. So is finding the last weekday of dates that end on a weekend.
 
 - A booking is saved just when it has a weekday, has no closed day, ends within 365 days of today, and doesn't overlap that person's other leave or, for a holiday, another holiday.
 - New dates for a booking are accepted just when it hasn't ended, and they have a weekday, end within 365 days, neither add nor free a closed day, and make no such overlap. They're also refused if the booking no longer has the dates that the form opened with, unless they're the ones that it has now. That no other form is refused as out of date is only tested.
 - A refused change alters nothing. One that's saved gives the booking the weekdays that were sent, and keeps its person or name.
-- A cancelled booking has no days left from today on, even if someone has just changed its dates (REVIEWS.md). Booking, changing and cancelling each touch no other booking.
+- A booking that hasn't ended is cancelled just when it still has both of the dates that the request names, and the caller may book it. It then has no days left from today on, and a refusal alters nothing. Booking, changing and cancelling each touch no other booking.
 
 ### Notes
 

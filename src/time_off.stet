@@ -289,6 +289,11 @@ export mutation cancel(user: User, edit db: State, edit tx: Tx, seen: Seen<Booke
 
   (id, today) = (copy seen.value.id, db.calendar.today(tx.now))
   booking = access.booking_to_edit(db, user, id)
+  seen.check_unchanged(
+    BookedDates { id, first: booking.first, last: booking.last },
+    message: "That booking has changed since you saw it. Look again.",
+  )
+
   check_has_not_ended(booking, today)
   if booking.first < today {
     db.bookings.put(id, Booking { ..booking, last: today - 1 })

@@ -345,6 +345,45 @@ test "of two changes at once to one booking, or onto one day, only one is saved"
   })
 }
 
+const has_changed = "That booking has changed since you saw it. Look again."
+
+test "leave or a holiday is only cancelled while it has both of the dates that were shown" {
+  play(() => {
+    ((ann, _), (lea, _)) = (invited("Ann"), invited("Lea", :lead))
+    id = if each(false, true) { holiday(lea, "Fair", 8, 10) } else { away(ann, 8, 10) }
+    cancelling = Server.time_off.cancel(opened(lea, id))
+    for (first, last) in [(9, 10), (8, 9), (22, 26)] {
+      change_to(lea, id, first, last)
+      rows = stored_rows("bookings")
+      expect lea.send(cancelling) fails e and e.message == has_changed
+      expect stored_rows("bookings") == rows
+    }
+
+    change_to(lea, id, 8, 10)
+    lea.send(cancelling)
+    expect stored_rows("bookings").is_empty()
+  })
+}
+
+test "of a change and a cancellation at once, only one is saved" {
+  play(() => {
+    simulate(only: [], () => {
+      ((ann, _), lead) = (invited("Ann"), signed_in("admin"))
+      seen = opened(ann, away(ann, 8, 10))
+      replies = tasks.map_index(2, i => match i {
+        0 => ann.post_call(Server.time_off.change(seen, in_march(22), in_march(26)))
+        else => lead.post_call(Server.time_off.cancel(seen))
+      })
+
+      if replies[0].status() == 200 {
+        expect replies[1].contains(has_changed) and listed(ann) == ["Ann 2027-03-22 2027-03-26"]
+      } else {
+        expect replies.map(reply => reply.status()) == [404, 200] and listed(ann).is_empty()
+      }
+    })
+  })
+}
+
 // ## Through the page
 
 fn book_in(tab: BrowserTab, form: Str, first: Str, last: Str) {
@@ -476,8 +515,6 @@ test "an open form is refused once someone else has changed or cancelled it" wit
     expect dates_in(tab) == ["2027-03-08", "2027-03-11"] and stored_rows("bookings").is_empty()
   })
 }
-
-const has_changed = "That booking has changed since you saw it. Look again."
 
 test "a booking that changes while Cancel is asking isn't cancelled" with test_tabs {
   set_time_limit(120s)
