@@ -9,7 +9,7 @@ import ./people { invited }
 import ./rows { DaysLeft, Title }
 import ./standup { added, amend, fill_in, in_card, say }
 import ./task_details
-import ./time_off
+import ./time_off { away, change_to, opened }
 import ./team { busy_team, dot_on, drawn }
 
 with scenarios
@@ -589,5 +589,44 @@ test "a stuck task that goes quiet is on both lists" with test_tabs {
     expect tab.texts(css(".quiet a")) == ["Search"]
     tab.click("Tick off Search")
     expect tab.count(css(".stuck")) == 0 and tab.texts(css(".quiet a")) == ["Search"]
+  })
+}
+
+// ## Well ahead
+
+test "a task whose leave no longer applies is seen the next day" with test_tabs {
+  set_time_limit(120s)
+  play(() => {
+    ((ann, ann_id), (bo, bo_id), (lea, _)) = (invited("Ann"), invited("Bo"), invited("Lea", :lead))
+    (leave, id) = (away(ann, 3, 31), added(ann, "Search", 1, 3))
+    wait(24h)
+    how = each("handed over", "cancelled", "shortened")
+    match how {
+      "handed over" => _ = ann.send(Server.task_details.hand_over(id, calls.Edit.of(ann_id, bo_id)))
+      "cancelled" => ann.send(Server.time_off.cancel(opened(ann, leave)))
+      else => change_to(ann, leave, 31, 31)
+    }
+
+    owner = if how == "handed over" { bo } else { ann }
+    say(owner, id, 2, 3)
+    tab = lea.open_tab("/agenda")
+    expect not tab.screen().contains("Nothing to talk over")
+    expect tab.texts(css(".ahead :is(h2, .task-title, .movement)")) == [
+      "Well ahead",
+      "Search",
+      "Moved from Fri, Apr 2 to Fri, Mar 5 since it was first posted, on Mon, Mar 1.",
+    ]
+    expect tab.texts(css(".ahead .badge")) == ["Gained 20 days"]
+
+    tick = Server.agenda.tick_off(topic_of(owner.send(Server.task_details.get(id)).card), none)
+    expect owner.send(tick) fails e and e.kind is :forbidden
+    tab.click("Tick off Search")
+    expect not tab.is_visible("Well ahead") and tab.has_text(css(".empty"), "Nothing to talk over.")
+    expect tab.has_text(css(".discussed small"), "slip now counts from Fri, Mar 5")
+    tab.close()
+
+    wait(24h)
+    say(owner, id, 3, 3)
+    expect on_agenda(lea) == ["Search +1"]
   })
 }
