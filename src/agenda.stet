@@ -39,6 +39,8 @@ export query current(lead: Staff, db: State, now: Now) -> Agenda {
     hides_none_almost_done(db, result.today, result.stuck)
   }
 
+  claim if succeeds and history.tasks_match_posts(db) { hides_no_week_in_hand(db, result) }
+
   (user, today) = (User.of_staff(lead), db.calendar.today(now))
   open = cards_of(db, user, today, access.open_tasks(db, user))
   prove if history.tasks_match_posts(db) {
@@ -135,6 +137,19 @@ spec fn hides_none_almost_done(db: State, today: Workday, listed: [Card]) -> Boo
         actual.slip > 0
           or (any card in listed { card.id == id })
           or (actual.baseline.was_discussed and actual.finish == actual.baseline.finish)
+      }
+    }
+  }
+}
+
+// However a task came by its gain, it can't stall for a week unseen.
+spec fn hides_no_week_in_hand(db: State, shown: Agenda) -> Bool {
+  every id: Text {
+    every actual: Progress {
+      if history.has_right_slip(db, id, actual)
+          and actual.status is :open
+          and actual.finish + 5 <= actual.baseline.finish {
+        any card in shown.stuck { card.id == id }
       }
     }
   }

@@ -83,6 +83,10 @@ fn Page.is_stuck(self) -> Bool {
   @almost_done_days() > 0 and not @is_slipping() and @talks.last()?.finish != @finish()
 }
 
+fn Page.is_well_ahead(self) -> Bool {
+  @latest().days_left > 0 and -@slip() >= 5 and not @is_stuck()
+}
+
 fn Page.quiet_days(self) -> Int { @missing.count(day => day > @latest().day) }
 
 data Diary {
@@ -340,7 +344,7 @@ fn Diary.tick(edit self, job: Job) {
   }
 
   reply = @client(:lea).post_call(Server.agenda.tick_off(Seen.of(topic), "Keep going."))
-  is_allowed = page.is_slipping() or page.is_stuck()
+  is_allowed = page.is_slipping() or page.is_stuck() or page.is_well_ahead()
   expect reply.status() < 500 and (reply.status() == 200) == is_allowed
   if not is_allowed { return }
   @pages[Int(job)].talks.push(Talked { day: today, finish: page.finish(), owner: page.owner })
