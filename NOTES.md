@@ -48,12 +48,13 @@ One server is one team, and people get in only by invitation.
 - Posting 0 closes a task as done, and its owner can also close it as dropped. A new estimate reopens it, and the days in between aren't missing. Its slip is still counted from its last discussion or first post.
 - Correcting a task's first post isn't a slip, and dropping a task takes the place of that day's post. If that was its first, slip is counted from the estimate that reopens it.
 - Of two tasks that have slipped equally, the one that has waited longer for a discussion comes first.
-- Only a task that has slipped, or is on the agenda's "Stuck at almost done", can be ticked off. Either tick is a discussion. Any lead can undo a tick on the day that it was made, which deletes its note.
+- Only a task that has slipped, or is on the agenda's "Stuck at almost done" or "Well ahead", can be ticked off. Each such tick is a discussion. Any lead can undo a tick on the day that it was made, which deletes its note.
 - A tick is refused once if the task was handed over after the lead saw it, however long they wait and whatever else they press. The form keeps what was typed, and they can then tick again. After a reload or Back, a note that was typed before a hand-over is only quoted, and isn't put back in the form.
 - A task can only be handed to someone who has accepted their invitation and isn't disabled. If it already has today's post, they start at the next stand-up.
 - A task is marked "almost done" once its posts have said one or two days left over three or more weekdays, not counting those that show as off. A discussion doesn't clear that.
 - The agenda's "Stuck at almost done" has every such task that hasn't slipped, except one whose finish date is the one last discussed. The one that's been almost done longest is first, and of two that tie, the older task. A quiet one is under "Gone quiet" too. The board's filter of that name has all the tasks that are marked.
-- The agenda says "Nothing to talk over" only when no task has slipped and that list is empty.
+- "Well ahead" comes after that list, and is hidden when it's empty. It has every open task that has gained five or more days, unless it's on the stuck list. The biggest gain is first, and of two that tie, the older task. Each shows its gain and both finish dates.
+- The agenda says "Nothing to talk over" only when no task has slipped and both of those lists are empty.
 - A task is quiet while it has missing days since its latest post, and the count is of those. So one that was quiet before its owner's leave stays quiet through it.
 - The list of closed tasks has the latest 500. Older ones keep their addresses.
 - That list and its filter name whoever made the post that closed the task, done or dropped. A closed task can be handed over, so that someone else can reopen it. The other screens name its present owner.
@@ -72,7 +73,7 @@ One server is one team, and people get in only by invitation.
 - While its owner is off today, an open task says when they're back, which is their next working day. It's left out of "still to post" and "No post yet today". Their own stand-up then says "You're off today".
 
 ### The owner's decisions, and their limits
-- **A correction doesn't move the date that was discussed.** So it can put a task back on the agenda, or show it as having gained. If Ann types 22 for 2, is ticked off and corrects it, her task won't slip for four weeks, unless a lead undoes that tick on the day or ticks it off again from "Stuck at almost done". That list only catches one or two days left, so a task that keeps saying three stays off the agenda until it slips.
+- **A correction doesn't move the date that was discussed.** So it can put a task back on the agenda, or show it as having gained. If Ann types 22 for 2, is ticked off and corrects it, her task won't slip for four weeks, unless a lead undoes that tick on the day or ticks it off again. It's under "Well ahead" for that, while its gain is five days or more.
 - **A lead may take over anyone's task,** since a leaver's would otherwise stay open for good. So a lead can take Ann's task, post on it in their own name and hand it back, and she can't post on it that day. Hand-overs aren't shown, and need no consent.
 - **A lead can cancel a leaver's leave,** since nobody else could take it off the list. They can't book for a leaver, or change their dates.
 - **A booking, a change of its dates, a cancellation or a hand-over closes the days before it,** as a post does, or setting the clock back would let one change what a closed day shows. So one that's saved under a fast clock also keeps the team on that day.

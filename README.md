@@ -1,6 +1,6 @@
 # Still Two Days Left
 
-A daily stand-up for one team. Each morning, people post a sentence about each of their open tasks and the working days that it still needs. The app draws the finish date that every post implies, so a healthy task stays level and one that's always "two days left" climbs. The lead gets an agenda of the five tasks that have slipped most since they were last discussed, and of those that are stuck at almost done without slipping, and ticks them off. Finish dates allow for leave and holidays. [NOTES.md](NOTES.md) has the rules, and the owner's decisions with their limits.
+A daily stand-up for one team. Each morning, people post a sentence about each of their open tasks and the working days that it still needs. The app draws the finish date that every post implies, so a healthy task stays level and one that's always "two days left" climbs. The lead gets an agenda of the five tasks that have slipped most since they were last discussed, of those that are stuck at almost done without slipping, and of those that are well ahead, and ticks them off. Finish dates allow for leave and holidays. [NOTES.md](NOTES.md) has the rules, and the owner's decisions with their limits.
 
 ## Starting it
 
@@ -11,6 +11,10 @@ Open http://127.0.0.1:8080 and sign in with those. Give your name on your accoun
     stet prove --thorough             # proves the claims
     stet test --thorough --scripts    # runs the tests, which need Node 22.15 or later and Chromium
     stet accept                       # records the saved types, after they change
+
+## Well ahead
+
+A task that has gained days can stall for as many before it slips, as when its estimate allowed for leave and it was then handed over. So the agenda lists a gain of five or more days under "Well ahead", and once a lead has ticked it off, slip counts from the new date. A smaller gain can still hide up to four days. So can a larger one that nobody ticks off before it has shrunk to four.
 
 ## Invitations
 
@@ -36,7 +40,7 @@ A change of name or an invitation is refused if it would give someone the name o
 People book their leave on "Time off", and leads book the team's holidays. Either can be changed or cancelled there until it ends. An estimate skips its author's days off, and one that has no post shows as off instead of missing. That has limits:
 
 - Nobody approves leave.
-- Booking leave and then shortening or cancelling it pads an estimate, since the post keeps the finish date that allowed for it.
+- Booking leave and then shortening or cancelling it pads an estimate, since the post keeps the finish date that allowed for it. The next post then shows a gain, which is under "Well ahead" if it's five days or more.
 - A sick day must be booked before it closes. After that it stays missing.
 - A booking that has begun keeps its closed days, so only its last day can be changed.
 - A form is out of date if the booking's dates differ from those that it opened with. So it doesn't notice a change that was changed back, and nor does Cancel.
@@ -83,7 +87,8 @@ These are proved of the code that works them out (src/cards.stet, src/progress.s
 
 - The agenda has up to five open tasks that have slipped, with the worst first. One is only left off for five that have slipped at least as much (src/agenda.stet). Of two on it that tie, the one that has waited longer is first (src/ranking.stet).
 - "Stuck at almost done" has just the open tasks that are almost done, haven't slipped and don't have the finish date that was last discussed. The longest stuck is first. That the older of two that tie is first is only tested.
-- No task is on either list twice, so long as the store lists each open task once, which is only tested.
+- "Well ahead" has just the open tasks that have gained five or more days and aren't stuck. The biggest gain is first. That the older of two that tie is first is only tested.
+- No task is on any of those lists twice, so long as the store lists each open task once, which is only tested.
 - Each task on the closed list has no days left in its latest post, and is listed under that post's author. Its first estimate and lateness are those of its posts, and "Took" leaves out the days that show as off. Handing it over doesn't change its row (src/closed_tasks.stet). That the list then has the same tasks in the same order is only tested.
 
 ### What a request does
@@ -91,7 +96,7 @@ These are proved of the code that works them out (src/cards.stet, src/progress.s
 These are proved of a request as it reaches the server. That the page sends what the person really saw is only tested. So is that it stops a note that was typed for an earlier owner.
 
 - An owner's first post of the day is accepted, unless the task already has a later one. That post, a new task and a drop are each saved as they were sent. A correction has its finish date worked out again, but that it saves what was typed is only tested (src/standup.stet).
-- A lead whose screen is up to date can tick off any open task that has slipped or is under "Stuck at almost done", and no other. A tick is only saved if the task still has the finish date and the owner that the request names, and its note is saved as it was sent. It can be undone on that day and no other (src/agenda.stet).
+- A lead whose screen is up to date can tick off any open task that has slipped or is under "Stuck at almost done" or "Well ahead", and no other. A tick is only saved if the task still has the finish date and the owner that the request names, and its note is saved as it was sent. It can be undone on that day and no other (src/agenda.stet).
 - A name is only refused as taken if another account has it (src/names.stet).
 
 The next four are about time off (src/time_off.stet). That the right people are let through to book, change or cancel is only tested, apart from the rule about leads above. So is finding the last weekday of dates that end on a weekend.

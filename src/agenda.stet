@@ -16,6 +16,7 @@ pub data Agenda {
   to_discuss: List<Card>,
   left_off: Int,  // how many more have slipped
   stuck: List<Card>,
+  well_ahead: List<Card>,
   discussed: List<Card>,
   quiet: List<Card>,
 }
@@ -26,7 +27,9 @@ pub data Topic { id: Text, owner_id: Text, finish: Workday, slip: Int }
 export query current(lead: Staff, db: State, now: Now) -> Agenda {
   claim succeeds and are_slipping_worst_first(db, result.to_discuss)
   claim if succeeds and access.open_tasks(db, User.of_staff(lead)).all_distinct(row => row.0) {
-    result.to_discuss.all_distinct(card => card.id) and result.stuck.all_distinct(card => card.id)
+    result.to_discuss.all_distinct(card => card.id)
+      and result.stuck.all_distinct(card => card.id)
+      and result.well_ahead.all_distinct(card => card.id)
   }
 
   claim if succeeds and history.tasks_match_posts(db) {
@@ -39,6 +42,7 @@ export query current(lead: Staff, db: State, now: Now) -> Agenda {
     hides_none_almost_done(db, result.today, result.stuck)
   }
 
+  claim succeeds and are_well_ahead_furthest_first(db, result.today, result.well_ahead)
   claim if succeeds and history.tasks_match_posts(db) { hides_no_week_in_hand(db, result) }
 
   (user, today) = (User.of_staff(lead), db.calendar.today(now))
@@ -94,6 +98,7 @@ export query current(lead: Staff, db: State, now: Now) -> Agenda {
     left_off: open.count(ranking.has_slipped) - to_discuss.size,
     to_discuss,
     stuck,
+    well_ahead: ranking.furthest_ahead(open),
     discussed: cards_of(db, user, today, access.discussed_on(db, user, today)),
     quiet: quiet.sorted_by(card => -card.progress.quiet_days),
   }
@@ -142,6 +147,14 @@ spec fn hides_none_almost_done(db: State, today: Workday, listed: [Card]) -> Boo
   }
 }
 
+spec fn are_well_ahead_furthest_first(db: State, today: Workday, listed: [Card]) -> Bool {
+  (every card in listed { is_well_ahead(db, card.id, today, card.progress) })
+    and every i in 1..listed.size {
+      (above, below) = (listed[i - 1].progress.slip, listed[i].progress.slip)
+      above < below or (above == below and listed[i - 1].id <= listed[i].id)
+    }
+}
+
 // However a task came by its gain, it can't stall for a week unseen.
 spec fn hides_no_week_in_hand(db: State, shown: Agenda) -> Bool {
   every id: Text {
@@ -149,7 +162,8 @@ spec fn hides_no_week_in_hand(db: State, shown: Agenda) -> Bool {
       if history.has_right_slip(db, id, actual)
           and actual.status is :open
           and actual.finish + 5 <= actual.baseline.finish {
-        any card in shown.stuck { card.id == id }
+        (any card in shown.stuck { card.id == id })
+          or any card in shown.well_ahead { card.id == id }
       }
     }
   }
@@ -165,8 +179,17 @@ spec fn is_stuck(db: State, id: Str, today: Workday, actual: Progress) -> Bool {
     and (actual.slip < 0 or (actual.slip == 0 and not actual.baseline.was_discussed))
 }
 
+spec fn is_well_ahead(db: State, id: Str, today: Workday, actual: Progress) -> Bool {
+  history.has_right_slip(db, id, actual)
+    and actual.status is :open
+    and actual.slip <= -5
+    and not is_stuck(db, id, today, actual)
+}
+
 spec fn needs_a_talk(db: State, id: Str, today: Workday, actual: Progress) -> Bool {
-  is_slipping(db, id, actual) or is_stuck(db, id, today, actual)
+  is_slipping(db, id, actual)
+    or is_stuck(db, id, today, actual)
+    or is_well_ahead(db, id, today, actual)
 }
 
 // If the estimate has changed since the lead saw it, a tick would forgive a slip that nobody has
@@ -202,7 +225,7 @@ export mutation tick_off(lead: Staff, edit db: State, edit tx: Tx, seen: Seen<To
 
   (user, today, id) = (User.of_staff(lead), db.calendar.today(tx.now), seen.value.id)
   card = card_of(db, user, today, id, access.task_to(db, user, :read, id))
-  if not (ranking.has_slipped(card) or ranking.is_stuck(card)) {
+  if not (ranking.has_slipped(card) or ranking.is_stuck(card) or ranking.is_well_ahead(card)) {
     fail calls.invalid(
       "That task is off the agenda now. It's been ticked off, closed or caught up."
     )

@@ -630,3 +630,64 @@ test "a task whose leave no longer applies is seen the next day" with test_tabs 
     expect on_agenda(lea) == ["Search +1"]
   })
 }
+
+fn ahead_list(lead: TestClient) -> List<Text> {
+  lead.send(Server.agenda.current()).well_ahead.map(card => "{card.title} {-card.progress.slip}")
+}
+
+test "gains of five days or more are listed, biggest first, until they close or are stuck" {
+  play(() => {
+    (ann, lead) = (joined("ann"), signed_in("admin"))
+    tasks_said: [(Title, DaysLeft, DaysLeft)] = [
+      ("A", 10, 5), ("B", 10, 4), ("C", 12, 6), ("D", 12, 3), ("E", 20, 2),
+    ]
+    ids = tasks_said.map(((title, first, _)) => added(ann, title, 1, first))
+    wait(24h)
+    for i, (_, _, second) in reverse tasks_said { say(ann, ids[i], 2, second) }
+    expect ahead_list(lead) == ["E 17", "D 8", "B 5", "C 5"]
+    four_ahead = topic_of(lead.send(Server.task_details.get(ids[0])).card)
+    expect lead.send(Server.agenda.tick_off(four_ahead, none)) fails e
+      and e.message.contains("off the agenda")
+
+    wait(24h)
+    say(ann, ids[3], 3, 0)
+    say(ann, ids[4], 3, 2)
+    expect ahead_list(lead) == ["E 16", "B 5", "C 5"]
+    wait(24h)
+    say(ann, ids[4], 4, 2)
+    expect ahead_list(lead) == ["B 5", "C 5"] and stuck_list(lead) == ["E for 3"]
+  })
+}
+
+test "every task that's well ahead is listed, and of those that tie the older is first" {
+  play(() => {
+    owners = [joined("ann"), joined("bo")]
+    ids = List.filled_by(7, i => added(owners[i % 2], "Task {i}", 1, 10))
+    wait(24h)
+    for i, id in reverse ids { say(owners[i % 2], id, 2, 3) }
+    expect ahead_list(signed_in("admin")) == List.filled_by(7, i => "Task {i} 6")
+  })
+}
+
+test "a task that's well ahead comes after the stuck ones, and shows its gain while it's quiet"
+    with test_tabs {
+  set_time_limit(120s)
+  play(() => {
+    ann = joined("Ann")
+    id = added(ann, "Billing", 1, 30)
+    _ = padded_task(ann)
+    say(ann, id, 5, 10)
+    wait(4 * 24h)
+    tab = signed_in("admin").open_tab("/agenda")
+    expect tab.texts(css("main h2"))
+      == ["Stuck at almost done", "Well ahead", "Talked over today", "Gone quiet"]
+    expect tab.texts(css(".ahead .badge")) == ["No post for 1 day", "Gained 16 days"]
+
+    tab.type(in_card("Billing", "[name=note]"), "Ten it is.")
+    tab.click("Tick off Billing")
+    expect tab.is_visible("“Ten it is.”") and not tab.is_visible("Well ahead")
+    tab.click("Undo Billing")
+    tab.click("Undo it")
+    expect tab.texts(css(".ahead .task-title")) == ["Billing"]
+  })
+}

@@ -399,6 +399,10 @@ fn Diary.compare(self) {
   expect current.stuck.map(it => (copy it.id, it.progress.almost_done_days))
     == stuck.map(it => (copy it.id, it.almost_done_days()))
 
+  ahead = @pages.filter(page => page.is_well_ahead()).sorted_by(page => page.slip())
+  expect current.well_ahead.map(it => (copy it.id, it.progress.slip))
+    == ahead.map(it => (copy it.id, it.slip()))
+
   listed = @client(:ann).send(Server.closed_tasks.latest())
   closed = @pages.filter(page => page.latest().days_left == 0)
   expect listed.map(it => (copy it.id, copy it.closed_by)).sorted()

@@ -50,3 +50,18 @@ pub fn longest_stuck(cards: [Card]) -> List<Card> {
 
   cards.filter(is_stuck).sorted_by(card => (-i128(card.progress.almost_done_days), copy card.id))
 }
+
+const big_gain = 5
+
+// A task that has gained days can stall for as many before it slips.
+pub fn is_well_ahead(card: Card) -> Bool {
+  card.progress.status is :open and card.progress.slip <= -big_gain and not is_stuck(card)
+}
+
+// Of two tasks that have gained equally, the older is first.
+pub fn furthest_ahead(cards: [Card]) -> List<Card> {
+  claim every card in cards { result.has(card) == is_well_ahead(card) }
+  claim if cards.all_distinct(card => card.id) { result.all_distinct(card => card.id) }
+
+  cards.filter(is_well_ahead).sorted_by(card => (card.progress.slip, copy card.id))
+}

@@ -21,7 +21,9 @@ view AgendaScreen() at "/agenda" in Shell {
       <p>"The tasks that have slipped most since they were last discussed"</p>
     </hgroup>
   </header>
-  if @current.to_discuss.is_empty() and @current.stuck.is_empty() {
+  if @current.to_discuss.is_empty()
+      and @current.stuck.is_empty()
+      and @current.well_ahead.is_empty() {
     <p class="empty">
       "Nothing to talk over. No open task has slipped since it was last discussed."
     </p>
@@ -40,6 +42,9 @@ view AgendaScreen() at "/agenda" in Shell {
   }
   if not @current.stuck.is_empty() {
     <StuckTasks cards={@current.stuck} today={@current.today}/>
+  }
+  if not @current.well_ahead.is_empty() {
+    <TasksWellAhead cards={@current.well_ahead} today={@current.today}/>
   }
   <div class="columns">
     <DiscussedToday cards={@current.discussed} today={@current.today}/>
@@ -80,6 +85,31 @@ view StuckTasks(cards: List<Card>, today: Workday) {
       for card in cards {
         <article class="card task stack" aria-label={card.title}>
           <Heading card={card} today={today}/>
+          <LatestPost card={card} today={today}/>
+          <LatestNote card={card} today={today}/>
+          <TickForm card={card}/>
+        </article>
+      }
+    </div>
+  </section>
+}
+
+view TasksWellAhead(cards: List<Card>, today: Workday) {
+  <section class="ahead">
+    <h2>"Well ahead"</h2>
+    <p class="muted">
+      "These could stall for a week or more without slipping. Tick one off to count from its new date."
+    </p>
+    <div class="columns">
+      for card in cards {
+        <article class="card task stack" aria-label={card.title}>
+          <Heading card={card} today={today}/>
+          <div class="row">
+            <span class="badge success">
+              <Icon name={icons.trending_down}/>"Gained {days(-card.progress.slip)}"
+            </span>
+            <span class="movement">{movement(card, today)}</span>
+          </div>
           <LatestPost card={card} today={today}/>
           <LatestNote card={card} today={today}/>
           <TickForm card={card}/>
