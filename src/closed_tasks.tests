@@ -1,12 +1,14 @@
 import calls { Edit }
 import test_tabs { css }
-import server/scenarios { wait }
+import server/scenarios { TestClient, wait }
 import ../share/workdays { march }
 import ./account { joined }
 import ./main { play }
 import ./people { invited }
+import ./rows { DaysLeft }
 import ./standup { added, in_card, say }
 import ./task_details
+import ./time_off { away }
 
 test "closed tasks are listed with how they turned out, latest first" with scenarios, test_tabs {
   set_time_limit(120s)
@@ -105,5 +107,48 @@ test "someone who posts 0 on a closed task can't add days to another's record" w
     say(bo, id, 3, 0)
     row = copy ann.send(Server.closed_tasks.latest())[0]
     expect row.closed_by == "Bo" and row.slip == 1
+  })
+}
+
+fn outcomes(reader: TestClient) -> List<(Int?, Int?)> {
+  reader.send(Server.closed_tasks.latest()).map(it => (it.took, it.slip))
+}
+
+test "a reopened task didn't take the days that it was closed" with scenarios, test_tabs {
+  set_time_limit(120s)
+  play(() => {
+    ann = joined("Ann")
+    if each(true, false) { _ = away(ann, 8, 19) }
+    id = added(ann, "Search", 1, 2)
+    for (date, days_left) in [(2, DaysLeft(1)), (3, DaysLeft(0))] {
+      wait(24h)
+      say(ann, id, date, days_left)
+    }
+
+    expect outcomes(ann) == [(2, 0)]
+    wait(19 * 24h)
+    say(ann, id, 22, 1)
+    wait(24h)
+    say(ann, id, 23, 0)
+    expect ann.open_tab("/closed").texts(css("tbody tr > :nth-child(n + 6)"))
+      == ["3 days", "14 days late"]
+  })
+}
+
+test "a task took its missing days, but not those after a drop or before a second 0"
+    with scenarios {
+  play(() => {
+    ann = joined("Ann")
+    (_, id) = (away(ann, 9, 9), added(ann, "Search", 1, 1))
+    wait(24h)
+    ann.send(Server.standup.drop_task(id, march(2), "Nobody needs it."))
+    wait(72h)
+    say(ann, id, 5, 3)
+    wait(5 * 24h)
+    say(ann, id, 10, 0)
+    expect outcomes(ann) == [(3, 6)]
+    wait(48h)
+    say(ann, id, 12, 0)
+    expect outcomes(ann) == [(3, 8)]
   })
 }
