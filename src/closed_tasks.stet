@@ -83,8 +83,7 @@ spec fn is_outcome(db: State, id: Str, row: ClosedTask) -> Bool {
           row.first_estimate == first.days_left
         })
         and if actual.status is :done {
-          row.slip == actual.total_slip
-            and row.took == history.days_counted(db, id, last, first.day, last)
+          row.slip == actual.total_slip and row.took == history.days_open(db, id, first.day, last)
         } else {
           row.slip is none and row.took is none
         }

@@ -128,6 +128,28 @@ pub spec fn days_counted(db: State, id: Str, today: Workday, first: Workday, las
     .count(it => workdays.is_working(it, day => shows_as_off(db, id, today, day)))
 }
 
+// Counts in the same way, but only the days that ended with the task open.
+pub spec fn days_open(db: State, id: Str, first: Workday, last: Workday) -> Int {
+  range_list(first, last)
+    .count(it => Workday.of(it) is some(day) and counts_as_open(db, id, last, day))
+}
+
+pub spec fn counts_as_open(db: State, id: Str, today: Workday, day: Workday) -> Bool {
+  ended_open(db, id, day) and not shows_as_off(db, id, today, day)
+}
+
+// By the end of `day`, the task's latest post had days left.
+spec fn ended_open(db: State, id: Str, day: Workday) -> Bool {
+  any last: Workday {
+    last <= day
+      and post_on(db, id, last) is some(post)
+      and post.entry.days_left > 0
+      and every other: Workday {
+        if last < other <= day { not has_post(db, id, other) }
+      }
+  }
+}
+
 // An earlier post had days left, and there's been none since, up to the end of `day`.
 pub spec fn was_skipped(db: State, id: Str, day: Workday) -> Bool {
   any last: Workday {

@@ -69,6 +69,13 @@ fn Page.days_since(self, post: Said) -> Int {
   @latest().day - post.day - @off.count(day => post.day < day < @latest().day)
 }
 
+// Goes through the days one by one, and asks what the latest post was as each ended.
+fn Page.took(self) -> Int {
+  List.filled_by(@latest().day, day => day).count(day => {
+    @posts.last_where(post => post.day <= day)?.days_left != 0 and not @off.has(day)
+  })
+}
+
 fn Page.almost_done_days(self) -> Int {
   var days = 0
   for post in reverse @posts {
@@ -408,7 +415,7 @@ fn Diary.compare(self) {
   expect listed.map(it => (copy it.id, copy it.closed_by)).sorted()
     == closed.map(it => (copy it.id, Text(it.latest().author.name)))
   for page in closed {
-    took: Int? = if page.latest().is_dropped { none } else { page.days_since(page.first()) }
+    took: Int? = if page.latest().is_dropped { none } else { page.took() }
     expect listed.any(row => row.id == page.id and row.took == took)
   }
 }
