@@ -57,6 +57,7 @@ One server is one team, and people get in only by invitation.
 - The agenda says "Nothing to talk over" only when no task has slipped and both of those lists are empty.
 - A task is quiet while it has missing days since its latest post, and the count is of those. So one that was quiet before its owner's leave stays quiet through it.
 - The list of closed tasks has the latest 500. Older ones keep their addresses.
+- That list's "Took" counts the weekdays that ended with the task open, leaving out those that show as off. "Finished" compares the day that it last closed with its first estimate, so it does count the days that it was closed.
 - That list and its filter name whoever made the post that closed the task, done or dropped. A closed task can be handed over, so that someone else can reopen it. The other screens name its present owner.
 - A date outside the year of today's stand-up shows its year. A chart's day axis names the months.
 

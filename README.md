@@ -89,7 +89,7 @@ These are proved of the code that works them out (src/cards.stet, src/progress.s
 - "Stuck at almost done" has just the open tasks that are almost done, haven't slipped and don't have the finish date that was last discussed. The longest stuck is first. That the older of two that tie is first is only tested.
 - "Well ahead" has just the open tasks that have gained five or more days and aren't stuck. The biggest gain is first. That the older of two that tie is first is only tested.
 - No task is on any of those lists twice, so long as the store lists each open task once, which is only tested.
-- Each task on the closed list has no days left in its latest post, and is listed under that post's author. Its first estimate and lateness are those of its posts, and "Took" leaves out the days that show as off. Handing it over doesn't change its row (src/closed_tasks.stet). That the list then has the same tasks in the same order is only tested.
+- Each task on the closed list has no days left in its latest post, and is listed under that post's author. Its first estimate and lateness are those of its posts, and "Took" is the weekdays since that estimate that ended with the task open and don't show as off. Handing it over doesn't change its row (src/closed_tasks.stet). That the list then has the same tasks in the same order is only tested.
 
 ### What a request does
 

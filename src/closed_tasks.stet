@@ -12,8 +12,8 @@ import ./rows { Task }
 import ./state { State }
 import ./task_details
 
-// The numbers are in weekdays, and `took` leaves out those that show as off. A dropped task has no
-// finish date, so it has no `took` or `slip`.
+// The numbers are in weekdays. `took` has those that ended with the task open, and don't show as
+// off. A dropped task has no finish date, so it has no `took` or `slip`.
 pub data ClosedTask {
   id: Text,
   title: Text,
@@ -48,8 +48,15 @@ fn outcome_of(db: State, user: User, id: Str, task: Task) -> ClosedTask {
 
   card = card_without_notes(db, user, task.last_posted, id, task)
   (first, is_done) = (card.progress.first, card.progress.status is :done)
-  prove history.days_counted(db, id, task.last_posted, first.day, task.last_posted)
-    == progress.counted(first.day, task.last_posted, card.progress.off)
+  prove every day: Workday {
+    if day < task.last_posted {
+      history.counts_as_open(db, id, task.last_posted, day)
+        == progress.was_open(card.posts, card.progress.missing, day)
+    }
+  }
+
+  prove history.days_open(db, id, first.day, task.last_posted)
+    == progress.counted_open(card.posts, card.progress.missing, first.day, task.last_posted)
   ClosedTask {
     id,
     title: card.title,
@@ -58,7 +65,7 @@ fn outcome_of(db: State, user: User, id: Str, task: Task) -> ClosedTask {
     closed_on: workdays.date_of(task.last_posted),
     first_estimate: if first.is_dropped { none } else { first.days_left },
     took: if is_done {
-      progress.days_not_off(first.day, task.last_posted, card.progress.off)
+      progress.days_open(card.posts, card.progress.missing, first.day, task.last_posted)
     } else {
       none
     },
@@ -106,9 +113,12 @@ pub fn ignores_hand_over(
   after = outcome_of(db, user, id, access.task_to(db, user, :read, id))
   spec last = (was.tasks.row(id) else never).last_posted
   proof history.closed_days_follow_rows(was, db, last)
+  prove every day: Workday {
+    history.counts_as_open(db, id, last, day) == history.counts_as_open(was, id, last, day)
+  }
+
   prove every first: Workday {
-    history.days_counted(db, id, last, first, last)
-      == history.days_counted(was, id, last, first, last)
+    history.days_open(db, id, first, last) == history.days_open(was, id, first, last)
   }
 
   prove before.closed_by == after.closed_by and before.status == after.status

@@ -173,8 +173,33 @@ fn days_skipped_after(post: DatedPost, until: Workday) -> List<Workday> {
   skipped
 }
 
+// Counts the days from `first`, and before `until`, that ended with the task open and don't show as off.
+// Each of those either has a post with days left, or is missing.
+pub fn days_open(posts: [DatedPost], missing: [Workday], first: Workday, until: Workday) -> Int {
+  claim result == counted_open(posts, missing, first, until)
+
+  open = Set.of(posts.filter(post => post.days_left > 0).map(post => post.day) + missing)
+  prove every day: Workday { open.has(day) == was_open(posts, missing, day) }
+  var count = 0
+  for day in first..until {
+    invariant count == counted_open(posts, missing, first, day)
+
+    if open.has(day) { count += 1 }
+  }
+
+  count
+}
+
+pub spec fn counted_open(posts: [DatedPost], missing: [Workday], first: Int, until: Int) -> Int {
+  range_list(first, until).count(it => Workday.of(it) is some(day) and was_open(posts, missing, day))
+}
+
+pub spec fn was_open(posts: [DatedPost], missing: [Workday], day: Workday) -> Bool {
+  missing.has(day) or any post in posts { post.day == day and post.days_left > 0 }
+}
+
 // Counts from `first`, and stops before `until`.
-pub fn days_not_off(first: Workday, until: Workday, off: [Workday]) -> Int {
+fn days_not_off(first: Workday, until: Workday, off: [Workday]) -> Int {
   claim result == counted(first, until, off)
 
   var count = 0
