@@ -1,8 +1,7 @@
 # Notes
 
 ## Open questions
-- **May a change take closed days out of a booking that has begun?** The ticket puts the new dates in the place of the old, but freeing a closed day would turn it from off to missing, against rule 18. For now such a change is refused. So a booking that has begun keeps its first day, and can end no sooner than the last closed day. To move the rest of it, cancel it and book again.
-- **Is a form that's out of date refused if it has just the dates that someone else saved?** The ticket refuses such a form, and also lets the same dates be saved again. For now it's accepted, since it undoes nothing.
+There are none.
 
 ## Rules that always hold
 One server is one team, and people get in only by invitation.
@@ -77,6 +76,8 @@ One server is one team, and people get in only by invitation.
 - **A correction doesn't move the date that was discussed.** So it can put a task back on the agenda, or show it as having gained. If Ann types 22 for 2, is ticked off and corrects it, her task won't slip for four weeks, unless a lead undoes that tick on the day or ticks it off again. It's under "Well ahead" for that, while its gain is five days or more.
 - **A lead may take over anyone's task,** since a leaver's would otherwise stay open for good. So a lead can take Ann's task, post on it in their own name and hand it back, and she can't post on it that day. Hand-overs aren't shown, and need no consent.
 - **A lead can cancel a leaver's leave,** since nobody else could take it off the list. They can't book for a leaver, or change their dates.
+- **A change can't take closed days out of a booking that has begun,** since that would turn them from off to missing, against rule 18. So such a booking keeps its first day, and can end no sooner than the last closed day. To move the rest of it, cancel it and book again.
+- **A form that's out of date is accepted if it has just the dates that someone else saved,** since it undoes nothing.
 - **A booking, a change of its dates, a cancellation or a hand-over closes the days before it,** as a post does, or setting the clock back would let one change what a closed day shows. So one that's saved under a fast clock also keeps the team on that day.
 - **A weekend's post is Monday's,** so Saturday's words can be rewritten until Monday ends. Friday's posts close when Friday does.
 - **If the server's clock is wrong,** today never goes back before the day of the team's latest post, tick, booking, change of dates, cancellation, hand-over or change of time zone.
