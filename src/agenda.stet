@@ -92,13 +92,30 @@ export query current(lead: Staff, db: State, now: Now) -> Agenda {
   }
 
   stuck = ranking.longest_stuck(open)
+  well_ahead = ranking.furthest_ahead(open)
+  prove every card in open {
+    every actual: Progress {
+      if has_week_in_hand(db, card.id, actual) { stuck.has(card) or well_ahead.has(card) }
+    }
+  }
+
+  prove if history.tasks_match_posts(db) {
+    every id: Text {
+      every actual: Progress {
+        if has_week_in_hand(db, id, actual) {
+          any card in open { card.id == id }
+        }
+      }
+    }
+  }
+
   quiet = open.filter(card => card.progress.quiet_days > 0)
   Agenda {
     today,
     left_off: open.count(ranking.has_slipped) - to_discuss.size,
     to_discuss,
     stuck,
-    well_ahead: ranking.furthest_ahead(open),
+    well_ahead,
     discussed: cards_of(db, user, today, access.discussed_on(db, user, today)),
     quiet: quiet.sorted_by(card => -card.progress.quiet_days),
   }
@@ -159,14 +176,18 @@ spec fn are_well_ahead_furthest_first(db: State, today: Workday, listed: [Card])
 spec fn hides_no_week_in_hand(db: State, shown: Agenda) -> Bool {
   every id: Text {
     every actual: Progress {
-      if history.has_right_slip(db, id, actual)
-          and actual.status is :open
-          and actual.finish + 5 <= actual.baseline.finish {
+      if has_week_in_hand(db, id, actual) {
         (any card in shown.stuck { card.id == id })
           or any card in shown.well_ahead { card.id == id }
       }
     }
   }
+}
+
+spec fn has_week_in_hand(db: State, id: Str, actual: Progress) -> Bool {
+  history.has_right_slip(db, id, actual)
+    and actual.status is :open
+    and actual.finish + 5 <= actual.baseline.finish
 }
 
 spec fn is_slipping(db: State, id: Str, actual: Progress) -> Bool {
@@ -180,10 +201,7 @@ spec fn is_stuck(db: State, id: Str, today: Workday, actual: Progress) -> Bool {
 }
 
 spec fn is_well_ahead(db: State, id: Str, today: Workday, actual: Progress) -> Bool {
-  history.has_right_slip(db, id, actual)
-    and actual.status is :open
-    and actual.slip <= -5
-    and not is_stuck(db, id, today, actual)
+  has_week_in_hand(db, id, actual) and not is_stuck(db, id, today, actual)
 }
 
 spec fn needs_a_talk(db: State, id: Str, today: Workday, actual: Progress) -> Bool {

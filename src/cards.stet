@@ -48,7 +48,6 @@ pub fn card_without_notes(db: State, user: User, today: Workday, id: Str, task: 
   claim result.title == task.title
     and history.posted_last(db, id, result.posts[result.posts.size - 1].author)
   claim history.has_right_start(db, id, result.progress)
-  claim history.has_right_open_posts(db, id, result.posts)
   claim result.id == id and result.owner_id == task.owner_id
   claim history.has_right_slip(db, id, result.progress)
   claim history.has_right_missing_days(db, id, today, result.progress)

@@ -90,6 +90,10 @@ fn remove_invited(staff: Staff, edit db: State, edit tx: Tx, id: Str) {
 // theirs.
 fn withdraw_all_from(staff: Staff, edit db: State, edit tx: Tx, sender_id: Str) {
   for (id, sender) in db.senders.all().to_list() {
+    invariant every named_id: Text {
+      db.names.row(named_id) is none or db.names.row(named_id) == (old db).names.row(named_id)
+    }
+
     if sender.id != sender_id { continue }
     if tx.members.get(id)?.invited == true {
       remove_invited(staff, edit db, edit tx, id)

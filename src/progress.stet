@@ -173,8 +173,8 @@ fn days_skipped_after(post: DatedPost, until: Workday) -> List<Workday> {
   skipped
 }
 
-// Counts the days from `first`, and before `until`, that ended with the task open and don't show as off.
-// Each of those either has a post with days left, or is missing.
+// Counts the days from `first`, and before `until`, that ended with the task open and don't show as
+// off. Each of those either has a post with days left, or is missing.
 pub fn days_open(posts: [DatedPost], missing: [Workday], first: Workday, until: Workday) -> Int {
   claim result == counted_open(posts, missing, first, until)
 
@@ -191,7 +191,8 @@ pub fn days_open(posts: [DatedPost], missing: [Workday], first: Workday, until: 
 }
 
 pub spec fn counted_open(posts: [DatedPost], missing: [Workday], first: Int, until: Int) -> Int {
-  range_list(first, until).count(it => Workday.of(it) is some(day) and was_open(posts, missing, day))
+  range_list(first, until)
+    .count(it => Workday.of(it) is some(day) and was_open(posts, missing, day))
 }
 
 pub spec fn was_open(posts: [DatedPost], missing: [Workday], day: Workday) -> Bool {
