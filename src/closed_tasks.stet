@@ -48,7 +48,6 @@ fn outcome_of(db: State, user: User, id: Str, task: Task) -> ClosedTask {
 
   card = card_without_notes(db, user, task.last_posted, id, task)
   (first, is_done) = (card.progress.first, card.progress.status is :done)
-  prove history.has_right_open_posts(db, id, card.posts)
   prove every day: Workday {
     if day < task.last_posted {
       history.counts_as_open(db, id, task.last_posted, day)

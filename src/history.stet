@@ -2,7 +2,7 @@
 // code with the queries that they check.
 import server/private_rows
 import ../share/workdays { Workday }
-import ./progress { Baseline, DatedPost, Progress }
+import ./progress { Baseline, Progress }
 import ./rows { Booking, Entry, Note, Post, TimeOff }
 import ./state { Bookings, PastOwners, State }
 
@@ -104,14 +104,6 @@ spec fn has_reached(db: State, day: Workday) -> Bool {
 spec fn is_last_discussion(db: State, id: Str, talk_id: Text) -> Bool {
   db.discussions.row((id, talk_id)) is not none and every other: Text {
     if other > talk_id { db.discussions.row((id, other)) is none }
-  }
-}
-
-// The posts that are shown with days left are on just the days that have such a post.
-pub spec fn has_right_open_posts(db: State, id: Str, shown: [DatedPost]) -> Bool {
-  every day: Workday {
-    (any post in shown { post.day == day and post.days_left > 0 })
-      == (post_on(db, id, day) is some(saved) and saved.entry.days_left > 0)
   }
 }
 

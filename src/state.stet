@@ -281,7 +281,7 @@ pub State is saved_state.Stored {
       rules.new_ticks_are_last(before, after),
     )
 
-    // These two are only checked, since a proof doesn't know what a change does to the accounts.
+    // These two compare the rows with Stet's accounts, and are only checked.
     has_senders = rules.new_invitations_have_senders(before, after, tx.members, user_id)
     tx.guard_rule("a new invitation records who sent it", has_senders)
 
