@@ -372,6 +372,28 @@ test "a hand-over that a tick finds out about, or that has a new estimate, stops
   })
 }
 
+test "a double press doesn't carry a note past the stop" with test_tabs {
+  set_time_limit(120s)
+  play(() => {
+    it = meeting()
+    it.write(unwell)
+    it.hand_over()
+    match each("click", "tap", "enter") {
+      "click" => it.tab.double_click("Tick off Search")
+      "tap" => {
+        // Otherwise the message scrolls the button away, and `tap` follows it, as a finger
+        // wouldn't.
+        it.tab.resize(1280, 2000)
+        for _ in 0..2 { it.tab.tap("Tick off Search") }
+      }
+      else => for _ in 0..2 { it.tab.press("enter") }
+    }
+
+    wait(2s)
+    expect it.tab.screen().contains("Its owner has changed") and it.card().talks.is_empty()
+  })
+}
+
 // Each note names the owner that the page showed as it was typed. The last two steps are ticks.
 fn check_notes_through(steps: [Happening]) {
   play(() => {

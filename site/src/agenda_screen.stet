@@ -156,18 +156,23 @@ view TickForm(card: Card) {
   }
 
   fn tick_off(note: Note?) {
-    if @typed_for != [card.owner_id] {
-      @stops += 1
-      fail calls.invalid(
-        "Its owner has changed since you saw it, so a note would go to {card.owner}. Look again."
-      )
+    // A note for someone else is sent with no owner, which the server refuses. Refusing it here
+    // would let the second half of a double press through.
+    is_misdirected = @typed_for != [card.owner_id]
+    sent = if is_misdirected { Topic { ..@topic, owner_id: "" } } else { @topic }
+
+    // allow(unchecked-edit): the lead is about to be stopped, or has been, and once is enough.
+    seen = if is_misdirected or @stopped_at == @topic {
+      calls.Seen.of(sent)
+    } else {
+      @decision.seen
     }
 
-    // allow(unchecked-edit): the lead has been stopped at this very topic, and once is enough.
-    seen = if @stopped_at == @topic { calls.Seen.of(@topic) } else { @decision.seen }
     await Server.agenda.tick_off(seen, note) catch refusal {
-      if refusal.code == "changed_elsewhere" { @stops += 1 }
-      fail refusal
+      if refusal.code != "changed_elsewhere" { fail refusal }
+      @stops += 1
+      if not is_misdirected { fail refusal }
+      fail calls.invalid("Its owner has changed since you saw it. Look again, and check your note.")
     }
   }
 
