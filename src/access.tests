@@ -4,13 +4,16 @@ import server/request_search
 import server/scenarios { TestClient, anonymous, wait }
 import server/two_worlds
 import ../share/workdays { march }
-import ./account { joined, signed_in }
-import ./agenda { first_topic, slipped_task, topic_of }
+import ./agenda
 import ./main { play }
-import ./people { invitation, invited }
-import ./standup { added, amend, entry, say }
+import ./people
+import ./scenes {
+  added, amend, away, entry, first_topic, invitation, invited, joined, opened, say, signed_in,
+  slipped_task, topic_of,
+}
+import ./standup
 import ./task_details
-import ./time_off { away, opened }
+import ./time_off
 import ./time_zone
 
 // This finds each export by itself, and fails if one lets a member change what's another's or use

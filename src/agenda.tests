@@ -3,40 +3,20 @@ import test_tabs { BrowserTab, css }
 import server/scenarios {
   TestClient, anonymous, becomes_true, kill, move_clock, start, stored_rows, wait,
 }
-import ./account { joined, signed_in }
 import ./main { play }
-import ./people { invited }
 import ./rows { DaysLeft, Title }
-import ./standup { added, amend, fill_in, in_card, say }
+import ./sample_team { busy_team }
+import ./scenes {
+  added, amend, away, change_to, dot_on, drawn, fill_in, first_topic, in_card, invited, joined,
+  opened, say, signed_in, slipped_task, topic_of,
+}
 import ./task_details
-import ./time_off { away, change_to, opened }
-import ./team { busy_team, dot_on, drawn }
+import ./time_off
 
 with scenarios
 
 fn on_agenda(lead: TestClient) -> List<Text> {
   lead.send(Server.agenda.current()).to_discuss.map(card => "{card.title} +{card.progress.slip}")
-}
-
-pub fn first_topic(lead: TestClient) -> Seen<Topic> {
-  topic_of(lead.send(Server.agenda.current()).to_discuss[0])
-}
-
-pub fn topic_of(card: Card) -> Seen<Topic> {
-  Seen.of(Topic {
-    id: card.id,
-    owner_id: card.owner_id,
-    finish: card.progress.finish,
-    slip: card.progress.slip,
-  })
-}
-
-// Ends on Tuesday, when the task's finish date has moved from Wednesday to Friday.
-pub fn slipped_task(owner: TestClient) -> Text {
-  id = added(owner, "Search", 1, 2)
-  wait(24h)
-  say(owner, id, 2, 3)
-  id
 }
 
 test "a tick takes a task off the agenda until it slips again, and lasts through a restart" {

@@ -2,13 +2,11 @@ import calls { Edit }
 import test_tabs { css }
 import server/scenarios { TestClient, wait }
 import ../share/workdays { march }
-import ./account { joined }
 import ./main { play }
-import ./people { invited }
 import ./rows { DaysLeft }
-import ./standup { added, in_card, say }
+import ./scenes { added, away, in_card, invited, joined, say }
+import ./standup
 import ./task_details
-import ./time_off { away }
 
 test "closed tasks are listed with how they turned out, latest first" with scenarios, test_tabs {
   set_time_limit(120s)

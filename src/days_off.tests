@@ -3,14 +3,15 @@ import calls { Edit }
 import test_tabs { BrowserTab, css }
 import server/scenarios { TestClient, becomes_true, kill, move_clock, start, wait }
 import ../share/workdays { march }
-import ./account { signed_in }
-import ./agenda { first_topic }
+import ./agenda
 import ./main { play }
-import ./people { invited }
 import ./rows { DaysLeft }
-import ./standup { added, amend, fill_in, say }
+import ./scenes {
+  added, amend, away, change_to, fill_in, first_topic, holiday, invited, opened, say, signed_in,
+}
+import ./standup
 import ./task_details
-import ./time_off { away, change_to, holiday, opened }
+import ./time_off
 import ./closed_tasks
 
 with scenarios, test_tabs

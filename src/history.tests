@@ -3,13 +3,12 @@
 import calls { Edit, Seen }
 import server/scenarios { TestClient, kill, move_clock, start }
 import ../share/workdays { march }
-import ./account { signed_in }
 import ./agenda { Topic }
 import ./closed_tasks
 import ./main { play }
-import ./people { invited }
 import ./rows { DaysLeft }
-import ./standup { added, entry }
+import ./scenes { added, entry, invited, signed_in }
+import ./standup
 import ./task_details
 import ./time_off { BookedDates }
 

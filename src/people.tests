@@ -4,37 +4,13 @@ import test_tabs { open_tab }
 import server/scenarios {
   TestClient, anonymous, checkpoint, consistently, kill, start, stored_rows,
 }
-import ./account { UserName, mailed_code, signed_in }
+import ./account { UserName }
 import ./main { play }
 import ./people
 import ./reset
 import ./roles { Role }
-import ./standup { added }
+import ./scenes { added, id_of, invitation, invitation_from, invited, mailed_code, signed_in }
 import ./task_details
-
-// Returns someone whom the admin has invited, and their account's id.
-pub fn invited(name: Str, role: Role = :member) -> (TestClient, Text) {
-  (code, id) = invitation(name, role)
-  anonymous().send(Server.reset.set_password(code, "a-password"))
-  (signed_in(name), id)
-}
-
-// Returns the code of an invitation that hasn't been accepted, and its account's id.
-pub fn invitation(name: Str, role: Role = :member) -> (Text, Text) {
-  invitation_from(signed_in("admin"), name, role)
-}
-
-fn invitation_from(sender: TestClient, name: Str, role: Role = :member) -> (Text, Text) {
-  since = checkpoint()
-  sender.send(Server.people.invite(name, "{name.lower_ascii()}@example.com", role))
-  (mailed_code(name, since), id_of(sender, name))
-}
-
-fn id_of(staff: TestClient, name: Str) -> Text {
-  everyone = staff.send(Server.people.list())
-  copy (everyone.first_where(it => it.email == "{name.lower_ascii()}@example.com")
-    else panic("not listed")).id
-}
 
 test "an admin invites someone as a lead, demotes them, and disables them"
     with scenarios, test_tabs {

@@ -2,31 +2,14 @@ import tasks
 import test_tabs { BrowserTab, css }
 import server/scenarios { TestClient, anonymous, kill, move_clock, start, stored_rows, wait }
 import ../share/workdays { march }
-import ./account { joined, signed_in }
+import ./account
 import ./main { play }
-import ./people { invited }
 import ./rows { DaysLeft, Sentence }
+import ./scenes { added, amend, entry, fill_in, in_card, invited, joined, say, signed_in }
 import ./task_details
 import ./time_zone
 
 with scenarios
-
-pub fn entry(days_left: DaysLeft, sentence: Str = "Working on it.") -> Entry {
-  Entry { sentence: Sentence.of(sentence) else panic("that isn't a sentence"), days_left }
-}
-
-// Adds a task on that day of March, and returns its id.
-pub fn added(owner: TestClient, title: Title, date: Int, days_left: DaysLeft) -> Text {
-  owner.send(Server.standup.add_task(march(date), title, entry(days_left)))
-}
-
-pub fn say(owner: TestClient, id: Str, date: Int, days_left: DaysLeft) {
-  owner.send(Server.standup.post(id, march(date), entry(days_left)))
-}
-
-pub fn amend(owner: TestClient, id: Str, date: Int, was: DaysLeft, days_left: DaysLeft) {
-  _ = owner.send(Server.standup.correct(id, march(date), Edit.of(entry(was), entry(days_left))))
-}
 
 const closed = "That day's stand-up has closed, so its posts can't be changed."
 
@@ -213,15 +196,6 @@ test "one person can start 200 tasks in a day, and no more however they get rid 
 }
 
 // ## Through the page
-
-pub fn in_card(title: Str, selector: Str) -> Text {
-  css("article[aria-label='{title}'] {selector}")
-}
-
-pub fn fill_in(tab: BrowserTab, title: Str, sentence: Str, days_left: Str) {
-  tab.type(in_card(title, "input:not([type=number])"), sentence)
-  tab.type(in_card(title, "input[type=number]"), days_left)
-}
 
 test "a member adds a task, and is told what's wrong with a bad estimate" with test_tabs {
   play(() => {

@@ -1,12 +1,12 @@
 import test_tabs { css }
 import server/scenarios { TestClient, move_clock, wait }
 import ../share/workdays { march }
-import ./account { joined, signed_in }
-import ./agenda { first_topic, slipped_task }
+import ./agenda
 import ./main { play }
-import ./people { invited }
+import ./people
 import ./rows { Note }
-import ./standup { added, amend, say }
+import ./scenes { added, amend, first_topic, invited, joined, say, signed_in, slipped_task }
+import ./standup
 
 with scenarios
 

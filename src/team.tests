@@ -1,87 +1,10 @@
 import test_tabs { BrowserTab, css }
 import server/scenarios { TestClient, anonymous, becomes_true, wait }
-import ../share/workdays { march }
-import ./account { joined }
 import ./main { play }
-import ./people { invited }
-import ./rows { DaysLeft, Title }
-import ./standup { entry, in_card, say }
+import ./sample_team { busy_team }
+import ./scenes { dot_on, drawn, in_card, joined, say }
 
 with scenarios
-
-// What someone said on each weekday from Monday, March 1 to Tuesday, March 9. A dash is no post.
-data Story { owner: Text, title: Title, said: Text, sentence: Text }
-
-const stories: List<Story> = [
-  Story {
-    owner: "Bo",
-    title: "Invoice export",
-    said: "8 7 6 5 4 3 2",
-    sentence: "Tax lines are next.",
-  },
-  Story {
-    owner: "Ann",
-    title: "Search ranking",
-    said: "2 2 2 2 2 2 2",
-    sentence: "One more edge case.",
-  },
-  Story {
-    owner: "Bo",
-    title: "Database upgrade",
-    said: "- 4 3 - 5 4 6",
-    sentence: "The replica lags.",
-  },
-  Story {
-    owner: "Cy",
-    title: "Welcome emails",
-    said: "- - 3 2 - - -",
-    sentence: "Waiting for copy.",
-  },
-  Story {
-    owner: "Ann",
-    title: "Dark mode",
-    said: "- - - 5 4 1 -",
-    sentence: "Easier than I feared.",
-  },
-  Story {
-    owner: "Cy",
-    title: "Single sign-on",
-    said: "3 2 2 2 1 1 0",
-    sentence: "Testing with Acme.",
-  },
-]
-
-pub data Team { lead: TestClient, members: Map<Text, TestClient>, ids: Map<Text, Text> = Map() }
-
-pub fn Team.member(self, name: Str) -> TestClient { @members.get(name) else panic("who?") }
-pub fn Team.id(self, title: Str) -> Text { @ids.get(title) else panic("no such task") }
-
-// Plays the stories, and ends on the morning of Tuesday, March 9.
-pub fn busy_team() -> Team {
-  members = Map.of(["Ann", "Bo", "Cy"], name => (Text(name), joined(name)))
-  var team = Team { lead: invited("Lea", :lead).0, members }
-  for i, date in [1, 2, 3, 4, 5, 8, 9] {
-    if i > 0 {
-      wait(if date == 8 { 72h } else { 24h })
-    }
-
-    for story in stories {
-      said = story.said.split(' ').list()[i].to_int() else continue
-      team.post(story, march(date), DaysLeft.of(said) else panic("too many days"))
-    }
-  }
-
-  team
-}
-
-fn Team.post(edit self, story: Story, day: Workday, days_left: DaysLeft) {
-  (owner, said) = (@member(story.owner), entry(days_left, story.sentence))
-  if @ids.has(story.title) {
-    owner.send(Server.standup.post(@id(story.title), day, said))
-  } else {
-    @ids[story.title] = owner.send(Server.standup.add_task(day, story.title, said))
-  }
-}
 
 test "a new team's board is empty, and a visitor can't see it" with test_tabs {
   play(() => {
@@ -123,14 +46,6 @@ test "the board counts and filters the team's tasks, and follows new posts" with
     expect becomes_true(3s, () => tab.texts(titles) == ["Welcome emails"])
   })
 }
-
-// Reads a number from a task's drawing, in pixels or as a percentage.
-pub fn drawn(tab: BrowserTab, title: Str, selector: Str, attribute: Str) -> F64 {
-  text = tab.attribute(in_card(title, selector), attribute) else panic("it isn't there")
-  text.replace("%", "").to_float() else panic("that isn't a number")
-}
-
-pub fn dot_on(date: Int) -> Text { ".dot[data-tip*='Mar {date}:'] circle" }
 
 test "a slipping task climbs, a healthy one is level, and a skipped day is missing" with test_tabs {
   play(() => {

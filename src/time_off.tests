@@ -5,26 +5,12 @@ import server/scenarios {
   TestClient, anonymous, becomes_true, kill, move_clock, start, stored_rows, wait,
 }
 import ../share/workdays { march }
-import ./account { signed_in }
 import ./main { play }
-import ./people { invitation, invited }
+import ./people
 import ./closed_tasks
+import ./scenes { away, change_to, holiday, in_march, invitation, invited, opened, signed_in }
 
 with scenarios
-
-pub fn in_march(day: Int, year: Int = 2027) -> time.Date {
-  time.Date.of(year, 3, day) else panic("March has no such day")
-}
-
-// Books the person's own leave between those days of March, and returns its id.
-pub fn away(person: TestClient, first: Int, last: Int) -> Text {
-  own_id = person.send(Server.time_off.upcoming()).own_id
-  person.send(Server.time_off.book_leave(own_id, in_march(first), in_march(last)))
-}
-
-pub fn holiday(lead: TestClient, name: HolidayName, first: Int, last: Int) -> Text {
-  lead.send(Server.time_off.book_holiday(name, in_march(first), in_march(last)))
-}
 
 fn listed(reader: TestClient) -> List<Text> {
   reader.send(Server.time_off.upcoming()).bookings.map(it => {
@@ -168,19 +154,8 @@ test "of several people who book or cancel the same days at once, only one is sa
 
 // ## Changing a booking
 
-// What the page would send back, after a press on the booking's Change or Cancel.
-pub fn opened(reader: TestClient, id: Str) -> Seen<BookedDates> {
-  booking = reader.send(Server.time_off.upcoming()).bookings.first_where(it => it.id == id)
-    else panic("it isn't listed")
-  Seen.of(BookedDates { id, first: booking.first, last: booking.last })
-}
-
 fn save(person: TestClient, seen: Seen<BookedDates>, first: Int, last: Int) {
   person.send(Server.time_off.change(seen, in_march(first), in_march(last)))
-}
-
-pub fn change_to(person: TestClient, id: Str, first: Int, last: Int) {
-  save(person, opened(person, id), first, last)
 }
 
 fn offers(reader: TestClient) -> List<(Bool, Bool)> {

@@ -1,9 +1,9 @@
 import test_tabs
 import server/scenarios { wait }
 import ../share/workdays { march }
-import ./account { joined, signed_in }
 import ./main { play }
-import ./standup { added, say }
+import ./scenes { added, joined, say, signed_in }
+import ./standup
 
 test "a lead finds the team's time zone by its city" with scenarios, test_tabs {
   play(() => {

@@ -1,0 +1,157 @@
+// The steps that scenes share. A date is a day of March 2027, since scenes start on Monday the 1st.
+//
+// `Server.FILE.NAME(…)` makes the call that the page would. A client's `send` sends it and returns
+// the result, or fails as it would on the page. `post_call` returns the whole reply.
+import calls { Edit, Seen }
+import test_tabs { BrowserTab, css }
+import time
+import server/scenarios {
+  Checkpoint, TestClient, anonymous, as_user, becomes_true, checkpoint, last_as_reply, wait,
+}
+import ../share/workdays { march }
+import ./account
+import ./agenda { Topic }
+import ./cards { Card }
+import ./people
+import ./reset
+import ./roles { Role }
+import ./rows { DaysLeft, Entry, HolidayName, Sentence, Title }
+import ./standup
+import ./time_off { BookedDates }
+
+// ## People
+
+// The settings in `play` add an admin, who is `signed_in("admin")`.
+pub fn signed_in(name: Str) -> TestClient {
+  signing_in = Server.account.sign_in("{name.lower_ascii()}@example.com", "a-password")
+  as_user(name).with_login(anonymous().post_call(signing_in))
+}
+
+pub fn joined(name: Str) -> TestClient { invited(name).0 }
+
+// Returns someone whom the admin has invited, and their account's id.
+pub fn invited(name: Str, role: Role = :member) -> (TestClient, Text) {
+  (code, id) = invitation(name, role)
+  anonymous().send(Server.reset.set_password(code, "a-password"))
+  (signed_in(name), id)
+}
+
+// Returns the code of an invitation that hasn't been accepted, and its account's id.
+pub fn invitation(name: Str, role: Role = :member) -> (Text, Text) {
+  invitation_from(signed_in("admin"), name, role)
+}
+
+pub fn invitation_from(sender: TestClient, name: Str, role: Role = :member) -> (Text, Text) {
+  since = checkpoint()
+  sender.send(Server.people.invite(name, "{name.lower_ascii()}@example.com", role))
+  (mailed_code(name, since), id_of(sender, name))
+}
+
+pub fn id_of(staff: TestClient, name: Str) -> Text {
+  everyone = staff.send(Server.people.list())
+  copy (everyone.first_where(it => it.email == "{name.lower_ascii()}@example.com")
+    else panic("not listed")).id
+}
+
+// Returns the code in the newest mail to them, which starts with that or with a link that ends in
+// it.
+pub fn mailed_code(name: Str, since: Checkpoint) -> Text {
+  to_them: Text = "MAIL {name.lower_ascii()}@example.com"
+  expect becomes_true(20s, () => not since.outgoing_calls(to_them).is_empty())
+  line = copy last_as_reply(since.outgoing_calls(to_them)).body.lines()[0]
+  Text(line.cut('#').1 else line)
+}
+
+// ## Tasks
+
+pub fn entry(days_left: DaysLeft, sentence: Str = "Working on it.") -> Entry {
+  Entry { sentence: Sentence.of(sentence) else panic("that isn't a sentence"), days_left }
+}
+
+// Adds a task on that day of March, and returns its id.
+pub fn added(owner: TestClient, title: Title, date: Int, days_left: DaysLeft) -> Text {
+  owner.send(Server.standup.add_task(march(date), title, entry(days_left)))
+}
+
+pub fn say(owner: TestClient, id: Str, date: Int, days_left: DaysLeft) {
+  owner.send(Server.standup.post(id, march(date), entry(days_left)))
+}
+
+pub fn amend(owner: TestClient, id: Str, date: Int, was: DaysLeft, days_left: DaysLeft) {
+  _ = owner.send(Server.standup.correct(id, march(date), Edit.of(entry(was), entry(days_left))))
+}
+
+// Ends on Tuesday, when the task's finish date has moved from Wednesday to Friday.
+pub fn slipped_task(owner: TestClient) -> Text {
+  id = added(owner, "Search", 1, 2)
+  wait(24h)
+  say(owner, id, 2, 3)
+  id
+}
+
+// ## The agenda
+
+pub fn first_topic(lead: TestClient) -> Seen<Topic> {
+  topic_of(lead.send(Server.agenda.current()).to_discuss[0])
+}
+
+pub fn topic_of(card: Card) -> Seen<Topic> {
+  Seen.of(Topic {
+    id: card.id,
+    owner_id: card.owner_id,
+    finish: card.progress.finish,
+    slip: card.progress.slip,
+  })
+}
+
+// ## Time off
+
+pub fn in_march(day: Int, year: Int = 2027) -> time.Date {
+  time.Date.of(year, 3, day) else panic("March has no such day")
+}
+
+// Books the person's own leave between those days of March, and returns its id.
+pub fn away(person: TestClient, first: Int, last: Int) -> Text {
+  own_id = person.send(Server.time_off.upcoming()).own_id
+  person.send(Server.time_off.book_leave(own_id, in_march(first), in_march(last)))
+}
+
+pub fn holiday(lead: TestClient, name: HolidayName, first: Int, last: Int) -> Text {
+  lead.send(Server.time_off.book_holiday(name, in_march(first), in_march(last)))
+}
+
+// What the page would send back, after a press on the booking's Change or Cancel.
+pub fn opened(reader: TestClient, id: Str) -> Seen<BookedDates> {
+  booking = reader.send(Server.time_off.upcoming()).bookings.first_where(it => it.id == id)
+    else panic("it isn't listed")
+  Seen.of(BookedDates { id, first: booking.first, last: booking.last })
+}
+
+pub fn change_to(person: TestClient, id: Str, first: Int, last: Int) {
+  person.send(Server.time_off.change(opened(person, id), in_march(first), in_march(last)))
+}
+
+// ## The page
+
+pub fn sign_in_by_form(tab: BrowserTab, name: Str, password: Str) {
+  tab.type("Email", "{name.lower_ascii()}@example.com")
+  tab.type("Password", password)
+  tab.click("Sign in")
+}
+
+pub fn in_card(title: Str, selector: Str) -> Text {
+  css("article[aria-label='{title}'] {selector}")
+}
+
+pub fn fill_in(tab: BrowserTab, title: Str, sentence: Str, days_left: Str) {
+  tab.type(in_card(title, "input:not([type=number])"), sentence)
+  tab.type(in_card(title, "input[type=number]"), days_left)
+}
+
+// Reads a number from a task's drawing, in pixels or as a percentage.
+pub fn drawn(tab: BrowserTab, title: Str, selector: Str, attribute: Str) -> F64 {
+  text = tab.attribute(in_card(title, selector), attribute) else panic("it isn't there")
+  text.replace("%", "").to_float() else panic("that isn't a number")
+}
+
+pub fn dot_on(date: Int) -> Text { ".dot[data-tip*='Mar {date}:'] circle" }
