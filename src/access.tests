@@ -8,8 +8,8 @@ import ./agenda
 import ./main { play }
 import ./people
 import ./scenes {
-  added, amend, away, entry, first_topic, invitation, invited, joined, opened, say, signed_in,
-  slipped_task, topic_of,
+  book_own_leave, booking_as_seen, correct_estimate, entry, first_topic, invitation_from_admin,
+  joined, joined_with_id, post_estimate, signed_in, slipped_task, start_task, topic_of,
 }
 import ./standup
 import ./task_details
@@ -42,7 +42,7 @@ test "another member can't tell whether a discussion has a note" with scenarios 
   set_time_limit(5m)
   two_worlds.run(play, worlds => {
     (lead, bo) = (signed_in("admin"), joined("bo"))
-    own_id = added(bo, "Billing", 1, 5)
+    own_id = start_task(bo, "Billing", 1, 5)
     _ = slipped_task(joined("ann"))
     topic = first_topic(lead)
     _ = worlds.secretly_either(
@@ -51,17 +51,18 @@ test "another member can't tell whether a discussion has a note" with scenarios 
       () => lead.post_call(Server.agenda.tick_off(topic, "Ann has been unwell.")),
       () => lead.post_call(Server.agenda.tick_off(topic, none)),
     )
-    say(bo, own_id, 2, 4)
-    amend(bo, own_id, 2, 4, 5)
-    _ = added(bo, "Exports", 2, 1)
-    _ = away(bo, 8, 9)
+    post_estimate(bo, own_id, 2, 4)
+    correct_estimate(bo, own_id, 2, 4, 5)
+    _ = start_task(bo, "Exports", 2, 1)
+    _ = book_own_leave(bo, 8, 9)
   })
 }
 
 test "a task's new owner can't tell whether its last owner got a note" with scenarios {
   set_time_limit(5m)
   two_worlds.run(play, worlds => {
-    (lead, (ann, ann_id), (bo, bo_id)) = (signed_in("admin"), invited("ann"), invited("bo"))
+    (lead, (ann, ann_id), (bo, bo_id)) =
+      (signed_in("admin"), joined_with_id("ann"), joined_with_id("bo"))
     id = slipped_task(ann)
     topic = first_topic(lead)
     _ = worlds.secretly_either(
@@ -72,18 +73,18 @@ test "a task's new owner can't tell whether its last owner got a note" with scen
     )
     _ = lead.send(Server.task_details.hand_over(id, Edit.of(ann_id, bo_id)))
     wait(24h)
-    say(bo, id, 3, 4)
-    amend(bo, id, 3, 4, 5)
-    _ = added(bo, "Exports", 3, 1)
-    _ = away(bo, 8, 9)
+    post_estimate(bo, id, 3, 4)
+    correct_estimate(bo, id, 3, 4, 5)
+    _ = start_task(bo, "Exports", 3, 1)
+    _ = book_own_leave(bo, 8, 9)
   })
 }
 
 test "only a lead can tell what a member's email address is" with scenarios {
   set_time_limit(5m)
   two_worlds.run(play, worlds => {
-    (admin, (bo, _)) = (signed_in("admin"), invited("bo"))
-    own_id = added(bo, "Billing", 1, 5)
+    (admin, bo) = (signed_in("admin"), joined("bo"))
+    own_id = start_task(bo, "Billing", 1, 5)
     wait(24h)
     _ = worlds.secretly_either(
       owner: admin,
@@ -91,8 +92,8 @@ test "only a lead can tell what a member's email address is" with scenarios {
       () => admin.post_call(Server.people.invite("Ann", "ann@example.com", :member)),
       () => admin.post_call(Server.people.invite("Ann", "amy@example.com", :member)),
     )
-    say(bo, own_id, 2, 5)
-    _ = away(bo, 8, 9)
+    post_estimate(bo, own_id, 2, 5)
+    _ = book_own_leave(bo, 8, 9)
     for outsider in [copy bo, anonymous()] {
       _ = outsider.post_call(Server.agenda.tick_off(first_topic(admin), none))
     }
@@ -114,7 +115,7 @@ const only_for_the_team = """
 fn set_up_users(name: Str) -> Customer {
   (user, signed_out, admin) = (joined(name), joined("old-{name}"), signed_in("admin"))
   expect signed_out.post("/_calls/sign_out", "").status() == 204
-  ((lead, _), (leaver, leaver_id)) = (invited("lead-{name}", :lead), invited("left-{name}", :lead))
+  (lead, (leaver, leaver_id)) = (joined("lead-{name}", :lead), joined_with_id("left-{name}", :lead))
   do_some_work(name, user, admin)
   _ = leaver.send(Server.standup.add_task(today_for(leaver), "Left by {name}", entry(2)))
   Customer {
@@ -133,7 +134,7 @@ fn set_up_users(name: Str) -> Customer {
 fn set_up_search(name: Str) -> Customer {
   (customer, admin) = (set_up_users(name), signed_in("admin"))
   ((_, withdrawn_id), (_, waiting_id)) =
-    (invitation("gone-{name}"), invitation("new-{name}", :lead))
+    (invitation_from_admin("gone-{name}"), invitation_from_admin("new-{name}", :lead))
   admin.send(Server.people.withdraw(withdrawn_id))
   admin.send(Server.people.set_role(waiting_id, :member))
   customer
@@ -162,8 +163,8 @@ fn do_some_work(name: Str, member: TestClient, lead: TestClient) {
   today = today_for(member)
   (soon, later) = (workdays.date_of(today + 3), workdays.date_of(today + 9))
   bookings = [soon, later].map(day => member.send(Server.time_off.book_leave(owner_id, day, day)))
-  member.send(Server.time_off.cancel(opened(member, bookings[0])))
-  member.send(Server.time_off.change(opened(member, bookings[1]), soon, soon))
+  member.send(Server.time_off.cancel(booking_as_seen(member, bookings[0])))
+  member.send(Server.time_off.change(booking_as_seen(member, bookings[1]), soon, soon))
   _ = lead.send(Server.time_off.book_holiday("A holiday", later, later))
 
   talk = copy member.send(Server.task_details.get(ids[1])).card.talks[0]

@@ -7,8 +7,9 @@ import ./main { play }
 import ./rows { DaysLeft, Title }
 import ./sample_team { busy_team }
 import ./scenes {
-  added, amend, away, change_to, dot_on, drawn, fill_in, first_topic, in_card, invited, joined,
-  opened, say, signed_in, slipped_task, topic_of,
+  book_own_leave, booking_as_seen, correct_estimate, dot_on, drawn_number, fill_in, first_topic,
+  in_card, joined, joined_with_id, move_booking, post_estimate, signed_in, slipped_task, start_task,
+  topic_of,
 }
 import ./task_details
 import ./time_off
@@ -28,10 +29,10 @@ test "a tick takes a task off the agenda until it slips again, and lasts through
     kill()
     start([])
     wait(24h)
-    say(ann, id, 3, 2)
+    post_estimate(ann, id, 3, 2)
     expect on_agenda(lead).is_empty()
     wait(24h)
-    say(ann, id, 4, 2)
+    post_estimate(ann, id, 4, 2)
     expect on_agenda(lead) == ["Search +1"]
     lead.send(Server.agenda.tick_off(first_topic(lead), none))
     expect on_agenda(lead).is_empty()
@@ -43,14 +44,14 @@ test "a correction can't hide behind a tick, whether it comes before or after" {
     (ann, lead) = (joined("ann"), signed_in("admin"))
     id = slipped_task(ann)
     stale = first_topic(lead)
-    amend(ann, id, 2, 3, 9)
+    correct_estimate(ann, id, 2, 3, 9)
     expect lead.send(Server.agenda.tick_off(stale, none)) fails e
       and e.message == "Its estimate has changed since you saw it. Look again."
 
     lead.send(Server.agenda.tick_off(first_topic(lead), none))
-    amend(ann, id, 2, 9, 12)
+    correct_estimate(ann, id, 2, 9, 12)
     expect on_agenda(lead) == ["Search +3"]
-    amend(ann, id, 2, 12, 0)
+    correct_estimate(ann, id, 2, 12, 0)
     expect on_agenda(lead).is_empty()
   })
 }
@@ -58,7 +59,7 @@ test "a correction can't hide behind a tick, whether it comes before or after" {
 test "of two leads who tick a task off at once, one is told that it's off the agenda" {
   play(() => {
     simulate(only: [], () => {
-      leads = [signed_in("admin"), invited("lea", :lead).0]
+      leads = [signed_in("admin"), joined("lea", :lead)]
       _ = slipped_task(joined("ann"))
       tick = Server.agenda.tick_off(first_topic(leads[0]), none)
       replies = tasks.map_index(2, i => leads[i].post_call(tick))
@@ -92,11 +93,11 @@ test "a tick closes the days before it, even if the clock is then set back" {
     id = slipped_task(ann)
     lead.send(Server.agenda.tick_off(first_topic(lead), none))
     tuesdays = copy lead.send(Server.agenda.current()).discussed[0].talks[0]
-    amend(ann, id, 2, 3, 4)
+    correct_estimate(ann, id, 2, 3, 4)
     wait(24h)
     lead.send(Server.agenda.tick_off(first_topic(lead), none))
     move_clock(-24h)
-    expect amend(ann, id, 2, 4, 9) fails e and e.message.contains("has closed")
+    expect correct_estimate(ann, id, 2, 4, 9) fails e and e.message.contains("has closed")
     expect lead.send(Server.agenda.undo(id, tuesdays.id)) fails e
       and e.message.contains("only be undone on the day")
   })
@@ -105,13 +106,13 @@ test "a tick closes the days before it, even if the clock is then set back" {
 test "of two equal slips, the one that has waited longer comes first" {
   play(() => {
     (ann, lead) = (joined("ann"), signed_in("admin"))
-    (older, newer) = (added(ann, "Discussed", 1, 2), added(ann, "Waiting", 1, 3))
+    (older, newer) = (start_task(ann, "Discussed", 1, 2), start_task(ann, "Waiting", 1, 3))
     wait(24h)
-    say(ann, older, 2, 2)
+    post_estimate(ann, older, 2, 2)
     lead.send(Server.agenda.tick_off(first_topic(lead), none))
     wait(24h)
-    say(ann, older, 3, 2)
-    say(ann, newer, 3, 2)
+    post_estimate(ann, older, 3, 2)
+    post_estimate(ann, newer, 3, 2)
     expect on_agenda(lead) == ["Waiting +1", "Discussed +1"]
   })
 }
@@ -140,8 +141,9 @@ test "a lead works through the agenda, and the owner sees what was agreed" with 
     expect ann.is_visible("Ship without synonyms.") and not ann.is_visible("Agenda")
     expect ann.texts(in_card(search, ".badge"))
       == ["Level since discussed", "Almost done for 7 days"]
-    expect drawn(ann, search, ".baseline", "y1") == drawn(ann, search, dot_on(9), "cy")
-    expect drawn(ann, search, ".talk line", "x1") == 95.0
+    expect drawn_number(ann, search, ".baseline", "y1")
+      == drawn_number(ann, search, dot_on(9), "cy")
+    expect drawn_number(ann, search, ".talk line", "x1") == 95.0
 
     tab.click("Undo Search ranking")
     tab.click("Undo it")
@@ -177,9 +179,9 @@ test "the agenda has five tasks, and the next moves up when one is ticked off" w
   play(() => {
     ann = joined("ann")
     slips = [3, 1, 6, 0, 2, 5, 4]
-    ids = slips.map(slip => added(ann, "Task {slip}", 1, 2))
+    ids = slips.map(slip => start_task(ann, "Task {slip}", 1, 2))
     wait(24h)
-    for i, id in ids { say(ann, id, 2, 1 + slips[i]) }
+    for i, id in ids { post_estimate(ann, id, 2, 1 + slips[i]) }
 
     tab = signed_in("admin").open_tab("/agenda")
     expect tab.texts(css(".task-title")) == ["Task 6", "Task 5", "Task 4", "Task 3", "Task 2"]
@@ -198,7 +200,7 @@ test "a tick is stopped once if the estimate changed while the agenda was open" 
     ann = joined("ann")
     id = slipped_task(ann)
     tab = signed_in("admin").open_tab("/agenda")
-    amend(ann, id, 2, 3, 9)
+    correct_estimate(ann, id, 2, 3, 9)
     expect becomes_true(3s, () => tab.texts(css(".slip strong")) == ["+8"])
     wait(1s)
     tab.click("Tick off Search")
@@ -210,7 +212,8 @@ test "a tick is stopped once if the estimate changed while the agenda was open" 
 
 test "a note that was typed for one owner isn't sent to the next without warning" with test_tabs {
   play(() => {
-    ((ann, ann_id), (_, bo_id), lead) = (invited("ann"), invited("bo"), signed_in("admin"))
+    ((ann, ann_id), (_, bo_id), lead) =
+      (joined_with_id("ann"), joined_with_id("bo"), signed_in("admin"))
     id = slipped_task(ann)
     (stale, tab) = (first_topic(lead), lead.open_tab("/agenda"))
     tab.type("Note for ann and the leads", "Ann has been unwell.")
@@ -236,10 +239,10 @@ data Meeting { tab: BrowserTab, lea: TestClient, id: Text, owners: List<(TestCli
 
 // It's Tuesday, Ann's Search and Billing have slipped, and Lea has the agenda open.
 fn meeting() -> Meeting {
-  (owners, (lea, _)) = ([invited("Ann"), invited("Bo")], invited("Lea", :lead))
-  ids = [added(owners[0].0, "Search", 1, 2), added(owners[0].0, "Billing", 1, 2)]
+  (owners, lea) = ([joined_with_id("Ann"), joined_with_id("Bo")], joined("Lea", :lead))
+  ids = [start_task(owners[0].0, "Search", 1, 2), start_task(owners[0].0, "Billing", 1, 2)]
   wait(24h)
-  for id in ids { say(owners[0].0, id, 2, 2) }
+  for id in ids { post_estimate(owners[0].0, id, 2, 2) }
   Meeting { tab: lea.open_tab("/agenda"), lea, id: ids[0], owners }
 }
 
@@ -324,7 +327,7 @@ test "a note isn't put back for a new owner who has the same name" with test_tab
     start(["ADMIN_EMAIL=rescue@example.com"])
     (first, second) = (signed_in("admin"), signed_in("rescue"))
     ids = [copy first, copy second].map(it => it.send(Server.time_off.upcoming()).own_id)
-    (id, tab) = (slipped_task(first), invited("Lea", :lead).0.open_tab("/agenda"))
+    (id, tab) = (slipped_task(first), joined("Lea", :lead).open_tab("/agenda"))
     tab.type("Note for Admin and the leads", unwell)
     _ = first.send(Server.task_details.hand_over(id, calls.Edit.of(ids[0], ids[1])))
     tab.reload()
@@ -339,7 +342,7 @@ test "a hand-over that a tick finds out about, or that has a new estimate, stops
   play(() => {
     it = meeting()
     it.write(unwell)
-    if each(false, true) { amend(it.owners[0].0, it.id, 2, 2, 4) }
+    if each(false, true) { correct_estimate(it.owners[0].0, it.id, 2, 2, 4) }
     it.tab.set_network(each(:ok, :offline))
     it.hand_over()
     it.tab.click("Tick off Search")
@@ -401,7 +404,7 @@ fn check_notes_through(steps: [Happening]) {
           it.tab.back()
         }
         :correct => if it.card().owner == "Ann" {
-          amend(it.owners[0].0, it.id, 2, days_left, days_left + 1)
+          correct_estimate(it.owners[0].0, it.id, 2, days_left, days_left + 1)
           (days_left, was_stopped) = (days_left + 1, false)
           wait(3s)
         }
@@ -439,10 +442,10 @@ fn stuck_list(lead: TestClient) -> List<Text> {
 
 // Ends on Friday, when the task has said 20 days once and then 2 days four times.
 fn padded_task(owner: TestClient) -> Text {
-  id = added(owner, "Search", 1, 20)
+  id = start_task(owner, "Search", 1, 20)
   for date in 2..=5 {
     wait(24h)
-    say(owner, id, date, 2)
+    post_estimate(owner, id, date, 2)
   }
 
   id
@@ -465,17 +468,17 @@ test "a padded first estimate doesn't hide a task that stays almost done" with t
 
 test "a typo that was ticked off doesn't hide a task that stays almost done" with test_tabs {
   play(() => {
-    (ann, (lea, _)) = (joined("Ann"), invited("Lea", :lead))
-    id = added(ann, "Search", 1, 2)
+    (ann, lea) = (joined("Ann"), joined("Lea", :lead))
+    id = start_task(ann, "Search", 1, 2)
     wait(24h)
-    say(ann, id, 2, 22)
+    post_estimate(ann, id, 2, 22)
     tab = lea.open_tab("/agenda")
     tab.click("Tick off Search")
     expect tab.is_visible("Ann with Lea · slip now counts from Thu, Apr 1")
-    amend(ann, id, 2, 22, 2)
+    correct_estimate(ann, id, 2, 22, 2)
     tab.close()
     wait(24h)
-    say(ann, id, 3, 2)
+    post_estimate(ann, id, 3, 2)
 
     next_day = lea.open_tab("/agenda")
     expect next_day.texts(css(".stuck :is(.task-title, .badge, .post small)"))
@@ -488,22 +491,22 @@ test "a typo that was ticked off doesn't hide a task that stays almost done" wit
 test "a task is listed from its third day at almost done until it closes or gets more days" {
   play(() => {
     (ann, lead) = (joined("ann"), signed_in("admin"))
-    id = added(ann, "Search", 1, 20)
+    id = start_task(ann, "Search", 1, 20)
     for date in 2..=4 {
       expect stuck_list(lead).is_empty()
       wait(24h)
-      say(ann, id, date, 2)
+      post_estimate(ann, id, date, 2)
     }
 
     expect stuck_list(lead) == ["Search for 3"]
-    amend(ann, id, 4, 2, each(0, 3))
+    correct_estimate(ann, id, 4, 2, each(0, 3))
     expect stuck_list(lead).is_empty()
   })
 }
 
 test "ticking off a stuck task is a discussion like any other" with test_tabs {
   play(() => {
-    (ann, (lea, _), (other_lead, _)) = (joined("Ann"), invited("Lea", :lead), invited("Max", :lead))
+    (ann, lea, other_lead) = (joined("Ann"), joined("Lea", :lead), joined("Max", :lead))
     id = padded_task(ann)
     stale = topic_of(other_lead.send(Server.agenda.current()).stuck[0])
     tab = lea.open_tab("/agenda")
@@ -522,9 +525,9 @@ test "ticking off a stuck task is a discussion like any other" with test_tabs {
     tab.close()
 
     wait(72h)
-    say(ann, id, 8, 2)
+    post_estimate(ann, id, 8, 2)
     expect on_agenda(lea) == ["Search +1"] and stuck_list(lea).is_empty()
-    amend(ann, id, 8, 2, 1)
+    correct_estimate(ann, id, 8, 2, 1)
     expect on_agenda(lea).is_empty() and stuck_list(lea).is_empty()
   })
 }
@@ -535,7 +538,7 @@ test "a stuck task can only be ticked off by a lead, at the date that they saw" 
     id = padded_task(ann)
     tick = Server.agenda.tick_off(topic_of(lead.send(Server.agenda.current()).stuck[0]), none)
     expect ann.send(tick) fails e and e.kind is :forbidden
-    amend(ann, id, 5, 2, 1)
+    correct_estimate(ann, id, 5, 2, 1)
     expect lead.send(tick) fails e and e.message.contains("Its estimate has changed")
   })
 }
@@ -550,10 +553,10 @@ test "the longest stuck is first, and one that has slipped or counts down isn't 
       ("D", [5, 4, 3, 2, 1]),
     ]
 
-    ids = weeks.map(((title, said)) => added(ann, title, 1, said[0]))
+    ids = weeks.map(((title, said)) => start_task(ann, title, 1, said[0]))
     for date in 2..=5 {
       wait(24h)
-      for i, (_, said) in weeks { say(ann, ids[i], date, said[date - 1]) }
+      for i, (_, said) in weeks { post_estimate(ann, ids[i], date, said[date - 1]) }
     }
 
     expect on_agenda(lead) == ["C +4"] and stuck_list(lead) == ["B for 4", "A for 3"]
@@ -568,10 +571,10 @@ test "every stuck task is listed, and of those that tie the older is first, whoe
     owners = [joined("ann"), joined("bo")]
 
     // These end level with their first estimate, which isn't a date that anyone has discussed.
-    ids = List.filled_by(7, i => added(owners[i % 2], "Task {i}", 1, 5))
+    ids = List.filled_by(7, i => start_task(owners[i % 2], "Task {i}", 1, 5))
     for date in 2..=4 {
       wait(24h)
-      for i, id in reverse ids { say(owners[i % 2], id, date, 2) }
+      for i, id in reverse ids { post_estimate(owners[i % 2], id, date, 2) }
     }
 
     expect stuck_list(signed_in("admin")) == List.filled_by(7, i => "Task {i} for 3")
@@ -599,18 +602,19 @@ test "a stuck task that goes quiet is on both lists" with test_tabs {
 test "a task whose leave no longer applies is seen the next day" with test_tabs {
   set_time_limit(120s)
   play(() => {
-    ((ann, ann_id), (bo, bo_id), (lea, _)) = (invited("Ann"), invited("Bo"), invited("Lea", :lead))
-    (leave, id) = (away(ann, 3, 31), added(ann, "Search", 1, 3))
+    ((ann, ann_id), (bo, bo_id), lea) =
+      (joined_with_id("Ann"), joined_with_id("Bo"), joined("Lea", :lead))
+    (leave, id) = (book_own_leave(ann, 3, 31), start_task(ann, "Search", 1, 3))
     wait(24h)
     how = each("handed over", "cancelled", "shortened")
     match how {
       "handed over" => _ = ann.send(Server.task_details.hand_over(id, calls.Edit.of(ann_id, bo_id)))
-      "cancelled" => ann.send(Server.time_off.cancel(opened(ann, leave)))
-      else => change_to(ann, leave, 31, 31)
+      "cancelled" => ann.send(Server.time_off.cancel(booking_as_seen(ann, leave)))
+      else => move_booking(ann, leave, 31, 31)
     }
 
     owner = if how == "handed over" { bo } else { ann }
-    say(owner, id, 2, 3)
+    post_estimate(owner, id, 2, 3)
     tab = lea.open_tab("/agenda")
     expect not tab.screen().contains("Nothing to talk over")
     expect tab.texts(css(".ahead :is(h2, .task-title, .movement)")) == [
@@ -628,7 +632,7 @@ test "a task whose leave no longer applies is seen the next day" with test_tabs 
     tab.close()
 
     wait(24h)
-    say(owner, id, 3, 3)
+    post_estimate(owner, id, 3, 3)
     expect on_agenda(lea) == ["Search +1"]
   })
 }
@@ -643,20 +647,20 @@ test "gains of five days or more are listed, biggest first, until they close or 
     tasks_said: [(Title, DaysLeft, DaysLeft)] = [
       ("A", 10, 5), ("B", 10, 4), ("C", 12, 6), ("D", 12, 3), ("E", 20, 2),
     ]
-    ids = tasks_said.map(((title, first, _)) => added(ann, title, 1, first))
+    ids = tasks_said.map(((title, first, _)) => start_task(ann, title, 1, first))
     wait(24h)
-    for i, (_, _, second) in reverse tasks_said { say(ann, ids[i], 2, second) }
+    for i, (_, _, second) in reverse tasks_said { post_estimate(ann, ids[i], 2, second) }
     expect ahead_list(lead) == ["E 17", "D 8", "B 5", "C 5"]
     four_ahead = topic_of(lead.send(Server.task_details.get(ids[0])).card)
     expect lead.send(Server.agenda.tick_off(four_ahead, none)) fails e
       and e.message.contains("off the agenda")
 
     wait(24h)
-    say(ann, ids[3], 3, 0)
-    say(ann, ids[4], 3, 2)
+    post_estimate(ann, ids[3], 3, 0)
+    post_estimate(ann, ids[4], 3, 2)
     expect ahead_list(lead) == ["E 16", "B 5", "C 5"]
     wait(24h)
-    say(ann, ids[4], 4, 2)
+    post_estimate(ann, ids[4], 4, 2)
     expect ahead_list(lead) == ["B 5", "C 5"] and stuck_list(lead) == ["E for 3"]
   })
 }
@@ -664,9 +668,9 @@ test "gains of five days or more are listed, biggest first, until they close or 
 test "every task that's well ahead is listed, and of those that tie the older is first" {
   play(() => {
     owners = [joined("ann"), joined("bo")]
-    ids = List.filled_by(7, i => added(owners[i % 2], "Task {i}", 1, 10))
+    ids = List.filled_by(7, i => start_task(owners[i % 2], "Task {i}", 1, 10))
     wait(24h)
-    for i, id in reverse ids { say(owners[i % 2], id, 2, 3) }
+    for i, id in reverse ids { post_estimate(owners[i % 2], id, 2, 3) }
     expect ahead_list(signed_in("admin")) == List.filled_by(7, i => "Task {i} 6")
   })
 }
@@ -676,9 +680,9 @@ test "a task that's well ahead comes after the stuck ones, and shows its gain wh
   set_time_limit(120s)
   play(() => {
     ann = joined("Ann")
-    id = added(ann, "Billing", 1, 30)
+    id = start_task(ann, "Billing", 1, 30)
     _ = padded_task(ann)
-    say(ann, id, 5, 10)
+    post_estimate(ann, id, 5, 10)
     wait(4 * 24h)
     tab = signed_in("admin").open_tab("/agenda")
     expect tab.texts(css("main h2"))

@@ -4,7 +4,7 @@ import server/scenarios { TestClient, wait }
 import ../share/workdays { march }
 import ./main { play }
 import ./rows { DaysLeft }
-import ./scenes { added, away, in_card, invited, joined, say }
+import ./scenes { book_own_leave, in_card, joined, joined_with_id, post_estimate, start_task }
 import ./standup
 import ./task_details
 
@@ -12,14 +12,14 @@ test "closed tasks are listed with how they turned out, latest first" with scena
   set_time_limit(120s)
   play(() => {
     ann = joined("ann")
-    (late, early) = (added(ann, "Late", 1, 2), added(ann, "Early", 1, 4))
-    (dropped, _) = (added(ann, "Unwanted", 1, 3), added(ann, "Still open", 1, 9))
+    (late, early) = (start_task(ann, "Late", 1, 2), start_task(ann, "Early", 1, 4))
+    (dropped, _) = (start_task(ann, "Unwanted", 1, 3), start_task(ann, "Still open", 1, 9))
     wait(24h)
-    say(ann, early, 2, 0)
+    post_estimate(ann, early, 2, 0)
     wait(24h)
     ann.send(Server.standup.drop_task(dropped, march(3), "Nobody needs it."))
     wait(6 * 24h)
-    say(ann, late, 9, 0)
+    post_estimate(ann, late, 9, 0)
 
     tab = ann.open_tab("/closed")
     column = [1, 3, 4, 5, 6, 7].map(number => tab.texts(css("tbody tr > :nth-child({number})")))
@@ -44,7 +44,7 @@ test "a new team has no closed tasks" with scenarios, test_tabs {
 test "correcting why a task was dropped doesn't make it done" with scenarios, test_tabs {
   play(() => {
     ann = joined("ann")
-    id = added(ann, "Search", 1, 5)
+    id = start_task(ann, "Search", 1, 5)
     wait(24h)
     ann.send(Server.standup.drop_task(id, march(2), "Nobdy needs it."))
     tab = ann.open_tab("/")
@@ -62,10 +62,10 @@ test "correcting why a task was dropped doesn't make it done" with scenarios, te
 test "a task is listed under whoever closed it, and not its new owner" with scenarios, test_tabs {
   set_time_limit(120s)
   play(() => {
-    ((ann, ann_id), (bo, bo_id)) = (invited("Ann"), invited("Bo"))
-    id = added(ann, "Search", 1, 1)
+    ((ann, ann_id), (bo, bo_id)) = (joined_with_id("Ann"), joined_with_id("Bo"))
+    id = start_task(ann, "Search", 1, 1)
     wait(4 * 24h)
-    say(ann, id, 5, 0)
+    post_estimate(ann, id, 5, 0)
     _ = ann.send(Server.task_details.hand_over(id, Edit.of(ann_id, bo_id)))
     (tab, cells) = (ann.open_tab("/closed"), css("tbody tr > :is(:nth-child(2), :nth-child(7))"))
     expect tab.texts(cells) == ["Ann", "3 days late"]
@@ -73,9 +73,9 @@ test "a task is listed under whoever closed it, and not its new owner" with scen
     tab.close()
 
     wait(72h)
-    say(bo, id, 8, 1)
+    post_estimate(bo, id, 8, 1)
     wait(24h)
-    say(bo, id, 9, 0)
+    post_estimate(bo, id, 9, 0)
     expect ann.open_tab("/closed").texts(cells) == ["Bo", "5 days late"]
   })
 }
@@ -83,8 +83,8 @@ test "a task is listed under whoever closed it, and not its new owner" with scen
 test "the filter finds a dropped task by whoever dropped it" with scenarios, test_tabs {
   set_time_limit(120s)
   play(() => {
-    ((ann, ann_id), (bo, bo_id)) = (invited("Ann"), invited("Bo"))
-    (id, _) = (added(ann, "Unwanted", 1, 3), added(bo, "Quick", 1, 0))
+    ((ann, ann_id), (bo, bo_id)) = (joined_with_id("Ann"), joined_with_id("Bo"))
+    (id, _) = (start_task(ann, "Unwanted", 1, 3), start_task(bo, "Quick", 1, 0))
     ann.send(Server.standup.drop_task(id, march(1), "Nobody needs it."))
     _ = ann.send(Server.task_details.hand_over(id, Edit.of(ann_id, bo_id)))
     tab = bo.open_tab("/closed")
@@ -96,13 +96,13 @@ test "the filter finds a dropped task by whoever dropped it" with scenarios, tes
 
 test "someone who posts 0 on a closed task can't add days to another's record" with scenarios {
   play(() => {
-    ((ann, ann_id), (bo, bo_id)) = (invited("Ann"), invited("Bo"))
-    id = added(ann, "Search", 1, 1)
+    ((ann, ann_id), (bo, bo_id)) = (joined_with_id("Ann"), joined_with_id("Bo"))
+    id = start_task(ann, "Search", 1, 1)
     wait(24h)
-    say(ann, id, 2, 0)
+    post_estimate(ann, id, 2, 0)
     _ = ann.send(Server.task_details.hand_over(id, Edit.of(ann_id, bo_id)))
     wait(24h)
-    say(bo, id, 3, 0)
+    post_estimate(bo, id, 3, 0)
     row = copy ann.send(Server.closed_tasks.latest())[0]
     expect row.closed_by == "Bo" and row.slip == 1
   })
@@ -116,18 +116,18 @@ test "a reopened task didn't take the days that it was closed" with scenarios, t
   set_time_limit(120s)
   play(() => {
     ann = joined("Ann")
-    if each(true, false) { _ = away(ann, 8, 19) }
-    id = added(ann, "Search", 1, 2)
+    if each(true, false) { _ = book_own_leave(ann, 8, 19) }
+    id = start_task(ann, "Search", 1, 2)
     for (date, days_left) in [(2, DaysLeft(1)), (3, DaysLeft(0))] {
       wait(24h)
-      say(ann, id, date, days_left)
+      post_estimate(ann, id, date, days_left)
     }
 
     expect outcomes(ann) == [(2, 0)]
     wait(19 * 24h)
-    say(ann, id, 22, 1)
+    post_estimate(ann, id, 22, 1)
     wait(24h)
-    say(ann, id, 23, 0)
+    post_estimate(ann, id, 23, 0)
     expect ann.open_tab("/closed").texts(css("tbody tr > :nth-child(n + 6)"))
       == ["3 days", "14 days late"]
   })
@@ -137,16 +137,16 @@ test "a task took its missing days, but not those after a drop or before a secon
     with scenarios {
   play(() => {
     ann = joined("Ann")
-    (_, id) = (away(ann, 9, 9), added(ann, "Search", 1, 1))
+    (_, id) = (book_own_leave(ann, 9, 9), start_task(ann, "Search", 1, 1))
     wait(24h)
     ann.send(Server.standup.drop_task(id, march(2), "Nobody needs it."))
     wait(72h)
-    say(ann, id, 5, 3)
+    post_estimate(ann, id, 5, 3)
     wait(5 * 24h)
-    say(ann, id, 10, 0)
+    post_estimate(ann, id, 10, 0)
     expect outcomes(ann) == [(3, 6)]
     wait(48h)
-    say(ann, id, 12, 0)
+    post_estimate(ann, id, 12, 0)
     expect outcomes(ann) == [(3, 8)]
   })
 }

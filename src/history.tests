@@ -7,7 +7,7 @@ import ./agenda { Topic }
 import ./closed_tasks
 import ./main { play }
 import ./rows { DaysLeft }
-import ./scenes { added, entry, invited, signed_in }
+import ./scenes { entry, joined_with_id, signed_in, start_task }
 import ./standup
 import ./task_details
 import ./time_off { BookedDates }
@@ -161,10 +161,14 @@ test "the server agrees with the diary however a booking's ends are moved" with 
 
 fn compare_after_each(steps: [Step], is_padded: Bool) {
   play(() => {
-    var diary = Diary { people: [invited("ann"), invited("bo"), invited("lea", :lead)], pages: [] }
+    var diary = Diary {
+      people: [joined_with_id("ann"), joined_with_id("bo"), joined_with_id("lea", :lead)],
+      pages: [],
+    }
+
     days_left: DaysLeft = if is_padded { 20 } else { 1 }
     for owner in [Person.ann, :bo] {
-      id = added(diary.client(owner), "A task", 1, days_left)
+      id = start_task(diary.client(owner), "A task", 1, days_left)
       diary.pages.push(Page {
         id,
         owner,

@@ -9,7 +9,10 @@ import ./main { play }
 import ./people
 import ./reset
 import ./roles { Role }
-import ./scenes { added, id_of, invitation, invitation_from, invited, mailed_code, signed_in }
+import ./scenes {
+  account_id, invitation_from, invitation_from_admin, joined, joined_with_id, mailed_code,
+  signed_in, start_task,
+}
 import ./task_details
 
 test "an admin invites someone as a lead, demotes them, and disables them"
@@ -34,7 +37,7 @@ test "an admin invites someone as a lead, demotes them, and disables them"
 
 test "a lead can't give a role, or change their equals or an admin" with scenarios {
   play(() => {
-    ((ann, _), _) = (invited("ann", :lead), invited("bo", :lead))
+    (ann, _) = (joined("ann", :lead), joined("bo", :lead))
     inviting = Server.people.invite("cy", "cy@example.com", :lead)
     expect ann.send(inviting) fails e and e.kind is :forbidden
     for person in ann.send(Server.people.list()) {
@@ -45,8 +48,8 @@ test "a lead can't give a role, or change their equals or an admin" with scenari
 
 test "an admin can disable another, even the first, but not themselves" with scenarios {
   play(() => {
-    ((ann, ann_id), first) = (invited("ann", :admin), signed_in("admin"))
-    ann.send(Server.people.set_disabled(id_of(ann, "admin"), true))
+    ((ann, ann_id), first) = (joined_with_id("ann", :admin), signed_in("admin"))
+    ann.send(Server.people.set_disabled(account_id(ann, "admin"), true))
     expect first.send(Server.people.list()) fails e and e.kind is :signed_out
     expect ann.send(Server.people.set_disabled(ann_id, true)) fails e and e.kind is :forbidden
   })
@@ -57,7 +60,7 @@ test "the first admin is shown where to invite people, until they have" with sce
     tab = signed_in("admin").open_tab("/")
     tab.click("Invite your team and set its time zone.")
     expect tab.address() == "/people"
-    _ = invited("ann")
+    _ = joined("ann")
     tab.visit("/")
     expect not tab.screen().contains("only one here")
   })
@@ -68,13 +71,13 @@ test "the first admin is shown where to invite people, until they have" with sce
 test "a lead withdraws an invitation, which ends its link and frees its address"
     with scenarios, test_tabs {
   play(() => {
-    ((lead, _), (code, _)) = (invited("lea", :lead), invitation("ann"))
+    (lead, (code, _)) = (joined("lea", :lead), invitation_from_admin("ann"))
     tab = lead.open_tab("/people")
     tab.click("Delete ann@example.com")
     expect not tab.screen().contains("ann@example.com") and stored_rows("names").size == 2
     expect anonymous().send(Server.reset.set_password(code, "a-password")) fails _
 
-    (new_code, _) = invitation("ann")
+    (new_code, _) = invitation_from_admin("ann")
     expect anonymous().send(Server.reset.set_password(code, "a-password")) fails _
     anonymous().send(Server.reset.set_password(new_code, "a-password"))
     expect signed_in("ann").send(Server.account.my_name()) == "ann"
@@ -83,8 +86,8 @@ test "a lead withdraws an invitation, which ends its link and frees its address"
 
 test "someone who has accepted can't be withdrawn, even once they've been disabled" with scenarios {
   play(() => {
-    ((ann, id), admin) = (invited("ann"), signed_in("admin"))
-    task_id = added(ann, "Search", 1, 2)
+    ((ann, id), admin) = (joined_with_id("ann"), signed_in("admin"))
+    task_id = start_task(ann, "Search", 1, 2)
     admin.send(Server.people.set_disabled(id, each(false, true)))
     expect admin.post_call(Server.people.withdraw(id)).status() == 409
     expect admin.send(Server.task_details.get(task_id)).card.owner == "ann"
@@ -94,8 +97,9 @@ test "someone who has accepted can't be withdrawn, even once they've been disabl
 test "a member can't withdraw an invitation, and a lead can only withdraw a member's"
     with scenarios {
   play(() => {
-    ((member, _), (lead, _)) = (invited("bo"), invited("lea", :lead))
-    ((_, ann_id), (_, cy_id)) = (invitation("ann"), invitation("cy", each(Role.lead, Role.admin)))
+    (member, lead) = (joined("bo"), joined("lea", :lead))
+    ((_, ann_id), (_, cy_id)) =
+      (invitation_from_admin("ann"), invitation_from_admin("cy", each(Role.lead, Role.admin)))
     expect anonymous().send(Server.people.withdraw(ann_id)) fails e and e.kind is :signed_out
     expect member.send(Server.people.withdraw(ann_id)) fails e and e.kind is :forbidden
     expect lead.send(Server.people.withdraw(cy_id)) fails e and e.kind is :forbidden
@@ -108,15 +112,15 @@ test "a member can't withdraw an invitation, and a lead can only withdraw a memb
 // Otherwise, withdrawing their invitation would leave the task with no owner.
 test "a task can't be handed to someone who hasn't accepted" with scenarios {
   play(() => {
-    ((bo, bo_id), (_, ann_id)) = (invited("bo"), invitation("ann"))
-    handing = Server.task_details.hand_over(added(bo, "Search", 1, 2), Edit.of(bo_id, ann_id))
+    ((bo, bo_id), (_, ann_id)) = (joined_with_id("bo"), invitation_from_admin("ann"))
+    handing = Server.task_details.hand_over(start_task(bo, "Search", 1, 2), Edit.of(bo_id, ann_id))
     expect bo.send(handing) fails e and e.message == "That person isn't on the team."
   })
 }
 
 test "if an invitation is accepted as it's withdrawn, just one of those happens" with scenarios {
   play(() => {
-    ((code, id), admin) = (invitation("ann"), signed_in("admin"))
+    ((code, id), admin) = (invitation_from_admin("ann"), signed_in("admin"))
     replies = simulate(only: [], () => tasks.map_index(2, i => {
       if i == 0 {
         anonymous().post_call(Server.reset.set_password(code, "a-password"))
@@ -143,7 +147,7 @@ test "disabling or demoting someone deletes the invitations that they sent last"
     with scenarios, test_tabs {
   set_time_limit(120s)
   play(() => {
-    ((zed, zed_id), (lea, _)) = (invited("Zed", :admin), invited("Lea", :lead))
+    ((zed, zed_id), lea) = (joined_with_id("Zed", :admin), joined("Lea", :lead))
     (zoes, _) = invitation_from(zed, "Zoe", :admin)
     ((cys, _), _) = (invitation_from(zed, "Cy"), invitation_from(zed, "Di"))
     expect accepts(cys)
@@ -165,7 +169,7 @@ test "disabling or demoting someone deletes the invitations that they sent last"
     expect not accepts(zoes)
 
     expect signed_in("Cy").send(Server.account.my_name()) == "Cy" and accepts(dis)
-    expect accepts(invitation("Zoe").0)
+    expect accepts(invitation_from_admin("Zoe").0)
   })
 }
 
@@ -174,7 +178,7 @@ test "an invitation that's sent or accepted as its sender is removed never works
   is_demotion = each(false, true)
   play(() => {
     simulate(only: [], () => {
-      ((zed, zed_id), admin) = (invited("Zed", :admin), signed_in("admin"))
+      ((zed, zed_id), admin) = (joined_with_id("Zed", :admin), signed_in("admin"))
       (code, _) = invitation_from(zed, "Zoe", :admin)
       replies = tasks.map_index(3, i => match i {
         0 => zed.post_call(Server.people.invite("Cy", "cy@example.com", :admin))
@@ -198,7 +202,7 @@ test "an invitation from before senders were saved outlasts its sender" with sce
   scenarios.run(main.main, autostart: false, files: [("data/state.0", earlier_journal)], () => {
     start(["ADMIN_EMAIL=rescue@example.com", "ADMIN_PASSWORD=a-password"])
     rescue = signed_in("rescue")
-    rescue.send(Server.people.set_disabled(id_of(rescue, "admin"), true))
+    rescue.send(Server.people.set_disabled(account_id(rescue, "admin"), true))
     expect accepts("7d3eba52a9c47f0d934216e4de6c02bn")
   })
 }
@@ -249,7 +253,7 @@ fn compare_roster_after_each(moves: [Move]) {
   play(() => {
     var roster = Roster { admin: signed_in("admin") }
     for (who, role) in [(Who.zed, Role.admin), (Who.lea, Role.lead)] {
-      (client, id) = invited(who.name, role)
+      (client, id) = joined_with_id(who.name, role)
       roster.accounts[who] = Account { id, role, client }
     }
 
@@ -271,7 +275,7 @@ fn Roster.follow(edit self, move: Move) {
       reply = client.post_call(Server.people.invite(who.name, "{who.name}@example.com", role))
       expect reply.status() < 500
       if reply.status() != 200 { return }
-      @accounts[who] = Account { id: id_of(@admin, who.name), role, sender }
+      @accounts[who] = Account { id: account_id(@admin, who.name), role, sender }
       @codes[who] = mailed_code(who.name, since)
     }
     :accept(who) => {
@@ -326,7 +330,7 @@ const taken = "That name is taken."
 
 test "nobody can change to another's name, even once they're disabled" with scenarios, test_tabs {
   play(() => {
-    ((ann, ann_id), (bo, _), admin) = (invited("Ann"), invited("Bo"), signed_in("admin"))
+    ((ann, ann_id), bo, admin) = (joined_with_id("Ann"), joined("Bo"), signed_in("admin"))
     rename(ann, "Ann Lee")
     admin.send(Server.people.set_disabled(ann_id, each(false, true)))
     tab = bo.open_tab("/account")
@@ -344,7 +348,7 @@ test "nobody can change to another's name, even once they're disabled" with scen
 test "an invitation in another's name makes no account and sends no mail"
     with scenarios, test_tabs {
   play(() => {
-    rename(invited("Ann").0, "Ann Lee")
+    rename(joined("Ann"), "Ann Lee")
     (admin, since) = (signed_in("admin"), checkpoint())
     tab = admin.open_tab("/people")
     tab.type("Their name", "ANN LEE")
@@ -360,8 +364,8 @@ test "an invitation in another's name makes no account and sends no mail"
 test "an invitation holds its name, can be sent again, and frees the name if it's withdrawn"
     with scenarios {
   play(() => {
-    ((bo, _), (_, cy_id), admin) = (invited("Bo"), invitation("Cy"), signed_in("admin"))
-    expect invitation("Cy").1 == cy_id
+    (bo, (_, cy_id), admin) = (joined("Bo"), invitation_from_admin("Cy"), signed_in("admin"))
+    expect invitation_from_admin("Cy").1 == cy_id
     expect rename(bo, "Cy") fails e and e.message == taken
     admin.send(Server.people.withdraw(cy_id))
     rename(bo, "Cy")
@@ -371,7 +375,7 @@ test "an invitation holds its name, can be sent again, and frees the name if it'
 
 test "inviting someone again in another's name leaves their first link working" with scenarios {
   play(() => {
-    ((code, _), admin) = (invitation("Cy"), signed_in("admin"))
+    ((code, _), admin) = (invitation_from_admin("Cy"), signed_in("admin"))
     expect admin.send(Server.people.invite("admin", "cy@example.com", :lead)) fails e
       and e.message == taken
     anonymous().send(Server.reset.set_password(code, "a-password"))
@@ -382,7 +386,7 @@ test "inviting someone again in another's name leaves their first link working" 
 
 test "of two changes and an invitation that want a name at once, one gets it" with scenarios {
   play(() => {
-    ((ann, _), (bo, _), admin) = (invited("Ann"), invited("Bo"), signed_in("admin"))
+    (ann, bo, admin) = (joined("Ann"), joined("Bo"), signed_in("admin"))
     replies = simulate(only: [], () => tasks.map_index(3, i => match i {
       0 => ann.post_call(Server.account.rename(Edit.of(UserName("Ann"), "Cy")))
       1 => bo.post_call(Server.account.rename(Edit.of(UserName("Bo"), "CY")))
@@ -402,7 +406,7 @@ test "a name never stops an admin from the settings, and those who share one can
     expect second.send(Server.account.is_admin()) and names_seen_by(second) == ["Admin", "Admin"]
 
     start([])
-    for admin in [copy first, copy second] { _ = added(admin, "Search", 1, 2) }
+    for admin in [copy first, copy second] { _ = start_task(admin, "Search", 1, 2) }
     (keeper, changer) = if each(false, true) { (first, second) } else { (second, first) }
     rename(keeper, "ADMIN")
     rename(changer, "Ines")

@@ -2,7 +2,7 @@
 import server/scenarios { TestClient, wait }
 import ../share/workdays { Workday, march }
 import ./rows { DaysLeft, Title }
-import ./scenes { entry, invited, joined }
+import ./scenes { entry, joined }
 import ./standup
 
 // What someone said on each weekday from Monday, March 1 to Tuesday, March 9. A dash is no post.
@@ -56,7 +56,7 @@ pub fn Team.id(self, title: Str) -> Text { @ids.get(title) else panic("no such t
 // Plays the stories, and ends on the morning of Tuesday, March 9.
 pub fn busy_team() -> Team {
   members = Map.of(["Ann", "Bo", "Cy"], name => (Text(name), joined(name)))
-  var team = Team { lead: invited("Lea", :lead).0, members }
+  var team = Team { lead: joined("Lea", :lead), members }
   for i, date in [1, 2, 3, 4, 5, 8, 9] {
     if i > 0 {
       wait(if date == 8 { 72h } else { 24h })

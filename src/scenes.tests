@@ -27,27 +27,28 @@ pub fn signed_in(name: Str) -> TestClient {
   as_user(name).with_login(anonymous().post_call(signing_in))
 }
 
-pub fn joined(name: Str) -> TestClient { invited(name).0 }
+// Returns someone who has accepted the admin's invitation, and has signed in.
+pub fn joined(name: Str, role: Role = :member) -> TestClient { joined_with_id(name, role).0 }
 
-// Returns someone whom the admin has invited, and their account's id.
-pub fn invited(name: Str, role: Role = :member) -> (TestClient, Text) {
-  (code, id) = invitation(name, role)
+// The same, with their account's id.
+pub fn joined_with_id(name: Str, role: Role = :member) -> (TestClient, Text) {
+  (code, id) = invitation_from_admin(name, role)
   anonymous().send(Server.reset.set_password(code, "a-password"))
   (signed_in(name), id)
 }
 
 // Returns the code of an invitation that hasn't been accepted, and its account's id.
-pub fn invitation(name: Str, role: Role = :member) -> (Text, Text) {
+pub fn invitation_from_admin(name: Str, role: Role = :member) -> (Text, Text) {
   invitation_from(signed_in("admin"), name, role)
 }
 
 pub fn invitation_from(sender: TestClient, name: Str, role: Role = :member) -> (Text, Text) {
   since = checkpoint()
   sender.send(Server.people.invite(name, "{name.lower_ascii()}@example.com", role))
-  (mailed_code(name, since), id_of(sender, name))
+  (mailed_code(name, since), account_id(sender, name))
 }
 
-pub fn id_of(staff: TestClient, name: Str) -> Text {
+pub fn account_id(staff: TestClient, name: Str) -> Text {
   everyone = staff.send(Server.people.list())
   copy (everyone.first_where(it => it.email == "{name.lower_ascii()}@example.com")
     else panic("not listed")).id
@@ -68,24 +69,24 @@ pub fn entry(days_left: DaysLeft, sentence: Str = "Working on it.") -> Entry {
   Entry { sentence: Sentence.of(sentence) else panic("that isn't a sentence"), days_left }
 }
 
-// Adds a task on that day of March, and returns its id.
-pub fn added(owner: TestClient, title: Title, date: Int, days_left: DaysLeft) -> Text {
+// Returns the new task's id.
+pub fn start_task(owner: TestClient, title: Title, date: Int, days_left: DaysLeft) -> Text {
   owner.send(Server.standup.add_task(march(date), title, entry(days_left)))
 }
 
-pub fn say(owner: TestClient, id: Str, date: Int, days_left: DaysLeft) {
+pub fn post_estimate(owner: TestClient, id: Str, date: Int, days_left: DaysLeft) {
   owner.send(Server.standup.post(id, march(date), entry(days_left)))
 }
 
-pub fn amend(owner: TestClient, id: Str, date: Int, was: DaysLeft, days_left: DaysLeft) {
+pub fn correct_estimate(owner: TestClient, id: Str, date: Int, was: DaysLeft, days_left: DaysLeft) {
   _ = owner.send(Server.standup.correct(id, march(date), Edit.of(entry(was), entry(days_left))))
 }
 
 // Ends on Tuesday, when the task's finish date has moved from Wednesday to Friday.
 pub fn slipped_task(owner: TestClient) -> Text {
-  id = added(owner, "Search", 1, 2)
+  id = start_task(owner, "Search", 1, 2)
   wait(24h)
-  say(owner, id, 2, 3)
+  post_estimate(owner, id, 2, 3)
   id
 }
 
@@ -110,25 +111,25 @@ pub fn in_march(day: Int, year: Int = 2027) -> time.Date {
   time.Date.of(year, 3, day) else panic("March has no such day")
 }
 
-// Books the person's own leave between those days of March, and returns its id.
-pub fn away(person: TestClient, first: Int, last: Int) -> Text {
+// This and `add_holiday` return the booking's id.
+pub fn book_own_leave(person: TestClient, first: Int, last: Int) -> Text {
   own_id = person.send(Server.time_off.upcoming()).own_id
   person.send(Server.time_off.book_leave(own_id, in_march(first), in_march(last)))
 }
 
-pub fn holiday(lead: TestClient, name: HolidayName, first: Int, last: Int) -> Text {
+pub fn add_holiday(lead: TestClient, name: HolidayName, first: Int, last: Int) -> Text {
   lead.send(Server.time_off.book_holiday(name, in_march(first), in_march(last)))
 }
 
 // What the page would send back, after a press on the booking's Change or Cancel.
-pub fn opened(reader: TestClient, id: Str) -> Seen<BookedDates> {
+pub fn booking_as_seen(reader: TestClient, id: Str) -> Seen<BookedDates> {
   booking = reader.send(Server.time_off.upcoming()).bookings.first_where(it => it.id == id)
     else panic("it isn't listed")
   Seen.of(BookedDates { id, first: booking.first, last: booking.last })
 }
 
-pub fn change_to(person: TestClient, id: Str, first: Int, last: Int) {
-  person.send(Server.time_off.change(opened(person, id), in_march(first), in_march(last)))
+pub fn move_booking(person: TestClient, id: Str, first: Int, last: Int) {
+  person.send(Server.time_off.change(booking_as_seen(person, id), in_march(first), in_march(last)))
 }
 
 // ## The page
@@ -149,7 +150,7 @@ pub fn fill_in(tab: BrowserTab, title: Str, sentence: Str, days_left: Str) {
 }
 
 // Reads a number from a task's drawing, in pixels or as a percentage.
-pub fn drawn(tab: BrowserTab, title: Str, selector: Str, attribute: Str) -> F64 {
+pub fn drawn_number(tab: BrowserTab, title: Str, selector: Str, attribute: Str) -> F64 {
   text = tab.attribute(in_card(title, selector), attribute) else panic("it isn't there")
   text.replace("%", "").to_float() else panic("that isn't a number")
 }

@@ -5,7 +5,10 @@ import ../share/workdays { march }
 import ./account
 import ./main { play }
 import ./rows { DaysLeft, Sentence }
-import ./scenes { added, amend, entry, fill_in, in_card, invited, joined, say, signed_in }
+import ./scenes {
+  correct_estimate, entry, fill_in, in_card, joined, joined_with_id, post_estimate, signed_in,
+  start_task,
+}
 import ./task_details
 import ./time_zone
 
@@ -15,18 +18,19 @@ const closed = "That day's stand-up has closed, so its posts can't be changed."
 
 test "nobody but its owner can post on a task, not even an admin" {
   play(() => {
-    id = added(joined("ann"), "Search", 1, 2)
+    id = start_task(joined("ann"), "Search", 1, 2)
     others = [joined("bo"), signed_in("admin")]
     for other in others {
-      expect amend(other, id, 1, 2, 9) fails e and e.kind is :forbidden
+      expect correct_estimate(other, id, 1, 2, 9) fails e and e.kind is :forbidden
     }
 
     wait(24h)
     for other in others {
-      expect say(other, id, 2, 9) fails e and e.message == "Only this task's owner can post on it."
+      expect post_estimate(other, id, 2, 9) fails e
+        and e.message == "Only this task's owner can post on it."
     }
 
-    expect say(anonymous(), id, 2, 9) fails e and e.kind is :signed_out
+    expect post_estimate(anonymous(), id, 2, 9) fails e and e.kind is :signed_out
     expect stored_rows("posts").size == 1
   })
 }
@@ -34,69 +38,71 @@ test "nobody but its owner can post on a task, not even an admin" {
 test "a post can be corrected until midnight, and not after" {
   play(() => {
     ann = joined("ann")
-    id = added(ann, "Search", 1, 2)
+    id = start_task(ann, "Search", 1, 2)
     wait(14h + 55m)
-    amend(ann, id, 1, 2, 3)
+    correct_estimate(ann, id, 1, 2, 3)
     wait(10m)
-    expect amend(ann, id, 1, 3, 9) fails e and e.message == closed
-    expect amend(ann, id, 2, 3, 9) fails e and e.message == "You haven't posted on this task today."
+    expect correct_estimate(ann, id, 1, 3, 9) fails e and e.message == closed
+    expect correct_estimate(ann, id, 2, 3, 9) fails e
+      and e.message == "You haven't posted on this task today."
   })
 }
 
 test "a skipped day can't be filled in, and tomorrow's can't be posted early" {
   play(() => {
     ann = joined("ann")
-    id = added(ann, "Search", 1, 2)
+    id = start_task(ann, "Search", 1, 2)
     wait(48h)
-    expect say(ann, id, 2, 1) fails e and e.message == closed
-    expect added(ann, "Backdated", 2, 1) fails e and e.message == closed
-    expect say(ann, id, 4, 1) fails e and e.message == "That day's stand-up hasn't opened yet."
+    expect post_estimate(ann, id, 2, 1) fails e and e.message == closed
+    expect start_task(ann, "Backdated", 2, 1) fails e and e.message == closed
+    expect post_estimate(ann, id, 4, 1) fails e
+      and e.message == "That day's stand-up hasn't opened yet."
     expect stored_rows("tasks").size == 1
-    say(ann, id, 3, 1)
+    post_estimate(ann, id, 3, 1)
   })
 }
 
 test "moving the team west doesn't let anyone rewrite yesterday" {
   play(() => {
     lead = signed_in("admin")
-    id = added(lead, "Search", 1, 2)
+    id = start_task(lead, "Search", 1, 2)
     wait(16h)
     _ = lead.send(Server.time_zone.change(Edit.of("UTC", "America/Los_Angeles")))
-    expect amend(lead, id, 1, 2, 9) fails e and e.message == closed
-    say(lead, id, 2, 2)
+    expect correct_estimate(lead, id, 1, 2, 9) fails e and e.message == closed
+    post_estimate(lead, id, 2, 2)
   })
 }
 
 test "a post that has a later one stays fixed, even if the clock is set back" {
   play(() => {
     ann = joined("ann")
-    id = added(ann, "Search", 1, 2)
+    id = start_task(ann, "Search", 1, 2)
     wait(25h)
-    say(ann, id, 2, 2)
+    post_estimate(ann, id, 2, 2)
     move_clock(-24h)
-    expect amend(ann, id, 1, 2, 9) fails e and e.message == closed
+    expect correct_estimate(ann, id, 1, 2, 9) fails e and e.message == closed
   })
 }
 
 test "a post on any task closes the days before it, even if the clock is then set back" {
   play(() => {
     ann = joined("ann")
-    id = added(ann, "Search", 1, 2)
+    id = start_task(ann, "Search", 1, 2)
     wait(25h)
-    _ = added(joined("bo"), "Billing", 2, 5)
+    _ = start_task(joined("bo"), "Billing", 2, 5)
     move_clock(-24h)
     if each(false, true) {
       kill()
       start([])
     }
 
-    expect amend(ann, id, 1, 2, 9) fails e and e.message == closed
+    expect correct_estimate(ann, id, 1, 2, 9) fails e and e.message == closed
     expect ann.send(Server.standup.drop_task(id, march(1), "No.")) fails e and e.message == closed
-    expect added(ann, "Backdated", 1, 1) fails e and e.message == closed
+    expect start_task(ann, "Backdated", 1, 1) fails e and e.message == closed
     expect ann.send(Server.standup.mine()).today == march(2)
-    say(ann, id, 2, 1)
+    post_estimate(ann, id, 2, 1)
     wait(48h)
-    say(ann, id, 3, 0)
+    post_estimate(ann, id, 3, 0)
   })
 }
 
@@ -116,13 +122,13 @@ test "the first release's posts, which closed no days, still fix their own task'
 
 test "a clock that was weeks fast can be put right, if nobody posted meanwhile" {
   play(() => {
-    id = added(joined("ann"), "Search", 1, 2)
+    id = start_task(joined("ann"), "Search", 1, 2)
     move_clock(21 * 24h)
     ann = signed_in("ann")
     expect ann.send(Server.standup.mine()).today == march(22)
     _ = ann.send(Server.account.rename(Edit.of("ann", "Ann")))
     move_clock(-21 * 24h)
-    amend(signed_in("ann"), id, 1, 2, 3)
+    correct_estimate(signed_in("ann"), id, 1, 2, 3)
   })
 }
 
@@ -130,7 +136,7 @@ test "of several devices that post or correct at once, only one is saved" {
   play(() => {
     simulate(only: [], () => {
       ann = joined("ann")
-      id = added(ann, "Search", 1, 2)
+      id = start_task(ann, "Search", 1, 2)
       corrections = tasks.map_index(3, i => {
         ann.post_call(Server.standup.correct(id, march(1), Edit.of(entry(2), entry(3, "Try {i}"))))
       })
@@ -148,10 +154,10 @@ test "of several devices that post or correct at once, only one is saved" {
 test "a task is added once, even if it's sent again after the server is killed" {
   play(() => {
     same_call = joined("ann").with_header("idempotency-key", "k1")
-    id = added(same_call, "Search", 1, 2)
+    id = start_task(same_call, "Search", 1, 2)
     kill()
     start([])
-    expect added(same_call, "Search", 1, 2) == id
+    expect start_task(same_call, "Search", 1, 2) == id
     expect stored_rows("tasks").size == 1
   })
 }
@@ -161,7 +167,7 @@ test "whatever crashes, an acknowledged task is kept, and none is saved without 
   play(() => {
     ann = joined("ann")
     is_acknowledged = simulate(() => {
-      _ = added(ann, "Search", 1, 2) catch _ { return false }
+      _ = start_task(ann, "Search", 1, 2) catch _ { return false }
       true
     })
 
@@ -173,25 +179,25 @@ test "whatever crashes, an acknowledged task is kept, and none is saved without 
 test "one person can start 200 tasks in a day, and no more however they get rid of them" {
   set_time_limit(120s)
   play(() => {
-    ((ann, ann_id), (bo, bo_id)) = (invited("ann"), invited("bo"))
-    yesterdays = added(ann, "Search", 1, 2)
+    ((ann, ann_id), (bo, bo_id)) = (joined_with_id("ann"), joined_with_id("bo"))
+    yesterdays = start_task(ann, "Search", 1, 2)
     wait(24h)
-    ids = List.filled_by(199, _ => added(ann, "Junk", 2, 2))
+    ids = List.filled_by(199, _ => start_task(ann, "Junk", 2, 2))
     one_more = Server.standup.add_task(march(2), "Junk", entry(2))
     replies = tasks.map_index(3, _ => ann.post_call(one_more))
     expect replies.count(reply => reply.status() == 200) == 1
 
-    amend(ann, ids[0], 2, 2, 0)
+    correct_estimate(ann, ids[0], 2, 2, 0)
     _ = ann.send(Server.task_details.hand_over(ids[1], Edit.of(ann_id, bo_id)))
     kill()
     start([])
     expect ann.send(one_more) fails e and e.message.contains("posted on 200 tasks today")
 
     // Nothing else is held up.
-    say(ann, yesterdays, 2, 1)
+    post_estimate(ann, yesterdays, 2, 1)
     _ = bo.send(one_more)
     wait(24h)
-    _ = added(ann, "Billing", 3, 2)
+    _ = start_task(ann, "Billing", 3, 2)
   })
 }
 
@@ -199,7 +205,7 @@ test "one person can start 200 tasks in a day, and no more however they get rid 
 
 test "a member adds a task, and is told what's wrong with a bad estimate" with test_tabs {
   play(() => {
-    _ = added(joined("bo"), "Someone else's", 1, 2)
+    _ = start_task(joined("bo"), "Someone else's", 1, 2)
     tab = joined("ann").open_tab("/")
     expect tab.has_text(css(".empty"), "You have no open tasks.")
     tab.type("Task", "Search")
@@ -220,7 +226,7 @@ test "a member adds a task, and is told what's wrong with a bad estimate" with t
 test "a member sees what an estimate implies, posts it, and corrects it" with test_tabs {
   play(() => {
     ann = joined("ann")
-    _ = (added(ann, "Search", 1, 3), added(ann, "Billing", 1, 5))
+    _ = (start_task(ann, "Search", 1, 3), start_task(ann, "Billing", 1, 5))
     wait(24h)
     tab = ann.open_tab("/")
     expect tab.is_visible("2 of 2 still to post")
@@ -244,7 +250,7 @@ test "a member sees what an estimate implies, posts it, and corrects it" with te
 test "a task that's done stays for the day, and has gone the next morning" with test_tabs {
   play(() => {
     ann = joined("ann")
-    _ = added(ann, "Search", 1, 1)
+    _ = start_task(ann, "Search", 1, 1)
     wait(38h + 59m)
     tab = ann.open_tab("/")
     fill_in(tab, "Search", "Shipped.", "0")
@@ -258,7 +264,7 @@ test "a task that's done stays for the day, and has gone the next morning" with 
 test "a post that's made on a weekend is Monday's" with test_tabs {
   play(() => {
     ann = joined("ann")
-    _ = added(ann, "Search", 1, 2)
+    _ = start_task(ann, "Search", 1, 2)
     wait(5 * 24h)
     tab = ann.open_tab("/")
     expect tab.has_text(css("hgroup"), "Monday, March 8")
@@ -272,7 +278,7 @@ test "a post that's made on a weekend is Monday's" with test_tabs {
 test "a post is saved once, with no complaint, whatever the network does" with test_tabs {
   play(() => {
     ann = joined("ann")
-    _ = added(ann, "Search", 1, 2)
+    _ = start_task(ann, "Search", 1, 2)
     wait(24h)
     tab = ann.open_tab("/")
     fill_in(tab, "Search", "Nearly there.", "2")

@@ -5,7 +5,10 @@ import ./agenda
 import ./main { play }
 import ./people
 import ./rows { Note }
-import ./scenes { added, amend, first_topic, invited, joined, say, signed_in, slipped_task }
+import ./scenes {
+  correct_estimate, first_topic, joined, joined_with_id, post_estimate, signed_in, slipped_task,
+  start_task,
+}
 import ./standup
 
 with scenarios
@@ -16,7 +19,7 @@ test "a task's page tells its story, and keeps a note from other members" with t
     id = slipped_task(ann)
     lead.send(Server.agenda.tick_off(first_topic(lead), "Ask for help sooner."))
     wait(48h)
-    say(ann, id, 4, 2)
+    post_estimate(ann, id, 4, 2)
 
     tab = ann.open_tab("/")
     tab.click("Search")
@@ -46,9 +49,9 @@ test "a task's page tells its story, and keeps a note from other members" with t
 test "a task's own chart has the posts that are too old for its card" with test_tabs {
   play(() => {
     ann = joined("ann")
-    id = added(ann, "Search", 1, 2)
+    id = start_task(ann, "Search", 1, 2)
     wait(21 * 24h)
-    say(ann, id, 22, 3)
+    post_estimate(ann, id, 22, 3)
     tab = ann.open_tab("/")
     expect tab.texts(css(".dot")) == ["3"] and tab.count(css(".missing")) == 9
     tab.click("Search")
@@ -87,8 +90,8 @@ test "an owner renames a task, drops it, and reopens it later" with test_tabs {
 
 test "a lead hands over a leaver's task, and the new owner starts the next day" with test_tabs {
   play(() => {
-    ((ann, ann_id), bo, lead) = (invited("ann"), joined("bo"), signed_in("admin"))
-    id = added(ann, "Search", 1, 2)
+    ((ann, ann_id), bo, lead) = (joined_with_id("ann"), joined("bo"), signed_in("admin"))
+    id = start_task(ann, "Search", 1, 2)
     lead.send(Server.people.set_disabled(ann_id, true))
     expect lead.send(Server.team.teammates()).map(it => copy it.name) == ["Admin", "bo"]
     tab = lead.open_tab("/tasks/{id}")
@@ -101,17 +104,18 @@ test "a lead hands over a leaver's task, and the new owner starts the next day" 
     own = bo.open_tab("/")
     expect own.screen().contains("by ann") and not own.is_visible("Correct today's post")
     own.close()
-    expect amend(bo, id, 1, 2, 9) fails e and e.message.contains("previous owner has posted today")
+    expect correct_estimate(bo, id, 1, 2, 9) fails e
+      and e.message.contains("previous owner has posted today")
     expect bo.send(Server.standup.drop_task(id, march(1), "No.")) fails e and e.kind is :forbidden
     wait(24h)
-    say(bo, id, 2, 4)
+    post_estimate(bo, id, 2, 4)
   })
 }
 
 test "a member can't change another's task, or their own once they've handed it over" {
   play(() => {
-    ((ann, ann_id), (bo, bo_id)) = (invited("ann"), invited("bo"))
-    id = added(ann, "Search", 1, 2)
+    ((ann, ann_id), (bo, bo_id)) = (joined_with_id("ann"), joined_with_id("bo"))
+    id = start_task(ann, "Search", 1, 2)
     wait(24h)
     to_bo = Server.task_details.hand_over(id, Edit.of(ann_id, bo_id))
     expect bo.send(to_bo) fails e and e.kind is :forbidden
@@ -125,8 +129,8 @@ test "a member can't change another's task, or their own once they've handed it 
     expect ann.send(Server.task_details.hand_over(id, Edit.of(ann_id, "nobody"))) fails e
       and e.message == "That person isn't on the team."
     _ = ann.send(to_bo)
-    expect say(ann, id, 2, 1) fails e and e.kind is :forbidden
-    say(bo, id, 2, 0)
+    expect post_estimate(ann, id, 2, 1) fails e and e.kind is :forbidden
+    post_estimate(bo, id, 2, 0)
     expect bo.send(Server.standup.drop_task(id, march(2), "No.")) fails e
       and e.message == "That task is already closed."
   })
@@ -134,15 +138,16 @@ test "a member can't change another's task, or their own once they've handed it 
 
 test "a note stays with whoever owned the task when it was discussed" {
   play(() => {
-    ((ann, ann_id), (bo, bo_id), lead) = (invited("ann"), invited("bo"), signed_in("admin"))
+    ((ann, ann_id), (bo, bo_id), lead) =
+      (joined_with_id("ann"), joined_with_id("bo"), signed_in("admin"))
     id = slipped_task(ann)
     lead.send(Server.agenda.tick_off(first_topic(lead), "For Ann."))
     _ = ann.send(Server.task_details.hand_over(id, Edit.of(ann_id, bo_id)))
     wait(24h)
-    say(bo, id, 3, 5)
+    post_estimate(bo, id, 3, 5)
     lead.send(Server.agenda.tick_off(first_topic(lead), "For Bo."))
     expect notes_shown(ann, id) == ["For Ann."] and notes_shown(bo, id) == ["For Bo."]
-    expect notes_shown(invited("lea", :lead).0, id) == ["For Ann.", "For Bo."]
+    expect notes_shown(joined("lea", :lead), id) == ["For Ann.", "For Bo."]
   })
 }
 
@@ -153,14 +158,14 @@ fn notes_shown(reader: TestClient, id: Str) -> List<Note> {
 test "a task that was dropped on its first day hasn't slipped when it's reopened" with test_tabs {
   play(() => {
     ann = joined("ann")
-    id = added(ann, "Search", 1, 10)
+    id = start_task(ann, "Search", 1, 10)
     ann.send(Server.standup.drop_task(id, march(1), "Not this month."))
     tab = ann.open_tab("/closed")
     first_estimates = tab.texts(css("tbody tr > :nth-child(5)"))
     tab.close()
 
     wait(24h)
-    say(ann, id, 2, 9)
+    post_estimate(ann, id, 2, 9)
     page = ann.open_tab("/tasks/{id}")
     expect page.texts(css(".badge")) == ["Level"] and page.count(css(".plot .later")) == 0
     expect page.texts(css("dd"))
@@ -170,7 +175,7 @@ test "a task that was dropped on its first day hasn't slipped when it's reopened
     page.close()
 
     wait(24h)
-    say(ann, id, 3, 0)
+    post_estimate(ann, id, 3, 0)
     expect ann.open_tab("/closed").texts(css("tbody tr > *"))[4..]
       == ["9 days", "1 day", "8 days early"]
   })
@@ -182,7 +187,7 @@ test "a date outside this year shows its year" with test_tabs {
     tab = ann.open_tab("/")
     tab.type("Days left", "250")
     expect tab.is_visible("Finishes Mon, Feb 14, 2028.")
-    id = added(ann, "Rewrite", 1, 250)
+    id = start_task(ann, "Rewrite", 1, 250)
     tab.visit("/tasks/{id}")
     expect tab.texts(css("dd"))[..2] == ["Mon, Feb 14, 2028", "250 days, from Mon, Mar 1"]
     expect tab.texts(css(".post small")) == ["Today · 250 days left · finishes Mon, Feb 14, 2028"]

@@ -2,7 +2,7 @@ import test_tabs { BrowserTab, css }
 import server/scenarios { TestClient, anonymous, becomes_true, wait }
 import ./main { play }
 import ./sample_team { busy_team }
-import ./scenes { dot_on, drawn, in_card, joined, say }
+import ./scenes { dot_on, drawn_number, in_card, joined, post_estimate }
 
 with scenarios
 
@@ -42,7 +42,7 @@ test "the board counts and filters the team's tasks, and follows new posts" with
       "Thu, Mar 4 · 2 days left · was due Mon, Mar 8",
     ]
 
-    say(team.member("Ann"), team.id("Dark mode"), 9, 1)
+    post_estimate(team.member("Ann"), team.id("Dark mode"), 9, 1)
     expect becomes_true(3s, () => tab.texts(titles) == ["Welcome emails"])
   })
 }
@@ -53,12 +53,12 @@ test "a slipping task climbs, a healthy one is level, and a skipped day is missi
     dates = [1, 2, 3, 4, 5, 8, 9]
 
     // Six days are spread over the 100 pixels between the margins, and ten over the width.
-    expect dates.map(date => drawn(tab, "Search ranking", dot_on(date), "cy"))
+    expect dates.map(date => drawn_number(tab, "Search ranking", dot_on(date), "cy"))
       == [118.0, 101.0, 84.0, 68.0, 51.0, 34.0, 18.0]
-    expect dates.map(date => drawn(tab, "Search ranking", dot_on(date), "cx"))
+    expect dates.map(date => drawn_number(tab, "Search ranking", dot_on(date), "cx"))
       == [35.0, 45.0, 55.0, 65.0, 75.0, 85.0, 95.0]
-    expect drawn(tab, "Search ranking", ".baseline", "y1") == 118.0
-    expect dates.all(date => drawn(tab, "Invoice export", dot_on(date), "cy") == 68.0)
+    expect drawn_number(tab, "Search ranking", ".baseline", "y1") == 118.0
+    expect dates.all(date => drawn_number(tab, "Invoice export", dot_on(date), "cy") == 68.0)
     expect tab.count(in_card("Invoice export", ".later")) == 0
     expect tab.count(in_card("Search ranking", ".step.later")) == 6
 
@@ -67,11 +67,11 @@ test "a slipping task climbs, a healthy one is level, and a skipped day is missi
     expect tab.texts(in_card(upgrade, ".dot.later")) == ["5", "6"]
     expect tab.texts(in_card(upgrade, ".finish-dates text"))
       == ["Mon, Mar 8", "Fri, Mar 12", "Wed, Mar 17"]
-    expect drawn(tab, upgrade, ".finish-dates text:nth-child(2)", "y")
-      == drawn(tab, upgrade, dot_on(5), "cy")
+    expect drawn_number(tab, upgrade, ".finish-dates text:nth-child(2)", "y")
+      == drawn_number(tab, upgrade, dot_on(5), "cy")
     expect tab.attribute(in_card(upgrade, ".missing"), "data-tip") == "Thu, Mar 4: missing"
-    expect drawn(tab, upgrade, ".missing rect", "x") == 60.0
-    expect ["x1", "y1", "x2", "y2"].map(end => drawn(tab, upgrade, ".across-gap", end))
+    expect drawn_number(tab, upgrade, ".missing rect", "x") == 60.0
+    expect ["x1", "y1", "x2", "y2"].map(end => drawn_number(tab, upgrade, ".across-gap", end))
       == [55.0, 118.0, 75.0, 60.0]
 
     // Today isn't missing yet.
@@ -84,9 +84,9 @@ test "a chart names its months, and no line is drawn over a word" with test_tabs
   play(() => {
     (tab, upgrade) = (busy_team().lead.open_tab("/team"), "Database upgrade")
     expect tab.texts(in_card(upgrade, ".month")) == ["Feb", "Mar"]
-    expect drawn(tab, upgrade, ".month + .month text", "x") == 35.0
+    expect drawn_number(tab, upgrade, ".month + .month text", "x") == 35.0
     expect tab.texts(in_card(upgrade, ".word")) == ["missing"]
-    expect drawn(tab, upgrade, ".word text", "x") == 65.0
+    expect drawn_number(tab, upgrade, ".word text", "x") == 65.0
     expect tab.count(css(".word ~ :not(.word, .dot)")) == 0
   })
 }

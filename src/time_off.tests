@@ -8,7 +8,10 @@ import ../share/workdays { march }
 import ./main { play }
 import ./people
 import ./closed_tasks
-import ./scenes { away, change_to, holiday, in_march, invitation, invited, opened, signed_in }
+import ./scenes {
+  add_holiday, book_own_leave, booking_as_seen, in_march, invitation_from_admin, joined,
+  joined_with_id, move_booking, signed_in,
+}
 
 with scenarios
 
@@ -24,16 +27,16 @@ const too_far = "That ends more than 365 days after today's stand-up."
 
 test "a bad booking is refused whole, and only a lead can book for others" {
   play(() => {
-    ((ann, ann_id), (bo, _), (lea, _)) = (invited("Ann"), invited("Bo"), invited("Lea", :lead))
+    ((ann, ann_id), bo, lea) = (joined_with_id("Ann"), joined("Bo"), joined("Lea", :lead))
     wait(24h)
     expect lea.send(Server.time_off.book_leave(ann_id, in_march(1), in_march(3))) fails e
       and e.message == has_closed_day
     expect stored_rows("bookings").is_empty()
     _ = lea.send(Server.time_off.book_leave(ann_id, in_march(2), in_march(3)))
 
-    expect away(ann, 3, 4) fails e and e.message == overlaps_leave
-    expect away(ann, 6, 7) fails e and e.message == "There's no weekday in those dates."
-    expect away(ann, 10, 9) fails e and e.message == "The last day is before the first."
+    expect book_own_leave(ann, 3, 4) fails e and e.message == overlaps_leave
+    expect book_own_leave(ann, 6, 7) fails e and e.message == "There's no weekday in those dates."
+    expect book_own_leave(ann, 10, 9) fails e and e.message == "The last day is before the first."
     next_year = in_march(1, year: 2028)
     expect ann.send(Server.time_off.book_leave(ann_id, next_year, in_march(2, year: 2028))) fails e
       and e.message == too_far
@@ -41,13 +44,13 @@ test "a bad booking is refused whole, and only a lead can book for others" {
 
     for booking in bo.send(Server.time_off.upcoming()).bookings {
       expect not booking.may_cancel
-      expect bo.send(Server.time_off.cancel(opened(bo, booking.id))) fails e
+      expect bo.send(Server.time_off.cancel(booking_as_seen(bo, booking.id))) fails e
         and e.kind is :forbidden
     }
 
     expect bo.send(Server.time_off.book_leave(ann_id, in_march(9), in_march(9))) fails e
       and e.kind is :forbidden
-    expect holiday(bo, "Bo Day", 9, 9) fails e and e.kind is :forbidden
+    expect add_holiday(bo, "Bo Day", 9, 9) fails e and e.kind is :forbidden
     expect listed(bo) == ["Ann 2027-03-02 2027-03-03", "Ann 2028-03-01 2028-03-01"]
     expect listed(anonymous()) fails e and e.kind is :signed_out
   })
@@ -55,12 +58,14 @@ test "a bad booking is refused whole, and only a lead can book for others" {
 
 test "only bookings of the same kind and person clash, and only on a weekday" {
   play(() => {
-    ((ann, _), (bo, _), lead) = (invited("Ann"), invited("Bo"), signed_in("admin"))
-    _ = (away(ann, 6, 12), away(ann, 4, 7), away(bo, 1, 31))
-    id = holiday(lead, "Founders' Day", 5, 5)
-    expect holiday(lead, "Spring", 1, 12) fails e and e.message == "That overlaps another holiday."
-    expect away(ann, 1, 31) fails e and e.message == overlaps_leave
-    expect ann.send(Server.time_off.cancel(opened(ann, id))) fails e and e.kind is :forbidden
+    (ann, bo, lead) = (joined("Ann"), joined("Bo"), signed_in("admin"))
+    _ = (book_own_leave(ann, 6, 12), book_own_leave(ann, 4, 7), book_own_leave(bo, 1, 31))
+    id = add_holiday(lead, "Founders' Day", 5, 5)
+    expect add_holiday(lead, "Spring", 1, 12) fails e
+      and e.message == "That overlaps another holiday."
+    expect book_own_leave(ann, 1, 31) fails e and e.message == overlaps_leave
+    expect ann.send(Server.time_off.cancel(booking_as_seen(ann, id))) fails e
+      and e.kind is :forbidden
     expect listed(ann) == [
       "Bo 2027-03-01 2027-03-31", "Ann 2027-03-04 2027-03-05",
       "Founders' Day 2027-03-05 2027-03-05", "Ann 2027-03-08 2027-03-12",
@@ -70,7 +75,7 @@ test "only bookings of the same kind and person clash, and only on a weekday" {
 
 test "the calendar's first and last dates are refused like any others" {
   play(() => {
-    (ann, ann_id) = invited("Ann")
+    (ann, ann_id) = joined_with_id("Ann")
     ends = ["0000-01-01", "9999-12-31"].filter_map(text => time.Date.parse(text))
     for (first, last) in [(ends[0], ends[0]), (ends[0], ends[1]), (ends[1], ends[1])] {
       expect ann.send(Server.time_off.book_leave(ann_id, first, last)) fails e
@@ -81,12 +86,13 @@ test "the calendar's first and last dates are refused like any others" {
 
 test "cancelling frees the days from today on, and an ended booking leaves the list" {
   play(() => {
-    (ann, _) = invited("Ann")
-    (ended, begun, later) = (away(ann, 1, 1), away(ann, 2, 5), away(ann, 8, 9))
+    ann = joined("Ann")
+    (ended, begun, later) =
+      (book_own_leave(ann, 1, 1), book_own_leave(ann, 2, 5), book_own_leave(ann, 8, 9))
     wait(72h)
     expect listed(ann) == ["Ann 2027-03-02 2027-03-05", "Ann 2027-03-08 2027-03-09"]
-    gone = opened(ann, later)
-    for id in [begun, later] { ann.send(Server.time_off.cancel(opened(ann, id))) }
+    gone = booking_as_seen(ann, later)
+    for id in [begun, later] { ann.send(Server.time_off.cancel(booking_as_seen(ann, id))) }
     for (id, first, last) in [(ended, 1, 1), (begun, 2, 3)] {
       seen = Seen.of(BookedDates { id, first: march(first), last: march(last) })
       expect ann.send(Server.time_off.cancel(seen)) fails e and e.message.contains("has ended")
@@ -94,7 +100,7 @@ test "cancelling frees the days from today on, and an ended booking leaves the l
 
     expect ann.send(Server.time_off.cancel(gone)) fails e and e.kind is :not_found
     expect listed(ann).is_empty() and stored_rows("bookings").size == 2
-    _ = away(ann, 4, 9)
+    _ = book_own_leave(ann, 4, 9)
     kill()
     start([])
     expect listed(ann) == ["Ann 2027-03-04 2027-03-09"]
@@ -103,39 +109,40 @@ test "cancelling frees the days from today on, and an ended booking leaves the l
 
 test "a lead can't book for someone who isn't on the team, but can cancel a leaver's leave" {
   play(() => {
-    ((ann, ann_id), (_, waiting_id), lead) = (invited("Ann"), invitation("Bo"), signed_in("admin"))
-    id = away(ann, 2, 3)
+    ((ann, ann_id), (_, waiting_id), lead) =
+      (joined_with_id("Ann"), invitation_from_admin("Bo"), signed_in("admin"))
+    id = book_own_leave(ann, 2, 3)
     lead.send(Server.people.set_disabled(ann_id, true))
     for person_id in [ann_id, waiting_id, ""] {
       expect lead.send(Server.time_off.book_leave(person_id, in_march(9), in_march(9))) fails e
         and e.message == "That person isn't on the team."
     }
 
-    lead.send(Server.time_off.cancel(opened(lead, id)))
+    lead.send(Server.time_off.cancel(booking_as_seen(lead, id)))
     expect listed(lead).is_empty()
   })
 }
 
 test "setting the clock back doesn't reopen the days before a booking or a cancellation" {
   play(() => {
-    (ann, _) = invited("Ann")
-    id = away(ann, 15, 15)
+    ann = joined("Ann")
+    id = book_own_leave(ann, 15, 15)
     wait(24h)
     if each(false, true) {
-      ann.send(Server.time_off.cancel(opened(ann, id)))
+      ann.send(Server.time_off.cancel(booking_as_seen(ann, id)))
     } else {
-      _ = away(ann, 9, 9)
+      _ = book_own_leave(ann, 9, 9)
     }
 
     move_clock(-24h)
-    expect away(ann, 1, 1) fails e and e.message == has_closed_day
+    expect book_own_leave(ann, 1, 1) fails e and e.message == has_closed_day
   })
 }
 
 test "of several people who book or cancel the same days at once, only one is saved" {
   play(() => {
     simulate(only: [], () => {
-      (ann, ann_id) = invited("Ann")
+      (ann, ann_id) = joined_with_id("Ann")
       callers = [copy ann, signed_in("admin")]
       bookings = tasks.map_index(2, i => {
         callers[i].post_call(Server.time_off.book_leave(ann_id, in_march(2 + i), in_march(3 + i)))
@@ -145,7 +152,7 @@ test "of several people who book or cancel the same days at once, only one is sa
       expect bookings.count(reply => reply.contains("overlaps leave")) == 1
 
       id = copy ann.send(Server.time_off.upcoming()).bookings[0].id
-      cancelling = Server.time_off.cancel(opened(ann, id))
+      cancelling = Server.time_off.cancel(booking_as_seen(ann, id))
       cancellations = tasks.map_index(2, i => callers[i].post_call(cancelling))
       expect cancellations.map(reply => reply.status()).sorted() == [200, 404]
     })
@@ -169,8 +176,8 @@ const out_of_date =
 
 test "a change puts new dates in the place of the old, and they last through a restart" {
   play(() => {
-    ((ann, _), (bo, _)) = (invited("Ann"), invited("Bo"))
-    change_to(ann, away(ann, 8, 12), 15, 17)
+    (ann, bo) = (joined("Ann"), joined("Bo"))
+    move_booking(ann, book_own_leave(ann, 8, 12), 15, 17)
     expect listed(bo) == ["Ann 2027-03-15 2027-03-17"]
     kill()
     start([])
@@ -180,9 +187,10 @@ test "a change puts new dates in the place of the old, and they last through a r
 
 test "a bad change is refused and changes nothing, but a booking doesn't overlap itself" {
   play(() => {
-    (ann, _) = invited("Ann")
-    (id, _) = (away(ann, 3, 5), away(ann, 10, 12))
-    (seen, rows, next_year) = (opened(ann, id), stored_rows("bookings"), in_march(1, year: 2028))
+    ann = joined("Ann")
+    (id, _) = (book_own_leave(ann, 3, 5), book_own_leave(ann, 10, 12))
+    (seen, rows, next_year) =
+      (booking_as_seen(ann, id), stored_rows("bookings"), in_march(1, year: 2028))
     expect save(ann, seen, 3, 10) fails e and e.message == overlaps_leave
     expect save(ann, seen, 6, 7) fails e and e.message == "There's no weekday in those dates."
     expect save(ann, seen, 5, 4) fails e and e.message == "The last day is before the first."
@@ -198,25 +206,25 @@ test "a bad change is refused and changes nothing, but a booking doesn't overlap
     expect listed(ann) == ["Ann 2027-03-04 2027-03-09", "Ann 2027-03-10 2027-03-12"]
 
     wait(24h)
-    expect change_to(ann, id, 1, 9) fails e and e.message == has_closed_day
-    ann.send(Server.time_off.change(opened(ann, id), next_year, next_year))
+    expect move_booking(ann, id, 1, 9) fails e and e.message == has_closed_day
+    ann.send(Server.time_off.change(booking_as_seen(ann, id), next_year, next_year))
     expect listed(ann) == ["Ann 2027-03-10 2027-03-12", "Ann 2028-03-01 2028-03-01"]
   })
 }
 
 test "a booking that has begun keeps just its closed days, and one that has ended can't change" {
   play(() => {
-    (ann, _) = invited("Ann")
-    id = away(ann, 2, 5)
+    ann = joined("Ann")
+    id = book_own_leave(ann, 2, 5)
     wait(72h)
-    expect change_to(ann, id, 1, 5) fails e and e.message == has_closed_day
+    expect move_booking(ann, id, 1, 5) fails e and e.message == has_closed_day
     for (first, last) in [(3, 5), (4, 5), (8, 9), (2, 2)] {
-      expect change_to(ann, id, first, last) fails e and e.message == frees_closed_day
+      expect move_booking(ann, id, first, last) fails e and e.message == frees_closed_day
     }
 
-    for last in [5, 9, 4] { change_to(ann, id, 2, last) }
+    for last in [5, 9, 4] { move_booking(ann, id, 2, last) }
     expect listed(ann) == ["Ann 2027-03-02 2027-03-04"]
-    change_to(ann, id, 2, 3)
+    move_booking(ann, id, 2, 3)
     expect listed(ann).is_empty() and stored_rows("bookings").size == 1
 
     ended = Seen.of(BookedDates { id, first: march(2), last: march(3) })
@@ -226,21 +234,22 @@ test "a booking that has begun keeps just its closed days, and one that has ende
 
 test "only a lead can change a holiday or another's leave, and only its dates change" {
   play(() => {
-    ((ann, _), (bo, _), (lea, _)) = (invited("Ann"), invited("Bo"), invited("Lea", :lead))
-    (founders, leave) = (holiday(lea, "Founders' Day", 5, 5), away(ann, 8, 9))
+    (ann, bo, lea) = (joined("Ann"), joined("Bo"), joined("Lea", :lead))
+    (founders, leave) = (add_holiday(lea, "Founders' Day", 5, 5), book_own_leave(ann, 8, 9))
     expect offers(bo) == [(false, false), (false, false)]
     expect offers(ann) == [(false, false), (true, true)]
     expect offers(lea) == [(true, true), (true, true)]
     for id in [copy founders, copy leave] {
-      expect change_to(bo, id, 15, 15) fails e and e.kind is :forbidden
-      expect save(anonymous(), opened(bo, id), 15, 15) fails e and e.kind is :signed_out
+      expect move_booking(bo, id, 15, 15) fails e and e.kind is :forbidden
+      expect save(anonymous(), booking_as_seen(bo, id), 15, 15) fails e and e.kind is :signed_out
     }
 
-    expect change_to(ann, founders, 15, 15) fails e and e.kind is :forbidden
-    _ = holiday(lea, "Fair", 12, 12)
-    expect change_to(lea, founders, 8, 12) fails e and e.message == "That overlaps another holiday."
-    change_to(lea, founders, 8, 8)
-    change_to(lea, leave, 8, 12)
+    expect move_booking(ann, founders, 15, 15) fails e and e.kind is :forbidden
+    _ = add_holiday(lea, "Fair", 12, 12)
+    expect move_booking(lea, founders, 8, 12) fails e
+      and e.message == "That overlaps another holiday."
+    move_booking(lea, founders, 8, 8)
+    move_booking(lea, leave, 8, 12)
     expect listed(bo) == [
       "Founders' Day 2027-03-08 2027-03-08",
       "Ann 2027-03-08 2027-03-12",
@@ -251,25 +260,25 @@ test "only a lead can change a holiday or another's leave, and only its dates ch
 
 test "a disabled person's leave can only be cancelled" {
   play(() => {
-    ((ann, ann_id), (lea, _)) = (invited("Ann"), invited("Lea", :lead))
-    id = away(ann, 8, 10)
+    ((ann, ann_id), lea) = (joined_with_id("Ann"), joined("Lea", :lead))
+    id = book_own_leave(ann, 8, 10)
     lea.send(Server.people.set_disabled(ann_id, true))
     expect offers(lea) == [(false, true)]
     for last in [9, 10, 11] {
-      expect change_to(lea, id, 8, last) fails e and e.message.contains("can only be cancelled")
+      expect move_booking(lea, id, 8, last) fails e and e.message.contains("can only be cancelled")
     }
 
     expect listed(lea) == ["Ann 2027-03-08 2027-03-10"]
-    lea.send(Server.time_off.cancel(opened(lea, id)))
+    lea.send(Server.time_off.cancel(booking_as_seen(lea, id)))
     expect listed(lea).is_empty()
   })
 }
 
 test "a change from a form that's out of date is refused, unless it has the saved dates" {
   play(() => {
-    ((ann, _), (lea, _)) = (invited("Ann"), invited("Lea", :lead))
-    id = away(ann, 8, 10)
-    stale = opened(ann, id)
+    (ann, lea) = (joined("Ann"), joined("Lea", :lead))
+    id = book_own_leave(ann, 8, 10)
+    stale = booking_as_seen(ann, id)
     save(lea, stale, 8, 10)
     save(lea, stale, 8, 12)
     for last in [10, 11] {
@@ -281,8 +290,8 @@ test "a change from a form that's out of date is refused, unless it has the save
 
     // Cancelling one that has begun leaves its closed days behind.
     wait(8 * 24h)
-    fresh = opened(ann, id)
-    lea.send(Server.time_off.cancel(opened(lea, id)))
+    fresh = booking_as_seen(ann, id)
+    lea.send(Server.time_off.cancel(booking_as_seen(lea, id)))
     expect save(ann, fresh, 8, 12) fails e and e.message == out_of_date
     expect listed(ann).is_empty()
   })
@@ -290,12 +299,12 @@ test "a change from a form that's out of date is refused, unless it has the save
 
 test "setting the clock back doesn't reopen the days before a change" {
   play(() => {
-    (ann, _) = invited("Ann")
-    id = away(ann, 1, 2)
+    ann = joined("Ann")
+    id = book_own_leave(ann, 1, 2)
     wait(24h)
-    change_to(ann, id, 1, 3)
+    move_booking(ann, id, 1, 3)
     move_clock(-24h)
-    expect change_to(ann, id, 2, 3) fails e and e.message == frees_closed_day
+    expect move_booking(ann, id, 2, 3) fails e and e.message == frees_closed_day
   })
 }
 
@@ -303,9 +312,12 @@ test "of two changes at once to one booking, or onto one day, only one is saved"
   is_same_booking = each(true, false)
   play(() => {
     simulate(only: [], () => {
-      (ann, _) = invited("Ann")
+      ann = joined("Ann")
       callers = [copy ann, signed_in("admin")]
-      forms = [opened(ann, away(ann, 2, 2)), opened(ann, away(ann, 3, 3))]
+      forms = [
+        booking_as_seen(ann, book_own_leave(ann, 2, 2)),
+        booking_as_seen(ann, book_own_leave(ann, 3, 3)),
+      ]
       replies = tasks.map_index(2, i => {
         seen = forms[if is_same_booking { 0 } else { i }]
         callers[i].post_call(Server.time_off.change(seen, in_march(8 + i), in_march(9 + i)))
@@ -324,17 +336,22 @@ const has_changed = "That booking has changed since you saw it. Look again."
 
 test "leave or a holiday is only cancelled while it has both of the dates that were shown" {
   play(() => {
-    ((ann, _), (lea, _)) = (invited("Ann"), invited("Lea", :lead))
-    id = if each(false, true) { holiday(lea, "Fair", 8, 10) } else { away(ann, 8, 10) }
-    cancelling = Server.time_off.cancel(opened(lea, id))
+    (ann, lea) = (joined("Ann"), joined("Lea", :lead))
+    id = if each(false, true) {
+      add_holiday(lea, "Fair", 8, 10)
+    } else {
+      book_own_leave(ann, 8, 10)
+    }
+
+    cancelling = Server.time_off.cancel(booking_as_seen(lea, id))
     for (first, last) in [(9, 10), (8, 9), (22, 26)] {
-      change_to(lea, id, first, last)
+      move_booking(lea, id, first, last)
       rows = stored_rows("bookings")
       expect lea.send(cancelling) fails e and e.message == has_changed
       expect stored_rows("bookings") == rows
     }
 
-    change_to(lea, id, 8, 10)
+    move_booking(lea, id, 8, 10)
     lea.send(cancelling)
     expect stored_rows("bookings").is_empty()
   })
@@ -343,8 +360,8 @@ test "leave or a holiday is only cancelled while it has both of the dates that w
 test "of a change and a cancellation at once, only one is saved" {
   play(() => {
     simulate(only: [], () => {
-      ((ann, _), lead) = (invited("Ann"), signed_in("admin"))
-      seen = opened(ann, away(ann, 8, 10))
+      (ann, lead) = (joined("Ann"), signed_in("admin"))
+      seen = booking_as_seen(ann, book_own_leave(ann, 8, 10))
       replies = tasks.map_index(2, i => match i {
         0 => ann.post_call(Server.time_off.change(seen, in_march(22), in_march(26)))
         else => lead.post_call(Server.time_off.cancel(seen))
@@ -372,7 +389,7 @@ fn rows_in(tab: BrowserTab) -> List<Text> { tab.texts(css("tbody tr > :nth-child
 test "a member is told why leave is refused, books it, and cancels it" with test_tabs {
   set_time_limit(120s)
   play(() => {
-    tab = invited("Ann").0.open_tab("/")
+    tab = joined("Ann").open_tab("/")
     tab.click("Time off")
     expect tab.is_visible("No leave or holiday is coming up.")
     expect not tab.is_visible("Book holiday") and tab.count(css("form select")) == 0
@@ -398,7 +415,7 @@ test "a member is told why leave is refused, books it, and cancels it" with test
 test "a lead books a holiday and another's leave, which a member can only see" with test_tabs {
   set_time_limit(120s)
   play(() => {
-    (_, (bo, _), (lea, _)) = (invited("Ann"), invited("Bo"), invited("Lea", :lead))
+    (_, bo, lea) = (joined("Ann"), joined("Bo"), joined("Lea", :lead))
     tab = lea.open_tab("/time-off")
     tab.type("Who's away?", "Ann")
     book_in(tab, "leave", "2027-03-03", "2027-03-04")
@@ -437,8 +454,8 @@ fn is_changing(tab: BrowserTab) -> Bool { tab.count(css("form[name=change-bookin
 test "the form opens with a booking's dates, says why it's refused, and saves" with test_tabs {
   set_time_limit(120s)
   play(() => {
-    ((ann, _), (bo, _)) = (invited("Ann"), invited("Bo"))
-    _ = (away(ann, 3, 5), away(ann, 10, 12))
+    (ann, bo) = (joined("Ann"), joined("Bo"))
+    _ = (book_own_leave(ann, 3, 5), book_own_leave(ann, 10, 12))
     (tab, other) = (ann.open_tab("/time-off"), bo.open_tab("/time-off"))
     tab.click("Change Ann's leave from Wed, Mar 3")
     expect dates_in(tab) == ["2027-03-03", "2027-03-05"]
@@ -467,8 +484,8 @@ test "the form opens with a booking's dates, says why it's refused, and saves" w
 test "an open form is refused once someone else has changed or cancelled it" with test_tabs {
   set_time_limit(120s)
   play(() => {
-    ((ann, _), (lea, _)) = (invited("Ann"), invited("Lea", :lead))
-    (id, label) = (away(ann, 8, 10), "Change Ann's leave from Mon, Mar 8")
+    (ann, lea) = (joined("Ann"), joined("Lea", :lead))
+    (id, label) = (book_own_leave(ann, 8, 10), "Change Ann's leave from Mon, Mar 8")
     (tab, leads) = (ann.open_tab("/time-off"), lea.open_tab("/time-off"))
     for reader in [copy tab, copy leads] { reader.click(label) }
     if each(false, true) { tab.type(css("dialog [name=last]"), "2027-03-11") }
@@ -483,7 +500,7 @@ test "an open form is refused once someone else has changed or cancelled it" wit
     if each(false, true) { tab.click("Close") } else { tab.reload() }
     tab.click(label)
     expect dates_in(tab) == ["2027-03-08", "2027-03-12"]
-    lea.send(Server.time_off.cancel(opened(lea, id)))
+    lea.send(Server.time_off.cancel(booking_as_seen(lea, id)))
     wait(3s)
     save_in(tab, "2027-03-08", "2027-03-11")
     expect tab.is_visible("That booking has already been cancelled.")
@@ -494,8 +511,8 @@ test "an open form is refused once someone else has changed or cancelled it" wit
 test "a booking that changes while Cancel is asking isn't cancelled" with test_tabs {
   set_time_limit(120s)
   play(() => {
-    ((ann, _), (lea, _)) = (invited("Ann"), invited("Lea", :lead))
-    (id, (first, last)) = (away(ann, 8, 10), each((22, 26), (8, 12)))
+    (ann, lea) = (joined("Ann"), joined("Lea", :lead))
+    (id, (first, last)) = (book_own_leave(ann, 8, 10), each((22, 26), (8, 12)))
     tab = lea.open_tab("/time-off")
     is_offline = each(false, true)
     if is_offline {
@@ -504,7 +521,7 @@ test "a booking that changes while Cancel is asking isn't cancelled" with test_t
       tab.click("Cancel Ann's leave from Mon, Mar 8")
     }
 
-    change_to(ann, id, first, last)
+    move_booking(ann, id, first, last)
     wait(3s)
     if is_offline { tab.click("Cancel Ann's leave from Mon, Mar 8") }
     tab.click("Cancel it")
@@ -523,8 +540,8 @@ test "a booking that changes while Cancel is asking isn't cancelled" with test_t
 test "a leaver's leave stops offering Change" with test_tabs {
   set_time_limit(120s)
   play(() => {
-    ((ann, ann_id), (lea, _)) = (invited("Ann"), invited("Lea", :lead))
-    _ = away(ann, 8, 10)
+    ((ann, ann_id), lea) = (joined_with_id("Ann"), joined("Lea", :lead))
+    _ = book_own_leave(ann, 8, 10)
     tab = lea.open_tab("/time-off")
     lea.send(Server.people.set_disabled(ann_id, true))
     expect becomes_true(3s, () => tab.texts(css("tbody button")) == ["Cancel"])
@@ -541,7 +558,7 @@ test "older data opens as it was, and a holiday today doesn't change it" {
     move_clock(8 * 24h)
     start([])
     lea = signed_in("lea")
-    if each(false, true) { _ = holiday(lea, "Founders' Day", 9, 9) }
+    if each(false, true) { _ = add_holiday(lea, "Founders' Day", 9, 9) }
     cards = lea.send(Server.team.board()).cards
     expect cards.map(it => (it.progress.finish, it.progress.slip, copy it.progress.missing)) == [
       (march(11), 6, []),

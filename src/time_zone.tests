@@ -2,7 +2,7 @@ import test_tabs
 import server/scenarios { wait }
 import ../share/workdays { march }
 import ./main { play }
-import ./scenes { added, joined, say, signed_in }
+import ./scenes { joined, post_estimate, signed_in, start_task }
 import ./standup
 
 test "a lead finds the team's time zone by its city" with scenarios, test_tabs {
@@ -30,13 +30,13 @@ test "a member can't change the time zone" with scenarios {
 test "picking the wrong zone doesn't cost the team today's stand-up" with scenarios {
   play(() => {
     (ann, lead) = (joined("ann"), signed_in("admin"))
-    id = added(ann, "Search", 1, 2)
+    id = start_task(ann, "Search", 1, 2)
     wait(29h)  // It's Tuesday afternoon, and already Wednesday in Sydney.
     to_sydney = Server.time_zone.change(Edit.of("UTC", "Australia/Sydney"))
     reply = lead.post_call(to_sydney)
     _ = lead.post_call(Server.time_zone.change(Edit.of("Australia/Sydney", "UTC")))
     expect ann.send(Server.standup.mine()).cards[0].progress.missing.is_empty()
-    say(ann, id, 2, 1)
+    post_estimate(ann, id, 2, 1)
     expect reply.contains("would close today's stand-up early")
 
     wait(12h)
