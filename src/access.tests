@@ -8,11 +8,11 @@ import ./agenda
 import ./main { play }
 import ./people
 import ./scenes {
-  book_own_leave, booking_as_seen, correct_estimate, entry, first_topic, invitation_from_admin,
-  joined, joined_with_id, post_estimate, signed_in, slipped_task, start_task, topic_of,
+  book_own_leave, booking_as_seen, correct_estimate, entry, fetch_card, first_topic, hand_task_over,
+  invitation_from_admin, joined, joined_with_id, post_estimate, signed_in, slipped_task, start_task,
+  topic_of,
 }
 import ./standup
-import ./task_details
 import ./time_off
 import ./time_zone
 
@@ -71,7 +71,7 @@ test "a task's new owner can't tell whether its last owner got a note" with scen
       () => lead.post_call(Server.agenda.tick_off(topic, "Ann has been unwell.")),
       () => lead.post_call(Server.agenda.tick_off(topic, none)),
     )
-    _ = lead.send(Server.task_details.hand_over(id, Edit.of(ann_id, bo_id)))
+    hand_task_over(lead, id, from: ann_id, to: bo_id)
     wait(24h)
     post_estimate(bo, id, 3, 4)
     correct_estimate(bo, id, 3, 4, 5)
@@ -152,11 +152,11 @@ fn do_some_work(name: Str, member: TestClient, lead: TestClient) {
   }
 
   _ = member.send(Server.standup.add_task(today_for(member), "{name} 4", said))
-  owner_id = member.send(Server.task_details.get(ids[0])).card.owner_id
+  owner_id = fetch_card(member, ids[0]).owner_id
   _ = lead.send(Server.time_zone.change(Edit.of("UTC", "UTC")))
   for id in ids[..2] {
     // By now the test may have had a lead move the first user's holiday onto this estimate.
-    topic = topic_of(member.send(Server.task_details.get(id)).card)
+    topic = topic_of(fetch_card(member, id))
     lead.send(Server.agenda.tick_off(topic, "Keep going."))
   }
 
@@ -167,7 +167,7 @@ fn do_some_work(name: Str, member: TestClient, lead: TestClient) {
   member.send(Server.time_off.change(booking_as_seen(member, bookings[1]), soon, soon))
   _ = lead.send(Server.time_off.book_holiday("A holiday", later, later))
 
-  talk = copy member.send(Server.task_details.get(ids[1])).card.talks[0]
+  talk = copy fetch_card(member, ids[1]).talks[0]
   lead.send(Server.agenda.undo(ids[1], talk.id))
 }
 

@@ -7,11 +7,10 @@ import ./main { play }
 import ./rows { DaysLeft, Title }
 import ./sample_team { busy_team }
 import ./scenes {
-  book_own_leave, booking_as_seen, correct_estimate, dot_on, drawn_number, fill_in, first_topic,
-  in_card, joined, joined_with_id, move_booking, post_estimate, signed_in, slipped_task, start_task,
-  topic_of,
+  book_own_leave, booking_as_seen, correct_estimate, dot_on, drawn_number, fetch_card, fill_in,
+  first_topic, hand_task_over, in_card, joined, joined_with_id, move_booking, post_estimate,
+  signed_in, slipped_task, start_task, topic_of,
 }
-import ./task_details
 import ./time_off
 
 with scenarios
@@ -217,7 +216,7 @@ test "a note that was typed for one owner isn't sent to the next without warning
     id = slipped_task(ann)
     (stale, tab) = (first_topic(lead), lead.open_tab("/agenda"))
     tab.type("Note for ann and the leads", "Ann has been unwell.")
-    _ = ann.send(Server.task_details.hand_over(id, calls.Edit.of(ann_id, bo_id)))
+    hand_task_over(ann, id, from: ann_id, to: bo_id)
     expect becomes_true(3s, () => tab.is_visible("Note for bo and the leads"))
     wait(1s)
     tab.click("Tick off Search")
@@ -246,14 +245,13 @@ fn meeting() -> Meeting {
   Meeting { tab: lea.open_tab("/agenda"), lea, id: ids[0], owners }
 }
 
-fn Meeting.card(self) -> Card { @lea.send(Server.task_details.get(@id)).card }
+fn Meeting.card(self) -> Card { fetch_card(@lea, @id) }
 fn Meeting.write(self, note: Str) { @tab.type(in_card("Search", "[name=note]"), note) }
 
 // Ann hands Search to Bo, or he hands it back.
 fn Meeting.hand_over(self) {
   (from, to) = if @card().owner == "Ann" { (0, 1) } else { (1, 0) }
-  handing = Server.task_details.hand_over(@id, calls.Edit.of(@owners[from].1, @owners[to].1))
-  _ = @owners[from].0.send(handing)
+  hand_task_over(@owners[from].0, @id, from: @owners[from].1, to: @owners[to].1)
   wait(3s)
 }
 
@@ -329,7 +327,7 @@ test "a note isn't put back for a new owner who has the same name" with test_tab
     ids = [copy first, copy second].map(it => it.send(Server.time_off.upcoming()).own_id)
     (id, tab) = (slipped_task(first), joined("Lea", :lead).open_tab("/agenda"))
     tab.type("Note for Admin and the leads", unwell)
-    _ = first.send(Server.task_details.hand_over(id, calls.Edit.of(ids[0], ids[1])))
+    hand_task_over(first, id, from: ids[0], to: ids[1])
     tab.reload()
     tab.click("Tick off Search")
     expect stored_rows("notes").is_empty()
@@ -560,7 +558,7 @@ test "the longest stuck is first, and one that has slipped or counts down isn't 
     }
 
     expect on_agenda(lead) == ["C +4"] and stuck_list(lead) == ["B for 4", "A for 3"]
-    healthy = topic_of(lead.send(Server.task_details.get(ids[3])).card)
+    healthy = topic_of(fetch_card(lead, ids[3]))
     expect lead.send(Server.agenda.tick_off(healthy, none)) fails e
       and e.message.contains("off the agenda")
   })
@@ -608,7 +606,7 @@ test "a task whose leave no longer applies is seen the next day" with test_tabs 
     wait(24h)
     how = each("handed over", "cancelled", "shortened")
     match how {
-      "handed over" => _ = ann.send(Server.task_details.hand_over(id, calls.Edit.of(ann_id, bo_id)))
+      "handed over" => hand_task_over(ann, id, from: ann_id, to: bo_id)
       "cancelled" => ann.send(Server.time_off.cancel(booking_as_seen(ann, leave)))
       else => move_booking(ann, leave, 31, 31)
     }
@@ -624,7 +622,7 @@ test "a task whose leave no longer applies is seen the next day" with test_tabs 
     ]
     expect tab.texts(css(".ahead .badge")) == ["Gained 20 days"]
 
-    tick = Server.agenda.tick_off(topic_of(owner.send(Server.task_details.get(id)).card), none)
+    tick = Server.agenda.tick_off(topic_of(fetch_card(owner, id)), none)
     expect owner.send(tick) fails e and e.kind is :forbidden
     tab.click("Tick off Search")
     expect not tab.is_visible("Well ahead") and tab.has_text(css(".empty"), "Nothing to talk over.")
@@ -651,7 +649,7 @@ test "gains of five days or more are listed, biggest first, until they close or 
     wait(24h)
     for i, (_, _, second) in reverse tasks_said { post_estimate(ann, ids[i], 2, second) }
     expect ahead_list(lead) == ["E 17", "D 8", "B 5", "C 5"]
-    four_ahead = topic_of(lead.send(Server.task_details.get(ids[0])).card)
+    four_ahead = topic_of(fetch_card(lead, ids[0]))
     expect lead.send(Server.agenda.tick_off(four_ahead, none)) fails e
       and e.message.contains("off the agenda")
 

@@ -4,9 +4,10 @@ import server/scenarios { TestClient, wait }
 import ../share/workdays { march }
 import ./main { play }
 import ./rows { DaysLeft }
-import ./scenes { book_own_leave, in_card, joined, joined_with_id, post_estimate, start_task }
+import ./scenes {
+  book_own_leave, hand_task_over, in_card, joined, joined_with_id, post_estimate, start_task,
+}
 import ./standup
-import ./task_details
 
 test "closed tasks are listed with how they turned out, latest first" with scenarios, test_tabs {
   set_time_limit(120s)
@@ -66,7 +67,7 @@ test "a task is listed under whoever closed it, and not its new owner" with scen
     id = start_task(ann, "Search", 1, 1)
     wait(4 * 24h)
     post_estimate(ann, id, 5, 0)
-    _ = ann.send(Server.task_details.hand_over(id, Edit.of(ann_id, bo_id)))
+    hand_task_over(ann, id, from: ann_id, to: bo_id)
     (tab, cells) = (ann.open_tab("/closed"), css("tbody tr > :is(:nth-child(2), :nth-child(7))"))
     expect tab.texts(cells) == ["Ann", "3 days late"]
     expect tab.has_text(css("thead th:nth-child(2)"), "Closed by")
@@ -86,7 +87,7 @@ test "the filter finds a dropped task by whoever dropped it" with scenarios, tes
     ((ann, ann_id), (bo, bo_id)) = (joined_with_id("Ann"), joined_with_id("Bo"))
     (id, _) = (start_task(ann, "Unwanted", 1, 3), start_task(bo, "Quick", 1, 0))
     ann.send(Server.standup.drop_task(id, march(1), "Nobody needs it."))
-    _ = ann.send(Server.task_details.hand_over(id, Edit.of(ann_id, bo_id)))
+    hand_task_over(ann, id, from: ann_id, to: bo_id)
     tab = bo.open_tab("/closed")
     tab.click(css("button:not(th *)", text: "Closed by"))
     tab.click("Ann")
@@ -100,7 +101,7 @@ test "someone who posts 0 on a closed task can't add days to another's record" w
     id = start_task(ann, "Search", 1, 1)
     wait(24h)
     post_estimate(ann, id, 2, 0)
-    _ = ann.send(Server.task_details.hand_over(id, Edit.of(ann_id, bo_id)))
+    hand_task_over(ann, id, from: ann_id, to: bo_id)
     wait(24h)
     post_estimate(bo, id, 3, 0)
     row = copy ann.send(Server.closed_tasks.latest())[0]

@@ -7,11 +7,10 @@ import ./agenda
 import ./main { play }
 import ./rows { DaysLeft }
 import ./scenes {
-  add_holiday, book_own_leave, booking_as_seen, correct_estimate, fill_in, first_topic, joined,
-  joined_with_id, move_booking, post_estimate, signed_in, start_task,
+  add_holiday, book_own_leave, booking_as_seen, correct_estimate, fetch_card, fill_in, first_topic,
+  hand_task_over, joined, joined_with_id, move_booking, post_estimate, signed_in, start_task,
 }
 import ./standup
-import ./task_details
 import ./time_off
 import ./closed_tasks
 
@@ -38,7 +37,7 @@ fn days_without_post(reader: TestClient, id: Str) -> List<Text> {
 }
 
 fn expected_finish(reader: TestClient, id: Str) -> Workday {
-  reader.send(Server.task_details.get(id)).card.progress.finish
+  fetch_card(reader, id).progress.finish
 }
 
 test "an estimate allows for leave, as its preview said, and a countdown stays level" {
@@ -235,15 +234,15 @@ test "a day is off if it was for whoever owned the task when it ended" {
     _ = book_own_leave(ann, 2, 5)
     id = start_task(ann, "Search", 1, 3)
     wait(48h)
-    _ = lea.send(Server.task_details.hand_over(id, Edit.of(ann_id, lea_id)))
-    _ = lea.send(Server.task_details.hand_over(id, Edit.of(lea_id, bo_id)))
+    hand_task_over(lea, id, from: ann_id, to: lea_id)
+    hand_task_over(lea, id, from: lea_id, to: bo_id)
     wait(48h)
-    _ = lea.send(Server.task_details.hand_over(id, Edit.of(bo_id, ann_id)))
+    hand_task_over(lea, id, from: bo_id, to: ann_id)
 
     // That has closed Thursday, so this doesn't give it to Lea or Ann.
     move_clock(-24h)
-    _ = lea.send(Server.task_details.hand_over(id, Edit.of(ann_id, lea_id)))
-    _ = lea.send(Server.task_details.hand_over(id, Edit.of(lea_id, ann_id)))
+    hand_task_over(lea, id, from: ann_id, to: lea_id)
+    hand_task_over(lea, id, from: lea_id, to: ann_id)
     wait(96h)
     if each(false, true) {
       kill()

@@ -7,7 +7,7 @@ import ./agenda { Topic }
 import ./closed_tasks
 import ./main { play }
 import ./rows { DaysLeft }
-import ./scenes { entry, joined_with_id, signed_in, start_task }
+import ./scenes { entry, fetch_card, hand_task_over, joined_with_id, signed_in, start_task }
 import ./standup
 import ./task_details
 import ./time_off { BookedDates }
@@ -338,7 +338,7 @@ fn Diary.write(edit self, job: Job, said: Said) {
 fn Diary.hand_over(edit self, job: Job, person: Person) {
   (page, lead) = (copy @pages[Int(job)], @client(:lea))
   closed = lead.send(Server.closed_tasks.latest())
-  _ = lead.send(Server.task_details.hand_over(page.id, Edit.of(@id_of(page.owner), @id_of(person))))
+  hand_task_over(lead, page.id, from: @id_of(page.owner), to: @id_of(person))
   @pages[Int(job)].owner = person
   @last_written = @today()
   expect lead.send(Server.closed_tasks.latest()) == closed
@@ -364,7 +364,7 @@ fn Diary.tick(edit self, job: Job) {
 fn Diary.undo(edit self, job: Job) {
   (page, lead) = (copy @pages[Int(job)], @client(:lea))
   talked = page.talks.last() else return
-  talks = lead.send(Server.task_details.get(page.id)).card.talks
+  talks = fetch_card(lead, page.id).talks
   reply = lead.post_call(Server.agenda.undo(page.id, talks[talks.size - 1].id))
   expect reply.status() < 500 and (reply.status() == 200) == (talked.day == @today())
   if talked.day == @today() { _ = @pages[Int(job)].talks.pop() }

@@ -10,10 +10,9 @@ import ./people
 import ./reset
 import ./roles { Role }
 import ./scenes {
-  account_id, invitation_from, invitation_from_admin, joined, joined_with_id, mailed_code,
-  signed_in, start_task,
+  account_id, fetch_card, hand_task_over, invitation_from, invitation_from_admin, joined,
+  joined_with_id, mailed_code, signed_in, start_task,
 }
-import ./task_details
 
 test "an admin invites someone as a lead, demotes them, and disables them"
     with scenarios, test_tabs {
@@ -90,7 +89,7 @@ test "someone who has accepted can't be withdrawn, even once they've been disabl
     task_id = start_task(ann, "Search", 1, 2)
     admin.send(Server.people.set_disabled(id, each(false, true)))
     expect admin.post_call(Server.people.withdraw(id)).status() == 409
-    expect admin.send(Server.task_details.get(task_id)).card.owner == "ann"
+    expect fetch_card(admin, task_id).owner == "ann"
   })
 }
 
@@ -113,8 +112,9 @@ test "a member can't withdraw an invitation, and a lead can only withdraw a memb
 test "a task can't be handed to someone who hasn't accepted" with scenarios {
   play(() => {
     ((bo, bo_id), (_, ann_id)) = (joined_with_id("bo"), invitation_from_admin("ann"))
-    handing = Server.task_details.hand_over(start_task(bo, "Search", 1, 2), Edit.of(bo_id, ann_id))
-    expect bo.send(handing) fails e and e.message == "That person isn't on the team."
+    id = start_task(bo, "Search", 1, 2)
+    expect hand_task_over(bo, id, from: bo_id, to: ann_id) fails e
+      and e.message == "That person isn't on the team."
   })
 }
 

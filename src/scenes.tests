@@ -17,6 +17,7 @@ import ./reset
 import ./roles { Role }
 import ./rows { DaysLeft, Entry, HolidayName, Sentence, Title }
 import ./standup
+import ./task_details
 import ./time_off { BookedDates }
 
 // ## People
@@ -80,6 +81,15 @@ pub fn post_estimate(owner: TestClient, id: Str, date: Int, days_left: DaysLeft)
 
 pub fn correct_estimate(owner: TestClient, id: Str, date: Int, was: DaysLeft, days_left: DaysLeft) {
   _ = owner.send(Server.standup.correct(id, march(date), Edit.of(entry(was), entry(days_left))))
+}
+
+// `from` and `to` are account ids.
+pub fn hand_task_over(caller: TestClient, id: Str, from: Text, to: Text) {
+  _ = caller.send(Server.task_details.hand_over(id, Edit.of(from, to)))
+}
+
+pub fn fetch_card(reader: TestClient, id: Str) -> Card {
+  reader.send(Server.task_details.get(id)).card
 }
 
 // Ends on Tuesday, when the task's finish date has moved from Wednesday to Friday.

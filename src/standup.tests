@@ -6,10 +6,9 @@ import ./account
 import ./main { play }
 import ./rows { DaysLeft, Sentence }
 import ./scenes {
-  correct_estimate, entry, fill_in, in_card, joined, joined_with_id, post_estimate, signed_in,
-  start_task,
+  correct_estimate, entry, fill_in, hand_task_over, in_card, joined, joined_with_id, post_estimate,
+  signed_in, start_task,
 }
-import ./task_details
 import ./time_zone
 
 with scenarios
@@ -188,7 +187,7 @@ test "one person can start 200 tasks in a day, and no more however they get rid 
     expect replies.count(reply => reply.status() == 200) == 1
 
     correct_estimate(ann, ids[0], 2, 2, 0)
-    _ = ann.send(Server.task_details.hand_over(ids[1], Edit.of(ann_id, bo_id)))
+    hand_task_over(ann, ids[1], from: ann_id, to: bo_id)
     kill()
     start([])
     expect ann.send(one_more) fails e and e.message.contains("posted on 200 tasks today")

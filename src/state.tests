@@ -56,7 +56,14 @@ fn broken_by(user_id: Str, role: Role = :member, make_edit: fn(edit State)) -> T
 }
 
 fn first_broken(before: State, after: State, user_id: Str, role: Role) -> Text? {
-  var tx = saved_state.fake_tx(user_id, workdays.date_of(today).start_of_day(), role.rank())
+  first_broken_in(before, after, change_by(user_id, role))
+}
+
+fn change_by(user_id: Str, role: Role) -> saved_state.Tx {
+  saved_state.fake_tx(user_id, workdays.date_of(today).start_of_day(), role.rank())
+}
+
+fn first_broken_in(before: State, after: State, take tx: saved_state.Tx) -> Text? {
   saved_state.run_rules(before, after, edit tx)
   tx.broken_rule.map(rule => Text(rule.text()))
 }
@@ -94,7 +101,7 @@ test "two accounts don't come to share a name" {
 // Zed is an admin, and has invited Zoe. Returns the first rule that he'd break by then making this
 // edit.
 fn broken_by_inviting(make_edit: fn(edit State, edit saved_state.Tx, Text, Text)) -> Text? {
-  var tx = saved_state.fake_tx("zed", workdays.date_of(today).start_of_day(), Role.admin.rank())
+  var tx = change_by("zed", :admin)
   zed = members.add_account(edit tx, "zed@example.com", members.no_password(), database)
   zoe = members.add_account(edit tx, "zoe@example.com", members.no_password(), database)
   members.set_role(edit tx, zed.id, Role.admin.rank(), members.allowed_by_app(), database)
@@ -102,8 +109,7 @@ fn broken_by_inviting(make_edit: fn(edit State, edit saved_state.Tx, Text, Text)
   before.senders.put(zoe.id, Sender { id: zed.id, rank: Role.admin.rank() })
   var after = copy before
   make_edit(edit after, edit tx, zed.id, zoe.id)
-  saved_state.run_rules(before, after, edit tx)
-  tx.broken_rule.map(rule => Text(rule.text()))
+  first_broken_in(before, after, tx)
 }
 
 test "a new invitation records who sent it" {

@@ -6,8 +6,8 @@ import ./main { play }
 import ./people
 import ./rows { Note }
 import ./scenes {
-  correct_estimate, first_topic, joined, joined_with_id, post_estimate, signed_in, slipped_task,
-  start_task,
+  correct_estimate, fetch_card, first_topic, hand_task_over, joined, joined_with_id, post_estimate,
+  signed_in, slipped_task, start_task,
 }
 import ./standup
 
@@ -117,8 +117,7 @@ test "a member can't change another's task, or their own once they've handed it 
     ((ann, ann_id), (bo, bo_id)) = (joined_with_id("ann"), joined_with_id("bo"))
     id = start_task(ann, "Search", 1, 2)
     wait(24h)
-    to_bo = Server.task_details.hand_over(id, Edit.of(ann_id, bo_id))
-    expect bo.send(to_bo) fails e and e.kind is :forbidden
+    expect hand_task_over(bo, id, from: ann_id, to: bo_id) fails e and e.kind is :forbidden
     for other in [copy bo, signed_in("admin")] {
       expect other.send(Server.task_details.rename(id, Edit.of("Search", "Mine"))) fails e
         and e.kind is :forbidden
@@ -126,9 +125,9 @@ test "a member can't change another's task, or their own once they've handed it 
         and e.kind is :forbidden
     }
 
-    expect ann.send(Server.task_details.hand_over(id, Edit.of(ann_id, "nobody"))) fails e
+    expect hand_task_over(ann, id, from: ann_id, to: "nobody") fails e
       and e.message == "That person isn't on the team."
-    _ = ann.send(to_bo)
+    hand_task_over(ann, id, from: ann_id, to: bo_id)
     expect post_estimate(ann, id, 2, 1) fails e and e.kind is :forbidden
     post_estimate(bo, id, 2, 0)
     expect bo.send(Server.standup.drop_task(id, march(2), "No.")) fails e
@@ -142,7 +141,7 @@ test "a note stays with whoever owned the task when it was discussed" {
       (joined_with_id("ann"), joined_with_id("bo"), signed_in("admin"))
     id = slipped_task(ann)
     lead.send(Server.agenda.tick_off(first_topic(lead), "For Ann."))
-    _ = ann.send(Server.task_details.hand_over(id, Edit.of(ann_id, bo_id)))
+    hand_task_over(ann, id, from: ann_id, to: bo_id)
     wait(24h)
     post_estimate(bo, id, 3, 5)
     lead.send(Server.agenda.tick_off(first_topic(lead), "For Bo."))
@@ -152,7 +151,7 @@ test "a note stays with whoever owned the task when it was discussed" {
 }
 
 fn notes_shown(reader: TestClient, id: Str) -> List<Note> {
-  reader.send(Server.task_details.get(id)).card.talks.filter_map(talk => copy talk.note)
+  fetch_card(reader, id).talks.filter_map(talk => copy talk.note)
 }
 
 test "a task that was dropped on its first day hasn't slipped when it's reopened" with test_tabs {
