@@ -100,7 +100,29 @@ pub fn slipped_task(owner: TestClient) -> Text {
   id
 }
 
+// Ends on Friday, when the task has said 20 days once and then 2 days four times.
+pub fn padded_task(owner: TestClient) -> Text {
+  id = start_task(owner, "Search", 1, 20)
+  for date in 2..=5 {
+    wait(24h)
+    post_estimate(owner, id, date, 2)
+  }
+
+  id
+}
+
 // ## The agenda
+
+// As in ["Search +2"].
+pub fn on_agenda(lead: TestClient) -> List<Text> {
+  lead.send(Server.agenda.current()).to_discuss.map(card => "{card.title} +{card.progress.slip}")
+}
+
+// As in ["Search for 3"].
+pub fn stuck_list(lead: TestClient) -> List<Text> {
+  stuck = lead.send(Server.agenda.current()).stuck
+  stuck.map(card => "{card.title} for {card.progress.almost_done_days}")
+}
 
 pub fn first_topic(lead: TestClient) -> Seen<Topic> {
   topic_of(lead.send(Server.agenda.current()).to_discuss[0])
