@@ -3,7 +3,7 @@ import server/access_test { Customer }
 import server/request_search
 import server/scenarios { TestClient, anonymous, wait }
 import server/two_worlds
-import ../share/workdays { march }
+import ../share/workdays
 import ./agenda
 import ./main { play }
 import ./people

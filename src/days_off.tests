@@ -1,6 +1,5 @@
 // What leave and holidays do to tasks.
-import calls { Edit }
-import test_tabs { BrowserTab, css }
+import test_tabs { css }
 import server/scenarios { TestClient, becomes_true, kill, move_clock, start, wait }
 import ../share/workdays { march }
 import ./agenda

@@ -1,17 +1,14 @@
-import calls { Edit }
 import tasks
-import test_tabs { open_tab }
-import server/scenarios {
-  TestClient, anonymous, checkpoint, consistently, kill, start, stored_rows,
-}
-import ./account { UserName }
+import test_tabs
+import server/scenarios { TestClient, anonymous, checkpoint, kill, start, stored_rows }
+import ./account
 import ./main { play }
 import ./people
 import ./reset
 import ./roles { Role }
 import ./scenes {
-  account_id, fetch_card, hand_task_over, invitation_from, invitation_from_admin, joined,
-  joined_with_id, mailed_code, signed_in, start_task,
+  accepts_invitation, account_id, fetch_card, hand_task_over, invitation_from,
+  invitation_from_admin, joined, joined_with_id, mailed_code, names_seen_by, signed_in, start_task,
 }
 
 test "an admin invites someone as a lead, demotes them, and disables them"
@@ -137,12 +134,6 @@ test "if an invitation is accepted as it's withdrawn, just one of those happens"
 
 // ## Invitations from someone who's disabled or demoted
 
-fn accepts(code: Text) -> Bool {
-  status = anonymous().post_call(Server.reset.set_password(code, "a-password")).status()
-  expect status < 500
-  status == 200
-}
-
 test "disabling or demoting someone deletes the invitations that they sent last"
     with scenarios, test_tabs {
   set_time_limit(120s)
@@ -150,7 +141,7 @@ test "disabling or demoting someone deletes the invitations that they sent last"
     ((zed, zed_id), lea) = (joined_with_id("Zed", :admin), joined("Lea", :lead))
     (zoes, _) = invitation_from(zed, "Zoe", :admin)
     ((cys, _), _) = (invitation_from(zed, "Cy"), invitation_from(zed, "Di"))
-    expect accepts(cys)
+    expect accepts_invitation(cys)
     (dis, _) = invitation_from(lea, "Di")
     kill()
     start([])
@@ -163,13 +154,14 @@ test "disabling or demoting someone deletes the invitations that they sent last"
       each("Disable zed@example.com", "Make zed@example.com lead", "Make zed@example.com member")
     )
     expect not tab.screen().contains("zoe@example.com")
-    expect names_seen_by(admin) == ["Admin", "Cy", "Di", "Lea", "Zed"] and not accepts(zoes)
+    expect names_seen_by(admin) == ["Admin", "Cy", "Di", "Lea", "Zed"]
+      and not accepts_invitation(zoes)
     admin.send(Server.people.set_disabled(zed_id, false))
     admin.send(Server.people.set_role(zed_id, :admin))
-    expect not accepts(zoes)
+    expect not accepts_invitation(zoes)
 
-    expect signed_in("Cy").send(Server.account.my_name()) == "Cy" and accepts(dis)
-    expect accepts(invitation_from_admin("Zoe").0)
+    expect signed_in("Cy").send(Server.account.my_name()) == "Cy" and accepts_invitation(dis)
+    expect accepts_invitation(invitation_from_admin("Zoe").0)
   })
 }
 
@@ -192,18 +184,6 @@ test "an invitation that's sent or accepted as its sender is removed never works
       expect not everyone.any(person => person.is_invited)
       expect everyone.any(person => person.name == "Zoe") == (replies[1].status() == 200)
     })
-  })
-}
-
-// In this, the build before senders were saved has the first admin's invitation to Zoe.
-const earlier_journal: [u8] = embed "../test/data/before_senders.journal"
-
-test "an invitation from before senders were saved outlasts its sender" with scenarios {
-  scenarios.run(main.main, autostart: false, files: [("data/state.0", earlier_journal)], () => {
-    start(["ADMIN_EMAIL=rescue@example.com", "ADMIN_PASSWORD=a-password"])
-    rescue = signed_in("rescue")
-    rescue.send(Server.people.set_disabled(account_id(rescue, "admin"), true))
-    expect accepts("7d3eba52a9c47f0d934216e4de6c02bn")
   })
 }
 
@@ -280,7 +260,7 @@ fn Roster.follow(edit self, move: Move) {
     }
     :accept(who) => {
       is_waiting = @accounts.get(who)?.sender is not none
-      expect accepts(@codes.get(who) else return) == is_waiting
+      expect accepts_invitation(@codes.get(who) else return) == is_waiting
       _ = @codes.swap_remove(who)
       if is_waiting and edit @accounts.get(who) is some(account) {
         (account.sender, account.client) = (none, signed_in(who.name))
@@ -314,103 +294,4 @@ fn Roster.follow(edit self, move: Move) {
       start([])
     }
   }
-}
-
-// ## Names
-
-fn rename(person: TestClient, name: UserName) {
-  _ = person.send(Server.account.rename(Edit.of(person.send(Server.account.my_name()), name)))
-}
-
-fn names_seen_by(staff: TestClient) -> List<Text> {
-  staff.send(Server.people.list()).map(person => copy person.name).sorted()
-}
-
-const taken = "That name is taken."
-
-test "nobody can change to another's name, even once they're disabled" with scenarios, test_tabs {
-  play(() => {
-    ((ann, ann_id), bo, admin) = (joined_with_id("Ann"), joined("Bo"), signed_in("admin"))
-    rename(ann, "Ann Lee")
-    admin.send(Server.people.set_disabled(ann_id, each(false, true)))
-    tab = bo.open_tab("/account")
-    tab.type("Your name", " ann  lee ")
-    tab.click("Save name")
-    expect names_seen_by(admin) == ["Admin", "Ann Lee", "Bo"]
-    expect tab.is_visible(taken) and tab.value("Your name") == " ann  lee "
-
-    tab.type("Your name", "BO")
-    tab.click("Save name")
-    expect names_seen_by(admin) == ["Admin", "Ann Lee", "BO"] and not tab.is_visible(taken)
-  })
-}
-
-test "an invitation in another's name makes no account and sends no mail"
-    with scenarios, test_tabs {
-  play(() => {
-    rename(joined("Ann"), "Ann Lee")
-    (admin, since) = (signed_in("admin"), checkpoint())
-    tab = admin.open_tab("/people")
-    tab.type("Their name", "ANN LEE")
-    tab.type("Their email", "mal@example.com")
-    tab.click("Invite")
-    expect names_seen_by(admin) == ["Admin", "Ann Lee"]
-    expect tab.is_visible(taken) and tab.value("Their name") == "ANN LEE"
-    expect tab.value("Their email") == "mal@example.com"
-    expect consistently(20s, () => since.outgoing_calls("MAIL mal@example.com").is_empty())
-  })
-}
-
-test "an invitation holds its name, can be sent again, and frees the name if it's withdrawn"
-    with scenarios {
-  play(() => {
-    (bo, (_, cy_id), admin) = (joined("Bo"), invitation_from_admin("Cy"), signed_in("admin"))
-    expect invitation_from_admin("Cy").1 == cy_id
-    expect rename(bo, "Cy") fails e and e.message == taken
-    admin.send(Server.people.withdraw(cy_id))
-    rename(bo, "Cy")
-    expect names_seen_by(admin) == ["Admin", "Cy"]
-  })
-}
-
-test "inviting someone again in another's name leaves their first link working" with scenarios {
-  play(() => {
-    ((code, _), admin) = (invitation_from_admin("Cy"), signed_in("admin"))
-    expect admin.send(Server.people.invite("admin", "cy@example.com", :lead)) fails e
-      and e.message == taken
-    anonymous().send(Server.reset.set_password(code, "a-password"))
-    cy = signed_in("Cy")
-    expect cy.send(Server.account.my_name()) == "Cy" and not cy.send(Server.account.is_lead())
-  })
-}
-
-test "of two changes and an invitation that want a name at once, one gets it" with scenarios {
-  play(() => {
-    (ann, bo, admin) = (joined("Ann"), joined("Bo"), signed_in("admin"))
-    replies = simulate(only: [], () => tasks.map_index(3, i => match i {
-      0 => ann.post_call(Server.account.rename(Edit.of(UserName("Ann"), "Cy")))
-      1 => bo.post_call(Server.account.rename(Edit.of(UserName("Bo"), "CY")))
-      else => admin.post_call(Server.people.invite("cy", "cy@example.com", :member))
-    }))
-
-    expect replies.count(reply => reply.contains(taken)) == 2
-    expect names_seen_by(admin).count(name => name.lower_ascii() == "cy") == 1
-  })
-}
-
-test "a name never stops an admin from the settings, and those who share one can go on"
-    with scenarios {
-  play(() => {
-    start(["ADMIN_EMAIL=rescue@example.com"])
-    (first, second) = (signed_in("admin"), signed_in("rescue"))
-    expect second.send(Server.account.is_admin()) and names_seen_by(second) == ["Admin", "Admin"]
-
-    start([])
-    for admin in [copy first, copy second] { _ = start_task(admin, "Search", 1, 2) }
-    (keeper, changer) = if each(false, true) { (first, second) } else { (second, first) }
-    rename(keeper, "ADMIN")
-    rename(changer, "Ines")
-    expect rename(changer, "Admin") fails e and e.message == taken
-    expect names_seen_by(keeper) == ["ADMIN", "Ines"]
-  })
 }

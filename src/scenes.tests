@@ -9,7 +9,7 @@ import server/scenarios {
   Checkpoint, TestClient, anonymous, as_user, becomes_true, checkpoint, last_as_reply, wait,
 }
 import ../share/workdays { march }
-import ./account
+import ./account { UserName }
 import ./agenda { Topic }
 import ./cards { Card }
 import ./people
@@ -62,6 +62,21 @@ pub fn mailed_code(name: Str, since: Checkpoint) -> Text {
   expect becomes_true(20s, () => not since.outgoing_calls(to_them).is_empty())
   line = copy last_as_reply(since.outgoing_calls(to_them)).body.lines()[0]
   Text(line.cut('#').1 else line)
+}
+
+// Tries an invitation's code, and returns whether it worked.
+pub fn accepts_invitation(code: Text) -> Bool {
+  status = anonymous().post_call(Server.reset.set_password(code, "a-password")).status()
+  expect status < 500
+  status == 200
+}
+
+pub fn change_name(person: TestClient, name: UserName) {
+  _ = person.send(Server.account.rename(Edit.of(person.send(Server.account.my_name()), name)))
+}
+
+pub fn names_seen_by(staff: TestClient) -> List<Text> {
+  staff.send(Server.people.list()).map(person => copy person.name).sorted()
 }
 
 // ## Tasks

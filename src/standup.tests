@@ -1,10 +1,9 @@
 import tasks
-import test_tabs { BrowserTab, css }
-import server/scenarios { TestClient, anonymous, kill, move_clock, start, stored_rows, wait }
+import test_tabs { css }
+import server/scenarios { anonymous, kill, move_clock, start, stored_rows, wait }
 import ../share/workdays { march }
 import ./account
 import ./main { play }
-import ./rows { DaysLeft, Sentence }
 import ./scenes {
   correct_estimate, entry, fill_in, hand_task_over, in_card, joined, joined_with_id, post_estimate,
   signed_in, start_task,

@@ -1,5 +1,5 @@
-import test_tabs { BrowserTab, css }
-import server/scenarios { TestClient, anonymous, becomes_true, wait }
+import test_tabs { css }
+import server/scenarios { anonymous, becomes_true }
 import ./main { play }
 import ./sample_team { busy_team }
 import ./scenes { dot_on, drawn_number, in_card, joined, post_estimate }

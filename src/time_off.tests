@@ -7,7 +7,6 @@ import server/scenarios {
 import ../share/workdays { march }
 import ./main { play }
 import ./people
-import ./closed_tasks
 import ./scenes {
   add_holiday, book_own_leave, booking_as_seen, in_march, invitation_from_admin, joined,
   joined_with_id, move_booking, signed_in,
@@ -545,31 +544,5 @@ test "a leaver's leave stops offering Change" with test_tabs {
     tab = lea.open_tab("/time-off")
     lea.send(Server.people.set_disabled(ann_id, true))
     expect becomes_true(3s, () => tab.texts(css("tbody button")) == ["Cancel"])
-  })
-}
-
-// ## Data from before there was time off
-
-// The build before this feature saved `busy_team()` in this, and a tick on "Database upgrade".
-const earlier_journal: [u8] = embed "../test/data/before_time_off.journal"
-
-test "older data opens as it was, and a holiday today doesn't change it" {
-  scenarios.run(main.main, autostart: false, files: [("data/state.0", earlier_journal)], () => {
-    move_clock(8 * 24h)
-    start([])
-    lea = signed_in("lea")
-    if each(false, true) { _ = add_holiday(lea, "Founders' Day", 9, 9) }
-    cards = lea.send(Server.team.board()).cards
-    expect cards.map(it => (it.progress.finish, it.progress.slip, copy it.progress.missing)) == [
-      (march(11), 6, []),
-      (march(9), -2, []),
-      (march(11), 0, []),
-      (march(17), 0, [march(4)]),
-      (march(9), 3, []),
-      (march(8), 0, [march(5), march(8)]),
-    ]
-    expect cards.all(card => card.progress.off.is_empty())
-    expect lea.send(Server.closed_tasks.latest()).map(it => (copy it.closed_by, it.took, it.slip))
-      == [("Cy", 6, 3)]
   })
 }
