@@ -199,3 +199,26 @@ test "a tick is stopped once if the estimate changed while the agenda was open" 
     expect tab.has_text(css(".empty"), "Nothing to talk over.")
   })
 }
+
+test "a task that's ticked off twice in a day is listed once, and undone a tick at a time"
+    with test_tabs {
+  set_time_limit(120s)
+  play(() => {
+    (ann, lea, other_lead) = (joined("Ann"), joined("Lea", :lead), joined("Max", :lead))
+    id = slipped_task(ann)
+    lea.send(Server.agenda.tick_off(first_topic(lea), "   "))
+    expect stored_rows("notes").is_empty()
+    correct_estimate(ann, id, 2, 3, 5)
+    expect on_agenda(lea) == ["Search +2"]
+    lea.send(Server.agenda.tick_off(first_topic(lea), none))
+
+    (tab, talked_over) = (other_lead.open_tab("/agenda"), css(".discussed :is(a, small)"))
+    expect tab.texts(talked_over) == ["Search", "Ann with Lea · slip now counts from Tue, Mar 9"]
+    tab.click("Undo Search")
+    expect not tab.is_visible("Undo it") and tab.texts(css(".slip strong")) == ["+2"]
+    expect tab.texts(talked_over) == ["Search", "Ann with Lea · slip now counts from Fri, Mar 5"]
+    wait(1s)
+    tab.click("Undo Search")
+    expect tab.texts(talked_over).is_empty() and tab.texts(css(".slip strong")) == ["+4"]
+  })
+}

@@ -170,6 +170,35 @@ test "a double press doesn't carry a note past the stop" with test_tabs {
   })
 }
 
+test "a note for the last owner is stopped on a task that's well ahead or stuck" with test_tabs {
+  set_time_limit(120s)
+  (days_left, list) = each((DaysLeft(3), ".ahead"), (DaysLeft(2), ".stuck"))
+  play(() => {
+    ((ann, ann_id), (bo, bo_id)) = (joined_with_id("Ann"), joined_with_id("Bo"))
+    id = start_task(ann, "Search", 1, 20)
+    for date in 2..=4 {
+      wait(24h)
+      post_estimate(ann, id, date, days_left)
+    }
+
+    tab = joined("Lea", :lead).open_tab("/agenda")
+    expect tab.texts(css("{list} .task-title")) == ["Search"]
+    tab.type("Note for Ann and the leads", unwell)
+    hand_task_over(ann, id, from: ann_id, to: bo_id)
+    wait(3s)
+    tab.click("Tick off Search")
+    expect tab.is_visible(
+      "Its owner has changed since you saw it. Look again, and check your note."
+    )
+    expect tab.value("Note for Bo and the leads") == unwell and stored_rows("notes").is_empty()
+
+    tab.type("Note for Bo and the leads", "Start with the index.")
+    tab.click("Tick off Search")
+    expect bo.open_tab("/tasks/{id}").is_visible("Start with the index.")
+    expect not ann.open_tab("/tasks/{id}").received_text().contains("Start with the index.")
+  })
+}
+
 // ## Drawn steps
 
 type Happening =

@@ -110,3 +110,22 @@ test "a task that's well ahead comes after the stuck ones, and shows its gain wh
     expect tab.texts(css(".ahead .task-title")) == ["Billing"]
   })
 }
+
+test "a gain that nobody ticks off leaves the list once it has shrunk to four" with test_tabs {
+  set_time_limit(120s)
+  play(() => {
+    (ann, lea) = (joined("Ann"), joined("Lea", :lead))
+    id = start_task(ann, "Search", 1, 10)
+    for (date, gain) in [(2, 6), (3, 5)] {
+      wait(24h)
+      post_estimate(ann, id, date, 3)
+      expect ahead_list(lea) == ["Search {gain}"]
+    }
+
+    wait(24h)
+    post_estimate(ann, id, 4, 3)
+    expect fetch_card(lea, id).progress.slip == -4
+    tab = lea.open_tab("/agenda")
+    expect not tab.is_visible("Well ahead") and tab.has_text(css(".empty"), "Nothing to talk over.")
+  })
+}

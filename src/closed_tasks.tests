@@ -41,6 +41,26 @@ test "a new team has no closed tasks" with scenarios, test_tabs {
   })
 }
 
+test "the list has the latest 500, and an older task keeps its page" with scenarios, test_tabs {
+  set_time_limit(120s)
+  play(() => {
+    ann = joined("Ann")
+    oldest = start_task(ann, "Oldest", 1, 0)
+    wait(24h)
+    for (name, count) in [("Bo", 200), ("Cy", 200), ("Di", 99)] {
+      owner = joined(name)
+      for _ in 0..count { _ = start_task(owner, "Quick", 2, 0) }
+    }
+
+    full = ann.send(Server.closed_tasks.latest())
+    expect full.size == 500 and full[499].id == oldest
+    _ = start_task(ann, "Newest", 2, 0)
+    moved_on = ann.send(Server.closed_tasks.latest())
+    expect moved_on.size == 500 and not moved_on.any(row => row.id == oldest)
+    expect ann.open_tab("/tasks/{oldest}").texts(css("h1")) == ["Oldest"]
+  })
+}
+
 test "correcting why a task was dropped doesn't make it done" with scenarios, test_tabs {
   play(() => {
     ann = joined("ann")

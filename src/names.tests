@@ -1,13 +1,15 @@
 import calls { Edit }
 import tasks
-import test_tabs
-import server/scenarios { anonymous, checkpoint, consistently, start }
+import test_tabs { css }
+import server/scenarios { anonymous, checkpoint, consistently, start, wait }
 import ./account
+import ./agenda
 import ./main { play }
 import ./people
 import ./reset
 import ./scenes {
-  change_name, invitation_from_admin, joined, joined_with_id, names_seen_by, signed_in, start_task,
+  book_own_leave, change_name, first_topic, invitation_from_admin, joined, joined_with_id,
+  names_seen_by, post_estimate, signed_in, slipped_task, start_task,
 }
 
 // ## Which spellings are one name
@@ -109,5 +111,27 @@ test "a name never stops an admin from the settings, and those who share one can
     change_name(changer, "Ines")
     expect change_name(changer, "Admin") fails e and e.message == taken
     expect names_seen_by(keeper) == ["ADMIN", "Ines"]
+  })
+}
+
+test "earlier posts, discussions and leave show people's present names" with scenarios, test_tabs {
+  set_time_limit(120s)
+  play(() => {
+    (ann, lea) = (joined("Ann"), joined("Lea", :lead))
+    _ = book_own_leave(ann, 8, 9)
+    id = slipped_task(ann)
+    lea.send(Server.agenda.tick_off(first_topic(lea), none))
+    wait(24h)
+    post_estimate(ann, id, 3, 0)
+    change_name(ann, "Ann Lee")
+    change_name(lea, "Lea Wu")
+
+    tab = ann.open_tab("/tasks/{id}")
+    expect tab.texts(css(".timeline small")).count(line => line.starts_with("Ann Lee · ")) == 3
+    expect tab.screen().contains("Discussed with Lea Wu")
+    tab.visit("/closed")
+    expect tab.texts(css("tbody tr > :nth-child(2)")) == ["Ann Lee"]
+    tab.visit("/time-off")
+    expect tab.texts(css("tbody tr > :nth-child(1)")) == ["Ann Lee"]
   })
 }

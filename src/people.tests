@@ -165,6 +165,20 @@ test "disabling or demoting someone deletes the invitations that they sent last"
   })
 }
 
+test "changing an invited person's role doesn't make someone their sender" with scenarios {
+  play(() => {
+    ((zed, zed_id), (lea, lea_id)) = (joined_with_id("Zed", :admin), joined_with_id("Lea", :lead))
+    ((code, di_id), admin) = (invitation_from(lea, "Di"), signed_in("admin"))
+    zed.send(Server.people.set_role(di_id, :admin))
+    admin.send(Server.people.set_disabled(zed_id, true))
+    waiting = admin.send(Server.people.list()).filter(person => person.is_invited)
+    expect waiting.map(person => (copy person.name, person.role)) == [("Di", :admin)]
+
+    admin.send(Server.people.set_disabled(lea_id, true))
+    expect names_seen_by(admin) == ["Admin", "Lea", "Zed"] and not accepts_invitation(code)
+  })
+}
+
 test "an invitation that's sent or accepted as its sender is removed never works afterward"
     with scenarios {
   is_demotion = each(false, true)

@@ -221,6 +221,40 @@ test "a member adds a task, and is told what's wrong with a bad estimate" with t
   })
 }
 
+test "a title, a sentence, an estimate and a note are each refused just past their limit"
+    with test_tabs {
+  set_time_limit(120s)
+  play(() => {
+    (ann, lea) = (joined("Ann"), joined("Lea", :lead))
+    tab = ann.open_tab("/")
+    for (title_size, sentence_size, days_left, answer) in [
+      (81, 280, "2", "Name the task, in up to 80 characters."),
+      (80, 281, "2", "Write a sentence of up to 280 characters."),
+      (80, 280, "251", "Enter 0 to 250."),
+      (80, 280, "2", "All posted"),
+    ] {
+      expect stored_rows("tasks").is_empty()
+      tab.type("Task", "é".repeat(title_size))
+      tab.type("Where does it stand?", "é".repeat(sentence_size))
+      tab.type("Days left", days_left)
+      tab.click("Add task")
+      expect tab.is_visible(answer)
+    }
+
+    tab.close()
+    wait(24h)
+    post_estimate(ann, ann.send(Server.standup.mine()).cards[0].id, 2, 3)
+    (agenda_tab, tick) = (lea.open_tab("/agenda"), "Tick off {"é".repeat(80)}")
+    agenda_tab.type("Note for Ann and the leads", "é".repeat(281))
+    agenda_tab.click(tick)
+    expect agenda_tab.is_visible("Keep the note to 280 characters.")
+    expect stored_rows("discussions").is_empty()
+    agenda_tab.type("Note for Ann and the leads", "é".repeat(280))
+    agenda_tab.click(tick)
+    expect agenda_tab.is_visible("“{"é".repeat(280)}”")
+  })
+}
+
 test "a member sees what an estimate implies, posts it, and corrects it" with test_tabs {
   play(() => {
     ann = joined("ann")

@@ -72,6 +72,18 @@ test "only bookings of the same kind and person clash, and only on a weekday" {
   })
 }
 
+test "a last date that's too far ahead is refused even if it's on a weekend" {
+  play(() => {
+    (ann, ann_id) = joined_with_id("Ann")
+    wait(4 * 24h)
+    [friday, saturday, sunday] = [3, 4, 5].map(day => in_march(day, year: 2028)) else never
+    expect ann.send(Server.time_off.book_leave(ann_id, friday, sunday)) fails e
+      and e.message == too_far
+    _ = ann.send(Server.time_off.book_leave(ann_id, friday, saturday))
+    expect listed(ann) == ["Ann 2028-03-03 2028-03-03"]
+  })
+}
+
 test "the calendar's first and last dates are refused like any others" {
   play(() => {
     (ann, ann_id) = joined_with_id("Ann")
