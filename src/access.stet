@@ -3,10 +3,11 @@
 import calls
 import server/backend { User }
 import server/private_rows { Private }
+import ../share/entries { Note }
 import ../share/workdays { Workday }
 import ./history
 import ./roles { Role }
-import ./rows { Booking, Discussion, Note, Post, Task, TimeOff }
+import ./rows { Booking, Discussion, Post, Task, TimeOff }
 import ./state { State }
 
 fn is_lead(user: User) -> Bool { user.role >= Role.lead.rank() }

@@ -2,13 +2,14 @@
 import calls { Seen }
 import server/backend { Now, Staff, Tx, User }
 import server/private_rows { Private }
+import ../share/entries { Note }
+import ../share/task_card { Card, Progress }
 import ../share/workdays { Workday }
 import ./access
-import ./cards { Card, card_of, cards_of }
+import ./cards { card_of, cards_of }
 import ./history
-import ./progress { Progress }
 import ./ranking
-import ./rows { Discussion, Note }
+import ./rows { Discussion }
 import ./state { State }
 
 pub data Agenda {

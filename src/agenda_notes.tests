@@ -1,10 +1,10 @@
 // A note that was typed for one owner never reaches another without the lead being stopped first.
 import test_tabs { BrowserTab, css }
 import server/scenarios { TestClient, becomes_true, start, stored_rows, wait }
+import ../share/entries { DaysLeft }
+import ../share/task_card { Card }
 import ./agenda
-import ./cards { Card }
 import ./main { play }
-import ./rows { DaysLeft }
 import ./scenes {
   correct_estimate, fetch_card, first_topic, hand_task_over, in_card, joined, joined_with_id,
   post_estimate, signed_in, slipped_task, start_task,

@@ -1,9 +1,9 @@
 // The agenda's "Stuck at almost done".
 import test_tabs { css }
 import server/scenarios { stored_rows, wait }
+import ../share/entries { DaysLeft, Title }
 import ./agenda
 import ./main { play }
-import ./rows { DaysLeft, Title }
 import ./scenes {
   correct_estimate, fetch_card, joined, on_agenda, padded_task, post_estimate, signed_in,
   start_task, stuck_list, topic_of,

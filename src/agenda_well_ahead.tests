@@ -1,9 +1,9 @@
 // The agenda's "Well ahead".
 import test_tabs { css }
 import server/scenarios { TestClient, wait }
+import ../share/entries { DaysLeft, Title }
 import ./agenda
 import ./main { play }
-import ./rows { DaysLeft, Title }
 import ./scenes {
   book_own_leave, booking_as_seen, fetch_card, hand_task_over, in_card, joined, joined_with_id,
   move_booking, on_agenda, padded_task, post_estimate, signed_in, start_task, stuck_list, topic_of,

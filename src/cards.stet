@@ -1,30 +1,14 @@
-// A task as every screen shows it.
+// Fills in a task's card from the saved rows.
 import server/backend { User }
+import ../share/task_card { Card, DatedPost, Talk }
 import ../share/workdays { Workday }
 import ./access
 import ./account
 import ./days_off
 import ./history
-import ./progress { DatedPost, Progress }
-import ./rows { Entry, Note, Task, Title }
+import ./progress
+import ./rows { Task }
 import ./state { State }
-
-// A discussion. It has no note for someone who may not read that.
-pub data Talk { key id: Text, day: Workday, finish: Workday, lead: Text, note: Note? }
-
-pub data Card {
-  key id: Text,
-  title: Title,
-  owner_id: Text,
-  owner: Text,
-  posts: List<DatedPost>,  // oldest first
-  talks: List<Talk>,       // oldest first
-  progress: Progress,
-  holidays: Map<Workday, Text>,  // the names of those that it shows as off
-  back_on: Workday?,             // if it's open, and its owner is off today
-  todays_entry: Entry?,
-  may_post: Bool,
-} where posts.size > 0
 
 pub fn card_of(db: State, user: User, today: Workday, id: Str, task: Task) -> Card {
   proved require db.tasks.row(id) == task

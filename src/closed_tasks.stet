@@ -3,11 +3,12 @@ import calls { Edit }
 import fields
 import time
 import server/backend { Tx, User }
+import ../share/task_card { Progress, Status }
 import ../share/workdays { Workday }
 import ./access
 import ./cards { card_without_notes }
 import ./history
-import ./progress { Progress, Status }
+import ./progress
 import ./rows { Task }
 import ./state { State }
 import ./task_details

@@ -1,8 +1,8 @@
 import test_tabs { css }
 import server/scenarios { TestClient, wait }
+import ../share/entries { DaysLeft }
 import ../share/workdays { march }
 import ./main { play }
-import ./rows { DaysLeft }
 import ./scenes {
   book_own_leave, hand_task_over, in_card, joined, joined_with_id, post_estimate, start_task,
 }

@@ -1,8 +1,9 @@
 // Finds out who is off, and when. These take just the tables that they read, so that the proofs in
 // privacy.stet can see that notes don't matter to them.
+import ../share/entries { DaysLeft }
 import ../share/workdays { Workday }
 import ./history
-import ./rows { Booking, DaysLeft }
+import ./rows { Booking }
 import ./state { Bookings, PastOwners }
 
 // These three return the bookings that end on `first` or later.

@@ -1,10 +1,10 @@
 // What leave and holidays do to tasks.
 import test_tabs { css }
 import server/scenarios { TestClient, becomes_true, kill, move_clock, start, wait }
+import ../share/entries { DaysLeft }
 import ../share/workdays { march }
 import ./agenda
 import ./main { play }
-import ./rows { DaysLeft }
 import ./scenes {
   add_holiday, book_own_leave, booking_as_seen, correct_estimate, fetch_card, fill_in, first_topic,
   hand_task_over, joined, joined_with_id, move_booking, post_estimate, signed_in, start_task,

@@ -1,9 +1,10 @@
 // What the saved rows say about a task, for claims. These look rows up by their keys, and share no
 // code with the queries that they check.
 import server/private_rows
+import ../share/entries { Entry, Note }
+import ../share/task_card { Baseline, Progress }
 import ../share/workdays { Workday }
-import ./progress { Baseline, Progress }
-import ./rows { Booking, Entry, Note, Post, TimeOff }
+import ./rows { Booking, Post, TimeOff }
 import ./state { Bookings, PastOwners, State }
 
 pub spec fn post_on(db: State, id: Str, day: Workday) -> Post? {

@@ -2,11 +2,11 @@
 // The diary is written from NOTES.md, and uses none of the server's code.
 import calls { Edit, Seen }
 import server/scenarios { TestClient, kill, move_clock, start }
+import ../share/entries { DaysLeft }
 import ../share/workdays { march }
 import ./agenda { Topic }
 import ./closed_tasks
 import ./main { play }
-import ./rows { DaysLeft }
 import ./scenes { entry, fetch_card, hand_task_over, joined_with_id, signed_in, start_task }
 import ./standup
 import ./task_details

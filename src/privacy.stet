@@ -2,8 +2,8 @@
 // shown. Nothing calls this code. Add a function for each new query that shows members a task.
 import server/backend { Now, User }
 import server/private_rows { Private }
+import ../share/entries { Note }
 import ./closed_tasks
-import ./rows { Note }
 import ./standup
 import ./state { State }
 import ./task_details

@@ -1,35 +1,8 @@
 // How a task is going, worked out from its posts and discussions. Those have to be oldest
 // first, and the claims on `cards.card_of` show that they are.
+import ../share/task_card { Baseline, DatedPost, Progress, Status }
 import ../share/workdays { Workday }
-import ./rows { DaysLeft, Discussion }
-
-pub data DatedPost {
-  key day: Workday,
-  days_left: DaysLeft,
-  days_off: Size = 0,  // how many its finish date skips
-  is_dropped: Bool = false,
-  sentence: Text = "",
-  author: Text = "",
-}
-
-pub type Status = open | done | dropped
-
-// The finish date that slip is counted from, and the day on which it was set.
-pub data Baseline { day: Workday, finish: Workday, was_discussed: Bool }
-
-// Each number is in weekdays. A slip is negative if the finish date has come closer.
-pub data Progress {
-  status: Status,
-  finish: Workday,
-  first: DatedPost,  // the first estimate, or a drop if there have only been those
-  baseline: Baseline,
-  slip: Int,
-  total_slip: Int,  // since the first estimate, whatever has been discussed
-  missing: List<Workday>,
-  off: List<Workday>,  // the skipped days that aren't missing
-  quiet_days: Int,     // how many are missing since the latest post
-  almost_done_days: Int,
-}
+import ./rows { Discussion }
 
 // A task with no more than this many days left sounds almost done.
 const almost_done = 2

@@ -1,3 +1,4 @@
+import ../share/entries { DaysLeft }
 import ../share/workdays { march }
 
 // Each post is a day of March and the days left. Each discussion is a day and the finish date.

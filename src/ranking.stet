@@ -1,5 +1,5 @@
 // Chooses the tasks for the lead's agenda.
-import ./cards { Card }
+import ../share/task_card { Card }
 
 pub const agenda_size = 5
 

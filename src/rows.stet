@@ -1,23 +1,10 @@
-// The rows that the server saves. A form shows the message that follows each `where`.
+// The rows that the server saves. A form shows the message that follows a `where`.
+import ../share/entries { Entry, Title }
 import ../share/workdays { Workday }
-
-pub type Title = Text
-  where not it.is_blank() and it.char_count() <= 80, "Name the task, in up to 80 characters."
-
-pub type Sentence = Text
-  where not it.is_blank() and it.char_count() <= 280, "Write a sentence of up to 280 characters."
-
-pub type Note = Text where it.char_count() <= 280, "Keep the note to 280 characters."
-
-// The most is about a working year, which catches a slip of the finger.
-pub type DaysLeft = Int where 0 <= it <= 250, "Enter 0 to 250."
 
 // `is_open` and `last_posted` repeat what the latest post says, so that tasks can be indexed by
 // them.
 pub data Task { title: Title, owner_id: Text, is_open: Bool, last_posted: Workday }
-
-// What a person types each morning.
-pub data Entry { sentence: Sentence, days_left: DaysLeft }
 
 // A post with no days left closes its task, which is then either done or dropped. `days_off` is how
 // many of those its finish date skips. It's saved so that a later booking can't move that date.

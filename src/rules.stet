@@ -1,8 +1,9 @@
 // What each rule in `State.rules` and `State.invariants` asks of a change.
 import server/members { Members }
 import server/private_rows { Private }
+import ../share/entries { DaysLeft }
 import ../share/workdays { Workday }
-import ./rows { Booking, DaysLeft, Post, Task }
+import ./rows { Booking, Post, Task }
 import ./state { State }
 import ./days_off
 import ./history

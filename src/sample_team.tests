@@ -1,7 +1,7 @@
 // A team with a week of realistic posts, for scenes and screenshots.
 import server/scenarios { TestClient, wait }
+import ../share/entries { DaysLeft, Title }
 import ../share/workdays { Workday, march }
-import ./rows { DaysLeft, Title }
 import ./scenes { entry, joined }
 import ./standup
 

@@ -8,14 +8,15 @@ import time
 import server/scenarios {
   Checkpoint, TestClient, anonymous, as_user, becomes_true, checkpoint, last_as_reply, wait,
 }
+import ../share/entries { DaysLeft, Entry, Sentence, Title }
+import ../share/task_card { Card }
 import ../share/workdays { march }
 import ./account { UserName }
 import ./agenda { Topic }
-import ./cards { Card }
 import ./people
 import ./reset
 import ./roles { Role }
-import ./rows { DaysLeft, Entry, HolidayName, Sentence, Title }
+import ./rows { HolidayName }
 import ./standup
 import ./task_details
 import ./time_off { BookedDates }

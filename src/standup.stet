@@ -3,12 +3,14 @@
 import calls { Edit }
 import server/backend { Now, Tx, User }
 import server/private_rows { Private }
+import ../share/entries { Entry, Sentence, Title }
+import ../share/task_card { Card }
 import ../share/workdays { Workday }
 import ./access
-import ./cards { Card, cards_of }
+import ./cards { cards_of }
 import ./days_off
 import ./history
-import ./rows { Entry, Post, Sentence, Task, Title }
+import ./rows { Post, Task }
 import ./state { State }
 
 pub data OwnStandup { today: Workday, zone: Text, cards: List<Card>, is_alone: Bool }

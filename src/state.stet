@@ -4,11 +4,12 @@ import server/members
 import server/private_rows { Private }
 import server/saved_state
 import server/store
+import ../share/entries { Note }
 import ../share/workdays { Workday }
 import ./calendar { Calendar }
 import ./history
 import ./roles { Role }
-import ./rows { Booking, Discussion, Note, Post, Sender, Task }
+import ./rows { Booking, Discussion, Post, Sender, Task }
 import ./rules
 
 // A form shows the message that follows each `where`.

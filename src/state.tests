@@ -1,13 +1,14 @@
 // These tests break each rule in `State.rules` on purpose. The mutations never do, so nothing else
 // would notice if a rule were weakened or removed.
+import ../share/entries { Entry, Sentence }
 import ../share/workdays { march }
 
 const today = march(3)
 
 const search = Task { title: "Search", owner_id: "ann", is_open: true, last_posted: march(1) }
 
-fn post_by(author_id: Str, sentence: rows.Sentence = "Nearly there.") -> Private<Post> {
-  Private(author_id, Post { entry: rows.Entry { sentence, days_left: 2 } })
+fn post_by(author_id: Str, sentence: Sentence = "Nearly there.") -> Private<Post> {
+  Private(author_id, Post { entry: Entry { sentence, days_left: 2 } })
 }
 
 fn post_on(edit db: State, id: Str, day: Workday, author_id: Str) {
@@ -267,8 +268,8 @@ test "rewording a post doesn't change what became of its task" {
   }
 }
 
-fn closing_post(sentence: rows.Sentence, is_dropped: Bool) -> Private<Post> {
-  Private("ann", Post { entry: rows.Entry { sentence, days_left: 0 }, is_dropped })
+fn closing_post(sentence: Sentence, is_dropped: Bool) -> Private<Post> {
+  Private("ann", Post { entry: Entry { sentence, days_left: 0 }, is_dropped })
 }
 
 test "only a lead can tick a task off, in their own name" {

@@ -1,12 +1,14 @@
 // One task, and the changes to it that aren't posts.
 import calls { Edit }
 import server/backend { Now, Tx, User }
+import ../share/entries { Title }
+import ../share/task_card { Card }
 import ../share/workdays { Workday }
 import ./access
-import ./cards { Card, card_of }
+import ./cards { card_of }
 import ./days_off
 import ./history
-import ./rows { Task, Title }
+import ./rows { Task }
 import ./state { State }
 import ./team
 

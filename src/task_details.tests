@@ -1,10 +1,10 @@
 import test_tabs { css }
 import server/scenarios { TestClient, move_clock, wait }
+import ../share/entries { Note }
 import ../share/workdays { march }
 import ./agenda
 import ./main { play }
 import ./people
-import ./rows { Note }
 import ./scenes {
   correct_estimate, fetch_card, first_topic, hand_task_over, joined, joined_with_id, post_estimate,
   signed_in, slipped_task, start_task,

@@ -3,10 +3,11 @@ import calls
 import unicode
 import server/backend { Now, User }
 import server/members { Member }
+import ../share/task_card { Card }
 import ../share/workdays { Workday }
 import ./access
 import ./account
-import ./cards { Card, cards_of }
+import ./cards { cards_of }
 import ./rows { Task }
 import ./state { database, State }
 

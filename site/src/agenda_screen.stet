@@ -2,10 +2,10 @@
 import calls
 import icons { Icon }
 import widgets/dialog
+import ../../share/entries { Note }
+import ../../share/task_card { Card, Talk }
 import ../../share/workdays { Workday }
 import ../../src/agenda { Topic }
-import ../../src/cards { Card, Talk }
-import ../../src/rows { Note }
 import ./chart { ChartKey, RecentChart }
 import ./layout { Field, Shell }
 import ./task_parts { LatestNote, LatestPost, Owner, TaskTitle, Warnings }

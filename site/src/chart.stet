@@ -1,8 +1,7 @@
 // Draws the finish date that each of a task's posts implies.
 import locale
+import ../../share/task_card { Card, Progress, Talk }
 import ../../share/workdays { Workday }
-import ../../src/cards { Card, Talk }
-import ../../src/progress { Progress }
 import ./chart_layout { Dot, Frame, Scale }
 import ./wording { short_date }
 

@@ -1,7 +1,7 @@
 // Where the parts of a task's chart go. Weekdays run across it and finish dates run up it, so a
 // task that slips climbs. An `x` is a percentage of the width, and a `y` is in pixels from the top.
+import ../../share/task_card { DatedPost }
 import ../../share/workdays { Workday }
-import ../../src/progress { DatedPost }
 import ./wording { finish_of }
 
 pub data Frame { first_day: Workday, last_day: Workday, height: Int }

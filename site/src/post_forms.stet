@@ -1,9 +1,8 @@
 // The forms that post an estimate: for a new task, for an open one, and to correct today's.
 import editing { Draft }
+import ../../share/entries { DaysLeft, Entry }
+import ../../share/task_card { Card, DatedPost }
 import ../../share/workdays { Workday }
-import ../../src/cards { Card }
-import ../../src/progress { DatedPost }
-import ../../src/rows { DaysLeft, Entry }
 import ../../src/standup
 import ./layout { Field }
 import ./wording

@@ -1,6 +1,6 @@
 // The first screen, where each person posts on their own tasks.
+import ../../share/task_card { Card }
 import ../../share/workdays { Workday }
-import ../../src/cards { Card }
 import ../../src/standup
 import ../../src/time_off
 import ./chart { RecentChart }

@@ -2,8 +2,8 @@
 import editing { Draft }
 import icons { Icon }
 import widgets/dialog
+import ../../share/task_card { Card }
 import ../../share/workdays { Workday }
-import ../../src/cards { Card }
 import ../../src/standup
 import ../../src/task_details { Details }
 import ../../src/team

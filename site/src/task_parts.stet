@@ -1,9 +1,8 @@
 // The pieces that each screen builds a task's card from.
 import avatar { Avatar }
 import icons { Icon }
+import ../../share/task_card { Card, Progress }
 import ../../share/workdays { Workday }
-import ../../src/cards { Card }
-import ../../src/progress { Progress }
 import ./wording { days, short_date }
 
 pub view TaskTitle(card: Card) {

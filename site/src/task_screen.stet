@@ -1,6 +1,6 @@
 // One task's whole story.
+import ../../share/task_card { Card }
 import ../../share/workdays { Workday }
-import ../../src/cards { Card }
 import ../../src/task_details
 import ../../src/time_off
 import ./chart { ChartKey, WholeChart }

@@ -1,6 +1,6 @@
 // Everyone's tasks side by side, so that the ones that climb stand out.
+import ../../share/task_card { Card }
 import ../../share/workdays { Workday }
-import ../../src/cards { Card }
 import ../../src/team
 import ./chart { ChartKey, RecentChart }
 import ./layout { Shell }

@@ -1,8 +1,7 @@
 // A task's posts, skipped days and discussions, newest first.
 import icons { Icon }
+import ../../share/task_card { Card, DatedPost, Talk }
 import ../../share/workdays { Workday }
-import ../../src/cards { Card, Talk }
-import ../../src/progress { DatedPost }
 import ./wording { short_date }
 
 type Happening = posted(DatedPost) | missed | off(holiday: Text?) | discussed(Talk)

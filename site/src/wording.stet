@@ -1,7 +1,7 @@
 // How the screens put days and estimates into words.
 import locale
+import ../../share/task_card { DatedPost }
 import ../../share/workdays { Workday }
-import ../../src/progress { DatedPost }
 
 // As in "Wed, Mar 3", or "Mon, Feb 14, 2028" in another year than today's.
 pub fn short_date(day: Workday, today: Workday) -> Text {
