@@ -4,6 +4,7 @@ import server/backend { Now, Staff, Tx, User }
 import server/private_rows { Private }
 import ../share/entries { Note }
 import ../share/task_card { Card, Progress }
+import ../share/topics { Topic }
 import ../share/workdays { Workday }
 import ./access
 import ./cards { card_of, cards_of }
@@ -21,9 +22,6 @@ pub data Agenda {
   discussed: List<Card>,
   quiet: List<Card>,
 }
-
-// What a lead was shown of a task when they ticked it off.
-pub data Topic { id: Text, owner_id: Text, finish: Workday, slip: Int }
 
 export query current(lead: Staff, db: State, now: Now) -> Agenda {
   claim succeeds and are_slipping_worst_first(db, result.to_discuss)
@@ -250,13 +248,8 @@ export mutation tick_off(lead: Staff, edit db: State, edit tx: Tx, seen: Seen<To
     )
   }
 
-  topic = Topic {
-    id,
-    owner_id: card.owner_id,
-    finish: card.progress.finish,
-    slip: card.progress.slip,
-  }
-
+  // The page relies on this to refuse `Topic.with_no_owner`, with the code "changed_elsewhere".
+  topic = Topic.on(card)
   is_same_owner = topic.owner_id == seen.value.owner_id
   news = if is_same_owner { "Its estimate has changed" } else { "It's been handed over" }
   seen.check_unchanged(topic, message: "{news} since you saw it. Look again.")

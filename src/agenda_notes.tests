@@ -1,4 +1,5 @@
 // A note that was typed for one owner never reaches another without the lead being stopped first.
+import calls { Seen }
 import test_tabs { BrowserTab, css }
 import server/scenarios { TestClient, becomes_true, start, stored_rows, wait }
 import ../share/entries { DaysLeft }
@@ -59,6 +60,15 @@ fn Meeting.press_on_billing(self) {
 }
 
 // ## Scenes
+
+test "the server refuses a tick that names no owner, in the way that the form relies on" {
+  play(() => {
+    (lead, _) = (signed_in("admin"), slipped_task(joined("ann")))
+    seen = Seen.of(first_topic(lead).value.with_no_owner())
+    expect lead.send(Server.agenda.tick_off(seen, unwell)) fails e and e.code == "changed_elsewhere"
+    expect stored_rows("discussions").is_empty() and stored_rows("notes").is_empty()
+  })
+}
 
 test "a note that was typed for one owner isn't sent to the next without warning" with test_tabs {
   play(() => {

@@ -3,8 +3,9 @@
 import calls { Edit, Seen }
 import server/scenarios { TestClient, kill, move_clock, start }
 import ../share/entries { DaysLeft }
+import ../share/topics { Topic }
 import ../share/workdays { march }
-import ./agenda { Topic }
+import ./agenda
 import ./closed_tasks
 import ./main { play }
 import ./scenes { entry, fetch_card, hand_task_over, joined_with_id, signed_in, start_task }

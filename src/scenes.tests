@@ -10,9 +10,10 @@ import server/scenarios {
 }
 import ../share/entries { DaysLeft, Entry, Sentence, Title }
 import ../share/task_card { Card }
+import ../share/topics { Topic }
 import ../share/workdays { march }
 import ./account { UserName }
-import ./agenda { Topic }
+import ./agenda
 import ./people
 import ./reset
 import ./roles { Role }
@@ -144,14 +145,7 @@ pub fn first_topic(lead: TestClient) -> Seen<Topic> {
   topic_of(lead.send(Server.agenda.current()).to_discuss[0])
 }
 
-pub fn topic_of(card: Card) -> Seen<Topic> {
-  Seen.of(Topic {
-    id: card.id,
-    owner_id: card.owner_id,
-    finish: card.progress.finish,
-    slip: card.progress.slip,
-  })
-}
+pub fn topic_of(card: Card) -> Seen<Topic> { Seen.of(Topic.on(card)) }
 
 // ## Time off
 

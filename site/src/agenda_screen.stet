@@ -1,14 +1,13 @@
 // The lead's agenda. For anyone else the query is refused, and they get the error page.
-import calls
 import icons { Icon }
 import widgets/dialog
-import ../../share/entries { Note }
 import ../../share/task_card { Card, Talk }
 import ../../share/workdays { Workday }
-import ../../src/agenda { Topic }
+import ../../src/agenda
 import ./chart { ChartKey, RecentChart }
-import ./layout { Field, Shell }
+import ./layout { Shell }
 import ./task_parts { LatestNote, LatestPost, Owner, TaskTitle, Warnings }
+import ./tick_form { TickForm }
 import ./wording { days, short_date }
 
 view AgendaScreen() at "/agenda" in Shell {
@@ -124,70 +123,6 @@ view Heading(card: Card, today: Workday) {
     <TaskTitle card={card}/>
     <div class="row"><Owner name={card.owner}/><Warnings card={card} today={today}/></div>
   </div>
-}
-
-view TickForm(card: Card) {
-  live topic = Topic {
-    id: card.id,
-    owner_id: card.owner_id,
-    finish: card.progress.finish,
-    slip: card.progress.slip,
-  }
-
-  live decision = calls.deciding_on(@topic)
-
-  // `deciding_on` can forget a change, so the form keeps its own list of whom the note was typed
-  // for. Once that has grown, Stet no longer puts the text back after a reload or Back.
-  var typed_for: List<Text> = [card.owner_id]
-
-  // This is in the key, so that text isn't put back for a new owner who has the same name either.
-  var first_owner_id = card.owner_id
-
-  var stops = 0
-  var stopped_at: Topic? = none
-
-  // A refusal can bring a newer card, which a task sees and the handler doesn't.
-  task take_as_seen {
-    run while @stops > 0
-    restart on @stops
-
-    @typed_for = [card.owner_id]
-    @stopped_at = @topic
-  }
-
-  fn tick_off(note: Note?) {
-    // A note for someone else is sent with no owner, which the server refuses. Refusing it here
-    // would let the second half of a double press through.
-    is_misdirected = @typed_for != [card.owner_id]
-    sent = if is_misdirected { Topic { ..@topic, owner_id: "" } } else { @topic }
-
-    // allow(unchecked-edit): the lead is about to be stopped, or has been, and once is enough.
-    seen = if is_misdirected or @stopped_at == @topic {
-      calls.Seen.of(sent)
-    } else {
-      @decision.seen
-    }
-
-    await Server.agenda.tick_off(seen, note) catch refusal {
-      if refusal.code != "changed_elsewhere" { fail refusal }
-      @stops += 1
-      if not is_misdirected { fail refusal }
-      fail calls.invalid("Its owner has changed since you saw it. Look again, and check your note.")
-    }
-  }
-
-  <form class="one-line" key="{card.id} {@first_owner_id}" on.submit={await tick_off(form)}>
-    <Field
-      label="Note for {card.owner} and the leads"
-      name="note"
-      placeholder="What did you agree? (optional)"
-      autocomplete="off"
-      on.input={if not @typed_for.has(card.owner_id) { @typed_for.push(card.owner_id) }}
-    />
-    <button class="primary" aria-label="Tick off {card.title}">
-      <Icon name={icons.check}/>"Tick off"
-    </button>
-  </form>
 }
 
 view DiscussedToday(cards: List<Card>, today: Workday) {
