@@ -1,4 +1,4 @@
-// What each rule in `State.rules` and `State.invariants` asks of a change.
+// What each rule in `State.rules` and `State.invariants` asks of a change, in their order.
 import server/members { Members }
 import server/private_rows { Private }
 import ../share/entries { DaysLeft }
@@ -8,6 +8,12 @@ import ./state { State }
 import ./days_off
 import ./history
 import ./names
+
+// ## Names
+
+pub fn names_are_own(before: State, after: State, user_id: Str) -> Bool {
+  after.names.all_changes(before.names, (id, _, _) => id == user_id)
+}
 
 // Only an admin who's added from the settings gets their first name in a change of their own. A
 // name mustn't stop that, since it's the way back in when no admin can sign in.
@@ -24,6 +30,8 @@ fn share_a_name(db: State, id: Str, other_id: Str) -> Bool {
   name = db.names.get(id) else return false
   db.names.get(other_id) is some(other) and names.key_of(name) == names.key_of(other)
 }
+
+// ## Invitations
 
 pub fn new_invitations_have_senders(
   before: State,
@@ -42,6 +50,8 @@ pub fn senders_keep_their_standing(db: State, members: Members) -> Bool {
     members.get(sender.id) is some(member) and not member.disabled and member.role >= sender.rank
   })
 }
+
+// ## Tasks
 
 pub fn tasks_stay(before: State, after: State) -> Bool {
   after.tasks.all_changes(before.tasks, (_, _, new_task) => new_task is not none)
@@ -66,6 +76,8 @@ pub fn tasks_are_own(before: State, after: State, user_id: Str, is_lead: Bool) -
   })
 }
 
+// ## Posts
+
 // A task's first post is saved along with the task, so that one has no owner before the change.
 pub fn posts_are_by_owner(before: State, after: State, user_id: Str) -> Bool {
   after.posts.all_changes(before.posts, ((id, _), _, post) => {
@@ -89,6 +101,43 @@ pub fn rewording_keeps_outcomes(before: State, after: State) -> Bool {
     was.entry.days_left != now.entry.days_left or was.is_dropped == now.is_dropped
   })
 }
+
+pub fn tasks_match_posts(before: State, after: State) -> Bool {
+  tasks_match = after.tasks.all_changes(before.tasks, (id, old_task, new_task) => {
+    task = new_task else return false
+    if old_task is some(previous) and task.last_posted < previous.last_posted { return false }
+    matches_its_post(after, id, task)
+  })
+
+  tasks_match
+    and after.posts.all_changes(before.posts, ((id, day), _, _) => matches_its_task(after, id, day))
+}
+
+// The same for a start, where every row is new. It walks the tables so that a proof can follow it.
+pub fn all_tasks_match_posts(db: State) -> Bool {
+  claim if result { history.tasks_match_posts(db) }
+
+  db.tasks.all().to_list().all(((id, task)) => matches_its_post(db, id, task))
+    and db.posts.all().keys().all(((id, day)) => matches_its_task(db, id, day))
+}
+
+fn matches_its_task(db: State, id: Str, day: Workday) -> Bool {
+  db.tasks.get(id) is some(task) and day <= task.last_posted and matches_its_post(db, id, task)
+}
+
+fn matches_its_post(db: State, id: Str, task: Task) -> Bool {
+  days_left_on(db, id, task.last_posted) is some(days_left) and task.is_open == (days_left > 0)
+}
+
+fn days_left_on(db: State, id: Str, day: Workday) -> DaysLeft? {
+  post_in(try db.posts.get((id, day))).entry.days_left
+}
+
+fn post_in(stored: Private<Post>) -> Post {
+  stored.read(private_rows.read_as(stored.owner)) else never
+}
+
+// ## Discussions and their notes
 
 pub fn discussions_are_by_lead(before: State, after: State, user_id: Str, is_lead: Bool) -> Bool {
   after.notes.all_changes(before.notes, (_, _, _) => is_lead)
@@ -120,11 +169,23 @@ pub fn notes_go_with_ticks(before: State, after: State) -> Bool {
   })
 }
 
-pub fn earlier_days_are_closed(before: State, after: State) -> Bool {
-  earliest = after.calendar.earliest
-  after.posts.all_changes(before.posts, ((_, day), _, _) => day <= earliest)
-    and after.discussions.all_new_values(before.discussions, it => it.day, day => day <= earliest)
+pub fn ticks_match_posts(before: State, after: State) -> Bool {
+  after.discussions.all_changes(before.discussions, ((id, _), _, saved) => {
+    discussion = saved else return true
+    task = after.tasks.get(id) else return false
+    post = post_in(after.posts.get((id, task.last_posted)) else return false)
+    discussion.finish == task.last_posted + post.entry.days_left + post.days_off
+  })
 }
+
+// Slip is counted from the discussion that has the task's greatest id.
+pub fn new_ticks_are_last(before: State, after: State) -> Bool {
+  after.discussions.all_changes(before.discussions, (key, _, discussion) => {
+    discussion is none or after.discussions.all().under(key.0).after(key).count() == 0
+  })
+}
+
+// ## Time off
 
 pub fn bookings_are_own(before: State, after: State, user_id: Str) -> Bool {
   after.bookings.all_old_rows(before.bookings, booking => booking.kind == :leave(user_id))
@@ -145,6 +206,29 @@ fn closed_part(saved: Booking?, today: Workday) -> Booking? {
   booking = try saved
   if booking.first >= today { return none }
   Booking { ..booking, last: min(booking.last, today - 1) }
+}
+
+// A hand-over saves a row that covers the closed days, and says of them what was already so.
+pub fn past_owners_stay(before: State, after: State, today: Workday) -> Bool {
+  are_saved = after.tasks.all_changes(before.tasks, (id, old_task, new_task) => {
+    task = old_task else return true
+    new_task?.owner_id == task.owner_id
+      or after.past_owners.has((id, Workday(max(today, task.last_posted) - 1)))
+  })
+
+  are_saved and after.past_owners.all_changes(before.past_owners, ((id, day), _, owner_id) => {
+    before.tasks.get(id) is some(task)
+      and owner_id == days_off.owner_on(before.past_owners, id, task.owner_id, day)
+  })
+}
+
+// A hand-over counts, since it changes whose leave applies to the task.
+pub fn changes_who_is_off(before: State, after: State) -> Bool {
+  not after.bookings.all_changes(before.bookings, (_, _, _) => false)
+    or not after.tasks.all_changes(
+      before.tasks,
+      (_, old_task, new_task) => old_task is none or old_task?.owner_id == new_task?.owner_id,
+    )
 }
 
 pub fn bookings_are_apart(before: State, after: State) -> Bool {
@@ -189,76 +273,10 @@ fn leave_ending_from(db: State, person_id: Str, first: Workday) -> List<(Text, B
   db.bookings.all_by(it => it.leave).under(person_id).from((person_id, first)).to_list()
 }
 
-// A hand-over saves a row that covers the closed days, and says of them what was already so.
-pub fn past_owners_stay(before: State, after: State, today: Workday) -> Bool {
-  are_saved = after.tasks.all_changes(before.tasks, (id, old_task, new_task) => {
-    task = old_task else return true
-    new_task?.owner_id == task.owner_id
-      or after.past_owners.has((id, Workday(max(today, task.last_posted) - 1)))
-  })
+// ## Days
 
-  are_saved and after.past_owners.all_changes(before.past_owners, ((id, day), _, owner_id) => {
-    before.tasks.get(id) is some(task)
-      and owner_id == days_off.owner_on(before.past_owners, id, task.owner_id, day)
-  })
-}
-
-// A hand-over counts, since it changes whose leave applies to the task.
-pub fn changes_who_is_off(before: State, after: State) -> Bool {
-  not after.bookings.all_changes(before.bookings, (_, _, _) => false)
-    or not after.tasks.all_changes(
-      before.tasks,
-      (_, old_task, new_task) => old_task is none or old_task?.owner_id == new_task?.owner_id,
-    )
-}
-
-// Slip is counted from the discussion that has the task's greatest id.
-pub fn new_ticks_are_last(before: State, after: State) -> Bool {
-  after.discussions.all_changes(before.discussions, (key, _, discussion) => {
-    discussion is none or after.discussions.all().under(key.0).after(key).count() == 0
-  })
-}
-
-pub fn ticks_match_posts(before: State, after: State) -> Bool {
-  after.discussions.all_changes(before.discussions, ((id, _), _, saved) => {
-    discussion = saved else return true
-    task = after.tasks.get(id) else return false
-    post = post_in(after.posts.get((id, task.last_posted)) else return false)
-    discussion.finish == task.last_posted + post.entry.days_left + post.days_off
-  })
-}
-
-pub fn tasks_match_posts(before: State, after: State) -> Bool {
-  tasks_match = after.tasks.all_changes(before.tasks, (id, old_task, new_task) => {
-    task = new_task else return false
-    if old_task is some(previous) and task.last_posted < previous.last_posted { return false }
-    matches_its_post(after, id, task)
-  })
-
-  tasks_match
-    and after.posts.all_changes(before.posts, ((id, day), _, _) => matches_its_task(after, id, day))
-}
-
-// The same for a start, where every row is new. It walks the tables so that a proof can follow it.
-pub fn all_tasks_match_posts(db: State) -> Bool {
-  claim if result { history.tasks_match_posts(db) }
-
-  db.tasks.all().to_list().all(((id, task)) => matches_its_post(db, id, task))
-    and db.posts.all().keys().all(((id, day)) => matches_its_task(db, id, day))
-}
-
-fn matches_its_task(db: State, id: Str, day: Workday) -> Bool {
-  db.tasks.get(id) is some(task) and day <= task.last_posted and matches_its_post(db, id, task)
-}
-
-fn matches_its_post(db: State, id: Str, task: Task) -> Bool {
-  days_left_on(db, id, task.last_posted) is some(days_left) and task.is_open == (days_left > 0)
-}
-
-fn days_left_on(db: State, id: Str, day: Workday) -> DaysLeft? {
-  post_in(try db.posts.get((id, day))).entry.days_left
-}
-
-fn post_in(stored: Private<Post>) -> Post {
-  stored.read(private_rows.read_as(stored.owner)) else never
+pub fn earlier_days_are_closed(before: State, after: State) -> Bool {
+  earliest = after.calendar.earliest
+  after.posts.all_changes(before.posts, ((_, day), _, _) => day <= earliest)
+    and after.discussions.all_new_values(before.discussions, it => it.day, day => day <= earliest)
 }

@@ -69,6 +69,8 @@ fn first_broken_in(before: State, after: State, take tx: saved_state.Tx) -> Text
   tx.broken_rule.map(rule => Text(rule.text()))
 }
 
+// ## Names
+
 test "only a lead can set someone else's name" {
   expect broken_by("ann", it => it.names.put("ann", "Ann")) is none
   expect broken_by("bo", :lead, it => it.names.put("ann", "Ann")) is none
@@ -98,6 +100,8 @@ test "two accounts don't come to share a name" {
   expect broken_by_naming("amy", :member, "amy", "ANN") is none
   expect broken_by_naming("new", :admin, "new", "Ann") is none
 }
+
+// ## Invitations
 
 // Zed is an admin, and has invited Zoe. Returns the first rule that he'd break by then making this
 // edit.
@@ -139,6 +143,8 @@ test "no invitation outlasts its sender's account or role" {
   }
 }
 
+// ## Tasks
+
 test "a task is never deleted" {
   expect broken_by("ann", :admin, it => it.tasks.remove("1")) == "a task is never deleted"
 }
@@ -159,39 +165,7 @@ test "nobody starts a task after posting on 200 that day" {
   }
 }
 
-test "only a lead can change the time zone" {
-  expect broken_by("lea", :lead, it => { it.calendar.zone = "Asia/Tokyo" }) is none
-  expect broken_by("ann", it => { it.calendar.zone = "Asia/Tokyo" })
-    == "only a lead can change the time zone"
-}
-
-test "a day that has closed is never reopened" {
-  rule = "a day that has closed is never reopened"
-  expect broken_by("lea", :lead, it => { it.calendar.zone = "America/Lima" }) == rule
-  expect broken_by("lea", :lead, it => { it.calendar.earliest = march(1) }) == rule
-}
-
-test "a day isn't closed while it's still today" {
-  rule = "a day isn't closed while it's still today"
-  expect broken_by("lea", :admin, it => { it.calendar.earliest = today + 1 }) == rule
-
-  var before = State { calendar: Calendar { zone: "America/Lima" } }  // It's still Tuesday there.
-  before.tasks.insert("1", search)
-  before.posts.insert(("1", march(1)), post_by("ann"))
-  var after = copy before
-  after.calendar.zone = "UTC"
-  expect first_broken(before, after, "lea", :admin) == rule
-}
-
-test "a post or a tick closes the days before it" {
-  rule = "a post or a tick closes the days before it"
-  expect broken_by("ann", it => it.posts.put(("1", today), post_by("ann"))) == rule
-  expect broken_by("lea", :lead, it => it.discussions.put(("1", "recent"), discussion_on(today)))
-    == rule
-}
-
 const owners_rule = "only its owner can add or change a task, but a lead can hand it over"
-const authors_rule = "only a task's owner can post, in their own name"
 
 test "only its owner can add or change a task" {
   (renamed, role) = (Task { ..search, title: "Filters" }, each(Role.member, Role.admin))
@@ -213,13 +187,6 @@ fn hand_to_bo(edit db: State, past_owner: Str) {
   db.calendar.earliest = today
 }
 
-test "a hand-over doesn't change who owned a task on a closed day" {
-  rule = "a hand-over doesn't change who owned a task on a closed day"
-  expect broken_by("ann", it => it.tasks.put("1", Task { ..search, owner_id: "bo" })) == rule
-  expect broken_by("ann", it => hand_to_bo(edit it, past_owner: "bo")) == rule
-  expect broken_by("bo", it => it.past_owners.put(("1", march(1)), "bo")) == rule
-}
-
 test "a lead can hand over someone else's task, but can't post on it in the same change" {
   taken = Task { ..search, owner_id: "bo" }
   expect broken_by("bo", it => it.tasks.put("1", taken)) == owners_rule
@@ -230,6 +197,10 @@ test "a lead can hand over someone else's task, but can't post on it in the same
   }) == owners_rule
 }
 
+// ## Posts
+
+const authors_rule = "only a task's owner can post, in their own name"
+
 test "only a task's owner can post, in their own name" {
   expect broken_by("ann", it => post_on(edit it, "1", today, "ann")) is none
   (caller, author) = each(("bo", "bo"), ("bo", "ann"), ("ann", "bo"))
@@ -237,15 +208,15 @@ test "only a task's owner can post, in their own name" {
     == authors_rule
 }
 
+// A post that has gone isn't in anyone's name.
+test "a post is never removed" {
+  expect broken_by("ann", it => it.posts.remove(("1", march(1)))) == authors_rule
+}
+
 test "only today's posts can be written" {
   day = march(each(1, 2, 4))
   expect broken_by("ann", it => post_on(edit it, "1", day, "ann"))
     == "only today's posts can be written"
-}
-
-// A post that has gone isn't in anyone's name.
-test "a post is never removed" {
-  expect broken_by("ann", it => it.posts.remove(("1", march(1)))) == authors_rule
 }
 
 test "nobody can replace someone else's post" {
@@ -270,120 +241,6 @@ test "rewording a post doesn't change what became of its task" {
 
 fn closing_post(sentence: Sentence, is_dropped: Bool) -> Private<Post> {
   Private("ann", Post { entry: Entry { sentence, days_left: 0 }, is_dropped })
-}
-
-test "only a lead can tick a task off, in their own name" {
-  expect broken_by("lea", :lead, it => tick(edit it, discussion_on(today))) is none
-  (user_id, role) = each(("lea", Role.member), ("bo", Role.member), ("bo", Role.lead))
-  expect broken_by(user_id, role, it => tick(edit it, discussion_on(today)))
-    == "only a lead can tick a task off, in their own name"
-}
-
-test "only today's discussions can be written" {
-  rule = "only today's discussions can be written"
-  expect broken_by("lea", :lead, it => it.discussions.remove(("1", "old"))) == rule
-  expect broken_by("lea", :lead, it => it.discussions.put(("1", "old"), discussion_on(today)))
-    == rule
-  expect broken_by("lea", :lead, it => tick(edit it, discussion_on(march(2)))) == rule
-  expect broken_by("lea", :lead, it => it.notes.put(("1", "old"), note_for("ann"))) == rule
-}
-
-test "a note is saved with its tick, for the task's owner" {
-  rule = "a note is saved with its tick, for the task's owner"
-  reader = each("ann", "bo", "lea")
-  ticking = broken_by("lea", :lead, it => {
-    tick(edit it, discussion_on(today))
-    it.notes.put(("1", "recent"), note_for(reader))
-  })
-
-  expect if reader == "ann" { ticking is none } else { ticking == rule }
-  expect broken_by("lea", :lead, it => it.notes.put(("2", "bos"), note_for("ann"))) == rule
-}
-
-test "a member can't delete a note, even one that's for them" {
-  expect broken_by("bo", it => it.notes.remove(("2", "bos")))
-    == "only a lead can tick a task off, in their own name"
-}
-
-test "undoing a tick deletes its note" {
-  expect broken_by("lea", :lead, it => it.discussions.remove(("2", "bos")))
-    == "undoing a tick deletes its note"
-  expect broken_by("lea", :lead, it => {
-    it.discussions.remove(("2", "bos"))
-    it.notes.remove(("2", "bos"))
-  }) is none
-}
-
-test "only a lead can book, change or cancel a holiday, or someone else's leave" {
-  (id, booking, is_anns) = each(
-    ("new", leave_for("ann", 8, 9), true),
-    ("anns", leave_for("ann", 2, 2), true),
-    ("new", Booking { kind: :holiday("Fair"), first: today, last: today }, false),
-  )
-  rule = "only a lead can book, change or cancel a holiday, or someone else's leave"
-  expect broken_by("lea", :lead, it => book(edit it, id, booking)) is none
-  expect broken_by("bo", it => book(edit it, id, booking)) == rule
-  expect (broken_by("ann", it => book(edit it, id, booking)) is none) == is_anns
-  expect broken_by("bo", it => it.bookings.remove("anns")) == rule
-}
-
-test "a closed day can't be booked or freed" {
-  rule = "a closed day can't be booked or freed"
-  expect broken_by("lea", :lead, it => book(edit it, "new", leave_for("bo", 2, 4))) == rule
-  expect broken_by("lea", :lead, it => book(edit it, "anns", leave_for("bo", 2, 5))) == rule
-  expect broken_by("ann", it => book(edit it, "anns", leave_for("ann", 3, 5))) == rule
-  expect broken_by("ann", it => it.bookings.remove("anns")) == rule
-}
-
-test "no weekday is in two of one person's leave bookings, or in two holidays" {
-  rule = "no weekday is in two of one person's leave bookings, or in two holidays"
-  expect broken_by("ann", it => book(edit it, "new", leave_for("ann", 5, 8))) == rule
-  expect broken_by("bo", it => book(edit it, "new", leave_for("bo", 5, 8))) is none
-  expect broken_by("ann", it => book(edit it, "anns", leave_for("ann", 2, 8))) is none
-
-  (first, is_apart) = each((3, false), (5, false), (8, true))
-  booking_both = broken_by("lea", :lead, it => {
-    book(edit it, "fair", Booking { kind: :holiday("Fair"), first: march(4), last: march(5) })
-    book(edit it, "feast", Booking { kind: :holiday("Feast"), first: march(first), last: march(9) })
-  })
-
-  expect if is_apart { booking_both is none } else { booking_both == rule }
-}
-
-test "a change to who's off closes the days before it" {
-  rule = "a change to who's off closes the days before it"
-  expect broken_by("ann", it => it.bookings.put("new", leave_for("ann", 8, 9))) == rule
-  expect broken_by("ann", it => {
-    hand_to_bo(edit it, past_owner: "ann")
-    it.calendar.earliest = march(2)
-  }) == rule
-}
-
-test "a change to who's off changes no post" {
-  expect broken_by("ann", it => {
-    book(edit it, "new", leave_for("ann", 8, 9))
-    post_on(edit it, "1", today, "ann")
-  }) == "a change to who's off changes no post"
-}
-
-test "a new tick comes after the task's others" {
-  talk_id = each("early", "recent")  // These sort on either side of "old".
-  ticking = broken_by("lea", :lead, it => {
-    it.discussions.put(("1", talk_id), discussion_on(today))
-    it.calendar.earliest = today
-  })
-
-  expect if talk_id == "recent" {
-    ticking is none
-  } else {
-    ticking == "a new tick comes after the task's others"
-  }
-}
-
-test "a tick records the finish date that was last posted" {
-  generous = Discussion { ..discussion_on(today), finish: march(9) }
-  expect broken_by("lea", :lead, it => tick(edit it, generous))
-    == "a tick records the finish date that was last posted"
 }
 
 test "a task is open just while its latest post has days left" {
@@ -419,4 +276,162 @@ test "a release doesn't start on tasks that disagree with their posts" {
   }
 
   expect not rules.all_tasks_match_posts(saved)
+}
+
+// ## Discussions and their notes
+
+test "only a lead can tick a task off, in their own name" {
+  expect broken_by("lea", :lead, it => tick(edit it, discussion_on(today))) is none
+  (user_id, role) = each(("lea", Role.member), ("bo", Role.member), ("bo", Role.lead))
+  expect broken_by(user_id, role, it => tick(edit it, discussion_on(today)))
+    == "only a lead can tick a task off, in their own name"
+}
+
+test "a member can't delete a note, even one that's for them" {
+  expect broken_by("bo", it => it.notes.remove(("2", "bos")))
+    == "only a lead can tick a task off, in their own name"
+}
+
+test "only today's discussions can be written" {
+  rule = "only today's discussions can be written"
+  expect broken_by("lea", :lead, it => it.discussions.remove(("1", "old"))) == rule
+  expect broken_by("lea", :lead, it => it.discussions.put(("1", "old"), discussion_on(today)))
+    == rule
+  expect broken_by("lea", :lead, it => tick(edit it, discussion_on(march(2)))) == rule
+  expect broken_by("lea", :lead, it => it.notes.put(("1", "old"), note_for("ann"))) == rule
+}
+
+test "a note is saved with its tick, for the task's owner" {
+  rule = "a note is saved with its tick, for the task's owner"
+  reader = each("ann", "bo", "lea")
+  ticking = broken_by("lea", :lead, it => {
+    tick(edit it, discussion_on(today))
+    it.notes.put(("1", "recent"), note_for(reader))
+  })
+
+  expect if reader == "ann" { ticking is none } else { ticking == rule }
+  expect broken_by("lea", :lead, it => it.notes.put(("2", "bos"), note_for("ann"))) == rule
+}
+
+test "undoing a tick deletes its note" {
+  expect broken_by("lea", :lead, it => it.discussions.remove(("2", "bos")))
+    == "undoing a tick deletes its note"
+  expect broken_by("lea", :lead, it => {
+    it.discussions.remove(("2", "bos"))
+    it.notes.remove(("2", "bos"))
+  }) is none
+}
+
+test "a tick records the finish date that was last posted" {
+  generous = Discussion { ..discussion_on(today), finish: march(9) }
+  expect broken_by("lea", :lead, it => tick(edit it, generous))
+    == "a tick records the finish date that was last posted"
+}
+
+test "a new tick comes after the task's others" {
+  talk_id = each("early", "recent")  // These sort on either side of "old".
+  ticking = broken_by("lea", :lead, it => {
+    it.discussions.put(("1", talk_id), discussion_on(today))
+    it.calendar.earliest = today
+  })
+
+  expect if talk_id == "recent" {
+    ticking is none
+  } else {
+    ticking == "a new tick comes after the task's others"
+  }
+}
+
+// ## Time off
+
+test "only a lead can book, change or cancel a holiday, or someone else's leave" {
+  (id, booking, is_anns) = each(
+    ("new", leave_for("ann", 8, 9), true),
+    ("anns", leave_for("ann", 2, 2), true),
+    ("new", Booking { kind: :holiday("Fair"), first: today, last: today }, false),
+  )
+  rule = "only a lead can book, change or cancel a holiday, or someone else's leave"
+  expect broken_by("lea", :lead, it => book(edit it, id, booking)) is none
+  expect broken_by("bo", it => book(edit it, id, booking)) == rule
+  expect (broken_by("ann", it => book(edit it, id, booking)) is none) == is_anns
+  expect broken_by("bo", it => it.bookings.remove("anns")) == rule
+}
+
+test "a closed day can't be booked or freed" {
+  rule = "a closed day can't be booked or freed"
+  expect broken_by("lea", :lead, it => book(edit it, "new", leave_for("bo", 2, 4))) == rule
+  expect broken_by("lea", :lead, it => book(edit it, "anns", leave_for("bo", 2, 5))) == rule
+  expect broken_by("ann", it => book(edit it, "anns", leave_for("ann", 3, 5))) == rule
+  expect broken_by("ann", it => it.bookings.remove("anns")) == rule
+}
+
+test "a hand-over doesn't change who owned a task on a closed day" {
+  rule = "a hand-over doesn't change who owned a task on a closed day"
+  expect broken_by("ann", it => it.tasks.put("1", Task { ..search, owner_id: "bo" })) == rule
+  expect broken_by("ann", it => hand_to_bo(edit it, past_owner: "bo")) == rule
+  expect broken_by("bo", it => it.past_owners.put(("1", march(1)), "bo")) == rule
+}
+
+test "a change to who's off closes the days before it" {
+  rule = "a change to who's off closes the days before it"
+  expect broken_by("ann", it => it.bookings.put("new", leave_for("ann", 8, 9))) == rule
+  expect broken_by("ann", it => {
+    hand_to_bo(edit it, past_owner: "ann")
+    it.calendar.earliest = march(2)
+  }) == rule
+}
+
+test "a change to who's off changes no post" {
+  expect broken_by("ann", it => {
+    book(edit it, "new", leave_for("ann", 8, 9))
+    post_on(edit it, "1", today, "ann")
+  }) == "a change to who's off changes no post"
+}
+
+test "no weekday is in two of one person's leave bookings, or in two holidays" {
+  rule = "no weekday is in two of one person's leave bookings, or in two holidays"
+  expect broken_by("ann", it => book(edit it, "new", leave_for("ann", 5, 8))) == rule
+  expect broken_by("bo", it => book(edit it, "new", leave_for("bo", 5, 8))) is none
+  expect broken_by("ann", it => book(edit it, "anns", leave_for("ann", 2, 8))) is none
+
+  (first, is_apart) = each((3, false), (5, false), (8, true))
+  booking_both = broken_by("lea", :lead, it => {
+    book(edit it, "fair", Booking { kind: :holiday("Fair"), first: march(4), last: march(5) })
+    book(edit it, "feast", Booking { kind: :holiday("Feast"), first: march(first), last: march(9) })
+  })
+
+  expect if is_apart { booking_both is none } else { booking_both == rule }
+}
+
+// ## Days
+
+test "only a lead can change the time zone" {
+  expect broken_by("lea", :lead, it => { it.calendar.zone = "Asia/Tokyo" }) is none
+  expect broken_by("ann", it => { it.calendar.zone = "Asia/Tokyo" })
+    == "only a lead can change the time zone"
+}
+
+test "a day that has closed is never reopened" {
+  rule = "a day that has closed is never reopened"
+  expect broken_by("lea", :lead, it => { it.calendar.zone = "America/Lima" }) == rule
+  expect broken_by("lea", :lead, it => { it.calendar.earliest = march(1) }) == rule
+}
+
+test "a day isn't closed while it's still today" {
+  rule = "a day isn't closed while it's still today"
+  expect broken_by("lea", :admin, it => { it.calendar.earliest = today + 1 }) == rule
+
+  var before = State { calendar: Calendar { zone: "America/Lima" } }  // It's still Tuesday there.
+  before.tasks.insert("1", search)
+  before.posts.insert(("1", march(1)), post_by("ann"))
+  var after = copy before
+  after.calendar.zone = "UTC"
+  expect first_broken(before, after, "lea", :admin) == rule
+}
+
+test "a post or a tick closes the days before it" {
+  rule = "a post or a tick closes the days before it"
+  expect broken_by("ann", it => it.posts.put(("1", today), post_by("ann"))) == rule
+  expect broken_by("lea", :lead, it => it.discussions.put(("1", "recent"), discussion_on(today)))
+    == rule
 }
