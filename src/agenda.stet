@@ -24,100 +24,75 @@ pub data Agenda {
 }
 
 export query current(lead: Staff, db: State, now: Now) -> Agenda {
-  claim succeeds and are_slipping_worst_first(db, result.to_discuss)
-  claim if succeeds and access.open_tasks(db, User.of_staff(lead)).all_distinct(row => row.0) {
-    result.to_discuss.all_distinct(card => card.id)
-      and result.stuck.all_distinct(card => card.id)
-      and result.well_ahead.all_distinct(card => card.id)
-  }
+  claim succeeds and result.today == db.calendar.today(now)
 
+  // Each list has two claims: that what's on it belongs there, in order, and that nothing is left
+  // off. They're defined under that list's heading below.
+  claim succeeds and are_slipping_worst_first(db, result.to_discuss)
   claim if succeeds and history.tasks_match_posts(db) {
     leaves_off_none_worse(db, result.to_discuss)
   }
 
-  claim succeeds and result.today == db.calendar.today(now)
   claim succeeds and are_stuck_longest_first(db, result.today, result.stuck)
   claim if succeeds and history.tasks_match_posts(db) {
     hides_none_almost_done(db, result.today, result.stuck)
   }
 
   claim succeeds and are_well_ahead_furthest_first(db, result.today, result.well_ahead)
-  claim if succeeds and history.tasks_match_posts(db) { hides_no_week_in_hand(db, result) }
+  claim if succeeds and history.tasks_match_posts(db) { hides_no_five_day_gain(db, result) }
+
+  // No list has a task twice.
+  claim if succeeds and access.open_tasks(db, User.of_staff(lead)).all_distinct(row => row.0) {
+    result.to_discuss.all_distinct(card => card.id)
+      and result.stuck.all_distinct(card => card.id)
+      and result.well_ahead.all_distinct(card => card.id)
+  }
 
   (user, today) = (User.of_staff(lead), db.calendar.today(now))
-  open = cards_of(db, user, today, access.open_tasks(db, user))
-  prove if history.tasks_match_posts(db) {
-    every id: Text {
-      every actual: Progress {
-        if is_slipping(db, id, actual) {
-          any card in open { card.id == id }
-        }
-      }
-    }
-  }
-
-  prove every card in open { history.has_right_slip(db, card.id, card.progress) }
-  prove every card in open {
-    every actual: Progress {
-      if is_slipping(db, card.id, actual) {
-        card.progress.slip == actual.slip and card.progress.status is :open
-      }
-    }
-  }
-
+  open = open_cards(db, user, today)
   to_discuss = ranking.most_slipped(open)
-  prove every card in open {
-    if card.progress.status is :open and card.progress.slip > 0 and not to_discuss.has(card) {
-      to_discuss.size == 5
-    }
-  }
-
-  prove if history.tasks_match_posts(db) {
-    every id: Text {
-      if history.is_almost_done(db, id, today) {
-        any card in open { card.id == id }
-      }
-    }
-  }
-
-  prove every card in open {
-    history.has_right_almost_done_days(db, card.id, today, card.progress)
-  }
-
-  prove every card in open {
-    every actual: Progress {
-      if is_stuck(db, card.id, today, actual) { ranking.is_stuck(card) }
-    }
-  }
-
-  stuck = ranking.longest_stuck(open)
-  well_ahead = ranking.furthest_ahead(open)
-  prove every card in open {
-    every actual: Progress {
-      if has_week_in_hand(db, card.id, actual) { stuck.has(card) or well_ahead.has(card) }
-    }
-  }
-
-  prove if history.tasks_match_posts(db) {
-    every id: Text {
-      every actual: Progress {
-        if has_week_in_hand(db, id, actual) {
-          any card in open { card.id == id }
-        }
-      }
-    }
-  }
-
   quiet = open.filter(card => card.progress.quiet_days > 0)
   Agenda {
     today,
     left_off: open.count(ranking.has_slipped) - to_discuss.size,
     to_discuss,
-    stuck,
-    well_ahead,
+    stuck: ranking.longest_stuck(open),
+    well_ahead: ranking.furthest_ahead(open),
     discussed: cards_of(db, user, today, access.discussed_on(db, user, today)),
     quiet: quiet.sorted_by(card => -card.progress.quiet_days),
   }
+}
+
+fn open_cards(db: State, user: User, today: Workday) -> List<Card> {
+  // This is how `current` proves that what's on a list belongs there.
+  claim every card in result {
+    history.has_right_slip(db, card.id, card.progress)
+      and history.has_right_almost_done_days(db, card.id, today, card.progress)
+  }
+
+  // This is how it proves that nothing is left off.
+  claim if history.tasks_match_posts(db) {
+    every id: Text {
+      every actual: Progress {
+        if history.has_right_slip(db, id, actual) and actual.status is :open {
+          any card in result { card.id == id }
+        }
+      }
+    }
+  }
+
+  // And this is how it proves that no list has a task twice.
+  claim if access.open_tasks(db, user).all_distinct(row => row.0) {
+    result.all_distinct(card => card.id)
+  }
+
+  cards_of(db, user, today, access.open_tasks(db, user))
+}
+
+// ## Slipped
+
+spec fn is_slipping(db: State, id: Str, actual: Progress) -> Bool {
+  history.has_right_slip(db, id, actual) and actual.status is :open and actual.slip > 0
 }
 
 spec fn are_slipping_worst_first(db: State, chosen: [Card]) -> Bool {
@@ -135,6 +110,14 @@ spec fn leaves_off_none_worse(db: State, chosen: [Card]) -> Bool {
       }
     }
   }
+}
+
+// ## Stuck at almost done
+
+spec fn is_stuck(db: State, id: Str, today: Workday, actual: Progress) -> Bool {
+  history.has_right_slip(db, id, actual)
+    and history.is_almost_done(db, id, today)
+    and (actual.slip < 0 or (actual.slip == 0 and not actual.baseline.was_discussed))
 }
 
 spec fn are_stuck_longest_first(db: State, today: Workday, listed: [Card]) -> Bool {
@@ -163,6 +146,20 @@ spec fn hides_none_almost_done(db: State, today: Workday, listed: [Card]) -> Boo
   }
 }
 
+// ## Well ahead
+
+// This is true of any open task with such a gain, whichever list it's on.
+spec fn has_gained_five_days(db: State, id: Str, actual: Progress) -> Bool {
+  history.has_right_slip(db, id, actual)
+    and actual.status is :open
+    and actual.finish + 5 <= actual.baseline.finish
+}
+
+// The list leaves out those that are stuck. `ranking.is_well_ahead` is the code that this checks.
+spec fn is_well_ahead(db: State, id: Str, today: Workday, actual: Progress) -> Bool {
+  has_gained_five_days(db, id, actual) and not is_stuck(db, id, today, actual)
+}
+
 spec fn are_well_ahead_furthest_first(db: State, today: Workday, listed: [Card]) -> Bool {
   (every card in listed { is_well_ahead(db, card.id, today, card.progress) })
     and every i in 1..listed.size {
@@ -172,10 +169,10 @@ spec fn are_well_ahead_furthest_first(db: State, today: Workday, listed: [Card])
 }
 
 // However a task came by its gain, it can't stall for a week unseen.
-spec fn hides_no_week_in_hand(db: State, shown: Agenda) -> Bool {
+spec fn hides_no_five_day_gain(db: State, shown: Agenda) -> Bool {
   every id: Text {
     every actual: Progress {
-      if has_week_in_hand(db, id, actual) {
+      if has_gained_five_days(db, id, actual) {
         (any card in shown.stuck { card.id == id })
           or any card in shown.well_ahead { card.id == id }
       }
@@ -183,25 +180,7 @@ spec fn hides_no_week_in_hand(db: State, shown: Agenda) -> Bool {
   }
 }
 
-spec fn has_week_in_hand(db: State, id: Str, actual: Progress) -> Bool {
-  history.has_right_slip(db, id, actual)
-    and actual.status is :open
-    and actual.finish + 5 <= actual.baseline.finish
-}
-
-spec fn is_slipping(db: State, id: Str, actual: Progress) -> Bool {
-  history.has_right_slip(db, id, actual) and actual.status is :open and actual.slip > 0
-}
-
-spec fn is_stuck(db: State, id: Str, today: Workday, actual: Progress) -> Bool {
-  history.has_right_slip(db, id, actual)
-    and history.is_almost_done(db, id, today)
-    and (actual.slip < 0 or (actual.slip == 0 and not actual.baseline.was_discussed))
-}
-
-spec fn is_well_ahead(db: State, id: Str, today: Workday, actual: Progress) -> Bool {
-  has_week_in_hand(db, id, actual) and not is_stuck(db, id, today, actual)
-}
+// ## Ticking off
 
 spec fn needs_a_talk(db: State, id: Str, today: Workday, actual: Progress) -> Bool {
   is_slipping(db, id, actual)

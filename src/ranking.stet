@@ -51,11 +51,12 @@ pub fn longest_stuck(cards: [Card]) -> List<Card> {
   cards.filter(is_stuck).sorted_by(card => (-i128(card.progress.almost_done_days), copy card.id))
 }
 
-const big_gain = 5
+const least_gain_listed = 5
 
-// A task that has gained days can stall for as many before it slips.
+// A task that has gained days can stall for as many before it slips. One that's also stuck is only
+// listed as that. The claims in agenda.stet state this rule again, without using this code.
 pub fn is_well_ahead(card: Card) -> Bool {
-  card.progress.status is :open and card.progress.slip <= -big_gain and not is_stuck(card)
+  card.progress.status is :open and card.progress.slip <= -least_gain_listed and not is_stuck(card)
 }
 
 // Of two tasks that have gained equally, the older is first.
