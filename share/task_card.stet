@@ -17,6 +17,12 @@ pub data Card {
   may_post: Bool,
 } where posts.size > 0
 
+pub fn Card.has_slipped(self) -> Bool {
+  claim result == (@progress.status is :open and @progress.slip >= 1)
+
+  @progress.status is :open and @progress.slip > 0
+}
+
 pub data DatedPost {
   key day: Workday,
   days_left: DaysLeft,

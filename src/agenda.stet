@@ -54,7 +54,7 @@ export query current(lead: Staff, db: State, now: Now) -> Agenda {
   quiet = open.filter(card => card.progress.quiet_days > 0)
   Agenda {
     today,
-    left_off: open.count(ranking.has_slipped) - to_discuss.size,
+    left_off: open.count(Card.has_slipped) - to_discuss.size,
     to_discuss,
     stuck: ranking.longest_stuck(open),
     well_ahead: ranking.furthest_ahead(open),
@@ -221,7 +221,7 @@ export mutation tick_off(lead: Staff, edit db: State, edit tx: Tx, seen: Seen<To
 
   (user, today, id) = (User.of_staff(lead), db.calendar.today(tx.now), seen.value.id)
   card = card_of(db, user, today, id, access.task_to(db, user, :read, id))
-  if not (ranking.has_slipped(card) or ranking.is_stuck(card) or ranking.is_well_ahead(card)) {
+  if not (card.has_slipped() or ranking.is_stuck(card) or ranking.is_well_ahead(card)) {
     fail calls.invalid(
       "That task is off the agenda now. It's been ticked off, closed or caught up."
     )

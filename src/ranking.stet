@@ -3,16 +3,10 @@ import ../share/task_card { Card }
 
 pub const agenda_size = 5
 
-pub fn has_slipped(card: Card) -> Bool {
-  claim result == (card.progress.status is :open and card.progress.slip >= 1)
-
-  card.progress.status is :open and card.progress.slip > 0
-}
-
 // Of two tasks that have slipped equally, the one that has waited longer for a talk is first.
 pub fn most_slipped(cards: [Card]) -> List<Card> {
-  claim result.size == min(5, cards.count(has_slipped))
-  claim every chosen in result { cards.has(chosen) and has_slipped(chosen) }
+  claim result.size == min(5, cards.count(Card.has_slipped))
+  claim every chosen in result { cards.has(chosen) and chosen.has_slipped() }
   claim if cards.all_distinct(card => card.id) { result.all_distinct(card => card.id) }
   claim every i in 1..result.size { result[i - 1].progress.slip >= result[i].progress.slip }
   claim every i in 1..result.size {
@@ -22,12 +16,12 @@ pub fn most_slipped(cards: [Card]) -> List<Card> {
 
   // No task is left off for one that has slipped less.
   claim every card in cards {
-    if has_slipped(card) and not result.has(card) {
+    if card.has_slipped() and not result.has(card) {
       result.size == 5 and every chosen in result { chosen.progress.slip >= card.progress.slip }
     }
   }
 
-  var ranked = cards.filter(has_slipped)
+  var ranked = cards.filter(Card.has_slipped)
   ranked.sort_by(card => (-i128(card.progress.slip), card.progress.baseline.day))
   ranked.truncate(agenda_size)
   ranked
@@ -39,7 +33,7 @@ pub fn is_stuck(card: Card) -> Bool {
   is_as_discussed = baseline.was_discussed and progress.finish == baseline.finish
   progress.status is :open
     and progress.almost_done_days > 0
-    and not has_slipped(card)
+    and not card.has_slipped()
     and not is_as_discussed
 }
 

@@ -1,12 +1,11 @@
 // The lead's agenda. For anyone else the query is refused, and they get the error page.
-import icons { Icon }
 import widgets/dialog
 import ../../share/task_card { Card, Talk }
 import ../../share/workdays { Workday }
 import ../../src/agenda
 import ./chart { ChartKey, RecentChart }
 import ./layout { Shell }
-import ./task_parts { LatestNote, LatestPost, Owner, TaskTitle, Warnings }
+import ./task_parts { GainBadge, LatestNote, LatestPost, Owner, TaskTitle, Warnings }
 import ./tick_form { TickForm }
 import ./wording { days, short_date }
 
@@ -39,12 +38,21 @@ view AgendaScreen() at "/agenda" in Shell {
       "{@current.left_off.with_noun("more task has", "more tasks have")} slipped, and will move up as you tick these off."
     </p>
   }
-  if not @current.stuck.is_empty() {
-    <StuckTasks cards={@current.stuck} today={@current.today}/>
-  }
-  if not @current.well_ahead.is_empty() {
-    <TasksWellAhead cards={@current.well_ahead} today={@current.today}/>
-  }
+  <UnslippedTasks
+    class="stuck"
+    title="Stuck at almost done"
+    reason="These haven't slipped, but they keep saying one or two days left."
+    cards={@current.stuck}
+    today={@current.today}
+  />
+  <UnslippedTasks
+    class="ahead"
+    title="Well ahead"
+    reason="These could stall for a week or more without slipping. Tick one off to count from its new date."
+    cards={@current.well_ahead}
+    today={@current.today}
+    shows_gain={true}
+  />
   <div class="columns">
     <DiscussedToday cards={@current.discussed} today={@current.today}/>
     <GoneQuiet cards={@current.quiet} today={@current.today}/>
@@ -76,39 +84,29 @@ fn movement(card: Card, today: Workday) -> Text {
   "Moved from {short_date(baseline.finish, today)} to {short_date(card.progress.finish, today)} since it was {occasion}, on {short_date(baseline.day, today)}."
 }
 
-view StuckTasks(cards: List<Card>, today: Workday) {
-  <section class="stuck">
-    <h2>"Stuck at almost done"</h2>
-    <p class="muted">"These haven't slipped, but they keep saying one or two days left."</p>
+// A list of tasks that need discussing though they haven't slipped. It's hidden while it's empty.
+view UnslippedTasks(
+  title: Str,
+  reason: Str,
+  cards: List<Card>,
+  today: Workday,
+  shows_gain: Bool = false,
+  ...section,
+) {
+  if cards.is_empty() { return }
+  <section ...>
+    <h2>{title}</h2>
+    <p class="muted">{reason}</p>
     <div class="columns">
       for card in cards {
         <article class="card task stack" aria-label={card.title}>
           <Heading card={card} today={today}/>
-          <LatestPost card={card} today={today}/>
-          <LatestNote card={card} today={today}/>
-          <TickForm card={card}/>
-        </article>
-      }
-    </div>
-  </section>
-}
-
-view TasksWellAhead(cards: List<Card>, today: Workday) {
-  <section class="ahead">
-    <h2>"Well ahead"</h2>
-    <p class="muted">
-      "These could stall for a week or more without slipping. Tick one off to count from its new date."
-    </p>
-    <div class="columns">
-      for card in cards {
-        <article class="card task stack" aria-label={card.title}>
-          <Heading card={card} today={today}/>
-          <div class="row">
-            <span class="badge success">
-              <Icon name={icons.trending_down}/>"Gained {days(-card.progress.slip)}"
-            </span>
-            <span class="movement">{movement(card, today)}</span>
-          </div>
+          if shows_gain {
+            <div class="row">
+              <GainBadge slip={card.progress.slip}/>
+              <span class="movement">{movement(card, today)}</span>
+            </div>
+          }
           <LatestPost card={card} today={today}/>
           <LatestNote card={card} today={today}/>
           <TickForm card={card}/>

@@ -55,12 +55,14 @@ view SlipBadge(progress: Progress) {
   } else if progress.quiet_days > 0 {
     return  // An old estimate is no reason to call a task healthy.
   } else if progress.slip < 0 {
-    <span class="badge success">
-      <Icon name={icons.trending_down}/>"Gained {days(-progress.slip)}{since}"
-    </span>
+    <GainBadge slip={progress.slip} suffix={since}/>
   } else {
     <span class="badge success"><Icon name={icons.move_right}/>"Level{since}"</span>
   }
+}
+
+pub view GainBadge(slip: Int, suffix: Str = "") {
+  <span class="badge success"><Icon name={icons.trending_down}/>"Gained {days(-slip)}{suffix}"</span>
 }
 
 pub view LatestPost(card: Card, today: Workday) {

@@ -17,7 +17,7 @@ table Filter  | label: Str             | if_none: Str {
 fn Filter.shows(self, card: Card) -> Bool {
   match self {
     :everything => true
-    :slipping => card.progress.status is :open and card.progress.slip > 0
+    :slipping => card.has_slipped()
     :almost_done => card.progress.almost_done_days > 0
     :not_posted => card.todays_entry is none and card.back_on is none
   }
