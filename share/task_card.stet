@@ -32,6 +32,8 @@ pub data DatedPost {
   author: Text = "",
 }
 
+pub fn DatedPost.finish(self) -> Workday { workdays.finish(@day, @days_left, @days_off) }
+
 // A discussion. It has no note for someone who may not read that.
 pub data Talk { key id: Text, day: Workday, finish: Workday, lead: Text, note: Note? }
 

@@ -65,7 +65,8 @@ pub fn card_without_notes(db: State, user: User, today: Workday, id: Str, task: 
   prove every day: Workday { off.has(day) == history.shows_as_off(db, id, today, day) }
   prove every first: Workday {
     every last: Workday {
-      history.days_counted(db, id, today, first, last) == progress.counted(first, last, off)
+      history.days_toward_almost_done(db, id, today, first, last)
+        == progress.days_toward_almost_done(first, last, off)
     }
   }
 

@@ -51,13 +51,13 @@ fn outcome_of(db: State, user: User, id: Str, task: Task) -> ClosedTask {
   (first, is_done) = (card.progress.first, card.progress.status is :done)
   prove every day: Workday {
     if day < task.last_posted {
-      history.counts_as_open(db, id, task.last_posted, day)
-        == progress.was_open(card.posts, card.progress.missing, day)
+      history.counts_toward_took(db, id, task.last_posted, day)
+        == progress.counts_toward_took(card.posts, card.progress.missing, day)
     }
   }
 
-  prove history.days_open(db, id, first.day, task.last_posted)
-    == progress.counted_open(card.posts, card.progress.missing, first.day, task.last_posted)
+  prove history.days_toward_took(db, id, first.day, task.last_posted)
+    == progress.days_toward_took(card.posts, card.progress.missing, first.day, task.last_posted)
   ClosedTask {
     id,
     title: card.title,
@@ -66,7 +66,7 @@ fn outcome_of(db: State, user: User, id: Str, task: Task) -> ClosedTask {
     closed_on: workdays.date_of(task.last_posted),
     first_estimate: if first.is_dropped { none } else { first.days_left },
     took: if is_done {
-      progress.days_open(card.posts, card.progress.missing, first.day, task.last_posted)
+      progress.count_took(card.posts, card.progress.missing, first.day, task.last_posted)
     } else {
       none
     },
@@ -91,7 +91,8 @@ spec fn is_outcome(db: State, id: Str, row: ClosedTask) -> Bool {
           row.first_estimate == first.days_left
         })
         and if actual.status is :done {
-          row.slip == actual.total_slip and row.took == history.days_open(db, id, first.day, last)
+          row.slip == actual.total_slip
+            and row.took == history.days_toward_took(db, id, first.day, last)
         } else {
           row.slip is none and row.took is none
         }
@@ -115,11 +116,11 @@ pub fn ignores_hand_over(
   spec last = (was.tasks.row(id) else never).last_posted
   proof history.closed_days_follow_rows(was, db, last)
   prove every day: Workday {
-    history.counts_as_open(db, id, last, day) == history.counts_as_open(was, id, last, day)
+    history.counts_toward_took(db, id, last, day) == history.counts_toward_took(was, id, last, day)
   }
 
   prove every first: Workday {
-    history.days_open(db, id, first, last) == history.days_open(was, id, first, last)
+    history.days_toward_took(db, id, first, last) == history.days_toward_took(was, id, first, last)
   }
 
   prove before.closed_by == after.closed_by and before.status == after.status

@@ -101,12 +101,7 @@ spec fn has_reached(db: State, day: Workday) -> Bool {
     or any key: (Text, Text) { db.discussions.row(key)?.day == day }
 }
 
-// `State.rules` only lets a tick be saved if its id is the task's greatest.
-spec fn is_last_discussion(db: State, id: Str, talk_id: Text) -> Bool {
-  db.discussions.row((id, talk_id)) is not none and every other: Text {
-    if other > talk_id { db.discussions.row((id, other)) is none }
-  }
-}
+// ## Skipped days
 
 pub spec fn has_right_missing_days(db: State, id: Str, today: Workday, shown: Progress) -> Bool {
   every day: Workday {
@@ -123,34 +118,6 @@ pub spec fn shows_as_off(db: State, id: Str, today: Workday, day: Workday) -> Bo
   day < today and was_skipped(db, id, day) and was_day_off(db, id, day)
 }
 
-// Counts from `first` until just before `last`, leaving out the days that show as off.
-pub spec fn days_counted(db: State, id: Str, today: Workday, first: Workday, last: Workday) -> Int {
-  range_list(first, last)
-    .count(it => workdays.is_working(it, day => shows_as_off(db, id, today, day)))
-}
-
-// Counts in the same way, but only the days that ended with the task open.
-pub spec fn days_open(db: State, id: Str, first: Workday, last: Workday) -> Int {
-  range_list(first, last)
-    .count(it => Workday.of(it) is some(day) and counts_as_open(db, id, last, day))
-}
-
-pub spec fn counts_as_open(db: State, id: Str, today: Workday, day: Workday) -> Bool {
-  ended_open(db, id, day) and not shows_as_off(db, id, today, day)
-}
-
-// By the end of `day`, the task's latest post had days left.
-spec fn ended_open(db: State, id: Str, day: Workday) -> Bool {
-  any last: Workday {
-    last <= day
-      and post_on(db, id, last) is some(post)
-      and post.entry.days_left > 0
-      and every other: Workday {
-        if last < other <= day { not has_post(db, id, other) }
-      }
-  }
-}
-
 // An earlier post had days left, and there's been none since, up to the end of `day`.
 pub spec fn was_skipped(db: State, id: Str, day: Workday) -> Bool {
   any last: Workday {
@@ -162,6 +129,8 @@ pub spec fn was_skipped(db: State, id: Str, day: Workday) -> Bool {
       }
   }
 }
+
+// ## Almost done
 
 // The task's latest posts have all said one or two days left, over three or more weekdays that
 // don't show as off.
@@ -186,7 +155,8 @@ spec fn is_almost_done_for(db: State, id: Str, today: Workday, days: Int) -> Boo
   days >= 3 and any first: Workday {
     is_almost_done_from(db, id, first)
       and (any last: Workday {
-        is_latest_post(db, id, last) and days == days_counted(db, id, today, first, last) + 1
+        is_latest_post(db, id, last)
+          and days == days_toward_almost_done(db, id, today, first, last) + 1
       })
   }
 }
@@ -196,6 +166,44 @@ pub spec fn is_almost_done_from(db: State, id: Str, first: Workday) -> Bool {
     if day >= first and post_on(db, id, day) is some(post) { post.entry.days_left is 1 | 2 }
   }
 }
+
+// Counts from `first` until just before `last`, leaving out the days that show as off.
+pub spec fn days_toward_almost_done(
+  db: State,
+  id: Str,
+  today: Workday,
+  first: Workday,
+  last: Workday,
+) -> Int {
+  range_list(first, last)
+    .count(it => workdays.is_working(it, day => shows_as_off(db, id, today, day)))
+}
+
+// ## The closed list's "Took"
+
+// Counts from `first` until just before `last`.
+pub spec fn days_toward_took(db: State, id: Str, first: Workday, last: Workday) -> Int {
+  range_list(first, last)
+    .count(it => Workday.of(it) is some(day) and counts_toward_took(db, id, last, day))
+}
+
+pub spec fn counts_toward_took(db: State, id: Str, today: Workday, day: Workday) -> Bool {
+  was_open_as_day_ended(db, id, day) and not shows_as_off(db, id, today, day)
+}
+
+// By the end of `day`, the task's latest post had days left.
+spec fn was_open_as_day_ended(db: State, id: Str, day: Workday) -> Bool {
+  any last: Workday {
+    last <= day
+      and post_on(db, id, last) is some(post)
+      and post.entry.days_left > 0
+      and every other: Workday {
+        if last < other <= day { not has_post(db, id, other) }
+      }
+  }
+}
+
+// ## Slip
 
 pub spec fn has_right_slip(db: State, id: Str, shown: Progress) -> Bool {
   follows_latest_post(db, id, shown)
@@ -240,6 +248,13 @@ spec fn is_baseline(db: State, id: Str, shown: Baseline) -> Bool {
       and every day: Workday {
         if has_estimate(db, id, day) { has_estimate(db, id, shown.day) and shown.day <= day }
       }
+  }
+}
+
+// `State.rules` only lets a tick be saved if its id is the task's greatest.
+spec fn is_last_discussion(db: State, id: Str, talk_id: Text) -> Bool {
+  db.discussions.row((id, talk_id)) is not none and every other: Text {
+    if other > talk_id { db.discussions.row((id, other)) is none }
   }
 }
 

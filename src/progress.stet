@@ -64,7 +64,7 @@ pub fn measure(
   // A task that's dropped on its first day loses that day's estimate.
   first = posts[posts.find_where(post => not post.is_dropped) else 0]
   latest = posts[posts.size - 1]
-  finish = finish_of(latest)
+  finish = latest.finish()
   baseline = baseline_of(first, discussions)
   missing = skipped_days(posts, today).filter(day => not off.has(day))
   Progress {
@@ -73,7 +73,7 @@ pub fn measure(
     first,
     baseline,
     slip: finish - baseline.finish,
-    total_slip: finish - finish_of(first),
+    total_slip: finish - first.finish(),
     quiet_days: missing.count(day => day > latest.day),
     missing,
     off,
@@ -100,10 +100,6 @@ spec fn was_skipped(posts: [DatedPost], day: Int) -> Bool {
   }
 }
 
-fn finish_of(post: DatedPost) -> Workday {
-  workdays.finish(post.day, post.days_left, post.days_off)
-}
-
 fn status_after(post: DatedPost) -> Status {
   if post.is_dropped { :dropped } else if post.days_left == 0 { :done } else { :open }
 }
@@ -111,9 +107,11 @@ fn status_after(post: DatedPost) -> Status {
 fn baseline_of(first: DatedPost, discussions: [Discussion]) -> Baseline {
   match discussions.last() {
     some(last) => Baseline { day: last.day, finish: last.finish, was_discussed: true }
-    none => Baseline { day: first.day, finish: finish_of(first), was_discussed: false }
+    none => Baseline { day: first.day, finish: first.finish(), was_discussed: false }
   }
 }
+
+// ## Skipped days
 
 // The closed days on which the task was open and got no post.
 pub fn skipped_days(posts: [DatedPost], today: Workday) -> List<Workday> {
@@ -146,39 +144,49 @@ fn days_skipped_after(post: DatedPost, until: Workday) -> List<Workday> {
   skipped
 }
 
+// ## The closed list's "Took"
+
 // Counts the days from `first`, and before `until`, that ended with the task open and don't show as
 // off. Each of those either has a post with days left, or is missing.
-pub fn days_open(posts: [DatedPost], missing: [Workday], first: Workday, until: Workday) -> Int {
-  claim result == counted_open(posts, missing, first, until)
+pub fn count_took(posts: [DatedPost], missing: [Workday], first: Workday, until: Workday) -> Int {
+  claim result == days_toward_took(posts, missing, first, until)
 
-  open = Set.of(posts.filter(post => post.days_left > 0).map(post => post.day) + missing)
-  prove every day: Workday { open.has(day) == was_open(posts, missing, day) }
+  counting = Set.of(posts.filter(post => post.days_left > 0).map(post => post.day) + missing)
+  prove every day: Workday { counting.has(day) == counts_toward_took(posts, missing, day) }
   var count = 0
   for day in first..until {
-    invariant count == counted_open(posts, missing, first, day)
+    invariant count == days_toward_took(posts, missing, first, day)
 
-    if open.has(day) { count += 1 }
+    if counting.has(day) { count += 1 }
   }
 
   count
 }
 
-pub spec fn counted_open(posts: [DatedPost], missing: [Workday], first: Int, until: Int) -> Int {
+pub spec fn days_toward_took(
+  posts: [DatedPost],
+  missing: [Workday],
+  first: Int,
+  until: Int,
+) -> Int {
   range_list(first, until)
-    .count(it => Workday.of(it) is some(day) and was_open(posts, missing, day))
+    .count(it => Workday.of(it) is some(day) and counts_toward_took(posts, missing, day))
 }
 
-pub spec fn was_open(posts: [DatedPost], missing: [Workday], day: Workday) -> Bool {
+// A day that shows as off has no post and isn't missing, so it doesn't count.
+pub spec fn counts_toward_took(posts: [DatedPost], missing: [Workday], day: Workday) -> Bool {
   missing.has(day) or any post in posts { post.day == day and post.days_left > 0 }
 }
 
-// Counts from `first`, and stops before `until`.
-fn days_not_off(first: Workday, until: Workday, off: [Workday]) -> Int {
-  claim result == counted(first, until, off)
+// ## Almost done
+
+// Counts the days from `first`, and before `until`, that don't show as off.
+fn count_toward_almost_done(first: Workday, until: Workday, off: [Workday]) -> Int {
+  claim result == days_toward_almost_done(first, until, off)
 
   var count = 0
   for day in first..until {
-    invariant count == counted(first, day, off)
+    invariant count == days_toward_almost_done(first, day, off)
 
     if not off.has(day) { count += 1 }
   }
@@ -186,13 +194,13 @@ fn days_not_off(first: Workday, until: Workday, off: [Workday]) -> Int {
   count
 }
 
-pub spec fn counted(first: Int, until: Int, off: [Workday]) -> Int {
+pub spec fn days_toward_almost_done(first: Int, until: Int, off: [Workday]) -> Int {
   range_list(first, until).count(it => workdays.is_working(it, day => off.has(day)))
 }
 
 pub proof fn later_start_counts_less(first: Int, later: Int, until: Int, off: [Workday]) {
   require first <= later <= until
-  claim counted(later, until, off) <= counted(first, until, off)
+  claim days_toward_almost_done(later, until, off) <= days_toward_almost_done(first, until, off)
 
   range_list_join(first, later, until)
 }
@@ -205,9 +213,11 @@ fn almost_done_days(posts: [DatedPost], off: [Workday]) -> Int {
 
   last_other = posts.find_last_where(post => not 1 <= post.days_left <= almost_done)
   run_start = posts.get(last_other.map(at => at + 1) else 0) else return 0
-  days = days_not_off(run_start.day, posts[posts.size - 1].day, off) + 1
+  days = count_toward_almost_done(run_start.day, posts[posts.size - 1].day, off) + 1
   prove every post in posts {
-    if post.day >= run_start.day { counted(post.day, posts[posts.size - 1].day, off) < days }
+    if post.day >= run_start.day {
+      days_toward_almost_done(post.day, posts[posts.size - 1].day, off) < days
+    }
   } by {
     later_start_counts_less(run_start.day, post.day, posts[posts.size - 1].day, off)
   }
@@ -219,10 +229,10 @@ spec fn is_longest_almost_done(posts: [DatedPost], off: [Workday], days: Int) ->
   (days == 0
       or days >= 3 and any start in posts {
         starts_stretch(posts, start)
-          and days == counted(start.day, posts[posts.size - 1].day, off) + 1
+          and days == days_toward_almost_done(start.day, posts[posts.size - 1].day, off) + 1
       })
     and every start in posts {
-      length = counted(start.day, posts[posts.size - 1].day, off) + 1
+      length = days_toward_almost_done(start.day, posts[posts.size - 1].day, off) + 1
       if starts_stretch(posts, start) and length >= 3 { length <= days }
     }
 }

@@ -2,7 +2,6 @@
 // task that slips climbs. An `x` is a percentage of the width, and a `y` is in pixels from the top.
 import ../../share/task_card { DatedPost }
 import ../../share/workdays { Workday }
-import ./wording { finish_of }
 
 pub data Frame { first_day: Workday, last_day: Workday, height: Int }
 
@@ -36,10 +35,10 @@ pub fn Frame.month_marks(self) -> List<Workday> {
 pub fn dots_of(posts: [DatedPost], first_estimate: DatedPost) -> List<Dot> {
   var dots = List<Dot>()
   for post in posts {
-    previous = dots.last()?.finish else finish_of(first_estimate)
+    previous = dots.last()?.finish else first_estimate.finish()
 
     // Dropping a task implies no finish date, so its mark stays level with its neighbor.
-    finish = if post.is_dropped { previous } else { finish_of(post) }
+    finish = if post.is_dropped { previous } else { post.finish() }
     dots.push(Dot { post, finish, trend: trend_of(post, finish - previous) })
   }
 

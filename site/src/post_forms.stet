@@ -126,7 +126,7 @@ fn preview(
   skipped = workdays.days_off_skipped(today, days_left, day => days_off.has(day))
   post = DatedPost { day: today, days_left, days_off: skipped }
   finishes = "Finishes {wording.finish_date(post, today)}"
-  moved = wording.finish_of(post) - (last_finish else return "{finishes}.")
+  moved = post.finish() - (last_finish else return "{finishes}.")
   if moved == 0 {
     "{finishes}, as last posted."
   } else {
@@ -136,5 +136,5 @@ fn preview(
 
 fn finish_before(card: Card, today: Workday) -> Workday? {
   post = try card.posts.last_where(it => it.day < today and it.days_left > 0)
-  wording.finish_of(post)
+  post.finish()
 }

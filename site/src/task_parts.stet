@@ -62,7 +62,9 @@ view SlipBadge(progress: Progress) {
 }
 
 pub view GainBadge(slip: Int, suffix: Str = "") {
-  <span class="badge success"><Icon name={icons.trending_down}/>"Gained {days(-slip)}{suffix}"</span>
+  <span class="badge success">
+    <Icon name={icons.trending_down}/>"Gained {days(-slip)}{suffix}"
+  </span>
 }
 
 pub view LatestPost(card: Card, today: Workday) {

@@ -42,7 +42,7 @@ view Figures(card: Card, today: Workday) {
     if not first.is_dropped {
       <div>
         <dt>"First expected"</dt>
-        <dd>{short_date(wording.finish_of(first), today)}</dd>
+        <dd>{short_date(first.finish(), today)}</dd>
         <dd>"{days(first.days_left)}, from {short_date(first.day, today)}"</dd>
       </div>
     }

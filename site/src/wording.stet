@@ -23,13 +23,9 @@ pub fn estimate(post: DatedPost) -> Text {
   if post.days_left == 0 { "Done" } else { "{days(post.days_left)} left" }
 }
 
-pub fn finish_of(post: DatedPost) -> Workday {
-  workdays.finish(post.day, post.days_left, post.days_off)
-}
-
 // As in "Mon, Mar 15, allowing for 5 days off".
 pub fn finish_date(post: DatedPost, today: Workday) -> Text {
-  date = short_date(finish_of(post), today)
+  date = short_date(post.finish(), today)
   if post.days_off == 0 { date } else { "{date}, allowing for {days(post.days_off)} off" }
 }
 
