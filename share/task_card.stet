@@ -1,5 +1,6 @@
 // A task as every screen shows it, and what both the server and the page work out from that.
 // src/cards.stet fills a card in.
+import json { Json }
 import ./entries { DaysLeft, Entry, Note, Title }
 import ./workdays { Workday }
 
@@ -8,14 +9,17 @@ pub data Card {
   title: Title,
   owner_id: Text,
   owner: Text,
-  posts: List<DatedPost>,  // oldest first
-  talks: List<Talk>,       // oldest first
+  posts: List<DatedPost>,              // oldest first
+  discussions: List<ShownDiscussion>,  // oldest first
   progress: Progress,
   holidays: Map<Workday, Text>,  // the names of those that it shows as off
   back_on: Workday?,             // if it's open, and its owner is off today
   todays_entry: Entry?,
   may_post: Bool,
 } where posts.size > 0
+
+// Tabs from earlier releases know the field by this name, and would be refused as out of date.
+pub Card is Json { discussions as "talks" }
 
 pub fn Card.has_slipped(self) -> Bool {
   claim result == (@progress.status is :open and @progress.slip >= 1)
@@ -34,8 +38,8 @@ pub data DatedPost {
 
 pub fn DatedPost.finish(self) -> Workday { workdays.finish(@day, @days_left, @days_off) }
 
-// A discussion. It has no note for someone who may not read that.
-pub data Talk { key id: Text, day: Workday, finish: Workday, lead: Text, note: Note? }
+// A saved `Discussion`, as one reader is shown it. It has no note if they may not read that.
+pub data ShownDiscussion { key id: Text, day: Workday, finish: Workday, lead: Text, note: Note? }
 
 pub type Status = open | done | dropped
 

@@ -167,8 +167,8 @@ fn do_some_work(name: Str, member: TestClient, lead: TestClient) {
   member.send(Server.time_off.change(booking_as_seen(member, bookings[1]), soon, soon))
   _ = lead.send(Server.time_off.book_holiday("A holiday", later, later))
 
-  talk = copy fetch_card(member, ids[1]).talks[0]
-  lead.send(Server.agenda.undo(ids[1], talk.id))
+  discussion = copy fetch_card(member, ids[1]).discussions[0]
+  lead.send(Server.agenda.undo(ids[1], discussion.id))
 }
 
 fn today_for(member: TestClient) -> Workday { member.send(Server.standup.mine()).today }

@@ -182,7 +182,7 @@ spec fn hides_no_five_day_gain(db: State, shown: Agenda) -> Bool {
 
 // ## Ticking off
 
-spec fn needs_a_talk(db: State, id: Str, today: Workday, actual: Progress) -> Bool {
+spec fn needs_discussing(db: State, id: Str, today: Workday, actual: Progress) -> Bool {
   is_slipping(db, id, actual)
     or is_stuck(db, id, today, actual)
     or is_well_ahead(db, id, today, actual)
@@ -193,8 +193,8 @@ spec fn needs_a_talk(db: State, id: Str, today: Workday, actual: Progress) -> Bo
 export mutation tick_off(lead: Staff, edit db: State, edit tx: Tx, seen: Seen<Topic>, note: Note?) {
   // What's saved is the finish date that the lead saw, and a note for the owner that they saw.
   claim if succeeds {
-    any talk_id: Text {
-      saved_at = (seen.value.id, talk_id)
+    any discussion_id: Text {
+      saved_at = (seen.value.id, discussion_id)
       (old db).discussions.row(saved_at) is none
         and db.discussions.row(saved_at)?.finish == seen.value.finish
         and db.discussions.differs_only_at(old db.discussions, saved_at)
@@ -205,13 +205,13 @@ export mutation tick_off(lead: Staff, edit db: State, edit tx: Tx, seen: Seen<To
   claim if succeeds { db.tasks.row(seen.value.id)?.owner_id == seen.value.owner_id }
   claim if succeeds {
     any actual: Progress {
-      needs_a_talk(old db, seen.value.id, (old db).calendar.today(tx.now), actual)
+      needs_discussing(old db, seen.value.id, (old db).calendar.today(tx.now), actual)
     }
   }
 
   // A lead whose screen is up to date is never refused.
   claim every actual: Progress {
-    if needs_a_talk(old db, seen.value.id, (old db).calendar.today(tx.now), actual)
+    if needs_discussing(old db, seen.value.id, (old db).calendar.today(tx.now), actual)
         and seen.value.finish == actual.finish
         and seen.value.slip == actual.slip
         and (old db).tasks.row(seen.value.id)?.owner_id == seen.value.owner_id {

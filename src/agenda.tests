@@ -69,8 +69,8 @@ test "only a lead can see the agenda, tick a task off or undo that, and only on 
     expect anonymous().send(tick) fails e and e.kind is :signed_out
 
     lead.send(tick)
-    talk = copy lead.send(Server.agenda.current()).discussed[0].talks[0]
-    undoing = Server.agenda.undo(id, talk.id)
+    discussion = copy lead.send(Server.agenda.current()).discussed[0].discussions[0]
+    undoing = Server.agenda.undo(id, discussion.id)
     expect ann.send(undoing) fails e and e.kind is :forbidden
     wait(24h)
     expect lead.send(undoing) fails e and e.message.contains("only be undone on the day")
@@ -82,7 +82,7 @@ test "a tick closes the days before it, even if the clock is then set back" {
     (ann, lead) = (joined("ann"), signed_in("admin"))
     id = slipped_task(ann)
     lead.send(Server.agenda.tick_off(first_topic(lead), none))
-    tuesdays = copy lead.send(Server.agenda.current()).discussed[0].talks[0]
+    tuesdays = copy lead.send(Server.agenda.current()).discussed[0].discussions[0]
     correct_estimate(ann, id, 2, 3, 4)
     wait(24h)
     lead.send(Server.agenda.tick_off(first_topic(lead), none))

@@ -51,7 +51,7 @@ fn Meeting.hand_over(self) {
 fn Meeting.tick_is_refused(self) -> Bool {
   @tab.click("Tick off Search")
   @tab.screen().contains("Look again")
-    and @card().talks.is_empty()
+    and @card().discussions.is_empty()
     and stored_rows("notes").is_empty()
 }
 
@@ -151,10 +151,10 @@ test "a hand-over that a tick finds out about, or that has a new estimate, stops
     it.tab.click("Tick off Search")
     it.tab.set_network(:ok)
     expect becomes_true(30s, () => it.tab.screen().contains("Look again"))
-    expect it.card().talks.is_empty() and it.tab.value("Note for Bo and the leads") == unwell
+    expect it.card().discussions.is_empty() and it.tab.value("Note for Bo and the leads") == unwell
     wait(1s)
     it.tab.click("Tick off Search")
-    expect it.card().talks.size == 1
+    expect it.card().discussions.size == 1
   })
 }
 
@@ -176,7 +176,7 @@ test "a double press doesn't carry a note past the stop" with test_tabs {
     }
 
     wait(2s)
-    expect it.tab.screen().contains("Its owner has changed") and it.card().talks.is_empty()
+    expect it.tab.screen().contains("Its owner has changed") and it.card().discussions.is_empty()
   })
 }
 
@@ -272,8 +272,8 @@ fn check_notes_through(steps: [Happening]) {
         :tick => {
           it.tab.click("Tick off Search")
           card = it.card()
-          if card.talks.last() is some(talk) {
-            expect talk.note is none or talk.note == card.owner or was_stopped
+          if card.discussions.last() is some(discussion) {
+            expect discussion.note is none or discussion.note == card.owner or was_stopped
             return
           }
 

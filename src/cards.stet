@@ -1,6 +1,6 @@
 // Fills in a task's card from the saved rows.
 import server/backend { User }
-import ../share/task_card { Card, DatedPost, Talk }
+import ../share/task_card { Card, DatedPost, ShownDiscussion }
 import ../share/workdays { Workday }
 import ./access
 import ./account
@@ -22,8 +22,11 @@ pub fn card_of(db: State, user: User, today: Workday, id: Str, task: Task) -> Ca
 
 // The notes are added last, so that the proofs in privacy.stet needn't look at the rest.
 fn with_notes(db: State, user: User, take card: Card) -> Card {
-  card.talks =
-    card.talks.map(talk => Talk { ..talk, note: access.note(db, user, card.id, talk.id) })
+  card.discussions = card.discussions.map(it => ShownDiscussion {
+    ..it,
+    note: access.note(db, user, card.id, it.id),
+  })
+
   card
 }
 
@@ -47,9 +50,9 @@ pub fn card_without_notes(db: State, user: User, today: Workday, id: Str, task: 
     author: account.name_of(db, author_id),
   })
 
-  discussions = access.discussions(db, user, id)
-  talks = discussions.map(((talk_id, discussion)) => Talk {
-    id: talk_id,
+  discussion_rows = access.discussions(db, user, id)
+  discussions = discussion_rows.map(((discussion_id, discussion)) => ShownDiscussion {
+    id: discussion_id,
     day: discussion.day,
     finish: discussion.finish,
     lead: account.name_of(db, discussion.lead_id),
@@ -85,10 +88,10 @@ pub fn card_without_notes(db: State, user: User, today: Workday, id: Str, task: 
     title: task.title,
     owner_id: task.owner_id,
     owner: account.name_of(db, task.owner_id),
-    progress: progress.measure(posts, discussions.map(row => copy row.1), today, off),
+    progress: progress.measure(posts, discussion_rows.map(row => copy row.1), today, off),
     holidays: days_off.holiday_names(db.bookings, off),
     posts,
-    talks,
+    discussions,
     back_on: if task.is_open { days_off.back_on(db.bookings, task.owner_id, today) } else { none },
     todays_entry: saved
       .last_where(((day, _, _)) => day == today)

@@ -236,14 +236,14 @@ pub spec fn follows_latest_post(db: State, id: Str, shown: Progress) -> Bool {
 // Slip is counted from the task's last saved discussion, or else from its first estimate.
 spec fn is_baseline(db: State, id: Str, shown: Baseline) -> Bool {
   if shown.was_discussed {
-    any talk_id: Text {
-      is_last_discussion(db, id, talk_id)
-        and db.discussions.row((id, talk_id)) is some(last)
+    any discussion_id: Text {
+      is_last_discussion(db, id, discussion_id)
+        and db.discussions.row((id, discussion_id)) is some(last)
         and shown.day == last.day
         and shown.finish == last.finish
     }
   } else {
-    (every talk_id: Text { db.discussions.row((id, talk_id)) is none })
+    (every discussion_id: Text { db.discussions.row((id, discussion_id)) is none })
       and finish_posted_on(db, id, shown.day) == shown.finish
       and every day: Workday {
         if has_estimate(db, id, day) { has_estimate(db, id, shown.day) and shown.day <= day }
@@ -252,9 +252,9 @@ spec fn is_baseline(db: State, id: Str, shown: Baseline) -> Bool {
 }
 
 // `State.rules` only lets a tick be saved if its id is the task's greatest.
-spec fn is_last_discussion(db: State, id: Str, talk_id: Text) -> Bool {
-  db.discussions.row((id, talk_id)) is not none and every other: Text {
-    if other > talk_id { db.discussions.row((id, other)) is none }
+spec fn is_last_discussion(db: State, id: Str, discussion_id: Text) -> Bool {
+  db.discussions.row((id, discussion_id)) is not none and every other: Text {
+    if other > discussion_id { db.discussions.row((id, other)) is none }
   }
 }
 

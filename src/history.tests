@@ -42,7 +42,7 @@ type Steps = List<Step> where 12 <= it.size <= 30
 
 // The diary's days are weekdays since Monday, March 1.
 data Said { day: Int, days_left: DaysLeft, finish: Int, author: Person, is_dropped: Bool = false }
-data Talked { day: Int, finish: Int, owner: Person }
+data Discussed { day: Int, finish: Int, owner: Person }
 data Booked { id: Text, whose: Whose, days: List<Int> }
 
 // `missing` and `off` are written down as each day ends.
@@ -50,7 +50,7 @@ data Page {
   id: Text,
   owner: Person,
   posts: List<Said>,
-  talks: List<Talked> = [],
+  discussions: List<Discussed> = [],
   missing: List<Int> = [],
   off: List<Int> = [],
 }
@@ -63,7 +63,9 @@ fn Page.first(self) -> Said {
   @posts[@posts.find_where(post => not post.is_dropped) else 0]
 }
 
-fn Page.slip(self) -> Int { @finish() - (@talks.last()?.finish else @first().finish) }
+fn Page.slip(self) -> Int {
+  @finish() - (@discussions.last()?.finish else @first().finish)
+}
 
 fn Page.days_since(self, post: Said) -> Int {
   @latest().day - post.day - @off.count(day => post.day < day < @latest().day)
@@ -87,7 +89,7 @@ fn Page.almost_done_days(self) -> Int {
 }
 
 fn Page.is_stuck(self) -> Bool {
-  @almost_done_days() > 0 and not @is_slipping() and @talks.last()?.finish != @finish()
+  @almost_done_days() > 0 and not @is_slipping() and @discussions.last()?.finish != @finish()
 }
 
 fn Page.is_well_ahead(self) -> Bool {
@@ -358,17 +360,22 @@ fn Diary.tick(edit self, job: Job) {
   is_allowed = page.is_slipping() or page.is_stuck() or page.is_well_ahead()
   expect reply.status() < 500 and (reply.status() == 200) == is_allowed
   if not is_allowed { return }
-  @pages[Int(job)].talks.push(Talked { day: today, finish: page.finish(), owner: page.owner })
+  @pages[Int(job)].discussions.push(Discussed {
+    day: today,
+    finish: page.finish(),
+    owner: page.owner,
+  })
+
   @last_written = today
 }
 
 fn Diary.undo(edit self, job: Job) {
   (page, lead) = (copy @pages[Int(job)], @client(:lea))
-  talked = page.talks.last() else return
-  talks = fetch_card(lead, page.id).talks
-  reply = lead.post_call(Server.agenda.undo(page.id, talks[talks.size - 1].id))
-  expect reply.status() < 500 and (reply.status() == 200) == (talked.day == @today())
-  if talked.day == @today() { _ = @pages[Int(job)].talks.pop() }
+  discussed = page.discussions.last() else return
+  discussions = fetch_card(lead, page.id).discussions
+  reply = lead.post_call(Server.agenda.undo(page.id, discussions[discussions.size - 1].id))
+  expect reply.status() < 500 and (reply.status() == 200) == (discussed.day == @today())
+  if discussed.day == @today() { _ = @pages[Int(job)].discussions.pop() }
 }
 
 fn Diary.compare(self) {
@@ -395,8 +402,8 @@ fn Diary.compare(self) {
       is_away = page.latest().days_left > 0 and @is_off(page.owner, @today())
       expect card.back_on.map(day => day - march(1))
         == if is_away { @working_days(page.owner).first() } else { none }
-      expect card.talks.map(talk => talk.note is not none)
-        == page.talks.map(talk => person is :lea or person == talk.owner)
+      expect card.discussions.map(discussion => discussion.note is not none)
+        == page.discussions.map(discussion => person is :lea or person == discussion.owner)
     }
   }
 

@@ -3,7 +3,8 @@ import ../share/task_card { Card }
 
 pub const agenda_size = 5
 
-// Of two tasks that have slipped equally, the one that has waited longer for a talk is first.
+// Of two tasks that have slipped equally, the one that has waited longer to be discussed is
+// first.
 pub fn most_slipped(cards: [Card]) -> List<Card> {
   claim result.size == min(5, cards.count(Card.has_slipped))
   claim every chosen in result { cards.has(chosen) and chosen.has_slipped() }

@@ -11,6 +11,7 @@ pub data Task { title: Title, owner_id: Text, is_open: Bool, last_posted: Workda
 pub data Post { entry: Entry, is_dropped: Bool = false, days_off: Size = 0 }
   where entry.days_left == 0 or not is_dropped
 
+// A lead saves one of these by ticking a task off, so screens and messages also call it a tick.
 // `finish` is the date that the lead was shown. It's saved because the post that implied it may
 // still be corrected that day.
 pub data Discussion { day: Workday, finish: Workday, lead_id: Text }

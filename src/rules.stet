@@ -163,13 +163,13 @@ pub fn notes_are_for_owner(before: State, after: State) -> Bool {
   })
 }
 
-pub fn notes_go_with_ticks(before: State, after: State) -> Bool {
+pub fn notes_go_with_discussions(before: State, after: State) -> Bool {
   after.discussions.all_changes(before.discussions, (key, _, discussion) => {
     discussion is not none or not after.notes.has(key)
   })
 }
 
-pub fn ticks_match_posts(before: State, after: State) -> Bool {
+pub fn discussions_match_posts(before: State, after: State) -> Bool {
   after.discussions.all_changes(before.discussions, ((id, _), _, saved) => {
     discussion = saved else return true
     task = after.tasks.get(id) else return false
@@ -179,7 +179,7 @@ pub fn ticks_match_posts(before: State, after: State) -> Bool {
 }
 
 // Slip is counted from the discussion that has the task's greatest id.
-pub fn new_ticks_are_last(before: State, after: State) -> Bool {
+pub fn new_discussions_are_last(before: State, after: State) -> Bool {
   after.discussions.all_changes(before.discussions, (key, _, discussion) => {
     discussion is none or after.discussions.all().under(key.0).after(key).count() == 0
   })

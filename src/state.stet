@@ -288,18 +288,21 @@ fn discussion_rules(before: State, after: State, edit tx: saved_state.Tx, today:
   proved require notes_are_for_owner
 
   undoing_deletes_note =
-    tx.keeps_rule("undoing a tick deletes its note", rules.notes_go_with_ticks(before, after))
+    tx.keeps_rule("undoing a tick deletes its note", rules.notes_go_with_discussions(before, after))
   proved require undoing_deletes_note
 
   // This is checked, and proved of tasks that agree with their posts.
-  finish_is_as_posted = rules.ticks_match_posts(before, after)
+  finish_is_as_posted = rules.discussions_match_posts(before, after)
   tx.guard_rule("a tick records the finish date that was last posted", finish_is_as_posted)
   if not tx.skips_proof {
     proved require if history.tasks_match_posts(before) { finish_is_as_posted }
   }
 
   // This is only checked, since a proof doesn't know that `new_id` goes up.
-  tx.guard_rule("a new tick comes after the task's others", rules.new_ticks_are_last(before, after))
+  tx.guard_rule(
+    "a new tick comes after the task's others",
+    rules.new_discussions_are_last(before, after),
+  )
 }
 
 // ## Time off

@@ -329,13 +329,13 @@ test "a tick records the finish date that was last posted" {
 }
 
 test "a new tick comes after the task's others" {
-  talk_id = each("early", "recent")  // These sort on either side of "old".
+  discussion_id = each("early", "recent")  // These sort on either side of "old".
   ticking = broken_by("lea", :lead, it => {
-    it.discussions.put(("1", talk_id), discussion_on(today))
+    it.discussions.put(("1", discussion_id), discussion_on(today))
     it.calendar.earliest = today
   })
 
-  expect if talk_id == "recent" {
+  expect if discussion_id == "recent" {
     ticking is none
   } else {
     ticking == "a new tick comes after the task's others"

@@ -46,6 +46,13 @@ test "a task's page tells its story, and keeps a note from other members" with t
   })
 }
 
+test "a card's discussions are sent under the name that earlier releases' tabs read" {
+  play(() => {
+    ann = joined("ann")
+    expect ann.post_call(Server.task_details.get(slipped_task(ann))).contains(`"talks":[]`)
+  })
+}
+
 test "a task's own chart has the posts that are too old for its card" with test_tabs {
   play(() => {
     ann = joined("ann")
@@ -151,7 +158,7 @@ test "a note stays with whoever owned the task when it was discussed" {
 }
 
 fn notes_shown(reader: TestClient, id: Str) -> List<Note> {
-  fetch_card(reader, id).talks.filter_map(talk => copy talk.note)
+  fetch_card(reader, id).discussions.filter_map(discussion => copy discussion.note)
 }
 
 test "a task that was dropped on its first day hasn't slipped when it's reopened" with test_tabs {

@@ -1,6 +1,6 @@
 // The lead's agenda. For anyone else the query is refused, and they get the error page.
 import widgets/dialog
-import ../../share/task_card { Card, Talk }
+import ../../share/task_card { Card, ShownDiscussion }
 import ../../share/workdays { Workday }
 import ../../src/agenda
 import ./chart { ChartKey, RecentChart }
@@ -131,19 +131,19 @@ view DiscussedToday(cards: List<Card>, today: Workday) {
     }
     <ul class="list">
       for card in cards {
-        talk = card.talks.last() else continue
+        discussion = card.discussions.last() else continue
         <li>
           <div>
             <a href="/tasks/{card.id}">{card.title}</a>
             <small>
-              "{card.owner} with {talk.lead} · slip now counts from {short_date(talk.finish, today)}"
+              "{card.owner} with {discussion.lead} · slip now counts from {short_date(discussion.finish, today)}"
             </small>
-            if talk.note is some(note) { <small>"“{note}”"</small> }
+            if discussion.note is some(note) { <small>"“{note}”"</small> }
           </div>
           <button
             class="ghost small"
             aria-label="Undo {card.title}"
-            on.click={await undo(card.id, talk)}
+            on.click={await undo(card.id, discussion)}
           >
             "Undo"
           </button>
@@ -153,8 +153,8 @@ view DiscussedToday(cards: List<Card>, today: Workday) {
   </section>
 }
 
-fn undo(task_id: Text, talk: Talk) {
-  if talk.note is not none {
+fn undo(task_id: Text, discussion: ShownDiscussion) {
+  if discussion.note is not none {
     is_sure = await dialog.confirm(
       "Undo this tick?",
       detail: "Its note will be deleted.",
@@ -163,7 +163,7 @@ fn undo(task_id: Text, talk: Talk) {
     if not is_sure { return }
   }
 
-  await Server.agenda.undo(task_id, talk.id)
+  await Server.agenda.undo(task_id, discussion.id)
 }
 
 view GoneQuiet(cards: List<Card>, today: Workday) {

@@ -1,6 +1,6 @@
 // Draws the finish date that each of a task's posts implies.
 import locale
-import ../../share/task_card { Card, Progress, Talk }
+import ../../share/task_card { Card, Progress, ShownDiscussion }
 import ../../share/workdays { Workday }
 import ./chart_layout { Dot, Frame, Scale }
 import ./wording { short_date }
@@ -74,8 +74,8 @@ view Chart(card: Card, today: Workday, frame: Frame) {
             data-tip="{short_date(day, today)}: {card.holidays.get(day) else "away"}"
           />
         }
-        for talk in card.talks if frame.has(talk.day) {
-          <TalkMark frame={frame} talk={talk} today={today}/>
+        for discussion in card.discussions if frame.has(discussion.day) {
+          <DiscussionMark frame={frame} discussion={discussion} today={today}/>
         }
         <line
           class="baseline"
@@ -160,10 +160,10 @@ view ColumnWord(frame: Frame, day: Workday, word: Str, ...g) {
   </g>
 }
 
-view TalkMark(frame: Frame, talk: Talk, today: Workday) {
-  x = frame.x(talk.day)
+view DiscussionMark(frame: Frame, discussion: ShownDiscussion, today: Workday) {
+  x = frame.x(discussion.day)
 
-  <g class="talk" data-tip="{short_date(talk.day, today)}: discussed with {talk.lead}">
+  <g class="talk" data-tip="{short_date(discussion.day, today)}: discussed with {discussion.lead}">
     <line x1="{x}%" x2="{x}%" y1="3" y2={frame.height}/>
     <circle cx="{x}%" cy="3" r="3"/>
   </g>

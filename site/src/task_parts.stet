@@ -83,11 +83,11 @@ pub view LatestPost(card: Card, today: Workday) {
 }
 
 pub view LatestNote(card: Card, today: Workday) {
-  talk = card.talks.last() else return
-  note = talk.note else return
+  discussion = card.discussions.last() else return
+  note = discussion.note else return
 
   <blockquote class="post note">
     <p>{note}</p>
-    <small>"{talk.lead}'s note from {short_date(talk.day, today)}"</small>
+    <small>"{discussion.lead}'s note from {short_date(discussion.day, today)}"</small>
   </blockquote>
 }

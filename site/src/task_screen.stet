@@ -63,7 +63,7 @@ view Figures(card: Card, today: Workday) {
     }
     <div><dt>"Days missing"</dt><dd>{progress.missing.size}</dd></div>
     if not progress.off.is_empty() { <div><dt>"Days off"</dt><dd>{progress.off.size}</dd></div> }
-    <div><dt>"Discussions"</dt><dd>{card.talks.size}</dd></div>
+    <div><dt>"Discussions"</dt><dd>{card.discussions.size}</dd></div>
   </dl>
 }
 

@@ -1,10 +1,10 @@
 // A task's posts, skipped days and discussions, newest first.
 import icons { Icon }
-import ../../share/task_card { Card, DatedPost, Talk }
+import ../../share/task_card { Card, DatedPost, ShownDiscussion }
 import ../../share/workdays { Workday }
 import ./wording { short_date }
 
-type Happening = posted(DatedPost) | missed | off(holiday: Text?) | discussed(Talk)
+type Happening = posted(DatedPost) | missed | off(holiday: Text?) | discussed(ShownDiscussion)
 
 pub view Timeline(card: Card, today: Workday) {
   <ol class="list timeline">
@@ -15,7 +15,7 @@ pub view Timeline(card: Card, today: Workday) {
           :posted(post) => <PostLine post={post} today={today}/>
           :missed => <div class="muted"><p>"Missing"</p></div>
           :off(holiday) => <div class="muted"><p>"{holiday else "Away"}"</p></div>
-          :discussed(talk) => <TalkLine talk={talk} today={today}/>
+          :discussed(discussion) => <DiscussionLine discussion={discussion} today={today}/>
         }
       </li>
     }
@@ -27,7 +27,7 @@ fn happenings(card: Card) -> List<(Workday, Happening)> {
   for post in card.posts { all.push((post.day, :posted(post))) }
   for day in card.progress.missing { all.push((day, :missed)) }
   for day in card.progress.off { all.push((day, :off(card.holidays.get(day)))) }
-  for talk in card.talks { all.push((talk.day, :discussed(talk))) }
+  for discussion in card.discussions { all.push((discussion.day, :discussed(discussion))) }
   all.sorted_by(((day, _)) => day).reversed()
 }
 
@@ -41,10 +41,10 @@ view PostLine(post: DatedPost, today: Workday) {
   </div>
 }
 
-view TalkLine(talk: Talk, today: Workday) {
+view DiscussionLine(discussion: ShownDiscussion, today: Workday) {
   <div>
-    <p class="primary"><Icon name={icons.messages_square}/>" Discussed with {talk.lead}"</p>
-    if talk.note is some(note) { <p>{note}</p> }
-    <small>"The finish date then was {short_date(talk.finish, today)}"</small>
+    <p class="primary"><Icon name={icons.messages_square}/>" Discussed with {discussion.lead}"</p>
+    if discussion.note is some(note) { <p>{note}</p> }
+    <small>"The finish date then was {short_date(discussion.finish, today)}"</small>
   </div>
 }
