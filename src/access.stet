@@ -1,7 +1,12 @@
 // Who may see and do what. Queries and mutations get their rows from these functions, and don't
 // test the user themselves. Everyone who has an account was invited, so any `User` is on the team.
+//
+// Stet does two tests of its own: an export that takes `Staff` refuses anyone below a lead, and a
+// change to an account is refused unless the caller's rank allows it. `State.rules` and
+// privacy.stet also look at the user, and don't ask this file, since they're there to check it.
 import calls
-import server/backend { User }
+import server/backend { Staff, User }
+import server/members { Member }
 import server/private_rows { Private }
 import ../share/entries { Note }
 import ../share/workdays { Workday }
@@ -10,7 +15,21 @@ import ./roles { Role }
 import ./rows { Booking, Discussion, Post, Task, TimeOff }
 import ./state { State }
 
-fn is_lead(user: User) -> Bool { user.role >= Role.lead.rank() }
+// An admin counts as a lead.
+pub fn is_lead(user: User) -> Bool { user.role >= Role.lead.rank() }
+pub fn is_admin(user: User) -> Bool { user.role >= Role.admin.rank() }
+
+// ## People
+
+// This only decides which buttons People offers. It follows Stet's test, which does the refusing.
+pub fn may_change_account(staff: Staff, member: Member) -> Bool {
+  member.role < staff.role
+    or (member.role == staff.role and staff.role >= Role.admin.rank() and member.id != staff.id)
+}
+
+pub fn check_may_give_roles(staff: Staff) {
+  if staff.role < Role.admin.rank() { fail calls.forbidden("You aren't allowed to do that.") }
+}
 
 // ## Tasks
 

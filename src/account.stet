@@ -1,8 +1,8 @@
 // Signing in, and a user's own account.
 import calls { Edit }
 import server/backend { Password, Session, User }
+import ./access
 import ./names
-import ./roles { Role }
 import ./state { database, State }
 
 pub type UserName = state.UserName
@@ -15,8 +15,8 @@ fn own_name(db: State, user: User) -> UserName {
   db.names.get(user.id) else panic("every account is made with a name")
 }
 
-export query is_lead(user: User) -> Bool { user.role >= Role.lead.rank() }
-export query is_admin(user: User) -> Bool { user.role >= Role.admin.rank() }
+export query is_lead(user: User) -> Bool { access.is_lead(user) }
+export query is_admin(user: User) -> Bool { access.is_admin(user) }
 
 export mutation rename(user: User, edit db: State, name: Edit<UserName>) -> UserName {
   new_name = name.over(own_name(db, user))
