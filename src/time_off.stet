@@ -96,27 +96,27 @@ fn book(edit db: State, edit tx: Tx, kind: TimeOff, from: time.Date, to: time.Da
   }
 
   today = db.calendar.today(tx.now)
-  booking = checked_booking(db, today, kind, from, to, held: [])
+  booking = checked_booking(db, today, kind, from, to, replaced: none)
   id = tx.new_id()
   db.bookings.insert(id, booking)
   db.calendar.close_days_before(today)
   id
 }
 
-// `held` has the booking that this one replaces, if there is one. Its days aren't checked again.
+// In a change of dates, `replaced` is the booking as it was. Its days aren't checked again.
 fn checked_booking(
   db: State,
   today: Workday,
   kind: TimeOff,
   from: time.Date,
   to: time.Date,
-  held: [Booking],
+  replaced: Booking?,
 ) -> Booking {
   if to < from { fail calls.invalid("The last day is before the first.") }
   first = workdays.on_or_after(from)
   last = workdays.on_or_before(to)
   if last < first { fail calls.invalid("There's no weekday in those dates.") }
-  if first < today and not days_off.covers(held, first) {
+  if first < today and not has_day(replaced, first) {
     fail calls.invalid("That includes a day whose stand-up has closed.")
   }
 
@@ -124,8 +124,12 @@ fn checked_booking(
     fail calls.invalid("That ends more than {max_days_ahead} days after today's stand-up.")
   }
 
-  check_is_free(db, kind, first, last, held)
+  check_is_free(db, kind, first, last, replaced)
   Booking { kind, first, last }
+}
+
+fn has_day(booking: Booking?, day: Workday) -> Bool {
+  booking is some(it) and it.first <= day <= it.last
 }
 
 spec fn is_bookable(
@@ -150,14 +154,13 @@ spec fn is_taken(db: State, kind: TimeOff, day: Int) -> Bool {
 }
 
 // Leave may fall on a holiday, and on someone else's leave.
-fn check_is_free(db: State, kind: TimeOff, first: Workday, last: Workday, held: [Booking]) {
-  claim fails
-    == any day in first..=last { is_taken(db, kind, day) and not days_off.covers(held, day) }
+fn check_is_free(db: State, kind: TimeOff, first: Workday, last: Workday, replaced: Booking?) {
+  claim fails == any day in first..=last { is_taken(db, kind, day) and not has_day(replaced, day) }
   claim if succeeds {
     every id: Text {
       if db.bookings.row(id) is some(other) and history.are_alike(kind, other.kind) {
         shared = max(first, other.first)
-        shared > min(last, other.last) or days_off.covers(held, shared)
+        shared > min(last, other.last) or has_day(replaced, shared)
       }
     }
   }
@@ -169,7 +172,7 @@ fn check_is_free(db: State, kind: TimeOff, first: Workday, last: Workday, held: 
   }
 
   for day in first..=last {
-    if days_off.covers(booked, day) and not days_off.covers(held, day) {
+    if days_off.covers(booked, day) and not has_day(replaced, day) {
       fail calls.invalid("That overlaps {clash}.")
     }
   }
@@ -228,7 +231,7 @@ fn with_dates(
   claim succeeds == is_changeable(db, today, saved, from, to)
 
   check_has_not_ended(saved, today)
-  booking = checked_booking(db, today, saved.kind, from, to, held: [saved])
+  booking = checked_booking(db, today, saved.kind, from, to, replaced: saved)
 
   // Freeing a closed day would turn it from off to missing.
   if saved.first < today and (booking.first > saved.first or booking.last < today - 1) {
