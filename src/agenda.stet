@@ -27,7 +27,7 @@ export query current(lead: Staff, db: State, now: Now) -> Agenda {
   claim succeeds and result.today == db.calendar.today(now)
 
   // Each list has two claims: that what's on it belongs there, in order, and that nothing is left
-  // off. They're defined under that list's heading below.
+  // off. Both are defined and proved under that list's heading below.
   claim succeeds and are_slipping_worst_first(db, result.to_discuss)
   claim if succeeds and history.tasks_match_posts(db) {
     leaves_off_none_worse(db, result.to_discuss)
@@ -50,38 +50,21 @@ export query current(lead: Staff, db: State, now: Now) -> Agenda {
 
   (user, today) = (User.of_staff(lead), db.calendar.today(now))
   open = open_cards(db, user, today)
-  to_discuss = ranking.most_slipped(open)
+  to_discuss = list_slipped(db, today, open)
   quiet = open.filter(card => card.progress.quiet_days > 0)
   Agenda {
     today,
     left_off: open.count(Card.has_slipped) - to_discuss.size,
     to_discuss,
-    stuck: ranking.longest_stuck(open),
-    well_ahead: ranking.furthest_ahead(open),
+    stuck: list_stuck(db, today, open),
+    well_ahead: list_well_ahead(db, today, open),
     discussed: cards_of(db, user, today, access.discussed_on(db, user, today)),
     quiet: quiet.sorted_by(card => -card.progress.quiet_days),
   }
 }
 
 fn open_cards(db: State, user: User, today: Workday) -> List<Card> {
-  // This is how `current` proves that what's on a list belongs there.
-  claim every card in result {
-    history.has_right_slip(db, card.id, card.progress)
-      and history.has_right_almost_done_days(db, card.id, today, card.progress)
-  }
-
-  // This is how it proves that nothing is left off.
-  claim if history.tasks_match_posts(db) {
-    every id: Text {
-      every actual: Progress {
-        if history.has_right_slip(db, id, actual) and actual.status is :open {
-          any card in result { card.id == id }
-        }
-      }
-    }
-  }
-
-  // And this is how it proves that no list has a task twice.
+  claim are_the_open_cards(db, today, result)
   claim if access.open_tasks(db, user).all_distinct(row => row.0) {
     result.all_distinct(card => card.id)
   }
@@ -89,7 +72,33 @@ fn open_cards(db: State, user: User, today: Workday) -> List<Card> {
   cards_of(db, user, today, access.open_tasks(db, user))
 }
 
+// Each list's proof starts from this: the cards have the right figures, and every open task has
+// one.
+spec fn are_the_open_cards(db: State, today: Workday, open: [Card]) -> Bool {
+  (every card in open {
+    history.has_right_slip(db, card.id, card.progress)
+      and history.has_right_almost_done_days(db, card.id, today, card.progress)
+  })
+    and if history.tasks_match_posts(db) {
+      every id: Text {
+        every actual: Progress {
+          if history.has_right_slip(db, id, actual) and actual.status is :open {
+            any card in open { card.id == id }
+          }
+        }
+      }
+    }
+}
+
 // ## Slipped
+
+fn list_slipped(db: State, today: Workday, open: [Card]) -> List<Card> {
+  proved require are_the_open_cards(db, today, open)
+  claim are_slipping_worst_first(db, result)
+  claim if history.tasks_match_posts(db) { leaves_off_none_worse(db, result) }
+
+  ranking.most_slipped(open)
+}
 
 spec fn is_slipping(db: State, id: Str, actual: Progress) -> Bool {
   history.has_right_slip(db, id, actual) and actual.status is :open and actual.slip > 0
@@ -113,6 +122,14 @@ spec fn leaves_off_none_worse(db: State, chosen: [Card]) -> Bool {
 }
 
 // ## Stuck at almost done
+
+fn list_stuck(db: State, today: Workday, open: [Card]) -> List<Card> {
+  proved require are_the_open_cards(db, today, open)
+  claim are_stuck_longest_first(db, today, result)
+  claim if history.tasks_match_posts(db) { hides_none_almost_done(db, today, result) }
+
+  ranking.longest_stuck(open)
+}
 
 spec fn is_stuck(db: State, id: Str, today: Workday, actual: Progress) -> Bool {
   history.has_right_slip(db, id, actual)
@@ -147,6 +164,24 @@ spec fn hides_none_almost_done(db: State, today: Workday, listed: [Card]) -> Boo
 }
 
 // ## Well ahead
+
+fn list_well_ahead(db: State, today: Workday, open: [Card]) -> List<Card> {
+  proved require are_the_open_cards(db, today, open)
+  claim are_well_ahead_furthest_first(db, today, result)
+
+  // With the stuck list's second claim, this gives `hides_no_five_day_gain`.
+  claim if history.tasks_match_posts(db) {
+    every id: Text {
+      every actual: Progress {
+        if is_well_ahead(db, id, today, actual) {
+          any card in result { card.id == id }
+        }
+      }
+    }
+  }
+
+  ranking.furthest_ahead(open)
+}
 
 // This is true of any open task with such a gain, whichever list it's on.
 spec fn has_gained_five_days(db: State, id: Str, actual: Progress) -> Bool {
