@@ -1,5 +1,5 @@
 // Plays generated weeks on the real server and in a plain diary, and compares them after each step.
-// The diary is written from NOTES.md, and uses none of the server's code.
+// The diary is written from the documents, and uses none of the server's code.
 import calls { Edit, Seen }
 import server/scenarios { TestClient, kill, move_clock, start }
 import ../share/entries { DaysLeft }
